@@ -1,0 +1,105 @@
+// A page that has been written on three times: which layer each spot shows, what's solid there,
+// and how a skid wears it down.
+import ./grid { Area, Spot, spot_count }
+
+// The layers, from the surface down.
+pub table Layer | depth: Int {
+  newest        | 0
+  middle        | 1
+  oldest        | 2
+}
+
+// What a spot shows once this layer has been scraped off it.
+pub fn Layer.beneath(self) -> Layer {
+  claim result.depth == min(@depth + 1, Layer.oldest.depth)
+
+  if self == :newest { :middle } else { :oldest }
+}
+
+// Whether one layer has ink, for each spot.
+pub type Mask = List<Bool> where it.size == spot_count
+
+// One layer for each spot, which is why no spot can show two, or none.
+pub type Surface = List<Layer> where it.size == spot_count
+
+pub data Writing { newest: Mask, middle: Mask, oldest: Mask }
+
+pub fn Writing.has_ink(self, layer: Layer, spot: Spot) -> Bool {
+  if not spot.is_on_page() { return false }
+  match layer {
+    :newest => @newest[spot.index()]
+    :middle => @middle[spot.index()]
+    :oldest => @oldest[spot.index()]
+  }
+}
+
+pub type Parchment {
+  pub readonly writing: Frozen<Writing>,
+  pub readonly surface: Surface,
+  // The surface as it was when the latest skid began.
+  pub readonly before_skid: Surface,
+  pub readonly skids: Int,
+}
+  // However often a skid crosses a spot, it takes at most one layer from it.
+  claim every i in 0..spot_count { 0 <= @surface[i].depth - @before_skid[i].depth <= 1 }
+
+pub fn Parchment.new(take writing: Writing, surface: Surface) -> Parchment {
+  Parchment { writing: Frozen.of(writing), surface, before_skid: surface, skids: 0 }
+}
+
+pub fn Parchment.layer_at(self, spot: Spot) -> Layer {
+  require spot.is_on_page()
+
+  @surface[spot.index()]
+}
+
+pub fn Parchment.is_solid(self, spot: Spot) -> Bool {
+  // Ink that's buried, or has been scraped away, stops nothing.
+  claim result
+    == (spot.is_on_page() and any layer: Layer {
+      @surface[spot.index()] == layer and @writing.has_ink(layer, spot)
+    })
+
+  spot.is_on_page() and @writing.has_ink(@layer_at(spot), spot)
+}
+
+pub fn Parchment.has_solid_in(self, area: Area) -> Bool {
+  claim result == any y in area.top..area.bottom {
+    any x in area.left..area.right { @is_solid(Spot { x, y }) }
+  }
+
+  for y in area.top..area.bottom {
+    for x in area.left..area.right {
+      if @is_solid(Spot { x, y }) { return true }
+    }
+  }
+
+  false
+}
+
+pub fn Parchment.begin_skid(edit self) {
+  claim @skids == old @skids + 1 and @before_skid == old @surface
+  claim @surface == old @surface and identical(@writing, old @writing)
+
+  @before_skid = @surface
+  @skids += 1
+}
+
+// Scrapes these spots as part of the latest skid.
+pub fn Parchment.scrape(edit self, spots: [Spot]) {
+  require spots.all(spot => spot.is_on_page())
+  claim every spot in spots {
+    @surface[spot.index()] == @before_skid[spot.index()].beneath()
+  }
+
+  claim every i in 0..spot_count {
+    @surface[i] == (old @surface)[i] or any spot in spots { spot.index() == i }
+  }
+
+  claim every i in 0..spot_count { @surface[i].depth >= (old @surface)[i].depth }
+  claim identical(self, Parchment { ..old self, surface: @surface })
+
+  for spot in spots {
+    @surface[spot.index()] = @before_skid[spot.index()].beneath()
+  }
+}
