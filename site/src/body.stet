@@ -1,0 +1,19 @@
+// The space that the hare takes up, and where on a page it fits.
+import ./grid { Area, Spot }
+import ./parchment { Parchment }
+
+// The hare is a square of this many spots a side. Its place is the square's top left spot.
+pub const size = 11
+
+pub fn body_at(place: Spot) -> Area {
+  Area { left: place.x, top: place.y, right: place.x + size, bottom: place.y + size }
+}
+
+pub fn fits(page: Parchment, place: Spot) -> Bool {
+  claim result
+    == (body_at(place).is_on_page() and every y in place.y..place.y + size {
+      every x in place.x..place.x + size { not page.is_solid(Spot { x, y }) }
+    })
+
+  body_at(place).is_on_page() and not page.has_solid_in(body_at(place))
+}

@@ -1,0 +1,184 @@
+// How the hare runs, jumps and climbs. Time goes in ticks, and speeds are in hundredths of a spot
+// a tick, so the same keys always give the same route.
+import ./body { body_at, fits }
+import ./grid { Area, Spot }
+import ./parchment { Parchment }
+
+pub const ticks_a_second = 60
+pub const fine = 100
+
+pub const top_speed = 200
+const acceleration = 14
+const braking = 24
+const gravity = 18
+const jump_speed = 360
+const fastest_fall = 450
+const climb_speed = 90
+
+// The hare takes a bump or a dip of this many spots in its stride, such as the tip of a letter.
+const stride = 4
+
+// A jump still counts this many ticks after leaving a ledge, or before landing on one.
+const leeway = 7
+
+pub table Side | sign: Int {
+  left         | -1
+  right        | 1
+}
+
+// What the player asks for in one tick.
+pub data Input { steer: Side? = none, presses_jump: Bool = false, holds_jump: Bool = false }
+
+pub type Stance = standing | airborne | climbing
+
+pub type Hare {
+  pub readonly place: Spot,
+  pub readonly stance: Stance = :standing,
+  pub readonly facing: Side = :right,
+  pub readonly speed_x: Int = 0,
+  pub readonly speed_y: Int = 0,
+  // The part of a spot that the hare has moved beyond its place.
+  pub readonly spare_x: Int = 0,
+  pub readonly spare_y: Int = 0,
+  ticks_able_to_jump: Int = 0,
+  ticks_wanting_to_jump: Int = 0,
+}
+
+pub fn Hare.new(place: Spot) -> Hare { Hare { place } }
+
+pub fn Hare.advance(edit self, page: Parchment, input: Input) {
+  claim if fits(page, old @place) { fits(page, @place) }
+
+  @steer(input.steer)
+  @rise_or_fall(input)
+  @move_across(page)
+  if input.steer is some(side) and @can_climb(page, side) {
+    @stance = :climbing
+    @speed_y = -climb_speed
+  } else if @stance == :climbing {
+    @stance = :airborne
+  }
+
+  @move_up_or_down(page)
+  @find_footing(page)
+}
+
+fn Hare.steer(edit self, steer: Side?) {
+  if steer is some(side) {
+    @facing = side
+    is_turning = @speed_x * side.sign < 0
+    @speed_x =
+      approach(@speed_x, side.sign * top_speed, if is_turning { braking } else { acceleration })
+  } else {
+    @speed_x = approach(@speed_x, 0, braking)
+  }
+}
+
+fn Hare.rise_or_fall(edit self, input: Input) {
+  @ticks_wanting_to_jump = if input.presses_jump {
+    leeway
+  } else {
+    max(@ticks_wanting_to_jump - 1, 0)
+  }
+
+  if @ticks_wanting_to_jump > 0 and @ticks_able_to_jump > 0 {
+    @stance = :airborne
+    @speed_y = -jump_speed
+    @ticks_wanting_to_jump = 0
+    @ticks_able_to_jump = 0
+  } else if @stance != :standing {
+    // Letting go of the key cuts a jump short.
+    is_cut_short = @speed_y < -climb_speed and not input.holds_jump
+    @speed_y = approach(@speed_y, fastest_fall, if is_cut_short { 2 * gravity } else { gravity })
+  }
+}
+
+// Moves to the first of these offsets at which the hare fits, and returns false if there's none.
+fn Hare.shift(edit self, page: Parchment, offsets: [(Int, Int)]) -> Bool {
+  claim if result { fits(page, @place) } else { @place == old @place }
+  claim identical(self, Hare { ..old self, place: @place })
+
+  (dx, dy) = offsets.first_where(((x, y)) => fits(page, @place.shifted(x, y))) else return false
+  @place = @place.shifted(dx, dy)
+  true
+}
+
+fn Hare.move_across(edit self, page: Parchment) {
+  distance = @spare_x + @speed_x
+  @spare_x = distance % fine
+  dx = if distance < 0 { -1 } else { 1 }
+
+  // The first step may climb a whole stride, but the rest of the tick only gets what's left of it.
+  highest = @place.y - stride
+  for _ in 0..distance.abs() / fine {
+    steps_up = List.filled_by(@place.y - highest + 1, rise => (dx, -rise))
+    if not @shift(page, steps_up) {
+      if @place.y == highest + stride { @speed_x = 0 }
+      return
+    }
+  }
+}
+
+fn Hare.move_up_or_down(edit self, page: Parchment) {
+  distance = @spare_y + @speed_y
+  @spare_y = distance % fine
+
+  // A rising hare slips round a corner that it only just clips.
+  offsets: List<(Int, Int)> = if distance > 0 {
+    [(0, 1)]
+  } else {
+    [(0, -1), (-1, -1), (1, -1), (-2, -1), (2, -1), (-3, -1), (3, -1)]
+  }
+
+  for _ in 0..distance.abs() / fine {
+    if not @shift(page, offsets) {
+      @speed_y = 0
+      return
+    }
+  }
+}
+
+// The hare scrambles up ink that it's pushing against, unless a jump is lifting it faster.
+fn Hare.can_climb(self, page: Parchment, side: Side) -> Bool {
+  if @speed_y < -climb_speed { return false }
+
+  // Once it has a grip, it keeps it across the dents in a column.
+  reach = if @stance == :climbing { stride } else { 1 }
+  body = body_at(@place)
+  beside = match side {
+    :left => Area { ..body, left: body.left - reach, right: body.left }
+    :right => Area { ..body, left: body.right, right: body.right + reach }
+  }
+
+  page.has_solid_in(beside)
+    and not fits(page, @place.shifted(side.sign * reach, -stride))
+    and page.has_solid_in(Area { ..beside, bottom: beside.bottom - stride })
+}
+
+fn Hare.find_footing(edit self, page: Parchment) {
+  if @stance == :standing { @follow_ground_down(page) }
+  if @stance != :climbing {
+    is_standing = @speed_y >= 0 and not fits(page, @place.shifted(0, 1))
+    @stance = if is_standing { :standing } else { :airborne }
+  }
+
+  if @stance == :standing {
+    @speed_y = 0
+    @spare_y = 0
+  }
+
+  @ticks_able_to_jump = if @stance == :airborne { max(@ticks_able_to_jump - 1, 0) } else { leeway }
+}
+
+fn Hare.follow_ground_down(edit self, page: Parchment) {
+  for drop in 0..=stride {
+    if not fits(page, @place.shifted(0, drop + 1)) {
+      _ = @shift(page, [(0, drop)])
+      return
+    }
+  }
+}
+
+fn approach(value: Int, target: Int, step: Int) -> Int {
+  if value < target { min(value + step, target) } else { max(value - step, target) }
+}
