@@ -1,5 +1,5 @@
-// How the hare runs, jumps and climbs. Time goes in ticks, and speeds are in hundredths of a spot
-// a tick, so the same keys always give the same route.
+// How the hare runs, jumps, climbs and skids. Time goes in ticks, and speeds are in hundredths of a
+// spot a tick, so the same keys always give the same route.
 import ./body { body_at, fits }
 import ./grid { Area, Spot }
 import ./parchment { Parchment }
@@ -15,6 +15,10 @@ const jump_speed = 360
 const fastest_fall = 450
 const climb_speed = 90
 
+const slowest_skid = 120
+const skid_friction = 5
+const shortest_skid_ticks = 14
+
 // The hare takes a bump or a dip of this many spots in its stride, such as the tip of a letter.
 const stride = 4
 
@@ -27,9 +31,14 @@ pub table Side | sign: Int {
 }
 
 // What the player asks for in one tick.
-pub data Input { steer: Side? = none, presses_jump: Bool = false, holds_jump: Bool = false }
+pub data Input {
+  steer: Side? = none,
+  presses_jump: Bool = false,
+  holds_jump: Bool = false,
+  presses_skid: Bool = false,
+}
 
-pub type Stance = standing | airborne | climbing
+pub type Stance = standing | airborne | climbing | skidding
 
 pub type Hare {
   pub readonly place: Spot,
@@ -42,17 +51,83 @@ pub type Hare {
   pub readonly spare_y: Int = 0,
   ticks_able_to_jump: Int = 0,
   ticks_wanting_to_jump: Int = 0,
+  skid_ticks: Int = 0,
+  has_skidded_in_air: Bool = false,
 }
 
 pub fn Hare.new(place: Spot) -> Hare { Hare { place } }
 
+// On the ground a skid needs a run-up. The hare lives on the page, so it can also dig its claws in
+// during a leap, but only once.
+pub fn Hare.can_skid(self) -> Bool {
+  match @stance {
+    :standing => @speed_x.abs() >= slowest_skid
+    :airborne => not @has_skidded_in_air
+    :climbing => true
+    :skidding => false
+  }
+}
+
+pub fn Hare.begin_skid(edit self) {
+  @has_skidded_in_air = @stance == :airborne
+  @stance = :skidding
+  @skid_ticks = 0
+}
+
+pub fn Hare.move_to(edit self, place: Spot) { @place = place }
+
 pub fn Hare.advance(edit self, page: Parchment, input: Input) {
   claim if fits(page, old @place) { fits(page, @place) }
 
-  @steer(input.steer)
-  @rise_or_fall(input)
+  @ticks_wanting_to_jump = if input.presses_jump {
+    leeway
+  } else {
+    max(@ticks_wanting_to_jump - 1, 0)
+  }
+
+  if @ticks_wanting_to_jump > 0 and @ticks_able_to_jump > 0 {
+    @jump()
+  } else {
+    @feel_gravity(input.holds_jump)
+  }
+
+  if @stance == :skidding { @slide(page) } else { @run(page, input.steer) }
+}
+
+fn Hare.jump(edit self) {
+  @stance = :airborne
+  @speed_y = -jump_speed
+  @ticks_wanting_to_jump = 0
+  @ticks_able_to_jump = 0
+}
+
+fn Hare.feel_gravity(edit self, holds_jump: Bool) {
+  @speed_y = match @stance {
+    :standing => 0
+    // Claws stop a fall, even though they've scraped the ground away.
+    :skidding => approach(@speed_y, 0, if @speed_y < 0 { gravity } else { 2 * gravity })
+    // Letting go of the key cuts a jump short.
+    _ if @speed_y < -climb_speed and not holds_jump => @speed_y + 2 * gravity
+    else => approach(@speed_y, fastest_fall, gravity)
+  }
+}
+
+fn Hare.slide(edit self, page: Parchment) {
+  claim if fits(page, old @place) { fits(page, @place) }
+
+  @skid_ticks += 1
+  @speed_x = approach(@speed_x, 0, skid_friction)
   @move_across(page)
-  if input.steer is some(side) and @can_climb(page, side) {
+  @move_up_or_down(page)
+  if @speed_x == 0 and @speed_y == 0 and @skid_ticks >= shortest_skid_ticks { @stance = :airborne }
+}
+
+fn Hare.run(edit self, page: Parchment, steer: Side?) {
+  claim if fits(page, old @place) { fits(page, @place) }
+
+  @steer(steer)
+  @move_across(page)
+  if steer is some(side) and @can_climb(page, side) {
     @stance = :climbing
     @speed_y = -climb_speed
   } else if @stance == :climbing {
@@ -71,25 +146,6 @@ fn Hare.steer(edit self, steer: Side?) {
       approach(@speed_x, side.sign * top_speed, if is_turning { braking } else { acceleration })
   } else {
     @speed_x = approach(@speed_x, 0, braking)
-  }
-}
-
-fn Hare.rise_or_fall(edit self, input: Input) {
-  @ticks_wanting_to_jump = if input.presses_jump {
-    leeway
-  } else {
-    max(@ticks_wanting_to_jump - 1, 0)
-  }
-
-  if @ticks_wanting_to_jump > 0 and @ticks_able_to_jump > 0 {
-    @stance = :airborne
-    @speed_y = -jump_speed
-    @ticks_wanting_to_jump = 0
-    @ticks_able_to_jump = 0
-  } else if @stance != :standing {
-    // Letting go of the key cuts a jump short.
-    is_cut_short = @speed_y < -climb_speed and not input.holds_jump
-    @speed_y = approach(@speed_y, fastest_fall, if is_cut_short { 2 * gravity } else { gravity })
   }
 }
 
@@ -167,7 +223,12 @@ fn Hare.find_footing(edit self, page: Parchment) {
     @spare_y = 0
   }
 
-  @ticks_able_to_jump = if @stance == :airborne { max(@ticks_able_to_jump - 1, 0) } else { leeway }
+  if @stance == :airborne {
+    @ticks_able_to_jump = max(@ticks_able_to_jump - 1, 0)
+  } else {
+    @ticks_able_to_jump = leeway
+    @has_skidded_in_air = false
+  }
 }
 
 fn Hare.follow_ground_down(edit self, page: Parchment) {

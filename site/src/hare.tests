@@ -80,3 +80,33 @@ test "a thin line stops the fastest fall, and a jump from below" {
   hold(edit hare, page, Input { holds_jump: true }, 60)
   expect hare.place == Spot { x: 0, y: 289 }
 }
+
+test "a skid needs a run-up, and slides to a stop whatever is held" {
+  page = page_of(newest: [ground])
+  var hare = Hare(on_ground)
+  expect not hare.can_skid()
+  hold(edit hare, page, run_right, 30)
+  expect hare.can_skid()
+  start = hare.place.x
+  hare.begin_skid()
+  hold(edit hare, page, run_right, 39)
+  expect hare.stance == :skidding and not hare.can_skid()
+  hare.advance(page, run_right)
+  expect hare.speed_x == 0 and hare.place.x - start == 39 and hare.stance != :skidding
+}
+
+test "a leap has one skid in it, which gains no height" {
+  page = page_of(newest: [ground])
+  var hare = Hare(on_ground)
+  hare.advance(page, Input {})
+  hare.advance(page, Input { presses_jump: true, holds_jump: true })
+  expect hare.can_skid()
+  hare.begin_skid()
+  while hare.stance != :standing {
+    expect not hare.can_skid() and on_ground.y - hare.place.y <= 37
+    hare.advance(page, Input { presses_jump: hare.stance == :skidding, holds_jump: true })
+  }
+
+  hare.advance(page, Input { presses_jump: true })
+  expect hare.can_skid()
+}
