@@ -1,6 +1,6 @@
 // How the hare runs, jumps, climbs and skids. Time goes in ticks, and speeds are in hundredths of a
 // spot a tick, so the same keys always give the same route.
-import ./body { body_at, fits }
+import ./body { body_at, fits, is_clear }
 import ./grid { Area, Spot }
 import ./parchment { Parchment }
 
@@ -51,6 +51,8 @@ pub type Hare {
   pub readonly spare_y: Int = 0,
   ticks_able_to_jump: Int = 0,
   ticks_wanting_to_jump: Int = 0,
+  // This outlasts the speed, since a finger takes a moment to go from one key to another.
+  momentum: Int = 0,
   skid_ticks: Int = 0,
   has_skidded_in_air: Bool = false,
 }
@@ -61,7 +63,7 @@ pub fn Hare.new(place: Spot) -> Hare { Hare { place } }
 // during a leap, but only once.
 pub fn Hare.can_skid(self) -> Bool {
   match @stance {
-    :standing => @speed_x.abs() >= slowest_skid
+    :standing => @momentum.abs() >= slowest_skid
     :airborne => not @has_skidded_in_air
     :climbing => true
     :skidding => false
@@ -69,6 +71,8 @@ pub fn Hare.can_skid(self) -> Bool {
 }
 
 pub fn Hare.begin_skid(edit self) {
+  if @stance == :standing { @speed_x = @momentum }
+  @momentum = 0
   @has_skidded_in_air = @stance == :airborne
   @stance = :skidding
   @skid_ticks = 0
@@ -77,7 +81,7 @@ pub fn Hare.begin_skid(edit self) {
 pub fn Hare.move_to(edit self, place: Spot) { @place = place }
 
 pub fn Hare.advance(edit self, page: Parchment, input: Input) {
-  claim if fits(page, old @place) { fits(page, @place) }
+  claim if is_clear(page, old @place) { is_clear(page, @place) }
 
   @ticks_wanting_to_jump = if input.presses_jump {
     leeway
@@ -113,7 +117,7 @@ fn Hare.feel_gravity(edit self, holds_jump: Bool) {
 }
 
 fn Hare.slide(edit self, page: Parchment) {
-  claim if fits(page, old @place) { fits(page, @place) }
+  claim if is_clear(page, old @place) { is_clear(page, @place) }
 
   @skid_ticks += 1
   @speed_x = approach(@speed_x, 0, skid_friction)
@@ -123,10 +127,11 @@ fn Hare.slide(edit self, page: Parchment) {
 }
 
 fn Hare.run(edit self, page: Parchment, steer: Side?) {
-  claim if fits(page, old @place) { fits(page, @place) }
+  claim if is_clear(page, old @place) { is_clear(page, @place) }
 
   @steer(steer)
   @move_across(page)
+  @momentum = if steer is none { approach(@momentum, 0, skid_friction) } else { @speed_x }
   if steer is some(side) and @can_climb(page, side) {
     @stance = :climbing
     @speed_y = -climb_speed
@@ -151,7 +156,7 @@ fn Hare.steer(edit self, steer: Side?) {
 
 // Moves to the first of these offsets at which the hare fits, and returns false if there's none.
 fn Hare.shift(edit self, page: Parchment, offsets: [(Int, Int)]) -> Bool {
-  claim if result { fits(page, @place) } else { @place == old @place }
+  claim if result { is_clear(page, @place) } else { @place == old @place }
   claim identical(self, Hare { ..old self, place: @place })
 
   (dx, dy) = offsets.first_where(((x, y)) => fits(page, @place.shifted(x, y))) else return false

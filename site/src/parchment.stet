@@ -1,6 +1,6 @@
 // A page that has been written on three times: which layer each spot shows, what's solid there,
 // and how a skid wears it down.
-import ./grid { Area, Spot, spot_count }
+import ./grid { Area, Spot, height, spot_count, width }
 
 // The layers, from the surface down.
 pub table Layer | depth: Int {
@@ -53,19 +53,25 @@ pub fn Parchment.layer_at(self, spot: Spot) -> Layer {
   @surface[spot.index()]
 }
 
+// Whether a spot has ink in the one layer that it shows.
+pub spec fn Parchment.shows_ink(self, x: Int, y: Int) -> Bool {
+  i = y * width + x
+  0 <= x < width and 0 <= y < height and match @surface[i] {
+    :newest => @writing.newest[i]
+    :middle => @writing.middle[i]
+    :oldest => @writing.oldest[i]
+  }
+}
+
 pub fn Parchment.is_solid(self, spot: Spot) -> Bool {
-  // Ink that's buried, or has been scraped away, stops nothing.
-  claim result
-    == (spot.is_on_page() and any layer: Layer {
-      @surface[spot.index()] == layer and @writing.has_ink(layer, spot)
-    })
+  claim result == @shows_ink(spot.x, spot.y)
 
   spot.is_on_page() and @writing.has_ink(@layer_at(spot), spot)
 }
 
 pub fn Parchment.has_solid_in(self, area: Area) -> Bool {
   claim result == any y in area.top..area.bottom {
-    any x in area.left..area.right { @is_solid(Spot { x, y }) }
+    any x in area.left..area.right { @shows_ink(x, y) }
   }
 
   for y in area.top..area.bottom {

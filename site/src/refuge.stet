@@ -1,5 +1,5 @@
 // Where the hare goes when a skid uncovers ink on top of it, or closes ink in around it.
-import ./body { body_at, fits }
+import ./body { body_at, fits, is_clear }
 import ./grid { Spot }
 import ./parchment { Layer, Parchment, Writing }
 
@@ -21,7 +21,7 @@ pub fn is_bare(writing: Writing, place: Spot) -> Bool {
 // The nearest place that's clear of ink and isn't a trap, or else `home`.
 pub fn refuge(page: Parchment, place: Spot, home: Spot) -> Spot {
   proved require is_bare(page.writing, home)
-  claim fits(page, result)
+  claim is_clear(page, result)
   claim is_free(page, result) or result == home
   claim if is_free(page, place) { result == place }
 

@@ -1,0 +1,126 @@
+// One run across a page: the hare, the wear that it leaves, and the pieces that it gathers on the
+// way to the initial.
+import ./body { body_at, is_clear }
+import ./grid { Area, Spot, spot_count }
+import ./hare { Hare, Input }
+import ./parchment { Layer, Parchment }
+import ./refuge { is_bare, is_free, refuge }
+import ./swath
+
+// A piece is gathered when the hare comes within this many spots of it.
+const piece_reach = 6
+
+// The trail gets a point each time the hare has moved this many spots.
+const trail_spacing = 3
+
+// Where a run starts and ends, and where each layer's piece lies, from the newest down.
+pub data Course { home: Spot, initial: Area, pieces: [Spot; 3] }
+
+pub fn Course.piece(self, layer: Layer) -> Spot { @pieces[layer.depth] }
+
+pub type Game {
+  pub readonly course: Course,
+  pub readonly page: Parchment,
+  pub readonly hare: Hare,
+  pub readonly gathered: List<Layer> = [],
+  pub readonly is_won: Bool = false,
+  pub readonly trail: List<Spot>,
+  last_footing: Spot,
+}
+  // The hare is never inside ink that shows.
+  claim is_clear(@page, @hare.place)
+  claim is_bare(@page.writing, @course.home)
+  // The initial takes a piece of every layer, and no piece comes out of a layer that's buried.
+  claim if @is_won {
+    every layer: Layer { @gathered.has(layer) }
+  }
+  claim every layer in @gathered { is_uncovered(@page, @course, layer) }
+
+pub fn Game.new(take page: Parchment, course: Course) -> Game {
+  require is_bare(page.writing, course.home)
+
+  Game { course, page, hare: Hare(course.home), trail: [course.home], last_footing: course.home }
+}
+
+// A piece lies loose once its layer has shown, so scraping too deep can't lose it.
+pub fn is_uncovered(page: Parchment, course: Course, layer: Layer) -> Bool {
+  spot = course.piece(layer)
+  spot.is_on_page() and page.layer_at(spot).depth >= layer.depth
+}
+
+pub fn Game.has_every_piece(self) -> Bool { Layer.all.all(layer => @gathered.has(layer)) }
+
+pub fn Game.is_at_initial(self) -> Bool { body_at(@hare.place).overlaps(@course.initial) }
+
+pub fn Game.tick(edit self, input: Input) {
+  // Wear is measured from the start of a skid, and that starts afresh only when a new one begins.
+  claim if @page.skids == old @page.skids {
+    @page.before_skid == old @page.before_skid
+  } else {
+    @page.skids == old @page.skids + 1
+      and @page.before_skid == old @page.surface
+      and input.presses_skid
+      and old @hare.stance != :skidding
+  }
+
+  // Only a skid changes the page, and nothing that's scraped away comes back.
+  claim @page.surface == old @page.surface or @hare.stance == :skidding
+  claim every i in 0..spot_count { @page.surface[i].depth >= (old @page.surface)[i].depth }
+  claim identical(@page.writing, old @page.writing)
+
+  // Whatever a skid uncovers, it leaves the hare with a way out, or at home.
+  claim if @page.surface != old @page.surface {
+    is_free(@page, @hare.place) or @hare.place == @course.home
+  }
+
+  claim if not old @is_won { @is_won == (@has_every_piece() and @is_at_initial()) }
+  claim if old @is_won { identical(self, old self) }
+
+  if @is_won { return }
+  was_skidding = @hare.stance == :skidding
+  @hare.advance(@page, input)
+  if @hare.stance == :standing { @last_footing = @hare.place }
+  if input.presses_skid and not was_skidding and @hare.can_skid() {
+    @hare.begin_skid()
+    @page.begin_skid()
+  }
+
+  if @hare.stance == :skidding { scrape_under(edit @hare, edit @page, @course.home) }
+  @gather_pieces()
+  @extend_trail()
+  @is_won = @has_every_piece() and @is_at_initial()
+}
+
+fn scrape_under(edit hare: Hare, edit page: Parchment, home: Spot) {
+  proved require is_bare(page.writing, home)
+
+  page.scrape(swath.spots_around(body_at(hare.place).center()))
+  hare.move_to(refuge(page, hare.place, home))
+}
+
+fn Game.gather_pieces(edit self) {
+  claim every layer: Layer {
+    @gathered.has(layer) == ((old @gathered).has(layer) or old @can_gather(layer))
+  }
+
+  claim identical(self, Game { ..old self, gathered: @gathered })
+
+  @gathered += Layer.all.filter(layer => not @gathered.has(layer) and @can_gather(layer))
+}
+
+fn Game.can_gather(self, layer: Layer) -> Bool {
+  is_uncovered(@page, @course, layer)
+    and body_at(@hare.place).overlaps(Area.around(@course.piece(layer), piece_reach))
+}
+
+fn Game.extend_trail(edit self) {
+  place = @hare.place
+  is_near = @trail.last() is some(last)
+    and (place.x - last.x).abs() + (place.y - last.y).abs() < trail_spacing
+  if not is_near { @trail.push(place) }
+}
+
+// Puts the hare at rest where it last stood, for a player who has taken back a skid.
+pub fn Game.return_to_footing(edit self) {
+  @hare = Hare(refuge(@page, @last_footing, @course.home))
+}

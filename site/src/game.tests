@@ -1,0 +1,125 @@
+import ./hare { Side }
+import ./samples { block, page_of }
+
+const line = block(0, 200, 540, 210)
+const floor = block(0, 300, 540, 310)
+const run_right = Input { steer: :right }
+
+// The pieces lie along the floor, and then comes the initial.
+const course = Course {
+  home: Spot { x: 20, y: 189 },
+  initial: block(400, 270, 430, 300),
+  pieces: [Spot { x: 100, y: 295 }, Spot { x: 200, y: 295 }, Spot { x: 300, y: 295 }],
+}
+
+fn hold(edit game: Game, input: Input, ticks: Int) {
+  for _ in 0..ticks { game.tick(input) }
+}
+
+fn skid_from(edit game: Game, x: Int) {
+  side: Side = if game.hare.place.x < x { :right } else { :left }
+  while (x - game.hare.place.x) * side.sign > 0 { game.tick(Input { steer: side }) }
+  game.tick(Input { steer: side, presses_skid: true })
+  hold(edit game, Input {}, 90)
+}
+
+fn on_floor() -> Game {
+  page = page_of(newest: [floor], middle: [floor], oldest: [floor])
+  Game(page, Course { ..course, home: Spot { x: 20, y: 289 } })
+}
+
+test "a skid opens a hole in the line, and the hare drops through it" {
+  var game = Game(page_of(newest: [line, floor]), course)
+  skid_from(edit game, 100)
+  expect game.hare.place.y == 289 and game.page.skids == 1
+  expect not game.page.has_solid_in(block(97, 200, 157, 210))
+  expect game.page.is_solid(Spot { x: 80, y: 200 }) and game.page.is_solid(Spot { x: 175, y: 200 })
+  expect not game.page.surface.has(:oldest)
+}
+
+test "pressing skid while standing still does nothing" {
+  var game = Game(page_of(newest: [line]), course)
+  hold(edit game, Input { presses_skid: true }, 10)
+  expect game.page.skids == 0 and game.page.surface.all(layer => layer == :newest)
+}
+
+test "pressing again in the middle of a skid doesn't scrape deeper" {
+  var game = on_floor()
+  hold(edit game, run_right, 30)
+  hold(edit game, Input { presses_skid: true }, 38)
+  expect game.page.skids == 1 and not game.page.surface.has(:oldest)
+}
+
+test "a skid still works just after the run key is let go" {
+  (pause, skids) = each((10, 1), (30, 0))
+  var game = on_floor()
+  hold(edit game, run_right, 30)
+  hold(edit game, Input {}, pause)
+  game.tick(Input { presses_skid: true })
+  expect game.page.skids == skids
+}
+
+test "jumping out of a skid ends it before another can begin" {
+  var game = on_floor()
+  hold(edit game, run_right, 30)
+  game.tick(Input { presses_skid: true })
+  game.tick(Input { presses_skid: true, presses_jump: true })
+  expect game.page.skids == 1 and game.hare.stance == :airborne
+}
+
+test "ink that appears where the hare is lifts it on top" {
+  var game = Game(page_of(newest: [line], middle: [block(60, 192, 540, 198)]), course)
+  skid_from(edit game, 100)
+  expect game.hare.place == Spot { x: 141, y: 181 } and game.hare.stance == :standing
+}
+
+test "the initial stays shut until each layer has given its piece" {
+  var game = on_floor()
+  hold(edit game, run_right, 200)
+  expect game.is_at_initial() and game.gathered == [:newest] and not game.is_won
+  skid_from(edit game, 320)
+  expect game.gathered == [:newest]
+  skid_from(edit game, 220)
+  expect game.gathered == [:newest, :middle]
+  skid_from(edit game, 280)
+  expect game.gathered == [:newest, :middle, :oldest] and not game.is_won
+  hold(edit game, run_right, 200)
+  expect game.is_won and game.is_at_initial()
+}
+
+test "the hare goes back to where it last stood" {
+  var game = on_floor()
+  hold(edit game, Input {}, 1)
+  hold(edit game, Input { steer: :right, presses_jump: true, holds_jump: true }, 20)
+  game.return_to_footing()
+  expect game.hare == Hare(Spot { x: 20, y: 289 })
+}
+
+type Blot { layer: Layer, x: u8, y: u8, wide: u8, high: u8 }
+
+fn blots_of(blots: [Blot], layer: Layer) -> List<Area> {
+  blots.filter(blot => blot.layer == layer).map(blot => {
+    (x, y) = (35 + Int(blot.x), 150 + Int(blot.y) % 50)
+    block(x, y, x + Int(blot.wide) % 40 + 1, y + Int(blot.high) % 40 + 1)
+  })
+}
+
+// This watches from outside, by the hare's stance, and not by the page's own record of a skid.
+test "no skid takes two layers from a spot" (blots: [Blot], inputs: [Input]) {
+  page = page_of(
+    newest: blots_of(blots, :newest) + [line],
+    middle: blots_of(blots, :middle),
+    oldest: blots_of(blots, :oldest),
+  )
+
+  var game = Game(page, course), before = page.surface
+  hold(edit game, run_right, 15)
+  for input in inputs[..min(inputs.size, 12)] {
+    for _ in 0..12 {
+      if game.hare.stance != :skidding { before = game.page.surface }
+      game.tick(input)
+    }
+
+    expect every i in 0..spot_count { 0 <= game.page.surface[i].depth - before[i].depth <= 1 }
+  }
+}
