@@ -20,7 +20,11 @@ const skid_friction = 5
 const shortest_skid_ticks = 14
 
 // The hare takes a bump or a dip of this many spots in its stride, such as the tip of a letter.
-const stride = 4
+const stride = 5
+
+// A rising hare slips round a corner that it clips by a stride or less.
+const steps_round_corner: List<(Int, Int)> =
+  List.filled_by(2 * stride + 1, i => (i - stride, -1)).sorted_by(step => step.0.abs())
 
 // A jump still counts this many ticks after leaving a ledge, or before landing on one.
 const leeway = 7
@@ -184,13 +188,7 @@ fn Hare.move_up_or_down(edit self, page: Parchment) {
   distance = @spare_y + @speed_y
   @spare_y = distance % fine
 
-  // A rising hare slips round a corner that it only just clips.
-  offsets: List<(Int, Int)> = if distance > 0 {
-    [(0, 1)]
-  } else {
-    [(0, -1), (-1, -1), (1, -1), (-2, -1), (2, -1), (-3, -1), (3, -1)]
-  }
-
+  offsets: List<(Int, Int)> = if distance > 0 { [(0, 1)] } else { steps_round_corner }
   for _ in 0..distance.abs() / fine {
     if not @shift(page, offsets) {
       @speed_y = 0
@@ -199,7 +197,7 @@ fn Hare.move_up_or_down(edit self, page: Parchment) {
   }
 }
 
-// The hare scrambles up ink that it's pushing against, unless a jump is lifting it faster.
+// The hare scrambles up ink that it can't step onto, unless a jump is lifting it faster.
 fn Hare.can_climb(self, page: Parchment, side: Side) -> Bool {
   if @speed_y < -climb_speed { return false }
 
@@ -212,8 +210,7 @@ fn Hare.can_climb(self, page: Parchment, side: Side) -> Bool {
   }
 
   page.has_solid_in(beside)
-    and not fits(page, @place.shifted(side.sign * reach, -stride))
-    and page.has_solid_in(Area { ..beside, bottom: beside.bottom - stride })
+    and every rise in 0..=stride { not fits(page, @place.shifted(side.sign * reach, -rise)) }
 }
 
 fn Hare.find_footing(edit self, page: Parchment) {
