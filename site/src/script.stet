@@ -88,6 +88,17 @@ pub fn Track.point(self, along: F64, across: F64) -> Point {
   }
 }
 
+// The same track, with this much taken off each end.
+pub fn Track.shortened(self, length: F64) -> Track {
+  match self {
+    :straight(_, _) => :straight(@point(length, 0.0), @point(@length() - length, 0.0))
+    :arc(center, radius, from, to) => {
+      degrees = (length / radius).to_degrees()
+      :arc(center, radius, from + degrees, to - degrees)
+    }
+  }
+}
+
 data Letter { paths: List<List<Point>>, width: F64 }
 
 // Fills the track with words, stretched a little so that they end where it does.
