@@ -11,7 +11,7 @@ import ./swath { fray }
 // Every scribe inked the same rule along the foot of the page, so there's always a floor.
 const foot = 344.0
 
-// An oval that was worn through to a layer before the hare came.
+// A patch that was worn through to a layer before the hare came.
 pub data Patch { center: Point, wide: F64, high: F64, layer: Layer }
 
 pub data Leaf {
@@ -64,9 +64,9 @@ fn Leaf.surface(self) -> Surface {
 
 fn Patch.covers(self, spot: Spot) -> Bool {
   (x, y) = (F64(spot.x), F64(spot.y))
-  across = ((x - @center.x).abs() + F64(fray(spot.y)) + 4.0 * (y / 6.0).sin()) / (@wide / 2.0)
-  down = (y - @center.y + 2.5 * (x / 11.0).sin()) / (@high / 2.0)
-  across * across + down * down <= 1.0
+  across = ((x - @center.x).abs() + F64(fray(spot.y)) + 3.0 * (y / 4.0).sin()) / (@wide / 2.0)
+  down = (y - @center.y + 1.6 * (x / 7.0).sin() + 0.07 * (x - @center.x)) / (@high / 2.0)
+  across.powi(4) + down.powi(4) <= 1.0
 }
 
 // Lines of the book hand, whose letters have their tops at these heights.

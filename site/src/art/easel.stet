@@ -1,0 +1,42 @@
+// What all the drawings share. They measure in spots, and the brush's transform makes those pixels.
+import browser
+import math { tau }
+import ../grid { height, width }
+import ../pen { Point }
+
+pub type Brush = CanvasRenderingContext2D
+
+pub const pixels_per_spot = 4
+
+// A brush for a new canvas, out of sight, that holds one whole page.
+pub fn new_page_brush(scale: Int = pixels_per_spot) -> Brush {
+  canvas = document.create_element("canvas")
+  canvas.width = width * scale
+  canvas.height = height * scale
+  brush = canvas.get_context("2d") else panic("a new canvas has a 2D context")
+  brush.scale(scale, scale)
+  brush.line_cap = :round
+  brush.line_join = :round
+  brush
+}
+
+pub fn trace_path(brush: Brush, points: [Point]) {
+  brush.begin_path()
+  for point in points { brush.line_to(point.x, point.y) }
+}
+
+pub fn fill_disc(brush: Brush, x: F64, y: F64, radius: F64, color: Str) {
+  brush.fill_style = color
+  brush.begin_path()
+  brush.arc(x, y, radius, 0, tau)
+  brush.fill()
+}
+
+// A disc of a color, given as "red green blue", that fades to nothing at its edge.
+pub fn fill_glow(brush: Brush, x: F64, y: F64, radius: F64, rgb: Str, strength: F64) {
+  glow = brush.create_radial_gradient(x, y, 0, x, y, radius)
+  glow.add_color_stop(0, "rgb({rgb} / {strength})")
+  glow.add_color_stop(1, "rgb({rgb} / 0)")
+  brush.fill_style = glow
+  brush.fill_rect(x - radius, y - radius, 2.0 * radius, 2.0 * radius)
+}

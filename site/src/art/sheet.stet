@@ -1,0 +1,76 @@
+// The picture of the worn page. Each spot is copied from the painting of the one layer that it
+// shows, and only the spots that have changed are copied again.
+import browser
+import ../grid { Area, Spot, height, whole_page, width }
+import ../leaf { Leaf }
+import ../parchment { Layer, Surface }
+import ./easel { Brush, new_page_brush }
+import ./vellum { paint_layer }
+
+pub type Sheet { layers: List<HTMLCanvasElement>, brush: Brush, painted: Surface }
+
+pub fn Sheet.new(leaf: Leaf, surface: Surface, seed: Int) -> Sheet {
+  layers = Layer.all.map(layer => paint_layer(layer, leaf.strokes(layer), seed))
+  sheet = Sheet { layers, brush: new_page_brush(), painted: surface }
+  sheet.repaint(whole_page)
+  sheet
+}
+
+pub fn Sheet.worn(self) -> HTMLCanvasElement { @brush.canvas }
+
+pub fn Sheet.layer(self, layer: Layer) -> HTMLCanvasElement { @layers[layer.depth] }
+
+pub fn Sheet.show(edit self, surface: Surface) {
+  changed = changed_area(@painted, surface) else return
+  @painted = surface
+
+  // A spot's shadow falls on the row below it.
+  @repaint(Area { ..changed, bottom: changed.bottom + 1 }.clipped())
+}
+
+fn changed_area(before: Surface, after: Surface) -> Area? {
+  var left = width, top = height, right = 0, bottom = 0
+  for y in 0..height {
+    for x in 0..width {
+      if before[y * width + x] == after[y * width + x] { continue }
+      (left, top) = (min(left, x), min(top, y))
+      (right, bottom) = (max(right, x + 1), y + 1)
+    }
+  }
+
+  if left < right { Area { left, top, right, bottom } } else { none }
+}
+
+fn Sheet.repaint(self, area: Area) {
+  for layer in Layer.all {
+    @brush.save()
+    trace_spots(@brush, area, 1.0, spot => @painted[spot.index()] == layer)
+    @brush.clip()
+    @brush.draw_image(@layer(layer), 0, 0, width, height)
+    @brush.restore()
+  }
+
+  // The torn edge of a layer casts a thin shadow on what's been uncovered.
+  trace_spots(@brush, area, 0.5, spot => {
+    spot.y > 0 and @painted[spot.index() - width].depth < @painted[spot.index()].depth
+  })
+
+  @brush.fill_style = "rgb(104 66 24 / 0.26)"
+  @brush.fill()
+}
+
+// Makes a path of the chosen spots, with one rectangle for each run of them along a row.
+fn trace_spots(brush: Brush, area: Area, thickness: F64, is_chosen: fn(Spot) -> Bool) {
+  brush.begin_path()
+  for y in area.top..area.bottom {
+    var run = 0
+    for x in area.left..=area.right {
+      if x < area.right and is_chosen(Spot { x, y }) {
+        run += 1
+      } else if run > 0 {
+        brush.rect(x - run, y, run, thickness)
+        run = 0
+      }
+    }
+  }
+}
