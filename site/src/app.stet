@@ -1,22 +1,17 @@
-import browser
-import ./art/sheet { Sheet }
-import ./book { Folio }
+// A game in which a hare skids along lines of script, and scrapes its way to older writing.
+import ./controls { control_for }
+import ./session
+import ./stage { Stage }
 
-fn draw(canvas: HTMLCanvasElement) {
-  brush = canvas.get_context("2d") else return
-  leaf = Folio.wheel.leaf()
-  sheet = Sheet(leaf, leaf.new_game().page.surface, 0)
-  brush.draw_image(sheet.worn(), 0, 0, canvas.width, canvas.height)
+fn hear_key(event: KeyEvent) {
+  if event.ctrl or event.meta or event.alt { return }
+  control = control_for(event.code) else return
+  event.prevent_default()
+  session.press(event.code, control)
 }
 
 view Page() {
-  <main>
-    <canvas
-      width="1080"
-      height="720"
-      role="img"
-      aria-label="The page"
-      on.mount={draw(element)}
-    ></canvas>
+  <main class="desk" on.keydown={hear_key(event)} on.keyup={session.release(event.code)}>
+    <div class="lectern"><Stage/></div>
   </main>
 }

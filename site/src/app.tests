@@ -1,7 +1,14 @@
-import test_tabs { css, open_tab }
+import test_tabs { css, open_tab, wait }
 
-test "the page is painted, with the dark rule along its foot" with test_tabs {
+with test_tabs
+
+test "a skid scrapes the page where the hare ran" {
   tab = open_tab("/")
-  expect tab.color_at(css("canvas"), 500.0, 688.0).r < 60
-  expect tab.color_at(css("canvas"), 500.0, 670.0).r > 180
+  wait(500ms)
+  expect tab.color_at(css("canvas"), 200.0, 450.0).b < 165
+  tab.key_down("right")
+  wait(500ms)
+  tab.press("down")
+  wait(1s)
+  expect tab.color_at(css("canvas"), 200.0, 450.0).b > 165
 }

@@ -1,0 +1,55 @@
+// The canvas, and the loop that plays and draws the game on it.
+import browser
+import ./art/creature { draw_hare }
+import ./art/easel { Brush }
+import ./art/pose { Pose }
+import ./art/sheet { Sheet }
+import ./grid { height, width }
+import ./session
+
+// A hidden tab gets no frames, so a long gap counts as a short one.
+const longest_frame_ms = 100.0
+
+pub view Stage() {
+  <canvas
+    id="stage"
+    tabindex="0"
+    role="img"
+    aria-label="A hare on a page of writing"
+    on.mount={await play(element)}
+  ></canvas>
+}
+
+fn play(canvas: HTMLCanvasElement) {
+  brush = canvas.get_context("2d") else return
+  var sheet = Sheet(session.leaf, session.game.page.surface, Int(session.folio))
+  var pose = Pose(session.game.hare)
+  var last_frame = await Window.next_frame()
+  loop {
+    now = await Window.next_frame()
+    ms = min(now - last_frame, longest_frame_ms)
+    last_frame = now
+    session.pass_time(ms)
+    pose.follow(session.game.hare, ms / 1000.0)
+    sheet.show(session.game.page.surface)
+    fit_to_screen(brush)
+    brush.draw_image(sheet.worn(), 0, 0, width, height)
+    draw_hare(brush, pose)
+  }
+}
+
+fn fit_to_screen(brush: Brush) {
+  canvas = brush.canvas
+  ratio = min(window.device_pixel_ratio, 2.0)
+  across = (F64(canvas.client_width) * ratio).to_int_clamped(1, 4096)
+  down = (F64(canvas.client_height) * ratio).to_int_clamped(1, 4096)
+  if canvas.width != across or canvas.height != down {
+    canvas.width = across
+    canvas.height = down
+  }
+
+  scale = F64(across) / F64(width)
+  brush.set_transform(scale, 0, 0, scale, 0, 0)
+  brush.line_cap = :round
+  brush.line_join = :round
+}
