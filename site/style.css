@@ -2,4 +2,76 @@
 
 @palette { color: #d9a531; gray: warm }
 
-#stage { display: block; width: 1080px; aspect-ratio: 3 / 2 }
+:root {
+  color-scheme: dark;
+  --font-sans: "Iowan Old Style", "Palatino Linotype", Palatino, "Book Antiqua", Georgia, serif;
+  --font-heading: var(--font-sans);
+  --font-size: 16px;
+  --radius: 4px;
+  --cream: #f1e3c3;
+  --faded: #bba886;
+  --gold: #e0b04a;
+  --edge: #4b3826;
+}
+
+/* The page is as large as the window allows, with the panel beside it. */
+.desk {
+  --panel: 15rem;
+  display: grid;
+  grid-template:
+    "lectern title" auto
+    "lectern panel" auto / minmax(0, calc((100dvh - 6.5rem) * 1.5)) var(--panel);
+  gap: 1rem 1.5rem;
+  place-content: center;
+  min-height: 100dvh;
+  padding: 1.25rem 1.25rem 0.75rem;
+  color: var(--cream);
+  background: radial-gradient(ellipse 75% 75% at 42% 48%, #3d2a1b, #17100b);
+}
+
+.title { grid-area: title; align-self: end }
+.title h1 { font-size: 1.65rem; font-weight: 400; line-height: 1.1; letter-spacing: 0 }
+.title h1::first-letter { color: #ee5a3c; font-size: 1.35em; font-weight: 700 }
+.title p { margin-top: 0.5rem; color: var(--faded); font-size: 0.92rem; line-height: 1.35 }
+
+.lectern { grid-area: lectern; align-self: center; position: relative }
+
+#stage {
+  display: block;
+  width: 100%;
+  aspect-ratio: 3 / 2;
+  border-radius: 3px;
+  outline: none;
+  background: #e2ca98;
+  box-shadow: 2px 3px 0 #b39a6a, 4px 6px 0 #85704a, 0 1rem 3rem #000a;
+}
+
+.caption { display: flex; gap: 1.5rem; justify-content: space-between; min-height: 3.5rem; padding-top: 1.1rem }
+.advice { font-size: 1.15rem; font-style: italic; line-height: 1.25 }
+.tally { color: var(--faded); white-space: nowrap }
+
+.panel { grid-area: panel; display: grid; gap: 1rem; align-content: start }
+
+.layers { display: grid; gap: 0.35rem; margin: 0; padding: 0; list-style: none }
+.layer { display: flex; gap: 0.75rem; align-items: center; padding: 0.35rem 0.7rem; line-height: 1.2 }
+.layer b { display: block; font-weight: 400 }
+.layer small { color: var(--faded) }
+.layer.gathered small { color: var(--gold) }
+
+.shard {
+  flex: none;
+  width: 1.2rem;
+  height: 1.5rem;
+  clip-path: polygon(50% 0, 100% 35%, 90% 82%, 42% 100%, 0 64%, 13% 22%);
+  background: linear-gradient(125deg, #fff8 38%, transparent 38%), currentColor;
+  opacity: 0.4;
+  transition: opacity 0.4s, scale 0.4s;
+}
+
+.gathered .shard { opacity: 1; scale: 1.2 }
+
+.keys { display: grid; gap: 0.4rem; font-size: 0.92rem }
+.keys div { display: flex; align-items: center }
+.keys dt { flex: 0 0 5.4rem; display: flex; gap: 0.2rem }
+.keys dd { margin: 0; color: var(--faded) }
+kbd { min-width: 1.5rem; border: 1px solid var(--edge); background: #2a1d13; color: var(--cream); font: 0.8rem/1.4 system-ui, sans-serif; text-align: center }

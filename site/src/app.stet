@@ -1,4 +1,6 @@
 // A game in which a hare skids along lines of script, and scrapes its way to older writing.
+import ./advice { advice }
+import ./panel
 import ./controls { control_for }
 import ./session
 import ./stage { Stage }
@@ -11,7 +13,21 @@ fn hear_key(event: KeyEvent) {
 }
 
 view Page() {
-  <main class="desk" on.keydown={hear_key(event)} on.keyup={session.release(event.code)}>
-    <div class="lectern"><Stage/></div>
+  <main class="desk dark" on.keydown={hear_key(event)} on.keyup={session.release(event.code)}>
+    <header class="title">
+      <h1>"Skidding Through the Parchment"</h1>
+      <p>"This page was written three times. Bring a color from each layer to the initial."</p>
+    </header>
+    <div class="lectern">
+      <Stage/>
+      <div class="caption">
+        <p class="advice" role="status">{advice(session.game)}</p>
+        <p class="tally">{session.game.page.skids.with_noun("skid", "skids")}</p>
+      </div>
+    </div>
+    <aside class="panel">
+      <panel.Layers/>
+      <panel.Keys/>
+    </aside>
   </main>
 }

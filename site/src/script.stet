@@ -8,19 +8,19 @@ import ./pen { Point, Stroke, at, broad_strokes, paths_of }
 // stride.
 const book_letters: List<Text> = [
   "0,2 1,1 2,2 2,8 3,9 4,8 | 2,-1.4 3.6,-3",
-  "0,2 1,1 1.6,2 1.6,9 | 1.6,3 4,1 5.4,2.4 5.4,9 | ~5.4,9 5.4,13.4 2,13",
+  "0,2 1,1 1.6,2 1.6,9 | 1.6,3 4,1 5.4,2.4 5.4,9 | ~5.4,9 5.4,12.6 2,12.2",
   "3,1 0.8,2.6 0.8,7.6 3,9 5.4,7.4 5.4,2.4 3,1 | 2.9,4.8 3.3,5.3",
   "~0.6,-3 5,-0.5 6.4,5 4.5,9.6 1,8.8 0.4,4 3.6,1.2",
-  "~0.6,2 3,0.2 5.6,2.4 2,5 | ~2,5 6.4,6 5,13 0.6,13",
+  "~0.6,2 3,0.2 5.6,2.4 2,5 | ~2,5 6.4,6 5,12.2 0.6,12.2",
   "0,1 8.4,1 | ~2,1 0,6 2.5,10.5 4.3,6 | ~4.3,4 4.3,10.5 8.8,8 6.8,1",
   "0,1.8 1,1 6,1 | ~3,1 0,5 2,10.4 5.8,7.6",
   "0,2 1,1 1.6,2 1.6,7.8 3,9 5.2,7.2 | 5.2,1 5.2,8 6,9 7,8",
   "2.8,-3 1.2,-1.6 1.2,8 2,9 | 1.2,3 3.6,1 5,2.6 2,5.2 5,8.4 6.2,9",
   "0,2 1,1 1.6,2 1.6,9 | 1.6,3 3.8,1 4.8,2 4.8,6 | 4.8,3 7,1 8,2 8,8 8.8,9",
   "~5.4,2 3,0.2 0.2,3.4 1,9.6 5.4,8.4 5,4.8 2.8,5.4",
-  "0,2 1,1 1.8,2 1.8,13.4 | 1.8,3 4,1 5.6,2.4 5.6,6.4 | 0,8 4,8",
+  "0,2 1,1 1.8,2 1.8,12.4 | 1.8,3 4,1 5.6,2.4 5.6,6.4 | 0,8 4,8",
   "0,2 1,1 2,2 2,8 1,9 | 2,3 4,1 5.2,2",
-  "~0.4,3 1,0.4 5.4,1 5,5 0.8,5.4 0.8,9.6 5.6,8.4 | 2.6,11.6 3.2,12.3",
+  "~0.4,3 1,0.4 5.4,1 5,5 0.8,5.4 0.8,9.6 5.6,8.4 | 2.6,11.2 3.2,11.9",
   "1,1 1,7.8 2.4,9 5,7 5,1 1,1 | ~5,1 5,-3.2 2,-3",
   "0.4,1.6 1.4,1 5,8.4 6,9 | ~5.6,1 4.6,5 0,7 1,10 2.6,8.6",
 ]

@@ -2,6 +2,8 @@
 import browser
 import ./art/creature { draw_hare }
 import ./art/easel { Brush }
+import ./art/initial { draw_initial }
+import ./art/pieces { draw_pieces }
 import ./art/pose { Pose }
 import ./art/sheet { Sheet }
 import ./grid { height, width }
@@ -34,6 +36,8 @@ fn play(canvas: HTMLCanvasElement) {
     sheet.show(session.game.page.surface)
     fit_to_screen(brush)
     brush.draw_image(sheet.worn(), 0, 0, width, height)
+    draw_initial(brush, session.folio, session.game.course.initial, session.game.gathered)
+    draw_pieces(brush, session.game, now / 1000.0)
     draw_hare(brush, pose)
   }
 }

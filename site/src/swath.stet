@@ -1,7 +1,7 @@
 // The patch of the page that a skidding hare scrapes in one tick.
 import ./grid { Area, Spot }
 
-const radius = 21
+const radius = 23
 const raggedness = 3
 
 // No spot is scraped that's further than this from the middle of the hare, across or down.
@@ -20,7 +20,7 @@ pub fn spots_around(center: Spot) -> List<Spot> {
     for x in area.left..area.right {
       across = max((x - center.x).abs() - fray(y), 0)
       down = (y - center.y).abs() + fray(x / 7) / 2
-      if across * across + down * down <= radius * radius { spots.push(Spot { x, y }) }
+      if across * across + down * down < radius * radius { spots.push(Spot { x, y }) }
     }
   }
 

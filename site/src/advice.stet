@@ -1,0 +1,37 @@
+// The one sentence under the page, which says what to try next.
+import ./game { Game, is_uncovered }
+import ./parchment { Layer }
+import ./pigment { pigment_of }
+
+pub fn advice(game: Game) -> Text {
+  missing = Layer.all.filter(layer => not game.gathered.has(layer))
+  if game.is_won {
+    return "The initial is painted, and the page remembers the way."
+  }
+
+  if missing.is_empty() {
+    return "You have all three colors. Carry them up to the initial."
+  }
+
+  if game.is_at_initial() {
+    names = missing.map(layer => pigment_of(layer).name).join(" and ")
+    return "The initial still needs {names}."
+  }
+
+  match game.page.skids {
+    0 => "Run along the line, then press ↓ to skid and scrape it away."
+    1 => "Push against a red column to climb it. You can skid in mid-leap, too."
+    2 => "Skid over the same place twice to reach the blue diagrams."
+    else => where_to_look(game, missing[0])
+  }
+}
+
+fn where_to_look(game: Game, layer: Layer) -> Text {
+  name = pigment_of(layer).name
+  if is_uncovered(game.page, game.course, layer) {
+    return "The {name} lies loose. Go and fetch it."
+  }
+
+  skids = layer.depth - game.page.layer_at(game.course.piece(layer)).depth
+  "The {name} is {skids.with_noun("skid", "skids")} deep, under its glint."
+}

@@ -1,0 +1,33 @@
+// Steps that the page tests share.
+import test_tabs { BrowserTab, TestColor, css, open_tab, wait }
+import ./grid { width }
+
+// Opens the page, and lets the hare settle on its line.
+pub fn open_game() -> BrowserTab {
+  tab = open_tab("/")
+  wait(500ms)
+  tab
+}
+
+pub fn hold_key(tab: BrowserTab, key: Str, time: Duration) {
+  tab.key_down(key)
+  wait(time)
+  tab.key_up(key)
+}
+
+// Runs right for half a second, which is some 50 spots, and skids.
+pub fn run_and_skid(tab: BrowserTab) {
+  hold_key(tab, "right", 500ms)
+  tab.press("down")
+  wait(1500ms)
+}
+
+// The color in the middle of a spot, when the canvas shows the whole page.
+pub fn color_of_spot(tab: BrowserTab, x: Int, y: Int) -> TestColor {
+  scale = tab.bounding_box(css("#stage")).width / F64(width)
+  tab.color_at(css("#stage"), (F64(x) + 0.5) * scale, (F64(y) + 0.5) * scale)
+}
+
+pub fn shown_advice(tab: BrowserTab) -> Text { tab.texts(css(".advice")).join("") }
+
+pub fn shown_tally(tab: BrowserTab) -> Text { tab.texts(css(".tally")).join("") }
