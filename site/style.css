@@ -52,8 +52,17 @@
 
 .panel { grid-area: panel; display: grid; gap: 1rem; align-content: start }
 
-.layers { display: grid; gap: 0.35rem; margin: 0; padding: 0; list-style: none }
-.layer { display: flex; gap: 0.75rem; align-items: center; padding: 0.35rem 0.7rem; line-height: 1.2 }
+.panel section { display: grid; gap: 0.3rem }
+.panel h2 { color: var(--faded); font-size: 0.72rem; font-weight: 400; letter-spacing: 0.12em; text-transform: uppercase }
+.panel button { border: 1px solid var(--edge); background: #24190f; color: inherit; font-weight: 400 }
+.panel button:hover:enabled { background: #372617 }
+.panel button[aria-pressed="true"] { border-color: var(--gold); background: #43301a }
+
+.tools { display: flex; flex-wrap: wrap; gap: 0.3rem }
+.tools button { flex: auto; justify-content: space-between; padding-inline: 0.6rem }
+
+.layer { gap: 0.75rem; height: auto; padding: 0.4rem 0.6rem 0.4rem 0.8rem; line-height: 1.2; text-align: start }
+.layer > :nth-child(2) { flex: 1 }
 .layer b { display: block; font-weight: 400 }
 .layer small { color: var(--faded) }
 .layer.gathered small { color: var(--gold) }
@@ -74,4 +83,4 @@
 .keys div { display: flex; align-items: center }
 .keys dt { flex: 0 0 5.4rem; display: flex; gap: 0.2rem }
 .keys dd { margin: 0; color: var(--faded) }
-kbd { min-width: 1.5rem; border: 1px solid var(--edge); background: #2a1d13; color: var(--cream); font: 0.8rem/1.4 system-ui, sans-serif; text-align: center }
+kbd:not(.shortcut) { min-width: 1.5rem; border: 1px solid var(--edge); background: #2a1d13; color: var(--cream); font: 0.8rem/1.4 system-ui, sans-serif; text-align: center }

@@ -1,15 +1,28 @@
 // A game in which a hare skids along lines of script, and scrapes its way to older writing.
+import widgets/shortcuts
 import ./advice { advice }
-import ./panel
+import ./commands { commands, run }
+import ./panel { Panel }
 import ./controls { control_for }
 import ./session
 import ./stage { Stage }
 
+var listener = shortcuts.Listener()
+
+live caption = if session.studied is some(layer) {
+  "This is the {layer.name} layer by itself. Move to go back to the hare."
+} else {
+  advice(session.game)
+}
+
 fn hear_key(event: KeyEvent) {
   if event.ctrl or event.meta or event.alt { return }
-  control = control_for(event.code) else return
-  event.prevent_default()
-  session.press(event.code, control)
+  if control_for(event.code) is some(control) {
+    event.prevent_default()
+    session.press(event.code, control)
+  } else if not event.repeat and @listener.press(event, commands) is some(command) {
+    run(command)
+  }
 }
 
 view Page() {
@@ -21,13 +34,10 @@ view Page() {
     <div class="lectern">
       <Stage/>
       <div class="caption">
-        <p class="advice" role="status">{advice(session.game)}</p>
+        <p class="advice" role="status">{@caption}</p>
         <p class="tally">{session.game.page.skids.with_noun("skid", "skids")}</p>
       </div>
     </div>
-    <aside class="panel">
-      <panel.Layers/>
-      <panel.Keys/>
-    </aside>
+    <Panel/>
   </main>
 }

@@ -1,36 +1,55 @@
-// What stands beside the page: the layers and their pieces, and the keys.
+// What stands beside the page: the layers and their pieces, the buttons and the keys.
+import widgets/shortcuts { KeyCaps }
+import ./commands { Command, entry_for, run }
 import ./game { is_uncovered }
 import ./parchment { Layer }
 import ./pigment { pigment_of }
 import ./session
 
-table layer_title(layer: Layer) -> Str {
-  :newest => "Black lines"
-  :middle => "Red columns"
-  :oldest => "Blue diagrams"
+pub view Panel() {
+  // Here Space presses the button that has the focus, and doesn't make the hare jump.
+  <aside class="panel" on.keydown.space={event.stop_propagation()}>
+    <section aria-labelledby="layers-title">
+      <h2 id="layers-title">"Look at one layer"</h2>
+      for layer in Layer.all { <LayerButton layer={layer}/> }
+    </section>
+    <div class="tools">
+      <Tool command={:take_back} disabled={not session.can_undo}/>
+      <Tool command={:start_afresh}/>
+    </div>
+    <Keys/>
+  </aside>
 }
 
-pub view Layers() {
-  <ul class="layers" aria-label="The three layers">
-    for layer in Layer.all { <li><LayerRow layer={layer}/></li> }
-  </ul>
-}
-
-view LayerRow(layer: Layer) {
+view LayerButton(layer: Layer) {
   live is_gathered = session.game.gathered.has(layer)
   live is_loose = is_uncovered(session.game.page, session.game.course, layer)
   live state = if @is_gathered { "gathered" } else if @is_loose { "in sight" } else { "buried" }
 
-  <div class="layer" class.gathered={@is_gathered}>
+  <button
+    class="layer"
+    id="study-{layer.name}"
+    class.gathered={@is_gathered}
+    aria-pressed={session.studied == layer}
+    on.click={run(:study(layer))}
+  >
     <span class="shard" style.color={pigment_of(layer).color}></span>
     <span>
-      <b>{layer_title(layer)}</b>
+      <b>{entry_for(:study(layer)).label}</b>
       <small>"{pigment_of(layer).title}: {@state}"</small>
     </span>
-  </div>
+    <KeyCaps keys={entry_for(:study(layer)).keys}/>
+  </button>
 }
 
-pub view Keys() {
+view Tool(command: Command, ...button) {
+  <button aria-label={entry_for(command).label} on.click={run(command)} ...>
+    {entry_for(command).label}
+    <KeyCaps keys={entry_for(command).keys}/>
+  </button>
+}
+
+view Keys() {
   <dl class="keys">
     <div><dt><kbd>"←"</kbd><kbd>"→"</kbd></dt><dd>"Run, and climb"</dd></div>
     <div><dt><kbd>"↑"</kbd><kbd>"Space"</kbd></dt><dd>"Jump"</dd></div>

@@ -1,19 +1,33 @@
 // The leaf that's open, and the run that's under way on it.
+import extra/undo
 import ./book { Folio }
 import ./controls { Control, Controls }
 import ./game { Game }
 import ./hare { ticks_a_second }
+import ./parchment { Layer }
 
 const tick_ms = 1000.0 / F64(ticks_a_second)
+
+// Each step holds a whole worn page, so there's a limit.
+const undo_steps = 40
 
 pub var folio = Folio.wheel
 pub var leaf = Folio.wheel.leaf()
 pub var game: Game = @leaf.new_game()
 
+// While the player studies one layer by itself, the run waits.
+pub var studied: Layer? = none
+
+var history = undo.History<Game>.new(undo_steps)
 var controls = Controls()
 var unspent_ms = 0.0
 
-pub fn press(holder: Str, control: Control) { @controls.press(holder, control) }
+pub live can_undo = @history.can_undo()
+
+pub fn press(holder: Str, control: Control) {
+  @studied = none
+  @controls.press(holder, control)
+}
 
 pub fn release(holder: Str) { @controls.release(holder) }
 
@@ -26,11 +40,43 @@ task release_all {
 }
 
 pub fn pass_time(ms: F64) {
+  if @studied is not none { return }
   @unspent_ms += ms
 
   // Rounding keeps a screen that runs at the rate of the ticks to one tick for each frame.
   while @unspent_ms >= tick_ms / 2.0 {
     @unspent_ms -= tick_ms
-    @game.tick(@controls.next_input())
+    tick()
   }
 }
+
+fn tick() {
+  input = @controls.next_input()
+  var before: Game? = if input.presses_skid { @game } else { none }
+  @game.tick(input)
+  if before.take() is some(earlier) and earlier.page.skids < @game.page.skids { remember(earlier) }
+}
+
+// A skid is taken back to where the hare last stood, and not to the middle of a leap.
+fn remember(take before_skid: Game) {
+  before_skid.return_to_footing()
+  @history.record(before_skid)
+}
+
+pub fn take_back() {
+  @studied = none
+  @history.undo(edit @game)
+}
+
+// This can be undone too, since its key is close to the others.
+pub fn start_afresh() {
+  @studied = none
+  if @game.page.skids > 0 { @history.record(@game) }
+  @game = @leaf.new_game()
+}
+
+pub fn toggle_study(layer: Layer) {
+  @studied = if @studied == layer { none } else { layer }
+}
+
+pub fn stop_studying() { @studied = none }

@@ -35,10 +35,13 @@ fn play(canvas: HTMLCanvasElement) {
     pose.follow(session.game.hare, ms / 1000.0)
     sheet.show(session.game.page.surface)
     fit_to_screen(brush)
-    brush.draw_image(sheet.worn(), 0, 0, width, height)
+    picture = if session.studied is some(layer) { sheet.layer(layer) } else { sheet.worn() }
+    brush.draw_image(picture, 0, 0, width, height)
     draw_initial(brush, session.folio, session.game.course.initial, session.game.gathered)
     draw_pieces(brush, session.game, now / 1000.0)
+    brush.global_alpha = if session.studied is none { 1.0 } else { 0.45 }
     draw_hare(brush, pose)
+    brush.global_alpha = 1
   }
 }
 

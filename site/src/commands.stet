@@ -1,0 +1,31 @@
+// What the player can ask for besides moving the hare, by a button or by its key.
+import widgets/shortcuts
+import ./parchment { Layer }
+import ./session
+
+pub type Command = take_back | start_afresh | study(Layer) | stop_studying
+
+pub const commands: List<shortcuts.Command<Command>> = [
+  shortcuts.Command { id: :take_back, label: "Undo", keys: "z" },
+  shortcuts.Command { id: :start_afresh, label: "Start afresh", keys: "r" },
+  shortcuts.Command { id: :study(:newest), label: "Black lines", keys: "1" },
+  shortcuts.Command { id: :study(:middle), label: "Red columns", keys: "2" },
+  shortcuts.Command { id: :study(:oldest), label: "Blue diagrams", keys: "3" },
+  shortcuts.Command { id: :stop_studying, label: "Back to the hare", keys: "escape" },
+]
+
+pub fn entry_for(command: Command) -> shortcuts.Command<Command> {
+  commands.first_where(entry => entry.id == command) else panic("every command is listed")
+}
+
+pub fn run(command: Command) {
+  match command {
+    :take_back => session.take_back()
+    :start_afresh => session.start_afresh()
+    :study(layer) => session.toggle_study(layer)
+    :stop_studying => session.stop_studying()
+  }
+
+  // Otherwise Space would press the button again, when the player means to jump.
+  Window.focus("stage")
+}
