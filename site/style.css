@@ -58,6 +58,9 @@
 .panel button:hover:enabled { background: #372617 }
 .panel button[aria-pressed="true"] { border-color: var(--gold); background: #43301a }
 
+.leaves { display: flex; gap: 0.3rem }
+.leaves button { flex: 1; height: 2.75rem; padding: 0; font-size: 1.5rem }
+
 .tools { display: flex; flex-wrap: wrap; gap: 0.3rem }
 .tools button { flex: auto; justify-content: space-between; padding-inline: 0.6rem }
 

@@ -79,3 +79,15 @@ test "a layer can be studied by itself, until the hare is moved" {
   expect tab.attribute(css("#study-oldest"), "aria-pressed") == "false"
   expect color_of_spot(tab, 470, 60).b < color_of_spot(tab, 470, 60).r
 }
+
+test "each leaf keeps its own run, and Undo doesn't cross between them" {
+  tab = open_game()
+  run_and_skid(tab)
+  tab.click("The Labyrinth")
+  wait(100ms)
+  expect tab.texts(css("#leaf-title")) == ["The Labyrinth"]
+  expect shown_tally(tab) == "0 skids" and tab.is_disabled("Undo")
+  tab.click("The Wheel of the Heavens")
+  wait(100ms)
+  expect shown_tally(tab) == "1 skid" and color_of_spot(tab, 110, 222).b > 165
+}

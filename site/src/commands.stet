@@ -1,5 +1,6 @@
 // What the player can ask for besides moving the hare, by a button or by its key.
 import widgets/shortcuts
+import ./book { Folio }
 import ./parchment { Layer }
 import ./session
 
@@ -26,6 +27,13 @@ pub fn run(command: Command) {
     :stop_studying => session.stop_studying()
   }
 
-  // Otherwise Space would press the button again, when the player means to jump.
-  Window.focus("stage")
+  focus_stage()
 }
+
+pub fn turn_to(folio: Folio) {
+  session.turn_to(folio)
+  focus_stage()
+}
+
+// Otherwise Space would press a button again, when the player means to jump.
+pub fn focus_stage() { Window.focus("stage") }

@@ -1,7 +1,7 @@
 // The figures of the oldest layer. That layer never wears away, so every ring has gates in it,
 // which keep it from being a cage.
 import random { Rng }
-import ./pen { Point, Stroke }
+import ./pen { Point, Stroke, at }
 import ./script { Track, write }
 
 // A gate is wide enough for the hare, with room to spare.
@@ -33,6 +33,30 @@ pub fn arcs(center: Point, radius: F64, gates: [F64]) -> List<Track> {
     next_gate = gates.get(i + 1) else (gates[0] + 360.0)
     Track.arc(center, radius, gates[i] + half_gate, next_gate - half_gate)
   })
+}
+
+// The walls of a room, clockwise from its top. A wall with a gate gives how far along it that is.
+pub fn walls(center: Point, wide: F64, high: F64, gates: [F64?; 4]) -> List<Track> {
+  corners = [(-1.0, -1.0), (1.0, -1.0), (1.0, 1.0), (-1.0, 1.0)].map(((x, y)) => {
+    at(center.x + x * wide / 2.0, center.y + y * high / 2.0)
+  })
+
+  var tracks = List<Track>()
+  for i, gate in gates {
+    // Each wall covers the corner that it starts at, and stops short of the next.
+    wall = Track.straight(corners[i], corners[(i + 1) % 4])
+    (start, end) = (-band_half_width, wall.length() - band_half_width)
+    stretches: List<(F64, F64)> = match gate {
+      some(along) => [(start, along - gate_width / 2.0), (along + gate_width / 2.0, end)]
+      none => [(start, end)]
+    }
+
+    for (from, to) in stretches {
+      tracks.push(:straight(wall.point(from, 0.0), wall.point(to, 0.0)))
+    }
+  }
+
+  tracks
 }
 
 // A ribbon of writing between two ruled lines.
@@ -73,6 +97,11 @@ pub fn sun(center: Point) -> List<Stroke> {
 }
 
 pub fn planet(center: Point) -> List<Stroke> { [circle(center, 5.4), dot(center, 3.4)] }
+
+// A medallion with a star in it. It's too crowded to hold the hare.
+pub fn roundel(center: Point) -> List<Stroke> {
+  star(center) + [circle(center, 7.0), circle(center, 9.4)]
+}
 
 pub fn star(center: Point) -> List<Stroke> {
   List.filled_by(4, i => {

@@ -1,6 +1,7 @@
 // What stands beside the page: the layers and their pieces, the buttons and the keys.
 import widgets/shortcuts { KeyCaps }
-import ./commands { Command, entry_for, run }
+import ./book { Folio }
+import ./commands { Command, entry_for, run, turn_to }
 import ./game { is_uncovered }
 import ./parchment { Layer }
 import ./pigment { pigment_of }
@@ -9,6 +10,7 @@ import ./session
 pub view Panel() {
   // Here Space presses the button that has the focus, and doesn't make the hare jump.
   <aside class="panel" on.keydown.space={event.stop_propagation()}>
+    <Leaves/>
     <section aria-labelledby="layers-title">
       <h2 id="layers-title">"Look at one layer"</h2>
       for layer in Layer.all { <LayerButton layer={layer}/> }
@@ -19,6 +21,23 @@ pub view Panel() {
     </div>
     <Keys/>
   </aside>
+}
+
+view Leaves() {
+  <section aria-labelledby="leaf-title">
+    <h2 id="leaf-title">{session.folio.title}</h2>
+    <div class="leaves">
+      for folio in Folio.all {
+        <button
+          aria-label={folio.title}
+          aria-pressed={folio == session.folio}
+          on.click={turn_to(folio)}
+        >
+          {folio.letter}
+        </button>
+      }
+    </div>
+  </section>
 }
 
 view LayerButton(layer: Layer) {

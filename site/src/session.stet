@@ -18,6 +18,8 @@ pub var game: Game = @leaf.new_game()
 // While the player studies one layer by itself, the run waits.
 pub var studied: Layer? = none
 
+// The runs on the other leaves, so that turning to one and back loses nothing.
+var set_aside = Map<Folio, Game>()
 var history = undo.History<Game>.new(undo_steps)
 var controls = Controls()
 var unspent_ms = 0.0
@@ -73,6 +75,16 @@ pub fn start_afresh() {
   @studied = none
   if @game.page.skids > 0 { @history.record(@game) }
   @game = @leaf.new_game()
+}
+
+pub fn turn_to(chosen: Folio) {
+  @studied = none
+  if chosen == @folio { return }
+  @set_aside[@folio] = @game
+  @folio = chosen
+  @leaf = chosen.leaf()
+  @game = @set_aside.swap_remove(chosen) else @leaf.new_game()
+  @history.clear()
 }
 
 pub fn toggle_study(layer: Layer) {

@@ -24,25 +24,35 @@ pub view Stage() {
 
 fn play(canvas: HTMLCanvasElement) {
   brush = canvas.get_context("2d") else return
-  var sheet = Sheet(session.leaf, session.game.page.surface, Int(session.folio))
+  loop { await play_leaf(brush) }
+}
+
+// Returns when the player turns to another leaf.
+fn play_leaf(brush: Brush) {
+  folio = session.folio
+  var sheet = Sheet(session.leaf, session.game.page.surface, Int(folio))
   var pose = Pose(session.game.hare)
   var last_frame = await Window.next_frame()
-  loop {
+  while session.folio == folio {
+    draw(brush, sheet, pose, last_frame / 1000.0)
     now = await Window.next_frame()
     ms = min(now - last_frame, longest_frame_ms)
     last_frame = now
     session.pass_time(ms)
     pose.follow(session.game.hare, ms / 1000.0)
     sheet.show(session.game.page.surface)
-    fit_to_screen(brush)
-    picture = if session.studied is some(layer) { sheet.layer(layer) } else { sheet.worn() }
-    brush.draw_image(picture, 0, 0, width, height)
-    draw_initial(brush, session.folio, session.game.course.initial, session.game.gathered)
-    draw_pieces(brush, session.game, now / 1000.0)
-    brush.global_alpha = if session.studied is none { 1.0 } else { 0.45 }
-    draw_hare(brush, pose)
-    brush.global_alpha = 1
   }
+}
+
+fn draw(brush: Brush, sheet: Sheet, pose: Pose, seconds: F64) {
+  fit_to_screen(brush)
+  picture = if session.studied is some(layer) { sheet.layer(layer) } else { sheet.worn() }
+  brush.draw_image(picture, 0, 0, width, height)
+  draw_initial(brush, session.folio, session.game.course.initial, session.game.gathered)
+  draw_pieces(brush, session.game, seconds)
+  brush.global_alpha = if session.studied is none { 1.0 } else { 0.45 }
+  draw_hare(brush, pose)
+  brush.global_alpha = 1
 }
 
 fn fit_to_screen(brush: Brush) {
