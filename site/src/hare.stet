@@ -158,12 +158,19 @@ fn Hare.steer(edit self, steer: Side?) {
   }
 }
 
-// Moves to the first of these offsets at which the hare fits, and returns false if there's none.
+// The hare gets to a diagonal by going up and across, or across and up. If it could squeeze
+// straight there, it might get into a pocket that it couldn't leave.
+fn Hare.can_reach(self, page: Parchment, dx: Int, dy: Int) -> Bool {
+  fits(page, @place.shifted(dx, dy))
+    and (fits(page, @place.shifted(0, dy)) or fits(page, @place.shifted(dx, 0)))
+}
+
+// Moves by the first of these offsets that the hare can reach, and returns false if there's none.
 fn Hare.shift(edit self, page: Parchment, offsets: [(Int, Int)]) -> Bool {
   claim if result { is_clear(page, @place) } else { @place == old @place }
   claim identical(self, Hare { ..old self, place: @place })
 
-  (dx, dy) = offsets.first_where(((x, y)) => fits(page, @place.shifted(x, y))) else return false
+  (dx, dy) = offsets.first_where(((x, y)) => @can_reach(page, x, y)) else return false
   @place = @place.shifted(dx, dy)
   true
 }
@@ -210,7 +217,7 @@ fn Hare.can_climb(self, page: Parchment, side: Side) -> Bool {
   }
 
   page.has_solid_in(beside)
-    and every rise in 0..=stride { not fits(page, @place.shifted(side.sign * reach, -rise)) }
+    and every rise in 0..=stride { not @can_reach(page, side.sign * reach, -rise) }
 }
 
 fn Hare.find_footing(edit self, page: Parchment) {

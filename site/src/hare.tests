@@ -110,3 +110,10 @@ test "a leap has one skid in it, which gains no height" {
   hare.advance(page, Input { presses_jump: true })
   expect hare.can_skid()
 }
+
+test "the hare doesn't squeeze between two corners that are too close for it" {
+  page = page_of(newest: [ground, block(60, 100, 101, 189), block(111, 197, 540, 200)])
+  var hare = Hare(on_ground)
+  hold(edit hare, page, run_right, 60)
+  expect hare.place == on_ground
+}
