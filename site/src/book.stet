@@ -8,11 +8,12 @@ import ./leaf { Leaf, Patch, columns, lines, spaced }
 import ./pen { Point, Stroke, at }
 import ./script { Track }
 
-pub table Folio | letter: Str | title: Str {
-  wheel         | "H"         | "The Wheel of the Heavens"
-  compasses     | "A"         | "The Geometer's Proof"
-  orchard       | "R"         | "The Two Trees"
-  labyrinth     | "E"         | "The Labyrinth"
+// A leaf's par is the fewest skids in which it's known to have been won.
+pub table Folio | letter: Str | title: Str                 | par: Int {
+  wheel         | "H"         | "The Wheel of the Heavens" | 6
+  compasses     | "A"         | "The Geometer's Proof"     | 4
+  orchard       | "R"         | "The Two Trees"            | 9
+  labyrinth     | "E"         | "The Labyrinth"            | 4
 }
 
 pub fn Folio.next(self) -> Folio? { Folio.all.get(Int(self) + 1) }
@@ -85,27 +86,27 @@ fn compasses_leaf() -> Leaf {
   circles = arcs(left_center, 96.0, [20.0, 100.0, 190.0, 262.0, 330.0])
     + arcs(right_center, 96.0, [80.0, 160.0, 210.0, 278.0, 350.0])
   sides: List<Track> = [
-    :straight(at(246.0, 232.0), at(294.0, 232.0)),
-    :straight(at(243.0, 208.0), at(262.0, 172.0)),
-    :straight(at(278.0, 172.0), at(297.0, 208.0)),
+    :straight(at(252.0, 246.0), at(288.0, 246.0)),
+    :straight(at(247.0, 226.0), at(259.0, 204.0)),
+    :straight(at(281.0, 204.0), at(293.0, 226.0)),
     :straight(at(30.0, 250.0), at(104.0, 176.0)),
     :straight(at(436.0, 176.0), at(510.0, 250.0)),
-    :straight(at(150.0, 232.0), at(200.0, 232.0)),
-    :straight(at(340.0, 232.0), at(390.0, 232.0)),
+    :straight(at(152.0, 232.0), at(196.0, 232.0)),
+    :straight(at(344.0, 232.0), at(388.0, 232.0)),
   ]
 
   Leaf {
     course: Course {
       home: spot(30, 292),
       initial: initial_at(452),
-      pieces: [spot(490, 160), spot(83, 104), spot(270, 208)],
+      pieces: [spot(490, 160), spot(83, 104), spot(270, 230)],
     },
     newest,
     middle,
     oldest: ribbons(circles, edit rng)
       + sides.flat_map(scale)
       + [at(100.0, 44.0), at(220.0, 44.0), at(340.0, 44.0)].flat_map(roundel)
-      + [at(176.0, 280.0), at(364.0, 280.0), at(270.0, 276.0)].flat_map(sun),
+      + [at(184.0, 270.0), at(356.0, 270.0)].flat_map(sun),
     patches: worn_twice(at(136.0, 210.0), 56.0, 34.0)
       + worn_twice(at(466.0, 210.0), 44.0, 32.0)
       + worn_once(at(372.0, 104.0), 80.0, 40.0)

@@ -1,7 +1,9 @@
 import ./body { fits, size }
+import ./hare { Hare, Input, Side }
 import ./grid { height, spot_count, width }
 import ./parchment { Layer, Parchment, Writing }
 import ./refuge { is_free }
+import ./routes { play_route }
 
 // A jump lifts the hare's head 48 spots above the ink that it leaves, or 50 off the top of a climb.
 const beyond_a_jump = 51
@@ -50,4 +52,50 @@ test "the oldest ink, which can't be scraped, closes off no place where the hare
   }
 
   expect is_reached[leaf.course.initial.center().index()]
+}
+
+fn layers_touching(page: Parchment, place: Spot) -> List<Layer> {
+  edges = List.filled_by(size, i => i).flat_map(i => {
+    [place.shifted(i, size), place.shifted(-1, i), place.shifted(size, i)].list()
+  })
+
+  edges.filter(edge => page.is_solid(edge)).map(edge => page.layer_at(edge))
+}
+
+test "each leaf can be won at par, on the ink of all three layers" {
+  folio = each(Folio.all)
+  var trodden = Set<Layer>()
+  game = play_route(folio, now => {
+    if now.hare.stance is :standing | :climbing {
+      for layer in layers_touching(now.page, now.hare.place) { trodden.add(layer) }
+    }
+  })
+
+  expect game.is_won and game.page.skids == folio.par and trodden.size == 3
+}
+
+// The test for cages ignores gravity, so this one looks for pits.
+test "a hare that hops about at random gets out of every diagram, down to the floor" {
+  set_time_limit(120s)
+  page = Parchment(each(Folio.all).leaf().writing(), List.filled(spot_count, Layer.oldest))
+  var rng = random.new(1)
+  for y in 0..330 by 15 {
+    for x in 0..530 by 15 {
+      if not is_free(page, spot(x, y)) { continue }
+      var hare = Hare(spot(x, y)), hops = 0
+      while hare.place.y < 330 and hops < 2000 {
+        hop(edit hare, page, edit rng)
+        hops += 1
+      }
+
+      expect hare.place.y >= 330
+    }
+  }
+}
+
+fn hop(edit hare: Hare, page: Parchment, edit rng: Rng) {
+  (steer, jumps) = (rng.choice(Side.all), rng.chance(0.4))
+  for tick in 0..rng.between(4, 30) {
+    hare.advance(page, Input { steer, presses_jump: jumps and tick == 0, holds_jump: jumps })
+  }
 }

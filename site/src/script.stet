@@ -15,11 +15,11 @@ const book_letters: List<Text> = [
   "0,1 8.4,1 | ~2,1 0,6 2.5,10.5 4.3,6 | ~4.3,4 4.3,10.5 8.8,8 6.8,1",
   "0,1.8 1,1 6,1 | ~3,1 0,5 2,10.4 5.8,7.6",
   "0,2 1,1 1.6,2 1.6,7.8 3,9 5.2,7.2 | 5.2,1 5.2,8 6,9 7,8",
-  "2.8,-3 1.2,-1.6 1.2,8 2,9 | 1.2,3 3.6,1 5,2.6 2,5.2 5,8.4 6.2,9",
-  "0,2 1,1 1.6,2 1.6,9 | 1.6,3 3.8,1 4.8,2 4.8,6 | 4.8,3 7,1 8,2 8,8 8.8,9",
+  "1.6,-3 3.4,-1.6 3.4,8 4.4,9 | ~0,1.6 0.6,1 0.4,6 6.6,6 6.4,1",
+  "0,2 1,1 1.6,2 1.6,9 | 1.6,3 3.8,1 4.8,2 4.8,5 | ~4.8,3 7.6,0 9,6 6.6,9.6 4.4,8.6",
   "~5.4,2 3,0.2 0.2,3.4 1,9.6 5.4,8.4 5,4.8 2.8,5.4",
   "0,2 1,1 1.8,2 1.8,12.4 | 1.8,3 4,1 5.6,2.4 5.6,6.4 | 0,8 4,8",
-  "0,2 1,1 2,2 2,8 1,9 | 2,3 4,1 5.2,2",
+  "0,1 4,1 5,2 5,8 6,9 | ~5,4.6 0.6,4 0.4,9.4 3,8.4",
   "~0.4,3 1,0.4 5.4,1 5,5 0.8,5.4 0.8,9.6 5.6,8.4 | 2.6,11.2 3.2,11.9",
   "1,1 1,7.8 2.4,9 5,7 5,1 1,1 | ~5,1 5,-3.2 2,-3",
   "0.4,1.6 1.4,1 5,8.4 6,9 | ~5.6,1 4.6,5 0,7 1,10 2.6,8.6",
@@ -106,7 +106,8 @@ pub fn write(hand: Hand, track: Track, edit rng: Rng) -> List<Stroke> {
   alphabet = hand.letters().map(letter_of)
   var placed = List<(Int, F64)>(), along = 0.0, end = 0.0, left_in_word = rng.between(2, 6)
   while end < track.length() - 3.0 {
-    choice = rng.below(alphabet.size)
+    // No letter comes twice running.
+    choice = ((placed.last()?.0 else 0) + rng.between(1, alphabet.size - 1)) % alphabet.size
     placed.push((choice, along))
     end = along + alphabet[choice].width
     along = end + hand.letter_gap
