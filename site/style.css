@@ -87,3 +87,9 @@
 .keys dt { flex: 0 0 5.4rem; display: flex; gap: 0.2rem }
 .keys dd { margin: 0; color: var(--faded) }
 kbd:not(.shortcut) { min-width: 1.5rem; border: 1px solid var(--edge); background: #2a1d13; color: var(--cream); font: 0.8rem/1.4 system-ui, sans-serif; text-align: center }
+
+/* A dialog round a picture is as wide as it can be without the picture making it scroll. */
+dialog.framed { width: min(100vw - 1.5rem, max(26rem, (100dvh - 15rem) * 1.5 + 3rem)); max-width: none; background: #22170e; color: var(--cream) }
+.framed h2 { font-size: 1.5rem; font-weight: 400 }
+.framed p { color: var(--faded) }
+.framed img { display: block; width: 100%; aspect-ratio: 3 / 2 }

@@ -1,7 +1,9 @@
 // A game in which a hare skids along lines of script, and scrapes its way to older writing.
 import widgets/shortcuts
+import widgets/toasts
 import ./advice { advice }
 import ./commands { commands, run }
+import ./finish { FinishDialog }
 import ./panel { Panel }
 import ./controls { control_for }
 import ./session
@@ -39,5 +41,7 @@ view Page() {
       </div>
     </div>
     <Panel/>
+    <FinishDialog/>
+    <toasts.ToastList/>
   </main>
 }

@@ -1,10 +1,14 @@
 // Steps that the page tests share.
-import test_tabs { BrowserTab, TestColor, css, open_tab, wait }
+import test_tabs { BrowserTab, TestColor, css, open_blank_tab, wait }
+import ./book { Folio }
 import ./grid { width }
+import ./routes { Key, route }
 
-// Opens the page, and lets the hare settle on its line.
+// Opens the page, and lets the hare settle on its line. Few frames make a long test quick.
 pub fn open_game() -> BrowserTab {
-  tab = open_tab("/")
+  tab = open_blank_tab()
+  tab.set_frame_rate(10)
+  tab.visit("/")
   wait(500ms)
   tab
 }
@@ -31,3 +35,16 @@ pub fn color_of_spot(tab: BrowserTab, x: Int, y: Int) -> TestColor {
 pub fn shown_advice(tab: BrowserTab) -> Text { tab.texts(css(".advice")).join("") }
 
 pub fn shown_tally(tab: BrowserTab) -> Text { tab.texts(css(".tally")).join("") }
+
+// Plays a leaf's winning route on the keys.
+pub fn win(tab: BrowserTab, folio: Folio) {
+  var down = List<Key>()
+  for step in route(folio) {
+    for key in down.filter(key => key == :down or not step.keys.has(key)) { tab.key_up(key.name) }
+    for key in step.keys.filter(key => key == :down or not down.has(key)) { tab.key_down(key.name) }
+    down = step.keys
+    wait(100ms * step.tenths)
+  }
+
+  for key in down { tab.key_up(key.name) }
+}

@@ -3,6 +3,7 @@ import extra/undo
 import ./book { Folio }
 import ./controls { Control, Controls }
 import ./game { Game }
+import ./happening { Happening, play_tick }
 import ./hare { ticks_a_second }
 import ./parchment { Layer }
 
@@ -41,22 +42,26 @@ task release_all {
   }
 }
 
-pub fn pass_time(ms: F64) {
-  if @studied is not none { return }
-  @unspent_ms += ms
+pub fn pass_time(ms: F64) -> List<Happening> {
+  var happenings = List<Happening>()
+  if @studied is none { @unspent_ms += ms }
 
   // Rounding keeps a screen that runs at the rate of the ticks to one tick for each frame.
   while @unspent_ms >= tick_ms / 2.0 {
     @unspent_ms -= tick_ms
-    tick()
+    happenings += tick()
   }
+
+  happenings
 }
 
-fn tick() {
+fn tick() -> List<Happening> {
   input = @controls.next_input()
-  var before: Game? = if input.presses_skid { @game } else { none }
-  @game.tick(input)
-  if before.take() is some(earlier) and earlier.page.skids < @game.page.skids { remember(earlier) }
+  before: Game? = if input.presses_skid { copy @game } else { none }
+  happenings = play_tick(edit @game, input)
+  if happenings.has(:skidded) and before is some(earlier) { remember(earlier) }
+  if happenings.has(:won) { @history.clear() }
+  happenings
 }
 
 // A skid is taken back to where the hare last stood, and not to the middle of a leap.

@@ -1,12 +1,9 @@
 // The canvas, and the loop that plays and draws the game on it.
 import browser
-import ./art/creature { draw_hare }
 import ./art/easel { Brush }
-import ./art/initial { draw_initial }
-import ./art/pieces { draw_pieces }
-import ./art/pose { Pose }
-import ./art/sheet { Sheet }
-import ./grid { height, width }
+import ./art/scene { Scene }
+import ./finish
+import ./grid { width }
 import ./session
 
 // A hidden tab gets no frames, so a long gap counts as a short one.
@@ -22,37 +19,28 @@ pub view Stage() {
   ></canvas>
 }
 
+fn new_scene() -> Scene { Scene(session.folio, session.leaf, session.game) }
+
 fn play(canvas: HTMLCanvasElement) {
   brush = canvas.get_context("2d") else return
-  loop { await play_leaf(brush) }
-}
-
-// Returns when the player turns to another leaf.
-fn play_leaf(brush: Brush) {
-  folio = session.folio
-  var sheet = Sheet(session.leaf, session.game.page.surface, Int(folio))
-  var pose = Pose(session.game.hare)
+  var scene = new_scene()
   var last_frame = await Window.next_frame()
-  while session.folio == folio {
-    draw(brush, sheet, pose, last_frame / 1000.0)
+  loop {
     now = await Window.next_frame()
-    ms = min(now - last_frame, longest_frame_ms)
+    if scene.folio != session.folio { scene = new_scene() }
+    advance(edit scene, min(now - last_frame, longest_frame_ms))
     last_frame = now
-    session.pass_time(ms)
-    pose.follow(session.game.hare, ms / 1000.0)
-    sheet.show(session.game.page.surface)
+    fit_to_screen(brush)
+    scene.draw(brush, session.game, session.studied)
   }
 }
 
-fn draw(brush: Brush, sheet: Sheet, pose: Pose, seconds: F64) {
-  fit_to_screen(brush)
-  picture = if session.studied is some(layer) { sheet.layer(layer) } else { sheet.worn() }
-  brush.draw_image(picture, 0, 0, width, height)
-  draw_initial(brush, session.folio, session.game.course.initial, session.game.gathered)
-  draw_pieces(brush, session.game, seconds)
-  brush.global_alpha = if session.studied is none { 1.0 } else { 0.45 }
-  draw_hare(brush, pose)
-  brush.global_alpha = 1
+fn advance(edit scene: Scene, ms: F64) {
+  happenings = session.pass_time(ms)
+  scene.follow(session.game, ms / 1000.0)
+  if happenings.has(:won) {
+    finish.celebrate(scene.portrait(session.game), session.folio, session.game.page.skids)
+  }
 }
 
 fn fit_to_screen(brush: Brush) {

@@ -1,0 +1,42 @@
+// The picture of a finished run: the worn page, with the hare's route dotted across it.
+import browser
+import ../body
+import ../book { Folio }
+import ../game { Game }
+import ../grid { Spot, height, width }
+import ../pen { at }
+import ./creature { draw_hare }
+import ./easel { Brush, new_page_brush, trace_path }
+import ./initial { draw_initial }
+import ./pose { Pose }
+
+const pixels_per_spot = 3
+
+pub fn draw_trail(brush: Brush, trail: [Spot]) {
+  middle = F64(body.size) / 2.0
+  brush.save()
+  trace_path(brush, trail.map(place => at(F64(place.x) + middle, F64(place.y) + middle)))
+  brush.set_line_dash([0.01, 3.6])
+  for (color, line_width) in [("#fffaf0", 2.9), ("#14724a", 1.9)] {
+    brush.stroke_style = color
+    brush.line_width = line_width
+    brush.stroke()
+  }
+
+  brush.restore()
+}
+
+pub fn paint_portrait(worn: HTMLCanvasElement, folio: Folio, game: Game) -> HTMLCanvasElement {
+  brush = new_page_brush(scale: pixels_per_spot)
+  brush.draw_image(worn, 0, 0, width, height)
+  draw_initial(brush, folio, game.course.initial, game.gathered)
+  draw_trail(brush, game.trail)
+  draw_hare(brush, Pose(game.hare))
+
+  brush.fill_style = "#3a2412"
+  brush.font = "italic 7.5px Palatino, Georgia, serif"
+  brush.text_align = :center
+  skids = game.page.skids.with_noun("skid", "skids")
+  brush.fill_text("{folio.title}, worn through by a hare in {skids}", width / 2, height - 4)
+  brush.canvas
+}
