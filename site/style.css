@@ -61,6 +61,8 @@
 .leaves { display: flex; gap: 0.3rem }
 .leaves button { flex: 1; height: 2.75rem; padding: 0; font-size: 1.5rem }
 
+.leaves button.won { background: #23479e; color: #ffd96a; box-shadow: inset 0 0 0 2px #17100b, inset 0 0 0 3px var(--gold) }
+
 .tools { display: flex; flex-wrap: wrap; gap: 0.3rem }
 .tools button { flex: auto; justify-content: space-between; padding-inline: 0.6rem }
 
@@ -88,8 +90,15 @@
 .keys dd { margin: 0; color: var(--faded) }
 kbd:not(.shortcut) { min-width: 1.5rem; border: 1px solid var(--edge); background: #2a1d13; color: var(--cream); font: 0.8rem/1.4 system-ui, sans-serif; text-align: center }
 
+dialog { background: #22170e; color: var(--cream) }
+
 /* A dialog round a picture is as wide as it can be without the picture making it scroll. */
-dialog.framed { width: min(100vw - 1.5rem, max(26rem, (100dvh - 15rem) * 1.5 + 3rem)); max-width: none; background: #22170e; color: var(--cream) }
-.framed h2 { font-size: 1.5rem; font-weight: 400 }
-.framed p { color: var(--faded) }
+dialog.framed { width: min(100vw - 1.5rem, max(26rem, (100dvh - 15rem) * 1.5 + 3rem)); max-width: none }
+dialog h2 { font-size: 1.5rem; font-weight: 400 }
+dialog p { color: var(--faded) }
 .framed img { display: block; width: 100%; aspect-ratio: 3 / 2 }
+
+dialog.gallery { width: min(100vw - 1.5rem, 56rem); max-width: none }
+.gallery ul { display: grid; grid-template-columns: repeat(auto-fill, minmax(15rem, 1fr)); gap: 1rem; padding: 0; list-style: none; outline: none }
+.gallery li button { display: grid; gap: 0.4rem; width: 100%; text-align: start }
+.gallery img { width: 100%; aspect-ratio: 3 / 2; border-radius: 2px }

@@ -1,13 +1,18 @@
 // A game in which a hare skids along lines of script, and scrapes its way to older writing.
+import widgets/dialog
 import widgets/shortcuts
 import widgets/toasts
 import ./advice { advice }
+import ./album
 import ./commands { commands, run }
 import ./finish { FinishDialog }
 import ./panel { Panel }
 import ./controls { control_for }
 import ./session
 import ./stage { Stage }
+
+// A kept picture is only thrown away once the player has said yes.
+claim before album.discard(_) { dialog.confirm returned true }
 
 var listener = shortcuts.Listener()
 
@@ -42,6 +47,7 @@ view Page() {
     </div>
     <Panel/>
     <FinishDialog/>
+    <dialog.ConfirmDialog/>
     <toasts.ToastList/>
   </main>
 }

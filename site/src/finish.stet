@@ -1,67 +1,64 @@
-// What happens when the hare reaches the initial: its page becomes a picture, which is then shown.
+// What happens when the hare reaches the initial: its page becomes a picture, which is kept and
+// then shown.
 import browser
-import extra/zoomable { Zoomable }
-import widgets/dialog
 import widgets/toasts
+import ./album { Picture }
 import ./book { Folio }
-import ./commands { turn_to }
+import ./commands { focus_stage, turn_to }
+import ./frame { Frame }
+import ./label { Label }
 import ./session
 
 // This is long enough to watch the route being traced, and to let go of the keys.
 const applause = 2500ms
 
-data Finish { folio: Folio, skids: Int, picture: File }
-
-var shown: Finish? = none
+var shown: Picture? = none
+var is_kept = true
 
 pub action celebrate(portrait: HTMLCanvasElement, folio: Folio, skids: Int) {
   overlap if running
 
+  label = Label { made: Clock.now(), folio, skids }
   blob = await portrait.blob("image/png") else {
     toasts.show("This browser couldn't make a picture of the page.", kind: :error)
     return
   }
 
-  picture = File([blob], "{folio.title}.png", type: "image/png")
+  picture = Picture { label, file: File([blob], "{label.caption()}.png", type: "image/png") }
+  @is_kept = await album.keep(picture)
   await sleep(applause)
-  if session.folio == folio and session.game.is_won { @shown = Finish { folio, skids, picture } }
+
+  // A player who has moved on isn't interrupted, unless this is their one chance at the picture.
+  if not @is_kept or (session.folio == folio and session.game.is_won) { @shown = picture }
 }
 
-fn verdict(finish: Finish) -> Text {
-  took = "It took {finish.skids.with_noun("skid", "skids")}"
-  par = finish.folio.par
-  if finish.skids > par { return "{took}. It can be done in {par}." }
-  if finish.skids == par { "{took}, as few as any hare is known to." } else { "{took}, a record!" }
-}
-
-action close_then_turn_to(folio: Folio) {
+action close(next: Folio? = none) {
   skip if running
 
   @shown = none
   await next_draw()
-  turn_to(folio)
+  if next is some(folio) { turn_to(folio) } else { focus_stage() }
 }
 
 pub view FinishDialog() {
-  finish = @shown else return
+  picture = @shown else return
+  is_last = Folio.all.all(folio => album.has_won(folio))
+  title = if is_last { "H, A, R, E: every initial is painted" } else { "The initial is painted" }
+  fate = if @is_kept {
+    "The page is kept in your album."
+  } else {
+    "This browser couldn't keep the page, so download it now."
+  }
 
-  <dialog.Dialog class="framed" aria-label="The finished page" on.close={@shown = none}>
-    <h2>"The initial is painted"</h2>
-    <p>{verdict(finish)}</p>
-    <Zoomable label="The worn page">
-      <img
-        file={finish.picture}
-        alt="{finish.folio.title}, with the hare's route dotted across it"
-      />
-    </Zoomable>
-    <footer>
-      <button on.click={Files.download(finish.picture)}>"Download"</button>
-      <button on.click={@shown = none}>"Close"</button>
-      if finish.folio.next() is some(next) {
-        <button class="primary" autofocus on.click={close_then_turn_to(next)}>
-          "Turn the leaf"
-        </button>
-      }
-    </footer>
-  </dialog.Dialog>
+  <Frame
+    picture={picture}
+    title={title}
+    detail="{picture.label.verdict()} {fate}"
+    on.close={close()}
+  >
+    <button on.click={close()}>"Close"</button>
+    if picture.label.folio.next() is some(next) {
+      <button class="primary" autofocus on.click={close(next: next)}>"Turn the leaf"</button>
+    }
+  </Frame>
 }

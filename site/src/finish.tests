@@ -1,4 +1,4 @@
-import test_tabs { css, role, wait }
+import test_tabs { becomes_true, css, role, wait }
 import ./play { open_game, shown_advice, shown_tally, win }
 
 test "winning shows the worn page, which can be downloaded, and leads to the next leaf"
@@ -8,11 +8,31 @@ test "winning shows the worn page, which can be downloaded, and leads to the nex
   win(tab, :wheel)
   expect shown_advice(tab) == "The initial is painted, and the page remembers the way."
   wait(3s)
-  expect tab.is_visible("It took 6 skids, as few as any hare is known to.")
+  expect tab.is_visible(
+    "It took 6 skids, as few as any hare is known to. The page is kept in your album."
+  )
   tab.click("Download")
-  expect tab.downloads().map(file => file.name) == ["The Wheel of the Heavens.png"]
+  expect tab.downloads().map(file => file.name) == ["The Wheel of the Heavens, in 6 skids.png"]
   tab.click("Turn the leaf")
   wait(100ms)
   expect tab.count(role(:dialog)) == 0 and shown_tally(tab) == "0 skids"
   expect tab.texts(css("#leaf-title")) == ["The Geometer's Proof"] and tab.is_focused(css("#stage"))
+  tab.reload()
+  expect becomes_true(2s, () => tab.is_visible("Album (1)"))
+  expect tab.is_visible("The Wheel of the Heavens, won")
+}
+
+test "a picture that can't be kept is still offered, even to a player who has moved on"
+    with test_tabs {
+  set_time_limit(120s)
+  tab = open_game()
+  tab.set_storage_full(true)
+  win(tab, :wheel)
+  tab.press("r")
+  wait(3s)
+  expect tab.has_text(role(:dialog), "This browser couldn't keep the page, so download it now.")
+  tab.click("Download")
+  expect tab.downloads().size == 1
+  tab.click("Close")
+  expect tab.is_visible("Album (0)")
 }

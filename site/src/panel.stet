@@ -1,13 +1,25 @@
 // What stands beside the page: the layers and their pieces, the buttons and the keys.
 import widgets/shortcuts { KeyCaps }
+import ./album
 import ./book { Folio }
-import ./commands { Command, entry_for, run, turn_to }
+import ./commands { Command, entry_for, focus_stage, run, turn_to }
+import ./gallery { Gallery }
 import ./game { is_uncovered }
 import ./parchment { Layer }
 import ./pigment { pigment_of }
 import ./session
 
 pub view Panel() {
+  var shows_album = false
+
+  action close_album() {
+    skip if running
+
+    @shows_album = false
+    await next_draw()
+    focus_stage()
+  }
+
   // Here Space presses the button that has the focus, and doesn't make the hare jump.
   <aside class="panel" on.keydown.space={event.stop_propagation()}>
     <Leaves/>
@@ -18,9 +30,11 @@ pub view Panel() {
     <div class="tools">
       <Tool command={:take_back} disabled={not session.can_undo}/>
       <Tool command={:start_afresh}/>
+      <button on.click={@shows_album = true}>"Album ({album.pictures.size})"</button>
     </div>
     <Keys/>
   </aside>
+  if @shows_album { <Gallery on.close={close_album()}/> }
 }
 
 view Leaves() {
@@ -29,7 +43,8 @@ view Leaves() {
     <div class="leaves">
       for folio in Folio.all {
         <button
-          aria-label={folio.title}
+          aria-label={if album.has_won(folio) { "{folio.title}, won" } else { folio.title }}
+          class.won={album.has_won(folio)}
           aria-pressed={folio == session.folio}
           on.click={turn_to(folio)}
         >
