@@ -17,10 +17,11 @@
 /* The page is as large as the window allows, with the panel beside it. */
 .desk {
   --panel: 15rem;
+  --below-page: 6.5rem;
   display: grid;
   grid-template:
     "lectern title" auto
-    "lectern panel" auto / minmax(0, calc((100dvh - 6.5rem) * 1.5)) var(--panel);
+    "lectern panel" auto / minmax(0, calc((100dvh - var(--below-page)) * 1.5)) var(--panel);
   gap: 1rem 1.5rem;
   place-content: center;
   min-height: 100dvh;
@@ -42,7 +43,7 @@
   aspect-ratio: 3 / 2;
   border-radius: 3px;
   outline: none;
-  background: #e2ca98;
+  background: #2a1d13;
   box-shadow: 2px 3px 0 #b39a6a, 4px 6px 0 #85704a, 0 1rem 3rem #000a;
 }
 
@@ -102,3 +103,42 @@ dialog.gallery { width: min(100vw - 1.5rem, 56rem); max-width: none }
 .gallery ul { display: grid; grid-template-columns: repeat(auto-fill, minmax(15rem, 1fr)); gap: 1rem; padding: 0; list-style: none; outline: none }
 .gallery li button { display: grid; gap: 0.4rem; width: 100%; text-align: start }
 .gallery img { width: 100%; aspect-ratio: 3 / 2; border-radius: 2px }
+
+.pad { display: none; gap: 1.25rem; justify-content: space-between; user-select: none; -webkit-user-select: none }
+.rocker { flex: 0 1 11rem; display: flex; gap: 2px; height: 4.5rem; touch-action: none }
+.rocker span { flex: 1; display: grid; place-content: center; justify-items: center; border: 1px solid var(--edge); background: #2a1d13; pointer-events: none }
+.rocker svg { width: 1.5rem; height: 1.5rem }
+.rocker span:first-child { border-radius: 1rem 0 0 1rem }
+.rocker span:last-child { border-radius: 0 1rem 1rem 0 }
+.rocker.first span:first-child, .rocker.second span:last-child { border-color: var(--gold); background: #5a4020 }
+
+@media (pointer: coarse) {
+  .desk { --below-page: 11.5rem }
+  .pad { display: flex }
+  .keys, kbd.shortcut { display: none }
+}
+
+/* On a small screen the panel goes under the page, and the camera follows the hare. */
+@media (max-width: 860px), (max-height: 520px) {
+  .desk { grid-template: "title" "lectern" "panel" / minmax(0, 1fr); gap: 0.75rem; align-content: start; padding: 0.75rem }
+  .title h1 { font-size: 1.3rem }
+  .title p { margin-top: 0.2rem }
+  #stage { aspect-ratio: auto; height: clamp(14rem, 100dvh - 21rem, 36rem); box-shadow: 0 0.5rem 2rem #000a }
+  .caption { min-height: 4.2rem; padding-top: 0.6rem }
+  .advice { font-size: 1rem }
+  .tools { order: -2; margin-top: 0.5rem }
+  .layers { order: -1 }
+}
+
+/* A phone on its side has no room under the page, so the thumbs go on either side of it. */
+@media (max-height: 520px) {
+  .desk { grid-template-areas: "lectern" "title" "panel" }
+  #stage { height: calc(100dvh - 3.25rem) }
+  .caption { min-height: 2.5rem }
+}
+
+@media (max-height: 520px) and (pointer: coarse) {
+  #stage { width: calc(100% - 18rem); margin-inline: auto }
+  .pad { position: absolute; inset: auto 0 3.5rem; pointer-events: none }
+  .rocker { flex-basis: 8.5rem; pointer-events: auto }
+}

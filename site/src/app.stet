@@ -6,6 +6,7 @@ import ./advice { advice }
 import ./album
 import ./commands { commands, run }
 import ./finish { FinishDialog }
+import ./pad { Pad }
 import ./panel { Panel }
 import ./controls { control_for }
 import ./session
@@ -44,6 +45,7 @@ view Page() {
         <p class="advice" role="status">{@caption}</p>
         <p class="tally">{session.game.page.skids.with_noun("skid", "skids")}</p>
       </div>
+      <Pad/>
     </div>
     <Panel/>
     <FinishDialog/>

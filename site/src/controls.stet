@@ -32,6 +32,10 @@ pub fn Controls.press(edit self, holder: Str, control: Control) {
 
 pub fn Controls.release(edit self, holder: Str) { @held.retain(hold => hold.holder != holder) }
 
+pub fn Controls.is_held(self, control: Control) -> Bool {
+  @held.any(hold => hold.control == control)
+}
+
 pub fn Controls.next_input(edit self) -> Input {
   pressed = replace(edit @unheard, [])
   active = @held.map(hold => hold.control) + pressed

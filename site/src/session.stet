@@ -34,6 +34,8 @@ pub fn press(holder: Str, control: Control) {
 
 pub fn release(holder: Str) { @controls.release(holder) }
 
+pub fn is_held(control: Control) -> Bool { @controls.is_held(control) }
+
 // A key that's let go in another window is never reported.
 task release_all {
   loop {

@@ -1,9 +1,10 @@
 // The canvas, and the loop that plays and draws the game on it.
 import browser
 import ./art/easel { Brush }
+import ./art/pose { ease }
 import ./art/scene { Scene }
+import ./camera { Camera }
 import ./finish
-import ./grid { width }
 import ./session
 
 // A hidden tab gets no frames, so a long gap counts as a short one.
@@ -24,13 +25,17 @@ fn new_scene() -> Scene { Scene(session.folio, session.leaf, session.game) }
 fn play(canvas: HTMLCanvasElement) {
   brush = canvas.get_context("2d") else return
   var scene = new_scene()
+  var camera = wanted_camera(canvas, scene)
   var last_frame = await Window.next_frame()
   loop {
     now = await Window.next_frame()
-    if scene.folio != session.folio { scene = new_scene() }
-    advance(edit scene, min(now - last_frame, longest_frame_ms))
+    ms = min(now - last_frame, longest_frame_ms)
     last_frame = now
-    fit_to_screen(brush)
+    if scene.folio != session.folio { scene = new_scene() }
+    advance(edit scene, ms)
+    camera = camera.toward(wanted_camera(canvas, scene), ease(0.0, 1.0, 9.0, ms / 1000.0))
+    match_size_to_screen(canvas)
+    aim(brush, camera)
     scene.draw(brush, session.game, session.studied)
   }
 }
@@ -43,18 +48,33 @@ fn advance(edit scene: Scene, ms: F64) {
   }
 }
 
-fn fit_to_screen(brush: Brush) {
-  canvas = brush.canvas
-  ratio = min(window.device_pixel_ratio, 2.0)
-  across = (F64(canvas.client_width) * ratio).to_int_clamped(1, 4096)
-  down = (F64(canvas.client_height) * ratio).to_int_clamped(1, 4096)
+fn wanted_camera(canvas: HTMLCanvasElement, scene: Scene) -> Camera {
+  (across, down) = (F64(canvas.client_width), F64(canvas.client_height))
+  if session.studied is not none or session.game.is_won { return Camera.whole_page(across, down) }
+  Camera.following(scene.pose.feet, across, down)
+}
+
+// More pixels than this would cost time, and the page's picture has no more detail to give.
+fn pixel_ratio() -> F64 { min(window.device_pixel_ratio, 2.0) }
+
+fn match_size_to_screen(canvas: HTMLCanvasElement) {
+  across = (F64(canvas.client_width) * pixel_ratio()).to_int_clamped(1, 8192)
+  down = (F64(canvas.client_height) * pixel_ratio()).to_int_clamped(1, 8192)
   if canvas.width != across or canvas.height != down {
     canvas.width = across
     canvas.height = down
   }
+}
 
-  scale = F64(across) / F64(width)
-  brush.set_transform(scale, 0, 0, scale, 0, 0)
+// Wipes the canvas, and sets the brush to draw in spots.
+fn aim(brush: Brush, camera: Camera) {
+  (across, down) = (F64(brush.canvas.width), F64(brush.canvas.height))
+  brush.reset_transform()
+  brush.clear_rect(0, 0, across, down)
+  brush.translate(across / 2.0, down / 2.0)
+  brush.scale(camera.scale * pixel_ratio(), camera.scale * pixel_ratio())
+  brush.translate(-camera.center.x, -camera.center.y)
+  brush.image_smoothing_quality = :medium
   brush.line_cap = :round
   brush.line_join = :round
 }

@@ -18,7 +18,7 @@ const seconds_to_trace_route = 1.8
 pub type Scene {
   pub readonly folio: Folio,
   sheet: Sheet,
-  pose: Pose,
+  pub readonly pose: Pose,
   seconds: F64 = 0.0,
   seconds_since_win: F64 = 0.0,
 }
