@@ -19,6 +19,8 @@ var listener = shortcuts.Listener()
 
 live caption = if session.studied is some(layer) {
   "This is the {layer.name} layer by itself. Move to go back to the hare."
+} else if session.needs_run_up {
+  "A skid needs speed. Take a run-up, or jump first."
 } else {
   advice(session.game)
 }

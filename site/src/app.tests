@@ -43,11 +43,14 @@ test "Undo takes back one skid at a time, and puts the ink back" {
   expect color_of_spot(tab, 110, 222).b < 165
 }
 
-test "a skid from standing still leaves nothing to undo" {
+test "a skid from standing still is explained for a while, and leaves nothing to undo" {
   tab = open_game()
   tab.press("down")
   wait(500ms)
   expect shown_tally(tab) == "0 skids" and tab.is_disabled("Undo")
+  expect shown_advice(tab) == "A skid needs speed. Take a run-up, or jump first."
+  wait(3s)
+  expect shown_advice(tab).starts_with("Run along the line")
 }
 
 test "starting afresh twice by mistake can be undone, and Space then jumps" {

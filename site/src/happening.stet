@@ -5,6 +5,9 @@ import ./parchment { Layer }
 
 pub type Happening = jumped | landed | skidded | too_slow_to_skid | gathered(Layer) | won
 
+// Only a jump rises faster than this, and only a real drop falls faster.
+const brisk = 200
+
 // Plays one tick.
 pub fn play_tick(edit game: Game, input: Input) -> List<Happening> {
   if game.is_won { return [] }
@@ -13,8 +16,8 @@ pub fn play_tick(edit game: Game, input: Input) -> List<Happening> {
 
   var happenings = game.gathered[pieces..].map(layer => Happening.gathered(layer))
   is_standing = game.hare.stance == :standing
-  if game.hare.speed_y < hare.speed_y - 200 { happenings.push(:jumped) }
-  if is_standing and hare.speed_y > 200 { happenings.push(:landed) }
+  if game.hare.speed_y < min(hare.speed_y, -brisk) { happenings.push(:jumped) }
+  if is_standing and hare.speed_y > brisk { happenings.push(:landed) }
   if game.page.skids > skids { happenings.push(:skidded) }
   if is_standing and input.presses_skid { happenings.push(:too_slow_to_skid) }
   if game.is_won { happenings.push(:won) }

@@ -26,6 +26,7 @@ var controls = Controls()
 var unspent_ms = 0.0
 
 pub live can_undo = @history.can_undo()
+pub live needs_run_up = explain_run_up.running
 
 pub fn press(holder: Str, control: Control) {
   @studied = none
@@ -62,8 +63,17 @@ fn tick() -> List<Happening> {
   before: Game? = if input.presses_skid { copy @game } else { none }
   happenings = play_tick(edit @game, input)
   if happenings.has(:skidded) and before is some(earlier) { remember(earlier) }
+  if happenings.has(:too_slow_to_skid) { explain_run_up() }
+  if happenings.has(:skidded) { explain_run_up.stop() }
   if happenings.has(:won) { @history.clear() }
   happenings
+}
+
+// The caption explains for as long as this runs.
+action explain_run_up() {
+  restart if running
+
+  await sleep(3s)
 }
 
 // A skid is taken back to where the hare last stood, and not to the middle of a leap.

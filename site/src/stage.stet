@@ -43,6 +43,7 @@ fn play(canvas: HTMLCanvasElement) {
 fn advance(edit scene: Scene, ms: F64) {
   happenings = session.pass_time(ms)
   scene.follow(session.game, ms / 1000.0)
+  for happening in happenings { scene.show(happening, session.game) }
   if happenings.has(:won) {
     finish.celebrate(scene.portrait(session.game), session.folio, session.game.page.skids)
   }

@@ -3,9 +3,13 @@ import browser
 import ../book { Folio }
 import ../game { Game }
 import ../grid { height, width }
+import ../happening { Happening }
 import ../leaf { Leaf }
 import ../parchment { Layer }
+import ../pen { at }
+import ../pigment { Pigment, pigment_of }
 import ./creature { draw_hare }
+import ./dust { Dust, Spray }
 import ./easel { Brush }
 import ./initial { draw_initial }
 import ./pieces { draw_pieces }
@@ -13,12 +17,15 @@ import ./portrait { draw_trail, paint_portrait }
 import ./pose { Pose }
 import ./sheet { Sheet }
 
+const shavings: List<Str> = ["#fffaf0", "#b8935a", "#fffaf0", "#3a2412"]
+const shavings_a_second = 240.0
 const seconds_to_trace_route = 1.8
 
 pub type Scene {
   pub readonly folio: Folio,
   sheet: Sheet,
   pub readonly pose: Pose,
+  dust: Dust = Dust(),
   seconds: F64 = 0.0,
   seconds_since_win: F64 = 0.0,
 }
@@ -32,6 +39,29 @@ pub fn Scene.follow(edit self, game: Game, seconds: F64) {
   @seconds_since_win = if game.is_won { @seconds_since_win + seconds } else { 0.0 }
   @sheet.show(game.page.surface)
   @pose.follow(game.hare, seconds)
+  @dust.settle(seconds)
+  if game.hare.stance == :skidding {
+    count = (shavings_a_second * seconds).ceil().to_int_clamped(0, 99)
+    degrees = -90.0 + 35.0 * @pose.facing
+    @dust.throw(@pose.feet, Spray { count, speed: 130.0, degrees, spread: 70.0 }, shavings)
+  }
+}
+
+pub fn Scene.show(edit self, happening: Happening, game: Game) {
+  match happening {
+    :landed | :too_slow_to_skid => {
+      @dust.throw(@pose.feet, Spray { count: 6, speed: 45.0, spread: 85.0 }, shavings[..2])
+    }
+    :gathered(layer) => {
+      @dust.throw(@pose.feet, Spray { count: 60, speed: 130.0 }, [pigment_of(layer).color, "#fff"])
+    }
+    :won => {
+      center = game.course.initial.center()
+      colors = Pigment.all.map(pigment => Str(pigment.color))
+      @dust.throw(at(F64(center.x), F64(center.y)), Spray { count: 240, speed: 260.0 }, colors)
+    }
+    :jumped | :skidded => {}
+  }
 }
 
 pub fn Scene.draw(self, brush: Brush, game: Game, studied: Layer?) {
@@ -47,6 +77,7 @@ pub fn Scene.draw(self, brush: Brush, game: Game, studied: Layer?) {
   brush.global_alpha = if studied is none { 1.0 } else { 0.45 }
   draw_hare(brush, @pose)
   brush.global_alpha = 1
+  if studied is none { @dust.draw(brush) }
 }
 
 pub fn Scene.portrait(self, game: Game) -> HTMLCanvasElement {
