@@ -64,8 +64,8 @@
 
 .leaves button.won { background: #23479e; color: #ffd96a; box-shadow: inset 0 0 0 2px #17100b, inset 0 0 0 3px var(--gold) }
 
-.tools { display: flex; flex-wrap: wrap; gap: 0.3rem }
-.tools button { flex: auto; justify-content: space-between; padding-inline: 0.6rem }
+.tools { display: grid; grid-template-columns: auto auto; gap: 0.3rem }
+.tools button { justify-content: space-between; padding-inline: 0.6rem }
 
 .layer { gap: 0.75rem; height: auto; padding: 0.4rem 0.6rem 0.4rem 0.8rem; line-height: 1.2; text-align: start }
 .layer > :nth-child(2) { flex: 1 }
@@ -126,7 +126,7 @@ dialog.gallery { width: min(100vw - 1.5rem, 56rem); max-width: none }
   #stage { aspect-ratio: auto; height: clamp(14rem, 100dvh - 21rem, 36rem); box-shadow: 0 0.5rem 2rem #000a }
   .caption { min-height: 4.2rem; padding-top: 0.6rem }
   .advice { font-size: 1rem }
-  .tools { order: -2; margin-top: 0.5rem }
+  .tools { grid-template-columns: repeat(4, auto); order: -2; margin-top: 0.5rem }
   .layers { order: -1 }
 }
 

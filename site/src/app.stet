@@ -10,6 +10,7 @@ import ./pad { Pad }
 import ./panel { Panel }
 import ./controls { control_for }
 import ./session
+import ./sound
 import ./stage { Stage }
 
 // A kept picture is only thrown away once the player has said yes.
@@ -29,6 +30,7 @@ fn hear_key(event: KeyEvent) {
   if event.ctrl or event.meta or event.alt { return }
   if control_for(event.code) is some(control) {
     event.prevent_default()
+    sound.wake()
     session.press(event.code, control)
   } else if not event.repeat and @listener.press(event, commands) is some(command) {
     run(command)

@@ -94,3 +94,11 @@ test "each leaf keeps its own run, and Undo doesn't cross between them" {
   wait(100ms)
   expect shown_tally(tab) == "1 skid" and color_of_spot(tab, 110, 222).b > 165
 }
+
+test "turning the sound off is remembered" {
+  tab = open_game()
+  expect tab.attribute("Sound", "aria-pressed") == "true"
+  tab.press("m")
+  tab.reload()
+  expect tab.attribute("Sound", "aria-pressed") == "false"
+}

@@ -3,8 +3,9 @@ import widgets/shortcuts
 import ./book { Folio }
 import ./parchment { Layer }
 import ./session
+import ./sound
 
-pub type Command = take_back | start_afresh | study(Layer) | stop_studying
+pub type Command = take_back | start_afresh | study(Layer) | stop_studying | toggle_sound
 
 pub const commands: List<shortcuts.Command<Command>> = [
   shortcuts.Command { id: :take_back, label: "Undo", keys: "z" },
@@ -13,6 +14,7 @@ pub const commands: List<shortcuts.Command<Command>> = [
   shortcuts.Command { id: :study(:middle), label: "Red columns", keys: "2" },
   shortcuts.Command { id: :study(:oldest), label: "Blue diagrams", keys: "3" },
   shortcuts.Command { id: :stop_studying, label: "Back to the hare", keys: "escape" },
+  shortcuts.Command { id: :toggle_sound, label: "Sound", keys: "m" },
 ]
 
 pub fn entry_for(command: Command) -> shortcuts.Command<Command> {
@@ -25,6 +27,7 @@ pub fn run(command: Command) {
     :start_afresh => session.start_afresh()
     :study(layer) => session.toggle_study(layer)
     :stop_studying => session.stop_studying()
+    :toggle_sound => sound.toggle()
   }
 
   focus_stage()

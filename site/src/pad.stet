@@ -3,6 +3,7 @@
 import icons { Icon }
 import ./controls { Control }
 import ./session
+import ./sound
 
 pub view Pad() {
   <div class="pad" on.contextmenu.prevent={}>
@@ -41,7 +42,10 @@ view Rocker(label: Str, first: Control, second: Control, children: view(), ...di
       follow(event)
     }
     on.pointermove={follow(event)}
-    on.pointerup={lift(event)}
+    on.pointerup={
+      lift(event)
+      sound.wake()
+    }
     on.pointercancel={lift(event)}
     ...
   >

@@ -8,6 +8,7 @@ import ./game { is_uncovered }
 import ./parchment { Layer }
 import ./pigment { pigment_of }
 import ./session
+import ./sound
 
 pub view Panel() {
   var shows_album = false
@@ -30,6 +31,7 @@ pub view Panel() {
     <div class="tools">
       <Tool command={:take_back} disabled={not session.can_undo}/>
       <Tool command={:start_afresh}/>
+      <Tool command={:toggle_sound} aria-pressed={sound.is_on}/>
       <button on.click={@shows_album = true}>"Album ({album.pictures.size})"</button>
     </div>
     <Keys/>

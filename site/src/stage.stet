@@ -6,6 +6,7 @@ import ./art/scene { Scene }
 import ./camera { Camera }
 import ./finish
 import ./session
+import ./sound
 
 // A hidden tab gets no frames, so a long gap counts as a short one.
 const longest_frame_ms = 100.0
@@ -43,7 +44,11 @@ fn play(canvas: HTMLCanvasElement) {
 fn advance(edit scene: Scene, ms: F64) {
   happenings = session.pass_time(ms)
   scene.follow(session.game, ms / 1000.0)
-  for happening in happenings { scene.show(happening, session.game) }
+  for happening in happenings {
+    scene.show(happening, session.game)
+    sound.play(happening)
+  }
+
   if happenings.has(:won) {
     finish.celebrate(scene.portrait(session.game), session.folio, session.game.page.skids)
   }

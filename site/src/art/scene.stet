@@ -74,10 +74,10 @@ pub fn Scene.draw(self, brush: Brush, game: Game, studied: Layer?) {
     draw_trail(brush, game.trail[..traced.to_int_clamped(0, game.trail.size)])
   }
 
+  if studied is none { @dust.draw(brush) }
   brush.global_alpha = if studied is none { 1.0 } else { 0.45 }
   draw_hare(brush, @pose)
   brush.global_alpha = 1
-  if studied is none { @dust.draw(brush) }
 }
 
 pub fn Scene.portrait(self, game: Game) -> HTMLCanvasElement {

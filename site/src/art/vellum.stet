@@ -37,7 +37,9 @@ pub fn paint_layer(layer: Layer, strokes: [Stroke], seed: Int) -> HTMLCanvasElem
   var rng = random.stream(seed, layer.depth)
   brush.fill_style = skin_color(layer).css()
   brush.fill_rect(0, 0, width, height)
+  brush.global_alpha = if layer == :newest { 1.0 } else { 0.5 }
   paint_stains(brush, edit rng)
+  brush.global_alpha = 1
   paint_grain(brush, edit rng, is_scraped: layer != :newest)
   darken_edges(brush)
   for stroke in strokes {
