@@ -4,7 +4,7 @@ import widgets/shortcuts
 import widgets/toasts
 import ./advice { advice }
 import ./album
-import ./commands { commands, run }
+import ./commands { commands, focus_stage, run }
 import ./finish { FinishDialog }
 import ./pad { Pad }
 import ./panel { Panel }
@@ -27,9 +27,13 @@ live caption = if session.studied is some(layer) {
 }
 
 fn hear_key(event: KeyEvent) {
-  if event.ctrl or event.meta or event.alt { return }
-  if control_for(event.code) is some(control) {
+  // A Mac doesn't report a key that's let go while Command is down.
+  if event.meta { session.release_all() }
+
+  is_plain = not (event.ctrl or event.meta or event.alt)
+  if is_plain and control_for(event.code) is some(control) {
     event.prevent_default()
+    focus_stage()
     sound.wake()
     session.press(event.code, control)
   } else if not event.repeat and @listener.press(event, commands) is some(command) {

@@ -1,4 +1,4 @@
-import test_tabs { css, wait }
+import test_tabs { BrowserTab, css, wait }
 import ./play { color_of_spot, hold_key, open_game, run_and_skid, shown_advice, shown_tally }
 
 with test_tabs
@@ -101,4 +101,57 @@ test "turning the sound off is remembered" {
   tab.press("m")
   tab.reload()
   expect tab.attribute("Sound", "aria-pressed") == "false"
+}
+
+// A skid from the ground is refused unless the hare is running.
+fn is_running(tab: BrowserTab) -> Bool {
+  wait(500ms)
+  tab.press("down")
+  wait(100ms)
+  shown_tally(tab) != "0 skids"
+}
+
+test "a key that's let go while the album is open doesn't stay down" {
+  tab = open_game()
+  tab.key_down("right")
+  tab.click("Album (0)")
+  tab.key_up("right")
+  tab.click("Close")
+  expect not is_running(tab)
+}
+
+test "a key that's down when Command is pressed is let go" {
+  tab = open_game()
+  tab.key_down("right")
+  uses_command = each(false, true)
+  if uses_command { tab.press("meta") }
+  expect is_running(tab) != uses_command
+}
+
+test "Ctrl+Z undoes, and Ctrl+S isn't a skid" {
+  tab = open_game()
+  run_and_skid(tab)
+  tab.press("ctrl+z")
+  expect shown_tally(tab) == "0 skids"
+  wait(500ms)
+  tab.press("w")
+  wait(100ms)
+  tab.press("ctrl+s")
+  wait(100ms)
+  expect shown_tally(tab) == "0 skids"
+}
+
+test "Space presses a button that has been reached by Tab" {
+  tab = open_game()
+  tab.press_in(css("#study-middle"), "space")
+  expect shown_advice(tab) == "This is the middle layer by itself. Move to go back to the hare."
+  tab.press(each("escape", "2"))
+  expect shown_advice(tab).starts_with("Run along the line")
+}
+
+test "nothing that's done at random breaks the page" {
+  set_time_limit(120s)
+  tab = open_game()
+  tab.run_random_steps(30)
+  expect tab.count(css("#stage")) == 1
 }

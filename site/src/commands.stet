@@ -9,6 +9,7 @@ pub type Command = take_back | start_afresh | study(Layer) | stop_studying | tog
 
 pub const commands: List<shortcuts.Command<Command>> = [
   shortcuts.Command { id: :take_back, label: "Undo", keys: "z" },
+  shortcuts.Command { id: :take_back, label: "Undo", keys: "mod+z" },
   shortcuts.Command { id: :start_afresh, label: "Start afresh", keys: "r" },
   shortcuts.Command { id: :study(:newest), label: "Black lines", keys: "1" },
   shortcuts.Command { id: :study(:middle), label: "Red columns", keys: "2" },

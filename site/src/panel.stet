@@ -22,7 +22,7 @@ pub view Panel() {
   }
 
   // Here Space presses the button that has the focus, and doesn't make the hare jump.
-  <aside class="panel" on.keydown.space={event.stop_propagation()}>
+  <aside class="panel" on.keydown={if event.key == " " { event.stop_propagation() }}>
     <Leaves/>
     <section class="layers" aria-labelledby="layers-title">
       <h2 id="layers-title">"Look at one layer"</h2>

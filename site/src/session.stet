@@ -35,13 +35,15 @@ pub fn press(holder: Str, control: Control) {
 
 pub fn release(holder: Str) { @controls.release(holder) }
 
+pub fn release_all() { @controls = Controls() }
+
 pub fn is_held(control: Control) -> Bool { @controls.is_held(control) }
 
 // A key that's let go in another window is never reported.
-task release_all {
+task release_on_blur {
   loop {
     await Window.wait_for(["blur"])
-    @controls = Controls()
+    release_all()
   }
 }
 
