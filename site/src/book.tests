@@ -3,7 +3,7 @@ import ./hare { Hare, Input, Side }
 import ./grid { height, spot_count, width }
 import ./parchment { Layer, Parchment, Writing }
 import ./refuge { is_free }
-import ./routes { play_route }
+import ./routes { play_steps, route }
 
 // A jump lifts the hare's head 48 spots above the ink that it leaves, or 50 off the top of a climb.
 const beyond_a_jump = 51
@@ -65,7 +65,7 @@ fn layers_touching(page: Parchment, place: Spot) -> List<Layer> {
 test "each leaf can be won at par, on the ink of all three layers" {
   folio = each(Folio.all)
   var trodden = Set<Layer>()
-  game = play_route(folio, now => {
+  game = play_steps(folio, route(folio), now => {
     if now.hare.stance is :standing | :climbing {
       for layer in layers_touching(now.page, now.hare.place) { trodden.add(layer) }
     }
@@ -98,4 +98,10 @@ fn hop(edit hare: Hare, page: Parchment, edit rng: Rng) {
   for tick in 0..rng.between(4, 30) {
     hare.advance(page, Input { steer, presses_jump: jumps and tick == 0, holds_jump: jumps })
   }
+}
+
+test "no ink is hidden behind an initial" {
+  leaf = each(Folio.all).leaf()
+  page = Parchment(leaf.writing(), List.filled(spot_count, each(Layer.all)))
+  expect not page.has_solid_in(leaf.course.initial)
 }

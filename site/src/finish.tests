@@ -1,11 +1,12 @@
 import test_tabs { becomes_true, css, role, wait }
-import ./play { open_game, shown_advice, shown_tally, win }
+import ./play { open_game, press_keys, shown_advice, shown_tally }
+import ./routes { route }
 
 test "winning shows the worn page, which can be downloaded, and leads to the next leaf"
     with test_tabs {
   set_time_limit(120s)
   tab = open_game()
-  win(tab, :wheel)
+  press_keys(tab, route(:wheel))
   expect shown_advice(tab) == "The initial is painted, and the page remembers the way."
   wait(3s)
   expect tab.is_visible(
@@ -13,6 +14,8 @@ test "winning shows the worn page, which can be downloaded, and leads to the nex
   )
   tab.click("Download")
   expect tab.downloads().map(file => file.name) == ["The Wheel of the Heavens, in 6 skids.png"]
+  png = tab.downloads()[0].body
+  expect png[1..4] == "PNG".bytes and (png.be32(16), png.be32(20)) == (some(1620), some(1080))
   tab.click("Turn the leaf")
   wait(100ms)
   expect tab.count(role(:dialog)) == 0 and shown_tally(tab) == "0 skids"
@@ -27,7 +30,7 @@ test "a picture that can't be kept is still offered, even to a player who has mo
   set_time_limit(120s)
   tab = open_game()
   tab.set_storage_full(true)
-  win(tab, :wheel)
+  press_keys(tab, route(:wheel))
   tab.press("r")
   wait(3s)
   expect tab.has_text(role(:dialog), "This browser couldn't keep the page, so download it now.")

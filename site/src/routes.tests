@@ -41,10 +41,10 @@ pub fn route(folio: Folio) -> List<Step> {
   })
 }
 
-// Plays the route from half a second after the start, and calls `watch` after each tick.
-pub fn play_route(folio: Folio, watch: fn(Game)) -> Game {
+// Plays the steps from half a second after the start, and calls `watch` after each tick.
+pub fn play_steps(folio: Folio, steps: [Step], watch: fn(Game)) -> Game {
   var game = folio.leaf().new_game(), controls = Controls()
-  for step in [Step { keys: [], tenths: 5 }] + route(folio) {
+  for step in [Step { keys: [], tenths: 5 }] + steps {
     for key in Key.all {
       if key == :down or not step.keys.has(key) { controls.release(key.name) }
       if step.keys.has(key) { controls.press(key.name, key.control) }

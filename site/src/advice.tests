@@ -1,0 +1,38 @@
+import ./book { Folio }
+import ./game { Course }
+import ./grid { Spot }
+import ./hare { Input }
+import ./routes { play_steps, route }
+import ./samples { block, page_of }
+
+// Each different thing that's said along a leaf's winning route.
+fn advice_along(folio: Folio) -> List<Text> {
+  var said = List<Text>()
+  _ = play_steps(folio, route(folio), game => {
+    if said.last() != advice(game) { said.push(advice(game)) }
+  })
+
+  said
+}
+
+test "the advice teaches the moves, and then points to each piece in turn" {
+  expect advice_along(:wheel) == [
+    "Run along the line, then press ↓ to skid and scrape it away.",
+    "Push against a red column to climb it. You can skid in mid-leap, too.",
+    "Skid over the same place twice to reach the blue diagrams.",
+    "The gold lies loose. Go and fetch it.",
+    "The lapis is 2 skids deep, under its glint.",
+    "The lapis is 1 skid deep, under its glint.",
+    "The lapis lies loose. Go and fetch it.",
+    "You have all three colors. Carry them up to the initial.",
+    "The initial is painted, and the page remembers the way.",
+  ]
+}
+
+test "the initial says which colors it still needs" {
+  home = Spot { x: 20, y: 349 }
+  course = Course { home, initial: block(0, 300, 60, 360), pieces: [home; 3] }
+  var game = Game(page_of(), course)
+  game.tick(Input {})
+  expect advice(game) == "The initial still needs vermilion and lapis."
+}
