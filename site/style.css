@@ -47,27 +47,59 @@
   box-shadow: 2px 3px 0 #b39a6a, 4px 6px 0 #85704a, 0 1rem 3rem #000a;
 }
 
-.caption { display: flex; gap: 1.5rem; justify-content: space-between; min-height: 3.5rem; padding-top: 1.1rem }
+.caption {
+  display: flex;
+  gap: 1.5rem;
+  justify-content: space-between;
+  min-height: 3.5rem;
+  padding-top: 1.1rem;
+}
+
 .advice { font-size: 1.15rem; font-style: italic; line-height: 1.25 }
 .tally { color: var(--faded); white-space: nowrap }
 
 .panel { grid-area: panel; display: grid; gap: 1rem; align-content: start }
 
 .panel section { display: grid; gap: 0.3rem }
-.panel h2 { color: var(--faded); font-size: 0.72rem; font-weight: 400; letter-spacing: 0.12em; text-transform: uppercase }
-.panel button { border: 1px solid var(--edge); background: #24190f; color: inherit; font-weight: 400 }
+
+.panel h2 {
+  color: var(--faded);
+  font-size: 0.72rem;
+  font-weight: 400;
+  letter-spacing: 0.12em;
+  text-transform: uppercase;
+}
+
+.panel button {
+  border: 1px solid var(--edge);
+  background: #24190f;
+  color: inherit;
+  font-weight: 400;
+}
+
 .panel button:hover:enabled { background: #372617 }
 .panel button[aria-pressed="true"] { border-color: var(--gold); background: #43301a }
 
 .leaves { display: flex; gap: 0.3rem }
 .leaves button { flex: 1; height: 2.75rem; padding: 0; font-size: 1.5rem }
 
-.leaves button.won { background: #23479e; color: #ffd96a; box-shadow: inset 0 0 0 2px #17100b, inset 0 0 0 3px var(--gold) }
+.leaves button.won {
+  background: #23479e;
+  color: #ffd96a;
+  box-shadow: inset 0 0 0 2px #17100b, inset 0 0 0 3px var(--gold);
+}
 
 .tools { display: grid; grid-template-columns: auto auto; gap: 0.3rem }
 .tools button { justify-content: space-between; padding-inline: 0.6rem }
 
-.layer { gap: 0.75rem; height: auto; padding: 0.4rem 0.6rem 0.4rem 0.8rem; line-height: 1.2; text-align: start }
+.layer {
+  gap: 0.75rem;
+  height: auto;
+  padding: 0.4rem 0.6rem 0.4rem 0.8rem;
+  line-height: 1.2;
+  text-align: start;
+}
+
 .layer > :nth-child(2) { flex: 1 }
 .layer b { display: block; font-weight: 400 }
 .layer small { color: var(--faded) }
@@ -89,28 +121,70 @@
 .keys div { display: flex; align-items: center }
 .keys dt { flex: 0 0 5.4rem; display: flex; gap: 0.2rem }
 .keys dd { margin: 0; color: var(--faded) }
-kbd:not(.shortcut) { min-width: 1.5rem; border: 1px solid var(--edge); background: #2a1d13; color: var(--cream); font: 0.8rem/1.4 system-ui, sans-serif; text-align: center }
+
+kbd:not(.shortcut) {
+  min-width: 1.5rem;
+  border: 1px solid var(--edge);
+  background: #2a1d13;
+  color: var(--cream);
+  font: 0.8rem/1.4 system-ui, sans-serif;
+  text-align: center;
+}
 
 dialog { background: #22170e; color: var(--cream) }
 
 /* A dialog round a picture is as wide as it can be without the picture making it scroll. */
-dialog.framed { width: min(100vw - 1.5rem, max(26rem, (100dvh - 15rem) * 1.5 + 3rem)); max-width: none }
+dialog.framed {
+  width: min(100vw - 1.5rem, max(26rem, (100dvh - 15rem) * 1.5 + 3rem));
+  max-width: none;
+}
+
 dialog h2 { font-size: 1.5rem; font-weight: 400 }
 dialog p { color: var(--faded) }
 .framed img { display: block; width: 100%; aspect-ratio: 3 / 2 }
 
 dialog.gallery { width: min(100vw - 1.5rem, 56rem); max-width: none }
-.gallery ul { display: grid; grid-template-columns: repeat(auto-fill, minmax(15rem, 1fr)); gap: 1rem; padding: 0; list-style: none; outline: none }
+
+.gallery ul {
+  display: grid;
+  grid-template-columns: repeat(auto-fill, minmax(15rem, 1fr));
+  gap: 1rem;
+  padding: 0;
+  list-style: none;
+  outline: none;
+}
+
 .gallery li button { display: grid; gap: 0.4rem; width: 100%; text-align: start }
 .gallery img { width: 100%; aspect-ratio: 3 / 2; border-radius: 2px }
 
-.pad { display: none; gap: 1.25rem; justify-content: space-between; user-select: none; -webkit-user-select: none }
+.pad {
+  display: none;
+  gap: 1.25rem;
+  justify-content: space-between;
+  user-select: none;
+  -webkit-user-select: none;
+}
+
 .rocker { flex: 0 1 11rem; display: flex; gap: 2px; height: 4.5rem; touch-action: none }
-.rocker span { flex: 1; display: grid; place-content: center; justify-items: center; border: 1px solid var(--edge); background: #2a1d13; pointer-events: none }
+
+.rocker span {
+  flex: 1;
+  display: grid;
+  place-content: center;
+  justify-items: center;
+  border: 1px solid var(--edge);
+  background: #2a1d13;
+  pointer-events: none;
+}
+
 .rocker svg { width: 1.5rem; height: 1.5rem }
 .rocker span:first-child { border-radius: 1rem 0 0 1rem }
 .rocker span:last-child { border-radius: 0 1rem 1rem 0 }
-.rocker.first span:first-child, .rocker.second span:last-child { border-color: var(--gold); background: #5a4020 }
+
+.rocker.first span:first-child, .rocker.second span:last-child {
+  border-color: var(--gold);
+  background: #5a4020;
+}
 
 @media (pointer: coarse) {
   .desk { --below-page: 11.5rem }
@@ -120,10 +194,22 @@ dialog.gallery { width: min(100vw - 1.5rem, 56rem); max-width: none }
 
 /* On a small screen the panel goes under the page, and the camera follows the hare. */
 @media (max-width: 860px), (max-height: 520px) {
-  .desk { grid-template: "title" "lectern" "panel" / minmax(0, 1fr); gap: 0.75rem; align-content: start; padding: 0.75rem }
+  .desk {
+    grid-template: "title" "lectern" "panel" / minmax(0, 1fr);
+    gap: 0.75rem;
+    align-content: start;
+    padding: 0.75rem;
+  }
+
   .title h1 { font-size: 1.3rem }
   .title p { margin-top: 0.2rem }
-  #stage { aspect-ratio: auto; height: clamp(14rem, 100dvh - 21rem, 36rem); box-shadow: 0 0.5rem 2rem #000a }
+
+  #stage {
+    aspect-ratio: auto;
+    height: clamp(14rem, 100dvh - 21rem, 36rem);
+    box-shadow: 0 0.5rem 2rem #000a;
+  }
+
   .caption { min-height: 4.2rem; padding-top: 0.6rem }
   .advice { font-size: 1rem }
   .tools { grid-template-columns: repeat(4, auto); order: -2; margin-top: 0.5rem }

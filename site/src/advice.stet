@@ -20,8 +20,9 @@ pub fn advice(game: Game) -> Text {
 
   match game.page.skids {
     0 => "Run along the line, then press ↓ to skid and scrape it away."
-    1 => "Push against a red column to climb it. You can skid in mid-leap, too."
+    1 => "Push against a red column to climb it. Jump, then skid, to scrape what's above you."
     2 => "Skid over the same place twice to reach the blue diagrams."
+    3 => "Look at one layer to see what's buried, and undo any skid that you regret."
     else => where_to_look(game, missing[0])
   }
 }

@@ -18,9 +18,9 @@ fn advice_along(folio: Folio) -> List<Text> {
 test "the advice teaches the moves, and then points to each piece in turn" {
   expect advice_along(:wheel) == [
     "Run along the line, then press ↓ to skid and scrape it away.",
-    "Push against a red column to climb it. You can skid in mid-leap, too.",
+    "Push against a red column to climb it. Jump, then skid, to scrape what's above you.",
     "Skid over the same place twice to reach the blue diagrams.",
-    "The gold lies loose. Go and fetch it.",
+    "Look at one layer to see what's buried, and undo any skid that you regret.",
     "The lapis is 2 skids deep, under its glint.",
     "The lapis is 1 skid deep, under its glint.",
     "The lapis lies loose. Go and fetch it.",
@@ -35,4 +35,10 @@ test "the initial says which colors it still needs" {
   var game = Game(page_of(), course)
   game.tick(Input {})
   expect advice(game) == "The initial still needs vermilion and lapis."
+}
+
+test "a piece that's in sight is pointed out" {
+  game = Folio.wheel.leaf().new_game()
+  expect where_to_look(game, :newest) == "The gold lies loose. Go and fetch it."
+  expect where_to_look(game, :middle) == "The vermilion is 1 skid deep, under its glint."
 }
