@@ -43,7 +43,7 @@ fn play(canvas: HTMLCanvasElement) {
 
 fn advance(edit scene: Scene, ms: F64) {
   happenings = session.pass_time(ms)
-  scene.follow(session.game, ms / 1000.0)
+  scene.follow(session.game, if session.studied is none { ms / 1000.0 } else { 0.0 })
   for happening in happenings {
     scene.show(happening, session.game)
     sound.play(happening)

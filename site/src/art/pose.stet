@@ -25,13 +25,14 @@ fn feet_of(hare: Hare) -> Point {
   )
 }
 
-pub fn Pose.follow(edit self, hare: Hare, seconds: F64) {
+// A hare that has arrived sits down, whatever it was doing.
+pub fn Pose.follow(edit self, hare: Hare, has_arrived: Bool, seconds: F64) {
   feet = feet_of(hare)
   @feet = at(ease(@feet.x, feet.x, 50.0, seconds), ease(@feet.y, feet.y, 28.0, seconds))
   @facing = F64(hare.facing.sign)
   @gait += 22.0 * seconds
 
-  target = limbs_for(hare, @gait)
+  target = if has_arrived { sitting } else { limbs_for(hare, @gait) }
   share = ease(0.0, 1.0, 26.0, seconds)
   @limbs = Limbs {
     tilt: @limbs.tilt + (target.tilt - @limbs.tilt) * share,

@@ -38,9 +38,9 @@ pub fn Scene.follow(edit self, game: Game, seconds: F64) {
   @seconds += seconds
   @seconds_since_win = if game.is_won { @seconds_since_win + seconds } else { 0.0 }
   @sheet.show(game.page.surface)
-  @pose.follow(game.hare, seconds)
+  @pose.follow(game.hare, game.is_won, seconds)
   @dust.settle(seconds)
-  if game.hare.stance == :skidding {
+  if game.hare.stance == :skidding and not game.is_won {
     count = (shavings_a_second * seconds).ceil().to_int_clamped(0, 99)
     degrees = -90.0 + 35.0 * @pose.facing
     @dust.throw(@pose.feet, Spray { count, speed: 130.0, degrees, spread: 70.0 }, shavings)
