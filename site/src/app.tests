@@ -155,3 +155,17 @@ test "nothing that's done at random breaks the page" {
   tab.run_random_steps(30)
   expect tab.count(css("#stage")) == 1
 }
+
+test "a leap waits while a layer is studied, and undoing its skid puts the hare back on the ground" {
+  tab = open_game()
+  hold_key(tab, "up", 200ms)
+  tab.press("2")
+  wait(2s)
+  tab.press("down")
+  wait(100ms)
+  expect shown_tally(tab) == "1 skid"
+  tab.press("z")
+  tab.press("down")
+  wait(100ms)
+  expect shown_advice(tab) == "A skid needs speed. Take a run-up, or jump first."
+}

@@ -8,6 +8,7 @@ test "winning shows the worn page, which can be downloaded, and leads to the nex
   tab = open_game()
   press_keys(tab, route(:wheel))
   expect shown_advice(tab) == "The initial is painted, and the page remembers the way."
+  expect tab.is_disabled("Undo")
   wait(3s)
   expect tab.is_visible(
     "It took 6 skids, as few as any hare is known to. The page is kept in your album."
