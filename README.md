@@ -52,7 +52,8 @@ The page is a grid of 540 by 360 spots, and the hare is a square of 11 by 11.
 
 **Reaching the initial takes pieces of all three layers.**
 - It's proved that a leaf is won exactly when the hare is at the initial with all three colors, and
-  that a color is never gathered while its layer is buried there.
+  that a color is never gathered while its layer is buried there. What counts as touching a color or the
+  initial is only tested.
 - It's only tested that each leaf can be won, and that the way up crosses two bands that are taller
   than a jump: one with only red ink, and one with only blue.
 

@@ -44,11 +44,19 @@ pub fn Game.new(take page: Parchment, course: Course) -> Game {
 
 // A piece lies loose once its layer has shown, so scraping too deep can't lose it.
 pub fn is_uncovered(page: Parchment, course: Course, layer: Layer) -> Bool {
+  claim if result {
+    page.surface[course.piece(layer).index()].depth >= layer.depth
+  }
+
   spot = course.piece(layer)
   spot.is_on_page() and page.layer_at(spot).depth >= layer.depth
 }
 
-pub fn Game.has_every_piece(self) -> Bool { Layer.all.all(layer => @gathered.has(layer)) }
+pub fn Game.has_every_piece(self) -> Bool {
+  claim result == (@gathered.has(:newest) and @gathered.has(:middle) and @gathered.has(:oldest))
+
+  Layer.all.all(layer => @gathered.has(layer))
+}
 
 pub fn Game.is_at_initial(self) -> Bool { body_at(@hare.place).overlaps(@course.initial) }
 

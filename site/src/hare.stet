@@ -176,6 +176,8 @@ fn Hare.shift(edit self, page: Parchment, offsets: [(Int, Int)]) -> Bool {
 }
 
 fn Hare.move_across(edit self, page: Parchment) {
+  claim if is_clear(page, old @place) { is_clear(page, @place) }
+
   distance = @spare_x + @speed_x
   @spare_x = distance % fine
   dx = if distance < 0 { -1 } else { 1 }
@@ -192,6 +194,8 @@ fn Hare.move_across(edit self, page: Parchment) {
 }
 
 fn Hare.move_up_or_down(edit self, page: Parchment) {
+  claim if is_clear(page, old @place) { is_clear(page, @place) }
+
   distance = @spare_y + @speed_y
   @spare_y = distance % fine
 
@@ -221,6 +225,8 @@ fn Hare.can_climb(self, page: Parchment, side: Side) -> Bool {
 }
 
 fn Hare.find_footing(edit self, page: Parchment) {
+  claim if is_clear(page, old @place) { is_clear(page, @place) }
+
   if @stance == :standing { @follow_ground_down(page) }
   if @stance != :climbing {
     is_standing = @speed_y >= 0 and not fits(page, @place.shifted(0, 1))
