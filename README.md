@@ -30,14 +30,15 @@ The page is a grid of 540 by 360 spots, and the hare is a square of 11 by 11.
 **Every spot shows exactly one layer, and only its visible ink is solid.**
 - The page's type holds one layer for each spot. It's proved that the hare fits in a place exactly
   when that's on the page, and none of its spots has ink in the layer that shows.
-- That the canvas paints the same is only tested, by reading back spots of a worn page. The paint and
-  the solid spots come from the same pen strokes, but a hairline is solid for a whole spot's width.
+- That the canvas paints the same is only tested, by reading back spots of a worn page. The paint
+  and the solid spots come from the same pen strokes, but a hairline is solid for a whole spot's
+  width.
 
 **A skid removes at most one layer from each spot it crosses, and the oldest never wears away.**
 - It's proved that no spot is ever more than one layer deeper than when the latest skid began, and
-  that a new skid can't begin during one. It's also proved that in play only a skid changes the page,
-  that nothing scraped comes back, and that no layer's writing changes. Scraping the oldest layer
-  leaves the oldest.
+  that a new skid can't begin during one. It's also proved that in play only a skid changes the
+  page, that nothing scraped comes back, and that no layer's writing changes. Scraping the oldest
+  layer leaves the oldest.
 - Which spots a skid crosses is only tested. So is Undo, which goes back to an earlier page.
 
 **Newly exposed ink never traps the hare inside it.**
@@ -52,22 +53,23 @@ The page is a grid of 540 by 360 spots, and the hare is a square of 11 by 11.
 
 **Reaching the initial takes pieces of all three layers.**
 - It's proved that a leaf is won exactly when the hare is at the initial with all three colors, and
-  that a color is never gathered while its layer is buried there. What counts as touching a color or the
-  initial is only tested.
+  that a color is never gathered while its layer is buried there. What counts as touching a color or
+  the initial is only tested.
 - It's only tested that each leaf can be won, and that the way up crosses two bands that are taller
   than a jump: one with only red ink, and one with only blue.
 
-Running, jumping and climbing, the keys, touch, the advice and the album are only tested. It's proved
-that the album's code for throwing a picture away is only called after a yes, by Stet's experimental
-model of a page. The saved picture's name and size are tested, but its pixels were only looked at.
-The sound is played in tests, but nobody has listened to it.
+Running, jumping and climbing, the keys, touch, the advice and the album are only tested. It's
+proved that the album's code for throwing a picture away is only called after a yes, by Stet's
+experimental model of a page. The saved picture's name and size are tested, but its pixels were only
+looked at. The sound is played in tests, but nobody has listened to it.
 
 ## Where the brief was open
 
 - "Pieces of all three layers" could mean things to gather or ink to stand on, so here it's both.
 - Buried ink doesn't show through, since a spot shows one layer. Old worn patches, the glints of
   buried colors, and looking at one layer are the clues.
-- The page's edges stop the hare, and all three layers have a rule along the foot, so it can't fall off.
+- The page's edges stop the hare, and all three layers have a rule along the foot, so it can't fall
+  off.
 - Scraping away too much can leave no way up. Undo and starting afresh are for that.
 
 ## The code
@@ -83,7 +85,8 @@ It's all in site/src.
 | The drawing | art/ |
 
 routes.tests has a winning route for each leaf, which the rules' tests and the page's tests both
-play. A change to the hare's movement or to a leaf's ink needs new routes, and a new par in book.stet.
+play. A change to the hare's movement or to a leaf's ink needs new routes, and a new par in
+book.stet.
 
 The page uses Stet's look, dialogs, toasts, shortcuts, icons, undo and zoomable. The keys that move
 the hare don't go through widgets/shortcuts, which hears presses but not keys that are held. The
