@@ -84,9 +84,9 @@ It's all in site/src.
 | The views | app, stage, panel, pad, finish, frame and gallery |
 | The drawing | art/ |
 
-routes.tests has a winning route for each leaf, which the rules' tests and the page's tests both
-play. A change to the hare's movement or to a leaf's ink needs new routes, and a new par in
-book.stet.
+routes.tests has a winning route for each leaf. The rules' tests play them all, and the page's tests
+play the first. A change to the hare's movement or to a leaf's ink needs new routes, and a new par
+in book.stet.
 
 The page uses Stet's look, dialogs, toasts, shortcuts, icons, undo and zoomable. The keys that move
 the hare don't go through widgets/shortcuts, which hears presses but not keys that are held. The
