@@ -34,8 +34,10 @@ pub table Key | symbol: Str | control: Control {
 
 pub data Step { keys: List<Key>, tenths: Int }
 
-pub fn route(folio: Folio) -> List<Step> {
-  written_route(folio).words().list().map(word => {
+pub fn route(folio: Folio) -> List<Step> { steps_of(written_route(folio)) }
+
+pub fn steps_of(words: Str) -> List<Step> {
+  words.words().list().map(word => {
     digits = word.bytes.filter(byte => byte.is_digit()).utf8_lossy()
     Step { keys: Key.all.filter(key => word.contains(key.symbol)), tenths: digits.to_int() else 1 }
   })

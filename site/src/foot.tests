@@ -1,0 +1,54 @@
+// Skids along the rule at the foot of the page. The Labyrinth has a wall buried just above it.
+import test_tabs { BrowserTab, wait }
+import ./body { body_at }
+import ./grid { Area }
+import ./play { color_of_spot, open_game, press_keys, shown_tally }
+import ./routes { play_steps, steps_of }
+
+const rule_top = 343
+
+// This runs off the bottom line, drops onto the rule, and skids twice over the same place.
+const two_skids = ">10 <20 v .10 >4 v .14"
+
+test "a wall that's uncovered on top of the hare leaves it above the rule" {
+  keys =
+    each(two_skids, ">10 <14 v .10 >4 v .14", ">10 <30 v .10 >4 v .14", ">10 <20 v .10 <3 >5 v .14")
+
+  var lowest = 0
+  game = play_steps(:labyrinth, steps_of(keys), now => {
+    lowest = max(lowest, body_at(now.hare.place).bottom)
+  })
+
+  expect game.page.skids == 2 and lowest == rule_top
+}
+
+test "once the wall is uncovered, the hare can get back to where it began" {
+  game = play_steps(:labyrinth, steps_of("{two_skids} >20 <^2 <2 .5"), _ => {})
+  expect game.hare.stance == :standing and game.page.skids == 2
+  expect body_at(game.hare.place).overlaps(Area.around(body_at(game.course.home).center(), 0))
+}
+
+fn has_blue(tab: BrowserTab, y: Int, left: Int, right: Int) -> Bool {
+  any x in left..right { color_of_spot(tab, x, y).b > color_of_spot(tab, x, y).r + 40 }
+}
+
+// Looks for fur, at the height of the back of a hare that stands on the rule.
+fn shows_hare_on_rule(tab: BrowserTab) -> Bool {
+  colors = List.filled_by(40, i => color_of_spot(tab, 290 + 3 * i, rule_top - 5))
+  colors.any(color => color.r > 180 and color.g > 110 and color.b < 80)
+}
+
+test "the page shows the wall with the hare on the rule, and Undo buries the wall" with test_tabs {
+  set_time_limit(120s)
+  tab = open_game()
+  tab.click("The Labyrinth")
+  wait(500ms)
+  expect not shows_hare_on_rule(tab)
+  press_keys(tab, steps_of(two_skids))
+  expect shown_tally(tab) == "2 skids" and has_blue(tab, 333, 325, 340)
+  expect shows_hare_on_rule(tab)
+  tab.press("z")
+  wait(1s)
+  expect shown_tally(tab) == "1 skid" and not has_blue(tab, 333, 325, 340)
+  expect shows_hare_on_rule(tab)
+}
