@@ -2,7 +2,7 @@ import ./body { fits, size }
 import ./hare { Hare, Input, Side }
 import ./grid { height, spot_count, width }
 import ./parchment { Layer, Parchment, Writing }
-import ./refuge { is_free }
+import ./refuge { is_free, refuge }
 import ./routes { play_steps, route }
 
 // A jump lifts the hare's head 48 spots above the ink that it leaves, or 50 off the top of a climb.
@@ -44,10 +44,13 @@ test "the oldest ink, which can't be scraped, closes off no place where the hare
     ]
   }
 
-  for y in 0..333 {
+  for y in 0..height {
     for x in 0..width {
       place = Spot { x, y }
-      if not is_reached[place.index()] and is_free(page, place) { panic("a cage at {x}, {y}") }
+      if is_reached[place.index()] or not is_free(page, place) { continue }
+
+      // The only cage is the strip under the rule, and a hare would be let out of that.
+      expect y >= 333 and is_reached[refuge(page, place, leaf.course.home).index()]
     }
   }
 
@@ -90,6 +93,23 @@ test "a hare that hops about at random gets out of every diagram, down to the fl
 
       expect hare.place.y >= 330
     }
+  }
+}
+
+// A stretch of the floor can lie inside a diagram, but its ends don't.
+test "a hare that hops about at random gets from anywhere on the floor to one of its ends" {
+  set_time_limit(120s)
+  page = Parchment(each(Folio.all).leaf().writing(), List.filled(spot_count, Layer.oldest))
+  var rng = random.new(1)
+  for x in 0..530 by 5 {
+    if not is_free(page, spot(x, 332)) { continue }
+    var hare = Hare(spot(x, 332)), hops = 0
+    while 40 < hare.place.x < 490 and hops < 2000 {
+      hop(edit hare, page, edit rng)
+      hops += 1
+    }
+
+    expect not (40 < hare.place.x < 490)
   }
 }
 

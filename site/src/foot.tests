@@ -1,9 +1,12 @@
 // Skids along the rule at the foot of the page. The Labyrinth has a wall buried just above it.
+import random
 import test_tabs { BrowserTab, wait }
 import ./body { body_at }
-import ./grid { Area }
+import ./book { Folio }
+import ./grid { Area, Spot, width }
+import ./parchment { Layer }
 import ./play { color_of_spot, open_game, press_keys, shown_tally }
-import ./routes { play_steps, steps_of }
+import ./routes { Key, Step, play_steps, steps_of }
 
 const rule_top = 343
 
@@ -26,6 +29,37 @@ test "once the wall is uncovered, the hare can get back to where it began" {
   game = play_steps(:labyrinth, steps_of("{two_skids} >20 <^2 <2 .5"), _ => {})
   expect game.hare.stance == :standing and game.page.skids == 2
   expect body_at(game.hare.place).overlaps(Area.around(body_at(game.course.home).center(), 0))
+}
+
+test "every layer of every leaf has the rule right across it, below the hare's start" {
+  leaf = each(Folio.all).leaf()
+  writing = leaf.writing()
+  expect leaf.course.home.y <= rule_top
+  for layer in Layer.all {
+    expect every x in 0..width { writing.has_ink(layer, Spot { x, y: rule_top }) }
+  }
+}
+
+test "no keys put the hare under the rule on any leaf, and nor does taking back a skid" {
+  set_time_limit(120s)
+  folio = each(Folio.all)
+  var rng = random.new(each(0..10)), skids = 0
+  steps = List.filled_by(100, _ => {
+    Step { keys: Key.all.filter(_ => rng.chance(0.4)), tenths: rng.between(1, 10) }
+  })
+
+  _ = play_steps(folio, steps, now => {
+    expect body_at(now.hare.place).bottom <= rule_top
+    if now.page.skids > skids {
+      var undone = copy now
+      undone.return_to_footing()
+      expect body_at(undone.hare.place).bottom <= rule_top
+    }
+
+    skids = now.page.skids
+  })
+
+  expect skids > 0
 }
 
 fn has_blue(tab: BrowserTab, y: Int, left: Int, right: Int) -> Bool {
