@@ -1,7 +1,8 @@
 // One run across a page: the hare, the wear that it leaves, and the pieces that it gathers on the
 // way to the initial.
-import ./body { body_at, is_clear }
-import ./grid { Area, Spot, spot_count }
+import ./body { body_at, is_clear, size }
+import ./enclosure { leads_to, rule_shuts_in }
+import ./grid { Area, Spot, spot_count, width }
 import ./hare { Hare, Input }
 import ./parchment { Layer, Parchment }
 import ./refuge { is_bare, is_free, refuge }
@@ -29,12 +30,26 @@ pub type Game {
 }
   // The hare is never inside ink that shows.
   claim is_clear(@page, @hare.place)
+  // Nor is it ever shut off from its start by ink that it can't scrape away, or the page's edges.
+  claim leads_to(@page, @hare.place, @course.home)
   claim is_bare(@page.writing, @course.home)
   // The initial takes a piece of every layer, and no piece comes out of a layer that's buried.
   claim if @is_won {
     every layer: Layer { @gathered.has(layer) }
   }
   claim every layer in @gathered { is_uncovered(@page, @course, layer) }
+
+// The hare is never under a rule that every layer has right across the page, below its start.
+pub proof fn stays_above_rule(game: Game, row: Int) {
+  require game.course.home.y <= row
+  require every x in 0..width {
+    every layer: Layer { game.page.writing.has_ink(layer, Spot { x, y: row }) }
+  }
+
+  claim game.hare.place.y + size <= row
+
+  rule_shuts_in(game.page, row, game.hare.place, game.course.home)
+}
 
 pub fn Game.new(take page: Parchment, course: Course) -> Game {
   require is_bare(page.writing, course.home)

@@ -1,6 +1,7 @@
 // How the hare runs, jumps, climbs and skids. Time goes in ticks, and speeds are in hundredths of a
 // spot a tick, so the same keys always give the same route.
-import ./body { body_at, fits, is_clear }
+import ./body { body_at, fits, is_clear, size }
+import ./enclosure { are_in_line, leads_to, short_move_leads }
 import ./grid { Area, Spot }
 import ./parchment { Parchment }
 
@@ -84,8 +85,13 @@ pub fn Hare.begin_skid(edit self) {
 
 pub fn Hare.move_to(edit self, place: Spot) { @place = place }
 
+// A move keeps the hare clear of ink, and never takes it into a cage that it wasn't in.
+pub spec fn is_fair_move(page: Parchment, from: Spot, to: Spot) -> Bool {
+  if is_clear(page, from) { is_clear(page, to) and leads_to(page, to, from) }
+}
+
 pub fn Hare.advance(edit self, page: Parchment, input: Input) {
-  claim if is_clear(page, old @place) { is_clear(page, @place) }
+  claim is_fair_move(page, old @place, @place)
 
   @ticks_wanting_to_jump = if input.presses_jump {
     leeway
@@ -121,7 +127,7 @@ fn Hare.feel_gravity(edit self, holds_jump: Bool) {
 }
 
 fn Hare.slide(edit self, page: Parchment) {
-  claim if is_clear(page, old @place) { is_clear(page, @place) }
+  claim is_fair_move(page, old @place, @place)
 
   @skid_ticks += 1
   @speed_x = approach(@speed_x, 0, skid_friction)
@@ -131,7 +137,7 @@ fn Hare.slide(edit self, page: Parchment) {
 }
 
 fn Hare.run(edit self, page: Parchment, steer: Side?) {
-  claim if is_clear(page, old @place) { is_clear(page, @place) }
+  claim is_fair_move(page, old @place, @place)
 
   @steer(steer)
   @move_across(page)
@@ -167,16 +173,29 @@ fn Hare.can_reach(self, page: Parchment, dx: Int, dy: Int) -> Bool {
 
 // Moves by the first of these offsets that the hare can reach, and returns false if there's none.
 fn Hare.shift(edit self, page: Parchment, offsets: [(Int, Int)]) -> Bool {
+  proved require offsets.all(((x, y)) => x.abs() <= size and y.abs() <= size)
   claim if result { is_clear(page, @place) } else { @place == old @place }
+  claim is_fair_move(page, old @place, @place)
   claim identical(self, Hare { ..old self, place: @place })
 
   (dx, dy) = offsets.first_where(((x, y)) => @can_reach(page, x, y)) else return false
+  proof if is_clear(page, @place) {
+    corner = if fits(page, @place.shifted(0, dy)) {
+      @place.shifted(0, dy)
+    } else {
+      @place.shifted(dx, 0)
+    }
+
+    short_move_leads(page, @place.shifted(dx, dy), corner)
+    short_move_leads(page, corner, @place)
+  }
+
   @place = @place.shifted(dx, dy)
   true
 }
 
 fn Hare.move_across(edit self, page: Parchment) {
-  claim if is_clear(page, old @place) { is_clear(page, @place) }
+  claim is_fair_move(page, old @place, @place)
 
   distance = @spare_x + @speed_x
   @spare_x = distance % fine
@@ -194,7 +213,7 @@ fn Hare.move_across(edit self, page: Parchment) {
 }
 
 fn Hare.move_up_or_down(edit self, page: Parchment) {
-  claim if is_clear(page, old @place) { is_clear(page, @place) }
+  claim is_fair_move(page, old @place, @place)
 
   distance = @spare_y + @speed_y
   @spare_y = distance % fine
@@ -225,7 +244,7 @@ fn Hare.can_climb(self, page: Parchment, side: Side) -> Bool {
 }
 
 fn Hare.find_footing(edit self, page: Parchment) {
-  claim if is_clear(page, old @place) { is_clear(page, @place) }
+  claim is_fair_move(page, old @place, @place)
 
   if @stance == :standing { @follow_ground_down(page) }
   if @stance != :climbing {

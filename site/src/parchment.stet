@@ -69,6 +69,15 @@ pub fn Parchment.is_solid(self, spot: Spot) -> Bool {
   spot.is_on_page() and @writing.has_ink(@layer_at(spot), spot)
 }
 
+// Whether a spot has ink that can't be scraped away: in the layer that shows, and all beneath it.
+pub fn Parchment.keeps_ink(self, spot: Spot) -> Bool {
+  @writing.has_ink(:oldest, spot) and match @layer_at(spot) {
+    :newest => @writing.has_ink(:newest, spot) and @writing.has_ink(:middle, spot)
+    :middle => @writing.has_ink(:middle, spot)
+    :oldest => true
+  }
+}
+
 pub fn Parchment.has_solid_in(self, area: Area) -> Bool {
   claim result == any y in area.top..area.bottom {
     any x in area.left..area.right { @shows_ink(x, y) }
