@@ -41,15 +41,21 @@ The page is a grid of 540 by 360 spots, and the hare is a square of 11 by 11.
   layer leaves the oldest.
 - Which spots a skid crosses is only tested. So is Undo, which goes back to an earlier page.
 
-**Newly exposed ink never traps the hare inside it.**
-- It's proved that the hare never overlaps ink that shows, whatever is pressed. New ink nudges it to
-  the nearest free place, or else back to its start, where no layer has ink. That a start is bare is
-  checked as each run begins.
+**Newly exposed ink never traps the hare inside it.** A place is a trap if the hare can't get 12
+spots from it without scraping. It's also a trap, however roomy, if it's shut off from the hare's
+start by the page's edges and ink that can't be scraped away. That's ink in the layer that shows,
+and in every layer beneath. A skid or an Undo moves the hare out of ink or a trap to the nearest
+place that's neither, or to its start if there's none within 60 spots.
+- It's proved that the hare never overlaps ink that shows, whatever is pressed. That no layer has
+  ink at its start is checked as each run begins.
+- It's proved that no move, skid or Undo leaves the hare shut off from its start, and so that it's
+  never under a rule that all three layers have right across the page. That each leaf has such a
+  rule at its foot is only tested.
+- That proof ignores gravity. It's only tested that the oldest ink makes no pit on any leaf, and no
+  roomy cage but the strip under the rule.
 - It's proved that whenever the page changes, the hare is left at its start or in a place that has
-  passed a search for a way out, 12 spots long. That search, and that the place is the nearest, are
-  only tested.
-- It's only tested that the oldest ink, which can't be scraped, makes no larger cage or pit on any
-  leaf.
+  passed the search for 12 spots of room. That search, and that the place is the nearest, are only
+  tested.
 
 **Reaching the initial takes pieces of all three layers.**
 - It's proved that a leaf is won exactly when the hare is at the initial with all three colors, and
@@ -78,7 +84,7 @@ It's all in site/src.
 
 | | |
 |-|-|
-| The rules | parchment, body, hare, swath, refuge and game |
+| The rules | parchment, body, hare, swath, enclosure, mainland, refuge and game |
 | The leaves | pen, script, diagram, leaf and book |
 | The state | session, controls, commands and album |
 | The views | app, stage, panel, pad, finish, frame and gallery |

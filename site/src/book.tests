@@ -1,6 +1,7 @@
 import ./body { fits, size }
 import ./hare { Hare, Input, Side }
 import ./grid { height, spot_count, width }
+import ./mainland { Mainland }
 import ./parchment { Layer, Parchment, Writing }
 import ./refuge { is_free, refuge }
 import ./routes { play_steps, route }
@@ -35,6 +36,7 @@ test "the initial is out of reach without the ink of each older layer" {
 test "the oldest ink, which can't be scraped, closes off no place where the hare could be left" {
   leaf = each(Folio.all).leaf()
   page = Parchment(leaf.writing(), List.filled(spot_count, Layer.oldest))
+  mainland = Mainland(page.writing, leaf.course.home)
   var is_reached = List.filled(spot_count, false), waiting: List<Spot> = [leaf.course.home]
   while waiting.pop() is some(place) {
     if not fits(page, place) or is_reached[place.index()] { continue }
@@ -50,7 +52,7 @@ test "the oldest ink, which can't be scraped, closes off no place where the hare
       if is_reached[place.index()] or not is_free(page, place) { continue }
 
       // The only cage is the strip under the rule, and a hare would be let out of that.
-      expect y >= 333 and is_reached[refuge(page, place, leaf.course.home).index()]
+      expect y >= 333 and is_reached[refuge(page, place, mainland).index()]
     }
   }
 

@@ -4,6 +4,7 @@ import ./body { body_at, is_clear, size }
 import ./enclosure { leads_to, rule_shuts_in }
 import ./grid { Area, Spot, spot_count, width }
 import ./hare { Hare, Input }
+import ./mainland { Mainland }
 import ./parchment { Layer, Parchment }
 import ./refuge { is_bare, is_free, refuge }
 import ./swath
@@ -27,12 +28,14 @@ pub type Game {
   pub readonly is_won: Bool = false,
   pub readonly trail: List<Spot>,
   last_footing: Spot,
+  mainland: Mainland,
 }
   // The hare is never inside ink that shows.
   claim is_clear(@page, @hare.place)
   // Nor is it ever shut off from its start by ink that it can't scrape away, or the page's edges.
   claim leads_to(@page, @hare.place, @course.home)
   claim is_bare(@page.writing, @course.home)
+  claim identical(@mainland.writing, @page.writing) and @mainland.home == @course.home
   // The initial takes a piece of every layer, and no piece comes out of a layer that's buried.
   claim if @is_won {
     every layer: Layer { @gathered.has(layer) }
@@ -54,7 +57,14 @@ pub proof fn stays_above_rule(game: Game, row: Int) {
 pub fn Game.new(take page: Parchment, course: Course) -> Game {
   require is_bare(page.writing, course.home)
 
-  Game { course, page, hare: Hare(course.home), trail: [course.home], last_footing: course.home }
+  Game {
+    mainland: Mainland(page.writing, course.home),
+    course,
+    page,
+    hare: Hare(course.home),
+    trail: [course.home],
+    last_footing: course.home,
+  }
 }
 
 // A piece lies loose once its layer has shown, so scraping too deep can't lose it.
@@ -108,17 +118,17 @@ pub fn Game.tick(edit self, input: Input) {
     @page.begin_skid()
   }
 
-  if @hare.stance == :skidding { scrape_under(edit @hare, edit @page, @course.home) }
+  if @hare.stance == :skidding { scrape_under(edit @hare, edit @page, @mainland) }
   @gather_pieces()
   @extend_trail()
   @is_won = @has_every_piece() and @is_at_initial()
 }
 
-fn scrape_under(edit hare: Hare, edit page: Parchment, home: Spot) {
-  proved require is_bare(page.writing, home)
+fn scrape_under(edit hare: Hare, edit page: Parchment, mainland: Mainland) {
+  proved require identical(page.writing, mainland.writing) and is_bare(page.writing, mainland.home)
 
   page.scrape(swath.spots_around(body_at(hare.place).center()))
-  hare.move_to(refuge(page, hare.place, home))
+  hare.move_to(refuge(page, hare.place, mainland))
 }
 
 fn Game.gather_pieces(edit self) {
@@ -144,6 +154,4 @@ fn Game.extend_trail(edit self) {
 }
 
 // Puts the hare at rest where it last stood, for a player who has taken back a skid.
-pub fn Game.return_to_footing(edit self) {
-  @hare = Hare(refuge(@page, @last_footing, @course.home))
-}
+pub fn Game.return_to_footing(edit self) { @hare = Hare(refuge(@page, @last_footing, @mainland)) }

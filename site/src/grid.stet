@@ -13,6 +13,11 @@ pub fn Spot.index(self) -> Int { @y * width + @x }
 
 pub fn Spot.shifted(self, dx: Int, dy: Int) -> Spot { Spot { x: @x + dx, y: @y + dy } }
 
+// The spots that are this far up, right, left and down.
+pub fn Spot.neighbors(self, distance: Int) -> [Spot; 4] {
+  [@shifted(0, -distance), @shifted(distance, 0), @shifted(-distance, 0), @shifted(0, distance)]
+}
+
 // A rectangle of spots, which stops just short of `right` and `bottom`.
 pub data Area { left: Int, top: Int, right: Int, bottom: Int }
 

@@ -1,9 +1,12 @@
 // Where the hare goes when a skid uncovers ink on top of it, or closes ink in around it.
 import ./body { body_at, fits, is_clear }
+import ./enclosure { leads_to }
 import ./grid { Spot }
+import ./mainland { Mainland }
 import ./parchment { Layer, Parchment, Writing }
 
-// A place is a trap unless the hare could get this many spots away from it.
+// A place is a trap unless the hare could get this many spots away from it without scraping. It's
+// also a trap, however roomy, if no scraping would open a way home.
 const elbow_room = 12
 
 const furthest_nudge = 60
@@ -18,21 +21,30 @@ pub fn is_bare(writing: Writing, place: Spot) -> Bool {
   }
 }
 
-// The nearest place that's clear of ink and isn't a trap, or else `home`.
-pub fn refuge(page: Parchment, place: Spot, home: Spot) -> Spot {
-  proved require is_bare(page.writing, home)
-  claim is_clear(page, result)
-  claim is_free(page, result) or result == home
-  claim if is_free(page, place) { result == place }
+// The nearest place that's clear of ink and isn't a trap, or else home.
+pub fn refuge(page: Parchment, place: Spot, mainland: Mainland) -> Spot {
+  proved require identical(page.writing, mainland.writing) and is_bare(page.writing, mainland.home)
+  claim is_clear(page, result) and leads_to(page, result, mainland.home)
+  claim is_free(page, result) or result == mainland.home
+  claim if is_free(page, place) and leads_to(page, place, mainland.home) { result == place }
 
-  if is_free(page, place) { return place }
-  for distance in 1..=furthest_nudge {
-    if ring(place, distance).first_where(spot => is_free(page, spot)) is some(spot) { return spot }
+  // A cage is searched once, however many of its places are near.
+  var caged = Set<Spot>()
+  for distance in 0..=furthest_nudge {
+    invariant if is_free(page, place) and leads_to(page, place, mainland.home) {
+      distance == 0 and caged.is_empty()
+    }
+
+    for spot in ring(place, distance) {
+      if caged.has(spot) or not is_free(page, spot) { continue }
+      caged.add_all(mainland.cage_around(page, spot) else return spot)
+    }
   }
 
-  home
+  mainland.home
 }
 
+// Whether the hare fits here with elbow room, which it may have inside a larger cage.
 pub fn is_free(page: Parchment, place: Spot) -> Bool {
   fits(page, place) and has_way_out(page, place)
 }
@@ -40,6 +52,8 @@ pub fn is_free(page: Parchment, place: Spot) -> Bool {
 // The spots that are this many steps away, from the top down, so that ink lifts the hare before it
 // drops it.
 fn ring(center: Spot, distance: Int) -> List<Spot> {
+  claim if distance == 0 { result == [center] }
+
   var spots = List<Spot>()
   for dy in -distance..=distance {
     dx = distance - dy.abs()

@@ -13,33 +13,39 @@ const cage = [
   block(113, 96, 115, 115),
 ]
 
+fn refuge_from(page: Parchment, start: Spot) -> Spot {
+  refuge(page, start, Mainland(page.writing, home))
+}
+
 test "a line through the middle of the hare lifts it" {
   page = page_of(newest: [block(0, 104, 540, 107)])
-  expect refuge(page, place, home) == Spot { x: 100, y: 93 }
+  expect refuge_from(page, place) == Spot { x: 100, y: 93 }
 }
 
 test "a column pushes the hare to its nearer side" {
   page = page_of(newest: [block(107, 0, 115, 360)])
-  expect refuge(page, place, home) == Spot { x: 96, y: 100 }
+  expect refuge_from(page, place) == Spot { x: 96, y: 100 }
 }
 
 test "a hare that's caged is let out, though no ink touches it" {
   page = page_of(newest: cage)
   expect fits(page, place)
-  expect refuge(page, place, home) == Spot { x: 100, y: 85 }
+  expect refuge_from(page, place) == Spot { x: 100, y: 85 }
 }
 
 test "a cage with a side missing is no trap" {
-  expect refuge(page_of(newest: cage[..3]), place, home) == place
+  page = page_of(newest: cage[..3])
+  expect refuge_from(page, place) == place
 }
 
 test "a hare is never pushed into a cage, though that's nearer" {
   page = page_of(newest: cage + [block(96, 115, 115, 140)])
-  expect refuge(page, Spot { x: 100, y: 105 }, home) == Spot { x: 115, y: 105 }
+  expect refuge_from(page, Spot { x: 100, y: 105 }) == Spot { x: 115, y: 105 }
 }
 
 test "a hare that's deep in a blot goes home" {
-  expect refuge(page_of(newest: [block(20, 20, 300, 300)]), place, home) == home
+  page = page_of(newest: [block(20, 20, 300, 300)])
+  expect refuge_from(page, place) == home
 }
 
 test "a roomy cage is a trap only once its ink can't be scraped away" {
@@ -49,11 +55,11 @@ test "a roomy cage is a trap only once its ink can't be scraped away" {
   ]
   var page = page_of(newest: walls, oldest: walls)
   for _ in 0..2 {
-    expect refuge(page, place, home) == place
+    expect refuge_from(page, place) == place
     wear(edit page, block(60, 60, 160, 160))
   }
 
-  expect refuge(page, place, home) == Spot { x: 100, y: 59 }
+  expect refuge_from(page, place) == Spot { x: 100, y: 59 }
 }
 
 fn spots_in(area: Area) -> List<Spot> {
@@ -132,7 +138,6 @@ test "on any page, the hare goes to the nearest place that isn't a trap" (seed: 
     start = Spot { x: rng.below(80), y: rng.below(80) }
     near = joined.filter(spot => steps_between(start, spot) <= 60)
     in_order = near.sorted_by(spot => (steps_between(start, spot), spot.y, -spot.x))
-    expect refuge(page, start, home)
-      == (in_order.first_where(spot => is_free(page, spot)) else home)
+    expect refuge_from(page, start) == (in_order.first_where(spot => is_free(page, spot)) else home)
   }
 }
