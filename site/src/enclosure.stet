@@ -42,8 +42,6 @@ pub proof fn short_move_leads(page: Parchment, from: Spot, to: Spot) {
 
   if from != to {
     next = Spot { x: to.x.clamp(from.x - 1, from.x + 1), y: to.y.clamp(from.y - 1, from.y + 1) }
-    prove is_passable(page, next)
-    prove are_in_line(from, next, 1)
     short_move_leads(page, next, to)
   }
 }

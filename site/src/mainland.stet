@@ -14,10 +14,13 @@ pub type Mainland {
   pub readonly home: Spot,
   landmarks: Frozen<Mask>,
 }
-  claim is_marked(@landmarks, @home)
-  claim every place: Spot {
-    if is_marked(@landmarks, place) { always_leads(@writing, place, @home) }
+  claim are_landmarks(@writing, @landmarks, @home)
+
+spec fn are_landmarks(writing: Frozen<Writing>, marks: Mask, home: Spot) -> Bool {
+  is_marked(marks, home) and every place: Spot {
+    if is_marked(marks, place) { always_leads(writing, place, home) }
   }
+}
 
 spec fn always_leads(writing: Frozen<Writing>, from: Spot, to: Spot) -> Bool {
   every page: Parchment {
@@ -34,24 +37,16 @@ pub fn Mainland.new(writing: Frozen<Writing>, home: Spot) -> Mainland {
   var landmarks: Mask = List.filled(spot_count, false), waiting: List<Spot> = [home]
   landmarks[home.index()] = true
   while waiting.pop() is some(place) {
-    invariant is_marked(landmarks, home)
+    invariant are_landmarks(writing, landmarks, home)
     invariant every spot in waiting { always_leads(writing, spot, home) }
-    invariant every spot: Spot {
-      if is_marked(landmarks, spot) { always_leads(writing, spot, home) }
-    }
 
     for next in place.neighbors(landmark_spacing) {
-      invariant is_marked(landmarks, home)
+      invariant are_landmarks(writing, landmarks, home)
       invariant every spot in waiting { always_leads(writing, spot, home) }
-      invariant every spot: Spot {
-        if is_marked(landmarks, spot) { always_leads(writing, spot, home) }
-      }
 
       if not is_marked(landmarks, next) and misses_oldest_ink(writing, next) {
         prove every page: Parchment {
-          if identical(page.writing, writing) {
-            is_passable(page, next) and leads_to(page, next, home)
-          }
+          if identical(page.writing, writing) { leads_to(page, next, place) }
         } by {
           short_move_leads(page, next, place)
         }
