@@ -212,7 +212,8 @@ dialog.gallery { width: min(100vw - 1.5rem, 56rem); max-width: none }
 
   .caption { min-height: 4.2rem; padding-top: 0.6rem }
   .advice { font-size: 1rem }
-  .tools { grid-template-columns: repeat(4, auto); order: -2; margin-top: 0.5rem }
+  .tools { display: flex; flex-wrap: wrap; order: -2; margin-top: 0.5rem }
+  .tools button { flex: auto }
   .layers { order: -1 }
 }
 
