@@ -17,10 +17,11 @@ fn open_on_phone(width: Int, height: Int) -> BrowserTab {
 }
 
 test "one thumb runs while the other skids, and the page and both rockers fit the screen" {
-  (width, height) = each((360, 640), (844, 390))
+  (width, height) = each((360, 640), (844, 390), (320, 480))
   tab = open_on_phone(width, height)
   expect not tab.overflows_horizontally(css("html"))
   stage = tab.bounding_box(css("#stage"))
+  expect stage.width >= F64(width) / 2.0
   for rocker in tab.bounding_boxes(css(".rocker")) {
     expect rocker.y + rocker.height <= F64(height) and not rocker.overlaps(stage)
   }
