@@ -61,3 +61,18 @@ test "every button that's shown after a win is whole at any width from 320 up" {
   expect becomes_true(5s, () => tab.is_visible("Turn the leaf"))
   expect_to_fit_every_window(tab)
 }
+
+test "on any touch screen there's room to see round the hare, and both rockers are in reach" {
+  set_time_limit(120s)
+  tab = open_window(has_touch: true)
+  for height in [320, 400, 520, 521, 800] {
+    for width in widths {
+      tab.resize(width, height)
+      stage = tab.bounding_box(css("#stage"))
+      expect min(stage.width, stage.height) >= 150.0
+      for rocker in tab.bounding_boxes(css(".rocker")) {
+        expect rocker.y + rocker.height <= F64(height) and not rocker.overlaps(stage)
+      }
+    }
+  }
+}
