@@ -224,7 +224,12 @@ dialog.gallery { width: min(100vw - 1.5rem, 56rem); max-width: none }
   .caption { min-height: 2.5rem }
 }
 
-@media (max-height: 520px) and (pointer: coarse) {
+/* A narrow one has no room beside the page either, so the page is cut short for them. */
+@media (max-height: 520px) and (pointer: coarse) and (width < 480px) {
+  #stage { height: calc(100dvh - 10rem) }
+}
+
+@media (max-height: 520px) and (pointer: coarse) and (width >= 480px) {
   #stage { width: calc(100% - 18rem); margin-inline: auto }
   .pad { position: absolute; inset: auto 0 3.5rem; pointer-events: none }
   .rocker { flex-basis: 8.5rem; pointer-events: auto }
