@@ -14,7 +14,8 @@ your browser. There are four leaves.
 | 1 2 3 | Pause, and look at one layer by itself |
 | Z, R, M | Undo (up to 40 steps), start afresh, sound on or off |
 
-A touch screen gets a rocker for each thumb. A run that isn't finished is lost on a reload.
+A touch screen gets a rocker for each thumb, and every button is whole in a window from 320 pixels
+wide. A run that isn't finished is lost on a reload.
 
 It's written in Stet, whose pages are experimental. It has only been tried in Chromium.
 
@@ -64,10 +65,10 @@ place that's neither, or to its start if there's none within 60 spots.
 - It's only tested that each leaf can be won, and that the way up crosses two bands that are taller
   than a jump: one with only red ink, and one with only blue.
 
-Running, jumping and climbing, the keys, touch, the advice and the album are only tested. It's
-proved that the album's code for throwing a picture away is only called after a yes, by Stet's
-experimental model of a page. The saved picture's name and size are tested, but its pixels were only
-looked at. The sound is played in tests, but nobody has listened to it.
+Running, jumping and climbing, the keys, touch, the layout, the advice and the album are only
+tested. It's proved that the album's code for throwing a picture away is only called after a yes, by
+Stet's experimental model of a page. The saved picture's name and size are tested, but its pixels
+were only looked at. The sound is played in tests, but nobody has listened to it.
 
 ## Where the brief was open
 
@@ -92,7 +93,7 @@ It's all in site/src.
 
 routes.tests has a winning route for each leaf. The rules' tests play them all, and the page's tests
 play the first. A change to the hare's movement or to a leaf's ink needs new routes, and a new par
-in book.stet.
+in book.stet. It may need new keys in foot.tests too.
 
 The page uses Stet's look, dialogs, toasts, shortcuts, icons, undo and zoomable. The keys that move
 the hare don't go through widgets/shortcuts, which hears presses but not keys that are held. The
