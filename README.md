@@ -51,7 +51,8 @@ place that's neither, or to its start if there's none within 60 spots.
   ink at its start is checked as each run begins.
 - It's proved that no move, skid or Undo leaves the hare shut off from its start, and so that it's
   never under a rule that all three layers have right across the page. That each leaf has such a
-  rule at its foot is only tested.
+  rule at its foot is only tested. So is the function that says which ink can't be scraped away,
+  which the proof and the search share.
 - That proof ignores gravity. It's only tested that the oldest ink makes no pit on any leaf, and no
   roomy cage but the strip under the rule.
 - It's proved that whenever the page changes, the hare is left at its start or in a place that has
