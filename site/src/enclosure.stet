@@ -9,7 +9,7 @@ pub spec fn is_passable(page: Parchment, place: Spot) -> Bool {
   0 <= place.x <= width - size
     and 0 <= place.y <= height - size
     and every y in place.y..place.y + size {
-      every x in place.x..place.x + size { not page.keeps_ink(Spot { x, y }) }
+      every x in place.x..place.x + size { not page.has_lasting_ink(x, y) }
     }
 }
 
@@ -48,7 +48,7 @@ pub proof fn short_move_leads(page: Parchment, from: Spot, to: Spot) {
 
 // A rule that can't be scraped, from one edge to the other, shuts in all that's under it.
 pub proof fn rule_shuts_in(page: Parchment, row: Int, from: Spot, to: Spot) {
-  require every x in 0..width { page.keeps_ink(Spot { x, y: row }) }
+  require every x in 0..width { page.has_lasting_ink(x, row) }
   require is_passable(page, from), leads_to(page, from, to), to.y <= row
   claim from.y + size <= row
 

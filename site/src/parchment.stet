@@ -70,7 +70,18 @@ pub fn Parchment.is_solid(self, spot: Spot) -> Bool {
 }
 
 // Whether a spot has ink that can't be scraped away: in the layer that shows, and all beneath it.
+pub spec fn Parchment.has_lasting_ink(self, x: Int, y: Int) -> Bool {
+  i = y * width + x
+  0 <= x < width
+    and 0 <= y < height
+    and (@writing.newest[i] or @surface[i].depth > Layer.newest.depth)
+    and (@writing.middle[i] or @surface[i].depth > Layer.middle.depth)
+    and @writing.oldest[i]
+}
+
 pub fn Parchment.keeps_ink(self, spot: Spot) -> Bool {
+  claim result == @has_lasting_ink(spot.x, spot.y)
+
   @writing.has_ink(:oldest, spot) and match @layer_at(spot) {
     :newest => @writing.has_ink(:newest, spot) and @writing.has_ink(:middle, spot)
     :middle => @writing.has_ink(:middle, spot)
@@ -113,8 +124,33 @@ pub fn Parchment.scrape(edit self, spots: [Spot]) {
 
   claim every i in 0..spot_count { @surface[i].depth >= (old @surface)[i].depth }
   claim identical(self, Parchment { ..old self, surface: @surface })
+  claim every spot: Spot {
+    if old @has_lasting_ink(spot.x, spot.y) {
+      @shows_ink(spot.x, spot.y) and @has_lasting_ink(spot.x, spot.y)
+    }
+  }
 
   for spot in spots {
     @surface[spot.index()] = @before_skid[spot.index()].beneath()
   }
+}
+
+// Lasting ink is just the ink that's still there after each of two skids. So any other ink can be
+// scraped away, and `scrape` claims that this never can.
+pub fn lasting_ink_outlasts_skids(page: Parchment, spot: Spot) -> ProofOnly<Bool> {
+  require spot.is_on_page()
+  claim result
+
+  var once = copy page
+  once.begin_skid()
+  once.scrape([spot])
+  var twice = copy once
+  twice.begin_skid()
+  twice.scrape([spot])
+
+  (x, y) = (spot.x, spot.y)
+  proof_only(
+    page.has_lasting_ink(x, y)
+      == (page.shows_ink(x, y) and once.shows_ink(x, y) and twice.shows_ink(x, y))
+  )
 }
