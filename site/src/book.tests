@@ -3,6 +3,7 @@ import ./hare { Hare, Input, Side }
 import ./grid { height, spot_count, width }
 import ./mainland { Mainland }
 import ./parchment { Layer, Parchment, Writing }
+import ./pen { mask_of }
 import ./refuge { is_free, refuge }
 import ./routes { play_steps, route }
 
@@ -120,6 +121,14 @@ fn hop(edit hare: Hare, page: Parchment, edit rng: Rng) {
   for tick in 0..rng.between(4, 30) {
     hare.advance(page, Input { steer, presses_jump: jumps and tick == 0, holds_jump: jumps })
   }
+}
+
+// The start is where the hare goes when nowhere else will do, so no search has looked at it.
+test "the start has elbow room, whichever layers show round it" {
+  leaf = each(Folio.all).leaf()
+  all_ink = mask_of(Layer.all.flat_map(layer => leaf.strokes(layer)))
+  writing = Writing { newest: all_ink, middle: all_ink, oldest: all_ink }
+  expect is_free(Parchment(writing, List.filled(spot_count, Layer.newest)), leaf.course.home)
 }
 
 test "no ink is hidden behind an initial" {

@@ -1,6 +1,6 @@
-// What it is for the hare to be shut in by ink that it can't scrape away. These are words for
-// claims to use, and none of them runs.
-import ./body { size }
+// What it is for the hare to be shut in by ink. These are words for claims to use, and none of them
+// runs. They have their own numbers, so that a slip in the search's doesn't change them too.
+import ./body { is_clear, size }
 import ./grid { Spot, height, spot_count, width }
 import ./parchment { Parchment }
 
@@ -31,6 +31,29 @@ pub spec fn is_cage(page: Parchment, cage: [Spot]) -> Bool {
 pub spec fn leads_to(page: Parchment, from: Spot, to: Spot) -> Bool {
   every cage: List<Spot> {
     if is_cage(page, cage) and cage.has(from) { cage.has(to) }
+  }
+}
+
+// A pocket is any number of places that no step leads out of, unless something is scraped.
+pub spec fn is_pocket(page: Parchment, pocket: [Spot]) -> Bool {
+  every place in pocket {
+    every next: Spot {
+      if are_in_line(place, next, 1) and is_clear(page, next) { pocket.has(next) }
+    }
+  }
+}
+
+// No pocket keeps a hare that's at `from` away from `to`.
+pub spec fn walks_to(page: Parchment, from: Spot, to: Spot) -> Bool {
+  every pocket: List<Spot> {
+    if is_pocket(page, pocket) and pocket.has(from) { pocket.has(to) }
+  }
+}
+
+// The hare fits here, and can get 12 spots away, across or down, without scraping.
+pub spec fn has_room(page: Parchment, place: Spot) -> Bool {
+  is_clear(page, place) and any far: Spot {
+    max((far.x - place.x).abs(), (far.y - place.y).abs()) >= 12 and walks_to(page, place, far)
   }
 }
 

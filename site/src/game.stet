@@ -1,12 +1,12 @@
 // One run across a page: the hare, the wear that it leaves, and the pieces that it gathers on the
 // way to the initial.
 import ./body { body_at, is_clear, size }
-import ./enclosure { leads_to, rule_shuts_in }
+import ./enclosure { has_room, leads_to, rule_shuts_in }
 import ./grid { Area, Spot, spot_count, width }
 import ./hare { Hare, Input }
 import ./mainland { Mainland }
 import ./parchment { Layer, Parchment }
-import ./refuge { is_bare, is_free, refuge }
+import ./refuge { is_bare, refuge }
 import ./swath
 
 // A piece is gathered when the hare comes within this many spots of it.
@@ -103,7 +103,7 @@ pub fn Game.tick(edit self, input: Input) {
 
   // Whatever a skid uncovers, it leaves the hare with a way out, or at home.
   claim if @page.surface != old @page.surface {
-    is_free(@page, @hare.place) or @hare.place == @course.home
+    has_room(@page, @hare.place) or @hare.place == @course.home
   }
 
   claim if not old @is_won { @is_won == (@has_every_piece() and @is_at_initial()) }

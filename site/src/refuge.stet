@@ -1,6 +1,6 @@
 // Where the hare goes when a skid uncovers ink on top of it, or closes ink in around it.
 import ./body { body_at, fits, is_clear }
-import ./enclosure { leads_to }
+import ./enclosure { are_in_line, has_room, is_pocket, leads_to, walks_to }
 import ./grid { Spot }
 import ./mainland { Mainland }
 import ./parchment { Layer, Parchment, Writing }
@@ -25,13 +25,13 @@ pub fn is_bare(writing: Writing, place: Spot) -> Bool {
 pub fn refuge(page: Parchment, place: Spot, mainland: Mainland) -> Spot {
   proved require identical(page.writing, mainland.writing) and is_bare(page.writing, mainland.home)
   claim is_clear(page, result) and leads_to(page, result, mainland.home)
-  claim is_free(page, result) or result == mainland.home
-  claim if is_free(page, place) and leads_to(page, place, mainland.home) { result == place }
+  claim has_room(page, result) or result == mainland.home
+  claim if has_room(page, place) and leads_to(page, place, mainland.home) { result == place }
 
   // A cage is searched once, however many of its places are near.
   var caged = Set<Spot>()
   for distance in 0..=furthest_nudge {
-    invariant if is_free(page, place) and leads_to(page, place, mainland.home) {
+    invariant if has_room(page, place) and leads_to(page, place, mainland.home) {
       distance == 0 and caged.is_empty()
     }
 
@@ -46,6 +46,8 @@ pub fn refuge(page: Parchment, place: Spot, mainland: Mainland) -> Spot {
 
 // Whether the hare fits here with elbow room, which it may have inside a larger cage.
 pub fn is_free(page: Parchment, place: Spot) -> Bool {
+  claim result == has_room(page, place)
+
   fits(page, place) and has_way_out(page, place)
 }
 
@@ -65,16 +67,28 @@ fn ring(center: Spot, distance: Int) -> List<Spot> {
 }
 
 fn has_way_out(page: Parchment, place: Spot) -> Bool {
+  proved require is_clear(page, place)
+  claim result == has_room(page, place)
+
   var seen = Set.of([place]), waiting: List<Spot> = [place]
   while waiting.pop() is some(spot) {
+    invariant seen.has(place)
+    invariant every found in waiting { seen.has(found) }
+    invariant every found in seen { walks_to(page, place, found) }
+    invariant every found in seen { waiting.has(found) or is_searched(page, place, seen, found) }
+
     if max((spot.x - place.x).abs(), (spot.y - place.y).abs()) >= elbow_room { return true }
-    for next in ring(spot, 1) {
-      if not seen.has(next) and fits(page, next) {
-        seen.add(next)
-        waiting.push(next)
-      }
-    }
+    fresh = spot.neighbors(1).filter(next => not seen.has(next) and fits(page, next))
+    seen.extend(fresh)
+    waiting += fresh
   }
 
+  prove is_pocket(page, seen.keys())
   false
+}
+
+spec fn is_searched(page: Parchment, start: Spot, seen: Set<Spot>, spot: Spot) -> Bool {
+  max((spot.x - start.x).abs(), (spot.y - start.y).abs()) < elbow_room and every next: Spot {
+    if are_in_line(spot, next, 1) and is_clear(page, next) { seen.has(next) }
+  }
 }

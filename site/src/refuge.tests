@@ -38,6 +38,22 @@ test "a cage with a side missing is no trap" {
   expect refuge_from(page, place) == place
 }
 
+test "a hare needs just 12 spots of room, in any one direction" {
+  (dx, dy) = each((1, 0), (-1, 0), (0, 1), (0, -1))
+  spare = each(11, 12)
+  (near, far) = (body_at(place), body_at(place.shifted(dx * spare, dy * spare)))
+  (left, top) = (min(near.left, far.left), min(near.top, far.top))
+  (right, bottom) = (max(near.right, far.right), max(near.bottom, far.bottom))
+  page = page_of(newest: [
+    block(left - 1, top - 1, right + 1, top),
+    block(left - 1, bottom, right + 1, bottom + 1),
+    block(left - 1, top, left, bottom),
+    block(right, top, right + 1, bottom),
+  ])
+
+  expect (refuge_from(page, place) == place) == (spare == 12)
+}
+
 test "a hare is never pushed into a cage, though that's nearer" {
   page = page_of(newest: cage + [block(96, 115, 115, 140)])
   expect refuge_from(page, Spot { x: 100, y: 105 }) == Spot { x: 115, y: 105 }
@@ -127,6 +143,23 @@ fn places_joined_to_home(page: Parchment) -> Set<Spot> {
   joined
 }
 
+// A slow model of elbow room, which grows the places that the hare can walk to a ring at a time.
+fn can_walk_away(page: Parchment, start: Spot) -> Bool {
+  var reached = Set<Spot>(), edge: List<Spot> = [start]
+  while not edge.is_empty() {
+    edge.retain(spot => fits(page, spot) and reached.add(spot))
+    if edge.any(spot => (spot.x - start.x).abs() == 12 or (spot.y - start.y).abs() == 12) {
+      return true
+    }
+
+    edge = edge.flat_map(spot => {
+      [spot.shifted(1, 0), spot.shifted(-1, 0), spot.shifted(0, 1), spot.shifted(0, -1)].list()
+    })
+  }
+
+  false
+}
+
 fn steps_between(a: Spot, b: Spot) -> Int { (a.x - b.x).abs() + (a.y - b.y).abs() }
 
 test "on any page, the hare goes to the nearest place that isn't a trap" (seed: u32) {
@@ -138,6 +171,7 @@ test "on any page, the hare goes to the nearest place that isn't a trap" (seed: 
     start = Spot { x: rng.below(80), y: rng.below(80) }
     near = joined.filter(spot => steps_between(start, spot) <= 60)
     in_order = near.sorted_by(spot => (steps_between(start, spot), spot.y, -spot.x))
-    expect refuge_from(page, start) == (in_order.first_where(spot => is_free(page, spot)) else home)
+    nearest = in_order.first_where(spot => can_walk_away(page, spot))
+    expect refuge_from(page, start) == (nearest else home)
   }
 }
