@@ -57,6 +57,25 @@ pub spec fn has_room(page: Parchment, place: Spot) -> Bool {
   }
 }
 
+// A place that's neither in ink nor a trap.
+pub spec fn is_safe(page: Parchment, place: Spot, home: Spot) -> Bool {
+  has_room(page, place) and leads_to(page, place, home)
+}
+
+pub spec fn steps_apart(a: Spot, b: Spot) -> Int { (a.x - b.x).abs() + (a.y - b.y).abs() }
+
+// A hare that's at `from` belongs at the nearest safe place, or at home if there's none within 60
+// steps. So one that's safe already stays where it is.
+pub spec fn is_refuge(page: Parchment, from: Spot, to: Spot, home: Spot) -> Bool {
+  if any spot: Spot { steps_apart(from, spot) <= 60 and is_safe(page, spot, home) } {
+    is_safe(page, to, home) and every spot: Spot {
+      if is_safe(page, spot, home) { steps_apart(from, to) <= steps_apart(from, spot) }
+    }
+  } else {
+    to == home
+  }
+}
+
 // A move that's no longer than the hare can't skip over any ink.
 pub proof fn short_move_leads(page: Parchment, from: Spot, to: Spot) {
   require is_passable(page, from), is_passable(page, to), are_in_line(from, to, size)

@@ -1,6 +1,8 @@
 // Where the hare goes when a skid uncovers ink on top of it, or closes ink in around it.
 import ./body { body_at, fits, is_clear }
-import ./enclosure { are_in_line, has_room, is_pocket, leads_to, walks_to }
+import ./enclosure {
+  are_in_line, has_room, is_pocket, is_refuge, is_safe, leads_to, steps_apart, walks_to,
+}
 import ./grid { Spot }
 import ./mainland { Mainland }
 import ./parchment { Layer, Parchment, Writing }
@@ -27,15 +29,21 @@ pub fn refuge(page: Parchment, place: Spot, mainland: Mainland) -> Spot {
   claim is_clear(page, result) and leads_to(page, result, mainland.home)
   claim has_room(page, result) or result == mainland.home
   claim if has_room(page, place) and leads_to(page, place, mainland.home) { result == place }
+  claim is_refuge(page, place, result, mainland.home)
 
   // A cage is searched once, however many of its places are near.
   var caged = Set<Spot>()
-  for distance in 0..=furthest_nudge {
-    invariant if has_room(page, place) and leads_to(page, place, mainland.home) {
-      distance == 0 and caged.is_empty()
+  for distance in 0..furthest_nudge + 1 {
+    invariant every spot in caged { not leads_to(page, spot, mainland.home) }
+    invariant every spot: Spot {
+      if steps_apart(place, spot) < distance { not is_safe(page, spot, mainland.home) }
     }
 
-    for spot in ring(place, distance) {
+    spots = ring(place, distance)
+    for at, spot in spots {
+      invariant every other in caged { not leads_to(page, other, mainland.home) }
+      invariant every other in spots[..at] { not is_safe(page, other, mainland.home) }
+
       if caged.has(spot) or not is_free(page, spot) { continue }
       caged.add_all(mainland.cage_around(page, spot) else return spot)
     }
@@ -54,10 +62,14 @@ pub fn is_free(page: Parchment, place: Spot) -> Bool {
 // The spots that are this many steps away, from the top down, so that ink lifts the hare before it
 // drops it.
 fn ring(center: Spot, distance: Int) -> List<Spot> {
-  claim if distance == 0 { result == [center] }
+  claim every spot: Spot { result.has(spot) == (steps_apart(center, spot) == distance) }
 
   var spots = List<Spot>()
-  for dy in -distance..=distance {
+  for dy in -distance..distance + 1 {
+    invariant every spot: Spot {
+      spots.has(spot) == (steps_apart(center, spot) == distance and spot.y < center.y + dy)
+    }
+
     dx = distance - dy.abs()
     spots.push(center.shifted(dx, dy))
     if dx > 0 { spots.push(center.shifted(-dx, dy)) }
