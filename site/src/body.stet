@@ -9,6 +9,12 @@ pub fn body_at(place: Spot) -> Area {
   Area { left: place.x, top: place.y, right: place.x + size, bottom: place.y + size }
 }
 
+// Whether a spot is under a hare that's at this place, or within a margin round it.
+pub spec fn is_near(place: Spot, spot: Spot, margin: Int) -> Bool {
+  place.x - margin <= spot.x < place.x + size + margin
+    and place.y - margin <= spot.y < place.y + size + margin
+}
+
 // The hare is on the page here, and no spot under it has ink in the layer that shows.
 pub spec fn is_clear(page: Parchment, place: Spot) -> Bool {
   0 <= place.x <= width - size

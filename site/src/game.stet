@@ -1,7 +1,7 @@
 // One run across a page: the hare, the wear that it leaves, and the pieces that it gathers on the
 // way to the initial.
-import ./body { body_at, is_clear, size }
-import ./enclosure { has_room, leads_to, rule_shuts_in }
+import ./body { body_at, is_clear, is_near, size }
+import ./enclosure { has_room, is_refuge, leads_to, rule_shuts_in }
 import ./grid { Area, Spot, spot_count, width }
 import ./hare { Hare, Input }
 import ./mainland { Mainland }
@@ -101,6 +101,23 @@ pub fn Game.tick(edit self, input: Input) {
   claim every i in 0..spot_count { @page.surface[i].depth >= (old @page.surface)[i].depth }
   claim identical(@page.writing, old @page.writing)
 
+  // A skid begins whenever it's asked for and allowed. It scrapes round the place that the hare has
+  // just moved to, and then the hare takes refuge.
+  spec moved = old @hare.advanced(@page, input)
+  spec begins_skid = input.presses_skid and old @hare.stance != :skidding and moved.can_skid()
+  claim if not old @is_won {
+    (@page.skids > old @page.skids) == begins_skid
+      and (@hare.stance == :skidding) == (begins_skid or moved.stance == :skidding)
+  }
+
+  claim if @hare.stance == :skidding { begins_skid or old @hare.stance == :skidding }
+  claim if not old @is_won and @hare.stance == :skidding {
+    is_scraped_round(old @page, @page, moved.place)
+      and is_refuge(@page, moved.place, @hare.place, @course.home)
+  }
+
+  claim if not old @is_won and @hare.stance != :skidding { @hare == moved }
+
   // Whatever a skid uncovers, it leaves the hare with a way out, or at home.
   claim if @page.surface != old @page.surface {
     has_room(@page, @hare.place) or @hare.place == @course.home
@@ -122,6 +139,18 @@ pub fn Game.tick(edit self, input: Input) {
   @gather_pieces()
   @extend_trail()
   @is_won = @has_every_piece() and @is_at_initial()
+}
+
+// All that's under the hare or within 10 spots of it has lost this skid's one layer, and nothing
+// has changed that's more than 21 spots from it.
+spec fn is_scraped_round(before: Parchment, after: Parchment, place: Spot) -> Bool {
+  every spot: Spot {
+    if spot.is_on_page() {
+      i = spot.index()
+      (if is_near(place, spot, 10) { after.surface[i] == after.before_skid[i].beneath() })
+        and (if not is_near(place, spot, 21) { after.surface[i] == before.surface[i] })
+    }
+  }
 }
 
 fn scrape_under(edit hare: Hare, edit page: Parchment, mainland: Mainland) {
@@ -148,9 +177,9 @@ fn Game.can_gather(self, layer: Layer) -> Bool {
 
 fn Game.extend_trail(edit self) {
   place = @hare.place
-  is_near = @trail.last() is some(last)
+  is_close = @trail.last() is some(last)
     and (place.x - last.x).abs() + (place.y - last.y).abs() < trail_spacing
-  if not is_near { @trail.push(place) }
+  if not is_close { @trail.push(place) }
 }
 
 // Puts the hare at rest where it last stood, for a player who has taken back a skid.

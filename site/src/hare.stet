@@ -108,6 +108,13 @@ pub fn Hare.advance(edit self, page: Parchment, input: Input) {
   if @stance == :skidding { @slide(page) } else { @run(page, input.steer) }
 }
 
+// The same move, for claims to name.
+pub fn Hare.advanced(self, page: Parchment, input: Input) -> Hare {
+  var hare = copy self
+  hare.advance(page, input)
+  hare
+}
+
 fn Hare.jump(edit self) {
   @stance = :airborne
   @speed_y = -jump_speed
