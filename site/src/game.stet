@@ -1,7 +1,7 @@
 // One run across a page: the hare, the wear that it leaves, and the pieces that it gathers on the
 // way to the initial.
 import ./body { body_at, is_clear, is_near, size }
-import ./enclosure { has_room, is_refuge, leads_to, rule_shuts_in }
+import ./enclosure { has_room, is_refuge, leads_to, rule_shuts_in, steps_apart }
 import ./grid { Area, Spot, spot_count, width }
 import ./hare { Hare, Input }
 import ./mainland { Mainland }
@@ -56,6 +56,9 @@ pub proof fn stays_above_rule(game: Game, row: Int) {
 
 pub fn Game.new(take page: Parchment, course: Course) -> Game {
   require is_bare(page.writing, course.home)
+  claim identical(result.page, page) and result.course == course
+  claim result.hare == Hare(course.home) and result.trail == [course.home]
+  claim result.gathered.is_empty() and not result.is_won
 
   Game {
     mainland: Mainland(page.writing, course.home),
@@ -83,7 +86,19 @@ pub fn Game.has_every_piece(self) -> Bool {
   Layer.all.all(layer => @gathered.has(layer))
 }
 
-pub fn Game.is_at_initial(self) -> Bool { body_at(@hare.place).overlaps(@course.initial) }
+pub fn Game.is_at_initial(self) -> Bool {
+  spec initial = @course.initial
+  claim if initial.left < initial.right and initial.top < initial.bottom {
+    result == any spot: Spot { initial.has(spot) and is_near(@hare.place, spot, 0) }
+  }
+
+  spec corner = Spot { x: max(initial.left, @hare.place.x), y: max(initial.top, @hare.place.y) }
+  prove if initial.has(corner) and is_near(@hare.place, corner, 0) {
+    any spot: Spot { initial.has(spot) and is_near(@hare.place, spot, 0) }
+  }
+
+  body_at(@hare.place).overlaps(@course.initial)
+}
 
 pub fn Game.tick(edit self, input: Input) {
   // Wear is measured from the start of a skid, and that starts afresh only when a new one begins.
@@ -123,6 +138,20 @@ pub fn Game.tick(edit self, input: Input) {
     has_room(@page, @hare.place) or @hare.place == @course.home
   }
 
+  // A color is gathered just when the hare is within 6 spots of it, and its layer has shown there.
+  claim if not old @is_won {
+    every layer: Layer {
+      @gathered.has(layer) == ((old @gathered).has(layer) or touches_piece(self, layer))
+    }
+  }
+
+  // The route is never rewritten, gains only places where the hare is, and keeps up with it.
+  claim @trail == old @trail or @trail == old @trail + [@hare.place]
+  claim if not old @is_won {
+    @trail.last() is some(last) and steps_apart(last, @hare.place) < 3
+  }
+
+  claim identical(@course, old @course)
   claim if not old @is_won { @is_won == (@has_every_piece() and @is_at_initial()) }
   claim if old @is_won { identical(self, old self) }
 
@@ -151,6 +180,13 @@ spec fn is_scraped_round(before: Parchment, after: Parchment, place: Spot) -> Bo
         and (if not is_near(place, spot, 21) { after.surface[i] == before.surface[i] })
     }
   }
+}
+
+spec fn touches_piece(game: Game, layer: Layer) -> Bool {
+  spot = game.course.pieces[layer.depth]
+  spot.is_on_page()
+    and game.page.surface[spot.index()].depth >= layer.depth
+    and is_near(game.hare.place, spot, 6)
 }
 
 fn scrape_under(edit hare: Hare, edit page: Parchment, mainland: Mainland) {

@@ -34,6 +34,8 @@ pub fn Area.around(center: Spot, reach: Int) -> Area {
 
 pub fn Area.center(self) -> Spot { Spot { x: (@left + @right) / 2, y: (@top + @bottom) / 2 } }
 
+pub fn Area.has(self, spot: Spot) -> Bool { @left <= spot.x < @right and @top <= spot.y < @bottom }
+
 pub fn Area.is_on_page(self) -> Bool {
   @left >= 0 and @top >= 0 and @right <= width and @bottom <= height
 }
