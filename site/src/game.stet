@@ -27,7 +27,7 @@ pub type Game {
   pub readonly gathered: List<Layer> = [],
   pub readonly is_won: Bool = false,
   pub readonly trail: List<Spot>,
-  last_footing: Spot,
+  pub readonly last_footing: Spot,
   mainland: Mainland,
 }
   // The hare is never inside ink that shows.
@@ -57,8 +57,8 @@ pub proof fn stays_above_rule(game: Game, row: Int) {
 pub fn Game.new(take page: Parchment, course: Course) -> Game {
   require is_bare(page.writing, course.home)
   claim identical(result.page, page) and result.course == course
-  claim result.hare == Hare(course.home) and result.trail == [course.home]
-  claim result.gathered.is_empty() and not result.is_won
+  claim result.hare == Hare(course.home) and result.last_footing == course.home
+  claim result.trail == [course.home] and result.gathered.is_empty() and not result.is_won
 
   Game {
     mainland: Mainland(page.writing, course.home),
@@ -132,6 +132,9 @@ pub fn Game.tick(edit self, input: Input) {
   }
 
   claim if not old @is_won and @hare.stance != :skidding { @hare == moved }
+  claim if not old @is_won {
+    @last_footing == if moved.stance == :standing { moved.place } else { old @last_footing }
+  }
 
   // Whatever a skid uncovers, it leaves the hare with a way out, or at home.
   claim if @page.surface != old @page.surface {
@@ -168,6 +171,13 @@ pub fn Game.tick(edit self, input: Input) {
   @gather_pieces()
   @extend_trail()
   @is_won = @has_every_piece() and @is_at_initial()
+}
+
+// The same tick, for claims to name.
+pub fn Game.ticked(self, input: Input) -> Game {
+  var game = copy self
+  game.tick(input)
+  game
 }
 
 // All that's under the hare or within 10 spots of it has lost this skid's one layer, and nothing
@@ -219,4 +229,9 @@ fn Game.extend_trail(edit self) {
 }
 
 // Puts the hare at rest where it last stood, for a player who has taken back a skid.
-pub fn Game.return_to_footing(edit self) { @hare = Hare(refuge(@page, @last_footing, @mainland)) }
+pub fn Game.return_to_footing(edit self) {
+  claim identical(self, Game { ..old self, hare: Hare(@hare.place) })
+  claim is_refuge(@page, @last_footing, @hare.place, @course.home)
+
+  @hare = Hare(refuge(@page, @last_footing, @mainland))
+}

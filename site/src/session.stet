@@ -1,16 +1,13 @@
 // The leaf that's open, and the run that's under way on it.
-import extra/undo
 import ./book { Folio }
 import ./controls { Control, Controls }
 import ./game { Game }
-import ./happening { Happening, play_tick }
+import ./happening { Happening }
 import ./hare { ticks_a_second }
+import ./history { History }
 import ./parchment { Layer }
 
 const tick_ms = 1000.0 / F64(ticks_a_second)
-
-// Each step holds a whole worn page, so there's a limit.
-const undo_steps = 40
 
 pub var folio = Folio.wheel
 pub var leaf = Folio.wheel.leaf()
@@ -21,7 +18,7 @@ pub var studied: Layer? = none
 
 // The runs on the other leaves, so that turning to one and back loses nothing.
 var set_aside = Map<Folio, Game>()
-var history = undo.History<Game>.new(undo_steps)
+var history = History()
 var controls = Controls()
 var unspent_ms = 0.0
 
@@ -61,13 +58,9 @@ pub fn pass_time(ms: F64) -> List<Happening> {
 }
 
 fn tick() -> List<Happening> {
-  input = @controls.next_input()
-  before: Game? = if input.presses_skid { copy @game } else { none }
-  happenings = play_tick(edit @game, input)
-  if happenings.has(:skidded) and before is some(earlier) { remember(earlier) }
+  happenings = @history.play(edit @game, @controls.next_input())
   if happenings.has(:too_slow_to_skid) { explain_run_up() }
   if happenings.has(:skidded) { explain_run_up.stop() }
-  if happenings.has(:won) { @history.clear() }
   happenings
 }
 
@@ -78,22 +71,14 @@ action explain_run_up() {
   await sleep(3s)
 }
 
-// A skid is taken back to where the hare last stood, and not to the middle of a leap.
-fn remember(take before_skid: Game) {
-  before_skid.return_to_footing()
-  @history.record(before_skid)
-}
-
 pub fn take_back() {
   @studied = none
-  @history.undo(edit @game)
+  @history.take_back(edit @game)
 }
 
-// This can be undone too, since its key is close to the others.
 pub fn start_afresh() {
   @studied = none
-  if @game.page.skids > 0 { @history.record(@game) }
-  @game = @leaf.new_game()
+  @history.start_afresh(edit @game, @leaf.new_game())
 }
 
 pub fn turn_to(chosen: Folio) {
@@ -103,7 +88,7 @@ pub fn turn_to(chosen: Folio) {
   @folio = chosen
   @leaf = chosen.leaf()
   @game = @set_aside.swap_remove(chosen) else @leaf.new_game()
-  @history.clear()
+  @history = History()
 }
 
 pub fn toggle_study(layer: Layer) {

@@ -1,0 +1,84 @@
+// What Undo goes back to: the run as it was before each skid, and before each fresh start.
+import extra/undo
+import ./enclosure { is_refuge }
+import ./game { Game }
+import ./happening { Happening, play_tick }
+import ./hare { Hare, Input }
+
+// Each step holds a whole worn page, so there's a limit.
+const undo_steps = 40
+
+pub type History { steps: undo.History<Game> }
+  claim @steps.max_steps == 40
+
+pub fn History.new() -> History {
+  claim not result.can_undo()
+
+  History { steps: undo.History<Game>.new(undo_steps) }
+}
+
+pub fn History.can_undo(self) -> Bool { @steps.can_undo() }
+
+pub fn History.take_back(edit self, edit game: Game) {
+  claim if not old @can_undo() { identical(game, old game) }
+
+  @steps.undo(edit game)
+}
+
+// The run that Undo would bring back in place of this one, for claims to name.
+fn History.undone(self, game: Game) -> Game {
+  var history = copy self, earlier = copy game
+  history.take_back(edit earlier)
+  earlier
+}
+
+// Plays one tick, and keeps a step if a skid begins in it.
+pub fn History.play(edit self, edit game: Game, input: Input) -> List<Happening> {
+  claim identical(game, (old game).ticked(input))
+
+  // A win is final. Otherwise a skid's step brings back the same run, however this one goes on.
+  claim if game.is_won and not old game.is_won {
+    not @can_undo()
+  } else if game.page.skids > old game.page.skids {
+    @can_undo() and every later: Game { is_restored(old game, @undone(later)) }
+  } else {
+    identical(self, old self)
+  }
+
+  before: Game? = if input.presses_skid { copy game } else { none }
+  happenings = play_tick(edit game, input)
+  if happenings.has(:skidded) and before is some(earlier) { @remember(earlier) }
+  if happenings.has(:won) { @steps.clear() }
+  happenings
+}
+
+// The page with its count of skids, the colors and the route are as they were, and the hare is at
+// rest where it last stood, or at the nearest place to that which isn't a trap.
+spec fn is_restored(before: Game, after: Game) -> Bool {
+  identical(after.page, before.page)
+    and after.gathered == before.gathered
+    and after.trail == before.trail
+    and after.course == before.course
+    and not after.is_won
+    and after.hare == Hare(after.hare.place)
+    and is_refuge(before.page, before.last_footing, after.hare.place, before.course.home)
+}
+
+// A skid is taken back to where the hare last stood, and not to the middle of a leap.
+fn History.remember(edit self, take before_skid: Game) {
+  before_skid.return_to_footing()
+  @steps.record(before_skid)
+}
+
+// This can be undone too, since its key is close to the others.
+pub fn History.start_afresh(edit self, edit game: Game, take fresh: Game) {
+  claim identical(game, old fresh)
+  claim if old game.page.skids > 0 {
+    @can_undo() and every later: Game { identical(@undone(later), old game) }
+  } else {
+    identical(self, old self)
+  }
+
+  if game.page.skids > 0 { @steps.record(game) }
+  game = fresh
+}

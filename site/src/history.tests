@@ -1,0 +1,93 @@
+import ./game { Course }
+import ./grid { Spot }
+import ./samples { block, page_of }
+
+const floor = [block(0, 300, 540, 310)]
+
+// The pieces lie along the floor, and the initial is out of reach.
+const course = Course {
+  home: Spot { x: 20, y: 289 },
+  initial: block(400, 20, 430, 50),
+  pieces: [Spot { x: 50, y: 295 }, Spot { x: 90, y: 295 }, Spot { x: 130, y: 295 }],
+}
+
+fn fresh_game() -> Game {
+  Game(page_of(newest: floor, middle: floor, oldest: floor), course)
+}
+
+fn hold(edit history: History, edit game: Game, input: Input, ticks: Int) {
+  for _ in 0..ticks { _ = history.play(edit game, input) }
+}
+
+// All that Undo has to bring back, but for the hare.
+fn is_same_run(a: Game, b: Game) -> Bool {
+  a.page.surface == b.page.surface
+    and a.page.skids == b.page.skids
+    and a.gathered == b.gathered
+    and a.trail == b.trail
+}
+
+test "Undo buries a color that the skid uncovered, and keeps one that was gathered before" {
+  var history = History(), game = fresh_game()
+  hold(edit history, edit game, Input { steer: :right }, 30)
+  before = copy game
+  hold(edit history, edit game, Input { presses_skid: true }, 1)
+  hold(edit history, edit game, Input {}, 60)
+  expect game.gathered == [:newest, :middle] and game.trail.size > before.trail.size
+  history.take_back(edit game)
+  expect is_same_run(game, before) and game.gathered == [:newest] and game.page.skids == 0
+  expect game.hare == Hare(before.hare.place) and not history.can_undo()
+}
+
+test "Undo goes back 40 skids, each in its turn, and no further" {
+  set_time_limit(120s)
+  var history = History(), game = fresh_game(), runs = List<Game>()
+  for _ in 0..42 {
+    hold(edit history, edit game, Input { steer: :right }, 6)
+    hold(edit history, edit game, Input { presses_jump: true }, 1)
+    runs.push(game)
+    hold(edit history, edit game, Input { presses_skid: true }, 1)
+    while game.hare.stance != :standing { hold(edit history, edit game, Input {}, 1) }
+  }
+
+  for skids in reverse 2..42 {
+    history.take_back(edit game)
+    expect game.page.skids == skids and is_same_run(game, runs[skids])
+  }
+
+  expect not history.can_undo()
+  history.take_back(edit game)
+  expect is_same_run(game, runs[2])
+}
+
+type Move = left | right | leap | skid | take_back | start_afresh
+type Moves = List<Move> where it.size <= 40
+
+test "Undo agrees with a plain list of earlier runs" (moves: Moves) {
+  set_time_limit(120s)
+  fresh = fresh_game()
+  var history = History(), game = copy fresh, earlier = List<Game>()
+  for move in moves {
+    before = copy game
+    match move {
+      :left => hold(edit history, edit game, Input { steer: :left }, 12)
+      :right => hold(edit history, edit game, Input { steer: :right }, 24)
+      :leap => hold(edit history, edit game, Input { presses_jump: true }, 2)
+      :skid => {
+        hold(edit history, edit game, Input { presses_skid: true }, 1)
+        if game.page.skids > before.page.skids { earlier.push(before) }
+      }
+      :take_back => {
+        history.take_back(edit game)
+        expect is_same_run(game, earlier.pop() else before)
+      }
+      :start_afresh => {
+        history.start_afresh(edit game, fresh)
+        if before.page.skids > 0 { earlier.push(before) }
+        expect is_same_run(game, fresh)
+      }
+    }
+
+    expect history.can_undo() == not earlier.is_empty()
+  }
+}
