@@ -73,12 +73,14 @@ fn History.remember(edit self, take before_skid: Game) {
 // This can be undone too, since its key is close to the others.
 pub fn History.start_afresh(edit self, edit game: Game, take fresh: Game) {
   claim identical(game, old fresh)
-  claim if old game.page.skids > 0 {
+
+  // No skid and no color is lost for good, and a run that has neither doesn't use up a step.
+  claim if old game.page.skids > 0 or not old game.gathered.is_empty() {
     @can_undo() and every later: Game { identical(@undone(later), old game) }
   } else {
     identical(self, old self)
   }
 
-  if game.page.skids > 0 { @steps.record(game) }
+  if game.page.skids > 0 or not game.gathered.is_empty() { @steps.record(game) }
   game = fresh
 }

@@ -39,6 +39,15 @@ test "Undo buries a color that the skid uncovered, and keeps one that was gather
   expect game.hare == Hare(before.hare.place) and not history.can_undo()
 }
 
+test "starting afresh can be undone when a color was gathered without a skid" {
+  var history = History(), game = fresh_game()
+  hold(edit history, edit game, Input { steer: :right }, 30)
+  history.start_afresh(edit game, fresh_game())
+  expect game.gathered.is_empty()
+  history.take_back(edit game)
+  expect game.gathered == [:newest] and game.page.skids == 0
+}
+
 test "Undo goes back 40 skids, each in its turn, and no further" {
   set_time_limit(120s)
   var history = History(), game = fresh_game(), runs = List<Game>()
@@ -83,7 +92,7 @@ test "Undo agrees with a plain list of earlier runs" (moves: Moves) {
       }
       :start_afresh => {
         history.start_afresh(edit game, fresh)
-        if before.page.skids > 0 { earlier.push(before) }
+        if before.page.skids > 0 or before.gathered.size > 0 { earlier.push(before) }
         expect is_same_run(game, fresh)
       }
     }
