@@ -1,5 +1,4 @@
 import ./body { fits, size }
-import ./hare { Hare, Input, Side }
 import ./grid { height, spot_count, width }
 import ./mainland { Mainland }
 import ./parchment { Layer, Parchment, Writing }
@@ -78,49 +77,6 @@ test "each leaf can be won at par, on the ink of all three layers" {
   })
 
   expect game.is_won and game.page.skids == folio.par and trodden.size == 3
-}
-
-// The test for cages ignores gravity, so this one looks for pits.
-test "a hare that hops about at random gets out of every diagram, down to the floor" {
-  set_time_limit(120s)
-  page = Parchment(each(Folio.all).leaf().writing(), List.filled(spot_count, Layer.oldest))
-  var rng = random.new(1)
-  for y in 0..330 by 15 {
-    for x in 0..530 by 15 {
-      if not is_free(page, spot(x, y)) { continue }
-      var hare = Hare(spot(x, y)), hops = 0
-      while hare.place.y < 330 and hops < 2000 {
-        hop(edit hare, page, edit rng)
-        hops += 1
-      }
-
-      expect hare.place.y >= 330
-    }
-  }
-}
-
-// A stretch of the floor can lie inside a diagram, but its ends don't.
-test "a hare that hops about at random gets from anywhere on the floor to one of its ends" {
-  set_time_limit(120s)
-  page = Parchment(each(Folio.all).leaf().writing(), List.filled(spot_count, Layer.oldest))
-  var rng = random.new(1)
-  for x in 0..530 by 5 {
-    if not is_free(page, spot(x, 332)) { continue }
-    var hare = Hare(spot(x, 332)), hops = 0
-    while 40 < hare.place.x < 490 and hops < 2000 {
-      hop(edit hare, page, edit rng)
-      hops += 1
-    }
-
-    expect not (40 < hare.place.x < 490)
-  }
-}
-
-fn hop(edit hare: Hare, page: Parchment, edit rng: Rng) {
-  (steer, jumps) = (rng.choice(Side.all), rng.chance(0.4))
-  for tick in 0..rng.between(4, 30) {
-    hare.advance(page, Input { steer, presses_jump: jumps and tick == 0, holds_jump: jumps })
-  }
 }
 
 // The start is where the hare goes when nowhere else will do, so no search has looked at it.

@@ -123,3 +123,10 @@ test "no skid takes two layers from a spot" (blots: [Blot], inputs: [Input]) {
     expect every i in 0..spot_count { 0 <= game.page.surface[i].depth - before[i].depth <= 1 }
   }
 }
+
+// The same run, with the hare at rest as near to this place as an Undo would put it.
+pub fn dropped_at(game: Game, place: Spot) -> Game {
+  var dropped = Game { ..game, last_footing: place }
+  dropped.return_to_footing()
+  dropped
+}
