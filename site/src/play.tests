@@ -1,5 +1,6 @@
 // Steps that the page tests share.
 import test_tabs { BrowserTab, TestColor, css, open_blank_tab, wait }
+import ./book { Folio }
 import ./grid { width }
 import ./routes { Key, Step }
 
@@ -9,6 +10,17 @@ pub fn open_game() -> BrowserTab {
   tab.set_frame_rate(10)
   tab.visit("/")
   wait(500ms)
+  tab
+}
+
+// Turns to a leaf, and lets the hare settle there too.
+pub fn open_leaf(folio: Folio) -> BrowserTab {
+  tab = open_game()
+  if folio != :wheel {
+    tab.click(folio.title)
+    wait(500ms)
+  }
+
   tab
 }
 
@@ -25,14 +37,12 @@ pub fn run_and_skid(tab: BrowserTab) {
   wait(1500ms)
 }
 
-// The color at a point of the page, when the canvas shows all of it.
-pub fn color_at(tab: BrowserTab, x: F64, y: F64) -> TestColor {
-  scale = tab.bounding_box(css("#stage")).width / F64(width)
-  tab.color_at(css("#stage"), x * scale, y * scale)
-}
+// This and the next are for when the canvas shows the whole page.
+pub fn pixels_per_spot(tab: BrowserTab) -> F64 { tab.bounding_box(css("#stage")).width / F64(width) }
 
 pub fn color_of_spot(tab: BrowserTab, x: Int, y: Int) -> TestColor {
-  color_at(tab, F64(x) + 0.5, F64(y) + 0.5)
+  scale = pixels_per_spot(tab)
+  tab.color_at(css("#stage"), (F64(x) + 0.5) * scale, (F64(y) + 0.5) * scale)
 }
 
 pub fn shown_advice(tab: BrowserTab) -> Text { tab.texts(css(".advice")).join("") }

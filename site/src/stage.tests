@@ -1,76 +1,182 @@
 // These read the canvas back, and compare it with a game that's played by the rules alone.
-import test_tabs { BrowserTab, TestColor, wait }
-import ./body { body_at }
+import test_tabs { BrowserTab, TestColor, css, wait }
+import ./book { Folio }
 import ./game { Game }
-import ./grid { Area, Spot }
-import ./parchment { Layer }
-import ./play { color_at, color_of_spot, open_game, press_keys }
-import ./routes { Step, play_steps, route }
+import ./grid { Spot, spot_count }
+import ./hare { Input }
+import ./paint { all_spots, is_covered, painted_as, plain_spots, state_of }
+import ./parchment { Layer, Parchment }
+import ./play { color_of_spot, open_game, open_leaf, pixels_per_spot, press_keys }
+import ./routes { Step, play_steps, route, steps_of }
 
 with test_tabs
 
-// The layer that a color belongs to, and whether it's that layer's ink or its skin.
-fn identify(color: TestColor) -> (Layer, Bool) {
-  if color.b > color.r + 40 { return (:oldest, true) }
-  if color.r > color.g + 70 { return (:middle, true) }
-  if color.r < 130 { return (:newest, true) }
-
-  // Stains and scratches change how dark a skin is, but hardly how yellow.
-  yellowness = color.r - color.b
-  (if yellowness > 62 { :newest } else if yellowness > 32 { :middle } else { :oldest }, false)
+// Makes a spot three pixels wide, and gives the camera time to stop.
+fn enlarge(tab: BrowserTab) {
+  tab.resize(1924, 1300)
+  wait(3s)
+  expect pixels_per_spot(tab) == 3.0
 }
 
-// A hairline is solid a little beyond its paint, so this looks for ink all round a spot's middle.
-fn painted_as(tab: BrowserTab, spot: Spot) -> (Layer, Bool) {
-  states = [(0.5, 0.5), (0.2, 0.5), (0.8, 0.5), (0.5, 0.2), (0.5, 0.8)].map(((dx, dy)) => {
-    identify(color_at(tab, F64(spot.x) + dx, F64(spot.y) + dy))
-  })
-
-  states.first_where(((_, is_ink)) => is_ink) else states[0]
-}
-
-fn state_of(game: Game, spot: Spot) -> (Layer, Bool) {
-  (game.page.layer_at(spot), game.page.is_solid(spot))
-}
-
-// Whether a spot is like those beside it, and has nothing drawn over it.
-fn is_plain(game: Game, spot: Spot) -> Bool {
-  near = Area.around(spot, 12)
-  sides = [spot.shifted(1, 0), spot.shifted(-1, 0), spot.shifted(0, 1), spot.shifted(0, -1)]
-  sides.all(side => state_of(game, side) == state_of(game, spot))
-    and not near.overlaps(body_at(game.hare.place))
-    and not near.overlaps(game.course.initial)
-}
-
-// Up to 25 spots in this state, from all over the page but its stained edges.
-fn samples(game: Game, state: (Layer, Bool)) -> List<Spot> {
-  var spots = List<Spot>()
-  for y in 24..336 {
-    for x in 24..516 {
-      spot = Spot { x, y }
-      if state_of(game, spot) == state and is_plain(game, spot) { spots.push(spot) }
+// Reads up to `count` of these spots for each layer's ink and each layer's skin, and returns how
+// many of those six it found.
+fn expect_painted(tab: BrowserTab, page: Parchment, spots: [Spot], count: Int) -> Int {
+  scale = pixels_per_spot(tab)
+  var kinds = 0
+  for layer in Layer.all {
+    for is_solid in [false, true] {
+      alike = spots.filter(spot => state_of(page, spot) == (layer, is_solid))
+      if not alike.is_empty() { kinds += 1 }
+      for i in 0..alike.size by alike.size / count + 1 {
+        painted = painted_as(alike[i], (x, y) => tab.color_at(css("#stage"), x * scale, y * scale))
+        expect (alike[i], painted) == (alike[i], (layer, is_solid))
+      }
     }
   }
 
-  spots.chunks(spots.size / 25 + 1).list().map(chunk => chunk[0])
+  kinds
 }
 
-test "on a worn page, each spot is painted as its layer, and is inked just where it's solid" {
+fn expect_shows(tab: BrowserTab, game: Game) {
+  spots = plain_spots(game.page).filter(spot => not is_covered(game, spot))
+  expect expect_painted(tab, game.page, spots, 25) == 6
+}
+
+// This looks only where the page that was shown before differs, so none of that can be left.
+fn expect_changes_to(tab: BrowserTab, game: Game, from: Game) {
+  spots = plain_spots(game.page).filter(spot => {
+    game.page.layer_at(spot) != from.page.layer_at(spot) and not is_covered(game, spot)
+  })
+
+  expect expect_painted(tab, game.page, spots, 10) > 0
+}
+
+// Lets a second pass, with no key down, in the tab and in the game that it's compared with.
+fn settle(take game: Game) -> Game {
+  wait(1s)
+  for _ in 0..60 { game.tick(Input {}) }
+  game
+}
+
+// The winning route but for its last step, and then time for the dust to settle.
+fn nearly_winning(folio: Folio) -> List<Step> {
+  winning = route(folio)
+  winning[..winning.size - 1].list() + [Step { keys: [], tenths: 20 }]
+}
+
+fn open_worn_leaf(folio: Folio) -> BrowserTab {
+  tab = open_leaf(folio)
+  press_keys(tab, nearly_winning(folio))
+  enlarge(tab)
+  tab
+}
+
+test "on a worn leaf, each spot is painted as its layer, and is inked just where it's solid" {
   set_time_limit(5m)
-  winning = route(:wheel)
-  steps = winning[..winning.size - 1].list() + [Step { keys: [], tenths: 20 }]
-  game = play_steps(:wheel, steps, _ => {})
-  expect game.has_every_piece() and not game.is_won
+  folio = each(Folio.all)
+  worn = play_steps(folio, nearly_winning(folio), _ => {})
+  expect worn.has_every_piece() and not worn.is_won
+  tab = open_worn_leaf(folio)
+  expect_shows(tab, worn)
+
+  // It's the same after turning to another leaf, which has none of this one's wear, and back.
+  other = folio.next() else :wheel
+  tab.click(other.title)
+  expect_shows(tab, settle(other.leaf().new_game()))
+  tab.click(folio.title)
+  expect_shows(tab, settle(worn))
+  expect_changes_to(tab, worn, from: folio.leaf().new_game())
+}
+
+test "the paint follows a fresh start, its Undo, and the Undo of each skid" {
+  set_time_limit(5m)
+  folio = each(Folio.all)
+  fresh = folio.leaf().new_game()
+  var before_skids = List<Game>(), latest = copy fresh
+  worn = play_steps(folio, nearly_winning(folio), now => {
+    if now.page.skids > latest.page.skids { before_skids.push(latest) }
+    latest = now
+  })
+
+  tab = open_worn_leaf(folio)
+  tab.press("r")
+  expect_changes_to(tab, settle(fresh), from: worn)
+  tab.press("z")
+  expect_changes_to(tab, settle(worn), from: fresh)
+
+  var shown = copy worn
+  while before_skids.pop() is some(before) {
+    var undone = copy before
+    undone.return_to_footing()
+    tab.press("z")
+    undone = settle(undone)
+    expect_changes_to(tab, undone, from: shown)
+    shown = undone
+  }
+
+  expect tab.is_disabled("Undo")
+  expect_shows(tab, shown)
+}
+
+// The spots on both sides of the edge of what's been scraped.
+fn torn_edge(fresh: Game, worn: Game) -> List<Spot> {
+  is_scraped = List.filled_by(spot_count, i => fresh.page.surface[i] != worn.page.surface[i])
+  all_spots().filter(spot => {
+    spot.neighbors(1).any(side => {
+      side.is_on_page() and is_scraped[side.index()] != is_scraped[spot.index()]
+    })
+  })
+}
+
+// This reads the top of each spot, where a torn edge casts its shadow.
+fn colors_of(tab: BrowserTab, spots: [Spot]) -> List<TestColor> {
+  scale = pixels_per_spot(tab)
+  spots.map(spot => {
+    tab.color_at(css("#stage"), (F64(spot.x) + 0.5) * scale, (F64(spot.y) + 0.25) * scale)
+  })
+}
+
+// Only the part that has changed is painted again, so a slip would show at its very edge.
+test "a page that's painted bit by bit is just the color of one that's painted all at once" {
+  set_time_limit(5m)
+  steps = steps_of(">12 v .20")
+  fresh = play_steps(:wheel, [], _ => {})
+  worn = play_steps(:wheel, steps, _ => {})
+  edge = torn_edge(fresh, worn).filter(spot => not is_covered(worn, spot))
+  expect edge.size > 300
 
   tab = open_game()
-  tab.resize(2000, 1300)
+  enlarge(tab)
+  unscraped = colors_of(tab, edge)
   press_keys(tab, steps)
+  scraped = colors_of(tab, edge)
+  expect scraped != unscraped
+
+  tab.press("r")
+  wait(1s)
+  expect colors_of(tab, edge) == unscraped
+  tab.press("z")
+  wait(1s)
+  expect colors_of(tab, edge) == scraped
+  tab.click("The Labyrinth")
+  wait(1s)
+  tab.click("The Wheel of the Heavens")
+  wait(1s)
+  expect colors_of(tab, edge) == scraped
+}
+
+test "a layer that's studied is painted as it would be solid if it showed everywhere" {
+  set_time_limit(5m)
+  folio = each(Folio.all)
+  tab = open_leaf(folio)
+  game = play_steps(folio, [], _ => {})
+  enlarge(tab)
   for layer in Layer.all {
-    for is_solid in [false, true] {
-      spots = samples(game, (layer, is_solid))
-      expect not spots.is_empty()
-      for spot in spots { expect painted_as(tab, spot) == (layer, is_solid) }
-    }
+    tab.press("{layer.depth + 1}")
+    wait(100ms)
+    page = Parchment(game.page.writing, List.filled(spot_count, layer))
+    spots = plain_spots(page).filter(spot => not is_covered(game, spot))
+    expect expect_painted(tab, page, spots, 25) == 2
   }
 }
 
