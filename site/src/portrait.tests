@@ -1,0 +1,97 @@
+// These decode the picture that's kept in the album, and compare it with a game that's played by
+// the rules alone.
+import test_tabs { TestColor, becomes_true, css, wait }
+import ./body { body_at }
+import ./book { Folio }
+import ./game { Game }
+import ./grid { Area, Spot }
+import ./paint { all_spots, is_covered, painted_as, plain_spots, state_of }
+import ./pen { Stroke, at, mask_of }
+import ./play { open_leaf, press_keys }
+import ./png { Pixels, read_png }
+import ./routes { play_steps, route }
+
+const scale = 3
+
+fn color_at(picture: Pixels, x: F64, y: F64) -> TestColor {
+  picture.color_at(pixel_at(x), pixel_at(y))
+}
+
+fn pixel_at(position: F64) -> Int {
+  (position * F64(scale)).floor().to_int() else panic("it's on the page")
+}
+
+fn has_color(picture: Pixels, area: Area, is_wanted: fn(TestColor) -> Bool) -> Bool {
+  inside = area.clipped()
+  any y in scale * inside.top..scale * inside.bottom {
+    any x in scale * inside.left..scale * inside.right { is_wanted(picture.color_at(x, y)) }
+  }
+}
+
+fn is_green(color: TestColor) -> Bool { color.g > color.r + 30 and color.g > color.b + 20 }
+
+// Each spot that's within reach of a dot, on the line that the middle of the hare followed.
+fn route_mask(game: Game) -> List<Bool> {
+  points = game.trail.map(place => at(F64(place.x) + 5.5, F64(place.y) + 5.5))
+  mask_of([Stroke { points, width: 5.0 }])
+}
+
+fn expect_worn_page(picture: Pixels, game: Game) {
+  on_route = route_mask(game)
+  spots = plain_spots(game.page)
+    .filter(spot => { not on_route[spot.index()] and not is_covered(game, spot) })
+
+  expect spots.size > 100_000
+  wrong = spots.first_where(spot => {
+    painted_as(spot, (x, y) => color_at(picture, x, y)) != state_of(game.page, spot)
+  })
+
+  expect wrong == none
+}
+
+// There's a dot by every point of the route that the hare isn't drawn over, and no dot off it.
+fn expect_route(picture: Pixels, game: Game) {
+  resting = Area.around(body_at(game.hare.place).center(), 20)
+  passed = game.trail.map(place => body_at(place).center()).filter(spot => not resting.has(spot))
+  expect passed.size > 200
+  expect passed.first_where(spot => not has_color(picture, Area.around(spot, 2), is_green)) == none
+
+  on_route = route_mask(game)
+  elsewhere = all_spots().filter(spot => not on_route[spot.index()])
+  expect elsewhere.first_where(spot => has_color(picture, Area.around(spot, 0), is_green)) == none
+}
+
+const gold = TestColor { r: 224, g: 168, b: 31, a: 255 }
+const vermilion = TestColor { r: 208, g: 54, b: 31, a: 255 }
+const lapis = TestColor { r: 35, g: 71, b: 158, a: 255 }
+const fur = TestColor { r: 201, g: 130, b: 63, a: 255 }
+
+test "the kept picture has the worn page, the whole route, the painted initial and the hare"
+    with test_tabs {
+  set_time_limit(5m)
+  folio = each(Folio.all)
+  game = play_steps(folio, route(folio), _ => {})
+  tab = open_leaf(folio)
+  press_keys(tab, route(folio))
+  wait(3s)
+  tab.click("Download")
+
+  // What's looked at is the album's copy, which has to outlast a reload.
+  tab.reload()
+  expect becomes_true(2s, () => tab.is_visible("Album (1)"))
+  tab.click("Album (1)")
+  tab.click(css(".gallery li button"))
+  tab.click("Download")
+  [offered, kept] = tab.downloads() else panic("it was downloaded twice")
+  expect offered == kept
+
+  picture = read_png(kept.body)
+  expect (picture.width, picture.height) == (1620, 1080)
+  expect_worn_page(picture, game)
+  expect_route(picture, game)
+  for paint in [gold, vermilion, lapis] {
+    expect has_color(picture, game.course.initial, color => color == paint)
+  }
+
+  expect has_color(picture, body_at(game.hare.place), color => color == fur)
+}
