@@ -21,10 +21,6 @@ pub fn spots_around(center: Spot) -> List<Spot> {
   area = Area.around(center, reach).clipped()
   var spots = List<Spot>()
   for y in area.top..area.bottom {
-    invariant every spot: Spot {
-      if spot.is_on_page() and is_in_core(center, spot) and spot.y < y { spots.has(spot) }
-    }
-
     for x in area.left..area.right {
       invariant every spot: Spot {
         if spot.is_on_page() and is_in_core(center, spot) and (spot.y, spot.x) < (y, x) {
