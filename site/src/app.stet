@@ -15,6 +15,7 @@ import ./stage { Stage }
 
 // A kept picture is only thrown away once the player has said yes.
 claim before album.discard(_) { dialog.confirm returned true }
+claim never uses Storage.set_file except [album.keep, album.discard]
 
 var listener = shortcuts.Listener()
 
