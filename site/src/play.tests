@@ -38,7 +38,9 @@ pub fn run_and_skid(tab: BrowserTab) {
 }
 
 // This and the next are for when the canvas shows the whole page.
-pub fn pixels_per_spot(tab: BrowserTab) -> F64 { tab.bounding_box(css("#stage")).width / F64(width) }
+pub fn pixels_per_spot(tab: BrowserTab) -> F64 {
+  tab.bounding_box(css("#stage")).width / F64(width)
+}
 
 pub fn color_of_spot(tab: BrowserTab, x: Int, y: Int) -> TestColor {
   scale = pixels_per_spot(tab)

@@ -1,6 +1,6 @@
 // Reads the kind of PNG that a canvas writes, so that a test can look at a saved picture's pixels.
-import cursor/low_bits { Reader }
 import test_tabs { TestColor }
+import cursor/low_bits { Reader }
 
 // There are four bytes for each pixel: red, green, blue and opacity.
 pub data Pixels { width: Int, height: Int, bytes: List<u8> }
@@ -51,7 +51,8 @@ fn unfilter(rows: [u8], row_size: Int) -> List<u8> {
 }
 
 fn nearest_of(left: Int, above: Int, corner: Int) -> Int {
-  [left, above, corner].min_by(it => (left + above - corner - it).abs()) else panic("there are three")
+  [left, above, corner].min_by(it => (left + above - corner - it).abs())
+    else panic("there are three")
 }
 
 // A Huffman code: how many codes there are of each length, and the symbols in their codes' order.
