@@ -31,45 +31,75 @@ The page is a grid of 540 by 360 spots, and the hare is a square of 11 by 11.
 **Every spot shows exactly one layer, and only its visible ink is solid.**
 - The page's type holds one layer for each spot. It's proved that the hare fits in a place exactly
   when that's on the page, and none of its spots has ink in the layer that shows.
-- That the canvas paints the same is only tested, by reading back spots of a worn page. The paint
-  and the solid spots come from the same pen strokes, but a hairline is solid for a whole spot's
-  width.
+- That the canvas paints the same is only tested, by reading back samples of each layer's ink and
+  skin. That's done on all four leaves: after skids, a fresh start, each Undo, turning back to a
+  worn leaf, and while a layer is studied. The samples leave out the torn edges of layers, and skin
+  that's beside ink or in the stained margin. The paint and the solid spots come from the same pen
+  strokes, but a hairline is solid for a whole spot's width.
 
 **A skid removes at most one layer from each spot it crosses, and the oldest never wears away.**
 - It's proved that no spot is ever more than one layer deeper than when the latest skid began, and
   that a new skid can't begin during one. It's also proved that in play only a skid changes the
   page, that nothing scraped comes back, and that no layer's writing changes. Scraping the oldest
   layer leaves the oldest.
-- Which spots a skid crosses is only tested. So is Undo, which goes back to an earlier page.
+- It's proved that a skid begins, and is counted, just when it's pressed and allowed. In each of its
+  ticks the hare moves, and then all that's under it or within 10 spots of it has lost that skid's
+  layer, while nothing more than 21 spots from it changes.
+- When a skid is allowed, how far it slides, and the frayed edge between those two distances are
+  only tested.
 
 **Newly exposed ink never traps the hare inside it.** A place is a trap if the hare can't get 12
 spots from it without scraping. It's also a trap, however roomy, if it's shut off from the hare's
 start by the page's edges and ink that can't be scraped away. That's ink in the layer that shows,
-and in every layer beneath. A skid or an Undo moves the hare out of ink or a trap to the nearest
-place that's neither, or to its start if there's none within 60 spots.
+and in every layer beneath.
 - It's proved that the hare never overlaps ink that shows, whatever is pressed. That no layer has
   ink at its start is checked as each run begins.
+- It's proved that each tick of a skid, and the Undo of a skid, leaves the hare at the nearest place
+  that's neither in ink nor a trap. It goes to its start instead just when there's no such place
+  within 60 steps, across and down. That the start has 12 spots of room on each leaf is only tested,
+  and so is that of two places as near, the higher is chosen.
 - It's proved that no move, skid or Undo leaves the hare shut off from its start, and so that it's
   never under a rule that all three layers have right across the page. That each leaf has such a
-  rule at its foot is only tested. So is the function that says which ink can't be scraped away,
-  which the proof and the search share.
-- That proof ignores gravity. It's only tested that the oldest ink makes no pit on any leaf, and no
-  roomy cage but the strip under the rule.
-- It's proved that whenever the page changes, the hare is left at its start or in a place that has
-  passed the search for 12 spots of room. That search, and that the place is the nearest, are only
-  tested.
+  rule at its foot is only tested.
+- It's proved that the ink which those proofs count as lasting stays solid through any skid, and
+  that any other spot is bare of ink now, or after one or two skids.
+- Those proofs ignore gravity. That there's no pit, from which the hare can't get to an end of the
+  floor, is only tested. A way out is found from each resting place that isn't a trap, on four pages
+  of each leaf: two that are partly worn by random skids, the winning route's, and one that's worn
+  right through. It's also only tested that the oldest ink makes no roomy cage but the strip under
+  the rule.
 
 **Reaching the initial takes pieces of all three layers.**
-- It's proved that a leaf is won exactly when the hare is at the initial with all three colors, and
-  that a color is never gathered while its layer is buried there. What counts as touching a color or
-  the initial is only tested.
+- It's proved that a leaf is won exactly when the hare overlaps the initial with all three colors.
+  A color is gathered exactly when it's within 6 spots of the hare and its layer has shown there,
+  and no tick takes one away.
 - It's only tested that each leaf can be won, and that the way up crosses two bands that are taller
   than a jump: one with only red ink, and one with only blue.
 
-Running, jumping and climbing, the keys, touch, the layout, the advice and the album are only
-tested. It's proved that the album's code for throwing a picture away is only called after a yes, by
-Stet's experimental model of a page. The saved picture's name and size are tested, but its pixels
-were only looked at. The sound is played in tests, but nobody has listened to it.
+**Undo takes back a skid or a fresh start.**
+- It's proved that undoing the latest skid brings back the page, the count of skids, the colors and
+  the route as they were just before it. The hare is at rest where it last stood, unless that's ink
+  or a trap.
+- It's proved that a fresh start adds a step just when the run had a skid or a color, and that
+  Undo then brings back the whole run. No tick but a skid's first adds a step, and a win clears them
+  all.
+- That it goes on back through 40 steps in order, and that turning the leaf clears them, is only
+  tested.
+
+**The worn page is kept as a picture of the route.**
+- It's proved that the route begins at the hare's start, that a tick adds only the hare's own place
+  to it, and that its end is then less than 3 steps from the hare.
+- The picture is only tested. On each leaf, the album's copy is decoded after a reload, and over
+  100,000 of its spots are compared with the worn page. It has to be dotted all along the route and
+  nowhere else, and show the hare and the initial's three colors. Its caption isn't read.
+- It's proved that the album is only written by the code that keeps a picture and the code that
+  throws one away, and that the second is only called after a yes. That's by Stet's experimental
+  model of a page.
+
+The other proofs are about the rules' own files, and cover calls that return. That the page calls
+those rules, and shows what they give, is only tested. So are running, jumping and climbing, the
+keys, touch, the layout, the advice and the rest of the album. The sound is played in tests, but
+nobody has listened to it.
 
 ## Where the brief was open
 
@@ -86,15 +116,16 @@ It's all in site/src.
 
 | | |
 |-|-|
-| The rules | parchment, body, hare, swath, enclosure, mainland, refuge and game |
+| The rules | parchment, body, hare, swath, enclosure, mainland, refuge, game and history |
 | The leaves | pen, script, diagram, leaf and book |
 | The state | session, controls, commands and album |
 | The views | app, stage, panel, pad, finish, frame and gallery |
 | The drawing | art/ |
 
-routes.tests has a winning route for each leaf. The rules' tests play them all, and the page's tests
-play the first. A change to the hare's movement or to a leaf's ink needs new routes, and a new par
-in book.stet. It may need new keys in foot.tests too.
+routes.tests has a winning route for each leaf. The rules' tests play them all, and so do the tests
+of the canvas and the picture. A change to the hare's movement or to a leaf's ink needs new routes,
+and a new par in book.stet. It may need new keys in foot.tests too. A change to the colors of ink or
+skin may need new limits in paint.tests.
 
 The page uses Stet's look, dialogs, toasts, shortcuts, icons, undo and zoomable. The keys that move
 the hare don't go through widgets/shortcuts, which hears presses but not keys that are held. The
