@@ -39,6 +39,19 @@ test "Undo buries a color that the skid uncovered, and keeps one that was gather
   expect game.hare == Hare(before.hare.place) and not history.can_undo()
 }
 
+test "undoing a skid at the top of a climb takes the climb off the route, and puts its gold back" {
+  page = page_of(newest: floor + [block(60, 150, 70, 300)], middle: floor, oldest: floor)
+  up_the_wall = Course { ..course, pieces: [Spot { x: 54, y: 240 }; 3] }
+  var history = History(), game = Game(page, up_the_wall)
+  hold(edit history, edit game, Input { steer: :right }, 110)
+  expect game.hare.stance == :climbing and game.gathered == [:newest]
+  hold(edit history, edit game, Input { presses_skid: true }, 1)
+  history.take_back(edit game)
+  expect game.hare.place.y == course.home.y and game.page.skids == 0
+  expect game.trail.all(place => place.y == course.home.y)
+  expect game.gathered.is_empty()
+}
+
 test "starting afresh can be undone when a color was gathered without a skid" {
   var history = History(), game = fresh_game()
   hold(edit history, edit game, Input { steer: :right }, 30)
