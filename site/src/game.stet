@@ -41,6 +41,12 @@ pub type Game {
     every layer: Layer { @gathered.has(layer) }
   }
   claim every layer in @gathered { is_uncovered(@page, @course, layer) }
+  // The route runs from the hare's start to the hare.
+  claim @trail.first() == @course.home and ends_by(@trail, @hare.place)
+
+spec fn ends_by(trail: [Spot], place: Spot) -> Bool {
+  trail.last() is some(last) and steps_apart(last, place) < 3
+}
 
 // The hare is never under a rule that every layer has right across the page, below its start.
 pub proof fn stays_above_rule(game: Game, row: Int) {
@@ -148,12 +154,8 @@ pub fn Game.tick(edit self, input: Input) {
     }
   }
 
-  // The route is never rewritten, gains only places where the hare is, and keeps up with it.
+  // The route is never rewritten, and gains only places where the hare is.
   claim @trail == old @trail or @trail == old @trail + [@hare.place]
-  claim if not old @is_won {
-    @trail.last() is some(last) and steps_apart(last, @hare.place) < 3
-  }
-
   claim identical(@course, old @course)
   claim if not old @is_won { @is_won == (@has_every_piece() and @is_at_initial()) }
   claim if old @is_won { identical(self, old self) }
@@ -168,8 +170,8 @@ pub fn Game.tick(edit self, input: Input) {
   }
 
   if @hare.stance == :skidding { scrape_under(edit @hare, edit @page, @mainland) }
+  extend_trail(edit @trail, @hare.place)
   @gather_pieces()
-  @extend_trail()
   @is_won = @has_every_piece() and @is_at_initial()
 }
 
@@ -221,11 +223,10 @@ fn Game.can_gather(self, layer: Layer) -> Bool {
     and body_at(@hare.place).overlaps(Area.around(@course.piece(layer), piece_reach))
 }
 
-fn Game.extend_trail(edit self) {
-  place = @hare.place
-  is_close = @trail.last() is some(last)
+fn extend_trail(edit trail: List<Spot>, place: Spot) {
+  is_close = trail.last() is some(last)
     and (place.x - last.x).abs() + (place.y - last.y).abs() < trail_spacing
-  if not is_close { @trail.push(place) }
+  if not is_close { trail.push(place) }
 }
 
 // Puts the hare at rest where it last stood, for a player who has taken back a skid.

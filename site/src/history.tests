@@ -1,5 +1,9 @@
+import random
+import ./book { Folio }
 import ./game { Course }
 import ./grid { Spot }
+import ./hare { Side }
+import ./parchment { Layer }
 import ./samples { block, page_of }
 
 const floor = [block(0, 300, 540, 310)]
@@ -112,4 +116,36 @@ test "Undo agrees with a plain list of earlier runs" (moves: Moves) {
 
     expect history.can_undo() == not earlier.is_empty()
   }
+}
+
+// A moment of a run. Its page is told by the count of skids.
+data Glimpse { place: Spot, route_size: Int, colors: List<Layer>, skids: Int }
+
+fn glimpse_of(game: Game) -> Glimpse {
+  (place, skids) = (game.hare.place, game.page.skids)
+  Glimpse { place, route_size: game.trail.size, colors: game.gathered, skids }
+}
+
+// Undo would move a hare that had stood in a cramped place, but these keys never put it in one.
+test "on any leaf, Undo goes back to a moment that the run really had" {
+  set_time_limit(120s)
+  var rng = random.new(each(0..5)), history = History(), game = each(Folio.all).leaf().new_game()
+  var moments: List<Glimpse> = [glimpse_of(game)], undone = 0
+  for _ in 0..150 {
+    (steer, presses_jump, skids) = (rng.choice(Side.all), rng.chance(0.5), rng.chance(0.3))
+    for tick in reverse 0..rng.between(1, 40) {
+      input = Input { steer, presses_jump, holds_jump: true, presses_skid: skids and tick == 0 }
+      _ = history.play(edit game, input)
+      moments.push(glimpse_of(game))
+    }
+
+    if not history.can_undo() or rng.chance(0.8) { continue }
+    route = copy game.trail
+    history.take_back(edit game)
+    while moments.last() is some(moment) and moment != glimpse_of(game) { _ = moments.pop() }
+    expect not moments.is_empty() and game.trail == route[..game.trail.size].list()
+    undone += 1
+  }
+
+  expect undone >= 10
 }
