@@ -77,9 +77,9 @@ and in every layer beneath.
   than a jump: one with only red ink, and one with only blue.
 
 **Undo takes back a skid or a fresh start.**
-- It's proved that undoing the latest skid brings back the page, the count of skids, the colors and
-  the route as they were just before it. The hare is at rest where it last stood, unless that's ink
-  or a trap.
+- It's proved that undoing the latest skid brings back the page and the count of skids as they were
+  just before it. The leap, fall or climb that led to the skid goes too: the colors and the route are
+  as they were when the hare last stood or skidded, and it's at rest there, unless that's a trap.
 - It's proved that a fresh start adds a step just when the run had a skid or a color, and that
   Undo then brings back the whole run. No tick but a skid's first adds a step, and a win clears them
   all.
@@ -87,8 +87,9 @@ and in every layer beneath.
   tested.
 
 **The worn page is kept as a picture of the route.**
-- It's proved that the route begins at the hare's start, that a tick adds only the hare's own place
-  to it, and that its end is then less than 3 steps from the hare.
+- It's proved that the route always begins at the hare's start and ends less than 3 steps from the
+  hare, and that a tick adds only the hare's own place to it. Undo adds nothing to it, unless the
+  hare has to be moved out of a trap.
 - The picture is only tested. On each leaf, the album's copy is decoded after a reload, and over
   100,000 of its spots are compared with the worn page. It has to be dotted all along the route and
   nowhere else, and show the hare and the initial's three colors. Its caption isn't read.

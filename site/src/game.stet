@@ -20,6 +20,10 @@ pub data Course { home: Spot, initial: Area, pieces: [Spot; 3] }
 
 pub fn Course.piece(self, layer: Layer) -> Spot { @pieces[layer.depth] }
 
+// The latest moment at which the hare stood or skidded: where it was, and how much of the route and
+// of the colors it had by then. Only a skid changes the page, so that's still as it was.
+pub data Footing { place: Spot, trail_size: Size, gathered_size: Size }
+
 pub type Game {
   pub readonly course: Course,
   pub readonly page: Parchment,
@@ -27,7 +31,7 @@ pub type Game {
   pub readonly gathered: List<Layer> = [],
   pub readonly is_won: Bool = false,
   pub readonly trail: List<Spot>,
-  pub readonly last_footing: Spot,
+  pub readonly last_footing: Footing,
   mainland: Mainland,
 }
   // The hare is never inside ink that shows.
@@ -43,6 +47,8 @@ pub type Game {
   claim every layer in @gathered { is_uncovered(@page, @course, layer) }
   // The route runs from the hare's start to the hare.
   claim @trail.first() == @course.home and ends_by(@trail, @hare.place)
+  claim @last_footing.trail_size <= @trail.size and @last_footing.gathered_size <= @gathered.size
+  claim ends_by(@trail[..@last_footing.trail_size], @last_footing.place)
 
 spec fn ends_by(trail: [Spot], place: Spot) -> Bool {
   trail.last() is some(last) and steps_apart(last, place) < 3
@@ -63,7 +69,7 @@ pub proof fn stays_above_rule(game: Game, row: Int) {
 pub fn Game.new(take page: Parchment, course: Course) -> Game {
   require is_bare(page.writing, course.home)
   claim identical(result.page, page) and result.course == course
-  claim result.hare == Hare(course.home) and result.last_footing == course.home
+  claim result.hare == Hare(course.home) and result.last_footing == result.footing()
   claim result.trail == [course.home] and result.gathered.is_empty() and not result.is_won
 
   Game {
@@ -72,7 +78,7 @@ pub fn Game.new(take page: Parchment, course: Course) -> Game {
     page,
     hare: Hare(course.home),
     trail: [course.home],
-    last_footing: course.home,
+    last_footing: Footing { place: course.home, trail_size: 1, gathered_size: 0 },
   }
 }
 
@@ -139,7 +145,8 @@ pub fn Game.tick(edit self, input: Input) {
 
   claim if not old @is_won and @hare.stance != :skidding { @hare == moved }
   claim if not old @is_won {
-    @last_footing == if moved.stance == :standing { moved.place } else { old @last_footing }
+    @last_footing
+      == if @hare.stance is :standing | :skidding { @footing() } else { old @last_footing }
   }
 
   // Whatever a skid uncovers, it leaves the hare with a way out, or at home.
@@ -154,7 +161,9 @@ pub fn Game.tick(edit self, input: Input) {
     }
   }
 
-  // The route is never rewritten, and gains only places where the hare is.
+  // The route and the colors are only added to, and the route gains only places where the hare is.
+  claim @gathered.size >= (old @gathered).size
+  claim @gathered[..(old @gathered).size] == old @gathered
   claim @trail == old @trail or @trail == old @trail + [@hare.place]
   claim identical(@course, old @course)
   claim if not old @is_won { @is_won == (@has_every_piece() and @is_at_initial()) }
@@ -163,7 +172,6 @@ pub fn Game.tick(edit self, input: Input) {
   if @is_won { return }
   was_skidding = @hare.stance == :skidding
   @hare.advance(@page, input)
-  if @hare.stance == :standing { @last_footing = @hare.place }
   if input.presses_skid and not was_skidding and @hare.can_skid() {
     @hare.begin_skid()
     @page.begin_skid()
@@ -172,6 +180,7 @@ pub fn Game.tick(edit self, input: Input) {
   if @hare.stance == :skidding { scrape_under(edit @hare, edit @page, @mainland) }
   extend_trail(edit @trail, @hare.place)
   @gather_pieces()
+  if @hare.stance is :standing | :skidding { @last_footing = @footing() }
   @is_won = @has_every_piece() and @is_at_initial()
 }
 
@@ -213,6 +222,8 @@ fn Game.gather_pieces(edit self) {
     @gathered.has(layer) == ((old @gathered).has(layer) or old @can_gather(layer))
   }
 
+  claim @gathered.size >= (old @gathered).size
+  claim @gathered[..(old @gathered).size] == old @gathered
   claim identical(self, Game { ..old self, gathered: @gathered })
 
   @gathered += Layer.all.filter(layer => not @gathered.has(layer) and @can_gather(layer))
@@ -229,10 +240,36 @@ fn extend_trail(edit trail: List<Spot>, place: Spot) {
   if not is_close { trail.push(place) }
 }
 
-// Puts the hare at rest where it last stood, for a player who has taken back a skid.
-pub fn Game.return_to_footing(edit self) {
-  claim identical(self, Game { ..old self, hare: Hare(@hare.place) })
-  claim is_refuge(@page, @last_footing, @hare.place, @course.home)
+fn Game.footing(self) -> Footing {
+  claim result.place == @hare.place
+  claim result.trail_size == @trail.size and result.gathered_size == @gathered.size
 
-  @hare = Hare(refuge(@page, @last_footing, @mainland))
+  Footing { place: @hare.place, trail_size: @trail.size, gathered_size: @gathered.size }
+}
+
+// Takes back the leap, fall or climb that the hare is in, for a player who has taken back a skid.
+pub fn Game.return_to_footing(edit self) {
+  require not @is_won
+  claim is_at_footing(old self, self)
+
+  @trail.truncate(@last_footing.trail_size)
+  @gathered.truncate(@last_footing.gathered_size)
+  @hare = Hare(refuge(@page, @last_footing.place, @mainland))
+  extend_trail(edit @trail, @hare.place)
+}
+
+// The page with its count of skids is the same, and the colors and the route are as they were at
+// the last footing. The hare is at rest there, or else at the nearest place to it which isn't a
+// trap, and only in that case may the route go on to it.
+pub spec fn is_at_footing(before: Game, after: Game) -> Bool {
+  (footing, place) = (before.last_footing, after.hare.place)
+  route = before.trail[..footing.trail_size]
+  identical(after.page, before.page)
+    and after.gathered == before.gathered[..footing.gathered_size]
+    and (after.trail == route or (place != footing.place and after.trail == route + [place]))
+    and after.course == before.course
+    and after.last_footing == footing
+    and not after.is_won
+    and after.hare == Hare(place)
+    and is_refuge(before.page, footing.place, place, before.course.home)
 }

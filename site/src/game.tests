@@ -126,7 +126,9 @@ test "no skid takes two layers from a spot" (blots: [Blot], inputs: [Input]) {
 
 // The same run, with the hare at rest as near to this place as an Undo would put it.
 pub fn dropped_at(game: Game, place: Spot) -> Game {
-  var dropped = Game { ..game, last_footing: place }
+  trail = game.trail + [place]
+  footing = Footing { place, trail_size: trail.size, gathered_size: game.gathered.size }
+  var dropped = Game { ..game, trail, last_footing: footing }
   dropped.return_to_footing()
   dropped
 }

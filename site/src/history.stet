@@ -1,9 +1,8 @@
 // What Undo goes back to: the run as it was before each skid, and before each fresh start.
 import extra/undo
-import ./enclosure { is_refuge }
-import ./game { Game }
+import ./game { Game, is_at_footing }
 import ./happening { Happening, play_tick }
-import ./hare { Hare, Input }
+import ./hare { Input }
 
 // Each step holds a whole worn page, so there's a limit.
 const undo_steps = 40
@@ -40,7 +39,7 @@ pub fn History.play(edit self, edit game: Game, input: Input) -> List<Happening>
   claim if game.is_won and not old game.is_won {
     not @can_undo()
   } else if game.page.skids > old game.page.skids {
-    @can_undo() and every later: Game { is_restored(old game, @undone(later)) }
+    @can_undo() and every later: Game { is_at_footing(old game, @undone(later)) }
   } else {
     identical(self, old self)
   }
@@ -52,20 +51,10 @@ pub fn History.play(edit self, edit game: Game, input: Input) -> List<Happening>
   happenings
 }
 
-// The page with its count of skids, the colors and the route are as they were, and the hare is at
-// rest where it last stood, or at the nearest place to that which isn't a trap.
-spec fn is_restored(before: Game, after: Game) -> Bool {
-  identical(after.page, before.page)
-    and after.gathered == before.gathered
-    and after.trail == before.trail
-    and after.course == before.course
-    and not after.is_won
-    and after.hare == Hare(after.hare.place)
-    and is_refuge(before.page, before.last_footing, after.hare.place, before.course.home)
-}
-
-// A skid is taken back to where the hare last stood, and not to the middle of a leap.
+// A skid is taken back to the hare's last footing, and not to the middle of a leap.
 fn History.remember(edit self, take before_skid: Game) {
+  proved require not before_skid.is_won
+
   before_skid.return_to_footing()
   @steps.record(before_skid)
 }

@@ -2,7 +2,7 @@ import random
 import ./book { Folio }
 import ./game { Course }
 import ./grid { Spot }
-import ./hare { Side }
+import ./hare { Hare, Side }
 import ./parchment { Layer }
 import ./samples { block, page_of }
 
@@ -56,6 +56,19 @@ test "undoing a skid at the top of a climb takes the climb off the route, and pu
   expect game.gathered.is_empty()
 }
 
+test "undoing the second of two skids in a row leaves the first one's route and color" {
+  var history = History(), game = fresh_game()
+  hold(edit history, edit game, Input { steer: :right }, 30)
+  hold(edit history, edit game, Input { presses_skid: true }, 20)
+  sliding = copy game
+  hold(edit history, edit game, Input { presses_jump: true, holds_jump: true }, 8)
+  hold(edit history, edit game, Input { presses_skid: true }, 1)
+  expect game.page.skids == 2
+  history.take_back(edit game)
+  expect is_same_run(game, sliding) and game.gathered == [:newest, :middle]
+  expect game.hare == Hare(sliding.hare.place)
+}
+
 test "starting afresh can be undone when a color was gathered without a skid" {
   var history = History(), game = fresh_game()
   hold(edit history, edit game, Input { steer: :right }, 30)
@@ -70,8 +83,8 @@ test "Undo goes back 40 skids, each in its turn, and no further" {
   var history = History(), game = fresh_game(), runs = List<Game>()
   for _ in 0..42 {
     hold(edit history, edit game, Input { steer: :right }, 6)
-    hold(edit history, edit game, Input { presses_jump: true }, 1)
     runs.push(game)
+    hold(edit history, edit game, Input { presses_jump: true }, 1)
     hold(edit history, edit game, Input { presses_skid: true }, 1)
     while game.hare.stance != :standing { hold(edit history, edit game, Input {}, 1) }
   }
@@ -89,28 +102,40 @@ test "Undo goes back 40 skids, each in its turn, and no further" {
 type Move = left | right | leap | skid | take_back | start_afresh
 type Moves = List<Move> where it.size <= 40
 
+table input_for(move: Move) -> (Input, Int) {
+  :left  => (Input { steer: :left }, 12)
+  :right => (Input { steer: :right }, 24)
+  :leap  => (Input { presses_jump: true }, 2)
+  else   => (Input { presses_skid: true }, 1)
+}
+
+// Each earlier run is listed with a copy of it from when the hare last stood or skidded.
 test "Undo agrees with a plain list of earlier runs" (moves: Moves) {
   set_time_limit(120s)
   fresh = fresh_game()
-  var history = History(), game = copy fresh, earlier = List<Game>()
+  var history = History(), game = copy fresh, footed = copy fresh, earlier = List<(Game, Game)>()
   for move in moves {
-    before = copy game
+    before = (copy game, copy footed)
     match move {
-      :left => hold(edit history, edit game, Input { steer: :left }, 12)
-      :right => hold(edit history, edit game, Input { steer: :right }, 24)
-      :leap => hold(edit history, edit game, Input { presses_jump: true }, 2)
-      :skid => {
-        hold(edit history, edit game, Input { presses_skid: true }, 1)
-        if game.page.skids > before.page.skids { earlier.push(before) }
-      }
       :take_back => {
         history.take_back(edit game)
-        expect is_same_run(game, earlier.pop() else before)
+        (expected, expected_footed) = earlier.pop() else before
+        expect is_same_run(game, expected) and game.hare.place == expected.hare.place
+        footed = expected_footed
       }
       :start_afresh => {
+        if game.page.skids > 0 or game.gathered.size > 0 { earlier.push(before) }
         history.start_afresh(edit game, fresh)
-        if before.page.skids > 0 or before.gathered.size > 0 { earlier.push(before) }
         expect is_same_run(game, fresh)
+        footed = fresh
+      }
+      else => {
+        (input, ticks) = input_for(move)
+        for _ in 0..ticks {
+          _ = history.play(edit game, input)
+          if game.page.skids > footed.page.skids { earlier.push((footed, footed)) }
+          if game.hare.stance is :standing | :skidding { footed = game }
+        }
       }
     }
 
