@@ -40,3 +40,15 @@ test "a picture that can't be kept is still offered, even to a player who has mo
   tab.click("Close")
   expect tab.is_visible("Album (0)")
 }
+
+test "a picture that can't be kept isn't lost by a jump, just as its dialog opens" with test_tabs {
+  set_time_limit(120s)
+  tab = open_game()
+  tab.set_storage_full(true)
+  press_keys(tab, route(:wheel))
+  tab.press("r")
+  expect becomes_true(3s, () => tab.count(role(:dialog)) == 1)
+  tab.press("space")
+  wait(100ms)
+  expect tab.count(role(:dialog)) == 0 and tab.is_visible("Album (1)")
+}
