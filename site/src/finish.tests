@@ -1,6 +1,6 @@
-import test_tabs { becomes_true, css, role, wait }
-import ./play { open_game, press_keys, shown_advice, shown_tally }
-import ./routes { route }
+import test_tabs { BrowserTab, becomes_true, css, role, wait }
+import ./play { hold_key, open_game, press_keys, shown_advice, shown_tally }
+import ./routes { Step, route }
 
 test "winning shows the worn page, which can be downloaded, and leads to the next leaf"
     with test_tabs {
@@ -51,4 +51,56 @@ test "a picture that can't be kept isn't lost by a jump, just as its dialog open
   tab.press("space")
   wait(100ms)
   expect tab.count(role(:dialog)) == 0 and tab.is_visible("Album (1)")
+}
+
+// The routes of these two leaves end with a run to the left.
+const two_leaves = [Folio.wheel, Folio.labyrinth]
+
+// Leaves the hare half a second from the initial.
+fn nearly_win(tab: BrowserTab, folio: Folio) {
+  var steps = route(folio)
+  steps[steps.size - 1].tenths -= 5
+  press_keys(tab, steps + [Step { keys: [], tenths: 5 }])
+}
+
+fn caption_at_par(folio: Folio) -> Text { "{folio.title}, in {folio.par} skids" }
+
+test "every win can be downloaded from the album, whichever of them the browser had room for"
+    with test_tabs {
+  set_time_limit(5m)
+  tab = open_game()
+  tab.resize(320, 320)
+  nearly_win(tab, :wheel)
+  tab.click(Folio.labyrinth.title)
+  wait(500ms)
+  nearly_win(tab, :labyrinth)
+
+  // The second win comes before the first one's dialog, and no dialog is read.
+  has_room = each([false, false], [false, true], [true, false])
+  for i, folio in two_leaves {
+    tab.click(folio.title)
+    tab.set_storage_full(not has_room[i])
+    hold_key(tab, "left", 1s)
+  }
+
+  wait(3s)
+  while tab.count(role(:dialog)) > 0 { tab.press("escape") }
+  expect tab.texts(css(".leaves .won")) == ["H", "E"]
+  tab.click("Album (2)")
+  for i, folio in two_leaves {
+    tab.click(css(".gallery li button", showing: folio.title))
+    expect tab.has_text(css(".framed"), "This browser couldn't keep") != has_room[i]
+    tab.click("Download")
+    tab.click("Back")
+  }
+
+  names = two_leaves.map(folio => "{caption_at_par(folio)}.png")
+  expect tab.downloads().map(file => file.name) == names
+
+  // Kept or not, a picture can be thrown away.
+  tab.click(css(".gallery li button", showing: Folio.wheel.title))
+  tab.click("Throw away")
+  tab.click("Yes, throw it away")
+  expect becomes_true(2s, () => tab.count(css(".gallery li")) == 1)
+  expect tab.has_text(css(".gallery li"), caption_at_par(:labyrinth))
 }
