@@ -4,7 +4,8 @@ A game on a 2D canvas. A small inked hare runs along lines of invented handwriti
 has been written three times. Each skid scrapes off a layer: under the black lines are red columns,
 and under those are blue diagrams. Gather a color from each layer, and carry all three to the
 decorated initial. The worn page, with your route dotted across it, is then kept in an album in
-your browser. There are four leaves.
+your browser. If the browser has no room, the album says so, and holds it until the tab closes.
+There are four leaves.
 
 | Keys | |
 |-|-|

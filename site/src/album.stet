@@ -6,8 +6,15 @@ import ./label { Label, key_prefix }
 
 pub data Picture { label: Label, file: File }
 
+var stored: List<Picture> = []
+
+// The browser had no room for these, or won't keep files at all, so they go when the tab closes.
+var unstored: List<Picture> = []
+
 // The newest comes first.
-pub var pictures: List<Picture> = []
+pub live pictures = (@stored + @unstored).sorted_by(picture => -picture.label.made.ms())
+
+pub fn is_stored(label: Label) -> Bool { not @unstored.any(picture => picture.label == label) }
 
 pub fn has_won(folio: Folio) -> Bool { @pictures.any(picture => picture.label.folio == folio) }
 
@@ -19,18 +26,23 @@ action load() {
   restart if running
 
   files = await Storage.files(key_prefix) else return
-  found = files.filter_map(((key, file)) => Picture { label: try Label.from_key(key), file })
-  @pictures = found.sorted_by(picture => -picture.label.made.ms())
+  @stored = files.filter_map(((key, file)) => Picture { label: try Label.from_key(key), file })
 }
 
-// Returns false if the browser has no room for it, or won't keep files at all.
-pub fn keep(picture: Picture) -> Bool {
-  is_kept = await Storage.set_file(picture.label.key(), picture.file)
-  load()
-  is_kept
+pub fn keep(picture: Picture) {
+  if await Storage.set_file(picture.label.key(), picture.file) {
+    load()
+  } else {
+    @unstored.push(picture)
+  }
 }
 
 pub fn discard(label: Label) {
+  if not is_stored(label) {
+    @unstored.retain(picture => picture.label != label)
+    return
+  }
+
   if not await Storage.set_file(label.key(), none) {
     toasts.show("The picture couldn't be thrown away.", kind: :error)
   }

@@ -13,7 +13,6 @@ import ./session
 const applause = 2500ms
 
 var shown: Picture? = none
-var is_kept = true
 
 pub action celebrate(portrait: HTMLCanvasElement, folio: Folio, skids: Int) {
   overlap if running
@@ -25,11 +24,12 @@ pub action celebrate(portrait: HTMLCanvasElement, folio: Folio, skids: Int) {
   }
 
   picture = Picture { label, file: File([blob], "{label.caption()}.png", type: "image/png") }
-  @is_kept = await album.keep(picture)
+  await album.keep(picture)
   await sleep(applause)
 
-  // A player who has moved on isn't interrupted, unless this is their one chance at the picture.
-  if not @is_kept or (session.folio == folio and session.game.is_won) { @shown = picture }
+  // A player who has moved on isn't interrupted, unless the picture won't outlast the tab.
+  has_moved_on = session.folio != folio or not session.game.is_won
+  if not has_moved_on or not album.is_stored(label) { @shown = picture }
 }
 
 action close(next: Folio? = none) {
@@ -44,7 +44,7 @@ pub view FinishDialog() {
   picture = @shown else return
   is_last = Folio.all.all(folio => album.has_won(folio))
   title = if is_last { "H, A, R, E: every initial is painted" } else { "The initial is painted" }
-  fate = if @is_kept {
+  fate = if album.is_stored(picture.label) {
     "The page is kept in your album."
   } else {
     "This browser couldn't keep the page, so download it now."

@@ -38,6 +38,10 @@ test "a picture that can't be kept is still offered, even to a player who has mo
   tab.click("Download")
   expect tab.downloads().size == 1
   tab.click("Close")
+  tab.click("Album (1)")
+  expect tab.has_text(css(".gallery li"), "so download it before you leave.")
+  tab.reload()
+  wait(1s)
   expect tab.is_visible("Album (0)")
 }
 

@@ -5,6 +5,8 @@ import ./album
 import ./frame { Frame }
 import ./label { Label }
 
+const unstored_warning = "This browser couldn't keep it, so download it before you leave."
+
 pub view Gallery(on.close) {
   var chosen: Label? = none
 
@@ -27,16 +29,18 @@ pub view Gallery(on.close) {
             <img file={picture.file} alt=""/>
             <span>{picture.label.caption()}</span>
           </button>
+          if not album.is_stored(picture.label) { <p>{unstored_warning}</p> }
         </li>
       }
     </ul>
     <footer><button autofocus on.click={on.close()}>"Close"</button></footer>
   </dialog.Dialog>
   if @open is some(picture) {
+    is_stored = album.is_stored(picture.label)
     <Frame
       picture={picture}
       title={picture.label.caption()}
-      detail={locale.date_time(picture.label.made)}
+      detail={if is_stored { locale.date_time(picture.label.made) } else { unstored_warning }}
       on.close={@chosen = none}
     >
       <button on.click={ask_to_discard(picture.label)}>"Throw away"</button>
