@@ -95,6 +95,16 @@ test "each leaf keeps its own run, and Undo doesn't cross between them" {
   expect shown_tally(tab) == "1 skid" and color_of_spot(tab, 110, 222).b > 165
 }
 
+test "a fresh start can still be undone after a look at another leaf" {
+  tab = open_game()
+  run_and_skid(tab)
+  tab.press("r")
+  tab.click("The Labyrinth")
+  tab.click("The Wheel of the Heavens")
+  tab.press("z")
+  expect shown_tally(tab) == "1 skid"
+}
+
 test "turning the sound off is remembered" {
   tab = open_game()
   expect tab.attribute("Sound", "aria-pressed") == "true"
