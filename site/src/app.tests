@@ -1,5 +1,10 @@
+import random
 import test_tabs { BrowserTab, css, wait }
-import ./play { color_of_spot, hold_key, open_game, run_and_skid, shown_advice, shown_tally }
+import ./book { Folio }
+import ./play {
+  color_of_spot, hold_key, open_game, press_keys, run_and_skid, shown_advice, shown_tally,
+}
+import ./routes { steps_of }
 
 with test_tabs
 
@@ -103,6 +108,44 @@ test "a fresh start can still be undone after a look at another leaf" {
   tab.click("The Wheel of the Heavens")
   tab.press("z")
   expect shown_tally(tab) == "1 skid"
+}
+
+// The count of skids on a leaf, and the counts that Undo would go back to.
+data Tally { skids: Int = 0, earlier: List<Int> = [] }
+
+test "however the leaves are turned, each has the skids and the Undo that it would have alone" {
+  set_time_limit(3m)
+  var rng = random.new(each(0..3)), tallies = List.filled(Folio.all.size, Tally {}), open = 0
+  tab = open_game()
+  tab.resize(320, 320)
+  for _ in 0..30 {
+    if rng.chance(0.3) {
+      open = rng.below(Folio.all.size)
+      tab.click(Folio.all[open].title)
+    }
+
+    wait(1500ms)
+    edit tally = tallies[open]
+    match rng.below(5) {
+      0 => {
+        tab.press("r")
+        if tally.skids > 0 { tally.earlier.push(tally.skids) }
+        tally.skids = 0
+      }
+      1 | 2 => {
+        tab.press("z")
+        tally.skids = tally.earlier.pop() else tally.skids
+      }
+      else => {
+        press_keys(tab, steps_of("^ v"))
+        tally.earlier.push(tally.skids)
+        tally.skids += 1
+      }
+    }
+
+    expect shown_tally(tab) == tally.skids.with_noun("skid", "skids")
+    expect tab.is_disabled("Undo") == tally.earlier.is_empty()
+  }
 }
 
 test "turning the sound off is remembered" {
