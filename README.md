@@ -84,7 +84,7 @@ and in every layer beneath.
 - It's proved that a fresh start adds a step just when the run had a skid or a color, and that
   Undo then brings back the whole run. No tick but a skid's first adds a step, and a win clears them
   all.
-- That it goes on back through 40 steps in order, and that turning the leaf clears them, is only
+- That it goes on back through 40 steps in order, and that each leaf keeps its own steps, is only
   tested.
 
 **The worn page is kept as a picture of the route.**

@@ -16,8 +16,10 @@ pub var game: Game = @leaf.new_game()
 // While the player studies one layer by itself, the run waits.
 pub var studied: Layer? = none
 
+data Run { game: Game, history: History }
+
 // The runs on the other leaves, so that turning to one and back loses nothing.
-var set_aside = Map<Folio, Game>()
+var set_aside = Map<Folio, Run>()
 var history = History()
 var controls = Controls()
 var unspent_ms = 0.0
@@ -84,11 +86,12 @@ pub fn start_afresh() {
 pub fn turn_to(chosen: Folio) {
   @studied = none
   if chosen == @folio { return }
-  @set_aside[@folio] = @game
+  @set_aside[@folio] = Run { game: @game, history: replace(edit @history, History()) }
   @folio = chosen
   @leaf = chosen.leaf()
-  @game = @set_aside.swap_remove(chosen) else @leaf.new_game()
-  @history = History()
+  run = @set_aside.swap_remove(chosen) else Run { game: @leaf.new_game(), history: History() }
+  @game = run.game
+  @history = take run.history
 }
 
 pub fn toggle_study(layer: Layer) {
