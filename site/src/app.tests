@@ -148,6 +148,23 @@ test "however the leaves are turned, each has the skids and the Undo that it wou
   }
 }
 
+test "the browser asks before a reload loses a run, on whichever leaf it is" {
+  tab = open_game()
+  run_and_skid(tab)
+  if each(false, true) { tab.click("The Labyrinth") }
+  tab.reload()
+  expect tab.browser_messages() == ["Leave site?"]
+}
+
+test "it doesn't ask about a run that has no skid and no color" {
+  tab = open_game()
+  run_and_skid(tab)
+  tab.press(each("r", "z"))
+  hold_key(tab, "right", 300ms)
+  tab.reload()
+  expect tab.browser_messages().is_empty()
+}
+
 test "turning the sound off is remembered" {
   tab = open_game()
   expect tab.attribute("Sound", "aria-pressed") == "true"

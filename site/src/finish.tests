@@ -22,6 +22,7 @@ test "winning shows the worn page, which can be downloaded, and leads to the nex
   expect tab.count(role(:dialog)) == 0 and shown_tally(tab) == "0 skids"
   expect tab.texts(css("#leaf-title")) == ["The Geometer's Proof"] and tab.is_focused(css("#stage"))
   tab.reload()
+  expect tab.browser_messages().is_empty()
   expect becomes_true(2s, () => tab.is_visible("Album (1)"))
   expect tab.is_visible("The Wheel of the Heavens, won")
 }
@@ -41,6 +42,7 @@ test "a picture that can't be kept is still offered, even to a player who has mo
   tab.click("Album (1)")
   expect tab.has_text(css(".gallery li"), "so download it before you leave.")
   tab.reload()
+  expect tab.browser_messages() == ["Leave site?"]
   wait(1s)
   expect tab.is_visible("Album (0)")
 }
