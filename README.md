@@ -16,7 +16,7 @@ There are four leaves.
 | Z, R, M | Undo (up to 40 steps), start afresh, sound on or off |
 
 A touch screen gets a rocker for each thumb, and every button is whole in a window from 320 pixels
-wide. A run that isn't finished is lost on a reload.
+wide. A run that isn't finished is lost on a reload, so the browser is told to ask first.
 
 It's written in Stet, whose pages are experimental. It has only been tried in Chromium.
 

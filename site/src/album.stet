@@ -13,6 +13,7 @@ var unstored: List<Picture> = []
 
 // The newest comes first.
 pub live pictures = (@stored + @unstored).sorted_by(picture => -picture.label.made.ms())
+pub live has_unstored = not @unstored.is_empty()
 
 pub fn is_stored(label: Label) -> Bool { not @unstored.any(picture => picture.label == label) }
 

@@ -1,4 +1,5 @@
 // A game in which a hare skids along lines of script, and scrapes its way to older writing.
+import router
 import widgets/dialog
 import widgets/shortcuts
 import widgets/toasts
@@ -25,6 +26,12 @@ live caption = if session.studied is some(layer) {
   "A skid needs speed. Take a run-up, or jump first."
 } else {
   advice(session.game)
+}
+
+task ask_before_leaving {
+  run while session.has_unfinished_run or album.has_unstored
+
+  await router.ask_before_leaving("Leave, and lose the pages that aren't kept?")
 }
 
 fn hear_key(event: KeyEvent) {

@@ -98,6 +98,9 @@ pub fn Game.has_every_piece(self) -> Bool {
   Layer.all.all(layer => @gathered.has(layer))
 }
 
+// Whether the run has anything that a player would mind losing.
+pub fn Game.has_progress(self) -> Bool { @page.skids > 0 or not @gathered.is_empty() }
+
 pub fn Game.is_at_initial(self) -> Bool {
   spec initial = @course.initial
   claim if initial.left < initial.right and initial.top < initial.bottom {

@@ -70,6 +70,6 @@ pub fn History.start_afresh(edit self, edit game: Game, take fresh: Game) {
     identical(self, old self)
   }
 
-  if game.page.skids > 0 or not game.gathered.is_empty() { @steps.record(game) }
+  if game.has_progress() { @steps.record(game) }
   game = fresh
 }
