@@ -32,6 +32,8 @@ The page is a grid of 540 by 360 spots, and the hare is a square of 11 by 11.
 **Every spot shows exactly one layer, and only its visible ink is solid.**
 - The page's type holds one layer for each spot. It's proved that the hare fits in a place exactly
   when that's on the page, and none of its spots has ink in the layer that shows.
+- It's proved that running, jumping, climbing and sliding never take the hare out of a space
+  that's closed off by ink that shows, however thin.
 - That the canvas paints the same is only tested, by reading back samples of each layer's ink and
   skin. That's done on all four leaves: after skids, a fresh start, each Undo, turning back to a
   worn leaf, and while a layer is studied. The samples leave out the torn edges of layers, and skin

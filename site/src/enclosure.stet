@@ -88,6 +88,18 @@ pub proof fn short_move_leads(page: Parchment, from: Spot, to: Spot) {
   }
 }
 
+// The same, for ink that shows.
+pub proof fn short_move_walks(page: Parchment, from: Spot, to: Spot) {
+  require is_clear(page, from), is_clear(page, to), are_in_line(from, to, size)
+  decreases steps_apart(from, to)
+  claim walks_to(page, from, to)
+
+  if from != to {
+    next = Spot { x: to.x.clamp(from.x - 1, from.x + 1), y: to.y.clamp(from.y - 1, from.y + 1) }
+    short_move_walks(page, next, to)
+  }
+}
+
 // A rule that can't be scraped, from one edge to the other, shuts in all that's under it.
 pub proof fn rule_shuts_in(page: Parchment, row: Int, from: Spot, to: Spot) {
   require every x in 0..width { page.has_lasting_ink(x, row) }

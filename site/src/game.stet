@@ -1,7 +1,7 @@
 // One run across a page: the hare, the wear that it leaves, and the pieces that it gathers on the
 // way to the initial.
 import ./body { body_at, is_clear, is_near, size }
-import ./enclosure { has_room, is_refuge, leads_to, rule_shuts_in, steps_apart }
+import ./enclosure { has_room, is_refuge, leads_to, rule_shuts_in, steps_apart, walks_to }
 import ./grid { Area, Spot, spot_count, width }
 import ./hare { Hare, Input }
 import ./mainland { Mainland }
@@ -146,6 +146,8 @@ pub fn Game.tick(edit self, input: Input) {
       and is_refuge(@page, moved.place, @hare.place, @course.home)
   }
 
+  // Outside a skid, where it may take refuge, the hare never crosses a wall.
+  claim if @hare.stance != :skidding { walks_to(@page, old @hare.place, @hare.place) }
   claim if not old @is_won and @hare.stance != :skidding { @hare == moved }
   claim if not old @is_won {
     @last_footing

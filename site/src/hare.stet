@@ -1,7 +1,7 @@
 // How the hare runs, jumps, climbs and skids. Time goes in ticks, and speeds are in hundredths of a
 // spot a tick, so the same keys always give the same route.
 import ./body { body_at, fits, is_clear, size }
-import ./enclosure { are_in_line, leads_to, short_move_leads }
+import ./enclosure { are_in_line, leads_to, short_move_leads, short_move_walks, walks_to }
 import ./grid { Area, Spot }
 import ./parchment { Parchment }
 
@@ -85,9 +85,12 @@ pub fn Hare.begin_skid(edit self) {
 
 pub fn Hare.move_to(edit self, place: Spot) { @place = place }
 
-// A move keeps the hare clear of ink, and never takes it into a cage that it wasn't in.
+// A move keeps the hare clear of ink, and never takes it into a cage that it wasn't in. Nor does it
+// cross a wall of ink that shows, however thin.
 pub spec fn is_fair_move(page: Parchment, from: Spot, to: Spot) -> Bool {
-  if is_clear(page, from) { is_clear(page, to) and leads_to(page, to, from) }
+  if is_clear(page, from) {
+    is_clear(page, to) and leads_to(page, to, from) and walks_to(page, from, to)
+  }
 }
 
 pub fn Hare.advance(edit self, page: Parchment, input: Input) {
@@ -195,6 +198,8 @@ fn Hare.shift(edit self, page: Parchment, offsets: [(Int, Int)]) -> Bool {
 
     short_move_leads(page, @place.shifted(dx, dy), corner)
     short_move_leads(page, corner, @place)
+    short_move_walks(page, @place, corner)
+    short_move_walks(page, corner, @place.shifted(dx, dy))
   }
 
   @place = @place.shifted(dx, dy)

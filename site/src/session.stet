@@ -26,6 +26,7 @@ var unspent_ms = 0.0
 
 pub live can_undo = @history.can_undo()
 pub live needs_run_up = explain_run_up.running
+
 pub live has_unfinished_run =
   is_unfinished(@game) or @set_aside.any((_, run) => is_unfinished(run.game))
 
