@@ -1,13 +1,34 @@
 import ./body { fits, size }
 import ./grid { height, spot_count, width }
+import ./hare { Hare, Input, Side }
 import ./mainland { Mainland }
 import ./parchment { Layer, Parchment, Writing }
 import ./pen { mask_of }
 import ./refuge { is_free, refuge }
 import ./routes { play_steps, route }
+import ./samples { block, page_of }
 
-// A jump lifts the hare's head 48 spots above the ink that it leaves, or 50 off the top of a climb.
-const beyond_a_jump = 51
+// This leaves two spots to spare, for a luckier jump than the test below tries.
+const beyond_a_jump = 53
+
+// The hare is still rising as it comes over the top, and a jump counts for a moment longer.
+test "a jump off the top of a climb, which is the highest, lifts the hare's head 51 spots" {
+  top = 185
+  page = page_of(newest: [block(0, 230, 540, 240), block(110, top, 113, 230)])
+  var highest = 0
+  for let_go_at in 40..56 {
+    for jump_at in 0..60 {
+      var hare = Hare(Spot { x: 99, y: 219 })
+      for tick in 0..jump_at + 25 {
+        steer: Side? = if tick < let_go_at { :right } else { none }
+        hare.advance(page, Input { steer, presses_jump: tick == jump_at, holds_jump: true })
+        highest = max(highest, top - hare.place.y)
+      }
+    }
+  }
+
+  expect highest == beyond_a_jump - 2
+}
 
 fn row_has_ink(writing: Writing, layer: Layer, y: Int) -> Bool {
   any x in 0..width { writing.has_ink(layer, Spot { x, y }) }
