@@ -36,9 +36,9 @@ The page is a grid of 540 by 360 spots, and the hare is a square of 11 by 11.
   that's closed off by ink that shows, however thin.
 - That the canvas paints the same is only tested, by reading back samples of each layer's ink and
   skin. That's done on all four leaves: after skids, a fresh start, each Undo, turning back to a
-  worn leaf, and while a layer is studied. The samples leave out the torn edges of layers, and skin
-  that's beside ink or in the stained margin. The paint and the solid spots come from the same pen
-  strokes, but a hairline is solid for a whole spot's width.
+  worn leaf, and while a layer is studied. The samples leave out skin that's beside ink or in the
+  stained margin, and the torn edges of layers are only read on the first leaf. The paint and the
+  solid spots come from the same pen strokes, but a hairline is solid for a whole spot's width.
 
 **A skid removes at most one layer from each spot it crosses, and the oldest never wears away.**
 - It's proved that no spot is ever more than one layer deeper than when the latest skid began, and

@@ -128,11 +128,11 @@ fn torn_edge(fresh: Game, worn: Game) -> List<Spot> {
   })
 }
 
-// This reads the top of each spot, where a torn edge casts its shadow.
-fn colors_of(tab: BrowserTab, spots: [Spot]) -> List<TestColor> {
+// This reads the top of each spot unless it's told otherwise. A torn edge casts its shadow there.
+fn colors_of(tab: BrowserTab, spots: [Spot], down: F64 = 0.25) -> List<TestColor> {
   scale = pixels_per_spot(tab)
   spots.map(spot => {
-    tab.color_at(css("#stage"), (F64(spot.x) + 0.5) * scale, (F64(spot.y) + 0.25) * scale)
+    tab.color_at(css("#stage"), (F64(spot.x) + 0.5) * scale, (F64(spot.y) + down) * scale)
   })
 }
 
@@ -163,6 +163,35 @@ test "a page that's painted bit by bit is just the color of one that's painted a
   tab.click("The Wheel of the Heavens")
   wait(1s)
   expect colors_of(tab, edge) == scraped
+}
+
+// The other tests can't tell a layer by its color here. This reads the foot of each spot, clear of
+// any shadow, on a canvas that has just one pixel for each of the painting's.
+test "at a torn edge, each spot is the very color that it has in its own layer" {
+  set_time_limit(5m)
+  steps = steps_of(">12 v .20")
+  worn = play_steps(:wheel, steps, _ => {})
+  edge = all_spots().filter(spot => {
+    not is_covered(worn, spot) and spot.neighbors(1).any(side => {
+      side.is_on_page() and worn.page.layer_at(side) != worn.page.layer_at(spot)
+    })
+  })
+
+  tab = open_game()
+  press_keys(tab, steps)
+  tab.resize(2464, 1600)
+  wait(3s)
+  expect pixels_per_spot(tab) == 4.0
+  for layer in Layer.all {
+    spots = edge.filter(spot => worn.page.layer_at(spot) == layer and (spot.x + spot.y) % 3 == 0)
+    expect spots.size > 50
+    shown = colors_of(tab, spots, down: 0.875)
+    tab.press("{layer.depth + 1}")
+    wait(100ms)
+    expect colors_of(tab, spots, down: 0.875) == shown
+    tab.press("escape")
+    wait(100ms)
+  }
 }
 
 test "a layer that's studied is painted as it would be solid if it showed everywhere" {
