@@ -25,6 +25,18 @@ It's written in Stet, whose pages are experimental. It has only been tried in Ch
     stet test           # needs Node 22.15 or later, and Chromium
     stet release        # writes the site to site/dist
 
+## Questions for the owner
+
+- **Should an unfinished run outlast a reload?** Only finished pictures are saved. The browser asks
+  before it leaves, but can't when it crashes, or when a phone drops the tab.
+- **Should the game say when there's no way up left?** Scraping away too much can leave none, and
+  the advice then goes on pointing to the colors. The player has to notice, and undo or start
+  afresh.
+- **Should the way up need black ink too?** It needs red and blue ink. The black layer has to give
+  its gold, but each initial can be reached without its lines.
+- **Which key should undo on a French keyboard?** WASD goes by where the keys are, so there the key
+  marked Z jumps, though the Undo button shows Z. Ctrl+Z works. On Colemak, R skids in the same way.
+
 ## The rules, and how they're checked
 
 The page is a grid of 540 by 360 spots, and the hare is a square of 11 by 11.
@@ -81,8 +93,9 @@ and in every layer beneath.
 
 **Undo takes back a skid or a fresh start.**
 - It's proved that undoing the latest skid brings back the page and the count of skids as they were
-  just before it. The leap, fall or climb that led to the skid goes too: the colors and the route are
-  as they were when the hare last stood or skidded, and it's at rest there, unless that's a trap.
+  just before it. The leap, fall or climb that led to the skid goes too: the colors and the route
+  are as they were when the hare last stood or skidded, and it's at rest there, unless that's a
+  trap.
 - It's proved that a fresh start adds a step just when the run had a skid or a color, and that
   Undo then brings back the whole run. No tick but a skid's first adds a step, and a win clears them
   all.
@@ -102,17 +115,17 @@ and in every layer beneath.
 
 The other proofs are about the rules' own files, and cover calls that return. That the page calls
 those rules, and shows what they give, is only tested. So are running, jumping and climbing, the
-keys, touch, the layout, the advice and the rest of the album. The sound is played in tests, but
-nobody has listened to it.
+keys, touch, the layout, the advice, the question before a reload and the rest of the album. The
+sound is played in tests, but nobody has listened to it.
 
 ## Where the brief was open
 
-- "Pieces of all three layers" could mean things to gather or ink to stand on, so here it's both.
+- "Pieces of all three layers" could mean things to gather or ink to stand on. Here it's a color
+  from each layer, and the ink of both older ones.
 - Buried ink doesn't show through, since a spot shows one layer. Old worn patches, the glints of
   buried colors, and looking at one layer are the clues.
 - The page's edges stop the hare, and all three layers have a rule along the foot, so it can't fall
   off.
-- Scraping away too much can leave no way up. Undo and starting afresh are for that.
 
 ## The code
 
