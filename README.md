@@ -15,8 +15,15 @@ There are four leaves.
 | 1 2 3 | Pause, and look at one layer by itself |
 | Z, R, M | Undo (up to 40 steps), start afresh, sound on or off |
 
+Z, R and M go by what a key types, in either case, and such a key never moves the hare. A letter of
+another alphabet counts as the one in its place on a US keyboard. WASD goes by where the keys are,
+and so do the top row's 1, 2 and 3, with or without Shift.
+
 A touch screen gets a rocker for each thumb, and every button is whole in a window from 320 pixels
-wide. A run that isn't finished is lost on a reload, so the browser is told to ask first.
+wide.
+
+While an unwon run has 12 skids or more, the advice ends with "If there's no way up left, undo or
+start afresh." That goes only by the count. The game doesn't work out whether a way is left.
 
 It's written in Stet, whose pages are experimental. It has only been tried in Chromium.
 
@@ -25,17 +32,17 @@ It's written in Stet, whose pages are experimental. It has only been tried in Ch
     stet test           # needs Node 22.15 or later, and Chromium
     stet release        # writes the site to site/dist
 
-## Questions for the owner
+## Unfinished runs
 
-- **Should an unfinished run outlast a reload?** Only finished pictures are saved. The browser asks
-  before it leaves, but can't when it crashes, or when a phone drops the tab.
-- **Should the game say when there's no way up left?** Scraping away too much can leave none, and
-  the advice then goes on pointing to the colors. The player has to notice, and undo or start
-  afresh.
-- **Should the way up need black ink too?** It needs red and blue ink. The black layer has to give
-  its gold, but each initial can be reached without its lines.
-- **Which key should undo on a French keyboard?** WASD goes by where the keys are, so there the key
-  marked Z jumps, though the Undo button shows Z. Ctrl+Z works. On Colemak, R skids in the same way.
+A run outlasts a reload, a closed tab or a crash.
+- The game opens on the leaf that was last turned to or played on. Each leaf has its worn page,
+  count of skids, colors and route, and the hare at rest where it last stood or skidded.
+- The last two seconds may be lost, and so are Undo's steps and any leap, fall or climb that was
+  under way. An Undo or a fresh start is remembered, and a leaf that was won opens fresh.
+- With two tabs, each leaf keeps its latest change. A tab that's merely open overwrites nothing.
+- A stored run that's damaged opens as a fresh leaf, and the other leaves are unaffected.
+- Where the browser can't store a run, play goes on. The browser asks before leaving only when a
+  run or a picture couldn't be stored.
 
 ## The rules, and how they're checked
 
@@ -121,7 +128,8 @@ sound is played in tests, but nobody has listened to it.
 ## Where the brief was open
 
 - "Pieces of all three layers" could mean things to gather or ink to stand on. Here it's a color
-  from each layer, and the ink of both older ones.
+  from each layer, and the ink of both older ones. The way up needn't use black ink, since its gold
+  is enough.
 - Buried ink doesn't show through, since a spot shows one layer. Old worn patches, the glints of
   buried colors, and looking at one layer are the clues.
 - The page's edges stop the hare, and all three layers have a rule along the foot, so it can't fall
