@@ -1,0 +1,95 @@
+"""Drives the built site in Chromium, for the scripts beside this file."""
+import contextlib, functools, http.server, json, os, shutil, signal, subprocess, tempfile
+import threading, time
+
+
+class Quiet(http.server.SimpleHTTPRequestHandler):
+    def log_message(self, *_):
+        pass
+
+
+@contextlib.contextmanager
+def served_site():
+    """Gives the site's address, and a folder for a browser to keep its data in."""
+    handler = functools.partial(Quiet, directory=os.environ["SITE"])
+    server = http.server.ThreadingHTTPServer(("127.0.0.1", 0), handler)
+    threading.Thread(target=server.serve_forever, daemon=True).start()
+    with tempfile.TemporaryDirectory(ignore_cleanup_errors=True) as profile:
+        yield f"http://127.0.0.1:{server.server_port}/", profile
+    server.shutdown()
+
+
+class Browser:
+    """A browser with the game open in it. At the end of its `with` it's killed, as by a crash."""
+
+    def __init__(self, site):
+        self.address, profile = site
+        program = shutil.which("chromium") or "google-chrome"
+        flags = ["--no-sandbox"] if os.environ.get("STET_NO_BROWSER_SANDBOX") == "1" else []
+        flags += ["--headless", "--disable-gpu", "--disable-background-networking",
+                  "--window-size=480,640", "--remote-debugging-pipe", f"--user-data-dir={profile}"]
+        self.process = subprocess.Popen(
+            ["sh", "-c", 'exec "$@" 3<&0 4>&1 >/dev/null 2>&1', "sh", program, *flags],
+            stdin=subprocess.PIPE, stdout=subprocess.PIPE, start_new_session=True)
+        self.calls, self.unread, self.tab = 0, b"", {}
+
+    def __enter__(self):
+        target = self.call("Target.createTarget", url=self.address)
+        self.tab = self.call("Target.attachToTarget", **target, flatten=True)
+        self.expect(".tally", lambda text: "skid" in text)
+        self.pass_frames(30)
+        return self
+
+    def __exit__(self, *_):
+        os.killpg(self.process.pid, signal.SIGKILL)
+        self.process.wait()
+
+    def call(self, method, **params):
+        self.calls += 1
+        request = {"id": self.calls, "method": method, "params": params, **self.tab}
+        self.process.stdin.write(json.dumps(request).encode() + b"\0")
+        self.process.stdin.flush()
+        while True:
+            while b"\0" not in self.unread:
+                more = self.process.stdout.read1()
+                assert more, "Chromium has gone"
+                self.unread += more
+            message, self.unread = self.unread.split(b"\0", 1)
+            reply = json.loads(message)
+            if reply.get("id") == self.calls:
+                assert "error" not in reply, reply
+                return reply["result"]
+
+    def evaluate(self, code):
+        reply = self.call("Runtime.evaluate", expression=code, awaitPromise=True, returnByValue=True)
+        assert "exceptionDetails" not in reply, reply
+        return reply["result"].get("value")
+
+    def pass_frames(self, count):
+        """A frame is at least a tick of the game, however busy the machine is."""
+        self.evaluate(f"""(async () => {{
+            for (let i = 0; i < {count}; i++) await new Promise(requestAnimationFrame) }})()""")
+
+    def key(self, kind, key, code, shift=False):
+        self.call("Input.dispatchKeyEvent", type=kind, key=key, code=code, modifiers=8 * shift)
+
+    def press(self, key, code, shift=False):
+        self.key("keyDown", key, code, shift)
+        self.key("keyUp", key, code, shift)
+
+    def skid(self):
+        """Skids in a leap, and lets the hare come to rest."""
+        self.press("ArrowUp", "ArrowUp")
+        self.press("ArrowDown", "ArrowDown")
+        self.pass_frames(90)
+
+    def text(self, selector):
+        return self.evaluate(f"document.querySelector({json.dumps(selector)})?.textContent ?? ''")
+
+    def expect(self, selector, wanted):
+        """Waits for an element's text to be `wanted`, or to pass it if that's a function."""
+        is_wanted = wanted if callable(wanted) else lambda text: text == wanted
+        deadline = time.monotonic() + 30
+        while not is_wanted(text := self.text(selector)):
+            assert time.monotonic() < deadline, f"{selector} shows {text!r}, and not {wanted!r}"
+            time.sleep(0.05)
