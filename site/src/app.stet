@@ -5,11 +5,11 @@ import widgets/shortcuts
 import widgets/toasts
 import ./advice { advice }
 import ./album
-import ./commands { commands, focus_stage, run }
+import ./commands { focus_stage, run }
 import ./finish { FinishDialog }
+import ./keyboard { intent_of }
 import ./pad { Pad }
 import ./panel { Panel }
-import ./controls { control_for }
 import ./session
 import ./sound
 import ./stage { Stage }
@@ -38,14 +38,15 @@ fn hear_key(event: KeyEvent) {
   // A Mac doesn't report a key that's let go while Command is down.
   if event.meta { session.release_all() }
 
-  is_plain = not (event.ctrl or event.meta or event.alt)
-  if is_plain and control_for(event.code) is some(control) {
-    event.prevent_default()
-    focus_stage()
-    sound.wake()
-    session.press(event.code, control)
-  } else if not event.repeat and @listener.press(event, commands) is some(command) {
-    run(command)
+  intent = intent_of(edit @listener, event) else return
+  match intent {
+    :move(control) => {
+      event.prevent_default()
+      focus_stage()
+      sound.wake()
+      session.press(event.code, control)
+    }
+    :run(command) => run(command)
   }
 }
 
