@@ -3,7 +3,7 @@ import ./hare { Input, Side }
 
 pub type Control = left | right | jump | skid
 
-// Keys go by where they are, so that WASD is in the same place on every keyboard.
+// These keys go by where they are, so that WASD is in the same place on every keyboard.
 pub table control_for(code: Str) -> Control? {
   "ArrowLeft" or "KeyA"          => :left
   "ArrowRight" or "KeyD"         => :right
