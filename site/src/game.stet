@@ -3,7 +3,7 @@
 import ./body { body_at, is_clear, is_near, size }
 import ./enclosure { has_room, is_refuge, leads_to, rule_shuts_in, steps_apart, walks_to }
 import ./grid { Area, Spot, spot_count, width }
-import ./hare { Hare, Input }
+import ./hare { Hare, Input, moves_alike, show_same_ink }
 import ./mainland { Mainland }
 import ./parchment { Layer, Parchment }
 import ./refuge { is_bare, refuge }
@@ -194,6 +194,17 @@ pub fn Game.ticked(self, input: Input) -> Game {
   var game = copy self
   game.tick(input)
   game
+}
+
+// Whatever is hidden in two pages that show the same ink, a skid begins on both or neither, and
+// until one does the hare moves alike.
+pub proof fn ticks_alike(game: Game, other: Game, input: Input) {
+  require show_same_ink(game.page, other.page), game.hare == other.hare
+  require not game.is_won, not other.is_won
+  spec (hare, twin) = (game.ticked(input).hare, other.ticked(input).hare)
+  claim hare == twin or (hare.stance == :skidding and twin.stance == :skidding)
+
+  moves_alike(game.hare, game.page, other.page, input)
 }
 
 // All that's under the hare or within 10 spots of it has lost this skid's one layer, and nothing

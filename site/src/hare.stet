@@ -5,6 +5,8 @@ import ./enclosure { are_in_line, leads_to, short_move_leads, short_move_walks, 
 import ./grid { Area, Spot }
 import ./parchment { Parchment }
 
+part hidden_ink
+
 pub const ticks_a_second = 60
 pub const fine = 100
 

@@ -1,3 +1,6 @@
+import random { Rng }
+import ./grid { spot_count }
+import ./parchment { Layer, Writing }
 import ./samples { block, page_of }
 
 const ground = block(0, 200, 540, 210)
@@ -116,4 +119,68 @@ test "the hare doesn't squeeze between two corners that are too close for it" {
   var hare = Hare(on_ground)
   hold(edit hare, page, run_right, 60)
   expect hare.place == on_ground
+}
+
+test "buried ink doesn't shorten a skid" {
+  buried: List<Area> = each([], [block(0, 180, 540, 200)])
+  page = page_of(newest: [ground], oldest: buried)
+  var hare = Hare(on_ground)
+  hold(edit hare, page, run_right, 30)
+  start = hare.place.x
+  hare.begin_skid()
+  while hare.stance == :skidding { hare.advance(page, Input {}) }
+  expect hare.place.x - start == 39
+}
+
+test "buried ink doesn't lengthen a climb" {
+  buried: List<Area> = each([], [block(130, 100, 140, 200)])
+  page = page_of(newest: [ground, block(130, 170, 140, 200)], oldest: buried)
+  var hare = Hare(on_ground), highest = on_ground.y
+  for _ in 0..150 {
+    hare.advance(page, run_right)
+    highest = min(highest, hare.place.y)
+  }
+
+  expect highest == 157
+}
+
+// Shows the same ink as a page that's unworn. Each spot shows any layer, over and under any ink.
+fn disguised(page: Parchment, edit rng: Rng) -> Parchment {
+  surface = List.filled_by(spot_count, _ => Layer.all[rng.below(3)])
+  masks = Layer.all.map(layer => {
+    List.filled_by(spot_count, i => {
+      if surface[i] == layer { page.writing.newest[i] } else { rng.chance(0.5) }
+    })
+  })
+
+  Parchment(Writing { newest: masks[0], middle: masks[1], oldest: masks[2] }, surface)
+}
+
+test "whatever is hidden in two pages that show the same ink, the hare moves alike on them" {
+  var rng = random.new(each(0..4))
+  blots = List.filled_by(40, _ => {
+    (x, y) = (rng.between(120, 500), rng.between(40, 190))
+    block(x, y, x + rng.between(1, 30), y + rng.between(1, 40))
+  })
+
+  plain = page_of(newest: blots + [ground])
+  other = disguised(plain, edit rng)
+  var hare = Hare(on_ground), twin = Hare(on_ground), stances = Set<Stance>()
+  for _ in 0..300 {
+    (steer, holds_jump) = (rng.choice(Side.all), rng.chance(0.5))
+    if rng.chance(0.3) and hare.can_skid() {
+      hare.begin_skid()
+      twin.begin_skid()
+    }
+
+    for tick in 0..rng.between(1, 60) {
+      input = Input { steer, presses_jump: holds_jump and tick == 0, holds_jump }
+      hare.advance(plain, input)
+      twin.advance(other, input)
+      expect twin == hare
+      stances.add(hare.stance)
+    }
+  }
+
+  expect stances.size == Stance.all.size
 }
