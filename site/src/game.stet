@@ -5,7 +5,7 @@ import ./enclosure { has_room, is_refuge, leads_to, rule_shuts_in, steps_apart, 
 import ./grid { Area, Spot, spot_count, width }
 import ./hare { Hare, Input, moves_alike, show_same_ink }
 import ./mainland { Mainland }
-import ./parchment { Layer, Parchment }
+import ./parchment { Layer, Parchment, Surface }
 import ./refuge { is_bare, refuge }
 import ./swath
 
@@ -47,6 +47,8 @@ pub type Game {
   claim every layer in @gathered { is_uncovered(@page, @course, layer) }
   // The route runs from the hare's start to the hare.
   claim @trail.first() == @course.home and ends_by(@trail, @hare.place)
+  claim every place in @trail { place.is_on_page() }
+  claim @last_footing.place.is_on_page()
   claim @last_footing.trail_size <= @trail.size and @last_footing.gathered_size <= @gathered.size
   claim ends_by(@trail[..@last_footing.trail_size], @last_footing.place)
 
@@ -201,6 +203,7 @@ pub fn Game.ticked(self, input: Input) -> Game {
 pub proof fn ticks_alike(game: Game, other: Game, input: Input) {
   require show_same_ink(game.page, other.page), game.hare == other.hare
   require not game.is_won, not other.is_won
+
   spec (hare, twin) = (game.ticked(input).hare, other.ticked(input).hare)
   claim hare == twin or (hare.stance == :skidding and twin.stance == :skidding)
 
@@ -251,9 +254,11 @@ fn Game.can_gather(self, layer: Layer) -> Bool {
 }
 
 fn extend_trail(edit trail: List<Spot>, place: Spot) {
-  is_close = trail.last() is some(last)
-    and (place.x - last.x).abs() + (place.y - last.y).abs() < trail_spacing
-  if not is_close { trail.push(place) }
+  if not is_by_end(trail, place) { trail.push(place) }
+}
+
+fn is_by_end(trail: [Spot], place: Spot) -> Bool {
+  trail.last() is some(last) and (place.x - last.x).abs() + (place.y - last.y).abs() < trail_spacing
 }
 
 fn Game.footing(self) -> Footing {
@@ -278,14 +283,67 @@ pub fn Game.return_to_footing(edit self) {
 // the last footing. The hare is at rest there, or else at the nearest place to it which isn't a
 // trap, and only in that case may the route go on to it.
 pub spec fn is_at_footing(before: Game, after: Game) -> Bool {
+  identical(after.page, before.page) and rests_at_footing(before, after)
+}
+
+spec fn rests_at_footing(before: Game, after: Game) -> Bool {
   (footing, place) = (before.last_footing, after.hare.place)
   route = before.trail[..footing.trail_size]
-  identical(after.page, before.page)
-    and after.gathered == before.gathered[..footing.gathered_size]
+  after.gathered == before.gathered[..footing.gathered_size]
     and (after.trail == route or (place != footing.place and after.trail == route + [place]))
     and after.course == before.course
     and after.last_footing == footing
     and not after.is_won
     and after.hare == Hare(place)
-    and is_refuge(before.page, footing.place, place, before.course.home)
+    and is_refuge(after.page, footing.place, place, before.course.home)
+}
+
+// All that it takes to go on with a run from its last footing.
+pub data Snapshot {
+  surface: Surface,
+  skids: Int,
+  gathered: List<Layer>,
+  trail: List<Spot>,
+  place: Spot,
+}
+
+pub fn Game.snapshot(self) -> Snapshot {
+  Snapshot {
+    surface: @page.surface,
+    skids: @page.skids,
+    gathered: @gathered[..@last_footing.gathered_size],
+    trail: @trail[..@last_footing.trail_size],
+    place: @last_footing.place,
+  }
+}
+
+// The snapshot's run, on this one's leaf. It's none if the snapshot breaks a rule of the game.
+pub fn Game.resumed(self, snapshot: Snapshot) -> Game? {
+  // Whatever the snapshot holds, the hare has room to move, or else is at its start.
+  claim if result is some(game) {
+    has_room(game.page, game.hare.place) or game.hare.place == @course.home
+  }
+
+  (place, gathered) = (snapshot.place, snapshot.gathered)
+  page = @page.worn_to(snapshot.surface, snapshot.skids)
+  var trail = copy snapshot.trail
+  if not place.is_on_page() or not trail.all(spot => spot.is_on_page()) { return none }
+  if trail.first() != @course.home or not is_by_end(trail, place) { return none }
+  if not gathered.all(layer => is_uncovered(page, @course, layer)) { return none }
+
+  last_footing = Footing { place, trail_size: trail.size, gathered_size: gathered.size }
+  hare = Hare(refuge(page, place, @mainland))
+  extend_trail(edit trail, hare.place)
+  Game { course: @course, page, hare, gathered, trail, last_footing, mainland: @mainland }
+}
+
+// Every run comes back from its snapshot, on any other run of its leaf, as it was at its last
+// footing. That's just as an Undo would leave it.
+pub proof fn comes_back(game: Game, fresh: Game) {
+  require identical(game.page.writing, fresh.page.writing), game.course == fresh.course
+  claim fresh.resumed(game.snapshot()) is some(back)
+    and identical(back.page.writing, game.page.writing)
+    and back.page.surface == game.page.surface
+    and back.page.skids == game.page.skids
+    and rests_at_footing(game, back)
 }

@@ -95,6 +95,41 @@ test "the hare goes back to where it last stood" {
   expect game.hare == Hare(Spot { x: 20, y: 289 })
 }
 
+test "a run is resumed from where the hare last stood, with the wear, colors and route it had" {
+  var game = on_floor()
+  skid_from(edit game, 180)
+  standing = copy game
+  expect standing.gathered == [:newest, :middle]
+  hold(edit game, Input { steer: :right, presses_jump: true, holds_jump: true }, 20)
+  back = try on_floor().resumed(game.snapshot())
+  expect back.page.surface == standing.page.surface and back.page.skids == 1
+  expect back.gathered == standing.gathered and back.trail == standing.trail
+  expect back.hare == Hare(standing.hare.place)
+}
+
+test "a snapshot that breaks a rule isn't resumed" {
+  good = on_floor().snapshot()
+  far = Spot { x: Int.max_value(), y: -Int.max_value() }
+  expect on_floor().resumed(good) is not none
+  bad = each(
+    Snapshot { ..good, gathered: [:oldest] },
+    Snapshot { ..good, trail: [] },
+    Snapshot { ..good, trail: [good.place.shifted(1, 0)] },
+    Snapshot { ..good, trail: [good.place, far, good.place] },
+    Snapshot { ..good, place: good.place.shifted(3, 0) },
+    Snapshot { ..good, place: far },
+  )
+
+  expect on_floor().resumed(bad) is none
+}
+
+test "a snapshot whose hare is in ink is resumed with the hare on top of it" {
+  good = on_floor().snapshot()
+  place = Spot { x: 60, y: 293 }
+  back = try on_floor().resumed(Snapshot { ..good, trail: good.trail + [place], place })
+  expect back.hare == Hare(Spot { x: 60, y: 289 })
+}
+
 type Blot { layer: Layer, x: u8, y: u8, wide: u8, high: u8 }
 
 fn blots_of(blots: [Blot], layer: Layer) -> List<Area> {

@@ -47,6 +47,11 @@ pub fn Parchment.new(take writing: Writing, surface: Surface) -> Parchment {
   Parchment { writing: Frozen.of(writing), surface, before_skid: surface, skids: 0 }
 }
 
+// The same writing, as it was after so many skids.
+pub fn Parchment.worn_to(self, surface: Surface, skids: Int) -> Parchment {
+  Parchment { writing: @writing, surface, before_skid: surface, skids }
+}
+
 pub fn Parchment.layer_at(self, spot: Spot) -> Layer {
   require spot.is_on_page()
 
