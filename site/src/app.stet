@@ -11,12 +11,15 @@ import ./keyboard { intent_of }
 import ./pad { Pad }
 import ./panel { Panel }
 import ./session
+import ./shelf
 import ./sound
 import ./stage { Stage }
 
 // A kept picture is only thrown away once the player has said yes.
 claim before album.discard(_) { dialog.confirm returned true }
-claim never uses Storage.set_file except [album.keep, album.discard]
+
+// The shelf's own claim keeps it away from the pictures.
+claim never uses Storage.set_file except [album.keep, album.discard, shelf.write]
 
 var listener = shortcuts.Listener()
 
@@ -51,6 +54,8 @@ fn hear_key(event: KeyEvent) {
 }
 
 view Page() {
+  if not session.is_ready { return }
+
   <main class="desk dark" on.keydown={hear_key(event)} on.keyup={session.release(event.code)}>
     <header class="title">
       <h1>"Skidding Through the Parchment"</h1>

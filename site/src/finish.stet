@@ -6,6 +6,7 @@ import ./album { Picture }
 import ./book { Folio }
 import ./commands { focus_stage, turn_to }
 import ./frame { Frame }
+import ./keeper
 import ./label { Label }
 import ./session
 
@@ -20,11 +21,13 @@ pub action celebrate(portrait: HTMLCanvasElement, folio: Folio, skids: Int) {
   label = Label { made: Clock.now(), folio, skids }
   blob = await portrait.blob("image/png") else {
     toasts.show("This browser couldn't make a picture of the page.", kind: :error)
+    keeper.note_picture(folio)
     return
   }
 
   picture = Picture { label, file: File([blob], "{label.caption()}.png", type: "image/png") }
   await album.keep(picture)
+  keeper.note_picture(folio)
   await sleep(applause)
 
   // A player who has moved on isn't interrupted, unless the picture won't outlast the tab.

@@ -24,6 +24,11 @@ pub fn open_leaf(folio: Folio) -> BrowserTab {
   tab
 }
 
+pub fn reopen(tab: BrowserTab) {
+  tab.reload()
+  wait(500ms)
+}
+
 pub fn hold_key(tab: BrowserTab, key: Str, time: Duration) {
   tab.key_down(key)
   wait(time)

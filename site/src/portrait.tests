@@ -7,9 +7,9 @@ import ./game { Game }
 import ./grid { Area, Spot }
 import ./paint { all_spots, is_covered, painted_as, plain_spots, state_of }
 import ./pen { Stroke, at, mask_of }
-import ./play { open_leaf, press_keys }
+import ./play { open_leaf, press_keys, reopen, shown_tally }
 import ./png { Pixels, read_png }
-import ./routes { play_steps, route }
+import ./routes { Step, play_on, play_steps, route }
 
 const scale = 3
 
@@ -64,7 +64,7 @@ fn expect_route(picture: Pixels, game: Game) {
 const gold = TestColor { r: 224, g: 168, b: 31, a: 255 }
 const vermilion = TestColor { r: 208, g: 54, b: 31, a: 255 }
 const lapis = TestColor { r: 35, g: 71, b: 158, a: 255 }
-const fur = TestColor { r: 201, g: 130, b: 63, a: 255 }
+pub const fur = TestColor { r: 201, g: 130, b: 63, a: 255 }
 
 test "the kept picture has the worn page, the whole route, the painted initial and the hare"
     with test_tabs {
@@ -94,4 +94,30 @@ test "the kept picture has the worn page, the whole route, the painted initial a
   }
 
   expect has_color(picture, body_at(game.hare.place), color => color == fur)
+}
+
+test "a run that's reloaded halfway leaves a picture of both halves, and then a fresh leaf"
+    with test_tabs {
+  set_time_limit(5m)
+  folio = Folio.compasses
+  (first, second) = (route(folio)[..27] + [Step { keys: [], tenths: 30 }], route(folio)[27..].list())
+  half = play_steps(folio, first, _ => {})
+  game = play_on(try folio.leaf().new_game().resumed(half.snapshot()), second, _ => {})
+  expect half.page.skids == 2 and game.page.skids == 4 and game.is_won
+  expect half.trail.size > 100 and game.trail[..half.trail.size] == half.trail
+
+  tab = open_leaf(folio)
+  press_keys(tab, first)
+  reopen(tab)
+  press_keys(tab, second)
+  wait(3s)
+  reopen(tab)
+  expect tab.texts(css("#leaf-title")) == [folio.title] and shown_tally(tab) == "0 skids"
+  expect tab.count(css(".layer.gathered")) == 0
+  tab.click("Album (1)")
+  tab.click("The Geometer's Proof, in 4 skids")
+  tab.click("Download")
+  picture = read_png(tab.downloads()[0].body)
+  expect_worn_page(picture, game)
+  expect_route(picture, game)
 }

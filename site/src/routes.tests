@@ -45,7 +45,12 @@ pub fn steps_of(words: Str) -> List<Step> {
 
 // Plays the steps from half a second after the start, and calls `watch` after each tick.
 pub fn play_steps(folio: Folio, steps: [Step], watch: fn(Game)) -> Game {
-  var game = folio.leaf().new_game(), controls = Controls()
+  play_on(folio.leaf().new_game(), steps, watch)
+}
+
+// The same, from half a second after a run has been opened.
+pub fn play_on(take game: Game, steps: [Step], watch: fn(Game)) -> Game {
+  var controls = Controls()
   for step in [Step { keys: [], tenths: 5 }] + steps {
     for key in Key.all {
       if key == :down or not step.keys.has(key) { controls.release(key.name) }

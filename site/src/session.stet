@@ -3,9 +3,11 @@ import ./book { Folio }
 import ./controls { Control, Controls }
 import ./game { Game }
 import ./happening { Happening }
-import ./hare { ticks_a_second }
+import ./hare { Input, ticks_a_second }
 import ./history { History }
+import ./keeper
 import ./parchment { Layer }
+import ./shelf
 
 const tick_ms = 1000.0 / F64(ticks_a_second)
 
@@ -31,6 +33,31 @@ pub live has_unfinished_run =
   is_unfinished(@game) or @set_aside.any((_, run) => is_unfinished(run.game))
 
 fn is_unfinished(game: Game) -> Bool { game.has_progress() and not game.is_won }
+
+// The page waits for the stored runs, so that no key is pressed on the wrong one.
+pub var is_ready = false
+
+task resume {
+  await shelf.load()
+  if not keeper.has_played {
+    @set_aside.clear()
+    chosen = shelf.open_folio() else @folio
+    if chosen == @folio { @game = stored_or(@game) } else { open(chosen) }
+  }
+
+  @is_ready = true
+}
+
+// A browser whose storage never answers can still play.
+task stop_waiting {
+  await sleep(3s)
+  @is_ready = true
+}
+
+pub fn game_on(chosen: Folio) -> Game {
+  if chosen == @folio { return @game }
+  @set_aside.get(chosen)?.game else panic("the leaf has been open")
+}
 
 pub fn press(holder: Str, control: Control) {
   @studied = none
@@ -65,7 +92,16 @@ pub fn pass_time(ms: F64) -> List<Happening> {
 }
 
 fn tick() -> List<Happening> {
-  happenings = @history.play(edit @game, @controls.next_input())
+  (input, footing) = (@controls.next_input(), copy @game.last_footing)
+  happenings = @history.play(edit @game, input)
+  if happenings.has(:won) { keeper.note_win(@folio) }
+  if not @game.is_won {
+    if input != Input {} { keeper.note_play(@folio) }
+    if @game.last_footing != footing or @game.hare.stance == :skidding {
+      keeper.note_change(@folio)
+    }
+  }
+
   if happenings.has(:too_slow_to_skid) { explain_run_up() }
   if happenings.has(:skidded) { explain_run_up.stop() }
   happenings
@@ -80,23 +116,38 @@ action explain_run_up() {
 
 pub fn take_back() {
   @studied = none
+  if not @can_undo { return }
   @history.take_back(edit @game)
+  keeper.note_command(@folio)
 }
 
 pub fn start_afresh() {
   @studied = none
   @history.start_afresh(edit @game, @leaf.new_game())
+  keeper.note_command(@folio)
 }
 
 pub fn turn_to(chosen: Folio) {
   @studied = none
   if chosen == @folio { return }
   @set_aside[@folio] = Run { game: @game, history: replace(edit @history, History()) }
+  open(chosen)
+  keeper.note_turn(chosen)
+}
+
+fn open(chosen: Folio) {
   @folio = chosen
   @leaf = chosen.leaf()
-  run = @set_aside.swap_remove(chosen) else Run { game: @leaf.new_game(), history: History() }
+  run = @set_aside.swap_remove(chosen)
+    else Run { game: stored_or(@leaf.new_game()), history: History() }
   @game = run.game
   @history = take run.history
+}
+
+// A leaf opens fresh if it has no stored run, or one that's damaged.
+fn stored_or(fresh: Game) -> Game {
+  snapshot = shelf.run_on(@folio) else return fresh
+  fresh.resumed(snapshot) else fresh
 }
 
 pub fn toggle_study(layer: Layer) {

@@ -12,7 +12,7 @@ import ./routes { Step, play_steps, route, steps_of }
 with test_tabs
 
 // Makes a spot three pixels wide, and gives the camera time to stop.
-fn enlarge(tab: BrowserTab) {
+pub fn enlarge(tab: BrowserTab) {
   tab.resize(1924, 1300)
   wait(3s)
   expect pixels_per_spot(tab) == 3.0
@@ -37,13 +37,13 @@ fn expect_painted(tab: BrowserTab, page: Parchment, spots: [Spot], count: Int) -
   kinds
 }
 
-fn expect_shows(tab: BrowserTab, game: Game) {
+pub fn expect_shows(tab: BrowserTab, game: Game) {
   spots = plain_spots(game.page).filter(spot => not is_covered(game, spot))
   expect expect_painted(tab, game.page, spots, 25) == 6
 }
 
 // This looks only where the page that was shown before differs, so none of that can be left.
-fn expect_changes_to(tab: BrowserTab, game: Game, from: Game) {
+pub fn expect_changes_to(tab: BrowserTab, game: Game, from: Game) {
   spots = plain_spots(game.page).filter(spot => {
     game.page.layer_at(spot) != from.page.layer_at(spot) and not is_covered(game, spot)
   })

@@ -1,0 +1,138 @@
+// Runs that outlast their tab.
+import test_tabs { BrowserTab, becomes_true, css, wait }
+import ./body { body_at }
+import ./game { Game }
+import ./grid { Area }
+import ./play { color_of_spot, hold_key, open_game, press_keys, reopen, shown_tally }
+import ./portrait { fur }
+import ./routes { play_steps, route, steps_of }
+import ./stage { enlarge, expect_changes_to, expect_shows }
+
+with test_tabs
+
+// A small canvas is quick to draw.
+fn open_small() -> BrowserTab {
+  tab = open_game()
+  tab.resize(320, 320)
+  tab
+}
+
+// Skids in a leap, which is allowed anywhere, and waits until that has to have been stored.
+fn skid(tab: BrowserTab) { press_keys(tab, steps_of("^ v .30")) }
+
+fn turn(tab: BrowserTab, folio: Folio) {
+  tab.click(css(".leaves button", text: folio.letter))
+  wait(500ms)
+}
+
+// The leaf that's open, and its count of skids.
+fn shown(tab: BrowserTab) -> Text {
+  "{tab.texts(css("#leaf-title")).join("")}: {shown_tally(tab)}"
+}
+
+fn has_fur(tab: BrowserTab, area: Area) -> Bool {
+  any y in area.top..area.bottom {
+    any x in area.left..area.right { color_of_spot(tab, x, y) == fur }
+  }
+}
+
+fn expect_run(tab: BrowserTab, folio: Folio, game: Game) {
+  expect shown(tab) == "{folio.title}: {game.page.skids.with_noun("skid", "skids")}"
+  expect tab.count(css(".layer.gathered")) == game.gathered.size
+  expect_shows(tab, game)
+  expect_changes_to(tab, game, from: folio.leaf().new_game())
+  expect has_fur(tab, body_at(game.hare.place))
+}
+
+test "a reload brings back the open leaf, and each leaf's wear, colors and hare" {
+  set_time_limit(5m)
+  (on_wheel, on_labyrinth) = (steps_of("<3 .2 >50 .5 <5 v .15 ^ v .30"), steps_of("<8 v .30"))
+  wheel = play_steps(:wheel, on_wheel, _ => {})
+  labyrinth = play_steps(:labyrinth, on_labyrinth, _ => {})
+  expect (wheel.page.skids, labyrinth.page.skids) == (2, 1) and wheel.gathered == [:newest]
+
+  tab = open_small()
+  press_keys(tab, on_wheel)
+  turn(tab, :labyrinth)
+  press_keys(tab, on_labyrinth)
+  reopen(tab)
+  enlarge(tab)
+  expect_run(tab, :labyrinth, labyrinth)
+  turn(tab, :wheel)
+  expect_run(tab, :wheel, wheel)
+  expect tab.is_disabled("Undo")
+}
+
+test "an Undo, a fresh start and the Undo of that are each remembered" {
+  set_time_limit(120s)
+  (keys, tally) = each((["z"], "1 skid"), (["r"], "0 skids"), (["r", "z"], "2 skids"))
+  tab = open_small()
+  skid(tab)
+  reopen(tab)
+  skid(tab)
+  for key in keys {
+    tab.press(key)
+    wait(2s)
+  }
+
+  reopen(tab)
+  expect shown_tally(tab) == tally
+}
+
+test "a skid is stored within two seconds, though the player runs on or turns the leaf" {
+  set_time_limit(120s)
+  tab = open_small()
+  press_keys(tab, steps_of(">20 v"))
+  turns = each(false, true)
+  if turns { tab.click(Folio.orchard.title) }
+  hold_key(tab, "left", 1900ms)
+  tab.close()
+  later = open_small()
+  if turns {
+    expect shown(later) == "The Two Trees: 0 skids"
+    turn(later, :wheel)
+  }
+
+  expect shown(later) == "The Wheel of the Heavens: 1 skid"
+}
+
+test "however soon a win is followed by a reload, there's the picture or the run" {
+  set_time_limit(5m)
+  tab = open_small()
+  var steps = route(:wheel)
+  steps[steps.size - 1].tenths -= 5
+  press_keys(tab, steps)
+  tab.key_down("left")
+  expect becomes_true(2s, () => tab.is_disabled("Undo"))
+  wait(each(0s, 500ms))
+  reopen(tab)
+  expect tab.is_visible("Album (1)") or shown_tally(tab) == "6 skids"
+}
+
+test "a damaged run opens fresh, and the other runs and the album are as they were" {
+  set_time_limit(120s)
+  tab = open_small()
+  tab.store_file("picture/900/wheel/14", "old picture".bytes)
+  turn(tab, :labyrinth)
+  skid(tab)
+  turn(tab, :wheel)
+  skid(tab)
+  whole = (try tab.stored_file("run/wheel")).body
+  other = (try tab.stored_file("run/labyrinth")).body
+  tab.store_file("run/wheel", each(whole[..whole.size / 2].list(), other))
+  reopen(tab)
+  expect shown(tab) == "The Wheel of the Heavens: 0 skids"
+  skid(tab)
+  reopen(tab)
+  expect shown(tab) == "The Wheel of the Heavens: 1 skid"
+  turn(tab, :labyrinth)
+  expect shown(tab) == "The Labyrinth: 1 skid" and tab.is_visible("Album (1)")
+  expect tab.stored_file("picture/900/wheel/14")?.text() == "old picture"
+}
+
+test "the game opens on the first leaf if it can't tell which was open" {
+  tab = open_small()
+  tab.store_file("run/open-leaf", "labyri".bytes)
+  reopen(tab)
+  expect shown(tab) == "The Wheel of the Heavens: 0 skids"
+}
