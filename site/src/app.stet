@@ -7,6 +7,7 @@ import ./advice { advice }
 import ./album
 import ./commands { focus_stage, run }
 import ./finish { FinishDialog }
+import ./keeper
 import ./keyboard { intent_of }
 import ./pad { Pad }
 import ./panel { Panel }
@@ -32,7 +33,7 @@ live caption = if session.studied is some(layer) {
 }
 
 task ask_before_leaving {
-  run while session.has_unfinished_run or album.has_unstored
+  run while keeper.has_unstored or album.has_unstored
 
   await router.ask_before_leaving("Leave, and lose the pages that aren't kept?")
 }

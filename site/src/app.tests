@@ -148,19 +148,25 @@ test "however the leaves are turned, each has the skids and the Undo that it wou
   }
 }
 
-test "the browser asks before a reload loses a run, on whichever leaf it is" {
+test "the browser asks before a reload just when a run couldn't be stored, on whichever leaf" {
+  set_time_limit(120s)
   tab = open_game()
+  is_full = each(false, true)
+  tab.set_storage_full(is_full)
   run_and_skid(tab)
   if each(false, true) { tab.click("The Labyrinth") }
   tab.reload()
-  expect tab.browser_messages() == ["Leave site?"]
+  expect tab.browser_messages() == if is_full { ["Leave site?"] } else { [] }
 }
 
 test "it doesn't ask about a run that has no skid and no color" {
+  set_time_limit(120s)
   tab = open_game()
+  tab.set_storage_full(each(false, true))
   run_and_skid(tab)
   tab.press(each("r", "z"))
   hold_key(tab, "right", 300ms)
+  wait(500ms)
   tab.reload()
   expect tab.browser_messages().is_empty()
 }

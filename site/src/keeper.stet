@@ -10,11 +10,15 @@ const pause = 500ms
 var played = Set<Folio>()
 var changed = Set<Folio>()
 
+// The browser had no room for these leaves' runs, or won't keep files at all. They're tried again.
+var unstored = Set<Folio>()
+
 // A leaf that's won keeps its stored run until the album has its picture, so a crash can't take
 // both.
 var awaiting_picture = Set<Folio>()
 
 pub live has_played = not @played.is_empty()
+pub live has_unstored = not @unstored.is_empty()
 
 pub fn note_play(folio: Folio) { @played.add(folio) }
 
@@ -50,7 +54,12 @@ action store_changes() {
     await sleep(pause)
     for folio in replace(edit @changed, Set()) {
       if @awaiting_picture.has(folio) { continue }
-      _ = await shelf.store_run(folio, session.game_on(folio))
+      if await shelf.store_run(folio, session.game_on(folio)) {
+        @unstored.swap_remove(folio)
+      } else {
+        @unstored.add(folio)
+        @changed.add(folio)
+      }
     }
   }
 }

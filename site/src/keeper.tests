@@ -56,6 +56,7 @@ test "a reload brings back the open leaf, and each leaf's wear, colors and hare"
   turn(tab, :labyrinth)
   press_keys(tab, on_labyrinth)
   reopen(tab)
+  expect tab.browser_messages().is_empty()
   enlarge(tab)
   expect_run(tab, :labyrinth, labyrinth)
   turn(tab, :wheel)
@@ -135,4 +136,31 @@ test "the game opens on the first leaf if it can't tell which was open" {
   tab.store_file("run/open-leaf", "labyri".bytes)
   reopen(tab)
   expect shown(tab) == "The Wheel of the Heavens: 0 skids"
+}
+
+test "with the storage full, play goes on, and the run is stored as soon as there's room" {
+  set_time_limit(120s)
+  tab = open_small()
+  skid(tab)
+  tab.set_storage_full(true)
+  skid(tab)
+  skid(tab)
+  expect shown_tally(tab) == "3 skids"
+  finds_room = each(false, true)
+  tab.set_storage_full(not finds_room)
+  wait(2s)
+  reopen(tab)
+  expect tab.browser_messages() == if finds_room { [] } else { ["Leave site?"] }
+  expect shown_tally(tab) == if finds_room { "3 skids" } else { "1 skid" }
+}
+
+test "a fresh start is remembered even with the storage full" {
+  set_time_limit(120s)
+  tab = open_small()
+  skid(tab)
+  tab.set_storage_full(true)
+  tab.press("r")
+  wait(2s)
+  reopen(tab)
+  expect shown_tally(tab) == "0 skids" and tab.browser_messages().is_empty()
 }

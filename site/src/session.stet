@@ -29,11 +29,6 @@ var unspent_ms = 0.0
 pub live can_undo = @history.can_undo()
 pub live needs_run_up = explain_run_up.running
 
-pub live has_unfinished_run =
-  is_unfinished(@game) or @set_aside.any((_, run) => is_unfinished(run.game))
-
-fn is_unfinished(game: Game) -> Bool { game.has_progress() and not game.is_won }
-
 // The page waits for the stored runs, so that no key is pressed on the wrong one.
 pub var is_ready = false
 

@@ -24,10 +24,15 @@ pub fn run_on(folio: Folio) -> Snapshot? { unpack(folio, try @contents.get(folio
 
 pub fn open_folio() -> Folio? { Folio.from_name(try (try @contents.get(open_leaf)).utf8()) }
 
-// A leaf that's won has no run to come back to.
+// Returns false if leaving now would lose something. A leaf that's won has no run to come back to.
 pub fn store_run(folio: Folio, game: Game) -> Bool {
+  is_worth_keeping = game.has_progress() and not game.is_won
   packed: List<u8> = if game.is_won { [] } else { pack(folio, game.snapshot()) }
-  await write(folio.name, Files.from_bytes(folio.name, "", packed))
+  if await write(folio.name, Files.from_bytes(folio.name, "", packed)) { return true }
+  if is_worth_keeping { return false }
+
+  // A fresh leaf will do, and takes no room, but an older run mustn't come back in its place.
+  await Storage.get_file(key_of(folio.name)) is not :found(_) or await write(folio.name, none)
 }
 
 pub fn store_open_folio(folio: Folio) {
@@ -38,5 +43,7 @@ pub fn write(name: Str, file: File?) -> Bool {
   // No picture in the album is ever removed or changed from here.
   claim before Storage.set_file(key, _) { not key.starts_with(label.key_prefix) }
 
-  await Storage.set_file("{key_prefix}{name}", file)
+  await Storage.set_file(key_of(name), file)
 }
+
+fn key_of(name: Str) -> Text { "{key_prefix}{name}" }
