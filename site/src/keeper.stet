@@ -6,8 +6,9 @@ import ./shelf
 // Up to two seconds may be lost, and a slow disk needs some of those.
 const pause = 500ms
 
-// A hare that only drops to its line as the leaf opens hasn't been played.
-var played = Set<Folio>()
+// When the player last did anything on each leaf. A hare that drops to its line as a leaf opens
+// doesn't count.
+var played_at = Map<Folio, Moment>()
 var changed = Set<Folio>()
 
 // The browser had no room for these leaves' runs, or won't keep files at all. They're tried again.
@@ -17,13 +18,13 @@ var unstored = Set<Folio>()
 // both.
 var awaiting_picture = Set<Folio>()
 
-pub live has_played = not @played.is_empty()
+pub live has_played = not @played_at.is_empty()
 pub live has_unstored = not @unstored.is_empty()
 
-pub fn note_play(folio: Folio) { @played.add(folio) }
+pub fn note_play(folio: Folio) { @played_at[folio] = Clock.now() }
 
 pub fn note_change(folio: Folio) {
-  if not @played.has(folio) { return }
+  if not @played_at.has(folio) { return }
   @changed.add(folio)
   store_changes()
 }
@@ -42,9 +43,9 @@ pub fn note_picture(folio: Folio) {
 }
 
 pub action note_turn(folio: Folio) {
-  queue if running
+  overlap if running
 
-  await shelf.store_open_folio(folio)
+  await shelf.store_open_folio(folio, Clock.now())
 }
 
 action store_changes() {
@@ -53,13 +54,20 @@ action store_changes() {
   while not @changed.is_empty() {
     await sleep(pause)
     for folio in replace(edit @changed, Set()) {
-      if @awaiting_picture.has(folio) { continue }
-      if await shelf.store_run(folio, session.game_on(folio)) {
-        @unstored.swap_remove(folio)
-      } else {
-        @unstored.add(folio)
-        @changed.add(folio)
-      }
+      if not @awaiting_picture.has(folio) { await store(folio) }
     }
   }
+}
+
+fn store(folio: Folio) {
+  at = @played_at[folio]
+  if await shelf.store_run(folio, session.game_on(folio), at) {
+    @unstored.swap_remove(folio)
+  } else {
+    @unstored.add(folio)
+    @changed.add(folio)
+  }
+
+  // Another tab may have turned to some other leaf since this one did.
+  if folio == session.folio { await shelf.store_open_folio(folio, at) }
 }

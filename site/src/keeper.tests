@@ -164,3 +164,68 @@ test "a fresh start is remembered even with the storage full" {
   reopen(tab)
   expect shown_tally(tab) == "0 skids" and tab.browser_messages().is_empty()
 }
+
+// What a new tab finds on each leaf, and which it opens on.
+fn stored_tallies() -> (Text, List<Text>) {
+  tab = open_small()
+  open = tab.texts(css("#leaf-title")).join("")
+  tallies = [Folio.wheel, Folio.labyrinth].map(folio => {
+    turn(tab, folio)
+    shown_tally(tab)
+  })
+
+  (open, tallies)
+}
+
+test "a tab that's merely open overwrites nothing, whatever is looked at in it" {
+  set_time_limit(3m)
+  (idle, busy) = (open_small(), open_small())
+  turn(idle, :labyrinth)
+  skid(busy)
+  turn(busy, :labyrinth)
+  skid(busy)
+  skid(busy)
+  for key in ["2", "z", "m"] { idle.press(key) }
+  turn(idle, :wheel)
+  wait(2s)
+  idle.hide()
+  wait(1s)
+  idle.close()
+  expect stored_tallies().1 == ["1 skid", "2 skids"]
+}
+
+test "two tabs that play at once each keep their leaf, and a leaf opens as the other left it" {
+  set_time_limit(3m)
+  (first, second) = (open_small(), open_small())
+  turn(second, :labyrinth)
+  for key in ["up", "down"] {
+    for tab in [first, second] { tab.press(key) }
+    wait(100ms)
+  }
+
+  wait(2s)
+  skid(first)
+  expect stored_tallies() == (Folio.wheel.title, ["2 skids", "1 skid"])
+  turn(first, :labyrinth)
+  expect shown_tally(first) == "1 skid"
+}
+
+test "a leaf keeps its latest change, though an earlier one in another tab ends later" {
+  set_time_limit(3m)
+  (first, second) = (open_small(), open_small())
+  skid(first)
+
+  // The first tab is hidden in the middle of a second skid, which ends when it's shown again.
+  press_keys(first, steps_of("^ v"))
+  first.hide()
+  wait(100ms)
+  starts_afresh = each(false, true)
+  if starts_afresh { second.press("r") } else { press_keys(second, steps_of("^ v")) }
+  wait(2s)
+  first.show()
+  wait(3s)
+  expect shown_tally(first) == "2 skids"
+  expect stored_tallies().1[0] == if starts_afresh { "0 skids" } else { "1 skid" }
+  skid(first)
+  expect stored_tallies().1[0] == "3 skids"
+}

@@ -1,5 +1,6 @@
 // Where this browser keeps each leaf's unfinished run, and which leaf was open. They're files,
 // since the browser has a file on disk at once, and may lose a minute of its texts in a crash.
+import storage
 import ./book { Folio }
 import ./game { Game, Snapshot }
 import ./label
@@ -8,8 +9,17 @@ import ./packing { pack, unpack }
 const key_prefix = "run/"
 const open_leaf = "open-leaf"
 
-// What each file held when it was last read, by its name.
+// What each file held when this tab last read or wrote it.
 var contents = Map<Text, List<u8>>()
+
+// A leaf that this tab hasn't opened yet will open as another tab has left it.
+pub live other_tabs = storage.watch(key_prefix, on.outside_change: load_again())
+
+action load_again() {
+  restart if running
+
+  await load()
+}
 
 pub fn load() {
   var found = Map<Text, List<u8>>()
@@ -25,18 +35,30 @@ pub fn run_on(folio: Folio) -> Snapshot? { unpack(folio, try @contents.get(folio
 pub fn open_folio() -> Folio? { Folio.from_name(try (try @contents.get(open_leaf)).utf8()) }
 
 // Returns false if leaving now would lose something. A leaf that's won has no run to come back to.
-pub fn store_run(folio: Folio, game: Game) -> Bool {
+pub fn store_run(folio: Folio, game: Game, played_at: Moment) -> Bool {
   is_worth_keeping = game.has_progress() and not game.is_won
   packed: List<u8> = if game.is_won { [] } else { pack(folio, game.snapshot()) }
-  if await write(folio.name, Files.from_bytes(folio.name, "", packed)) { return true }
-  if is_worth_keeping { return false }
+  if await store(folio.name, packed, played_at) { return true }
 
   // A fresh leaf will do, and takes no room, but an older run mustn't come back in its place.
-  await Storage.get_file(key_of(folio.name)) is not :found(_) or await write(folio.name, none)
+  not is_worth_keeping and (await write(folio.name, none) or not @contents.has(folio.name))
 }
 
-pub fn store_open_folio(folio: Folio) {
-  _ = await write(open_leaf, Files.from_bytes(open_leaf, "", folio.name))
+pub fn store_open_folio(folio: Folio, at: Moment) { _ = await store(open_leaf, folio.name, at) }
+
+// A tab may get to this late, as when it was hidden in the middle of a leap. So each file is named
+// for the moment that the player changed it, and a later change stays. If that moment is still to
+// come, the clock has been set back.
+fn store(name: Str, data: [u8], changed_at: Moment) -> Bool {
+  if await Storage.get_file(key_of(name)) is :found(file)
+      and Files.name(file).to_int() is some(ms)
+      and changed_at.ms() < ms <= Clock.now().ms() {
+    return true
+  }
+
+  if not await write(name, Files.from_bytes("{changed_at.ms()}", "", data)) { return false }
+  @contents[name] = data
+  true
 }
 
 pub fn write(name: Str, file: File?) -> Bool {
