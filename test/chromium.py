@@ -22,8 +22,8 @@ def served_site():
 class Browser:
     """A browser with the game open in it. At the end of its `with` it's killed, as by a crash."""
 
-    def __init__(self, site):
-        self.address, profile = site
+    def __init__(self, site, before_page=""):
+        (self.address, profile), self.before_page = site, before_page
         program = shutil.which("chromium") or "google-chrome"
         flags = ["--no-sandbox"] if os.environ.get("STET_NO_BROWSER_SANDBOX") == "1" else []
         flags += ["--headless", "--disable-gpu", "--disable-background-networking",
@@ -34,8 +34,18 @@ class Browser:
         self.calls, self.unread, self.tab = 0, b"", {}
 
     def __enter__(self):
-        target = self.call("Target.createTarget", url=self.address)
+        try:
+            return self.open_game()
+        except BaseException:
+            self.__exit__()
+            raise
+
+    def open_game(self):
+        target = self.call("Target.createTarget", url="about:blank")
         self.tab = self.call("Target.attachToTarget", **target, flatten=True)
+        self.call("Page.enable")
+        self.call("Page.addScriptToEvaluateOnNewDocument", source=self.before_page)
+        self.call("Page.navigate", url=self.address)
         self.expect(".tally", lambda text: "skid" in text)
         self.pass_frames(30)
         return self

@@ -61,7 +61,10 @@ action store_changes() {
 
 fn store(folio: Folio) {
   at = @played_at[folio]
-  if await shelf.store_run(folio, session.game_on(folio), at) {
+  give_up_waiting(folio)
+  is_stored = await shelf.store_run(folio, session.game_on(folio), at)
+  give_up_waiting.stop()
+  if is_stored {
     @unstored.swap_remove(folio)
   } else {
     @unstored.add(folio)
@@ -70,4 +73,12 @@ fn store(folio: Folio) {
 
   // Another tab may have turned to some other leaf since this one did.
   if folio == session.folio { await shelf.store_open_folio(folio, at) }
+}
+
+// Storage may never answer, which is as bad as a refusal.
+action give_up_waiting(folio: Folio) {
+  restart if running
+
+  await sleep(2s)
+  @unstored.add(folio)
 }

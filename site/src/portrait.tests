@@ -100,7 +100,8 @@ test "a run that's reloaded halfway leaves a picture of both halves, and then a 
     with test_tabs {
   set_time_limit(5m)
   folio = Folio.compasses
-  (first, second) = (route(folio)[..27] + [Step { keys: [], tenths: 30 }], route(folio)[27..].list())
+  (first, second) =
+    (route(folio)[..27] + [Step { keys: [], tenths: 30 }], route(folio)[27..].list())
   half = play_steps(folio, first, _ => {})
   game = play_on(try folio.leaf().new_game().resumed(half.snapshot()), second, _ => {})
   expect half.page.skids == 2 and game.page.skids == 4 and game.is_won
