@@ -48,6 +48,7 @@
 }
 
 .caption {
+  container-type: inline-size;
   display: flex;
   gap: 1.5rem;
   justify-content: space-between;
@@ -57,6 +58,17 @@
 
 .advice { font-size: 1.15rem; font-style: italic; line-height: 1.25 }
 .tally { color: var(--faded); white-space: nowrap }
+
+/* Long advice is set smaller, over an unseen copy of its first part, so that it moves nothing. */
+.advice[data-room-for] { flex: 1; position: relative }
+.advice[data-room-for]::before { content: attr(data-room-for); visibility: hidden }
+
+.advice[data-room-for] span {
+  position: absolute;
+  inset: 0 0 auto;
+  font-size: var(--long-advice, clamp(0.72rem, 2.6cqw, 1rem));
+  line-height: 1.12;
+}
 
 .panel { grid-area: panel; display: grid; gap: 1rem; align-content: start }
 
@@ -211,7 +223,7 @@ dialog.gallery { width: min(100vw - 1.5rem, 56rem); max-width: none }
   }
 
   .caption { min-height: 4.2rem; padding-top: 0.6rem }
-  .advice { font-size: 1rem }
+  .advice { --long-advice: clamp(0.78rem, 3.5cqw, 1rem); font-size: 1rem }
   .tools { display: flex; flex-wrap: wrap; order: -2; margin-top: 0.5rem }
   .tools button { flex: auto }
   .layers { order: -1 }
@@ -222,6 +234,7 @@ dialog.gallery { width: min(100vw - 1.5rem, 56rem); max-width: none }
   .desk { grid-template-areas: "lectern" "title" "panel" }
   #stage { height: calc(100dvh - 3.25rem) }
   .caption { min-height: 2.5rem }
+  .advice { --long-advice: clamp(0.7rem, 2.5cqw, 0.84rem) }
 }
 
 /* A narrow one has no room beside the page either, so the page is cut short for them. */

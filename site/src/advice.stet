@@ -1,9 +1,18 @@
-// The one sentence under the page, which says what to try next.
+// The words under the page, which say what to try next.
 import ./game { Game, is_uncovered }
 import ./parchment { Layer }
 import ./pigment { pigment_of }
 
+const warning = "If there's no way up left, undo or start afresh."
+
+// This goes only by the count, and doesn't look for a way up.
+pub fn needs_warning(game: Game) -> Bool { game.page.skids >= 12 and not game.is_won }
+
 pub fn advice(game: Game) -> Text {
+  if needs_warning(game) { "{hint(game)} {warning}" } else { hint(game) }
+}
+
+pub fn hint(game: Game) -> Text {
   missing = Layer.all.filter(layer => not game.gathered.has(layer))
   if game.is_won {
     return "The initial is painted, and the page remembers the way."

@@ -1,5 +1,5 @@
 import ./book { Folio }
-import ./game { Course }
+import ./game { Course, Snapshot }
 import ./grid { Spot }
 import ./hare { Input }
 import ./routes { play_steps, route }
@@ -41,4 +41,28 @@ test "a piece that's in sight is pointed out" {
   game = Folio.wheel.leaf().new_game()
   expect where_to_look(game, :newest) == "The gold lies loose. Go and fetch it."
   expect where_to_look(game, :middle) == "The vermilion is 1 skid deep, under its glint."
+}
+
+const no_way_up = " If there's no way up left, undo or start afresh."
+
+fn after_skids(game: Game, skids: Int) -> Game {
+  game.resumed(Snapshot { ..game.snapshot(), skids }) else panic("only the count has changed")
+}
+
+test "from 12 skids on, whatever the advice is, it ends with a warning until the leaf is won" {
+  home = Spot { x: 20, y: 349 }
+  course = Course { home, initial: block(0, 300, 60, 360), pieces: [home; 3] }
+  nearly_won = play_steps(:wheel, route(:wheel)[..route(:wheel).size - 1], _ => {})
+  (game, said) = each(
+    (Folio.wheel.leaf().new_game(), "The gold lies loose. Go and fetch it."),
+    (Game(page_of(), course), "The initial still needs gold and vermilion and lapis."),
+    (nearly_won, "You have all three colors. Carry them up to the initial."),
+  )
+
+  expect advice(after_skids(game, 11)) == said
+  for skids in [12, 13, 500] { expect advice(after_skids(game, skids)) == said + no_way_up }
+
+  var won = after_skids(nearly_won, 12)
+  for _ in 0..200 { won.tick(Input { steer: :left }) }
+  expect advice(won) == "The initial is painted, and the page remembers the way."
 }

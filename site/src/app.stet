@@ -3,7 +3,7 @@ import router
 import widgets/dialog
 import widgets/shortcuts
 import widgets/toasts
-import ./advice { advice }
+import ./advice { advice, hint, needs_warning }
 import ./album
 import ./commands { focus_stage, run }
 import ./finish { FinishDialog }
@@ -30,6 +30,13 @@ live caption = if session.studied is some(layer) {
   "A skid needs speed. Take a run-up, or jump first."
 } else {
   advice(session.game)
+}
+
+// Advice with a warning is fitted into the room that its hint would take alone.
+live room_for: Text? = if needs_warning(session.game) and @caption == advice(session.game) {
+  hint(session.game)
+} else {
+  none
 }
 
 task ask_before_leaving {
@@ -65,7 +72,7 @@ view Page() {
     <div class="lectern">
       <Stage/>
       <div class="caption">
-        <p class="advice" role="status">{@caption}</p>
+        <p class="advice" role="status" data-room-for={@room_for}><span>{@caption}</span></p>
         <p class="tally">{session.game.page.skids.with_noun("skid", "skids")}</p>
       </div>
       <Pad/>

@@ -1,7 +1,9 @@
 // The page in windows of many sizes.
-import test_tabs { BrowserTab, becomes_true, css, open_blank_tab, wait }
-import ./play { press_keys }
-import ./routes { route }
+import test_tabs { BoundingBox, BrowserTab, becomes_true, css, open_blank_tab, wait }
+import ./game { Game, Snapshot }
+import ./packing { pack }
+import ./play { press_keys, reopen, shown_advice, shown_tally }
+import ./routes { Step, play_steps, route, steps_of }
 
 with test_tabs
 
@@ -74,5 +76,64 @@ test "on any touch screen there's room to see round the hare, and both rockers a
         expect rocker.y + rocker.height <= F64(height) and not rocker.overlaps(stage)
       }
     }
+  }
+}
+
+fn reopen_with(tab: BrowserTab, game: Game, skids: Int) {
+  tab.store_file("run/wheel", pack(:wheel, Snapshot { ..game.snapshot(), skids }))
+  reopen(tab)
+}
+
+fn page_and_rockers(tab: BrowserTab) -> List<BoundingBox> {
+  tab.bounding_boxes(css("#stage, .rocker, .panel"))
+}
+
+// No word of the advice is outside the room that's left for it, under the page and over the
+// rockers.
+fn expect_whole_advice(tab: BrowserTab) {
+  (words, room) = (tab.bounding_box(css(".advice span")), tab.bounding_box(css(".caption")))
+  expect not tab.overflows_horizontally(css("html, .advice span"))
+  expect words.y + words.height <= room.y + room.height + 0.5
+  expect page_and_rockers(tab).all(box => not box.overlaps(words))
+}
+
+test "the twelfth skid adds a warning, which is whole on a narrow phone, and Undo takes it away" {
+  set_time_limit(120s)
+  tab = open_window(has_touch: true)
+  tab.resize(320, 568)
+  reopen_with(tab, play_steps(:wheel, [], _ => {}), 11)
+  before = page_and_rockers(tab)
+  expect shown_advice(tab) == "The gold lies loose. Go and fetch it."
+  press_keys(tab, steps_of("^ v .10"))
+  expect shown_tally(tab) == "12 skids"
+  expect shown_advice(tab)
+    == "The gold lies loose. Go and fetch it. If there's no way up left, undo or start afresh."
+  expect page_and_rockers(tab) == before
+  expect_whole_advice(tab)
+  tab.press("z")
+  expect shown_advice(tab) == "The gold lies loose. Go and fetch it."
+}
+
+const windows = [320, 400, 520, 521, 800].flat_map(height => widths.map(width => (width, height)))
+
+// The winning route has its shortest advice at the start, and its longest before the last step.
+test "in any window the warning is whole, and moves neither the page nor the rockers" {
+  set_time_limit(5m)
+  (has_touch, played) = each((true, 0), (true, route(:wheel).size - 1), (false, 0))
+  tab = open_window(has_touch)
+  steps = route(:wheel)[..played] + [Step { keys: [], tenths: 20 }]
+  game = play_steps(:wheel, steps, _ => {})
+  reopen_with(tab, game, 11)
+  before = windows.map(((width, height)) => {
+    tab.resize(width, height)
+    page_and_rockers(tab)
+  })
+
+  reopen_with(tab, game, 12)
+  expect shown_advice(tab).ends_with("undo or start afresh.")
+  for i, (width, height) in windows {
+    tab.resize(width, height)
+    expect (width, height, page_and_rockers(tab)) == (width, height, before[i])
+    expect_whole_advice(tab)
   }
 }
