@@ -3,6 +3,8 @@
 import time
 from chromium import Browser, served_site
 
+CLOCK_A_DAY_FAST = "{ const now = Date.now; Date.now = () => now() + 86_400_000 }"
+
 
 def turn_to(game, title):
     game.evaluate(f"document.querySelector('[aria-label=\"{title}\"]').click()")
@@ -15,7 +17,7 @@ def asks_before_leaving(game):
 
 
 with served_site() as site:
-    with Browser(site) as game:
+    with Browser(site, before_page=CLOCK_A_DAY_FAST) as game:
         game.skid()
         game.skid()
         turn_to(game, "The Labyrinth")
@@ -27,6 +29,14 @@ with served_site() as site:
         game.expect(".tally", "1 skid")
         turn_to(game, "The Wheel of the Heavens")
         game.expect(".tally", "2 skids")
+
+        # The clock is right now, and a change is stored though it seems older than the last.
+        game.skid()
+        time.sleep(3)
+
+    with Browser(site) as game:
+        game.expect("#leaf-title", "The Wheel of the Heavens")
+        game.expect(".tally", "3 skids")
 
     # A browser whose storage never answers, or is refused, plays on and asks before it leaves.
     for stub in ["new EventTarget()", "{ throw new DOMException('', 'SecurityError') }"]:
