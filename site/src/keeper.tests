@@ -180,11 +180,16 @@ fn stored_tallies() -> (Text, List<Text>) {
 test "a tab that's merely open overwrites nothing, whatever is looked at in it" {
   set_time_limit(3m)
   (idle, busy) = (open_small(), open_small())
-  turn(idle, :labyrinth)
+
+  // Its hare hasn't dropped to its line yet, and only does so once the other tab has played.
+  idle.click(Folio.labyrinth.title)
+  idle.hide()
   skid(busy)
   turn(busy, :labyrinth)
   skid(busy)
   skid(busy)
+  idle.show()
+  wait(2s)
   for key in ["2", "z", "m"] { idle.press(key) }
   turn(idle, :wheel)
   wait(2s)
