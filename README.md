@@ -23,13 +23,15 @@ A touch screen gets a rocker for each thumb, and every button is whole in a wind
 wide.
 
 While an unwon run has 12 skids or more, the advice ends with "If there's no way up left, undo or
-start afresh." That goes only by the count. The game doesn't work out whether a way is left.
+start afresh." That goes only by the count. The game doesn't work out whether a way is left. The
+advice is then set smaller, so that nothing moves. The notes on a studied layer and on a skid
+without speed still take its place for a while.
 
 It's written in Stet, whose pages are experimental. It has only been tried in Chromium.
 
     stet run --watch    # serves it at http://127.0.0.1:8080
     stet prove
-    stet test           # needs Node 22.15 or later, and Chromium
+    stet test --scripts # needs Node 22.15 or later, Chromium and Python 3
     stet release        # writes the site to site/dist
 
 ## Unfinished runs
@@ -39,10 +41,13 @@ A run outlasts a reload, a closed tab or a crash.
   count of skids, colors and route, and the hare at rest where it last stood or skidded.
 - The last two seconds may be lost, and so are Undo's steps and any leap, fall or climb that was
   under way. An Undo or a fresh start is remembered, and a leaf that was won opens fresh.
-- With two tabs, each leaf keeps its latest change. A tab that's merely open overwrites nothing.
+- With two tabs, each leaf keeps its latest change. A tab that's merely open overwrites nothing. A
+  tab reads a leaf's run when it first turns to that leaf, so playing on there replaces whatever
+  another tab has done since.
 - A stored run that's damaged opens as a fresh leaf, and the other leaves are unaffected.
-- Where the browser can't store a run, play goes on. The browser asks before leaving only when a
-  run or a picture couldn't be stored.
+- Where the browser can't store a run, play goes on, and it keeps trying. It asks before leaving
+  only when a picture couldn't be stored, or a run that has a skid or a color, or when it couldn't
+  forget a run.
 
 ## The rules, and how they're checked
 
@@ -53,8 +58,11 @@ The page is a grid of 540 by 360 spots, and the hare is a square of 11 by 11.
   when that's on the page, and none of its spots has ink in the layer that shows.
 - It's proved that running, jumping, climbing and sliding never take the hare out of a space
   that's closed off by ink that shows, however thin.
-- That the canvas paints the same is only tested, by reading back samples of each layer's ink and
-  skin. That's done on all four leaves: after skids, a fresh start, each Undo, turning back to a
+- It's proved that two pages which show the same ink move the hare alike, whatever is hidden in
+  them, and that a skid begins on both or neither. Hidden ink counts only where a skid, an Undo or
+  a reload has to put the hare clear of traps, since ink that can be scraped away makes no cage.
+- That the canvas paints the solid ink is only tested, by reading back samples of each layer's ink
+  and skin. That's done on all four leaves: after skids, a fresh start, each Undo, turning back to a
   worn leaf, and while a layer is studied. The samples leave out skin that's beside ink or in the
   stained margin, and the torn edges of layers are only read on the first leaf. The paint and the
   solid spots come from the same pen strokes, but a hairline is solid for a whole spot's width.
@@ -117,8 +125,19 @@ and in every layer beneath.
   100,000 of its spots are compared with the worn page. It has to be dotted all along the route and
   nowhere else, and show the hare and the initial's three colors. Its caption isn't read.
 - It's proved that the album is only written by the code that keeps a picture and the code that
-  throws one away, and that the second is only called after a yes. That's by Stet's experimental
-  model of a page.
+  throws one away, and that the second is only called after a yes. So storing or reading a run never
+  removes or changes a picture. That's by Stet's experimental model of a page.
+
+**A run that comes back is one that the player really had.**
+- It's proved that any run reads back from its stored bytes with the same wear and count of skids.
+  Its colors, route and hare are as they were when the hare last stood or skidded, and the hare is
+  at rest there, unless that's a trap.
+- It's proved that whatever is stored, the hare that comes back isn't in ink or shut off from its
+  start, and that it has 12 spots of room or is at its start.
+- Damage is found by a checksum, which is only tested: on one run that's cut short at every length,
+  and has each of its bits changed in turn.
+- When a run is stored is only tested. That covers reloads, two tabs, storage that's full or broken,
+  and a browser that's killed, even between a win and its picture.
 
 The other proofs are about the rules' own files, and cover calls that return. That the page calls
 those rules, and shows what they give, is only tested. So are running, jumping and climbing, the
@@ -134,23 +153,28 @@ sound is played in tests, but nobody has listened to it.
   buried colors, and looking at one layer are the clues.
 - The page's edges stop the hare, and all three layers have a rule along the foot, so it can't fall
   off.
+- A roomy cage whose ink can be scraped is no trap, and the hare goes to its start when no free
+  place is within 60 steps.
 
 ## The code
 
-It's all in site/src.
+It's all in site/src. The scripts in test/ do what a page test can't, such as pressing the keys of
+other keyboards, or killing the browser.
 
 | | |
 |-|-|
-| The rules | parchment, body, hare, swath, enclosure, mainland, refuge, game and history |
+| The rules | parchment, body, hare, hidden_ink, swath, enclosure, mainland, refuge, game and history |
 | The leaves | pen, script, diagram, leaf and book |
-| The state | session, controls, commands and album |
+| The state | session, keyboard, controls, commands and album |
+| Unfinished runs | packing has their bytes, shelf stores them, and keeper says when |
 | The views | app, stage, panel, pad, finish, frame and gallery |
 | The drawing | art/ |
 
 routes.tests has a winning route for each leaf. The rules' tests play them all, and so do the tests
 of the canvas and the picture. A change to the hare's movement or to a leaf's ink needs new routes,
-and a new par in book.stet. It may need new keys in foot.tests too. A change to the colors of ink or
-skin may need new limits in paint.tests.
+and a new par in book.stet. It may need new keys in foot.tests and keeper.tests too, and a new
+halfway point in portrait.tests. A change to the colors of ink or skin may need new limits in
+paint.tests.
 
 The page uses Stet's look, dialogs, toasts, shortcuts, icons, undo and zoomable. The keys that move
 the hare don't go through widgets/shortcuts, which hears presses but not keys that are held. The
