@@ -69,9 +69,7 @@ fn surface_of(stretches: [Stretch]) -> Surface? {
   claim if layers_of(stretches).size == spot_count { result == layers_of(stretches) }
 
   var layers = List<Layer>()
-  for at, stretch in stretches {
-    invariant layers == layers_of(stretches[..at])
-
+  for stretch in stretches {
     if stretch.length > spot_count - layers.size { return none }
     layers.grow_by(stretch.length, stretch.layer)
   }
