@@ -5,7 +5,7 @@ has been written three times. Each skid scrapes off a layer: under the black lin
 and under those are blue diagrams. Gather a color from each layer, and carry all three to the
 decorated initial. The worn page, with your route dotted across it, is then kept in an album in
 your browser. If the browser has no room, the album says so, and holds it until the tab closes.
-There are four leaves.
+There's a leaf for each letter, and a guide to every leaf.
 
 | Keys | |
 |-|-|
@@ -14,10 +14,11 @@ There are four leaves.
 | ↓ or S | Skid, after a run-up, while climbing, or once in each leap |
 | 1 2 3 | Pause, and look at one layer by itself |
 | Z, R, M | Undo (up to 40 steps), start afresh, sound on or off |
+| G, Escape | Watch the guide or let it go on, and go back to your run |
 
-Z, R and M go by what a key types, in either case, and such a key never moves the hare. A letter of
-another alphabet counts as the one in its place on a US keyboard. WASD goes by where the keys are,
-and so do the top row's 1, 2 and 3, with or without Shift.
+Z, R, M and G go by what a key types, in either case, and such a key never moves the hare. A letter
+of another alphabet counts as the one in its place on a US keyboard. WASD goes by where the keys
+are, and so do the top row's 1, 2 and 3, with or without Shift.
 
 A touch screen gets a rocker for each thumb, and every button is whole in a window from 320 pixels
 wide.
@@ -33,6 +34,35 @@ It's written in Stet, whose pages are experimental. It has only been tried in Ch
     stet prove
     stet test --scripts # needs Node 22.15 or later, Chromium and Python 3
     stet release        # writes the site to site/dist
+
+## The book
+
+- There are 26 leaves: H, A, R and E, and then the other letters in order. Each has its own title,
+  initial, blue figure and way up, and is the same for every player.
+- A leaf's par is the fewest skids in which it's known to have been won. After the first four, pars
+  run from 3 to 10, and the gentlest come first.
+- "Turn the leaf" follows the book's order, and isn't offered after Z. Once the album has a picture
+  of all 26, a win's title is "From A to Z, every initial is painted".
+- Contents lists every leaf with its letter, title and par. It shows the fewest skids among the
+  leaf's pictures, and "under way" if its unfinished run has a skid or a color. Your run, or the
+  guide, waits while the list is open.
+- Every leaf keeps its run. Only the four that were most recently open keep Undo's steps, and the
+  open one is one of those four.
+
+## The guide
+
+- Guide sets your run aside, and a green hare plays a fresh copy of the open leaf. It goes at normal
+  speed and by your hare's rules, changes its keys at most ten times a second, and wins in par
+  skids within a minute.
+- Its keys show at the foot of the page, and its route is dotted behind it. The count of skids and
+  the colors are the guide's, and a narrow window follows it.
+- It stops at each color until Guide is pressed again, and at the initial, where a press ends it. A
+  press while it's moving does nothing.
+- Escape, "Back to my run", Undo and Start afresh each end it, and do nothing else. Moving, looking
+  at a layer or choosing a leaf ends it, and then acts as usual. The next guide begins from the
+  start.
+- Watching it changes no run, Undo step, picture or won leaf. If you call it just after a win,
+  you've moved on, so the picture goes to the album without its dialog.
 
 ## Unfinished runs
 
