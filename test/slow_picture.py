@@ -22,7 +22,7 @@ class SteppedBrowser(Browser):
         self.evaluate(f"(async () => {{ for (let i = 0; i < {count}; i++) await frame() }})()")
 
 
-with open("site/src/routes.tests") as routes:
+with open("site/src/routes.stet") as routes:
     route = re.search(r':wheel => """(.*?)"""', routes.read(), re.S)[1].split()
 
 with served_site() as site:

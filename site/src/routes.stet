@@ -1,0 +1,47 @@
+// A way to win each leaf at par, found by a search. Each word is the keys that are down: < and >
+// run, ^ jumps, v skids, and a dot is none. They're held for a tenth of a second, or as many as
+// follow.
+import ./book { Folio }
+import ./controls { Control }
+
+fn written_route(folio: Folio) -> Str {
+  match folio {
+    :wheel => """
+      ^ >7 < >5 <3 >4 <^v <5 >2 >v >3 >v >7 <10 >2 .2 >23 <25 >^ < >2 >^ > .2 < <^6 < <^v <6 >11
+      <^v <^2 <3 >2 < <^ > >v >2 < >2 >^ >2 >^ <2 <^2 <20
+      """
+    :compasses => """
+      > . >14 .2 >5 <3 . >3 >^ >2 >^ <4 >3 >^3 > <4 <^v <5 >2 <^v <2 >2 . >2 . <^ >10 .2 >11 .2
+      <18 <^5 <10 >^v >3 < <^v <^ <2 >33
+      """
+    :orchard => """
+      > >11 v .2 >^v >6 < <^ < <v <4 ^ v .2 >2 v .2 > >^2 >v >9 <7 v .5 >11 <9 <^ < > <6 ^v .3
+      <2 >14 < <^ < <^2 <21 <^2 < > >^2 >3 . ^2 <11 >^v >2 < >17
+      """
+    :labyrinth => """
+      > >2 <^3 > <6 .2 <7 .2 <28 > >^v >5 .2 > <5 .2 >2 >^ >3 .2 >7 .2 < >8 ^v .5 > <2 > >^2 v
+      .4 >3 <^6 <7 <^3 < <^2 <3 >^3 <v <2 ^ <10 > >^ >34 <36
+      """
+  }
+}
+
+pub table Key | symbol: Str | control: Control {
+  left        | "<"         | :left
+  right       | ">"         | :right
+  up          | "^"         | :jump
+  down        | "v"         | :skid
+}
+
+// Each route begins this long after its leaf opens, when the hare has come to rest on its line.
+pub const settling = Step { keys: [], tenths: 5 }
+
+pub data Step { keys: List<Key>, tenths: Int }
+
+pub fn route(folio: Folio) -> List<Step> { steps_of(written_route(folio)) }
+
+pub fn steps_of(words: Str) -> List<Step> {
+  words.words().list().map(word => {
+    digits = word.bytes.filter(byte => byte.is_digit()).utf8_lossy()
+    Step { keys: Key.all.filter(key => word.contains(key.symbol)), tenths: digits.to_int() else 1 }
+  })
+}
