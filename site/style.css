@@ -12,6 +12,7 @@
   --faded: #bba886;
   --gold: #e0b04a;
   --edge: #4b3826;
+  --verdigris: #35c9b0;
 }
 
 /* The page is as large as the window allows, with the panel beside it. */
@@ -49,6 +50,7 @@
 
 .caption {
   container-type: inline-size;
+  position: relative;
   display: flex;
   gap: 1.5rem;
   justify-content: space-between;
@@ -60,14 +62,45 @@
 .tally { color: var(--faded); white-space: nowrap }
 
 /* Long advice is set smaller, over an unseen copy of its first part, so that it moves nothing. */
-.advice[data-room-for] { flex: 1; position: relative }
-.advice[data-room-for]::before { content: attr(data-room-for); visibility: hidden }
+.caption [data-room-for] { position: relative }
+.caption [data-room-for]::before { content: attr(data-room-for); visibility: hidden }
+.advice[data-room-for] { flex: 1 }
+.tally[data-room-for] span { position: absolute; inset: 0 0 auto auto }
 
 .advice[data-room-for] span {
   position: absolute;
   inset: 0 0 auto;
   font-size: var(--long-advice, clamp(0.72rem, 2.6cqw, 1rem));
   line-height: 1.12;
+}
+
+/* This lies over the strip under the page's rule, where no hare goes, and takes no room. */
+.guide-bar {
+  position: absolute;
+  inset: -1.35rem 0 auto;
+  display: flex;
+  gap: 0.35rem;
+  align-items: center;
+  width: max-content;
+  margin-inline: auto;
+  padding: 0.15rem 0.15rem 0.15rem 0.25rem;
+  border: 1px solid var(--verdigris);
+  border-radius: 6px;
+  background: #17100b;
+}
+
+.guide-keys { display: flex; gap: 0.15rem }
+.guide-bar kbd.held { border-color: var(--verdigris); background: var(--verdigris); color: #17100b }
+
+.guide-bar button {
+  height: 1.5rem;
+  min-height: 0;
+  padding: 0 0.4rem;
+  border: 1px solid var(--edge);
+  background: #372617;
+  color: inherit;
+  font-size: 0.85rem;
+  font-weight: 400;
 }
 
 .panel { grid-area: panel; display: grid; gap: 1rem; align-content: start }
@@ -103,6 +136,7 @@
 
 .tools { display: grid; grid-template-columns: auto auto; gap: 0.3rem }
 .tools button { justify-content: space-between; padding-inline: 0.6rem }
+.tools .call-guide { grid-column: span 2 }
 
 .layer {
   gap: 0.75rem;

@@ -1,5 +1,6 @@
 // The words under the page, which say what to try next.
 import ./game { Game, is_uncovered }
+import ./guide { Guide }
 import ./parchment { Layer }
 import ./pigment { pigment_of }
 
@@ -34,6 +35,19 @@ pub fn hint(game: Game) -> Text {
     3 => "Look at one layer to see what's buried, and undo any skid that you regret."
     else => where_to_look(game, missing[0])
   }
+}
+
+pub fn guide_advice(guide: Guide) -> Text {
+  if guide.game.is_won {
+    return "The guide is at the initial. Press Guide to go back to your run."
+  }
+
+  if guide.is_moving() {
+    return "The guide is showing the way. Watch the keys that it holds."
+  }
+
+  names = guide.found.map(layer => pigment_of(layer).name).join(" and ")
+  "The guide has the {names}. Press Guide to go on, or “Back to my run” to leave."
 }
 
 fn where_to_look(game: Game, layer: Layer) -> Text {

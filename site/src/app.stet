@@ -3,10 +3,12 @@ import router
 import widgets/dialog
 import widgets/shortcuts
 import widgets/toasts
-import ./advice { advice, hint, needs_warning }
+import ./advice { advice, guide_advice, hint, needs_warning }
 import ./album
 import ./commands { focus_stage, run }
 import ./finish { FinishDialog }
+import ./game { Game }
+import ./guide_bar { GuideBar }
 import ./keeper
 import ./keyboard { intent_of }
 import ./pad { Pad }
@@ -24,20 +26,29 @@ claim never uses Storage.set_file except [album.keep, album.discard, shelf.write
 
 var listener = shortcuts.Listener()
 
-live caption = if session.studied is some(layer) {
+live caption = if session.open.guide is some(guide) {
+  guide_advice(guide)
+} else if session.studied is some(layer) {
   "This is the {layer.name} layer by itself. Move to go back to the hare."
 } else if session.needs_run_up {
   "A skid needs speed. Take a run-up, or jump first."
 } else {
-  advice(session.game)
+  advice(session.open.game)
 }
 
-// Advice with a warning is fitted into the room that its hint would take alone.
-live room_for: Text? = if needs_warning(session.game) and @caption == advice(session.game) {
-  hint(session.game)
+live has_warning = needs_warning(session.open.game) and @caption == advice(session.open.game)
+
+// Advice with a warning is fitted into the room that its hint would take alone. The guide's advice
+// and its count are fitted into the room of the player's own.
+live room_for: Text? = if @has_warning or session.is_guided {
+  hint(session.open.game)
 } else {
   none
 }
+
+live room_for_tally: Text? = if session.is_guided { tally(session.open.game) } else { none }
+
+fn tally(game: Game) -> Text { game.page.skids.with_noun("skid", "skids") }
 
 task ask_before_leaving {
   run while keeper.has_unstored or album.has_unstored
@@ -73,7 +84,10 @@ view Page() {
       <Stage/>
       <div class="caption">
         <p class="advice" role="status" data-room-for={@room_for}><span>{@caption}</span></p>
-        <p class="tally">{session.game.page.skids.with_noun("skid", "skids")}</p>
+        <p class="tally" data-room-for={@room_for_tally}>
+          <span>{tally(session.open.shown())}</span>
+        </p>
+        if session.is_guided { <GuideBar/> }
       </div>
       <Pad/>
     </div>

@@ -5,16 +5,17 @@ import ./parchment { Layer }
 import ./session
 import ./sound
 
-pub type Command = take_back | start_afresh | study(Layer) | stop_studying | toggle_sound
+pub type Command = take_back | start_afresh | guide | study(Layer) | return_to_hare | toggle_sound
 
 pub const commands: List<shortcuts.Command<Command>> = [
   shortcuts.Command { id: :take_back, label: "Undo", keys: "z" },
   shortcuts.Command { id: :take_back, label: "Undo", keys: "mod+z" },
   shortcuts.Command { id: :start_afresh, label: "Start afresh", keys: "r" },
+  shortcuts.Command { id: :guide, label: "Guide", keys: "g" },
   shortcuts.Command { id: :study(:newest), label: "Black lines", keys: "1" },
   shortcuts.Command { id: :study(:middle), label: "Red columns", keys: "2" },
   shortcuts.Command { id: :study(:oldest), label: "Blue diagrams", keys: "3" },
-  shortcuts.Command { id: :stop_studying, label: "Back to the hare", keys: "escape" },
+  shortcuts.Command { id: :return_to_hare, label: "Back to my run", keys: "escape" },
   shortcuts.Command { id: :toggle_sound, label: "Sound", keys: "m" },
 ]
 
@@ -26,8 +27,12 @@ pub fn run(command: Command) {
   match command {
     :take_back => session.take_back()
     :start_afresh => session.start_afresh()
+    :guide => {
+      sound.wake()
+      session.press_guide()
+    }
     :study(layer) => session.toggle_study(layer)
-    :stop_studying => session.stop_studying()
+    :return_to_hare => session.return_to_hare()
     :toggle_sound => sound.toggle()
   }
 

@@ -31,7 +31,7 @@ pub action celebrate(portrait: HTMLCanvasElement, folio: Folio, skids: Int) {
   await sleep(applause)
 
   // A player who has moved on isn't interrupted, unless the picture won't outlast the tab.
-  has_moved_on = session.folio != folio or not session.game.is_won
+  has_moved_on = session.folio != folio or not session.open.game.is_won or session.is_guided
   if not has_moved_on or not album.is_stored(label) { @shown = picture }
 }
 

@@ -3,22 +3,12 @@ import test_tabs { BrowserTab, becomes_true, css, wait }
 import ./body { body_at }
 import ./game { Game }
 import ./grid { Area }
-import ./play { color_of_spot, hold_key, open_game, press_keys, reopen, shown_tally }
+import ./play { color_of_spot, hold_key, open_small, press_keys, reopen, shown_tally, skid }
 import ./portrait { fur }
 import ./routes { play_steps, route, steps_of }
 import ./stage { enlarge, expect_changes_to, expect_shows }
 
 with test_tabs
-
-// A small canvas is quick to draw.
-fn open_small() -> BrowserTab {
-  tab = open_game()
-  tab.resize(320, 320)
-  tab
-}
-
-// Skids in a leap, which is allowed anywhere, and waits until that has to have been stored.
-fn skid(tab: BrowserTab) { press_keys(tab, steps_of("^ v .30")) }
 
 fn turn(tab: BrowserTab, folio: Folio) {
   tab.click(css(".leaves button", text: folio.letter))

@@ -31,6 +31,7 @@ pub view Panel() {
     <div class="tools">
       <Tool command={:take_back} disabled={not session.can_undo}/>
       <Tool command={:start_afresh}/>
+      <Tool command={:guide} class="call-guide"/>
       <Tool command={:toggle_sound} aria-pressed={sound.is_on}/>
       <button on.click={@shows_album = true}>"Album ({album.pictures.size})"</button>
     </div>
@@ -58,8 +59,8 @@ view Leaves() {
 }
 
 view LayerButton(layer: Layer) {
-  live is_gathered = session.game.gathered.has(layer)
-  live is_loose = is_uncovered(session.game.page, session.game.course, layer)
+  live is_gathered = session.open.shown().gathered.has(layer)
+  live is_loose = is_uncovered(session.open.shown().page, session.leaf.course, layer)
   live state = if @is_gathered { "gathered" } else if @is_loose { "in sight" } else { "buried" }
 
   <button

@@ -2,7 +2,7 @@
 import test_tabs { BrowserTab, TestColor, css, open_blank_tab, wait }
 import ./book { Folio }
 import ./grid { width }
-import ./routes { Key, Step }
+import ./routes { Key, Step, steps_of }
 
 // Opens the page, and lets the hare settle on its line. Few frames make a long test quick.
 pub fn open_game() -> BrowserTab {
@@ -12,6 +12,16 @@ pub fn open_game() -> BrowserTab {
   wait(500ms)
   tab
 }
+
+// A small canvas is quick to draw.
+pub fn open_small() -> BrowserTab {
+  tab = open_game()
+  tab.resize(320, 320)
+  tab
+}
+
+// Skids in a leap, which is allowed anywhere, and waits until that has to have been stored.
+pub fn skid(tab: BrowserTab) { press_keys(tab, steps_of("^ v .30")) }
 
 // Turns to a leaf, and lets the hare settle there too.
 pub fn open_leaf(folio: Folio) -> BrowserTab {

@@ -2,18 +2,21 @@
 import ./book { Folio }
 import ./controls { Control, Controls }
 import ./game { Game }
+import ./guide { Guide }
 import ./happening { Happening }
 import ./hare { Input, ticks_a_second }
 import ./history { History }
 import ./keeper
+import ./open_leaf { OpenLeaf }
 import ./parchment { Layer }
+import ./routes { route }
 import ./shelf
 
 const tick_ms = 1000.0 / F64(ticks_a_second)
 
 pub var folio = Folio.wheel
 pub var leaf = Folio.wheel.leaf()
-pub var game: Game = @leaf.new_game()
+pub var open = OpenLeaf(@leaf.new_game(), History())
 
 // While the player studies one layer by itself, the run waits.
 pub var studied: Layer? = none
@@ -22,11 +25,13 @@ data Run { game: Game, history: History }
 
 // The runs on the other leaves, so that turning to one and back loses nothing.
 var set_aside = Map<Folio, Run>()
-var history = History()
 var controls = Controls()
 var unspent_ms = 0.0
 
-pub live can_undo = @history.can_undo()
+pub live is_guided = @open.guide is not none
+
+// Undo ends the guide, even with no step to take back.
+pub live can_undo = @open.history.can_undo() or @is_guided
 pub live needs_run_up = explain_run_up.running
 
 // The page waits for the stored runs, so that no key is pressed on the wrong one.
@@ -37,7 +42,11 @@ task resume {
   if not keeper.has_played {
     @set_aside.clear()
     chosen = shelf.open_folio() else @folio
-    if chosen == @folio { @game = stored_or(@game) } else { open(chosen) }
+    if chosen == @folio {
+      @open = OpenLeaf(stored_or(@open.game), History())
+    } else {
+      open_at(chosen)
+    }
   }
 
   @is_ready = true
@@ -50,12 +59,12 @@ task stop_waiting {
 }
 
 pub fn game_on(chosen: Folio) -> Game {
-  if chosen == @folio { return @game }
+  if chosen == @folio { return @open.game }
   @set_aside.get(chosen)?.game else panic("the leaf has been open")
 }
 
 pub fn press(holder: Str, control: Control) {
-  @studied = none
+  return_to_hare()
   @controls.press(holder, control)
 }
 
@@ -87,12 +96,13 @@ pub fn pass_time(ms: F64) -> List<Happening> {
 }
 
 fn tick() -> List<Happening> {
-  (input, footing) = (@controls.next_input(), copy @game.last_footing)
-  happenings = @history.play(edit @game, input)
+  if @is_guided { return @open.tick(Input {}) }
+  (input, footing) = (@controls.next_input(), copy @open.game.last_footing)
+  happenings = @open.tick(input)
   if happenings.has(:won) { keeper.note_win(@folio) }
-  if not @game.is_won {
+  if not @open.game.is_won {
     if input != Input {} { keeper.note_play(@folio) }
-    if @game.last_footing != footing or @game.hare.stance == :skidding {
+    if @open.game.last_footing != footing or @open.game.hare.stance == :skidding {
       keeper.note_change(@folio)
     }
   }
@@ -111,32 +121,28 @@ action explain_run_up() {
 
 pub fn take_back() {
   @studied = none
-  if not @can_undo { return }
-  @history.take_back(edit @game)
-  keeper.note_command(@folio)
+  if @open.take_back() { keeper.note_command(@folio) }
 }
 
 pub fn start_afresh() {
   @studied = none
-  @history.start_afresh(edit @game, @leaf.new_game())
-  keeper.note_command(@folio)
+  if @open.start_afresh(@leaf.new_game()) { keeper.note_command(@folio) }
 }
 
 pub fn turn_to(chosen: Folio) {
-  @studied = none
+  return_to_hare()
   if chosen == @folio { return }
-  @set_aside[@folio] = Run { game: @game, history: replace(edit @history, History()) }
-  open(chosen)
+  @set_aside[@folio] = Run { game: @open.game, history: @open.history }
+  open_at(chosen)
   keeper.note_turn(chosen)
 }
 
-fn open(chosen: Folio) {
+fn open_at(chosen: Folio) {
   @folio = chosen
   @leaf = chosen.leaf()
   run = @set_aside.swap_remove(chosen)
     else Run { game: stored_or(@leaf.new_game()), history: History() }
-  @game = run.game
-  @history = take run.history
+  @open = OpenLeaf(take run.game, take run.history)
 }
 
 // A leaf opens fresh if it has no stored run, or one that's damaged.
@@ -146,7 +152,20 @@ fn stored_or(fresh: Game) -> Game {
 }
 
 pub fn toggle_study(layer: Layer) {
+  _ = @open.end_guide()
   @studied = if @studied == layer { none } else { layer }
 }
 
-pub fn stop_studying() { @studied = none }
+pub fn press_guide() {
+  @studied = none
+  if @is_guided {
+    @open.urge_guide()
+  } else {
+    @open.begin_guide(Guide(@leaf.new_game(), route(@folio)))
+  }
+}
+
+pub fn return_to_hare() {
+  @studied = none
+  _ = @open.end_guide()
+}

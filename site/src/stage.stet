@@ -2,7 +2,7 @@
 import browser
 import ./art/easel { Brush }
 import ./art/pose { ease }
-import ./art/scene { Scene }
+import ./art/scene { Actor, Scene }
 import ./camera { Camera }
 import ./finish
 import ./session
@@ -21,7 +21,7 @@ pub view Stage() {
   ></canvas>
 }
 
-fn new_scene() -> Scene { Scene(session.folio, session.leaf, session.game) }
+fn new_scene() -> Scene { Scene(session.folio, session.leaf, session.open.game) }
 
 fn play(canvas: HTMLCanvasElement) {
   brush = canvas.get_context("2d") else return
@@ -37,26 +37,35 @@ fn play(canvas: HTMLCanvasElement) {
     camera = camera.toward(wanted_camera(canvas, scene), ease(0.0, 1.0, 9.0, ms / 1000.0))
     match_size_to_screen(canvas)
     aim(brush, camera)
-    scene.draw(brush, session.game, session.studied)
+    scene.draw(brush, session.open.shown(), session.studied)
   }
 }
 
 fn advance(edit scene: Scene, ms: F64) {
   happenings = session.pass_time(ms)
-  scene.follow(session.game, if session.studied is none { ms / 1000.0 } else { 0.0 })
+  scene.cast(actor(), session.open.shown())
+  scene.follow(session.open.shown(), if session.studied is none { ms / 1000.0 } else { 0.0 })
   for happening in happenings {
-    scene.show(happening, session.game)
+    scene.show(happening, session.open.shown())
     sound.play(happening)
   }
 
-  if happenings.has(:won) {
-    finish.celebrate(scene.portrait(session.game), session.folio, session.game.page.skids)
+  if happenings.has(:won) and not session.is_guided {
+    finish.celebrate(scene.portrait(session.open.game), session.folio, session.open.game.page.skids)
   }
+}
+
+fn actor() -> Actor {
+  guide = session.open.guide else return :player
+  if guide.found.is_empty() { :guide } else { :waiting_guide }
 }
 
 fn wanted_camera(canvas: HTMLCanvasElement, scene: Scene) -> Camera {
   (across, down) = (F64(canvas.client_width), F64(canvas.client_height))
-  if session.studied is not none or session.game.is_won { return Camera.whole_page(across, down) }
+  if session.studied is not none or session.open.shown().is_won {
+    return Camera.whole_page(across, down)
+  }
+
   Camera.following(scene.pose.feet, across, down)
 }
 

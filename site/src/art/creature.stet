@@ -6,9 +6,12 @@ import ./easel { Brush, fill_disc, trace_path }
 import ./pose { Limbs, Pose }
 
 const outline = "#24150b"
-const fur = "#c9823f"
-const far_fur = "#94582a"
 const white = "#fffaf0"
+
+pub table Coat | fur: Str  | far_fur: Str {
+  tawny        | "#c9823f" | "#94582a"
+  verdigris    | "#35c9b0" | "#1b8a7a"
+}
 
 // The hare tilts about the middle of its body, which is this far above its feet.
 const pivot = 5.0
@@ -17,7 +20,7 @@ type Part =
   | oval(center: Point, long: F64, short: F64, degrees: F64)
   | limb(joints: List<Point>, width: F64)
 
-pub fn draw_hare(brush: Brush, pose: Pose) {
+pub fn draw_hare(brush: Brush, pose: Pose, coat: Coat) {
   brush.save()
   brush.translate(pose.feet.x, pose.feet.y - pivot - pose.limbs.lift)
   brush.scale(pose.facing, 1)
@@ -26,9 +29,9 @@ pub fn draw_hare(brush: Brush, pose: Pose) {
 
   limbs = pose.limbs
   far_legs = legs(limbs.fore_paw.orbit(1.6, 180.0), limbs.hind_paw.orbit(1.6, 0.0))
-  draw_parts(brush, far_legs + [ear(limbs.ears + 24.0)], far_fur)
+  draw_parts(brush, far_legs + [ear(limbs.ears + 24.0)], coat.far_fur)
   draw_parts(brush, [:oval(at(-6.9, -6.4), 1.7, 1.5, 0.0)], white)
-  draw_parts(brush, near_side(limbs), fur)
+  draw_parts(brush, near_side(limbs), coat.fur)
   draw_markings(brush, limbs)
   brush.restore()
 }

@@ -31,7 +31,7 @@ pub fn paint_portrait(worn: HTMLCanvasElement, folio: Folio, game: Game) -> HTML
   brush.draw_image(worn, 0, 0, width, height)
   draw_initial(brush, folio, game.course.initial, game.gathered)
   draw_trail(brush, game.trail)
-  draw_hare(brush, Pose(game.hare))
+  draw_hare(brush, Pose(game.hare), :tawny)
 
   brush.fill_style = "#3a2412"
   brush.font = "italic 7.5px Palatino, Georgia, serif"

@@ -43,6 +43,9 @@ pub fn Pose.follow(edit self, hare: Hare, has_arrived: Bool, seconds: F64) {
   }
 }
 
+// Keeps the limbs as they are, at the very place where the hare has stopped.
+pub fn Pose.hold(edit self, hare: Hare) { @feet = feet_of(hare) }
+
 pub fn ease(value: F64, target: F64, rate: F64, seconds: F64) -> F64 {
   target + (value - target) * (-rate * seconds).exp()
 }

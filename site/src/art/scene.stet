@@ -8,7 +8,7 @@ import ../leaf { Leaf }
 import ../parchment { Layer }
 import ../pen { at }
 import ../pigment { Pigment, pigment_of }
-import ./creature { draw_hare }
+import ./creature { Coat, draw_hare }
 import ./dust { Dust, Spray }
 import ./easel { Brush }
 import ./initial { draw_initial }
@@ -21,10 +21,18 @@ const shavings: List<Str> = ["#fffaf0", "#b8935a", "#fffaf0", "#3a2412"]
 const shavings_a_second = 240.0
 const seconds_to_trace_route = 1.8
 
+// Whose hare is on the page. A guide that's waiting at a color holds still, even in mid-leap.
+pub table Actor | coat: Coat {
+  player        | :tawny
+  guide         | :verdigris
+  waiting_guide | :verdigris
+}
+
 pub type Scene {
   pub readonly folio: Folio,
   sheet: Sheet,
   pub readonly pose: Pose,
+  actor: Actor = :player,
   dust: Dust = Dust(),
   seconds: F64 = 0.0,
   seconds_since_win: F64 = 0.0,
@@ -34,12 +42,27 @@ pub fn Scene.new(folio: Folio, leaf: Leaf, game: Game) -> Scene {
   Scene { folio, sheet: Sheet(leaf, game.page.surface, Int(folio)), pose: Pose(game.hare) }
 }
 
+// One hare doesn't glide into the other's place, or leave its dust on the other's page.
+pub fn Scene.cast(edit self, actor: Actor, game: Game) {
+  if actor.coat != @actor.coat {
+    @pose = Pose(game.hare)
+    @dust = Dust()
+  }
+
+  @actor = actor
+}
+
 pub fn Scene.follow(edit self, game: Game, seconds: F64) {
   @seconds += seconds
   @seconds_since_win = if game.is_won { @seconds_since_win + seconds } else { 0.0 }
   @sheet.show(game.page.surface)
-  @pose.follow(game.hare, game.is_won, seconds)
   @dust.settle(seconds)
+  if @actor == :waiting_guide {
+    @pose.hold(game.hare)
+    return
+  }
+
+  @pose.follow(game.hare, game.is_won, seconds)
   if game.hare.stance == :skidding and not game.is_won {
     count = (shavings_a_second * seconds).ceil().to_int_clamped(0, 99)
     degrees = -90.0 + 35.0 * @pose.facing
@@ -69,14 +92,16 @@ pub fn Scene.draw(self, brush: Brush, game: Game, studied: Layer?) {
   brush.draw_image(picture, 0, 0, width, height)
   draw_initial(brush, @folio, game.course.initial, game.gathered)
   draw_pieces(brush, game, @seconds)
-  if game.is_won {
+  if @actor != :player {
+    draw_trail(brush, game.trail)
+  } else if game.is_won {
     traced = F64(game.trail.size) * @seconds_since_win / seconds_to_trace_route
     draw_trail(brush, game.trail[..traced.to_int_clamped(0, game.trail.size)])
   }
 
   if studied is none { @dust.draw(brush) }
   brush.global_alpha = if studied is none { 1.0 } else { 0.45 }
-  draw_hare(brush, @pose)
+  draw_hare(brush, @pose, @actor.coat)
   brush.global_alpha = 1
 }
 
