@@ -50,7 +50,6 @@
 
 .caption {
   container-type: inline-size;
-  position: relative;
   display: flex;
   gap: 1.5rem;
   justify-content: space-between;
@@ -73,6 +72,8 @@
   font-size: var(--long-advice, clamp(0.72rem, 2.6cqw, 1rem));
   line-height: 1.12;
 }
+
+.page-foot { position: relative }
 
 /* This lies over the strip under the page's rule, where no hare goes, and takes no room. */
 .guide-bar {
@@ -280,4 +281,10 @@ dialog.gallery { width: min(100vw - 1.5rem, 56rem); max-width: none }
   #stage { width: calc(100% - 18rem); margin-inline: auto }
   .pad { position: absolute; inset: auto 0 3.5rem; pointer-events: none }
   .rocker { flex-basis: 8.5rem; pointer-events: auto }
+}
+
+/* The guide's keys have to fit between those thumbs. */
+@media (max-height: 520px) and (pointer: coarse) and (480px <= width < 540px) {
+  .guide-bar kbd { min-width: 1.05rem; padding-inline: 0 }
+  .guide-bar button { padding-inline: 0.25rem; font-size: 0.75rem }
 }

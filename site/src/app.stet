@@ -82,12 +82,12 @@ view Page() {
     </header>
     <div class="lectern">
       <Stage/>
+      if session.is_guided { <div class="page-foot"><GuideBar/></div> }
       <div class="caption">
         <p class="advice" role="status" data-room-for={@room_for}><span>{@caption}</span></p>
         <p class="tally" data-room-for={@room_for_tally}>
           <span>{tally(session.open.shown())}</span>
         </p>
-        if session.is_guided { <GuideBar/> }
       </div>
       <Pad/>
     </div>

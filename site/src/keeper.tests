@@ -2,8 +2,7 @@
 import test_tabs { BrowserTab, becomes_true, css, wait }
 import ./body { body_at }
 import ./game { Game }
-import ./grid { Area }
-import ./play { color_of_spot, hold_key, open_small, press_keys, reopen, shown_tally, skid }
+import ./play { hold_key, open_small, press_keys, reopen, shown_tally, shows_color, skid }
 import ./portrait { fur }
 import ./routes { play_steps, route, steps_of }
 import ./stage { enlarge, expect_changes_to, expect_shows }
@@ -20,18 +19,12 @@ fn shown(tab: BrowserTab) -> Text {
   "{tab.texts(css("#leaf-title")).join("")}: {shown_tally(tab)}"
 }
 
-fn has_fur(tab: BrowserTab, area: Area) -> Bool {
-  any y in area.top..area.bottom {
-    any x in area.left..area.right { color_of_spot(tab, x, y) == fur }
-  }
-}
-
 fn expect_run(tab: BrowserTab, folio: Folio, game: Game) {
   expect shown(tab) == "{folio.title}: {game.page.skids.with_noun("skid", "skids")}"
   expect tab.count(css(".layer.gathered")) == game.gathered.size
   expect_shows(tab, game)
   expect_changes_to(tab, game, from: folio.leaf().new_game())
-  expect has_fur(tab, body_at(game.hare.place))
+  expect shows_color(tab, body_at(game.hare.place), fur)
 }
 
 test "a reload brings back the open leaf, and each leaf's wear, colors and hare" {

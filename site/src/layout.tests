@@ -1,6 +1,7 @@
 // The page in windows of many sizes.
 import test_tabs { BoundingBox, BrowserTab, becomes_true, css, open_blank_tab, wait }
 import ./game { Game, Snapshot }
+import ./open_leaf { wait_for_stop }
 import ./packing { pack }
 import ./play { press_keys, reopen, shown_advice, shown_tally }
 import ./routes { Step, play_steps, route, steps_of }
@@ -135,5 +136,30 @@ test "in any window the warning is whole, and moves neither the page nor the roc
     tab.resize(width, height)
     expect (width, height, page_and_rockers(tab)) == (width, height, before[i])
     expect_whole_advice(tab)
+  }
+}
+
+// The advice after one skid is the longest, and a count of 100 is much wider than the guide's.
+test "in any window the guide's keys and advice are whole, and move nothing" {
+  set_time_limit(5m)
+  (has_touch, skids) = each((true, 1), (true, 100), (false, 1))
+  tab = open_window(has_touch)
+  reopen_with(tab, play_steps(:wheel, [], _ => {}), skids)
+  before = windows.map(((width, height)) => {
+    tab.resize(width, height)
+    page_and_rockers(tab)
+  })
+
+  tab.resize(320, 320)
+  tab.press("g")
+  wait_for_stop(tab)
+  for i, (width, height) in windows {
+    tab.resize(width, height)
+    expect (width, height, page_and_rockers(tab)) == (width, height, before[i])
+    expect_whole_advice(tab)
+    bar = tab.bounding_box(css(".guide-bar"))
+    expect 0.0 <= bar.x and bar.x + bar.width <= F64(width) and bar.y + bar.height <= F64(height)
+    others = tab.bounding_boxes(css(".rocker, .advice span, .tally span"))
+    expect (width, height, others.any(box => box.overlaps(bar))) == (width, height, false)
   }
 }

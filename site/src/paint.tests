@@ -4,6 +4,7 @@ import ./body { body_at }
 import ./game { Game }
 import ./grid { Area, Spot, height, spot_count, width }
 import ./parchment { Layer, Parchment }
+import ./pen { Stroke, at, mask_of }
 
 // The layer that a spot is painted as, and whether that's its ink or its skin. A hairline is solid
 // a little beyond its paint, so this looks for ink all round the spot's middle.
@@ -38,6 +39,12 @@ pub fn is_covered(game: Game, spot: Spot) -> Bool {
     or Layer.all.any(layer => {
       not game.gathered.has(layer) and Area.around(game.course.piece(layer), 18).has(spot)
     })
+}
+
+// Each spot that's within reach of a dot, on the line that the middle of the hare followed.
+pub fn route_mask(game: Game) -> List<Bool> {
+  points = game.trail.map(place => at(F64(place.x) + 5.5, F64(place.y) + 5.5))
+  mask_of([Stroke { points, width: 5.0 }])
 }
 
 // The spots whose color can be told for sure. That's all ink, however thin, and the skin that isn't

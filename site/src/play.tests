@@ -1,7 +1,7 @@
 // Steps that the page tests share.
 import test_tabs { BrowserTab, TestColor, css, open_blank_tab, wait }
 import ./book { Folio }
-import ./grid { width }
+import ./grid { Area, width }
 import ./routes { Key, Step, steps_of }
 
 // Opens the page, and lets the hare settle on its line. Few frames make a long test quick.
@@ -60,6 +60,12 @@ pub fn pixels_per_spot(tab: BrowserTab) -> F64 {
 pub fn color_of_spot(tab: BrowserTab, x: Int, y: Int) -> TestColor {
   scale = pixels_per_spot(tab)
   tab.color_at(css("#stage"), (F64(x) + 0.5) * scale, (F64(y) + 0.5) * scale)
+}
+
+pub fn shows_color(tab: BrowserTab, area: Area, color: TestColor) -> Bool {
+  any y in area.top..area.bottom {
+    any x in area.left..area.right { color_of_spot(tab, x, y) == color }
+  }
 }
 
 pub fn shown_advice(tab: BrowserTab) -> Text { tab.texts(css(".advice")).join("") }

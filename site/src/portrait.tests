@@ -5,8 +5,7 @@ import ./body { body_at }
 import ./book { Folio }
 import ./game { Game }
 import ./grid { Area, Spot }
-import ./paint { all_spots, is_covered, painted_as, plain_spots, state_of }
-import ./pen { Stroke, at, mask_of }
+import ./paint { all_spots, is_covered, painted_as, plain_spots, route_mask, state_of }
 import ./play { open_leaf, press_keys, reopen, shown_tally }
 import ./png { Pixels, read_png }
 import ./routes { Step, play_on, play_steps, route }
@@ -29,12 +28,6 @@ fn has_color(picture: Pixels, area: Area, is_wanted: fn(TestColor) -> Bool) -> B
 }
 
 fn is_green(color: TestColor) -> Bool { color.g > color.r + 30 and color.g > color.b + 20 }
-
-// Each spot that's within reach of a dot, on the line that the middle of the hare followed.
-fn route_mask(game: Game) -> List<Bool> {
-  points = game.trail.map(place => at(F64(place.x) + 5.5, F64(place.y) + 5.5))
-  mask_of([Stroke { points, width: 5.0 }])
-}
 
 fn expect_worn_page(picture: Pixels, game: Game) {
   on_route = route_mask(game)

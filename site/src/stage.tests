@@ -4,7 +4,7 @@ import ./book { Folio }
 import ./game { Game }
 import ./grid { Spot, spot_count }
 import ./hare { Input }
-import ./paint { all_spots, is_covered, painted_as, plain_spots, state_of }
+import ./paint { all_spots, is_covered, painted_as, plain_spots, route_mask, state_of }
 import ./parchment { Layer, Parchment }
 import ./play { color_of_spot, open_game, open_leaf, pixels_per_spot, press_keys }
 import ./routes { Step, play_steps, route, steps_of }
@@ -43,10 +43,15 @@ pub fn expect_shows(tab: BrowserTab, game: Game) {
 }
 
 // This looks only where the page that was shown before differs, so none of that can be left.
-pub fn expect_changes_to(tab: BrowserTab, game: Game, from: Game) {
-  spots = plain_spots(game.page).filter(spot => {
+pub fn expect_changes_to(tab: BrowserTab, game: Game, from: Game, is_dotted: Bool = false) {
+  var spots = plain_spots(game.page).filter(spot => {
     game.page.layer_at(spot) != from.page.layer_at(spot) and not is_covered(game, spot)
   })
+
+  if is_dotted {
+    on_route = route_mask(game)
+    spots.retain(spot => not on_route[spot.index()])
+  }
 
   expect expect_painted(tab, game.page, spots, 10) > 0
 }
