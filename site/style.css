@@ -126,10 +126,20 @@
 .panel button:hover:enabled { background: #372617 }
 .panel button[aria-pressed="true"] { border-color: var(--gold); background: #43301a }
 
-.leaves { display: flex; gap: 0.3rem }
-.leaves button { flex: 1; height: 2.75rem; padding: 0; font-size: 1.5rem }
+.leaves { justify-content: start; gap: 0.6rem; height: 2.75rem; padding-inline: 0.25rem }
 
-.leaves button.won {
+.letter {
+  flex: none;
+  display: grid;
+  place-content: center;
+  width: 2.2rem;
+  height: 2.2rem;
+  border-radius: 3px;
+  background: #372617;
+  font-size: 1.35rem;
+}
+
+.letter.won, .won .letter {
   background: #23479e;
   color: #ffd96a;
   box-shadow: inset 0 0 0 2px #17100b, inset 0 0 0 3px var(--gold);
@@ -203,6 +213,29 @@ dialog.gallery { width: min(100vw - 1.5rem, 56rem); max-width: none }
 
 .gallery li button { display: grid; gap: 0.4rem; width: 100%; text-align: start }
 .gallery img { width: 100%; aspect-ratio: 3 / 2; border-radius: 2px }
+
+dialog.contents { width: min(100vw - 1.5rem, 56rem); max-width: none }
+.contents ol { columns: 15rem; column-gap: 0.5rem; padding: 0; list-style: none }
+.contents li { margin: 0; break-inside: avoid }
+
+.contents li button {
+  display: flex;
+  gap: 0.6rem;
+  align-items: center;
+  width: 100%;
+  padding: 0.3rem;
+  border: 1px solid transparent;
+  border-radius: var(--radius);
+  outline-offset: -2px;
+  line-height: 1.2;
+  text-align: start;
+}
+
+.contents li button:hover { background: #2f2013 }
+.contents li button[aria-current="true"] { border-color: var(--gold) }
+.contents b { display: block; font-weight: 400 }
+.contents small { color: var(--faded); font-size: 0.8rem }
+.contents em { color: var(--gold) }
 
 .pad {
   display: none;

@@ -7,7 +7,10 @@ CLOCK_A_DAY_FAST = "{ const now = Date.now; Date.now = () => now() + 86_400_000 
 
 
 def turn_to(game, title):
-    game.evaluate(f"document.querySelector('[aria-label=\"{title}\"]').click()")
+    game.evaluate("document.querySelector('[aria-label=Contents]').click()")
+    game.expect(".contents h2", "Contents")
+    game.evaluate(f"""[...document.querySelectorAll('.contents b')]
+        .find(name => name.textContent == "{title}").click()""")
     game.expect("#leaf-title", title)
     game.pass_frames(30)
 

@@ -19,6 +19,10 @@ pub fn is_stored(label: Label) -> Bool { not @unstored.any(picture => picture.la
 
 pub fn has_won(folio: Folio) -> Bool { @pictures.any(picture => picture.label.folio == folio) }
 
+pub fn fewest_skids(folio: Folio) -> Int? {
+  @pictures.filter(picture => picture.label.folio == folio).map(it => it.label.skids).min()
+}
+
 pub live other_tabs = storage.watch(key_prefix, on.outside_change: load())
 
 task load_at_start { load() }

@@ -2,7 +2,7 @@ import random
 import test_tabs { BrowserTab, css, wait }
 import ./book { Folio }
 import ./play {
-  color_of_spot, hold_key, open_game, press_keys, run_and_skid, shown_advice, shown_tally,
+  choose, color_of_spot, hold_key, open_game, press_keys, run_and_skid, shown_advice, shown_tally,
 }
 import ./routes { steps_of }
 
@@ -91,11 +91,11 @@ test "a layer can be studied by itself, until the hare is moved" {
 test "each leaf keeps its own run, and Undo doesn't cross between them" {
   tab = open_game()
   run_and_skid(tab)
-  tab.click("The Labyrinth")
+  choose(tab, :labyrinth)
   wait(100ms)
   expect tab.texts(css("#leaf-title")) == ["The Labyrinth"]
   expect shown_tally(tab) == "0 skids" and tab.is_disabled("Undo")
-  tab.click("The Wheel of the Heavens")
+  choose(tab, :wheel)
   wait(100ms)
   expect shown_tally(tab) == "1 skid" and color_of_spot(tab, 110, 222).b > 165
 }
@@ -104,8 +104,8 @@ test "a fresh start can still be undone after a look at another leaf" {
   tab = open_game()
   run_and_skid(tab)
   tab.press("r")
-  tab.click("The Labyrinth")
-  tab.click("The Wheel of the Heavens")
+  choose(tab, :labyrinth)
+  choose(tab, :wheel)
   tab.press("z")
   expect shown_tally(tab) == "1 skid"
 }
@@ -121,7 +121,7 @@ test "however the leaves are turned, each has the skids and the Undo that it wou
   for _ in 0..30 {
     if rng.chance(0.3) {
       open = rng.below(Folio.all.size)
-      tab.click(Folio.all[open].title)
+      choose(tab, Folio.all[open])
     }
 
     wait(1500ms)
@@ -154,7 +154,7 @@ test "the browser asks before a reload just when a run couldn't be stored, on wh
   is_full = each(false, true)
   tab.set_storage_full(is_full)
   run_and_skid(tab)
-  if each(false, true) { tab.click("The Labyrinth") }
+  if each(false, true) { choose(tab, :labyrinth) }
   tab.reload()
   expect tab.browser_messages() == if is_full { ["Leave site?"] } else { [] }
 }

@@ -1,5 +1,5 @@
 import test_tabs { BrowserTab, becomes_true, css, role, wait }
-import ./play { hold_key, open_game, press_keys, shown_advice, shown_tally }
+import ./play { choose, hold_key, open_game, press_keys, shown_advice, shown_tally, won_letters }
 import ./routes { Step, route }
 
 test "winning shows the worn page, which can be downloaded, and leads to the next leaf"
@@ -24,7 +24,7 @@ test "winning shows the worn page, which can be downloaded, and leads to the nex
   tab.reload()
   expect tab.browser_messages().is_empty()
   expect becomes_true(2s, () => tab.is_visible("Album (1)"))
-  expect tab.is_visible("The Wheel of the Heavens, won")
+  expect won_letters(tab) == ["H"]
 }
 
 test "a picture that can't be kept is still offered, even to a player who has moved on"
@@ -77,21 +77,21 @@ test "every win can be downloaded from the album, whichever of them the browser 
   tab = open_game()
   tab.resize(320, 320)
   nearly_win(tab, :wheel)
-  tab.click(Folio.labyrinth.title)
+  choose(tab, :labyrinth)
   wait(500ms)
   nearly_win(tab, :labyrinth)
 
   // The second win comes before the first one's dialog, and no dialog is read.
   has_room = each([false, false], [false, true], [true, false])
   for i, folio in two_leaves {
-    tab.click(folio.title)
+    choose(tab, folio)
     tab.set_storage_full(not has_room[i])
     hold_key(tab, "left", 1s)
   }
 
   wait(3s)
   while tab.count(role(:dialog)) > 0 { tab.press("escape") }
-  expect tab.texts(css(".leaves .won")) == ["H", "E"]
+  expect won_letters(tab) == ["H", "E"]
   tab.click("Album (2)")
   for i, folio in two_leaves {
     tab.click(css(".gallery li button", showing: folio.title))

@@ -5,7 +5,7 @@ import ./body { body_at }
 import ./book { Folio }
 import ./grid { Area, Spot, width }
 import ./parchment { Layer }
-import ./play { color_of_spot, open_game, press_keys, shown_tally }
+import ./play { choose, color_of_spot, open_game, press_keys, shown_tally }
 import ./routes { Key, Step, play_steps, steps_of }
 
 const rule_top = 343
@@ -75,7 +75,7 @@ fn shows_hare_on_rule(tab: BrowserTab) -> Bool {
 test "the page shows the wall with the hare on the rule, and Undo buries the wall" with test_tabs {
   set_time_limit(120s)
   tab = open_game()
-  tab.click("The Labyrinth")
+  choose(tab, :labyrinth)
   wait(500ms)
   expect not shows_hare_on_rule(tab)
   press_keys(tab, steps_of(two_skids))

@@ -1,5 +1,5 @@
 import test_tabs { BrowserTab, becomes_true, css, role, wait }
-import ./play { open_game }
+import ./play { open_game, won_letters }
 
 with test_tabs
 
@@ -26,10 +26,12 @@ test "the album lists the newest first, and the leaves that were won are marked"
   tab = open_album()
   expect tab.texts(css(".gallery li"))
     == ["The Two Trees, in 1 skid", "The Wheel of the Heavens, in 14 skids"]
-  expect tab.texts(css(".leaves .won")) == ["H", "R"]
   tab.click("The Wheel of the Heavens, in 14 skids")
   tab.click("Download")
   expect tab.downloads().map(file => file.body) == [older.bytes.list()]
+  tab.click("Back")
+  tab.click("Close")
+  expect won_letters(tab) == ["H", "R"]
 }
 
 test "a picture is thrown away only after a yes" {

@@ -307,6 +307,8 @@ pub data Snapshot {
   place: Spot,
 }
 
+pub fn Snapshot.has_progress(self) -> Bool { @skids > 0 or not @gathered.is_empty() }
+
 pub fn Game.snapshot(self) -> Snapshot {
   Snapshot {
     surface: @page.surface,

@@ -1,7 +1,6 @@
 // What's seen of the guide, compared with a guide that's played by the rules alone.
 import test_tabs { BrowserTab, TestColor, css, wait }
 import ./body { body_at }
-import ./book { Folio }
 import ./grid { Spot }
 import ./guide { stops_on }
 import ./open_leaf { open_with_two_skids, wait_for_stop }

@@ -2,7 +2,7 @@
 import test_tabs { BrowserTab, becomes_true, css, wait }
 import ./body { body_at }
 import ./game { Game }
-import ./play { hold_key, open_small, press_keys, reopen, shown_tally, shows_color, skid }
+import ./play { choose, hold_key, open_small, press_keys, reopen, shown_tally, shows_color, skid }
 import ./portrait { fur }
 import ./routes { play_steps, route, steps_of }
 import ./stage { enlarge, expect_changes_to, expect_shows }
@@ -10,7 +10,7 @@ import ./stage { enlarge, expect_changes_to, expect_shows }
 with test_tabs
 
 fn turn(tab: BrowserTab, folio: Folio) {
-  tab.click(css(".leaves button", text: folio.letter))
+  choose(tab, folio)
   wait(500ms)
 }
 
@@ -68,7 +68,7 @@ test "a skid is stored within two seconds, though the player runs on or turns th
   tab = open_small()
   press_keys(tab, steps_of(">20 v"))
   turns = each(false, true)
-  if turns { tab.click(Folio.orchard.title) }
+  if turns { choose(tab, :orchard) }
   hold_key(tab, "left", 1900ms)
   tab.close()
   later = open_small()
@@ -165,7 +165,7 @@ test "a tab that's merely open overwrites nothing, whatever is looked at in it" 
   (idle, busy) = (open_small(), open_small())
 
   // Its hare hasn't dropped to its line yet, and only does so once the other tab has played.
-  idle.click(Folio.labyrinth.title)
+  choose(idle, :labyrinth)
   idle.hide()
   skid(busy)
   turn(busy, :labyrinth)

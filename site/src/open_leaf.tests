@@ -1,7 +1,7 @@
 // The guide as a player meets it.
 import test_tabs { BrowserTab, becomes_true, css, role, wait }
 import ./book { Folio }
-import ./play { open_small, press_keys, reopen, shown_advice, shown_tally, skid }
+import ./play { choose, open_small, press_keys, reopen, shown_advice, shown_tally, skid }
 import ./routes { route, steps_of }
 
 with test_tabs
@@ -92,7 +92,7 @@ test "moving, looking at a layer or turning to a leaf ends it, and then acts as 
   expect not is_guided(tab) and shown_advice(tab).starts_with("This is the middle layer")
   for (folio, tally) in [(Folio.wheel, "3 skids"), (:orchard, "0 skids"), (:wheel, "3 skids")] {
     tab.press("g")
-    tab.click(folio.title)
+    choose(tab, folio)
     expect not is_guided(tab) and shown_tally(tab) == tally
     expect tab.texts(css("#leaf-title")) == [folio.title]
   }

@@ -1,8 +1,8 @@
 // What stands beside the page: the layers and their pieces, the buttons and the keys.
 import widgets/shortcuts { KeyCaps }
 import ./album
-import ./book { Folio }
-import ./commands { Command, entry_for, focus_stage, run, turn_to }
+import ./commands { Command, entry_for, focus_stage, run }
+import ./contents { Contents }
 import ./gallery { Gallery }
 import ./game { is_uncovered }
 import ./parchment { Layer }
@@ -38,23 +38,16 @@ pub view Panel() {
     <Keys/>
   </aside>
   if @shows_album { <Gallery on.close={close_album()}/> }
+  if session.shows_contents { <Contents/> }
 }
 
 view Leaves() {
   <section aria-labelledby="leaf-title">
     <h2 id="leaf-title">{session.folio.title}</h2>
-    <div class="leaves">
-      for folio in Folio.all {
-        <button
-          aria-label={if album.has_won(folio) { "{folio.title}, won" } else { folio.title }}
-          class.won={album.has_won(folio)}
-          aria-pressed={folio == session.folio}
-          on.click={turn_to(folio)}
-        >
-          {folio.letter}
-        </button>
-      }
-    </div>
+    <button class="leaves" aria-label="Contents" on.click={session.show_contents()}>
+      <span class="letter" class.won={album.has_won(session.folio)}>{session.folio.letter}</span>
+      "Contents"
+    </button>
   </section>
 }
 

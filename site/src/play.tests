@@ -23,11 +23,24 @@ pub fn open_small() -> BrowserTab {
 // Skids in a leap, which is allowed anywhere, and waits until that has to have been stored.
 pub fn skid(tab: BrowserTab) { press_keys(tab, steps_of("^ v .30")) }
 
+pub fn choose(tab: BrowserTab, folio: Folio) {
+  tab.click("Contents")
+  tab.click(css("#leaf-{folio.name}"))
+}
+
+// The letters of the leaves that the contents mark as won.
+pub fn won_letters(tab: BrowserTab) -> List<Text> {
+  tab.click("Contents")
+  letters = tab.texts(css(".contents .won .letter"))
+  tab.press("escape")
+  letters
+}
+
 // Turns to a leaf, and lets the hare settle there too.
 pub fn open_leaf(folio: Folio) -> BrowserTab {
   tab = open_game()
   if folio != :wheel {
-    tab.click(folio.title)
+    choose(tab, folio)
     wait(500ms)
   }
 

@@ -18,8 +18,10 @@ pub var folio = Folio.wheel
 pub var leaf = Folio.wheel.leaf()
 pub var open = OpenLeaf(@leaf.new_game(), History())
 
-// While the player studies one layer by itself, the run waits.
+// While the player studies one layer by itself, or reads the contents, the run waits.
 pub var studied: Layer? = none
+pub var shows_contents = false
+pub live is_paused = @studied is not none or @shows_contents
 
 data Run { game: Game, history: History }
 
@@ -63,6 +65,16 @@ pub fn game_on(chosen: Folio) -> Game {
   @set_aside.get(chosen)?.game else panic("the leaf has been open")
 }
 
+// Whether a leaf has an unfinished run with a skid or a color. It's too slow to open each to see.
+pub fn is_under_way(chosen: Folio) -> Bool {
+  if chosen != @folio and not @set_aside.has(chosen) {
+    return shelf.run_on(chosen)?.has_progress() else false
+  }
+
+  game = game_on(chosen)
+  game.has_progress() and not game.is_won
+}
+
 pub fn press(holder: Str, control: Control) {
   return_to_hare()
   @controls.press(holder, control)
@@ -84,7 +96,7 @@ task release_on_blur {
 
 pub fn pass_time(ms: F64) -> List<Happening> {
   var happenings = List<Happening>()
-  if @studied is none { @unspent_ms += ms }
+  if not @is_paused { @unspent_ms += ms }
 
   // Rounding keeps a screen that runs at the rate of the ticks to one tick for each frame.
   while @unspent_ms >= tick_ms / 2.0 {
@@ -155,6 +167,10 @@ pub fn toggle_study(layer: Layer) {
   _ = @open.end_guide()
   @studied = if @studied == layer { none } else { layer }
 }
+
+pub fn show_contents() { @shows_contents = true }
+
+pub fn hide_contents() { @shows_contents = false }
 
 pub fn press_guide() {
   @studied = none

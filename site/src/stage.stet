@@ -44,7 +44,7 @@ fn play(canvas: HTMLCanvasElement) {
 fn advance(edit scene: Scene, ms: F64) {
   happenings = session.pass_time(ms)
   scene.cast(actor(), session.open.shown())
-  scene.follow(session.open.shown(), if session.studied is none { ms / 1000.0 } else { 0.0 })
+  scene.follow(session.open.shown(), if session.is_paused { 0.0 } else { ms / 1000.0 })
   for happening in happenings {
     scene.show(happening, session.open.shown())
     sound.play(happening)

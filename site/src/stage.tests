@@ -6,7 +6,7 @@ import ./grid { Spot, spot_count }
 import ./hare { Input }
 import ./paint { all_spots, is_covered, painted_as, plain_spots, route_mask, state_of }
 import ./parchment { Layer, Parchment }
-import ./play { color_of_spot, open_game, open_leaf, pixels_per_spot, press_keys }
+import ./play { choose, color_of_spot, open_game, open_leaf, pixels_per_spot, press_keys }
 import ./routes { Step, play_steps, route, steps_of }
 
 with test_tabs
@@ -86,9 +86,9 @@ test "on a worn leaf, each spot is painted as its layer, and is inked just where
 
   // It's the same after turning to another leaf, which has none of this one's wear, and back.
   other = folio.next() else :wheel
-  tab.click(other.title)
+  choose(tab, other)
   expect_shows(tab, settle(other.leaf().new_game()))
-  tab.click(folio.title)
+  choose(tab, folio)
   expect_shows(tab, settle(worn))
   expect_changes_to(tab, worn, from: folio.leaf().new_game())
 }
@@ -163,9 +163,9 @@ test "a page that's painted bit by bit is just the color of one that's painted a
   tab.press("z")
   wait(1s)
   expect colors_of(tab, edge) == scraped
-  tab.click("The Labyrinth")
+  choose(tab, :labyrinth)
   wait(1s)
-  tab.click("The Wheel of the Heavens")
+  choose(tab, :wheel)
   wait(1s)
   expect colors_of(tab, edge) == scraped
 }
