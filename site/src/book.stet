@@ -3,9 +3,8 @@
 import random { Rng }
 import ./diagram { arcs, planet, roundel, ribbon, ribbons, scale, star, sun, walls }
 import ./game { Course }
-import ./grid { Area, Spot }
-import ./leaf { Leaf, Patch, columns, lines, spaced }
-import ./pen { Point, Stroke, at }
+import ./leaf { Leaf, columns, initial_at, lines, spaced, spot, worn_once, worn_twice }
+import ./pen { Stroke, at }
 import ./script { Track }
 
 // A leaf's par is the fewest skids in which it's known to have been won.
@@ -25,18 +24,6 @@ pub fn Folio.leaf(self) -> Leaf {
     :orchard => orchard_leaf()
     :labyrinth => labyrinth_leaf()
   }
-}
-
-fn initial_at(left: Int) -> Area { Area { left, top: 14, right: left + 64, bottom: 78 } }
-
-fn spot(x: Int, y: Int) -> Spot { Spot { x, y } }
-
-fn worn_once(center: Point, wide: F64, high: F64) -> List<Patch> {
-  [Patch { center, wide, high, layer: :middle }]
-}
-
-fn worn_twice(center: Point, wide: F64, high: F64) -> List<Patch> {
-  worn_once(center, wide + 26.0, high + 16.0) + [Patch { center, wide, high, layer: :oldest }]
 }
 
 fn wheel_leaf() -> Leaf {

@@ -1,5 +1,6 @@
+import crc
 import ./body { fits, size }
-import ./grid { height, spot_count, width }
+import ./grid { Spot, height, spot_count, width }
 import ./hare { Hare, Input, Side }
 import ./mainland { Mainland }
 import ./parchment { Layer, Parchment, Writing }
@@ -112,4 +113,17 @@ test "no ink is hidden behind an initial" {
   leaf = each(Folio.all).leaf()
   page = Parchment(leaf.writing(), List.filled(spot_count, each(Layer.all)))
   expect not page.has_solid_in(leaf.course.initial)
+}
+
+fn fingerprint(leaf: Leaf) -> u32 {
+  strokes = Layer.all.flat_map(layer => leaf.strokes(layer))
+  inked = strokes.map(it => "{it.width} {it.flow} {it.points.map(p => "{p.x},{p.y}").join(" ")}")
+  crc.crc32(crc.crc32(0, inked.join("|")), leaf.new_game().page.surface.map(it => u8(it.depth)))
+}
+
+// A stored run has only its wear, and is laid over the leaf's ink again.
+test "the first four leaves have every stroke and patch that they had before there were more" {
+  set_time_limit(120s)
+  expect Folio.all[..4].map(folio => fingerprint(folio.leaf()))
+    == [2193448048, 1137231272, 4035897907, 1137262140]
 }

@@ -2,7 +2,7 @@
 import random { Rng }
 import ./diagram
 import ./game { Course, Game }
-import ./grid { Spot, spot_count }
+import ./grid { Area, Spot, spot_count }
 import ./parchment { Layer, Parchment, Surface, Writing }
 import ./pen { Point, Stroke, area_around, at, mask_of }
 import ./script { write }
@@ -67,6 +67,20 @@ fn Patch.covers(self, spot: Spot) -> Bool {
   across = ((x - @center.x).abs() + F64(fray(spot.y)) + 3.0 * (y / 4.0).sin()) / (@wide / 2.0)
   down = (y - @center.y + 1.6 * (x / 7.0).sin() + 0.07 * (x - @center.x)) / (@high / 2.0)
   across.powi(4) + down.powi(4) <= 1.0
+}
+
+pub fn initial_at(left: Int, top: Int = 14) -> Area {
+  Area { left, top, right: left + 64, bottom: top + 64 }
+}
+
+pub fn spot(x: Int, y: Int) -> Spot { Spot { x, y } }
+
+pub fn worn_once(center: Point, wide: F64, high: F64) -> List<Patch> {
+  [Patch { center, wide, high, layer: :middle }]
+}
+
+pub fn worn_twice(center: Point, wide: F64, high: F64) -> List<Patch> {
+  worn_once(center, wide + 26.0, high + 16.0) + [Patch { center, wide, high, layer: :oldest }]
 }
 
 // Lines of the book hand, whose letters have their tops at these heights.

@@ -36,8 +36,10 @@ pub fn broad_strokes(points: [Point], breadth: F64, flow: F64 = 1.0) -> List<Str
   })
 }
 
-// Rounds a path by cutting its corners twice.
-pub fn rounded(points: [Point]) -> List<Point> { cut_corners(cut_corners(points)) }
+// Rounds a path by cutting its corners so many times.
+pub fn rounded(points: [Point], cuts: Int) -> List<Point> {
+  if cuts == 0 { points.list() } else { rounded(cut_corners(points), cuts - 1) }
+}
 
 fn cut_corners(points: [Point]) -> List<Point> {
   var path = points[..1].list()
@@ -49,12 +51,24 @@ fn cut_corners(points: [Point]) -> List<Point> {
   path
 }
 
-// Reads paths such as "0,0 4,0 | ~0,0 2,5 4,0", where a ~ rounds the path that it begins.
-pub fn paths_of(outline: Str) -> List<List<Point>> {
+// Reads paths such as "0,0 4,0 | ~0,0 2,5 4,0", where a ~ rounds the path that it begins. An @
+// begins an arc of an oval, such as "@9,9 4,2 0,180": its center, its radii and its two angles.
+pub fn paths_of(outline: Str, cuts: Int = 2) -> List<List<Point>> {
   outline.split('|').list().map(part => {
     path = part.trim()
-    points = (path.strip_prefix("~") else path).split(' ').list().map(point_of)
-    if path.starts_with("~") { rounded(points) } else { points }
+    if path.strip_prefix("~") is some(rest) { return rounded(points_of(rest), cuts) }
+    if path.strip_prefix("@") is some(rest) { oval_arc(points_of(rest)) } else { points_of(path) }
+  })
+}
+
+fn points_of(pairs: Str) -> List<Point> { pairs.words().list().map(point_of) }
+
+fn oval_arc(numbers: [Point]) -> List<Point> {
+  [center, radii, angles] = numbers else panic("an arc has a center, radii and angles")
+  steps = ((angles.y - angles.x).abs() / 8.0).ceil().to_int_clamped(1, 999)
+  List.filled_by(steps + 1, i => {
+    way = at(0.0, 0.0).orbit(1.0, angles.x + (angles.y - angles.x) * F64(i) / F64(steps))
+    at(center.x + radii.x * way.x, center.y + radii.y * way.y)
   })
 }
 

@@ -1,4 +1,4 @@
-// Invented handwriting, which can run along a row, down a column or round a circle.
+// Invented handwriting, which can run along a row, down a column, round a circle or along a curve.
 import random { Rng }
 import ./pen { Point, Stroke, at, broad_strokes, paths_of }
 
@@ -67,11 +67,34 @@ fn Hand.letters(self) -> List<Text> {
 pub type Track =
   | straight(from: Point, to: Point)
   | arc(center: Point, radius: F64, from: F64, to: F64)
+  // Its points are evenly spaced.
+  | curve(points: List<Point>, length: F64)
+
+// The track that follows a smooth path.
+pub fn track_along(path: List<Point>) -> Track {
+  if path is [from, to] { return :straight(from, to) }
+  lengths = List.filled_by(path.size - 1, i => path[i].distance_to(path[i + 1]))
+  length = lengths.sum()
+  steps = (length / 2.0).ceil().to_int_clamped(1, 999)
+  var leg = 0, passed = 0.0
+  points = List.filled_by(steps + 1, i => {
+    along = length * F64(i) / F64(steps)
+    while leg + 1 < lengths.size and passed + lengths[leg] < along {
+      passed += lengths[leg]
+      leg += 1
+    }
+
+    path[leg].toward(path[leg + 1], (along - passed) / lengths[leg])
+  })
+
+  :curve(points, length)
+}
 
 pub fn Track.length(self) -> F64 {
   match self {
     :straight(from, to) => from.distance_to(to)
     :arc(_, radius, from, to) => (to - from).to_radians() * radius
+    :curve(_, length) => length
   }
 }
 
@@ -85,6 +108,13 @@ pub fn Track.point(self, along: F64, across: F64) -> Point {
       at(on_track.x - (to.y - from.y) * scale, on_track.y + (to.x - from.x) * scale)
     }
     :arc(center, radius, from, to) => center.orbit(radius - across, from + (to - from) * share)
+    :curve(points, _) => {
+      // Writing may overhang either end a little, where the curve is taken to go straight on.
+      steps = share * F64(points.size - 1)
+      i = steps.floor().to_int_clamped(0, points.size - 2)
+      leg = Track.straight(points[i], points[i + 1])
+      leg.point((steps - F64(i)) * leg.length(), across)
+    }
   }
 }
 
@@ -95,6 +125,11 @@ pub fn Track.shortened(self, length: F64) -> Track {
     :arc(center, radius, from, to) => {
       degrees = (length / radius).to_degrees()
       :arc(center, radius, from + degrees, to - degrees)
+    }
+    :curve(points, whole) => {
+      left = whole - 2.0 * length
+      step = left / F64(points.size - 1)
+      :curve(List.filled_by(points.size, i => @point(length + step * F64(i), 0.0)), left)
     }
   }
 }
