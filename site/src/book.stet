@@ -4,6 +4,11 @@ import random { Rng }
 import ./diagram { arcs, planet, roundel, ribbon, ribbons, scale, star, sun, walls }
 import ./game { Course }
 import ./leaf { Leaf, columns, initial_at, lines, spaced, spot, worn_once, worn_twice }
+import ./leaves/bell_tower
+import ./leaves/castle
+import ./leaves/dragon
+import ./leaves/fish
+import ./leaves/galleon
 import ./pen { Stroke, at }
 import ./script { Track }
 
@@ -13,6 +18,11 @@ pub table Folio | letter: Str | title: Str                 | par: Int {
   compasses     | "A"         | "The Geometer's Proof"     | 4
   orchard       | "R"         | "The Two Trees"            | 9
   labyrinth     | "E"         | "The Labyrinth"            | 4
+  bell_tower    | "B"         | "The Bell Tower"           | 3
+  castle        | "C"         | "The Castle"               | 3
+  dragon        | "D"         | "The Dragon"               | 4
+  fish          | "F"         | "The Great Fish"           | 4
+  galleon       | "G"         | "The Galleon"              | 5
 }
 
 pub fn Folio.next(self) -> Folio? { Folio.all.get(Int(self) + 1) }
@@ -23,6 +33,11 @@ pub fn Folio.leaf(self) -> Leaf {
     :compasses => compasses_leaf()
     :orchard => orchard_leaf()
     :labyrinth => labyrinth_leaf()
+    :bell_tower => bell_tower.leaf()
+    :castle => castle.leaf()
+    :dragon => dragon.leaf()
+    :fish => fish.leaf()
+    :galleon => galleon.leaf()
   }
 }
 

@@ -11,7 +11,12 @@ import ./refuge { is_free }
 import ./routes { play_steps, route }
 import ./samples { block, page_of }
 
-fn draw_hop(edit rng: Rng, skids: Bool = false) -> List<Input> {
+// Under a gable, a hare that's steered either way climbs back to the top. So it may let go.
+fn draw_hop(hare: Hare, edit rng: Rng, skids: Bool = false) -> List<Input> {
+  if hare.stance == :climbing and not skids and rng.chance(0.25) {
+    return List.filled(40, Input {})
+  }
+
   (steer, jumps) = (rng.choice(Side.all), rng.chance(0.4))
   ticks = rng.between(4, 30)
   skid_at = if skids { rng.below(ticks) } else { -1 }
@@ -24,7 +29,7 @@ fn draw_hop(edit rng: Rng, skids: Bool = false) -> List<Input> {
 }
 
 fn hop(edit hare: Hare, page: Parchment, edit rng: Rng) {
-  for input in draw_hop(edit rng) { hare.advance(page, input) }
+  for input in draw_hop(hare, edit rng) { hare.advance(page, input) }
 }
 
 fn worn_through(folio: Folio) -> Parchment {
@@ -86,7 +91,7 @@ fn resting_places(page: Parchment) -> List<Spot> {
 fn hops_out(page: Parchment, start: Spot, edit escaped: Set<Spot>, edit rng: Rng) -> Bool {
   var hare = Hare(start), stood = List<Spot>()
   for _ in 0..60 {
-    for input in draw_hop(edit rng) {
+    for input in draw_hop(hare, edit rng) {
       if is_out(hare) or (hare.stance == :standing and escaped.has(hare.place)) {
         escaped.extend(stood)
         return true
@@ -103,7 +108,7 @@ fn hops_out(page: Parchment, start: Spot, edit escaped: Set<Spot>, edit rng: Rng
 // A skid changes the page, so after one, no other hare's way out can be relied on.
 fn skids_out(take game: Game, edit rng: Rng) -> Bool {
   for _ in 0..3000 {
-    for input in draw_hop(edit rng, skids: rng.chance(0.1)) {
+    for input in draw_hop(game.hare, edit rng, skids: rng.chance(0.1)) {
       if is_out(game.hare) { return true }
       game.tick(input)
     }
@@ -139,7 +144,7 @@ fn worn_by_play(folio: Folio, visits: Int, edit rng: Rng) -> Game {
   for _ in 0..visits {
     game = dropped_at(game, Spot { x: rng.below(width), y: rng.below(height) })
     for _ in 0..4 {
-      for input in draw_hop(edit rng, skids: true) { game.tick(input) }
+      for input in draw_hop(game.hare, edit rng, skids: true) { game.tick(input) }
     }
   }
 

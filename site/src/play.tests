@@ -38,7 +38,7 @@ pub fn won_letters(tab: BrowserTab) -> List<Text> {
 
 // Turns to a leaf, and lets the hare settle there too.
 pub fn open_leaf(folio: Folio) -> BrowserTab {
-  tab = open_game()
+  tab = open_small()
   if folio != :wheel {
     choose(tab, folio)
     wait(500ms)

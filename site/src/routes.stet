@@ -22,6 +22,21 @@ fn written_route(folio: Folio) -> Str {
       > >2 <^3 > <6 .2 <7 .2 <28 > >^v >5 .2 > <5 .2 >2 >^ >3 .2 >7 .2 < >8 ^v .5 > <2 > >^2 v
       .4 >3 <^6 <7 <^3 < <^2 <3 >^3 <v <2 ^ <10 > >^ >34 <36
       """
+    :bell_tower => """
+      >10 <14 >21 >^29 > <^3 > >v >2 >^v <23 <^ >v <7 <^2
+      """
+    :castle => """
+      >3 <^15 <4 <^ <v <25 >43 <^14 <4 <^26 >v >6 >v >30
+      """
+    :dragon => """
+      >3 <35 >^v >14 >^3 >v >3 <^25 > >^ >2 <^ >v >4 ^3 >v <6 >^39
+      """
+    :fish => """
+      >33 >v <18 <^14 < <^2 < >^v >30 <^5 < <^3 > >^v >5 <v <31
+      """
+    :galleon => """
+      <^6 >42 >v > >^ <v <9 <^5 >v >^15 < <^26 < <^8 <v <22 >^3 <v >39
+      """
   }
 }
 

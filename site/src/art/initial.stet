@@ -7,6 +7,7 @@ import ../parchment { Layer }
 import ../pen { Point, at }
 import ../pigment { Pigment, pigment_of }
 import ./easel { Brush, fill_disc, trace_path }
+import ./letters { letter_parts }
 
 // The initial is designed on a square of this size.
 const side = 64.0
@@ -17,31 +18,6 @@ table wash(pigment: Pigment) -> Str {
   :gold      => "#e6d09a"
   :vermilion => "#e9b79a"
   :lapis     => "#c3c5bb"
-}
-
-const stem = "v2 q-4,0 -4,5 v28 q0,5 4,5 v2 h-17 v-2 q4,0 4,-5 v-28 q0,-5 -4,-5 v-2 z"
-
-// The parts of each letter, as SVG paths.
-fn letter_parts(folio: Folio) -> List<Text> {
-  match folio {
-    :wheel => ["M28,11 {stem}", "M53,11 {stem}", "M22,30 q10,-3 20,0 v4 q-10,-3 -20,0 z"]
-    :compasses => [
-      "M51,11 {stem}",
-      "M15,11 h24 v3 h-24 z",
-      "M30,13 q-17,9 -16,27 q0,11 -4,11 v2 h10 q5,-6 3,-15 q-2,-16 11,-25 z",
-      "M21,32 q10,-3 20,0 v4 q-10,-3 -20,0 z",
-    ]
-    :orchard => [
-      "M29,11 {stem}",
-      "M23,15 q13,-8 22,-2 q8,6 2,15 q-5,6 -14,6 h-10 v-2.5 q16,1 16,-10 q0,-12 -16,-3 z",
-      "M30,33 l9,-3 q7,5 9,14 q2,8 6,7 v2 q-13,3 -15,-8 q-2,-9 -9,-12 z",
-    ]
-    :labyrinth => [
-      "M50,15 q-10,-7 -21,-3 q-17,6 -17,20 q0,14 17,20 q11,4 21,-3 v-3 q-10,7 -19,3 q-9,-5 -9,-17 q0,-12 9,-17 q9,-4 19,3 z",
-      "M20,30.5 h20 l8,-4 v11 l-8,-4 h-20 z",
-      "M48.5,11 h2.5 v42 h-2.5 z",
-    ]
-  }
 }
 
 pub fn draw_initial(brush: Brush, folio: Folio, area: Area, gathered: [Layer]) {

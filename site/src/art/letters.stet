@@ -1,0 +1,45 @@
+// The letter of each leaf's initial, on a square of 64 by 64.
+import ../book { Folio }
+
+const stem = "v2 q-4,0 -4,5 v28 q0,5 4,5 v2 h-17 v-2 q4,0 4,-5 v-28 q0,-5 -4,-5 v-2 z"
+
+const round_back = "M50,15 q-10,-7 -21,-3 q-17,6 -17,20 q0,14 17,20 q11,4 21,-3 v-3 q-10,7 -19,3 q-9,-5 -9,-17 q0,-12 9,-17 q9,-4 19,3 z"
+
+// The parts of each letter, as SVG paths.
+pub fn letter_parts(folio: Folio) -> List<Text> {
+  match folio {
+    :wheel => ["M28,11 {stem}", "M53,11 {stem}", "M22,30 q10,-3 20,0 v4 q-10,-3 -20,0 z"]
+    :compasses => [
+      "M51,11 {stem}",
+      "M15,11 h24 v3 h-24 z",
+      "M30,13 q-17,9 -16,27 q0,11 -4,11 v2 h10 q5,-6 3,-15 q-2,-16 11,-25 z",
+      "M21,32 q10,-3 20,0 v4 q-10,-3 -20,0 z",
+    ]
+    :orchard => [
+      "M29,11 {stem}",
+      "M23,15 q13,-8 22,-2 q8,6 2,15 q-5,6 -14,6 h-10 v-2.5 q16,1 16,-10 q0,-12 -16,-3 z",
+      "M30,33 l9,-3 q7,5 9,14 q2,8 6,7 v2 q-13,3 -15,-8 q-2,-9 -9,-12 z",
+    ]
+    :labyrinth => [round_back, "M20,30.5 h20 l8,-4 v11 l-8,-4 h-20 z", "M48.5,11 h2.5 v42 h-2.5 z"]
+    :bell_tower => [
+      "M29,11 {stem}",
+      "M23,11 h9 q17,0 17,10 q0,9 -13,11 h-13 v-2.5 h6 q11,0 11,-8 q0,-7.5 -10,-7.5 h-7 z",
+      "M23,30 h11 q19,0 19,11.5 q0,11.5 -19,11.5 h-11 v-3 h9 q11,0 11,-8.5 q0,-9 -12,-9 h-8 z",
+    ]
+    :castle => [round_back, "M48,11 h3 v14 h-2 q-1,-7 -6,-10 z", "M48,53 h3 v-14 h-2 q-1,7 -6,10 z"]
+    :dragon => [
+      "M28,11 {stem}",
+      "M22,11 h9 q22,0 22,21 q0,21 -22,21 h-9 v-3 h7 q14,0 14,-18 q0,-18 -14,-18 h-7 z",
+    ]
+    :fish => [
+      "M32,11 {stem}",
+      "M27,11 h24 v13 h-2 q-1,-10 -11,-10 h-11 z",
+      "M27,31 h10 l6,-5 v13 l-6,-5 h-10 z",
+    ]
+    :galleon => [
+      round_back,
+      "M48,11 h3 v13 h-2 q-1,-6 -6,-9 z",
+      "M35,32 h19 v2 q-3,0 -3,4 v11 l-8,3 v-14 q0,-4 -8,-4 z",
+    ]
+  }
+}
