@@ -113,15 +113,19 @@ test "a fresh start can still be undone after a look at another leaf" {
 // The count of skids on a leaf, and the counts that Undo would go back to.
 data Tally { skids: Int = 0, earlier: List<Int> = [] }
 
-test "however the leaves are turned, each has the skids and the Undo that it would have alone" {
+test "however the leaves are turned, each keeps its skids, and the latest four keep their Undo" {
   set_time_limit(3m)
   var rng = random.new(each(0..3)), tallies = List.filled(Folio.all.size, Tally {}), open = 0
+  var opened: List<Int> = [0]
   tab = open_game()
   tab.resize(320, 320)
   for _ in 0..30 {
-    if rng.chance(0.3) {
-      open = rng.below(Folio.all.size)
+    if rng.chance(0.5) {
+      // With so few leaves, most are turned back to.
+      open = rng.below(6)
       choose(tab, Folio.all[open])
+      opened = [open] + opened.filter(other => other != open)
+      for long_closed in opened[min(4, opened.size)..] { tallies[long_closed].earlier.clear() }
     }
 
     wait(1500ms)

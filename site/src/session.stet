@@ -1,5 +1,6 @@
 // The leaf that's open, and the run that's under way on it.
 import ./book { Folio }
+import ./closed_leaves { ClosedLeaves, Run }
 import ./controls { Control, Controls }
 import ./game { Game }
 import ./guide { Guide }
@@ -23,10 +24,8 @@ pub var studied: Layer? = none
 pub var shows_contents = false
 pub live is_paused = @studied is not none or @shows_contents
 
-data Run { game: Game, history: History }
-
-// The runs on the other leaves, so that turning to one and back loses nothing.
-var set_aside = Map<Folio, Run>()
+// The runs on the other leaves, so that turning to one and back doesn't lose them.
+var set_aside = ClosedLeaves()
 var controls = Controls()
 var unspent_ms = 0.0
 
@@ -42,12 +41,12 @@ pub var is_ready = false
 task resume {
   await shelf.load()
   if not keeper.has_played {
-    @set_aside.clear()
+    @set_aside = ClosedLeaves()
     chosen = shelf.open_folio() else @folio
     if chosen == @folio {
       @open = OpenLeaf(stored_or(@open.game), History())
     } else {
-      open_at(chosen)
+      open_at(chosen, none)
     }
   }
 
@@ -62,12 +61,12 @@ task stop_waiting {
 
 pub fn game_on(chosen: Folio) -> Game {
   if chosen == @folio { return @open.game }
-  @set_aside.get(chosen)?.game else panic("the leaf has been open")
+  @set_aside.game_on(chosen) else panic("the leaf has been open")
 }
 
 // Whether a leaf has an unfinished run with a skid or a color. It's too slow to open each to see.
 pub fn is_under_way(chosen: Folio) -> Bool {
-  if chosen != @folio and not @set_aside.has(chosen) {
+  if chosen != @folio and @set_aside.game_on(chosen) is none {
     return shelf.run_on(chosen)?.has_progress() else false
   }
 
@@ -144,16 +143,15 @@ pub fn start_afresh() {
 pub fn turn_to(chosen: Folio) {
   return_to_hare()
   if chosen == @folio { return }
-  @set_aside[@folio] = Run { game: @open.game, history: @open.history }
-  open_at(chosen)
+  closing = Run { game: @open.game, history: @open.history }
+  open_at(chosen, @set_aside.turn(@folio, closing, chosen))
   keeper.note_turn(chosen)
 }
 
-fn open_at(chosen: Folio) {
+fn open_at(chosen: Folio, take kept: Run?) {
   @folio = chosen
   @leaf = chosen.leaf()
-  run = @set_aside.swap_remove(chosen)
-    else Run { game: stored_or(@leaf.new_game()), history: History() }
+  run = kept else Run { game: stored_or(@leaf.new_game()), history: History() }
   @open = OpenLeaf(take run.game, take run.history)
 }
 
