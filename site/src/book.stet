@@ -9,20 +9,32 @@ import ./leaves/castle
 import ./leaves/dragon
 import ./leaves/fish
 import ./leaves/galleon
+import ./leaves/inkwell
+import ./leaves/jug
+import ./leaves/key
+import ./leaves/lute
+import ./leaves/mill
+import ./leaves/anchor
 import ./pen { Stroke, at }
 import ./script { Track }
 
 // A leaf's par is the fewest skids in which it's known to have been won.
-pub table Folio | letter: Str | title: Str                 | par: Int {
-  wheel         | "H"         | "The Wheel of the Heavens" | 6
-  compasses     | "A"         | "The Geometer's Proof"     | 4
-  orchard       | "R"         | "The Two Trees"            | 9
-  labyrinth     | "E"         | "The Labyrinth"            | 4
-  bell_tower    | "B"         | "The Bell Tower"           | 3
-  castle        | "C"         | "The Castle"               | 3
-  dragon        | "D"         | "The Dragon"               | 4
-  fish          | "F"         | "The Great Fish"           | 4
-  galleon       | "G"         | "The Galleon"              | 5
+pub table Folio | letter: Str | title: Str                  | par: Int {
+  wheel         | "H"         | "The Wheel of the Heavens"  | 6
+  compasses     | "A"         | "The Geometer's Proof"      | 4
+  orchard       | "R"         | "The Two Trees"             | 9
+  labyrinth     | "E"         | "The Labyrinth"             | 4
+  bell_tower    | "B"         | "The Bell Tower"            | 3
+  castle        | "C"         | "The Castle"                | 3
+  dragon        | "D"         | "The Dragon"                | 4
+  fish          | "F"         | "The Great Fish"            | 4
+  galleon       | "G"         | "The Galleon"               | 5
+  inkwell       | "I"         | "The Inkwell and the Quill" | 6
+  jug           | "J"         | "The Jug and the Goblet"    | 5
+  key           | "K"         | "The Key and the Lock"      | 6
+  lute          | "L"         | "The Lute"                  | 5
+  mill          | "M"         | "The Mill in the Wind"      | 6
+  anchor        | "N"         | "The Navigator's Anchor"    | 6
 }
 
 pub fn Folio.next(self) -> Folio? { Folio.all.get(Int(self) + 1) }
@@ -38,6 +50,12 @@ pub fn Folio.leaf(self) -> Leaf {
     :dragon => dragon.leaf()
     :fish => fish.leaf()
     :galleon => galleon.leaf()
+    :inkwell => inkwell.leaf()
+    :jug => jug.leaf()
+    :key => key.leaf()
+    :lute => lute.leaf()
+    :mill => mill.leaf()
+    :anchor => anchor.leaf()
   }
 }
 

@@ -37,6 +37,26 @@ fn written_route(folio: Folio) -> Str {
     :galleon => """
       <^6 >42 >v > >^ <v <9 <^5 >v >^15 < <^26 < <^8 <v <22 >^3 <v >39
       """
+    :inkwell => """
+      <22 >6 <3 >^5 > >^2 >2 >^v >38 < >^v >6 <^15 < ^2 >v <5 >^4 < <^ > <^v <16 <v <^ <v >^33
+      """
+    :jug => """
+      <6 . v >^2 >v <34 >3 >^v >4 ^2 >4 >^v <5 >^v <7 <^2 >^14 >8
+      """
+    :key => """
+      >9 >^ >4 >v >22 >^5 > ^3 >v <^5 <3 <^6 < <^5 >v <8 >^3 <v <3 >^4 >3 >^v >3 >^31 <4 >2 <^33
+      >3 <v >23 >^4 > <^11 <5 <^5 <2 <^3 < <^6
+      """
+    :lute => """
+      >10 >^6 >v <39 >v >6 >v <^ >2 ^ >^30 >2 >^6 >v <^10 <4 <^7 > >^3 >v >2 <^14 >36
+      """
+    :mill => """
+      <21 <^5 <v > <^ <2 <^14 > >^5 >5 >^5 <v .8 >^v >5 <^6 >19 >^11 < <v <10 <^34 >v >^3 >v >^27
+      """
+    :anchor => """
+      >11 >v >4 >v >3 <^12 > ^3 >15 >^ >v >9 ^2 >^v <6 >^11 >2 >^2 > >^2 >v >22 <5 <^v <4 > >^ <21
+      <^5 < >^16 > <^18
+      """
   }
 }
 

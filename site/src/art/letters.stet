@@ -2,6 +2,7 @@
 import ../book { Folio }
 
 const stem = "v2 q-4,0 -4,5 v28 q0,5 4,5 v2 h-17 v-2 q4,0 4,-5 v-28 q0,-5 -4,-5 v-2 z"
+const thin_stem = "v2 q-4,0 -4,5 v28 q0,5 4,5 v2 h-11 v-2 q4,0 4,-5 v-28 q0,-5 -4,-5 v-2 z"
 
 const round_back = "M50,15 q-10,-7 -21,-3 q-17,6 -17,20 q0,14 17,20 q11,4 21,-3 v-3 q-10,7 -19,3 q-9,-5 -9,-17 q0,-12 9,-17 q9,-4 19,3 z"
 
@@ -40,6 +41,35 @@ pub fn letter_parts(folio: Folio) -> List<Text> {
       round_back,
       "M48,11 h3 v13 h-2 q-1,-6 -6,-9 z",
       "M35,32 h19 v2 q-3,0 -3,4 v11 l-8,3 v-14 q0,-4 -8,-4 z",
+    ]
+    :inkwell => [
+      "M40.5,11 {stem}",
+      "M20,11 h24 v2.5 h-24 z",
+      "M20,50.5 h24 v2.5 h-24 z",
+      "M32,25 l9,7 l-9,7 l-9,-7 z",
+    ]
+    :jug => [
+      "M49,11 v2 q-5,0 -5,5 v22 q0,14 -16,14 q-13,0 -13,-9 q0,-5 5,-5 q5,0 4,5 q-1,6 5,6 q6,0 6,-10 v-23 q0,-5 -7,-5 v-2 z",
+    ]
+    :key => [
+      "M28,11 {stem}",
+      "M23,32 l16,-15 q3,-4 -2,-4 v-2 h15 v2 q-5,0 -9,4 l-20,19 z",
+      "M28,30 l7,-4 l13,20 q3,5 6,5 v2 h-18 v-2 q4,0 1,-5 z",
+    ]
+    :lute => [
+      "M32,11 {stem}",
+      "M27,53 h24 v-16 h-2 q-1,13 -11,13 h-11 z",
+    ]
+    :mill => [
+      "M20,11 {thin_stem}",
+      "M55,11 {stem}",
+      "M12,11 h10 l11,27 l-3,12 h-1 z",
+      "M30,46 l12,-35 h3 l-14,39 z",
+    ]
+    :anchor => [
+      "M22,11 {thin_stem}",
+      "M54,11 v2 q-4,0 -4,5 v35 h-3 v-35 q0,-5 -4,-5 v-2 z",
+      "M12,11 h11 l27,33 v9 h-3 z",
     ]
   }
 }
