@@ -15,6 +15,12 @@ import ./leaves/key
 import ./leaves/lute
 import ./leaves/mill
 import ./leaves/anchor
+import ./leaves/owl
+import ./leaves/peacock
+import ./leaves/crown
+import ./leaves/snail
+import ./leaves/tent
+import ./leaves/unicorn
 import ./pen { Stroke, at }
 import ./script { Track }
 
@@ -35,6 +41,12 @@ pub table Folio | letter: Str | title: Str                  | par: Int {
   lute          | "L"         | "The Lute"                  | 5
   mill          | "M"         | "The Mill in the Wind"      | 6
   anchor        | "N"         | "The Navigator's Anchor"    | 6
+  owl           | "O"         | "The Owl and the Moon"      | 5
+  peacock       | "P"         | "The Peacock"               | 6
+  crown         | "Q"         | "The Queen's Crown"         | 6
+  snail         | "S"         | "The Snail"                 | 8
+  tent          | "T"         | "The Tent at the Tourney"   | 6
+  unicorn       | "U"         | "The Unicorn"               | 8
 }
 
 pub fn Folio.next(self) -> Folio? { Folio.all.get(Int(self) + 1) }
@@ -56,6 +68,12 @@ pub fn Folio.leaf(self) -> Leaf {
     :lute => lute.leaf()
     :mill => mill.leaf()
     :anchor => anchor.leaf()
+    :owl => owl.leaf()
+    :peacock => peacock.leaf()
+    :crown => crown.leaf()
+    :snail => snail.leaf()
+    :tent => tent.leaf()
+    :unicorn => unicorn.leaf()
   }
 }
 

@@ -4,6 +4,7 @@ import ./game { Course }
 import ./grid { Spot }
 import ./hare { Hare, Side }
 import ./parchment { Layer }
+import ./refuge { is_free }
 import ./samples { block, page_of }
 
 const floor = [block(0, 300, 540, 310)]
@@ -151,7 +152,6 @@ fn glimpse_of(game: Game) -> Glimpse {
   Glimpse { place, route_size: game.trail.size, colors: game.gathered, skids }
 }
 
-// Undo would move a hare that had stood in a cramped place, but these keys never put it in one.
 test "on any leaf, Undo goes back to a moment that the run really had" {
   set_time_limit(120s)
   var rng = random.new(each(0..5)), history = History(), game = each(Folio.all).leaf().new_game()
@@ -167,8 +167,19 @@ test "on any leaf, Undo goes back to a moment that the run really had" {
     if not history.can_undo() or rng.chance(0.8) { continue }
     route = copy game.trail
     history.take_back(edit game)
-    while moments.last() is some(moment) and moment != glimpse_of(game) { _ = moments.pop() }
-    expect not moments.is_empty() and game.trail == route[..game.trail.size].list()
+
+    // A hare that had stood in a cramped place is moved out of it, and its route may follow.
+    footing = game.last_footing
+    is_moved = game.hare.place != footing.place
+    expect is_moved != is_free(game.page, footing.place)
+    var back = glimpse_of(game)
+    if is_moved {
+      back = Glimpse { ..back, place: footing.place, route_size: footing.trail_size }
+    }
+
+    while moments.last() is some(moment) and moment != back { _ = moments.pop() }
+    expect not moments.is_empty() and game.trail[..back.route_size] == route[..back.route_size]
+    moments.push(glimpse_of(game))
     undone += 1
   }
 

@@ -51,11 +51,34 @@ fn written_route(folio: Folio) -> Str {
       >10 >^6 >v <39 >v >6 >v <^ >2 ^ >^30 >2 >^6 >v <^10 <4 <^7 > >^3 >v >2 <^14 >36
       """
     :mill => """
-      <21 <^5 <v > <^ <2 <^14 > >^5 >5 >^5 <v .8 >^v >5 <^6 >19 >^11 < <v <10 <^34 >v >^3 >v >^27
+      <29 ^2 >v >3 <^6 <7 >^22 >17 ^ >v .5 >^v <7 >^9 >v <^6 <2 <^2 <3 <^32 >v >^2 <v >31
       """
     :anchor => """
       >11 >v >4 >v >3 <^12 > ^3 >15 >^ >v >9 ^2 >^v <6 >^11 >2 >^2 > >^2 >v >22 <5 <^v <4 > >^ <21
       <^5 < >^16 > <^18
+      """
+    :owl => """
+      <^16 > >^26 <^4 . >2 >v >3 >^5 <13 >16 <^5 .2 <3 <^v ^7 <13 <^3 < >^ <^11 ^2 <2 <^4 <^v >^10
+      <3 <^ <v <4 ^3 >17 >^v >25 <4 <^ >2 <^40
+      """
+    :peacock => """
+      >2 <^ . <^5 >^ <43 >^7 <^9 > >^2 <^ <v >5 >^v >^24 <2 ^ <^v <^3 >^ <^3 >3 >^ >v >6 <^3 .2
+      >^5 . >^v >10 >^8 <9 <^21 >2 >v >18 >^28 <4 >3 <^24
+      """
+    :crown => """
+      <14 >^v > ^2 >v >29 >^v >9 >^v <12 <^4 > >^8 > <^3 > <v >6 >^v <5 <^5 . <^39 >4 >^36 >2
+      """
+    :snail => """
+      >^46 . <4 >^v <12 >^ <v <4 >^ >v >4 >^3 >v >9 <^2 <v <8 <^ >^ > >^12 <4 >4 <^12 >3 <3 <^4 <v
+      <15 >v >^ <v <12
+      """
+    :tent => """
+      <22 >v >3 <2 ^5 >2 <^ < >^2 >2 <^5 <v <3 > >^4 > >^5 >3 <^2 <v .5 <^2 >v >5 <^7 <3 <^13 <
+      <^9 >v >^2 >v >7 >^16 >8 >^3 < >^13 <4 >4 <^11 <9 <^15
+      """
+    :unicorn => """
+      <8 <^2 <v <9 .2 >v .2 >2 >^v .3 >^3 > >^3 <v >^7 > <^ >v <5 >^3 <v <4 >^6 <19 >42 >v >^ >2
+      <14 <^20 <2 <^3 < <^6 > >^7 > ^3 >9 >v >2 >^17
       """
   }
 }

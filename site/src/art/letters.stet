@@ -6,6 +6,8 @@ const thin_stem = "v2 q-4,0 -4,5 v28 q0,5 4,5 v2 h-11 v-2 q4,0 4,-5 v-28 q0,-5 -
 
 const round_back = "M50,15 q-10,-7 -21,-3 q-17,6 -17,20 q0,14 17,20 q11,4 21,-3 v-3 q-10,7 -19,3 q-9,-5 -9,-17 q0,-12 9,-17 q9,-4 19,3 z"
 
+const round_ring = "M32,10.5 a20,21.5 0 1 0 0.01,0 z M32,13.5 a10.5,18.5 0 1 1 -0.01,0 z"
+
 // The parts of each letter, as SVG paths.
 pub fn letter_parts(folio: Folio) -> List<Text> {
   match folio {
@@ -70,6 +72,27 @@ pub fn letter_parts(folio: Folio) -> List<Text> {
       "M22,11 {thin_stem}",
       "M54,11 v2 q-4,0 -4,5 v35 h-3 v-35 q0,-5 -4,-5 v-2 z",
       "M12,11 h11 l27,33 v9 h-3 z",
+    ]
+    :owl => [
+      round_ring,
+    ]
+    :peacock => [
+      "M31,11 {stem}",
+      "M25,11 h9 q19,0 19,12.5 q0,12.5 -19,12.5 h-9 v-3 h7 q11,0 11,-9.5 q0,-9.5 -11,-9.5 h-7 z",
+    ]
+    :crown => [
+      round_ring,
+      "M24,44 q8,-6 14,2 q7,9 17,5 q-2,6 -9,6 q-7,0 -12,-7 q-4,-6 -10,-6 z",
+    ]
+    :snail => [
+      "M47,11 h2.5 v13 h-2 q-3,-10 -14,-10 q-9,0 -9,6 q0,5 10,7.5 q16,4 16,14 q0,12 -18,12 q-8,0 -14,-4 l-1.5,3.5 h-2.5 v-15 h2 q4,12.5 16,12.5 q10,0 10,-6.5 q0,-5 -11,-8 q-15,-4 -15,-13 q0,-12 17,-12 q7,0 12,3.5 z",
+    ]
+    :tent => [
+      "M40.5,11 {stem}",
+      "M11,11 h42 v14 h-2 q-1,-11 -10,-11 h-18 q-9,0 -10,11 h-2 z",
+    ]
+    :unicorn => [
+      "M11,11 h17 v2 q-4,0 -4,5 v20 q0,12 11,12 q11,0 11,-12 v-20 q0,-5 -5,-5 v-2 h13 v2 q-5,0 -5,5 v20 q0,16 -16,16 q-18,0 -18,-16 v-20 q0,-5 -4,-5 z",
     ]
   }
 }

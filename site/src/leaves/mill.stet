@@ -45,7 +45,7 @@ pub fn leaf() -> Leaf {
     middle: columns(spaced(40.0, 54.0, 7) + [490.0], 14.0, 78.0, edit rng)
       + columns(spaced(88.0, 76.0, 6), 170.0, 326.0, edit rng),
     oldest: drawn(marks, edit rng),
-    patches: worn_twice(at(196.0, 52.0), 40.0, 30.0)
+    patches: worn_twice(at(252.0, 40.0), 48.0, 30.0)
       + worn_once(at(164.0, 206.0), 60.0, 30.0),
   }
 }
