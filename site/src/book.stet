@@ -21,6 +21,11 @@ import ./leaves/crown
 import ./leaves/snail
 import ./leaves/tent
 import ./leaves/unicorn
+import ./leaves/viaduct
+import ./leaves/well
+import ./leaves/swords
+import ./leaves/bow
+import ./leaves/ziggurat
 import ./pen { Stroke, at }
 import ./script { Track }
 
@@ -47,6 +52,11 @@ pub table Folio | letter: Str | title: Str                  | par: Int {
   snail         | "S"         | "The Snail"                 | 8
   tent          | "T"         | "The Tent at the Tourney"   | 6
   unicorn       | "U"         | "The Unicorn"               | 8
+  viaduct       | "V"         | "The Viaduct"               | 7
+  well          | "W"         | "The Well"                  | 9
+  swords        | "X"         | "The Crossed Swords"        | 9
+  bow           | "Y"         | "The Yeoman's Bow"          | 10
+  ziggurat      | "Z"         | "The Ziggurat"              | 10
 }
 
 pub fn Folio.next(self) -> Folio? { Folio.all.get(Int(self) + 1) }
@@ -74,6 +84,11 @@ pub fn Folio.leaf(self) -> Leaf {
     :snail => snail.leaf()
     :tent => tent.leaf()
     :unicorn => unicorn.leaf()
+    :viaduct => viaduct.leaf()
+    :well => well.leaf()
+    :swords => swords.leaf()
+    :bow => bow.leaf()
+    :ziggurat => ziggurat.leaf()
   }
 }
 

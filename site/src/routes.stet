@@ -77,8 +77,29 @@ fn written_route(folio: Folio) -> Str {
       <^9 >v >^2 >v >7 >^16 >8 >^3 < >^13 <4 >4 <^11 <9 <^15
       """
     :unicorn => """
-      <8 <^2 <v <9 .2 >v .2 >2 >^v .3 >^3 > >^3 <v >^7 > <^ >v <5 >^3 <v <4 >^6 <19 >42 >v >^ >2
-      <14 <^20 <2 <^3 < <^6 > >^7 > ^3 >9 >v >2 >^17
+      <8 <^2 <v <9 >2 >v >4 <v >^10 > >^3 <v >^6 > <^ >v <4 >^3 <v <4 >^5 <20 >39 >v >^ >2 <14
+      <^20 < <^5 <2 <^4 > >^6 <2 >^12 >v >^20
+      """
+    :viaduct => """
+      >^14 <^4 >^17 <^3 >7 <^2 <2 <^14 <12 <^16 <22 >^3 <^ > >v <5 <^ >4 >^ >v >4 >^24 <3 <^ >^6
+      <^4 . ^ >9 >^3 <v .8 ^ >^ . > <v <6 >^3 >3 >^ .2 >3 >^3 <3 <^6 <6 >^2 >^v >4 >v <^16 <v ^3
+      <21 >6 >^12 >7 >^4 >8 >^2 >2 >^2 >3 >^ <4 <^3 <4 <^3 > >^2
+      """
+    :well => """
+      >20 >v >^4 >4 ^2 >v <7 >^v <19 ^2 >v <5 >^ v >8 < <^17 >^45 <4 <v <28 >v >^6 >5 <^16 >10 <^v
+      .8 <^ <v .2 >^2
+      """
+    :swords => """
+      <6 <^28 >16 >v >^ >4 >^ >v >8 >^v >12 <^ >v >4 <^3 >v > <^2 .3 >^2 < <^2 >6 <12 .3 <29 >v
+      >^19 <v >^5 >4 <^5 <2 <^12 <4 ^ <4 <^5 >v .8 >^v <4 <^3
+      """
+    :bow => """
+      >^29 <4 ^ <3 <v <8 <^5 <6 <^2 <^v <^4 > >^2 < <^v .6 <^17 .2 <8 <^v <^10 >3 >^v >5 <^3 . >^v
+      >5 >^19 <5 >3 >^5 >v >7 <18 <^5 < >^4 >v <3 >37 <^ >v .5 >^v <5 ^2
+      """
+    :ziggurat => """
+      <^2 <v <8 ^2 >v >4 <^3 <v <^9 <7 <^4 <v <4 <^2 .2 >2 >^ <^5 >4 >^5 >v <14 <^9 > >^2 <3 <^16
+      >4 >v <^ >v <8 >6 >v >8 >v <5 ^4 >17 >^5 < >^5 >2 >^ >v >6 >^3
       """
   }
 }

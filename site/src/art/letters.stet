@@ -94,5 +94,29 @@ pub fn letter_parts(folio: Folio) -> List<Text> {
     :unicorn => [
       "M11,11 h17 v2 q-4,0 -4,5 v20 q0,12 11,12 q11,0 11,-12 v-20 q0,-5 -5,-5 v-2 h13 v2 q-5,0 -5,5 v20 q0,16 -16,16 q-18,0 -18,-16 v-20 q0,-5 -4,-5 z",
     ]
+    :viaduct => [
+      "M9,11 h18 v2 q-5,0 -3,5 l10,25 l-2,10 h-2 l-15,-35 q-2,-5 -6,-5 z",
+      "M31,50 l13,-32 q2,-5 -4,-5 v-2 h15 v2 q-5,0 -7.5,5 l-14.5,35 h-2 z",
+    ]
+    :well => [
+      "M8,11 h15 v2 q-4,0 -3,5 l6,24 l-3,11 h-2 l-9,-35 q-1,-5 -4,-5 z",
+      "M22,50 l9,-33 l2,3 l-9,33 z",
+      "M28,11 h8 l8,31 l-3,11 h-2 z",
+      "M40,50 l8,-32 q1,-5 -4,-5 v-2 h12 v2 q-4,0 -5,5 l-9,35 z",
+    ]
+    :swords => [
+      "M10,11 h18 v2 q-4,0 -1,4 l20,29 q3,5 7,5 v2 h-19 v-2 q5,0 2,-4 l-20,-29 q-3,-5 -7,-5 z",
+      "M40,11 h13 v2 q-4,0 -7,4 l-24,30 q-3,4 3,4 v2 h-15 v-2 q5,0 8,-4 l24,-30 q3,-4 -2,-4 z",
+    ]
+    :bow => [
+      "M9,11 h18 v2 q-5,0 -2,5 l11,17 l-8,3 l-13,-20 q-3,-5 -6,-5 z",
+      "M32,35 l11,-17 q3,-5 -3,-5 v-2 h15 v2 q-5,0 -8,5 l-12,19 z",
+      "M27.5,34 h9 v12 q0,5 5,5 v2 h-19 v-2 q5,0 5,-5 z",
+    ]
+    :ziggurat => [
+      "M14,11 h33 v3 h-20 q-10,0 -11,10 h-2 z",
+      "M40,11 h11 v2 l-27,40 h-11 v-2 z",
+      "M18,53 h33 v-15 h-2 q-1,12 -12,12 h-19 z",
+    ]
   }
 }
