@@ -222,6 +222,7 @@ dialog.contents { width: min(100vw - 1.5rem, 56rem); max-width: none }
   display: flex;
   gap: 0.6rem;
   align-items: center;
+  justify-content: start;
   width: 100%;
   padding: 0.3rem;
   border: 1px solid transparent;

@@ -27,6 +27,14 @@ with served_site() as site, Browser(site) as game:
         game.press("z", "KeyZ")
         game.expect(".tally", "1 skid")
 
+    # G calls the guide on a Russian keyboard and on Colemak.
+    for key, code in [("п", "KeyG"), ("g", "KeyT")]:
+        game.press(key, code)
+        game.expect(".guide-bar button", "Back to my run")
+        game.press("Escape", "Escape")
+        game.expect(".guide-bar button", "")
+        game.expect(".tally", "1 skid")
+
     # The French 2 needs no Shift.
     game.press("é", "Digit2")
     game.expect(".advice", RED_COLUMNS)

@@ -127,3 +127,33 @@ test "the first four leaves have every stroke and patch that they had before the
   expect Folio.all[..4].map(folio => fingerprint(folio.leaf()))
     == [2193448048, 1137231272, 4035897907, 1137262140]
 }
+
+test "the leaves turn from H, A, R and E through the rest of the alphabet, and end at Z" {
+  var letters = "", open: Folio? = Folio.all[0]
+  while open is some(folio) {
+    letters.add(folio.letter)
+    open = folio.next()
+  }
+
+  expect letters == "HAREBCDFGIJKLMNOPQSTUVWXYZ"
+}
+
+test "the new pars run from 3 to 10, and none is lower than those of the first few" {
+  pars = Folio.all[4..].map(folio => folio.par)
+  expect pars.min() == 3 and pars.max() == 10
+  expect pars[4..].all(par => pars[..4].all(early => early < par))
+}
+
+// A shift or a mirror would keep how far each color and the initial are from the start.
+test "no two leaves have the same start, or their colors and initial at the same distances" {
+  set_time_limit(120s)
+  courses = Folio.all.map(folio => folio.leaf().course)
+  expect Set.of(courses.map(course => course.home)).size == 26
+  distances = courses.map(course => {
+    (course.pieces.list() + [course.initial.center()]).map(spot => {
+      ((spot.x - course.home.x).abs(), (spot.y - course.home.y).abs())
+    })
+  })
+
+  expect Set.of(distances).size == 26
+}

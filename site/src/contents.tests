@@ -1,7 +1,8 @@
-import test_tabs { BrowserTab, becomes_true, css, role, wait }
+import test_tabs { BrowserTab, becomes_true, css, open_blank_tab, role, wait }
 import ./open_leaf { is_guided, wait_for_stop }
+import ./packing { unpack }
 import ./play { choose, hold_key, open_small, press_keys, reopen, shown_advice, shown_tally, skid }
-import ./routes { route, steps_of }
+import ./routes { play_steps, route, steps_of }
 
 with test_tabs
 
@@ -11,6 +12,49 @@ pub fn standing(tab: BrowserTab, folio: Folio) -> Text {
   words = tab.texts(css("#leaf-{folio.name} small")).join("")
   tab.press("escape")
   words
+}
+
+test "in a new browser all 26 leaves are listed in order, and none is won or under way" {
+  tab = open_small()
+  tab.click("Contents")
+  expect tab.texts(css(".contents .letter")).join("") == "HAREBCDFGIJKLMNOPQSTUVWXYZ"
+  titles = tab.texts(css(".contents b"))
+  expect titles == Folio.all.map(folio => Text(folio.title)) and Set.of(titles).size == 26
+  notes = tab.texts(css(".contents small"))
+  expect notes[..4] == ["Par 6", "Par 4", "Par 9", "Par 4"]
+  expect notes == Folio.all.map(folio => "Par {folio.par}")
+}
+
+test "on a phone 320 pixels wide, Z can be reached and chosen, and nothing scrolls sideways" {
+  set_time_limit(120s)
+  tab = open_blank_tab()
+  tab.add_touch_screen()
+  tab.resize(320, 568)
+  tab.set_frame_rate(10)
+  tab.visit("/")
+  tab.tap("Contents")
+  wait(500ms)
+  expect not tab.overflows_horizontally(css("html, dialog, dialog ol, button"))
+  tab.tap(css("#leaf-ziggurat"))
+  expect tab.texts(css("#leaf-title")) == ["The Ziggurat"]
+  expect not tab.overflows_horizontally(css("html"))
+}
+
+// The game wrote this when it had four leaves.
+const older_run: [u8] = embed "golden/labyrinth.run"
+
+test "a picture and a run that were stored before there were 26 leaves are still there" {
+  set_time_limit(120s)
+  tab = open_small()
+  tab.store_file("picture/900/orchard/14", "old picture".bytes)
+  tab.store_file("run/labyrinth", older_run)
+  tab.store_file("run/open-leaf", "labyrinth".bytes)
+  reopen(tab)
+  expect tab.texts(css("#leaf-title")) == ["The Labyrinth"] and shown_tally(tab) == "2 skids"
+  expect standing(tab, :orchard) == "Par 9 · won in 14 skids"
+  expect standing(tab, :labyrinth) == "Par 4 · under way"
+  expect unpack(:labyrinth, older_run)
+    == play_steps(:labyrinth, steps_of("<8 v .20 ^ v .30"), _ => {}).snapshot()
 }
 
 test "a leaf shows its fewest skids and that it's under way, whichever leaf the game opens on" {

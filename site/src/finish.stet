@@ -46,7 +46,7 @@ action close(next: Folio? = none) {
 pub view FinishDialog() {
   picture = @shown else return
   is_last = Folio.all.all(folio => album.has_won(folio))
-  title = if is_last { "H, A, R, E: every initial is painted" } else { "The initial is painted" }
+  title = if is_last { "From A to Z, every initial is painted" } else { "The initial is painted" }
   fate = if album.is_stored(picture.label) {
     "The page is kept in your album."
   } else {

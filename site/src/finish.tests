@@ -1,5 +1,7 @@
 import test_tabs { BrowserTab, becomes_true, css, role, wait }
-import ./play { choose, hold_key, open_game, press_keys, shown_advice, shown_tally, won_letters }
+import ./play {
+  open_leaf, choose, hold_key, open_game, press_keys, shown_advice, shown_tally, won_letters,
+}
 import ./routes { Step, route }
 
 test "winning shows the worn page, which can be downloaded, and leads to the next leaf"
@@ -109,4 +111,27 @@ test "every win can be downloaded from the album, whichever of them the browser 
   tab.click("Yes, throw it away")
   expect becomes_true(2s, () => tab.count(css(".gallery li")) == 1)
   expect tab.has_text(css(".gallery li"), caption_at_par(:labyrinth))
+}
+
+fn store_pictures(tab: BrowserTab, folios: [Folio]) {
+  for folio in folios {
+    tab.store_file("picture/{Int(folio)}/{folio.name}/20", "picture".bytes)
+  }
+}
+
+test "the closing title comes with the win that completes all 26, on whichever leaf"
+    with test_tabs {
+  set_time_limit(120s)
+  others = Folio.all.filter(folio => folio != :compasses)
+  (won, title) = each(
+    ([Folio.wheel, :orchard, :labyrinth].list(), "The initial is painted"),
+    (others[..24].list(), "The initial is painted"),
+    (others, "From A to Z, every initial is painted"),
+  )
+
+  tab = open_leaf(:compasses)
+  press_keys(tab, route(:compasses))
+  store_pictures(tab, won)
+  wait(3s)
+  expect tab.texts(css(".framed h2")) == [title]
 }

@@ -44,12 +44,16 @@ fn expect_to_fit_every_window(tab: BrowserTab) {
   }
 }
 
-test "every button of the page and the album is whole at any width from 320 up" {
+test "every button of the page, the contents and the album is whole at any width from 320 up" {
   set_time_limit(120s)
   tab = open_window(has_touch: each(false, true))
   for i in 1..=10 { tab.store_file("picture/{i}/wheel/{i}", "picture".bytes) }
   expect becomes_true(2s, () => tab.is_visible("Album (10)"))
   expect_to_fit_every_window(tab)
+  tab.click("Contents")
+  wait(500ms)
+  expect_to_fit_every_window(tab)
+  tab.click("Close")
   for button in ["Album (10)", "The Wheel of the Heavens, in 10 skids", "Throw away"] {
     tab.click(button)
     wait(500ms)

@@ -51,8 +51,11 @@ fn unfilter(rows: [u8], row_size: Int) -> List<u8> {
 }
 
 fn nearest_of(left: Int, above: Int, corner: Int) -> Int {
-  [left, above, corner].min_by(it => (left + above - corner - it).abs())
-    else panic("there are three")
+  to_left = (above - corner).abs()
+  to_above = (left - corner).abs()
+  to_corner = (left + above - 2 * corner).abs()
+  if to_left <= to_above and to_left <= to_corner { return left }
+  if to_above <= to_corner { above } else { corner }
 }
 
 // A Huffman code: how many codes there are of each length, and the symbols in their codes' order.

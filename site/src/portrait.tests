@@ -68,6 +68,11 @@ test "the kept picture has the worn page, the whole route, the painted initial a
   press_keys(tab, route(folio))
   wait(3s)
   tab.click("Download")
+  expect tab.is_visible("Turn the leaf") == (folio.letter != "Z")
+  if folio.next() is some(next) {
+    tab.click("Turn the leaf")
+    expect tab.texts(css("#leaf-title")) == [next.title]
+  }
 
   // What's looked at is the album's copy, which has to outlast a reload.
   tab.reload()
@@ -76,7 +81,7 @@ test "the kept picture has the worn page, the whole route, the painted initial a
   tab.click(css(".gallery li button"))
   tab.click("Download")
   [offered, kept] = tab.downloads() else panic("it was downloaded twice")
-  expect offered == kept
+  expect offered == kept and kept.name == "{folio.title}, in {folio.par} skids.png"
 
   picture = read_png(kept.body)
   expect (picture.width, picture.height) == (1620, 1080)

@@ -62,11 +62,12 @@ fn written_route(folio: Folio) -> Str {
       <3 <^ <v <4 ^3 >17 >^v >25 <4 <^ >2 <^40
       """
     :peacock => """
-      >2 <^ . <^5 >^ <43 >^7 <^9 > >^2 <^ <v >5 >^v >^24 <2 ^ <^v <^3 >^ <^3 >3 >^ >v >6 <^3 .2
-      >^5 . >^v >10 >^8 <9 <^21 >2 >v >18 >^28 <4 >3 <^24
+      >2 <^ . <^6 >^ <^50 > >^2 <^ <v >5 >^v >^24 <2 ^ <^v <^3 >^ <^3 >3 >^ >v >5 <^5 .2 >^4 . >^v
+      >9 >^8 <9 <^21 >2 >v >18 >^28 <4 >3 <^24
       """
     :crown => """
-      <14 >^v > ^2 >v >29 >^v >9 >^v <12 <^4 > >^8 > <^3 > <v >6 >^v <5 <^5 . <^39 >4 >^36 >2
+      <^7 >^4 <4 >^5 <11 <v <6 >^2 <11 >15 >^9 >9 >^3 >^v <^2 >6 <7 >3 >^v >^8 <5 <^3 <2 <^2 < >^2
+      <20 > >^v <7 >^3 >v <19 >7 >^2 .3 <v >31 <^8 < >^2 <19 <^4 < <^18 <3 >^38
       """
     :snail => """
       >^46 . <4 >^v <12 >^ <v <4 >^ >v >4 >^3 >v >9 <^2 <v <8 <^ >^ > >^12 <4 >4 <^12 >3 <3 <^4 <v
@@ -81,9 +82,8 @@ fn written_route(folio: Folio) -> Str {
       <^20 < <^5 <2 <^4 > >^6 <2 >^12 >v >^20
       """
     :viaduct => """
-      >^14 <^4 >^17 <^3 >7 <^2 <2 <^14 <12 <^16 <22 >^3 <^ > >v <5 <^ >4 >^ >v >4 >^24 <3 <^ >^6
-      <^4 . ^ >9 >^3 <v .8 ^ >^ . > <v <6 >^3 >3 >^ .2 >3 >^3 <3 <^6 <6 >^2 >^v >4 >v <^16 <v ^3
-      <21 >6 >^12 >7 >^4 >8 >^2 >2 >^2 >3 >^ <4 <^3 <4 <^3 > >^2
+      >^8 >11 >^2 >4 <3 > <^15 <9 <^25 >3 <^v <3 >3 >v >^9 >10 >^11 >4 >^ >v .8 ^2 . >v > <^ >4 >^
+      <2 <^2 <10 ^2 <v >6 <v <^15 >3 >^v >21
       """
     :well => """
       >20 >v >^4 >4 ^2 >v <7 >^v <19 ^2 >v <5 >^ v >8 < <^17 >^45 <4 <v <28 >v >^6 >5 <^16 >10 <^v

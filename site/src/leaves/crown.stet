@@ -38,7 +38,7 @@ pub fn leaf() -> Leaf {
   var rng = random.new(18)
   Leaf {
     course: Course {
-      home: spot(264, 282),
+      home: spot(290, 282),
       initial: initial_at(440),
       pieces: [spot(34, 47), spot(486, 198), spot(110, 313)],
     },
