@@ -23,11 +23,7 @@ pub fn Guide.new(take fresh: Game, route: [Step]) -> Guide {
   Guide { game: fresh, keys_by_tenth: steps.flat_map(step => List.filled(step.tenths, step.keys)) }
 }
 
-pub fn Guide.is_moving(self) -> Bool {
-  claim result == (@found.is_empty() and not @game.is_won)
-
-  @found.is_empty() and not @game.is_won
-}
+pub fn Guide.is_moving(self) -> Bool { @found.is_empty() and not @game.is_won }
 
 // The keys that it holds for its next tick.
 pub fn Guide.keys(self) -> List<Key> { @keys_at(@ticks) }

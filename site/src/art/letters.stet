@@ -58,10 +58,7 @@ pub fn letter_parts(folio: Folio) -> List<Text> {
       "M23,32 l16,-15 q3,-4 -2,-4 v-2 h15 v2 q-5,0 -9,4 l-20,19 z",
       "M28,30 l7,-4 l13,20 q3,5 6,5 v2 h-18 v-2 q4,0 1,-5 z",
     ]
-    :lute => [
-      "M32,11 {stem}",
-      "M27,53 h24 v-16 h-2 q-1,13 -11,13 h-11 z",
-    ]
+    :lute => ["M32,11 {stem}", "M27,53 h24 v-16 h-2 q-1,13 -11,13 h-11 z"]
     :mill => [
       "M20,11 {thin_stem}",
       "M55,11 {stem}",
@@ -73,24 +70,16 @@ pub fn letter_parts(folio: Folio) -> List<Text> {
       "M54,11 v2 q-4,0 -4,5 v35 h-3 v-35 q0,-5 -4,-5 v-2 z",
       "M12,11 h11 l27,33 v9 h-3 z",
     ]
-    :owl => [
-      round_ring,
-    ]
+    :owl => [round_ring]
     :peacock => [
       "M31,11 {stem}",
       "M25,11 h9 q19,0 19,12.5 q0,12.5 -19,12.5 h-9 v-3 h7 q11,0 11,-9.5 q0,-9.5 -11,-9.5 h-7 z",
     ]
-    :crown => [
-      round_ring,
-      "M24,44 q8,-6 14,2 q7,9 17,5 q-2,6 -9,6 q-7,0 -12,-7 q-4,-6 -10,-6 z",
-    ]
+    :crown => [round_ring, "M24,44 q8,-6 14,2 q7,9 17,5 q-2,6 -9,6 q-7,0 -12,-7 q-4,-6 -10,-6 z"]
     :snail => [
       "M47,11 h2.5 v13 h-2 q-3,-10 -14,-10 q-9,0 -9,6 q0,5 10,7.5 q16,4 16,14 q0,12 -18,12 q-8,0 -14,-4 l-1.5,3.5 h-2.5 v-15 h2 q4,12.5 16,12.5 q10,0 10,-6.5 q0,-5 -11,-8 q-15,-4 -15,-13 q0,-12 17,-12 q7,0 12,3.5 z",
     ]
-    :tent => [
-      "M40.5,11 {stem}",
-      "M11,11 h42 v14 h-2 q-1,-11 -10,-11 h-18 q-9,0 -10,11 h-2 z",
-    ]
+    :tent => ["M40.5,11 {stem}", "M11,11 h42 v14 h-2 q-1,-11 -10,-11 h-18 q-9,0 -10,11 h-2 z"]
     :unicorn => [
       "M11,11 h17 v2 q-4,0 -4,5 v20 q0,12 11,12 q11,0 11,-12 v-20 q0,-5 -5,-5 v-2 h13 v2 q-5,0 -5,5 v20 q0,16 -16,16 q-18,0 -18,-16 v-20 q0,-5 -4,-5 z",
     ]

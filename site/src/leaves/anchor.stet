@@ -44,7 +44,6 @@ pub fn leaf() -> Leaf {
     middle: columns([100.0, 150.0, 200.0, 410.0, 460.0], 14.0, 160.0, edit rng)
       + columns(spaced(84.0, 58.0, 8), 234.0, 326.0, edit rng),
     oldest: drawn(marks, edit rng),
-    patches: worn_twice(at(110.0, 250.0), 48.0, 30.0)
-      + worn_once(at(434.0, 110.0), 76.0, 28.0),
+    patches: worn_twice(at(110.0, 250.0), 48.0, 30.0) + worn_once(at(434.0, 110.0), 76.0, 28.0),
   }
 }

@@ -32,7 +32,8 @@ const marks: List<Mark> = [
   :at("184,172 232,172 280,172", window),
   :scale("166,224 296,224"),
   :suns("70,128"),
-  :fine("~214,66 220,59 226,66 | ~226,66 232,59 238,66 | ~256,44 262,37 268,44 | ~268,44 274,37 280,44"),
+  :fine("~214,66 220,59 226,66 | ~226,66 232,59 238,66"),
+  :fine("~256,44 262,37 268,44 | ~268,44 274,37 280,44"),
   :stars("140,44 486,40 500,170 60,196"),
   :at("90,298 210,298 330,298 450,298", [:sized(0.6, bell)]),
 ]
@@ -52,7 +53,6 @@ pub fn leaf() -> Leaf {
     middle: columns(spaced(126.0, 48.0, 9), 14.0, 134.0, edit rng)
       + columns(spaced(78.0, 48.0, 10), 210.0, 326.0, edit rng),
     oldest: drawn(marks, edit rng),
-    patches: worn_once(at(246.0, 254.0), 90.0, 92.0)
-      + worn_twice(at(440.0, 176.0), 52.0, 104.0),
+    patches: worn_once(at(246.0, 254.0), 90.0, 92.0) + worn_twice(at(440.0, 176.0), 52.0, 104.0),
   }
 }

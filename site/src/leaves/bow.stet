@@ -39,7 +39,6 @@ pub fn leaf() -> Leaf {
     middle: columns([66.0, 110.0, 150.0], 14.0, 76.0, edit rng)
       + columns([160.0, 230.0, 310.0, 380.0], 168.0, 326.0, edit rng),
     oldest: drawn(marks, edit rng),
-    patches: worn_twice(at(140.0, 34.0), 40.0, 24.0)
-      + worn_once(at(230.0, 320.0), 44.0, 24.0),
+    patches: worn_twice(at(140.0, 34.0), 40.0, 24.0) + worn_once(at(230.0, 320.0), 44.0, 24.0),
   }
 }

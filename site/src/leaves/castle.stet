@@ -55,7 +55,6 @@ pub fn leaf() -> Leaf {
     middle: columns(spaced(48.0, 50.0, 8), 14.0, 181.0, edit rng)
       + columns(spaced(70.0, 50.0, 9), 240.0, 326.0, edit rng),
     oldest: drawn(marks, edit rng),
-    patches: worn_once(at(198.0, 102.0), 84.0, 100.0)
-      + worn_twice(at(446.0, 200.0), 76.0, 72.0),
+    patches: worn_once(at(198.0, 102.0), 84.0, 100.0) + worn_twice(at(446.0, 200.0), 76.0, 72.0),
   }
 }

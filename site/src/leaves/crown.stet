@@ -5,10 +5,7 @@ import ../game { Course }
 import ../leaf { Leaf, columns, initial_at, lines, spaced, spot, worn_once, worn_twice }
 import ../pen { at }
 
-const point: List<Mark> = [
-  :shaded("-17,0 -9,-30 0,-76 9,-30 17,0", 90.0),
-  :roundels("0,-85"),
-]
+const point: List<Mark> = [:shaded("-17,0 -9,-30 0,-76 9,-30 17,0", 90.0), :roundels("0,-85")]
 
 const lily: List<Mark> = [
   :shaded("0,8 -4,-4 0,-14 4,-4", 0.0),
@@ -50,7 +47,6 @@ pub fn leaf() -> Leaf {
     middle: columns(spaced(60.0, 58.0, 7), 14.0, 76.0, edit rng)
       + columns([190.0, 230.0, 320.0, 410.0], 174.0, 326.0, edit rng),
     oldest: drawn(marks, edit rng),
-    patches: worn_twice(at(214.0, 50.0), 44.0, 34.0)
-      + worn_once(at(320.0, 196.0), 50.0, 26.0),
+    patches: worn_twice(at(214.0, 50.0), 44.0, 34.0) + worn_once(at(320.0, 196.0), 50.0, 26.0),
   }
 }

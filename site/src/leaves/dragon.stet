@@ -51,7 +51,6 @@ pub fn leaf() -> Leaf {
     middle: columns(spaced(44.0, 46.0, 9), 14.0, 78.0, edit rng)
       + columns(spaced(66.0, 58.0, 8), 148.0, 326.0, edit rng),
     oldest: drawn(marks, edit rng),
-    patches: worn_twice(at(256.0, 106.0), 84.0, 84.0)
-      + worn_once(at(414.0, 250.0), 70.0, 36.0),
+    patches: worn_twice(at(256.0, 106.0), 84.0, 84.0) + worn_once(at(414.0, 250.0), 70.0, 36.0),
   }
 }

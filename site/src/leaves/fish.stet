@@ -43,7 +43,6 @@ pub fn leaf() -> Leaf {
     middle: columns(spaced(116.0, 64.0, 7), 14.0, 192.0, edit rng)
       + columns(spaced(46.0, 56.0, 9), 254.0, 326.0, edit rng),
     oldest: drawn(marks, edit rng),
-    patches: worn_twice(at(156.0, 224.0), 70.0, 70.0)
-      + worn_once(at(436.0, 116.0), 60.0, 34.0),
+    patches: worn_twice(at(156.0, 224.0), 70.0, 70.0) + worn_once(at(436.0, 116.0), 60.0, 34.0),
   }
 }

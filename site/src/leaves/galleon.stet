@@ -46,7 +46,6 @@ pub fn leaf() -> Leaf {
     middle: columns(spaced(70.0, 44.0, 9), 14.0, 86.0, edit rng)
       + columns(spaced(100.0, 70.0, 6), 158.0, 326.0, edit rng),
     oldest: drawn(marks, edit rng),
-    patches: worn_twice(at(184.0, 122.0), 64.0, 80.0)
-      + worn_once(at(380.0, 262.0), 50.0, 30.0),
+    patches: worn_twice(at(184.0, 122.0), 64.0, 80.0) + worn_once(at(380.0, 262.0), 50.0, 30.0),
   }
 }

@@ -11,7 +11,10 @@ const quill: List<Mark> = [
   :shaded("88,0 108,14 150,20 144,8 166,21 210,20 204,9 226,18 262,11 290,0", 35.0),
 ]
 
-const blot: List<Mark> = [:shaded("~0,7 -13,8 -14,-3 -4,-4 2,-11 13,-4 12,7 0,7", 45.0), :dots("19,-6")]
+const blot: List<Mark> = [
+  :shaded("~0,7 -13,8 -14,-3 -4,-4 2,-11 13,-4 12,7 0,7", 45.0),
+  :dots("19,-6"),
+]
 
 const marks: List<Mark> = [
   :at("160,160", [:turned([-28.5], quill)]),
@@ -44,7 +47,6 @@ pub fn leaf() -> Leaf {
     middle: columns(spaced(96.0, 56.0, 7), 14.0, 78.0, edit rng)
       + columns([44.0, 110.0, 214.0, 326.0, 392.0, 440.0], 146.0, 326.0, edit rng),
     oldest: drawn(marks, edit rng),
-    patches: worn_twice(at(330.0, 72.0), 60.0, 40.0)
-      + worn_once(at(112.0, 258.0), 60.0, 30.0),
+    patches: worn_twice(at(330.0, 72.0), 60.0, 40.0) + worn_once(at(112.0, 258.0), 60.0, 30.0),
   }
 }

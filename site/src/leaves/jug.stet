@@ -49,7 +49,6 @@ pub fn leaf() -> Leaf {
     middle: columns(spaced(52.0, 50.0, 4) + spaced(338.0, 50.0, 4), 14.0, 186.0, edit rng)
       + columns(spaced(96.0, 62.0, 7), 254.0, 326.0, edit rng),
     oldest: drawn(marks, edit rng),
-    patches: worn_twice(at(96.0, 214.0), 52.0, 40.0)
-      + worn_once(at(440.0, 108.0), 50.0, 28.0),
+    patches: worn_twice(at(96.0, 214.0), 52.0, 40.0) + worn_once(at(440.0, 108.0), 50.0, 28.0),
   }
 }

@@ -7,13 +7,19 @@ import ../pen { at }
 
 const marks: List<Mark> = [
   :at("92,196", [
-    :turned([-32.0], [
-      :ribbon("@0,0 36,36 12,160 | @0,0 36,36 200,348 | 32,0 250,0"),
-      :roundels("0,0"),
-      :shaded("48,-12 56,-12 56,12 48,12 | 64,-9 70,-9 70,9 64,9", 0.0),
-      :shaded("196,4 196,44 208,44 208,28 218,28 218,44 228,44 228,20 234,20 234,44 244,44 244,4", 0.0),
-      :planets("256,0"),
-    ]),
+    :turned(
+      [-32.0],
+      [
+        :ribbon("@0,0 36,36 12,160 | @0,0 36,36 200,348 | 32,0 250,0"),
+        :roundels("0,0"),
+        :shaded("48,-12 56,-12 56,12 48,12 | 64,-9 70,-9 70,9 64,9", 0.0),
+        :shaded(
+          "196,4 196,44 208,44 208,28 218,28 218,44 228,44 228,20 234,20 234,44 244,44 244,4",
+          0.0,
+        ),
+        :planets("256,0"),
+      ],
+    ),
   ]),
   :at("430,0", [
     :ribbon("@0,110 34,44 180,360"),
@@ -42,7 +48,6 @@ pub fn leaf() -> Leaf {
     middle: columns([48.0, 70.0] + spaced(190.0, 60.0, 6), 14.0, 102.0, edit rng)
       + columns(spaced(128.0, 44.0, 5) + [470.0], 166.0, 326.0, edit rng),
     oldest: drawn(marks, edit rng),
-    patches: worn_twice(at(430.0, 56.0), 60.0, 36.0)
-      + worn_once(at(470.0, 266.0), 50.0, 26.0),
+    patches: worn_twice(at(430.0, 56.0), 60.0, 36.0) + worn_once(at(470.0, 266.0), 50.0, 26.0),
   }
 }

@@ -6,7 +6,9 @@ import ../leaf { Leaf, columns, initial_at, lines, spaced, spot, worn_once, worn
 import ../pen { at }
 
 const lute: List<Mark> = [
-  :ribbon("~104,-13 60,-44 10,-66 -40,-58 | ~-62,-46 -84,-24 -84,24 -62,46 | ~-40,58 10,66 60,44 104,13"),
+  :ribbon(
+    "~104,-13 60,-44 10,-66 -40,-58 | ~-62,-46 -84,-24 -84,24 -62,46 | ~-40,58 10,66 60,44 104,13"
+  ),
   :shaded("100,-10 232,-8 232,8 100,10", 90.0),
   :shaded("230,-9 272,10 268,24 230,9", 25.0),
   :bold("244,-3 248,-13 | 255,2 259,-8 | 266,7 270,-3 | 242,14 238,24 | 254,19 250,29"),
@@ -41,7 +43,6 @@ pub fn leaf() -> Leaf {
     middle: columns(spaced(72.0, 68.0, 6), 14.0, 164.0, edit rng)
       + columns(spaced(60.0, 74.0, 7), 224.0, 326.0, edit rng),
     oldest: drawn(marks, edit rng),
-    patches: worn_twice(at(404.0, 176.0), 50.0, 30.0)
-      + worn_once(at(140.0, 114.0), 56.0, 30.0),
+    patches: worn_twice(at(404.0, 176.0), 50.0, 30.0) + worn_once(at(140.0, 114.0), 56.0, 30.0),
   }
 }

@@ -24,7 +24,8 @@ const marks: List<Mark> = [
     :shaded("~-8,134 -8,112 0,104 8,112 8,134", 90.0),
   ]),
   :scale("~40,232 80,222 124,230 | ~270,232 330,220 380,222 | ~410,226 450,234 500,226"),
-  :fine("~330,100 380,92 420,104 446,92 440,80 428,86 | ~340,126 400,120 450,132 480,122 474,110 462,116"),
+  :fine("~330,100 380,92 420,104 446,92 440,80 428,86"),
+  :fine("~340,126 400,120 450,132 480,122 474,110 462,116"),
   :suns("50,60"),
   :stars("330,40 500,170"),
   :at("70,318 170,318 370,318 470,318", sheaf),
@@ -45,7 +46,6 @@ pub fn leaf() -> Leaf {
     middle: columns(spaced(40.0, 54.0, 7) + [490.0], 14.0, 78.0, edit rng)
       + columns(spaced(88.0, 76.0, 6), 170.0, 326.0, edit rng),
     oldest: drawn(marks, edit rng),
-    patches: worn_twice(at(252.0, 40.0), 48.0, 30.0)
-      + worn_once(at(164.0, 206.0), 60.0, 30.0),
+    patches: worn_twice(at(252.0, 40.0), 48.0, 30.0) + worn_once(at(164.0, 206.0), 60.0, 30.0),
   }
 }

@@ -48,7 +48,6 @@ pub fn leaf() -> Leaf {
     middle: columns(spaced(130.0, 72.0, 6), 14.0, 78.0, edit rng)
       + columns(spaced(80.0, 90.0, 5), 180.0, 326.0, edit rng),
     oldest: drawn(marks, edit rng),
-    patches: worn_twice(at(350.0, 62.0), 76.0, 30.0)
-      + worn_once(at(170.0, 196.0), 54.0, 26.0),
+    patches: worn_twice(at(350.0, 62.0), 76.0, 30.0) + worn_once(at(170.0, 196.0), 54.0, 26.0),
   }
 }

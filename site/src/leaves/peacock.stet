@@ -40,7 +40,6 @@ pub fn leaf() -> Leaf {
     middle: columns([110.0, 166.0, 300.0, 356.0, 412.0], 14.0, 172.0, edit rng)
       + columns(spaced(66.0, 82.0, 6), 260.0, 326.0, edit rng),
     oldest: drawn(marks, edit rng),
-    patches: worn_twice(at(236.0, 284.0), 52.0, 30.0)
-      + worn_once(at(356.0, 52.0), 60.0, 30.0),
+    patches: worn_twice(at(236.0, 284.0), 52.0, 30.0) + worn_once(at(356.0, 52.0), 60.0, 30.0),
   }
 }

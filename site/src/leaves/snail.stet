@@ -11,10 +11,8 @@ const marks: List<Mark> = [
   :ribbon("@222,236 84,80 128,252 | @222,236 84,80 272,400"),
   :ribbon("@228,238 50,48 112,330 | @228,238 50,48 4,76"),
   :scale("@226,240 20,18 130,400"),
-  :shaded(
-    "~86,324 150,312 206,318 206,326 86,324 | ~238,318 310,308 352,282 358,244 386,232 402,254 388,300 340,326 238,326 238,318",
-    20.0,
-  ),
+  :shaded("~86,324 150,312 206,318 206,326 86,324", 20.0),
+  :shaded("~238,318 310,308 352,282 358,244 386,232 402,254 388,300 340,326 238,326 238,318", 20.0),
   :bold("~372,236 366,212 354,196 | ~390,238 402,214 418,200"),
   :planets("352,192 422,196"),
   :fine("~470,326 468,296 456,274 | ~476,326 478,290 488,262 | ~482,326 490,306 504,294"),
@@ -37,7 +35,6 @@ pub fn leaf() -> Leaf {
     middle: columns([126.0, 240.0, 446.0], 14.0, 174.0, edit rng)
       + columns(spaced(76.0, 66.0, 7), 262.0, 326.0, edit rng),
     oldest: drawn(marks, edit rng),
-    patches: worn_twice(at(372.0, 290.0), 50.0, 30.0)
-      + worn_once(at(446.0, 40.0), 44.0, 26.0),
+    patches: worn_twice(at(372.0, 290.0), 50.0, 30.0) + worn_once(at(446.0, 40.0), 44.0, 26.0),
   }
 }

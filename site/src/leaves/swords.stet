@@ -42,7 +42,6 @@ pub fn leaf() -> Leaf {
     middle: columns([118.0, 440.0, 480.0], 14.0, 76.0, edit rng)
       + columns([110.0, 170.0, 370.0, 430.0], 172.0, 326.0, edit rng),
     oldest: drawn(marks, edit rng),
-    patches: worn_twice(at(366.0, 34.0), 44.0, 26.0)
-      + worn_once(at(440.0, 40.0), 36.0, 24.0),
+    patches: worn_twice(at(366.0, 34.0), 44.0, 26.0) + worn_once(at(440.0, 40.0), 36.0, 24.0),
   }
 }

@@ -48,7 +48,6 @@ pub fn leaf() -> Leaf {
     middle: columns([70.0, 214.0, 430.0, 480.0], 14.0, 76.0, edit rng)
       + columns(spaced(124.0, 96.0, 4), 164.0, 326.0, edit rng),
     oldest: drawn(marks, edit rng),
-    patches: worn_twice(at(330.0, 186.0), 52.0, 30.0)
-      + worn_once(at(480.0, 36.0), 40.0, 24.0),
+    patches: worn_twice(at(330.0, 186.0), 52.0, 30.0) + worn_once(at(480.0, 36.0), 40.0, 24.0),
   }
 }

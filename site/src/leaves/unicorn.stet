@@ -43,7 +43,6 @@ pub fn leaf() -> Leaf {
     middle: columns([60.0, 110.0, 356.0, 410.0], 14.0, 76.0, edit rng)
       + columns(spaced(66.0, 104.0, 5), 176.0, 326.0, edit rng),
     oldest: drawn(marks, edit rng),
-    patches: worn_twice(at(184.0, 58.0), 48.0, 30.0)
-      + worn_once(at(378.0, 198.0), 50.0, 24.0),
+    patches: worn_twice(at(184.0, 58.0), 48.0, 30.0) + worn_once(at(378.0, 198.0), 50.0, 24.0),
   }
 }

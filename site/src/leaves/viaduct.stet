@@ -39,7 +39,6 @@ pub fn leaf() -> Leaf {
     middle: columns([70.0, 150.0, 350.0, 416.0], 14.0, 180.0, edit rng)
       + columns(spaced(96.0, 58.0, 3) + spaced(328.0, 58.0, 3), 264.0, 326.0, edit rng),
     oldest: drawn(marks, edit rng),
-    patches: worn_twice(at(118.0, 44.0), 60.0, 26.0)
-      + worn_once(at(416.0, 40.0), 40.0, 24.0),
+    patches: worn_twice(at(118.0, 44.0), 60.0, 26.0) + worn_once(at(416.0, 40.0), 40.0, 24.0),
   }
 }

@@ -47,7 +47,6 @@ pub fn leaf() -> Leaf {
     middle: columns([66.0, 110.0, 420.0], 14.0, 76.0, edit rng)
       + columns([120.0, 170.0, 370.0, 420.0], 166.0, 326.0, edit rng),
     oldest: drawn(marks, edit rng),
-    patches: worn_twice(at(70.0, 180.0), 40.0, 26.0)
-      + worn_once(at(420.0, 40.0), 36.0, 24.0),
+    patches: worn_twice(at(70.0, 180.0), 40.0, 26.0) + worn_once(at(420.0, 40.0), 36.0, 24.0),
   }
 }

@@ -21,7 +21,8 @@ const marks: List<Mark> = [
       :shaded("128,279 142,279 146,304 128,304 | 170,313 184,313 187,326 170,326", 90.0),
       :dots("20,215 34,215 60,248 74,248 70,282 84,282 98,282 112,282"),
     ]),
-    :fine("-8,208 8,208 | -9,216 9,216 | -9,224 9,224 | -10,232 10,232 | -11,240 11,240 | -12,248 12,248 | -13,256 13,256 | -14,264 14,264"),
+    :fine("-8,208 8,208 | -9,216 9,216 | -9,224 9,224 | -10,232 10,232"),
+    :fine("-11,240 11,240 | -12,248 12,248 | -13,256 13,256 | -14,264 14,264"),
     :fine("-15,272 15,272 | -16,280 16,280 | -17,288 17,288 | -18,296 18,296 | -19,304 19,304"),
     :fine("-20,312 20,312 | -21,320 21,320 | -8,202 -21,320 | 8,202 21,320"),
   ]),
@@ -46,7 +47,6 @@ pub fn leaf() -> Leaf {
     middle: columns([76.0, 116.0, 424.0], 14.0, 204.0, edit rng)
       + columns([160.0, 230.0, 310.0, 380.0], 298.0, 330.0, edit rng),
     oldest: drawn(marks, edit rng),
-    patches: worn_twice(at(270.0, 308.0), 50.0, 26.0)
-      + worn_once(at(116.0, 36.0), 36.0, 22.0),
+    patches: worn_twice(at(270.0, 308.0), 50.0, 26.0) + worn_once(at(116.0, 36.0), 36.0, 22.0),
   }
 }

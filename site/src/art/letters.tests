@@ -1,0 +1,1 @@
+expect Set.of(Folio.all.map(letter_parts)).size == 26
