@@ -35,12 +35,18 @@ It's written in Stet, whose pages are experimental. It has only been tried in Ch
     stet test --scripts # needs Node 22.15 or later, Chromium and Python 3
     stet release        # writes the site to site/dist
 
+## A question for the owner
+
+Should the pars of H, A and R come down? They're still 6, 4 and 9, as the ticket asks, and their
+guides take that many. But the search that found the new leaves' routes wins each of the three in 3
+skids, and book.tests has those routes. So "as few as any hare is known to" is no longer true there.
+
 ## The book
 
 - There are 26 leaves: H, A, R and E, and then the other letters in order. Each has its own title,
   initial, blue figure and way up, and is the same for every player.
-- A leaf's par is the fewest skids in which it's known to have been won. After the first four, pars
-  run from 3 to 10, and the gentlest come first.
+- After the first four, pars run from 3 to 10, and the gentlest come first. Each is the fewest skids
+  that a search of a minute or more found, so it may yet be beaten.
 - "Turn the leaf" follows the book's order, and isn't offered after Z. Once the album has a picture
   of all 26, a win's title is "From A to Z, every initial is painted".
 - Contents lists every leaf with its letter, title and par. It shows the fewest skids among the
@@ -92,7 +98,7 @@ The page is a grid of 540 by 360 spots, and the hare is a square of 11 by 11.
   them, and that a skid begins on both or neither. Hidden ink counts only where a skid, an Undo or
   a reload has to put the hare clear of traps, since ink that can be scraped away makes no cage.
 - That the canvas paints the solid ink is only tested, by reading back samples of each layer's ink
-  and skin. That's done on all four leaves: after skids, a fresh start, each Undo, turning back to a
+  and skin. That's done on all 26 leaves: after skids, a fresh start, each Undo, turning back to a
   worn leaf, and while a layer is studied. The samples leave out skin that's beside ink or in the
   stained margin, and the torn edges of layers are only read on the first leaf. The paint and the
   solid spots come from the same pen strokes, but a hairline is solid for a whole spot's width.
@@ -144,8 +150,24 @@ and in every layer beneath.
 - It's proved that a fresh start adds a step just when the run had a skid or a color, and that
   Undo then brings back the whole run. No tick but a skid's first adds a step, and a win clears them
   all.
-- That it goes on back through 40 steps in order, and that each leaf keeps its own steps, is only
-  tested.
+- It's proved that turning a leaf drops or changes no leaf's run, that the leaf which is closed
+  keeps its steps, and that at most three closed leaves have any.
+- That Undo goes on back through 40 steps in order, and that those three are the latest and get
+  their own steps back, is only tested.
+
+**Watching the guide changes nothing of yours.**
+- It's proved that the open leaf's run and its Undo stay just as they were when a guide begins,
+  plays, goes on or ends, even if it's Undo or Start afresh that ends it.
+- That nothing is stored for it, and that its win makes no picture and wins no leaf, is only tested.
+
+**Every leaf can be won in its par, by pressing the keys that its guide shows.**
+- It's proved that each tick of the guide is a tick of your own game, with the keys that it gives
+  the page to show, and that those change only at every sixth tick. It's also proved that it stops
+  just when it gathers a color or wins, that nothing changes while it's stopped, and that a press
+  does nothing while it's moving.
+- That it wins at par within a minute is tested on each of the 26 leaves, where it always plays
+  alike. Its keys are then pressed as a player's, by the rules alone and in the browser, and win
+  at par too. The keys, coat and dots that the page shows are only read back on the first leaf.
 
 **The worn page is kept as a picture of the route.**
 - It's proved that the route always begins at the hare's start and ends less than 3 steps from the
@@ -153,7 +175,8 @@ and in every layer beneath.
   hare has to be moved out of a trap.
 - The picture is only tested. On each leaf, the album's copy is decoded after a reload, and over
   100,000 of its spots are compared with the worn page. It has to be dotted all along the route and
-  nowhere else, and show the hare and the initial's three colors. Its caption isn't read.
+  nowhere else, and show the hare and the initial's three colors. Its caption and the shape
+  of its letter aren't read.
 - It's proved that the album is only written by the code that keeps a picture and the code that
   throws one away, and that the second is only called after a yes. So storing or reading a run never
   removes or changes a picture. That's by Stet's experimental model of a page.
@@ -164,6 +187,8 @@ and in every layer beneath.
   at rest there, unless that's a trap.
 - It's proved that whatever is stored, the hare that comes back isn't in ink or shut off from its
   start, and that it has 12 spots of room or is at its start.
+- That H, A, R and E have the ink that they had, and that a run from before the other leaves still
+  opens, is only tested.
 - Damage is found by a checksum, which is only tested: on one run that's cut short at every length,
   and has each of its bits changed in turn.
 - When a run is stored is only tested. That covers reloads, two tabs, storage that's full or broken,
@@ -171,8 +196,9 @@ and in every layer beneath.
 
 The other proofs are about the rules' own files, and cover calls that return. That the page calls
 those rules, and shows what they give, is only tested. So are running, jumping and climbing, the
-keys, touch, the layout, the advice, the question before a reload and the rest of the album. The
-sound is played in tests, but nobody has listened to it.
+keys, touch, the layout, the advice, the contents, the question before a reload and the rest of the
+album. The sound is played in tests, but nobody has listened to it. Whether a figure can be known
+from its title was judged by eye.
 
 ## Where the brief was open
 
@@ -193,19 +219,22 @@ other keyboards, or killing the browser.
 
 | | |
 |-|-|
-| The rules | parchment, body, hare, hidden_ink, swath, enclosure, mainland, refuge, game and history |
-| The leaves | pen, script, diagram, leaf and book |
+| The rules | parchment, body, hare, hidden_ink, swath, enclosure, mainland, refuge, game, history, open_leaf and closed_leaves |
+| The leaves | pen, script, diagram, figure, leaf and book, which has the first four. The rest are in leaves/ |
+| The guide | guide plays the keys in routes |
 | The state | session, keyboard, controls, commands and album |
 | Unfinished runs | packing has their bytes, shelf stores them, and keeper says when |
-| The views | app, stage, panel, pad, finish, frame and gallery |
+| The views | app, stage, panel, pad, guide_bar, contents, finish, frame and gallery |
 | The drawing | art/ |
 
-routes.tests has a winning route for each leaf. The rules' tests play them all, and so do the tests
-of the canvas and the picture. A change to the hare's movement or to a leaf's ink needs new routes,
-and a new par in book.stet. It may need new keys in foot.tests and keeper.tests too, and a new
-halfway point in portrait.tests. A change to the colors of ink or skin may need new limits in
-paint.tests.
+routes.stet has a winning route for each leaf. The guide plays them, and so do the tests of the
+rules, the canvas and the picture. A change to the hare's movement or to a leaf's ink needs new
+routes, and a new par in book.stet. The search that found them isn't in this project. Such a change
+may need new keys in book.tests, contents.tests, foot.tests and keeper.tests too, and a new halfway
+point in portrait.tests. A change to the colors of ink or skin may need new limits in paint.tests.
 
-The page uses Stet's look, dialogs, toasts, shortcuts, icons, undo and zoomable. The keys that move
-the hare don't go through widgets/shortcuts, which hears presses but not keys that are held. The
-canvas isn't in extra/zoomable, whose arrow keys and dragging would fight the game's own.
+The page uses Stet's look, dialogs, toasts, shortcuts, list_keys, icons, undo and zoomable. The keys
+that move the hare don't go through widgets/shortcuts, which hears presses but not keys that are
+held. The canvas isn't in extra/zoomable, whose arrow keys and dragging would fight the game's own.
+The contents aren't in extra/data_table, since they're buttons in the book's order, with nothing to
+sort or filter, and flow into columns so that a wide window shows all 26.
