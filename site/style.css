@@ -126,7 +126,8 @@
 .panel button:hover:enabled { background: #372617 }
 .panel button[aria-pressed="true"] { border-color: var(--gold); background: #43301a }
 
-.leaves { justify-content: start; gap: 0.6rem; height: 2.75rem; padding-inline: 0.25rem }
+.leaves { display: flex; gap: 0.3rem }
+.leaves button { flex: auto; gap: 0.5rem; height: 2.75rem; padding-inline: 0.25rem }
 
 .letter {
   flex: none;
@@ -147,7 +148,6 @@
 
 .tools { display: grid; grid-template-columns: auto auto; gap: 0.3rem }
 .tools button { justify-content: space-between; padding-inline: 0.6rem }
-.tools .call-guide { grid-column: span 2 }
 
 .layer {
   gap: 0.75rem;

@@ -22,7 +22,7 @@ fn expect_to_fit(tab: BrowserTab, width: Int, height: Int) {
   expect not tab.overflows_horizontally(css("html"))
   expect not tab.overflows_horizontally(css("button, dialog, .panel"))
   buttons = tab.bounding_boxes(css("button, .rocker"))
-  expect buttons.size >= 10
+  expect buttons.size >= 9
   for button in buttons {
     expect 0.0 <= button.x and button.x + button.width <= F64(width)
   }

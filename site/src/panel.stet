@@ -23,7 +23,7 @@ pub view Panel() {
 
   // Here Space presses the button that has the focus, and doesn't make the hare jump.
   <aside class="panel" on.keydown={if event.key == " " { event.stop_propagation() }}>
-    <Leaves/>
+    <Leaves on.open_album={@shows_album = true}/>
     <section class="layers" aria-labelledby="layers-title">
       <h2 id="layers-title">"Look at one layer"</h2>
       for layer in Layer.all { <LayerButton layer={layer}/> }
@@ -31,9 +31,8 @@ pub view Panel() {
     <div class="tools">
       <Tool command={:take_back} disabled={not session.can_undo}/>
       <Tool command={:start_afresh}/>
-      <Tool command={:guide} class="call-guide"/>
+      <Tool command={:guide}/>
       <Tool command={:toggle_sound} aria-pressed={sound.is_on}/>
-      <button on.click={@shows_album = true}>"Album ({album.pictures.size})"</button>
     </div>
     <Keys/>
   </aside>
@@ -41,13 +40,16 @@ pub view Panel() {
   if session.shows_contents { <Contents/> }
 }
 
-view Leaves() {
+view Leaves(on.open_album) {
   <section aria-labelledby="leaf-title">
     <h2 id="leaf-title">{session.folio.title}</h2>
-    <button class="leaves" aria-label="Contents" on.click={session.show_contents()}>
-      <span class="letter" class.won={album.has_won(session.folio)}>{session.folio.letter}</span>
-      "Contents"
-    </button>
+    <div class="leaves">
+      <button aria-label="Contents" on.click={session.show_contents()}>
+        <span class="letter" class.won={album.has_won(session.folio)}>{session.folio.letter}</span>
+        "Contents"
+      </button>
+      <button on.click={on.open_album()}>"Album ({album.pictures.size})"</button>
+    </div>
   </section>
 }
 
