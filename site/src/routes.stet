@@ -62,8 +62,8 @@ fn written_route(folio: Folio) -> Str {
       <3 <^ <v <4 ^3 >17 >^v >25 <4 <^ >2 <^40
       """
     :peacock => """
-      >2 <^ . <^6 >^ <^50 > >^2 <^ <v >5 >^v >^24 <2 ^ <^v <^3 >^ <^3 >3 >^ >v >5 <^5 .2 >^4 . >^v
-      >9 >^8 <9 <^21 >2 >v >18 >^28 <4 >3 <^24
+      >^2 < <^30 <34 <^2 >5 >^v <5 >^2 >^v >^15 <8 <^4 < >^13 >19 >^ > >v > <8 <^v <^8 >4 <3 >4
+      >^3 <7 <^4 > >^v >3 ^3 > < <^4 >12 <^ >v <3 <^9 <13 <^21 >15
       """
     :crown => """
       <^7 >^4 <4 >^5 <11 <v <6 >^2 <11 >15 >^9 >9 >^3 >^v <^2 >6 <7 >3 >^v >^8 <5 <^3 <2 <^2 < >^2
