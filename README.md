@@ -46,7 +46,7 @@ skids, and book.tests has those routes. So "as few as any hare is known to" is n
 - There are 26 leaves: H, A, R and E, and then the other letters in order. Each has its own title,
   initial, blue figure and way up, and is the same for every player.
 - After the first four, pars run from 3 to 10, and the gentlest come first. Each is the fewest skids
-  that a search of a minute or more found, so it may yet be beaten.
+  that a search found, so it may yet be beaten.
 - "Turn the leaf" follows the book's order, and isn't offered after Z. Once the album has a picture
   of all 26, a win's title is "From A to Z, every initial is painted".
 - Contents lists every leaf with its letter, title and par. It shows the fewest skids among the
