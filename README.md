@@ -14,19 +14,21 @@ There's a leaf for each letter, and a guide to every leaf.
 | ↓ or S | Skid, after a run-up, while climbing, or once in each leap |
 | 1 2 3 | Pause, and look at one layer by itself |
 | Z, R, M | Undo (up to 40 steps), start afresh, sound on or off |
+| B, H | Lay the bookmark, and hop back to it |
 | G, Escape | Watch the guide or let it go on, and go back to your run |
 
-Z, R, M and G go by what a key types, in either case, and such a key never moves the hare. A letter
-of another alphabet counts as the one in its place on a US keyboard. WASD goes by where the keys
-are, and so do the top row's 1, 2 and 3, with or without Shift.
+Z, R, M, G, B and H go by what a key types, in either case, and such a key never runs, jumps or
+skids. A letter of another alphabet counts as the one in its place on a US keyboard. WASD goes by
+where the keys are, and so do the top row's 1, 2 and 3, with or without Shift.
 
 A touch screen gets a rocker for each thumb, and every button is whole in a window from 320 pixels
 wide.
 
 While an unwon run has 12 skids or more, the advice ends with "If there's no way up left, undo or
 start afresh." That goes only by the count. The game doesn't work out whether a way is left. The
-advice is then set smaller, so that nothing moves. The notes on a studied layer and on a skid
-without speed still take its place for a while.
+advice is then set smaller, so that nothing moves. The notes on a studied layer, a skid without
+speed and a bookmark without ink still take its place for a while. After a win, the advice is to
+look at the blue diagrams.
 
 It's written in Stet, whose pages are experimental. It has only been tried in Chromium.
 
@@ -35,18 +37,22 @@ It's written in Stet, whose pages are experimental. It has only been tried in Ch
     stet test --scripts # needs Node 22.15 or later, Chromium and Python 3
     stet release        # writes the site to site/dist
 
-## A question for the owner
+## Questions for the owner
 
-Should the pars of H, A and R come down? They're still 6, 4 and 9, as the ticket asks, and their
-guides take that many. But the search that found the new leaves' routes wins each of the three in 3
-skids, and book.tests has those routes. So "as few as any hare is known to" is no longer true there.
+- Should a fresh start be undoable when the run has a bookmark, but no skid and no color? It isn't,
+  since a bookmark gives Undo no step. For the same reason, the browser doesn't ask before leaving
+  when only a bookmark couldn't be stored.
+- Should "Hop back" be disabled during the guide when there's no bookmark? It's enabled and ends the
+  guide, as Undo does when it has no step.
 
 ## The book
 
 - There are 26 leaves: H, A, R and E, and then the other letters in order. Each has its own title,
   initial, blue figure and way up, and is the same for every player.
 - After the first four, pars run from 3 to 10, and the gentlest come first. Each is the fewest skids
-  that a search found, so it may yet be beaten.
+  that a search found, so it may yet be beaten. H, A and R keep their pars of 6, 4 and 9, though
+  each can be won in 3.
+- A win's verdict says that its skids are par or under par, or else how few it can be done in.
 - "Turn the leaf" follows the book's order, and isn't offered after Z. Once the album has a picture
   of all 26, a win's title is "From A to Z, every initial is painted".
 - Contents lists every leaf with its letter, title and par. It shows the fewest skids among the
@@ -54,6 +60,21 @@ skids, and book.tests has those routes. So "as few as any hare is known to" is n
   guide, waits while the list is open.
 - Every leaf keeps its run. Only the four that were most recently open keep Undo's steps, and the
   open one is one of those four.
+
+## The bookmark
+
+- Bookmark lays a ribbon where the hare stands or runs, or moves it there. In the air, a climb or a
+  skid, the advice says "Stand on ink to lay the bookmark." instead. That lasts three seconds,
+  unless the bookmark is laid, the leaf is won or another note comes first.
+- "Hop back" puts the hare at rest at the ribbon, whatever it was doing. If a skid has since put ink
+  there, or the place is a trap, the hare goes to the nearest free place, as after an Undo. If the
+  ground has been scraped away, it falls. The ribbon stays where it was laid.
+- Neither scrapes, counts a skid, loses a color, gives Undo a step or makes a leaf "under way". A
+  color that was gathered in the leap before a hop is kept, even by a reload.
+- The dotted route breaks off at a hop. The ribbon isn't solid, and isn't in the picture.
+- The bookmark is part of the run. A fresh start clears it, Undo puts it back as it was, and each
+  leaf keeps its own.
+- Both end a look at a layer, and then act. After a win they're disabled, and don't end a look.
 
 ## The guide
 
@@ -64,9 +85,9 @@ skids, and book.tests has those routes. So "as few as any hare is known to" is n
   the colors are the guide's, and a narrow window follows it.
 - It stops at each color until Guide is pressed again, and at the initial, where a press ends it. A
   press while it's moving does nothing.
-- Escape, "Back to my run", Undo and Start afresh each end it, and do nothing else. Moving, looking
-  at a layer or choosing a leaf ends it, and then acts as usual. The next guide begins from the
-  start.
+- Escape, "Back to my run", Undo, Start afresh, Bookmark and "Hop back" each end it, and do nothing
+  else. Moving, looking at a layer or choosing a leaf ends it, and then acts as usual. The next
+  guide begins from the start.
 - Watching it changes no run, Undo step, picture or won leaf. If you call it just after a win,
   you've moved on, so the picture goes to the album without its dialog.
 
@@ -74,7 +95,8 @@ skids, and book.tests has those routes. So "as few as any hare is known to" is n
 
 A run outlasts a reload, a closed tab or a crash.
 - The game opens on the leaf that was last turned to or played on. Each leaf has its worn page,
-  count of skids, colors and route, and the hare at rest where it last stood or skidded.
+  count of skids, colors, bookmark and route, and the hare at rest where it last stood or skidded.
+  The end of a hop counts as standing.
 - The last two seconds may be lost, and so are Undo's steps and any leap, fall or climb that was
   under way. An Undo or a fresh start is remembered, and a leaf that was won opens fresh.
 - With two tabs, each leaf keeps its latest change. A tab that's merely open overwrites nothing. A
