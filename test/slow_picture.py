@@ -38,7 +38,7 @@ with served_site() as site:
                     game.key("keyDown", key, key)
             game.pass_frames(int(word.lstrip("<>^v.") or 1))
 
-        game.expect(".advice", "The initial is painted, and the page remembers the way.")
+        game.expect(".advice", "The initial is painted. Look at the blue diagrams to see what lay beneath.")
         time.sleep(3)
 
     # The run is back, as it was before the last step.

@@ -16,7 +16,7 @@ pub fn advice(game: Game) -> Text {
 pub fn hint(game: Game) -> Text {
   missing = Layer.all.filter(layer => not game.gathered.has(layer))
   if game.is_won {
-    return "The initial is painted, and the page remembers the way."
+    return "The initial is painted. Look at the blue diagrams to see what lay beneath."
   }
 
   if missing.is_empty() {

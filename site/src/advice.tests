@@ -25,7 +25,7 @@ test "the advice teaches the moves, and then points to each piece in turn" {
     "The lapis is 1 skid deep, under its glint.",
     "The lapis lies loose. Go and fetch it.",
     "You have all three colors. Carry them up to the initial.",
-    "The initial is painted, and the page remembers the way.",
+    "The initial is painted. Look at the blue diagrams to see what lay beneath.",
   ]
 }
 
@@ -64,5 +64,5 @@ test "from 12 skids on, whatever the advice is, it ends with a warning until the
 
   var won = after_skids(nearly_won, 12)
   for _ in 0..200 { won.tick(Input { steer: :left }) }
-  expect advice(won) == "The initial is painted, and the page remembers the way."
+  expect advice(won) == "The initial is painted. Look at the blue diagrams to see what lay beneath."
 }

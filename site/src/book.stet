@@ -29,7 +29,7 @@ import ./leaves/ziggurat
 import ./pen { Stroke, at }
 import ./script { Track }
 
-// A leaf's par is the fewest skids in which it's known to have been won.
+// A leaf's par is the number of skids that its guide takes.
 pub table Folio | letter: Str | title: Str                  | par: Int {
   wheel         | "H"         | "The Wheel of the Heavens"  | 6
   compasses     | "A"         | "The Geometer's Proof"      | 4

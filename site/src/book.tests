@@ -158,8 +158,8 @@ test "no two leaves have the same start, or their colors and initial at the same
   expect Set.of(distances).size == 26
 }
 
-// The README asks the owner about these.
-fn shorter_route(folio: Folio) -> Str {
+// The owner knows of these, and has kept the pars.
+pub fn shorter_route(folio: Folio) -> Str {
   match folio {
     :wheel => """
       <^27 >2 >^8 <6 >2 <4 >^31 <3 <^10 >^15 <^3 >2 >^4 <42 <^5 . <4 <^2 < >^23 <7 >3 ^4 >2 >^3

@@ -1,20 +1,22 @@
 import test_tabs { BrowserTab, becomes_true, css, role, wait }
+import ./book { shorter_route }
+import ./contents { standing }
 import ./play {
   open_leaf, choose, hold_key, open_game, press_keys, shown_advice, shown_tally, won_letters,
 }
-import ./routes { Step, route }
+import ./routes { Step, play_steps, route, steps_of }
+import ./stage { enlarge, expect_studied }
 
 test "winning shows the worn page, which can be downloaded, and leads to the next leaf"
     with test_tabs {
   set_time_limit(120s)
   tab = open_game()
   press_keys(tab, route(:wheel))
-  expect shown_advice(tab) == "The initial is painted, and the page remembers the way."
+  expect shown_advice(tab)
+    == "The initial is painted. Look at the blue diagrams to see what lay beneath."
   expect tab.is_disabled("Undo")
   wait(3s)
-  expect tab.is_visible(
-    "It took 6 skids, as few as any hare is known to. The page is kept in your album."
-  )
+  expect tab.is_visible("It took 6 skids, which is par. The page is kept in your album.")
   tab.click("Download")
   expect tab.downloads().map(file => file.name) == ["The Wheel of the Heavens, in 6 skids.png"]
   png = tab.downloads()[0].body
@@ -27,6 +29,33 @@ test "winning shows the worn page, which can be downloaded, and leads to the nex
   expect tab.browser_messages().is_empty()
   expect becomes_true(2s, () => tab.is_visible("Album (1)"))
   expect won_letters(tab) == ["H"]
+}
+
+// It wastes a skid on its last run to the initial.
+fn wheel_in_seven() -> List<Step> {
+  at_par = route(:wheel)
+  at_par[..at_par.size - 1] + steps_of("<5 ^ v .10 <20")
+}
+
+test "a win is judged against par, and then the blue figure can be seen whole" with test_tabs {
+  set_time_limit(3m)
+  (folio, steps, verdict) = each(
+    (Folio.wheel, route(:wheel), "It took 6 skids, which is par."),
+    (Folio.wheel, wheel_in_seven(), "It took 7 skids. It can be done in 6."),
+    (Folio.orchard, steps_of(shorter_route(:orchard)), "It took 3 skids, under par!"),
+  )
+
+  tab = open_leaf(folio)
+  press_keys(tab, steps)
+  expect shown_advice(tab)
+    == "The initial is painted. Look at the blue diagrams to see what lay beneath."
+  wait(3s)
+  expect tab.is_visible("{verdict} The page is kept in your album.")
+  tab.click("Close")
+  expect standing(tab, :orchard).starts_with("Par 9")
+  tab.press("3")
+  enlarge(tab)
+  expect_studied(tab, play_steps(folio, steps, _ => {}), :oldest)
 }
 
 test "a picture that can't be kept is still offered, even to a player who has moved on"

@@ -23,5 +23,5 @@ pub fn Label.caption(self) -> Text { "{@folio.title}, in {@skids.with_noun("skid
 pub fn Label.verdict(self) -> Text {
   took = "It took {@skids.with_noun("skid", "skids")}"
   if @skids > @folio.par { return "{took}. It can be done in {@folio.par}." }
-  if @skids == @folio.par { "{took}, as few as any hare is known to." } else { "{took}, a record!" }
+  if @skids == @folio.par { "{took}, which is par." } else { "{took}, under par!" }
 }

@@ -13,4 +13,6 @@ expect Label.from_key(
 ) is none
 
 expect wheel_in(9).verdict() == "It took 9 skids. It can be done in 6."
-expect wheel_in(5).verdict() == "It took 5 skids, a record!"
+expect wheel_in(7).verdict() == "It took 7 skids. It can be done in 6."
+expect wheel_in(6).verdict() == "It took 6 skids, which is par."
+expect wheel_in(5).verdict() == "It took 5 skids, under par!"

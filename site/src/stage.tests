@@ -199,6 +199,18 @@ test "at a torn edge, each spot is the very color that it has in its own layer" 
   }
 }
 
+// This leaves out the spots under the dotted route of a leaf that's won.
+pub fn expect_studied(tab: BrowserTab, game: Game, layer: Layer) {
+  page = Parchment(game.page.writing, List.filled(spot_count, layer))
+  var spots = plain_spots(page).filter(spot => not is_covered(game, spot))
+  if game.is_won {
+    on_route = route_mask(game)
+    spots.retain(spot => not on_route[spot.index()])
+  }
+
+  expect expect_painted(tab, page, spots, 25) == 2
+}
+
 test "a layer that's studied is painted as it would be solid if it showed everywhere" {
   set_time_limit(5m)
   folio = each(Folio.all)
@@ -208,9 +220,7 @@ test "a layer that's studied is painted as it would be solid if it showed everyw
   for layer in Layer.all {
     tab.press("{layer.depth + 1}")
     wait(100ms)
-    page = Parchment(game.page.writing, List.filled(spot_count, layer))
-    spots = plain_spots(page).filter(spot => not is_covered(game, spot))
-    expect expect_painted(tab, page, spots, 25) == 2
+    expect_studied(tab, game, layer)
   }
 }
 
