@@ -1,7 +1,7 @@
 // One run across a page: the hare, the wear that it leaves, and the pieces that it gathers on the
 // way to the initial.
-import ./body { body_at, is_clear, is_near, size }
-import ./enclosure { has_room, is_refuge, leads_to, rule_shuts_in, steps_apart, walks_to }
+import ./body { body_at, fits, is_clear, is_near, size }
+import ./enclosure { has_room, is_refuge, is_safe, leads_to, rule_shuts_in, steps_apart, walks_to }
 import ./grid { Area, Spot, spot_count, width }
 import ./hare { Hare, Input, moves_alike, show_same_ink }
 import ./mainland { Mainland }
@@ -21,7 +21,8 @@ pub data Course { home: Spot, initial: Area, pieces: [Spot; 3] }
 pub fn Course.piece(self, layer: Layer) -> Spot { @pieces[layer.depth] }
 
 // The latest moment at which the hare stood or skidded: where it was, and how much of the route and
-// of the colors it had by then. Only a skid changes the page, so that's still as it was.
+// of the colors it had by then. The page, the bookmark and the hops only change at such a moment,
+// so they're still as they were.
 pub data Footing { place: Spot, trail_size: Size, gathered_size: Size }
 
 pub type Game {
@@ -31,6 +32,9 @@ pub type Game {
   pub readonly gathered: List<Layer> = [],
   pub readonly is_won: Bool = false,
   pub readonly trail: List<Spot>,
+  // The positions in the trail at which a hop ended. No line leads up to those.
+  pub readonly hops: Set<Int> = Set(),
+  pub readonly bookmark: Spot? = none,
   pub readonly last_footing: Footing,
   mainland: Mainland,
 }
@@ -51,6 +55,8 @@ pub type Game {
   claim @last_footing.place.is_on_page()
   claim @last_footing.trail_size <= @trail.size and @last_footing.gathered_size <= @gathered.size
   claim ends_by(@trail[..@last_footing.trail_size], @last_footing.place)
+  claim every hop in @hops { 0 < hop < @last_footing.trail_size }
+  claim if @bookmark is some(place) { place.is_on_page() }
 
 spec fn ends_by(trail: [Spot], place: Spot) -> Bool {
   trail.last() is some(last) and steps_apart(last, place) < 3
@@ -73,6 +79,7 @@ pub fn Game.new(take page: Parchment, course: Course) -> Game {
   claim identical(result.page, page) and result.course == course
   claim result.hare == Hare(course.home) and result.last_footing == result.footing()
   claim result.trail == [course.home] and result.gathered.is_empty() and not result.is_won
+  claim result.bookmark is none and result.hops.is_empty()
 
   Game {
     mainland: Mainland(page.writing, course.home),
@@ -173,6 +180,7 @@ pub fn Game.tick(edit self, input: Input) {
   claim @gathered[..(old @gathered).size] == old @gathered
   claim @trail == old @trail or @trail == old @trail + [@hare.place]
   claim identical(@course, old @course)
+  claim @bookmark == old @bookmark and identical(@hops, old @hops)
   claim if not old @is_won { @is_won == (@has_every_piece() and @is_at_initial()) }
   claim if old @is_won { identical(self, old self) }
 
@@ -268,6 +276,56 @@ fn Game.footing(self) -> Footing {
   Footing { place: @hare.place, trail_size: @trail.size, gathered_size: @gathered.size }
 }
 
+// Returns whether it's laid, which takes a hare that stands or runs on ink.
+pub fn Game.lay_bookmark(edit self) -> Bool {
+  claim result
+    == old (not @is_won
+      and @hare.stance == :standing
+      and not is_clear(@page, @hare.place.shifted(0, 1)))
+
+  claim identical(self, Game { ..old self, bookmark: @bookmark })
+  claim @bookmark == if result { some(@hare.place) } else { old @bookmark }
+
+  // A hare that has just been put at rest may have nothing under it.
+  if @is_won or @hare.stance != :standing or fits(@page, @hare.place.shifted(0, 1)) { return false }
+  @bookmark = @hare.place
+  true
+}
+
+pub fn Game.can_hop_back(self) -> Bool { @bookmark is not none and not @is_won }
+
+// Returns whether the hare has hopped. A skid may have put ink where the bookmark lies.
+pub fn Game.hop_back(edit self) -> Bool {
+  claim result == old (@bookmark is not none and not @is_won)
+  claim if not result { identical(self, old self) }
+  claim if result and @bookmark is some(mark) {
+    @hare == Hare(@hare.place)
+      and is_refuge(@page, mark, @hare.place, @course.home)
+      and (if is_safe(@page, mark, @course.home) { @hare.place == mark })
+  }
+
+  // Nothing is scraped, counted or lost, and no Undo or reload goes back to before the hop.
+  claim identical(@page, old @page) and @gathered == old @gathered and @is_won == old @is_won
+  claim @bookmark == old @bookmark and @course == old @course
+  claim if result { @last_footing == @footing() }
+
+  // The route breaks off, and goes on from where the hare arrives.
+  claim if result {
+    @trail == old @trail + [@hare.place] and every i: Int {
+      @hops.has(i) == ((old @hops).has(i) or i == (old @trail).size)
+    }
+  }
+
+  if @is_won { return false }
+  mark = @bookmark else return false
+  place = refuge(@page, mark, @mainland)
+  @hare = Hare(place)
+  @hops.add(@trail.size)
+  @trail.push(place)
+  @last_footing = @footing()
+  true
+}
+
 // Takes back the leap, fall or climb that the hare is in, for a player who has taken back a skid.
 pub fn Game.return_to_footing(edit self) {
   require not @is_won
@@ -279,9 +337,9 @@ pub fn Game.return_to_footing(edit self) {
   extend_trail(edit @trail, @hare.place)
 }
 
-// The page with its count of skids is the same, and the colors and the route are as they were at
-// the last footing. The hare is at rest there, or else at the nearest place to it which isn't a
-// trap, and only in that case may the route go on to it.
+// The page with its count of skids is the same, and so is the bookmark. The colors and the route
+// are as they were at the last footing. The hare is at rest there, or else at the nearest place to
+// it which isn't a trap, and only in that case may the route go on to it.
 pub spec fn is_at_footing(before: Game, after: Game) -> Bool {
   identical(after.page, before.page) and rests_at_footing(before, after)
 }
@@ -291,6 +349,8 @@ spec fn rests_at_footing(before: Game, after: Game) -> Bool {
   route = before.trail[..footing.trail_size]
   after.gathered == before.gathered[..footing.gathered_size]
     and (after.trail == route or (place != footing.place and after.trail == route + [place]))
+    and after.hops == before.hops
+    and after.bookmark == before.bookmark
     and after.course == before.course
     and after.last_footing == footing
     and not after.is_won

@@ -1,4 +1,4 @@
-import ./hare { Side }
+import ./hare { Side, Stance }
 import ./samples { block, page_of }
 
 const line = block(0, 200, 540, 210)
@@ -166,4 +166,82 @@ pub fn dropped_at(game: Game, place: Spot) -> Game {
   var dropped = Game { ..game, trail, last_footing: footing }
   dropped.return_to_footing()
   dropped
+}
+
+fn laid_at(x: Int, page: Parchment) -> Game {
+  var game = Game(page, course)
+  while game.hare.place.x < x { game.tick(run_right) }
+  expect game.lay_bookmark() and game.bookmark == game.hare.place
+  game
+}
+
+type Doing = leaping | climbing | skidding
+
+// Lays the bookmark at the start, and then gathers the gold on the way to doing this.
+fn busy(doing: Doing) -> Game {
+  page = page_of(newest: [floor, block(180, 100, 190, 300)], middle: [floor], oldest: [floor])
+  var game = Game(page, on_floor().course)
+  expect game.lay_bookmark()
+  hold(edit game, run_right, 60)
+  (input, ticks, stance) = match doing {
+    :leaping => (Input { presses_jump: true, holds_jump: true }, 5, Stance.airborne)
+    :climbing => (run_right, 60, Stance.climbing)
+    :skidding => (Input { presses_skid: true }, 5, Stance.skidding)
+  }
+
+  hold(edit game, input, ticks)
+  expect game.hare.stance == stance and game.gathered.has(:newest)
+  game
+}
+
+test "the bookmark stays where it was in a leap, a climb or a skid" {
+  var game = busy(each(Doing.all))
+  expect not game.lay_bookmark() and game.bookmark == game.course.home
+}
+
+test "the bookmark isn't laid by a hare that has yet to drop to its line" {
+  var game = Game(page_of(newest: [floor]), course)
+  expect game.hare.stance == :standing and not game.lay_bookmark() and not game.hop_back()
+}
+
+test "a hop ends a leap, a climb or a skid, and the hare stays at rest" {
+  var game = busy(each(Doing.all))
+  before = copy game
+  expect game.hop_back() and game.hare == Hare(game.course.home)
+  hold(edit game, Input {}, 60)
+  expect game.hare.place == game.course.home and game.gathered == before.gathered
+  expect game.page.surface == before.page.surface and game.page.skids == before.page.skids
+  expect game.trail == before.trail + [game.course.home]
+    and game.hops == Set.of([before.trail.size])
+}
+
+test "a hop lands on top of ink that a skid has uncovered at the bookmark" {
+  var game = laid_at(120, page_of(newest: [line], middle: [block(60, 192, 540, 198)]))
+  mark = copy game.hare.place
+  skid_from(edit game, 125)
+  expect not fits(game.page, mark)
+  expect game.hop_back() and game.hare == Hare(Spot { x: mark.x, y: 181 }) and game.bookmark == mark
+}
+
+test "a hop to a bookmark whose ground is gone drops the hare, and it can't jump from there" {
+  var game = laid_at(120, page_of(newest: [line, floor]))
+  mark = copy game.hare.place
+  skid_from(edit game, 125)
+  expect game.hop_back() and game.hare == Hare(mark) and not game.lay_bookmark()
+  for _ in 0..60 {
+    game.tick(Input { presses_jump: game.hare.place.y < 220 })
+    expect game.hare.place.y >= mark.y
+  }
+
+  expect game.hare.place == Spot { x: mark.x, y: 289 }
+}
+
+test "a hop with the last color to a bookmark at the initial wins, and then both do nothing" {
+  var game = on_floor()
+  while not game.is_at_initial() { game.tick(run_right) }
+  expect game.lay_bookmark()
+  for x in [320, 220, 280] { skid_from(edit game, x) }
+  expect game.hop_back()
+  game.tick(Input {})
+  expect game.is_won and not game.lay_bookmark() and not game.hop_back()
 }

@@ -30,6 +30,8 @@ fn is_same_run(a: Game, b: Game) -> Bool {
     and a.page.skids == b.page.skids
     and a.gathered == b.gathered
     and a.trail == b.trail
+    and a.hops == b.hops
+    and a.bookmark == b.bookmark
 }
 
 test "Undo buries a color that the skid uncovered, and keeps one that was gathered before" {
@@ -70,6 +72,21 @@ test "undoing the second of two skids in a row leaves the first one's route and 
   expect game.hare == Hare(sliding.hare.place)
 }
 
+test "undoing a skid after a hop goes back to the bookmark, with a color from the leap before it" {
+  up_high = Course { ..course, pieces: [Spot { x: 25, y: 262 }; 3] }
+  var history = History(), game = Game(fresh_game().page, up_high)
+  expect game.lay_bookmark() and game.gathered.is_empty()
+  hold(edit history, edit game, Input {}, 1)
+  hold(edit history, edit game, Input { presses_jump: true, holds_jump: true }, 15)
+  expect game.gathered == [:newest] and game.hop_back()
+  hopped = copy game
+  hold(edit history, edit game, Input { presses_jump: true }, 2)
+  hold(edit history, edit game, Input { presses_skid: true }, 1)
+  expect game.page.skids == 1
+  history.take_back(edit game)
+  expect is_same_run(game, hopped) and game.hare == Hare(course.home)
+}
+
 test "starting afresh can be undone when a color was gathered without a skid" {
   var history = History(), game = fresh_game()
   hold(edit history, edit game, Input { steer: :right }, 30)
@@ -100,7 +117,7 @@ test "Undo goes back 40 skids, each in its turn, and no further" {
   expect is_same_run(game, runs[2])
 }
 
-type Move = left | right | leap | skid | take_back | start_afresh
+type Move = left | right | leap | skid | take_back | start_afresh | lay_bookmark | hop_back
 type Moves = List<Move> where it.size <= 40
 
 table input_for(move: Move) -> (Input, Int) {
@@ -110,7 +127,7 @@ table input_for(move: Move) -> (Input, Int) {
   else   => (Input { presses_skid: true }, 1)
 }
 
-// Each earlier run is listed with a copy of it from when the hare last stood or skidded.
+// Each earlier run is listed with a copy of it from when the hare last stood, skidded or hopped.
 test "Undo agrees with a plain list of earlier runs" (moves: Moves) {
   set_time_limit(120s)
   fresh = fresh_game()
@@ -130,6 +147,8 @@ test "Undo agrees with a plain list of earlier runs" (moves: Moves) {
         expect is_same_run(game, fresh)
         footed = fresh
       }
+      :lay_bookmark => if game.lay_bookmark() { footed = game }
+      :hop_back => if game.hop_back() { footed = game }
       else => {
         (input, ticks) = input_for(move)
         for _ in 0..ticks {
