@@ -320,9 +320,9 @@ pub fn Game.hop_back(edit self) -> Bool {
   mark = @bookmark else return false
   place = refuge(@page, mark, @mainland)
   @hare = Hare(place)
-  @hops.add(@trail.size)
   @trail.push(place)
   @last_footing = @footing()
+  @hops.add(@trail.size - 1)
   true
 }
 
@@ -364,6 +364,8 @@ pub data Snapshot {
   skids: Int,
   gathered: List<Layer>,
   trail: List<Spot>,
+  hops: Set<Int>,
+  bookmark: Spot?,
   place: Spot,
 }
 
@@ -375,6 +377,8 @@ pub fn Game.snapshot(self) -> Snapshot {
     skids: @page.skids,
     gathered: @gathered[..@last_footing.gathered_size],
     trail: @trail[..@last_footing.trail_size],
+    hops: @hops,
+    bookmark: @bookmark,
     place: @last_footing.place,
   }
 }
@@ -386,17 +390,29 @@ pub fn Game.resumed(self, snapshot: Snapshot) -> Game? {
     has_room(game.page, game.hare.place) or game.hare.place == @course.home
   }
 
-  (place, gathered) = (snapshot.place, snapshot.gathered)
+  Snapshot { place, gathered, hops, bookmark, .. } = snapshot
   page = @page.worn_to(snapshot.surface, snapshot.skids)
   var trail = copy snapshot.trail
   if not place.is_on_page() or not trail.all(spot => spot.is_on_page()) { return none }
   if trail.first() != @course.home or not is_by_end(trail, place) { return none }
   if not gathered.all(layer => is_uncovered(page, @course, layer)) { return none }
+  if not hops.all(hop => 0 < hop < trail.size) { return none }
+  if bookmark is some(mark) and not mark.is_on_page() { return none }
 
   last_footing = Footing { place, trail_size: trail.size, gathered_size: gathered.size }
   hare = Hare(refuge(page, place, @mainland))
   extend_trail(edit trail, hare.place)
-  Game { course: @course, page, hare, gathered, trail, last_footing, mainland: @mainland }
+  Game {
+    course: @course,
+    page,
+    hare,
+    gathered,
+    trail,
+    hops,
+    bookmark,
+    last_footing,
+    mainland: @mainland,
+  }
 }
 
 // Every run comes back from its snapshot, on any other run of its leaf, as it was at its last

@@ -118,6 +118,9 @@ test "a snapshot that breaks a rule isn't resumed" {
     Snapshot { ..good, trail: [good.place, far, good.place] },
     Snapshot { ..good, place: good.place.shifted(3, 0) },
     Snapshot { ..good, place: far },
+    Snapshot { ..good, bookmark: far },
+    Snapshot { ..good, hops: Set.of([0]) },
+    Snapshot { ..good, hops: Set.of([1]) },
   )
 
   expect on_floor().resumed(bad) is none
@@ -244,4 +247,12 @@ test "a hop with the last color to a bookmark at the initial wins, and then both
   expect game.hop_back()
   game.tick(Input {})
   expect game.is_won and not game.lay_bookmark() and not game.hop_back()
+}
+
+test "a run is resumed with its bookmark and its hops, and the hare where it hopped to" {
+  var game = busy(:leaping)
+  expect game.hop_back()
+  back = try on_floor().resumed(game.snapshot())
+  expect back.bookmark == game.course.home and back.hare == Hare(game.course.home)
+  expect back.trail == game.trail and back.hops == game.hops and back.hops.size == 1
 }

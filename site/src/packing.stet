@@ -18,6 +18,8 @@ data StoredRun is Bytes {
   gathered: List<Layer>,
   trail: List<Spot>,
   place: Spot,
+  hops: Set<Int> = Set(),
+  bookmark: Spot? = none,
 }
 
 data Checked is Bytes { checksum: u32, run: List<u8> }
@@ -25,9 +27,9 @@ data Checked is Bytes { checksum: u32, run: List<u8> }
 pub fn pack(folio: Folio, snapshot: Snapshot) -> List<u8> {
   claim unpack(folio, result) == snapshot
 
-  Snapshot { surface, skids, gathered, trail, place } = snapshot
+  Snapshot { surface, skids, gathered, trail, hops, bookmark, place } = snapshot
   wear = stretches_of(surface)
-  run = bytes.encode(StoredRun { folio, wear, skids, gathered, trail, place })
+  run = bytes.encode(StoredRun { folio, wear, skids, gathered, trail, place, hops, bookmark })
   bytes.encode(Checked { checksum: crc.crc32(0, run), run })
 }
 
@@ -37,8 +39,8 @@ pub fn unpack(folio: Folio, packed: [u8]) -> Snapshot? {
   if crc.crc32(0, checked.run) != checked.checksum { return none }
   run = try bytes.try_decode<StoredRun>(checked.run)
   if run.folio != folio { return none }
-  StoredRun { wear, skids, gathered, trail, place, .. } = run
-  Snapshot { surface: try surface_of(wear), skids, gathered, trail, place }
+  StoredRun { wear, skids, gathered, trail, place, hops, bookmark, .. } = run
+  Snapshot { surface: try surface_of(wear), skids, gathered, trail, hops, bookmark, place }
 }
 
 spec fn layers_of(stretches: [Stretch]) -> [Layer] {

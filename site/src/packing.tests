@@ -1,8 +1,10 @@
 import ./routes { play_steps, steps_of }
 
-// One skid, and a short route.
+// One skid, a short route, a bookmark and a hop.
 fn small_run() -> Snapshot {
-  play_steps(:wheel, steps_of(">5 v .15"), _ => {}).snapshot()
+  var game = play_steps(:wheel, steps_of(">5 v .15"), _ => {})
+  expect game.lay_bookmark() and game.hop_back()
+  game.snapshot()
 }
 
 test "a run reads back as it was packed, but not as another leaf's" {
