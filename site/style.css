@@ -36,7 +36,8 @@
 .title h1::first-letter { color: #ee5a3c; font-size: 1.35em; font-weight: 700 }
 .title p { margin-top: 0.5rem; color: var(--faded); font-size: 0.92rem; line-height: 1.35 }
 
-.lectern { grid-area: lectern; align-self: center; position: relative }
+/* A panel that's taller than the window doesn't push the page or the rockers out of it. */
+.lectern { grid-area: lectern; align-self: center; position: sticky; bottom: 0.5rem }
 
 #stage {
   display: block;
@@ -146,8 +147,15 @@
   box-shadow: inset 0 0 0 2px #17100b, inset 0 0 0 3px var(--gold);
 }
 
-.tools { display: grid; grid-template-columns: auto auto; gap: 0.3rem }
-.tools button { justify-content: space-between; padding-inline: 0.6rem }
+.tools { display: flex; flex-wrap: wrap; gap: 0.3rem }
+
+.tools button {
+  flex: 1 1 45%;
+  gap: 0.2rem;
+  justify-content: space-between;
+  padding-inline: 0.4rem;
+  font-size: 0.95rem;
+}
 
 .layer {
   gap: 0.75rem;
@@ -293,8 +301,8 @@ dialog.contents { width: min(100vw - 1.5rem, 56rem); max-width: none }
 
   .caption { min-height: 4.2rem; padding-top: 0.6rem }
   .advice { --long-advice: clamp(0.78rem, 3.5cqw, 1rem); font-size: 1rem }
-  .tools { display: flex; flex-wrap: wrap; order: -2; margin-top: 0.5rem }
-  .tools button { flex: auto }
+  .tools { order: -2; margin-top: 0.5rem }
+  .tools button { flex: auto; padding-inline: 0.6rem; font-size: 1rem }
   .layers { order: -1 }
 }
 

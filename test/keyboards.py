@@ -3,6 +3,7 @@
 from chromium import Browser, served_site
 
 NEEDS_SPEED = "A skid needs speed. Take a run-up, or jump first."
+HOP_BACK = "[aria-label='Hop back']"
 RED_COLUMNS = "This is the middle layer by itself. Move to go back to the hare."
 
 with served_site() as site, Browser(site) as game:
@@ -34,6 +35,22 @@ with served_site() as site, Browser(site) as game:
         game.press("Escape", "Escape")
         game.expect(".guide-bar button", "")
         game.expect(".tally", "1 skid")
+
+    # B lays the bookmark on a Russian keyboard and on Dvorak, and H ends a leap. A hare that was
+    # still in the air could then skid.
+    for lay, hop in [(("и", "KeyB"), ("р", "KeyH")), (("b", "KeyN"), ("h", "KeyJ"))]:
+        game.press("r", "KeyR")
+        game.pass_frames(30)
+        game.expect(".advice", lambda text: text != NEEDS_SPEED)
+        game.expect(HOP_BACK + ":enabled", "")
+        game.press(*lay)
+        game.expect(HOP_BACK + ":enabled", lambda text: "Hop back" in text)
+        game.press("ArrowUp", "ArrowUp")
+        game.pass_frames(1)
+        game.press(*hop)
+        game.press("ArrowDown", "ArrowDown")
+        game.expect(".advice", NEEDS_SPEED)
+        game.expect(".tally", "0 skids")
 
     # The French 2 needs no Shift.
     game.press("é", "Digit2")

@@ -6,6 +6,11 @@ import ./pigment { pigment_of }
 
 const warning = "If there's no way up left, undo or start afresh."
 
+pub table Refusal | advice: Str {
+  needs_run_up    | "A skid needs speed. Take a run-up, or jump first."
+  needs_ink       | "Stand on ink to lay the bookmark."
+}
+
 // This goes only by the count, and doesn't look for a way up.
 pub fn needs_warning(game: Game) -> Bool { game.page.skids >= 12 and not game.is_won }
 

@@ -30,8 +30,8 @@ live caption = if session.open.guide is some(guide) {
   guide_advice(guide)
 } else if session.studied is some(layer) {
   "This is the {layer.name} layer by itself. Move to go back to the hare."
-} else if session.needs_run_up {
-  "A skid needs speed. Take a run-up, or jump first."
+} else if session.refusal is some(refusal) {
+  refusal.advice
 } else {
   advice(session.open.game)
 }

@@ -1,13 +1,23 @@
-// What the player can ask for besides moving the hare, by a button or by its key.
+// What the player can ask for besides running, jumping and skidding, by a button or by its key.
 import widgets/shortcuts
 import ./book { Folio }
 import ./parchment { Layer }
 import ./session
 import ./sound
 
-pub type Command = take_back | start_afresh | guide | study(Layer) | return_to_hare | toggle_sound
+pub type Command =
+  | lay_bookmark
+  | hop_back
+  | take_back
+  | start_afresh
+  | guide
+  | study(Layer)
+  | return_to_hare
+  | toggle_sound
 
 pub const commands: List<shortcuts.Command<Command>> = [
+  shortcuts.Command { id: :lay_bookmark, label: "Bookmark", keys: "b" },
+  shortcuts.Command { id: :hop_back, label: "Hop back", keys: "h" },
   shortcuts.Command { id: :take_back, label: "Undo", keys: "z" },
   shortcuts.Command { id: :take_back, label: "Undo", keys: "mod+z" },
   shortcuts.Command { id: :start_afresh, label: "Start afresh", keys: "r" },
@@ -25,6 +35,8 @@ pub fn entry_for(command: Command) -> shortcuts.Command<Command> {
 
 pub fn run(command: Command) {
   match command {
+    :lay_bookmark => session.lay_bookmark()
+    :hop_back => session.hop_back()
     :take_back => session.take_back()
     :start_afresh => session.start_afresh()
     :guide => {

@@ -51,6 +51,7 @@ test "a picture and a run that were stored before there were 26 leaves are still
   tab.store_file("run/open-leaf", "labyrinth".bytes)
   reopen(tab)
   expect tab.texts(css("#leaf-title")) == ["The Labyrinth"] and shown_tally(tab) == "2 skids"
+  expect tab.is_disabled("Hop back")
   expect standing(tab, :orchard) == "Par 9 · won in 14 skids"
   expect standing(tab, :labyrinth) == "Par 4 · under way"
   expect unpack(:labyrinth, older_run)

@@ -15,6 +15,8 @@ table marked(key: Str) -> Intent? {
   "r"  => :run(:start_afresh)
   "m"  => :run(:toggle_sound)
   "g"  => :run(:guide)
+  "b"  => :run(:lay_bookmark)
+  "h"  => :run(:hop_back)
   "1"  => :run(:study(:newest))
   "2"  => :run(:study(:middle))
   "3"  => :run(:study(:oldest))
@@ -41,15 +43,15 @@ fn expect_everywhere(key: Str, wanted: fn(Str) -> Intent?) {
   }
 }
 
-test "a key that types Z, R, M or G does what its button says, wherever it is" {
-  key = each("z", "r", "m", "g", "Z", "R", "M", "G")
+test "a key that types Z, R, M, G, B or H does what its button says, wherever it is" {
+  key = each("z", "r", "m", "g", "b", "h", "Z", "R", "M", "G", "B", "H")
   expect_everywhere(key, _ => marked(key.lower_ascii()))
 }
 
 // Russian, Greek, Hebrew, Arabic, Thai and Korean. A Hindi vowel is a mark, and one Arabic key
 // types two letters.
 test "a letter of another alphabet counts as the one in its place on a US keyboard" {
-  key = each("я", "Я", "п", "ζ", "ז", "ئ", "ผ", "ㅋ", "ी", "لا")
+  key = each("я", "Я", "п", "и", "р", "ζ", "ז", "ئ", "ผ", "ㅋ", "ी", "لا")
   expect_everywhere(key, code => marked(us_key(code)))
 }
 
@@ -57,7 +59,7 @@ test "a letter of another alphabet counts as the one in its place on a US keyboa
 test "any other key goes by its place, which counts only for WASD and the top row's 1, 2 and 3" {
   key = each("w", "Q", "y", "é", "à", "ı", "ệ", "µ", "&", "!", ",", "7", "№", "۱", "؟", "Dead")
   expect_everywhere(key, code => {
-    if us_key(code) is "z" | "r" | "m" | "g" { none } else { marked(us_key(code)) }
+    if us_key(code) is "z" | "r" | "m" | "g" | "b" | "h" { none } else { marked(us_key(code)) }
   })
 }
 
@@ -73,7 +75,8 @@ test "with Ctrl, Command or Alt, only Undo is heard, and the rest is left to the
   expect intent(KeyEvent { key, code, alt: true }) == none
   expect intent(KeyEvent { key, code, ctrl: true, shift: true }) == none
   for (other, place) in [
-    ("r", "KeyR"), ("к", "KeyR"), ("g", "KeyG"), ("s", "KeyS"), ("&", "Digit1"),
+    ("r", "KeyR"), ("к", "KeyR"), ("g", "KeyG"), ("b", "KeyB"), ("h", "KeyH"), ("s", "KeyS"),
+    ("&", "Digit1"),
   ] {
     expect intent(KeyEvent { key: other, code: place, ctrl: true }) == none
   }

@@ -2,7 +2,7 @@
 import test_tabs { BoundingBox, BrowserTab, becomes_true, css, open_blank_tab, wait }
 import ./game { Game, Snapshot }
 import ./open_leaf { wait_for_stop }
-import ./packing { pack }
+import ./packing { pack, unpack }
 import ./play { press_keys, reopen, shown_advice, shown_tally }
 import ./routes { Step, play_steps, route, steps_of }
 
@@ -22,7 +22,7 @@ fn expect_to_fit(tab: BrowserTab, width: Int, height: Int) {
   expect not tab.overflows_horizontally(css("html"))
   expect not tab.overflows_horizontally(css("button, dialog, .panel"))
   buttons = tab.bounding_boxes(css("button, .rocker"))
-  expect buttons.size >= 9
+  expect buttons.size >= 11
   for button in buttons {
     expect 0.0 <= button.x and button.x + button.width <= F64(width)
   }
@@ -33,6 +33,18 @@ test "in a narrow window the page doesn't scroll sideways, and every button is w
   tab = open_window(has_touch)
   expect_to_fit(tab, each(320, 390, 420), 800)
   expect tab.is_visible(css("#steering")) == has_touch
+}
+
+test "on a touch screen 320 pixels wide, a tap lays the bookmark and another hops back" {
+  tab = open_window(has_touch: true)
+  tab.resize(320, 568)
+  tab.tap("Bookmark")
+  press_keys(tab, steps_of(">10"))
+  tab.tap("Hop back")
+  wait(2s)
+  run = try unpack(:wheel, (try tab.stored_file("run/wheel")).body)
+  expect run.bookmark == run.place and run.hops.size == 1 and run.trail.size > 20
+  expect_to_fit(tab, 320, 568)
 }
 
 // The narrow widths are close together, and 860 and 861 are either side of the change of layout.

@@ -59,6 +59,24 @@ pub fn OpenLeaf.start_afresh(edit self, take fresh: Game) -> Bool {
   true
 }
 
+// Returns whether the run has changed.
+pub fn OpenLeaf.lay_bookmark(edit self) -> Bool {
+  claim @guide is none and identical(@history, old @history)
+  claim if old @guide is not none { not result }
+  claim if not result { is_same_run(old self, self) }
+
+  not @end_guide() and @game.lay_bookmark()
+}
+
+// Returns whether the run has changed.
+pub fn OpenLeaf.hop_back(edit self) -> Bool {
+  claim @guide is none and identical(@history, old @history)
+  claim result == (old @guide is none and old @game.can_hop_back())
+  claim if not result { is_same_run(old self, self) }
+
+  not @end_guide() and @game.hop_back()
+}
+
 pub fn OpenLeaf.begin_guide(edit self, take guide: Guide) {
   claim is_same_run(old self, self) and identical(@guide, some(old guide))
 

@@ -132,5 +132,6 @@ test "a guide that's called just after a win isn't interrupted, and the picture 
   wait(4s)
   expect tab.count(role(:dialog)) == 0 and tab.is_visible("Album (1)") and is_guided(tab)
   tab.press("escape")
-  expect shown_advice(tab) == "The initial is painted. Look at the blue diagrams to see what lay beneath."
+  expect shown_advice(tab)
+    == "The initial is painted. Look at the blue diagrams to see what lay beneath."
 }

@@ -29,6 +29,8 @@ pub view Panel() {
       for layer in Layer.all { <LayerButton layer={layer}/> }
     </section>
     <div class="tools">
+      <Tool command={:lay_bookmark} disabled={not session.can_bookmark}/>
+      <Tool command={:hop_back} disabled={not session.can_hop_back}/>
       <Tool command={:take_back} disabled={not session.can_undo}/>
       <Tool command={:start_afresh}/>
       <Tool command={:guide}/>

@@ -1,4 +1,5 @@
 // The leaf that's open, and the run that's under way on it.
+import ./advice { Refusal }
 import ./book { Folio }
 import ./closed_leaves { ClosedLeaves, Run }
 import ./controls { Control, Controls }
@@ -33,7 +34,13 @@ pub live is_guided = @open.guide is not none
 
 // Undo ends the guide, even with no step to take back.
 pub live can_undo = @open.history.can_undo() or @is_guided
-pub live needs_run_up = explain_run_up.running
+
+// So do the bookmark's buttons, which otherwise do nothing once the leaf is won.
+pub live can_bookmark = not @open.game.is_won or @is_guided
+pub live can_hop_back = @open.game.can_hop_back() or @is_guided
+
+// Why a press has just done nothing, which the caption explains for a while.
+pub var refusal: Refusal? = none
 
 // The page waits for the stored runs, so that no key is pressed on the wrong one.
 pub var is_ready = false
@@ -118,16 +125,18 @@ fn tick() -> List<Happening> {
     }
   }
 
-  if happenings.has(:too_slow_to_skid) { explain_run_up() }
-  if happenings.has(:skidded) { explain_run_up.stop() }
+  if happenings.has(:too_slow_to_skid) { explain(:needs_run_up) }
+  if happenings.has(:skidded) and @refusal == :needs_run_up { @refusal = none }
+  if happenings.has(:won) { @refusal = none }
   happenings
 }
 
-// The caption explains for as long as this runs.
-action explain_run_up() {
+action explain(refusal: Refusal) {
   restart if running
 
+  @refusal = refusal
   await sleep(3s)
+  @refusal = none
 }
 
 pub fn take_back() {
@@ -138,6 +147,24 @@ pub fn take_back() {
 pub fn start_afresh() {
   @studied = none
   if @open.start_afresh(@leaf.new_game()) { keeper.note_command(@folio) }
+}
+
+pub fn lay_bookmark() {
+  if not @can_bookmark { return }
+  @studied = none
+  was_guided = @is_guided
+  if @open.lay_bookmark() {
+    keeper.note_command(@folio)
+    if @refusal == :needs_ink { @refusal = none }
+  } else if not was_guided {
+    explain(:needs_ink)
+  }
+}
+
+pub fn hop_back() {
+  if not @can_bookmark { return }
+  @studied = none
+  if @open.hop_back() { keeper.note_command(@folio) }
 }
 
 pub fn turn_to(chosen: Folio) {

@@ -15,6 +15,7 @@ import ./initial { draw_initial }
 import ./pieces { draw_pieces }
 import ./portrait { draw_trail, paint_portrait }
 import ./pose { Pose }
+import ./ribbon { draw_ribbon }
 import ./sheet { Sheet }
 
 const shavings: List<Str> = ["#fffaf0", "#b8935a", "#fffaf0", "#3a2412"]
@@ -91,6 +92,7 @@ pub fn Scene.draw(self, brush: Brush, game: Game, studied: Layer?) {
   picture = if studied is some(layer) { @sheet.layer(layer) } else { @sheet.worn() }
   brush.draw_image(picture, 0, 0, width, height)
   draw_initial(brush, @folio, game.course.initial, game.gathered)
+  if game.bookmark is some(place) { draw_ribbon(brush, place) }
   draw_pieces(brush, game, @seconds)
   if @actor != :player {
     draw_trail(brush, game.trail)
