@@ -32,7 +32,7 @@ fn press(tab: BrowserTab, key: Str) {
 }
 
 // This reads the ribbon's tail, which no hare hides.
-pub fn has_ribbon(tab: BrowserTab, place: Spot) -> Bool {
+fn has_ribbon(tab: BrowserTab, place: Spot) -> Bool {
   color_of_spot(tab, place.x + 6, place.y + 14) == silk
 }
 

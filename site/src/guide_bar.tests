@@ -41,7 +41,7 @@ test "the keys that show are the route's, at normal speed, however often Guide i
   expect shown_advice(tab).starts_with("The guide has the vermilion.")
 }
 
-fn has_dot(tab: BrowserTab, place: Spot) -> Bool {
+pub fn has_dot(tab: BrowserTab, place: Spot) -> Bool {
   middle = body_at(place).center()
   any dy in -2..=2 {
     any dx in -2..=2 {

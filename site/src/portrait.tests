@@ -3,12 +3,15 @@
 import test_tabs { TestColor, becomes_true, css, wait }
 import ./body { body_at }
 import ./book { Folio }
+import ./bookmark { silk }
 import ./game { Game }
-import ./grid { Area, Spot }
+import ./grid { Area, Spot, whole_page }
+import ./guide_bar { has_dot }
 import ./paint { all_spots, is_covered, painted_as, plain_spots, route_mask, state_of }
 import ./play { open_leaf, press_keys, reopen, shown_tally }
 import ./png { Pixels, read_png }
-import ./routes { Step, play_on, play_steps, route }
+import ./routes { Step, play_on, play_steps, route, steps_of }
+import ./stage { enlarge }
 
 const scale = 3
 
@@ -119,4 +122,45 @@ test "a run that's reloaded halfway leaves a picture of both halves, and then a 
   picture = read_png(tab.downloads()[0].body)
   expect_worn_page(picture, game)
   expect_route(picture, game)
+}
+
+test "a picture has no ribbon, and no dots for a hop, with or without a reload" with test_tabs {
+  set_time_limit(5m)
+  folio = Folio.bell_tower
+  (to_gold, to_higher_line) = (steps_of(">15"), route(folio)[..4].list())
+  var game = play_steps(folio, [], _ => {})
+  expect game.lay_bookmark()
+  tab = open_leaf(folio)
+  tab.press("b")
+  reloads = each(false, true)
+  var left_from = game.hare.place
+  for steps in [to_gold, to_higher_line] {
+    game = play_on(game, steps, _ => {})
+    left_from = game.hare.place
+    expect game.hop_back()
+    press_keys(tab, steps)
+    tab.press("h")
+    wait(3s)
+    if reloads { reopen(tab) }
+  }
+
+  // The second hop's line would cross skin that the hare never did.
+  start = game.hare.place
+  game = play_on(game, route(folio), _ => {})
+  halfway =
+    body_at(Spot { x: (start.x + left_from.x) / 2, y: (start.y + left_from.y) / 2 }).center()
+  expect game.is_won and left_from.y < start.y - 50 and not route_mask(game)[halfway.index()]
+
+  press_keys(tab, route(folio))
+  wait(3s)
+  tab.click("Download")
+  picture = read_png(tab.downloads()[0].body)
+  expect_worn_page(picture, game)
+  expect_route(picture, game)
+  expect not has_color(picture, whole_page, color => color == silk)
+
+  // The canvas traces the same route.
+  tab.click("Close")
+  enlarge(tab)
+  expect has_dot(tab, game.trail[game.trail.size / 2]) and not has_dot(tab, halfway.shifted(-5, -5))
 }

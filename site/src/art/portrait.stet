@@ -4,18 +4,22 @@ import ../body
 import ../book { Folio }
 import ../game { Game }
 import ../grid { Spot, height, width }
-import ../pen { at }
 import ./creature { draw_hare }
-import ./easel { Brush, new_page_brush, trace_path }
+import ./easel { Brush, new_page_brush }
 import ./initial { draw_initial }
 import ./pose { Pose }
 
 const pixels_per_spot = 3
 
-pub fn draw_trail(brush: Brush, trail: [Spot]) {
+pub fn draw_trail(brush: Brush, trail: [Spot], hops: Set<Int>) {
   middle = F64(body.size) / 2.0
   brush.save()
-  trace_path(brush, trail.map(place => at(F64(place.x) + middle, F64(place.y) + middle)))
+  brush.begin_path()
+  for i, place in trail {
+    (x, y) = (F64(place.x) + middle, F64(place.y) + middle)
+    if hops.has(i) { brush.move_to(x, y) } else { brush.line_to(x, y) }
+  }
+
   brush.set_line_dash([0.01, 3.6])
   for (color, line_width) in [("#fffaf0", 2.9), ("#14724a", 1.9)] {
     brush.stroke_style = color
@@ -30,7 +34,7 @@ pub fn paint_portrait(worn: HTMLCanvasElement, folio: Folio, game: Game) -> HTML
   brush = new_page_brush(scale: pixels_per_spot)
   brush.draw_image(worn, 0, 0, width, height)
   draw_initial(brush, folio, game.course.initial, game.gathered)
-  draw_trail(brush, game.trail)
+  draw_trail(brush, game.trail, game.hops)
   draw_hare(brush, Pose(game.hare), :tawny)
 
   brush.fill_style = "#3a2412"

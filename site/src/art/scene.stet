@@ -95,10 +95,10 @@ pub fn Scene.draw(self, brush: Brush, game: Game, studied: Layer?) {
   if game.bookmark is some(place) { draw_ribbon(brush, place) }
   draw_pieces(brush, game, @seconds)
   if @actor != :player {
-    draw_trail(brush, game.trail)
+    draw_trail(brush, game.trail, game.hops)
   } else if game.is_won {
     traced = F64(game.trail.size) * @seconds_since_win / seconds_to_trace_route
-    draw_trail(brush, game.trail[..traced.to_int_clamped(0, game.trail.size)])
+    draw_trail(brush, game.trail[..traced.to_int_clamped(0, game.trail.size)], game.hops)
   }
 
   if studied is none { @dust.draw(brush) }
