@@ -218,6 +218,12 @@ pub proof fn ticks_alike(game: Game, other: Game, input: Input) {
   moves_alike(game.hare, game.page, other.page, input)
 }
 
+// The ribbon isn't solid, and has no other part in play: a tick is the same without it.
+pub proof fn ticks_without_bookmark(game: Game, input: Input) {
+  spec unmarked = Game { ..game, bookmark: none }
+  claim identical(unmarked.ticked(input), Game { ..game.ticked(input), bookmark: none })
+}
+
 // All that's under the hare or within 10 spots of it has lost this skid's one layer, and nothing
 // has changed that's more than 21 spots from it.
 spec fn is_scraped_round(before: Parchment, after: Parchment, place: Spot) -> Bool {
@@ -303,6 +309,9 @@ pub fn Game.hop_back(edit self) -> Bool {
       and is_refuge(@page, mark, @hare.place, @course.home)
       and (if is_safe(@page, mark, @course.home) { @hare.place == mark })
   }
+
+  // However the page has worn since the bookmark was laid, the hare has a way out, or is at home.
+  claim if result { has_room(@page, @hare.place) or @hare.place == @course.home }
 
   // Nothing is scraped, counted or lost, and no Undo or reload goes back to before the hop.
   claim identical(@page, old @page) and @gathered == old @gathered and @is_won == old @is_won

@@ -204,3 +204,28 @@ test "on any leaf, Undo goes back to a moment that the run really had" {
 
   expect undone >= 10
 }
+
+// Skids that are made near the ribbon put ink on it, and take its ground away.
+test "on any leaf, a hop lands on the ribbon unless that's a trap, and loses nothing" {
+  set_time_limit(120s)
+  var rng = random.new(each(0..2)), history = History(), game = each(Folio.all).leaf().new_game()
+  var hops = 0
+  for _ in 0..100 {
+    (steer, presses_jump, skids) = (rng.choice(Side.all), rng.chance(0.3), rng.chance(0.2))
+    for tick in reverse 0..rng.between(1, 40) {
+      input = Input { steer, presses_jump, holds_jump: true, presses_skid: skids and tick == 0 }
+      _ = history.play(edit game, input)
+    }
+
+    if rng.chance(0.5) { _ = game.lay_bookmark() }
+    before = copy game
+    if rng.chance(0.6) or not game.hop_back() { continue }
+    mark = try before.bookmark
+    expect game.hare == Hare(game.hare.place) and is_free(game.page, game.hare.place)
+    expect (game.hare.place == mark) == is_free(game.page, mark)
+    expect game.page.surface == before.page.surface and game.gathered == before.gathered
+    hops += 1
+  }
+
+  expect hops >= 10 and game.hops.size == hops
+}
