@@ -50,8 +50,8 @@ It's written in Stet, whose pages are experimental. It has only been tried in Ch
 - There are 26 leaves: H, A, R and E, and then the other letters in order. Each has its own title,
   initial, blue figure and way up, and is the same for every player.
 - After the first four, pars run from 3 to 10, and the gentlest come first. Each is the fewest skids
-  that a search found, so it may yet be beaten. H, A and R keep their pars of 6, 4 and 9, though
-  each can be won in 3.
+  that a search found without hops, so it may yet be beaten. H, A and R keep their pars of 6, 4 and
+  9, though each can be won in 3.
 - A win's verdict says that its skids are par or under par, or else how few it can be done in.
 - "Turn the leaf" follows the book's order, and isn't offered after Z. Once the album has a picture
   of all 26, a win's title is "From A to Z, every initial is painted".
@@ -117,8 +117,9 @@ The page is a grid of 540 by 360 spots, and the hare is a square of 11 by 11.
 - It's proved that running, jumping, climbing and sliding never take the hare out of a space
   that's closed off by ink that shows, however thin.
 - It's proved that two pages which show the same ink move the hare alike, whatever is hidden in
-  them, and that a skid begins on both or neither. Hidden ink counts only where a skid, an Undo or
-  a reload has to put the hare clear of traps, since ink that can be scraped away makes no cage.
+  them, and that a skid begins on both or neither. Hidden ink counts only where a skid, a hop, an
+  Undo or a reload has to put the hare clear of traps, since ink that can be scraped away makes no
+  cage.
 - That the canvas paints the solid ink is only tested, by reading back samples of each layer's ink
   and skin. That's done on all 26 leaves: after skids, a fresh start, each Undo, turning back to a
   worn leaf, and while a layer is studied. The samples leave out skin that's beside ink or in the
@@ -142,13 +143,13 @@ start by the page's edges and ink that can't be scraped away. That's ink in the 
 and in every layer beneath.
 - It's proved that the hare never overlaps ink that shows, whatever is pressed. That no layer has
   ink at its start is checked as each run begins.
-- It's proved that each tick of a skid, and the Undo of a skid, leaves the hare at the nearest place
-  that's neither in ink nor a trap. It goes to its start instead just when there's no such place
-  within 60 steps, across and down. That the start has 12 spots of room on each leaf is only tested,
-  and so is that of two places as near, the higher is chosen.
-- It's proved that no move, skid or Undo leaves the hare shut off from its start, and so that it's
-  never under a rule that all three layers have right across the page. That each leaf has such a
-  rule at its foot is only tested.
+- It's proved that each tick of a skid, each hop and the Undo of a skid leave the hare at the
+  nearest place that's neither in ink nor a trap. It goes to its start instead just when there's no
+  such place within 60 steps, across and down. That the start has 12 spots of room on each leaf is
+  only tested, and so is that of two places as near, the higher is chosen.
+- It's proved that no move, skid, hop or Undo leaves the hare shut off from its start, and so that
+  it's never under a rule that all three layers have right across the page. That each leaf has such
+  a rule at its foot is only tested.
 - It's proved that the ink which those proofs count as lasting stays solid through any skid, and
   that any other spot is bare of ink now, or after one or two skids.
 - Those proofs ignore gravity. That there's no pit, from which the hare can't get to an end of the
@@ -165,10 +166,10 @@ and in every layer beneath.
   than a jump: one with only red ink, and one with only blue.
 
 **Undo takes back a skid or a fresh start.**
-- It's proved that undoing the latest skid brings back the page and the count of skids as they were
-  just before it. The leap, fall or climb that led to the skid goes too: the colors and the route
-  are as they were when the hare last stood or skidded, and it's at rest there, unless that's a
-  trap.
+- It's proved that undoing the latest skid brings back the page, the count of skids and the bookmark
+  as they were just before it. The leap, fall or climb that led to the skid goes too: the colors and
+  the route are as they were when the hare last stood or skidded, and it's at rest there, unless
+  that's a trap.
 - It's proved that a fresh start adds a step just when the run had a skid or a color, and that
   Undo then brings back the whole run. No tick but a skid's first adds a step, and a win clears them
   all.
@@ -177,9 +178,20 @@ and in every layer beneath.
 - That Undo goes on back through 40 steps in order, and that those three are the latest and get
   their own steps back, is only tested.
 
+**The bookmark keeps your place, and costs nothing.**
+- It's proved that it's laid just when the leaf is unwon and the hare is on its feet, with ink or
+  the page's edge right under it. It's laid at the hare's place, and nothing else changes.
+- It's proved that the hare hops just when there's a bookmark and the leaf is unwon. It's then at
+  rest at the bookmark, unless that's in ink or a trap. The page, the count of skids, the colors and
+  the bookmark stay as they were, and neither a hop nor laying the bookmark changes Undo's steps.
+- It's proved that no tick moves the bookmark, and that a tick is the same with it as without. So
+  the ribbon isn't solid.
+- Where the ribbon is drawn, that the picture has none, and that it doesn't make a leaf "under way"
+  are only tested. So are its keys, its note, and what it does to a look at a layer.
+
 **Watching the guide changes nothing of yours.**
 - It's proved that the open leaf's run and its Undo stay just as they were when a guide begins,
-  plays, goes on or ends, even if it's Undo or Start afresh that ends it.
+  plays, goes on or ends, even if it's Undo, Start afresh, Bookmark or "Hop back" that ends it.
 - That nothing is stored for it, and that its win makes no picture and wins no leaf, is only tested.
 
 **Every leaf can be won in its par, by pressing the keys that its guide shows.**
@@ -194,23 +206,24 @@ and in every layer beneath.
 **The worn page is kept as a picture of the route.**
 - It's proved that the route always begins at the hare's start and ends less than 3 steps from the
   hare, and that a tick adds only the hare's own place to it. Undo adds nothing to it, unless the
-  hare has to be moved out of a trap.
+  hare has to be moved out of a trap. A hop adds just the place where it ends, with a break before
+  it, and no tick adds or removes a break.
 - The picture is only tested. On each leaf, the album's copy is decoded after a reload, and over
   100,000 of its spots are compared with the worn page. It has to be dotted all along the route and
   nowhere else, and show the hare and the initial's three colors. Its caption and the shape
-  of its letter aren't read.
+  of its letter aren't read. That a hop has no dots is only read on The Bell Tower.
 - It's proved that the album is only written by the code that keeps a picture and the code that
   throws one away, and that the second is only called after a yes. So storing or reading a run never
   removes or changes a picture. That's by Stet's experimental model of a page.
 
 **A run that comes back is one that the player really had.**
-- It's proved that any run reads back from its stored bytes with the same wear and count of skids.
-  Its colors, route and hare are as they were when the hare last stood or skidded, and the hare is
-  at rest there, unless that's a trap.
+- It's proved that any run reads back from its stored bytes with the same wear, count of skids and
+  bookmark. Its colors, route with its breaks, and hare are as they were when the hare last stood or
+  skidded, and the hare is at rest there, unless that's a trap.
 - It's proved that whatever is stored, the hare that comes back isn't in ink or shut off from its
   start, and that it has 12 spots of room or is at its start.
-- That H, A, R and E have the ink that they had, and that a run from before the other leaves still
-  opens, is only tested.
+- That H, A, R and E have the ink that they had, and that a run from before the other leaves and
+  the bookmark still opens, is only tested.
 - Damage is found by a checksum, which is only tested: on one run that's cut short at every length,
   and has each of its bits changed in turn.
 - When a run is stored is only tested. That covers reloads, two tabs, storage that's full or broken,
@@ -252,8 +265,9 @@ other keyboards, or killing the browser.
 routes.stet has a winning route for each leaf. The guide plays them, and so do the tests of the
 rules, the canvas and the picture. A change to the hare's movement or to a leaf's ink needs new
 routes, and a new par in book.stet. The search that found them isn't in this project. Such a change
-may need new keys in book.tests, contents.tests, foot.tests and keeper.tests too, and a new halfway
-point in portrait.tests. A change to the colors of ink or skin may need new limits in paint.tests.
+may need new keys in the tests of book, bookmark, contents, finish, foot and keeper too, and new
+halfway points in portrait.tests. A change to the colors of ink or skin may need new limits in
+paint.tests.
 
 The page uses Stet's look, dialogs, toasts, shortcuts, list_keys, icons, undo and zoomable. The keys
 that move the hare don't go through widgets/shortcuts, which hears presses but not keys that are

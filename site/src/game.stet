@@ -313,7 +313,7 @@ pub fn Game.hop_back(edit self) -> Bool {
   // However the page has worn since the bookmark was laid, the hare has a way out, or is at home.
   claim if result { has_room(@page, @hare.place) or @hare.place == @course.home }
 
-  // Nothing is scraped, counted or lost, and no Undo or reload goes back to before the hop.
+  // Nothing is scraped, counted or lost. It's a footing, so a color from mid-leap stays gathered.
   claim identical(@page, old @page) and @gathered == old @gathered and @is_won == old @is_won
   claim @bookmark == old @bookmark and @course == old @course
   claim if result { @last_footing == @footing() }

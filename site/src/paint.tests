@@ -46,7 +46,10 @@ pub fn is_covered(game: Game, spot: Spot) -> Bool {
 pub fn route_mask(game: Game) -> List<Bool> {
   points = game.trail.map(place => at(F64(place.x) + 5.5, F64(place.y) + 5.5))
   ends = [0] + game.hops.keys().sorted() + [points.size]
-  mask_of(List.filled_by(ends.size - 1, i => Stroke { points: points[ends[i]..ends[i + 1]], width: 5.0 }))
+  mask_of(List.filled_by(ends.size - 1, i => Stroke {
+    points: points[ends[i]..ends[i + 1]],
+    width: 5.0,
+  }))
 }
 
 // The spots whose color can be told for sure. That's all ink, however thin, and the skin that isn't
