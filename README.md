@@ -109,17 +109,20 @@ A run outlasts a reload, a closed tab or a crash.
 
 ## The rules, and how they're checked
 
-The page is a grid of 540 by 360 spots, and the hare is a square of 11 by 11.
+The page is a grid of 540 by 360 spots, and the hare is a square of 11 by 11. Play goes in ticks, 60
+to a second. A hare that's put "at rest" has no speed, but it still falls if there's no ink under it.
+
+The proofs are about the rules, and cover calls that return. That each key and button reaches its
+rule, and that the page shows and stores the answer, is only tested. [REVIEWS.md](REVIEWS.md) has
+the bugs that were found there.
 
 **Every spot shows exactly one layer, and only its visible ink is solid.**
 - The page's type holds one layer for each spot. It's proved that the hare fits in a place exactly
   when that's on the page, and none of its spots has ink in the layer that shows.
 - It's proved that running, jumping, climbing and sliding never take the hare out of a space
-  that's closed off by ink that shows, however thin.
-- It's proved that two pages which show the same ink move the hare alike, whatever is hidden in
-  them, and that a skid begins on both or neither. Hidden ink counts only where a skid, a hop, an
-  Undo or a reload has to put the hare clear of traps, since ink that can be scraped away makes no
-  cage.
+  that's closed off by ink that shows, however thin. Being moved out of new ink or a trap may.
+- It's proved that hidden ink doesn't change how the hare moves, or whether a skid begins. It does
+  count in deciding what's a trap, as the third rule says.
 - That the canvas paints the solid ink is only tested, by reading back samples of each layer's ink
   and skin. That's done on all 26 leaves: after skids, a fresh start, each Undo, turning back to a
   worn leaf, and while a layer is studied. The samples leave out skin that's beside ink or in the
@@ -132,38 +135,39 @@ The page is a grid of 540 by 360 spots, and the hare is a square of 11 by 11.
   page, that nothing scraped comes back, and that no layer's writing changes. Scraping the oldest
   layer leaves the oldest.
 - It's proved that a skid begins, and is counted, just when it's pressed and allowed. In each of its
-  ticks the hare moves, and then all that's under it or within 10 spots of it has lost that skid's
-  layer, while nothing more than 21 spots from it changes.
+  ticks, every spot within 10 of the hare is left one layer deeper than before the skid, or at the
+  oldest. Nothing more than 21 spots away changes.
 - When a skid is allowed, how far it slides, and the frayed edge between those two distances are
   only tested.
 
 **Newly exposed ink never traps the hare inside it.** A place is a trap if the hare can't get 12
 spots from it without scraping. It's also a trap, however roomy, if it's shut off from the hare's
-start by the page's edges and ink that can't be scraped away. That's ink in the layer that shows,
-and in every layer beneath.
+start by the page's edges and lasting ink. Ink is lasting where the layer that shows and every layer
+beneath it all have ink, so that no skid can clear the spot.
 - It's proved that the hare never overlaps ink that shows, whatever is pressed. That no layer has
   ink at its start is checked as each run begins.
 - It's proved that each tick of a skid, each hop and the Undo of a skid leave the hare at the
-  nearest place that's neither in ink nor a trap. It goes to its start instead just when there's no
-  such place within 60 steps, across and down. That the start has 12 spots of room on each leaf is
-  only tested, and so is that of two places as near, the higher is chosen.
-- It's proved that no move, skid, hop or Undo leaves the hare shut off from its start, and so that
-  it's never under a rule that all three layers have right across the page. That each leaf has such
-  a rule at its foot is only tested.
-- It's proved that the ink which those proofs count as lasting stays solid through any skid, and
-  that any other spot is bare of ink now, or after one or two skids.
+  nearest place that's neither in ink nor a trap. If there's none within 60 spots, adding the
+  distances across and down, it goes to its start. It's only tested that each leaf's start has 12
+  spots of room, and that the higher of two equally near places is chosen.
+- It's proved that no move, skid, hop or Undo leaves the hare shut off from its start. So it never
+  gets under a line that all three layers have right across the page. That each leaf has such a line
+  at its foot is only tested.
+- It's proved that lasting ink stays solid through any skid, and that any other spot is bare of ink
+  now, or after one or two skids.
 - Those proofs ignore gravity. That there's no pit, from which the hare can't get to an end of the
   floor, is only tested. A way out is found from each resting place that isn't a trap, on four pages
   of each leaf: two that are partly worn by random skids, the winning route's, and one that's worn
-  right through. It's also only tested that the oldest ink makes no roomy cage but the strip under
-  the rule.
+  right through. It's also only tested that the oldest ink shuts off no roomy space but the strip
+  under the line at the foot.
 
 **Reaching the initial takes pieces of all three layers.**
 - It's proved that a leaf is won exactly when the hare overlaps the initial with all three colors.
   A color is gathered exactly when it's within 6 spots of the hare and its layer has shown there,
   and no tick takes one away.
-- It's only tested that each leaf can be won, and that the way up crosses two bands that are taller
-  than a jump: one with only red ink, and one with only blue.
+- It's only tested that each fresh leaf can be won, and that the way up crosses two bands that are
+  taller than a jump: one with only red ink, and one with only blue. Nothing shows that a worn leaf
+  can still be won.
 
 **Undo takes back a skid or a fresh start.**
 - It's proved that undoing the latest skid brings back the page, the count of skids and the bookmark
@@ -173,10 +177,10 @@ and in every layer beneath.
 - It's proved that a fresh start adds a step just when the run had a skid or a color, and that
   Undo then brings back the whole run. No tick but a skid's first adds a step, and a win clears them
   all.
-- It's proved that turning a leaf drops or changes no leaf's run, that the leaf which is closed
-  keeps its steps, and that at most three closed leaves have any.
-- That Undo goes on back through 40 steps in order, and that those three are the latest and get
-  their own steps back, is only tested.
+- It's proved that turning a leaf loses or changes no run in that tab, and that the leaf you turn
+  from keeps Undo's steps. At most three leaves besides the open one have any.
+- It's only tested that Undo goes on back through 40 steps in order, that those three leaves are the
+  latest, and that each gets its own steps back when you return to it.
 
 **The bookmark keeps your place, and costs nothing.**
 - It's proved that it's laid just when the leaf is unwon and the hare is on its feet, with ink or
@@ -195,16 +199,15 @@ and in every layer beneath.
 - That nothing is stored for it, and that its win makes no picture and wins no leaf, is only tested.
 
 **Every leaf can be won in its par, by pressing the keys that its guide shows.**
-- It's proved that each tick of the guide is a tick of your own game, with the keys that it gives
-  the page to show, and that those change only at every sixth tick. It's also proved that it stops
-  just when it gathers a color or wins, that nothing changes while it's stopped, and that a press
-  does nothing while it's moving.
-- That it wins at par within a minute is tested on each of the 26 leaves, where it always plays
-  alike. Its keys are then pressed as a player's, by the rules alone and in the browser, and win
-  at par too. The keys, coat and dots that the page shows are only read back on the first leaf.
+- It's proved that the guide's hare moves by the same rules as yours, and that its keys change at
+  most ten times a second. It's also proved that it stops just when it gathers a color or wins, that
+  nothing changes while it's stopped, and that pressing Guide does nothing while it's moving.
+- The win itself is only tested, and so is that those keys do the same for you as for the guide. On
+  each of the 26 leaves the guide wins at par within a minute, and so does a player who presses its
+  keys. The keys, coat and dots that the page shows are only read back on the first leaf.
 
 **The worn page is kept as a picture of the route.**
-- It's proved that the route always begins at the hare's start and ends less than 3 steps from the
+- It's proved that the route always begins at the hare's start and ends less than 3 spots from the
   hare, and that a tick adds only the hare's own place to it. Undo adds nothing to it, unless the
   hare has to be moved out of a trap. A hop adds just the place where it ends, with a break before
   it, and no tick adds or removes a break.
@@ -214,26 +217,27 @@ and in every layer beneath.
   of its letter aren't read. That a hop has no dots is only read on The Bell Tower.
 - It's proved that the album is only written by the code that keeps a picture and the code that
   throws one away, and that the second is only called after a yes. So storing or reading a run never
-  removes or changes a picture. That's by Stet's experimental model of a page.
+  removes or changes a picture. That's by Stet's experimental model of a page. That the picture
+  which goes is the one you were asked about is only tested.
 
 **A run that comes back is one that the player really had.**
-- It's proved that any run reads back from its stored bytes with the same wear, count of skids and
-  bookmark. Its colors, route with its breaks, and hare are as they were when the hare last stood or
-  skidded, and the hare is at rest there, unless that's a trap.
+- It's proved that a run which is read back undamaged has the wear, count of skids and bookmark that
+  it was stored with. Its colors and route are as they were when the hare last stood or skidded, and
+  the hare is at rest there, unless that's a trap.
 - It's proved that whatever is stored, the hare that comes back isn't in ink or shut off from its
   start, and that it has 12 spots of room or is at its start.
 - That H, A, R and E have the ink that they had, and that a run from before the other leaves and
   the bookmark still opens, is only tested.
 - Damage is found by a checksum, which is only tested: on one run that's cut short at every length,
   and has each of its bits changed in turn.
-- When a run is stored is only tested. That covers reloads, two tabs, storage that's full or broken,
-  and a browser that's killed, even between a win and its picture.
+- That a run comes back at all isn't proved. When it's stored, read and replaced is only tested, with
+  reloads, two tabs, storage that's full or never works, and a browser that's killed, even between a
+  win and its picture. A run can be lost if storage is slow or fails just as the page opens.
 
-The other proofs are about the rules' own files, and cover calls that return. That the page calls
-those rules, and shows what they give, is only tested. So are running, jumping and climbing, the
-keys, touch, the layout, the advice, the contents, the question before a reload and the rest of the
-album. The sound is played in tests, but nobody has listened to it. Whether a figure can be known
-from its title was judged by eye.
+Also only tested are how fast and far the hare runs, jumps and climbs, the keys, touch, the layout,
+the advice, the contents, the question before a reload and the rest of the album. The sound is played
+in tests, but nobody has listened to it. Whether a figure can be known from its title was judged by
+eye.
 
 ## Where the brief was open
 
@@ -245,7 +249,7 @@ from its title was judged by eye.
 - The page's edges stop the hare, and all three layers have a rule along the foot, so it can't fall
   off.
 - A roomy cage whose ink can be scraped is no trap, and the hare goes to its start when no free
-  place is within 60 steps.
+  place is within 60 spots.
 
 ## The code
 
