@@ -63,3 +63,66 @@ README.md names each of these, and each can cost a player something.
 - **A skid from the bookmark can take its ground away.** On a fresh Wheel, run right for 0.7 seconds,
   press B and skid. The ribbon then hangs in the air, and a hop drops the hare to the line below.
   The ticket's aim was to keep one's place. Is that drop wanted?
+
+## 2027-01-09, second review, at 181719b
+
+The code is the same, so the three bugs above are still open. I looked elsewhere, again only in
+headless Chromium. These showed nothing wrong, but for the two bugs below:
+- The whole book in order by "Turn the leaf", to "From A to Z". An album of 100 pictures. Download,
+  and Throw away. Arabic, Persian and Thai locales.
+- Runs of up to an hour, reloaded and then won.
+- Going Back to a page that the browser had cached, and a frozen tab, while another tab played some
+  other leaf. The site's data cleared during play, and `localStorage` refused.
+- Keys pressed or let go in Contents and the album. A rocker held through a win or a turn of the
+  phone, or dragged off by a mouse. The win's dialog at 320 by 568, and at 844 by 390.
+- On each leaf, eight skids mixed with hops, looks and the guide, and then four Undos. Each Undo gave
+  back the worn page pixel for pixel.
+- Solid ink hidden under an initial, of which no leaf has any. Pits, on 312 more worn pages. The
+  search gave up once on The Jug, with the hare back on the floor, and found no pit with ten times
+  the moves.
+
+### Bugs, worst first
+
+Neither lost a run or a picture.
+
+**4. The album opens partway down, with the newest pictures out of sight.**
+- Input: win the first 16 leaves, and press Album in a window of 1280 by 800, or a touch window of
+  390 by 844.
+- Right: it opens at its top, where its title and the picture that was just won are. It does that
+  with three pictures.
+- Seen: the wide window showed pictures 7 to 16, counting from the newest. Three tries in the touch
+  window showed 8 to 11, 13 to 16 and 9 to 12. Neither the title nor Close was in view. At 390 wide,
+  the newest is already out of sight with six pictures. With all 26, the wide window opens at the
+  16th.
+
+**5. After a long run, the won page crawls until you leave it or start afresh.**
+- Input: on a fresh Castle at 1280 by 800, press B. Run and jump about at random for 20 minutes
+  without a skid, pressing H once a minute. Press H, and play the leaf's route. I sped up the 20
+  minutes, and timed the win in real frames.
+- Right: the won page is as smooth as play was, at 60 frames a second. It is after a short run.
+- Seen: 7 frames a second, both under the dialog and after it was closed. R brought back 60.
+
+  | Before the win | Frames a second | A click on Close took |
+  |-|-|-|
+  | Just the route | 60 | 0.1 s |
+  | 10 minutes at random | 15 | 0.3 s |
+  | 20 minutes at random | 7 | 0.5 s |
+  | An hour at random | 2 | 1.5 s |
+  | 20 minutes of ← and →, three seconds each | 1 | 3.2 s |
+
+- The dialog came up to 10 seconds after those wins, where 3 is usual. Once, after the 10 minutes,
+  the picture took 8 seconds to reach the album.
+- Those times are with no GPU. With an emulated one, the 10 minutes made a frame six to ten times
+  slower. A real one may suffer less.
+
+### For the owner to decide
+
+README.md names both of these.
+- **A picture that had no room isn't kept once there's room.** With storage full, I won The Bell
+  Tower, and threw three older pictures away. The next win was kept, but The Bell Tower's picture
+  still wasn't, and a new tab didn't have it. The album does go on warning about it. Should it be
+  tried again, as a run is?
+- **On two keyboards, a key of WASD takes work away.** On Colemak, the key in S's place starts
+  afresh, and on a French keyboard the one in W's place undoes a skid. Neither asks, and an Undo
+  can't be redone. The other three keys still move the hare, which invites the mistake. Should WASD
+  be off on those keyboards?
