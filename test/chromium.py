@@ -1,6 +1,8 @@
 """Drives the built site in Chromium, for the scripts beside this file."""
-import contextlib, functools, http.server, json, os, shutil, signal, subprocess, tempfile
+import contextlib, functools, http.server, json, os, re, shutil, signal, subprocess, tempfile
 import threading, time
+
+KEYS = {"<": "ArrowLeft", ">": "ArrowRight", "^": "ArrowUp", "v": "ArrowDown"}
 
 
 class Quiet(http.server.SimpleHTTPRequestHandler):
@@ -19,8 +21,16 @@ def served_site():
     server.shutdown()
 
 
+def route_of(folio):
+    """The guide's keys for a leaf, as the words that routes.stet has."""
+    with open("site/src/routes.stet") as routes:
+        return re.search(f':{folio} => """(.*?)"""', routes.read(), re.S)[1].split()
+
+
 class Browser:
     """A browser with the game open in it. At the end of its `with` it's killed, as by a crash."""
+
+    stubs, frames_a_second = "", 60
 
     def __init__(self, site, before_page=""):
         (self.address, profile), self.before_page = site, before_page
@@ -41,14 +51,20 @@ class Browser:
             raise
 
     def open_game(self):
-        target = self.call("Target.createTarget", url="about:blank")
-        self.tab = self.call("Target.attachToTarget", **target, flatten=True)
+        self.target = self.call("Target.createTarget", url="about:blank")
+        self.tab = self.call("Target.attachToTarget", **self.target, flatten=True)
         self.call("Page.enable")
-        self.call("Page.addScriptToEvaluateOnNewDocument", source=self.before_page)
+        self.call("Page.addScriptToEvaluateOnNewDocument", source=self.stubs + self.before_page)
         self.call("Page.navigate", url=self.address)
         self.expect(".tally", lambda text: "skid" in text)
-        self.pass_frames(30)
+        self.pass_frames(self.frames_a_second // 2)
         return self
+
+    def reopen(self, before_page=""):
+        """Closes the tab without being asked anything, and opens the game in another."""
+        self.tab, self.before_page = {}, before_page
+        self.call("Target.closeTarget", **self.target)
+        self.open_game()
 
     def __exit__(self, *_):
         os.killpg(self.process.pid, signal.SIGKILL)
@@ -91,7 +107,18 @@ class Browser:
         """Skids in a leap, and lets the hare come to rest."""
         self.press("ArrowUp", "ArrowUp")
         self.press("ArrowDown", "ArrowDown")
-        self.pass_frames(90)
+        self.pass_frames(self.frames_a_second * 3 // 2)
+
+    def turn_to(self, title):
+        self.evaluate("document.querySelector('[aria-label=Contents]').click()")
+        self.expect(".contents h2", "Contents")
+        self.evaluate(f"""[...document.querySelectorAll('.contents b')]
+            .find(name => name.textContent == "{title}").click()""")
+        self.expect("#leaf-title", title)
+        self.pass_frames(self.frames_a_second // 2)
+
+    def asks_before_leaving(self):
+        return not self.evaluate("dispatchEvent(new Event('beforeunload', { cancelable: true }))")
 
     def text(self, selector):
         return self.evaluate(f"document.querySelector({json.dumps(selector)})?.textContent ?? ''")
@@ -103,3 +130,33 @@ class Browser:
         while not is_wanted(text := self.text(selector)):
             assert time.monotonic() < deadline, f"{selector} shows {text!r}, and not {wanted!r}"
             time.sleep(0.05)
+
+
+class SteppedBrowser(Browser):
+    """Here a frame is a tenth of a second, and comes only when it's asked for."""
+
+    frames_a_second = 10
+    stubs = """
+        let waiting = [], now = 0;
+        window.requestAnimationFrame = call => waiting.push(call);
+        window.frame = async () => {
+            now += 100;
+            for (const call of waiting.splice(0)) call(now);
+            await new Promise(setTimeout);
+        };
+    """
+
+    def pass_frames(self, count):
+        self.evaluate(f"(async () => {{ for (let i = 0; i < {count}; i++) await frame() }})()")
+
+    def play(self, words):
+        """Presses the keys of a route, or of a part of one, and then lets them go."""
+        down = set()
+        for word in words + [".0"]:
+            for symbol, key in KEYS.items():
+                if symbol in down and (symbol == "v" or symbol not in word):
+                    self.key("keyUp", key, key)
+                if symbol in word:
+                    self.key("keyDown", key, key)
+            down = set(word)
+            self.pass_frames(int(word.lstrip("<>^v.") or 1))
