@@ -1,0 +1,58 @@
+#!/usr/bin/env -S python3 -B
+"""Plays while the stored runs can't be read. A page test's storage always answers at once."""
+import time
+from chromium import SteppedBrowser, served_site
+from faults import BUSY, NOTICE, REFUSED, WORKING, mend, notices, shown
+
+WHEEL, LABYRINTH = "The Wheel of the Heavens", "The Labyrinth"
+
+
+def expect_shown(game, wanted):
+    assert shown(game) == wanted, f"it shows {shown(game)!r}, and not {wanted!r}"
+
+
+def tap_right(game):
+    game.play([">", ".5"])
+
+
+def start_afresh(game):
+    game.press("r", "KeyR")
+
+
+with served_site() as site, SteppedBrowser(site) as game:
+    game.turn_to(LABYRINTH)
+    game.skid()
+    game.skid()
+    game.turn_to(WHEEL)
+    game.skid()
+    time.sleep(2)
+
+    # A new run with more skids goes on, and is stored. The other leaf has its own.
+    game.reopen(BUSY)
+    game.skid()
+    game.skid()
+    mend(game)
+    expect_shown(game, f"{WHEEL}: 2 skids")
+    assert game.text("[aria-label=Undo]:enabled") and not game.asks_before_leaving()
+    game.reopen(WORKING)
+    expect_shown(game, f"{WHEEL}: 2 skids")
+    game.turn_to(LABYRINTH)
+    expect_shown(game, f"{LABYRINTH}: 2 skids")
+    game.turn_to(WHEEL)
+    game.skid()
+    time.sleep(3)
+    assert notices(game) == []
+
+    # Nothing that has fewer skids takes the stored run's place. Each round reads what the last left.
+    rounds = [(BUSY, tap_right), (BUSY, SteppedBrowser.skid), (BUSY, start_afresh), (REFUSED, tap_right)]
+    for fault, play in rounds:
+        game.reopen(fault)
+        expect_shown(game, f"{WHEEL}: 0 skids")
+        play(game)
+        time.sleep(1)
+        mend(game)
+        expect_shown(game, f"{WHEEL}: 3 skids")
+        assert notices(game) == [NOTICE] and not game.asks_before_leaving()
+
+    game.reopen(WORKING)
+    expect_shown(game, f"{WHEEL}: 3 skids")
