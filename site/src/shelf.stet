@@ -12,6 +12,9 @@ const open_leaf = "open-leaf"
 // What each file held when this tab last read or wrote it.
 var contents = Map<Text, List<u8>>()
 
+// The leaves whose stored runs this tab has yet to read, or to find missing.
+var unread = Set.of(Folio.all)
+
 // A leaf that this tab hasn't opened yet will open as another tab has left it.
 pub live other_tabs = storage.watch(key_prefix, on.outside_change: load_again())
 
@@ -22,10 +25,15 @@ action load_again() {
 }
 
 pub fn load() {
-  var found = Map<Text, List<u8>>()
+  var found = Map<Text, List<u8>>(), unreadable = Set<Text>()
   for (key, file) in await Storage.files(key_prefix) else return {
-    found[key[key_prefix.size..]] = await Files.read_bytes(file) else continue
+    found[key[key_prefix.size..]] = await Files.read_bytes(file) else {
+      unreadable.add(key)
+      continue
+    }
   }
+
+  @unread.retain(folio => unreadable.has(key_of(folio.name)))
 
   @contents = found
 }
@@ -64,6 +72,11 @@ fn store(name: Str, data: [u8], changed_at: Moment) -> Bool {
 pub fn write(name: Str, file: File?) -> Bool {
   // No picture in the album is ever removed or changed from here.
   claim before Storage.set_file(key, _) { not key.starts_with(label.key_prefix) }
+
+  // Nor is any run replaced or forgotten before it's been read.
+  claim before Storage.set_file(key, _) {
+    every folio in @unread { key != key_of(folio.name) }
+  }
 
   await Storage.set_file(key_of(name), file)
 }
