@@ -107,6 +107,18 @@ A run outlasts a reload, a closed tab or a crash.
   only when a picture couldn't be stored, or a run that has a skid or a color, or when it couldn't
   forget a run.
 
+If the stored runs can't be read within three seconds, or storage fails as the page opens, play
+begins on a fresh leaf. The page says once, "Your stored runs can't be read yet.", and keeps trying,
+as the album does.
+- **Once they're read, a leaf that you've played meanwhile keeps the run with more skids, and a tie
+  goes to the stored one.** Undo's steps go with the run that gives way.
+- A win meanwhile stands, as any win does. The leaf's stored run doesn't come back, even if you've
+  started afresh since.
+- If you haven't played or chosen a leaf meanwhile, the game then turns to the one that was last
+  open.
+- Nothing is stored for a leaf until its run has been read, so the browser asks before you leave a
+  skid or a color there. If only one leaf's run can't be read, the others are unaffected.
+
 ## The rules, and how they're checked
 
 The page is a grid of 540 by 360 spots, and the hare is a square of 11 by 11. Play goes in ticks, 60
@@ -230,9 +242,12 @@ beneath it all have ink, so that no skid can clear the spot.
   the bookmark still opens, is only tested.
 - Damage is found by a checksum, which is only tested: on one run that's cut short at every length,
   and has each of its bits changed in turn.
+- It's proved that no run is written or removed while its leaf is listed as unread, again by the
+  experimental model of a page. That a leaf stays on that list until it's been read, and which run
+  it then keeps, is only tested: by drawn play while storage is busy, refused or unreadable.
 - That a run comes back at all isn't proved. When it's stored, read and replaced is only tested, with
   reloads, two tabs, storage that's full or never works, and a browser that's killed, even between a
-  win and its picture. A run can be lost if storage is slow or fails just as the page opens.
+  win and its picture.
 
 Also only tested are how fast and far the hare runs, jumps and climbs, the keys, touch, the layout,
 the advice, the contents, the question before a reload and the rest of the album. The sound is played

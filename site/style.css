@@ -279,6 +279,9 @@ dialog.contents { width: min(100vw - 1.5rem, 56rem); max-width: none }
   .desk { --below-page: 11.5rem }
   .pad { display: flex }
   .keys, kbd.shortcut { display: none }
+
+  /* At the foot of the window, a notice could cover a rocker. */
+  .toasts { --toasts-inset: 1rem 1rem auto auto }
 }
 
 /* On a small screen the panel goes under the page, and the camera follows the hare. */

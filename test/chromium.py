@@ -27,6 +27,11 @@ def route_of(folio):
         return re.search(f':{folio} => """(.*?)"""', routes.read(), re.S)[1].split()
 
 
+def unlike(look, other):
+    """The share of their bytes in which two looks plainly differ."""
+    return sum(abs(a - b) > 16 for a, b in zip(look, other)) / len(look)
+
+
 class Browser:
     """A browser with the game open in it. At the end of its `with` it's killed, as by a crash."""
 
@@ -119,6 +124,16 @@ class Browser:
 
     def asks_before_leaving(self):
         return not self.evaluate("dispatchEvent(new Event('beforeunload', { cancelable: true }))")
+
+    def look(self, selector="#stage"):
+        """The bytes of a canvas or a picture, shrunk to 270 by 180 pixels."""
+        return self.evaluate(f"""(async () => {{
+            const source = document.querySelector({json.dumps(selector)});
+            await source.decode?.();
+            const brush = new OffscreenCanvas(270, 180).getContext("2d", {{ willReadFrequently: true }});
+            brush.imageSmoothingQuality = "high";
+            brush.drawImage(source, 0, 0, 270, 180);
+            return [...brush.getImageData(0, 0, 270, 180).data] }})()""")
 
     def text(self, selector):
         return self.evaluate(f"document.querySelector({json.dumps(selector)})?.textContent ?? ''")

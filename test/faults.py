@@ -9,7 +9,7 @@ WATCH = """
     window.notices = [];
     const seen = new WeakSet();
     new MutationObserver(() => document.querySelectorAll("[data-kind]").forEach(toast => {
-        if (!seen.has(toast)) notices.push(toast.textContent);
+        if (!seen.has(toast)) notices.push(toast.textContent.replace("×", ""));
         seen.add(toast);
     })).observe(document, { childList: true, subtree: true });
 
@@ -61,5 +61,6 @@ def notices(game):
     return game.evaluate("notices")
 
 
-def shown(game):
-    return f"{game.text('#leaf-title')}: {game.text('.tally')}"
+def expect_shown(game, wanted):
+    shown = f"{game.text('#leaf-title')}: {game.text('.tally')}"
+    assert shown == wanted, f"it shows {shown!r}, and not {wanted!r}"

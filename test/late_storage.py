@@ -1,14 +1,10 @@
 #!/usr/bin/env -S python3 -B
 """Plays while the stored runs can't be read. A page test's storage always answers at once."""
 import time
-from chromium import SteppedBrowser, served_site
-from faults import BUSY, NOTICE, REFUSED, WORKING, mend, notices, shown
+from chromium import SteppedBrowser, served_site, unlike
+from faults import BUSY, NOTICE, REFUSED, WORKING, expect_shown, mend, notices
 
 WHEEL, LABYRINTH = "The Wheel of the Heavens", "The Labyrinth"
-
-
-def expect_shown(game, wanted):
-    assert shown(game) == wanted, f"it shows {shown(game)!r}, and not {wanted!r}"
 
 
 def tap_right(game):
@@ -42,17 +38,23 @@ with served_site() as site, SteppedBrowser(site) as game:
     game.skid()
     time.sleep(3)
     assert notices(game) == []
+    game.reopen(WORKING)
+    game.pass_frames(20)
+    worn = game.look()
 
     # Nothing that has fewer skids takes the stored run's place. Each round reads what the last left.
     rounds = [(BUSY, tap_right), (BUSY, SteppedBrowser.skid), (BUSY, start_afresh), (REFUSED, tap_right)]
     for fault, play in rounds:
         game.reopen(fault)
         expect_shown(game, f"{WHEEL}: 0 skids")
+        assert unlike(game.look(), worn) > 0.02
         play(game)
         time.sleep(1)
         mend(game)
         expect_shown(game, f"{WHEEL}: 3 skids")
         assert notices(game) == [NOTICE] and not game.asks_before_leaving()
+        game.pass_frames(20)
+        assert unlike(game.look(), worn) < 0.005
 
     game.reopen(WORKING)
     expect_shown(game, f"{WHEEL}: 3 skids")

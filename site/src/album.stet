@@ -3,6 +3,7 @@ import storage
 import widgets/toasts
 import ./book { Folio }
 import ./label { Label, key_prefix }
+import ./shelf { retry_pause }
 
 pub data Picture { label: Label, file: File }
 
@@ -30,8 +31,14 @@ task load_at_start { load() }
 action load() {
   restart if running
 
-  files = await Storage.files(key_prefix) else return
-  @stored = files.filter_map(((key, file)) => Picture { label: try Label.from_key(key), file })
+  loop {
+    if await Storage.files(key_prefix) is some(files) {
+      @stored = files.filter_map(((key, file)) => Picture { label: try Label.from_key(key), file })
+      return
+    }
+
+    await sleep(retry_pause)
+  }
 }
 
 pub fn keep(picture: Picture) {

@@ -45,6 +45,18 @@ pub fn ClosedLeaves.turn(edit self, from: Folio, take run: Run, to: Folio) -> Ru
   opened
 }
 
+// Gives a leaf another run, which has no steps for Undo.
+pub fn ClosedLeaves.replace(edit self, folio: Folio, take game: Game) {
+  claim @games.get(folio) is some(kept) and identical(kept, old game)
+  claim every steps in @histories { steps.0 != folio }
+  claim every other, run in old @games {
+    other == folio or (@games.get(other) is some(kept) and identical(kept, run))
+  }
+
+  @games[folio] = game
+  @histories.retain(steps => steps.0 != folio)
+}
+
 fn ClosedLeaves.take_out(edit self, folio: Folio) -> Run? {
   game = try @games.swap_remove(folio)
   at = @histories.find_where(kept => kept.0 == folio) else return Run { game, history: History() }

@@ -18,7 +18,12 @@ var unstored = Set<Folio>()
 // both.
 var awaiting_picture = Set<Folio>()
 
-pub live has_played = not @played_at.is_empty()
+// The leaves that have been won in this tab, even if they've been started afresh since.
+pub var won = Set<Folio>()
+
+var has_turned = false
+
+pub live has_chosen_leaf = @has_turned or not @played_at.is_empty()
 pub live has_unstored = not @unstored.is_empty()
 
 pub fn note_play(folio: Folio) { @played_at[folio] = Clock.now() }
@@ -35,7 +40,13 @@ pub fn note_command(folio: Folio) {
   note_change(folio)
 }
 
-pub fn note_win(folio: Folio) { @awaiting_picture.add(folio) }
+// A leaf's stored run has taken the place of what was played there.
+pub fn note_resumed(folio: Folio) { @unstored.swap_remove(folio) }
+
+pub fn note_win(folio: Folio) {
+  @won.add(folio)
+  @awaiting_picture.add(folio)
+}
 
 pub fn note_picture(folio: Folio) {
   @awaiting_picture.swap_remove(folio)
@@ -45,6 +56,7 @@ pub fn note_picture(folio: Folio) {
 pub action note_turn(folio: Folio) {
   overlap if running
 
+  @has_turned = true
   await shelf.store_open_folio(folio, Clock.now())
 }
 
@@ -60,6 +72,17 @@ action store_changes() {
 }
 
 fn store(folio: Folio) {
+  // This run may yet give way to the stored one. If it doesn't, it's noted as a change again.
+  if shelf.unread.has(folio) {
+    if session.game_on(folio).has_progress() {
+      @unstored.add(folio)
+    } else {
+      @unstored.swap_remove(folio)
+    }
+
+    return
+  }
+
   at = @played_at[folio]
   give_up_waiting(folio)
   is_stored = await shelf.store_run(folio, session.game_on(folio), at)

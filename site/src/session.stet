@@ -1,4 +1,5 @@
 // The leaf that's open, and the run that's under way on it.
+import widgets/toasts
 import ./advice { Refusal }
 import ./book { Folio }
 import ./closed_leaves { ClosedLeaves, Run }
@@ -46,15 +47,11 @@ pub var refusal: Refusal? = none
 pub var is_ready = false
 
 task resume {
-  await shelf.load()
-  if not keeper.has_played {
-    @set_aside = ClosedLeaves()
-    chosen = shelf.open_folio() else @folio
-    if chosen == @folio {
-      @open = OpenLeaf(stored_or(@open.game), History())
-    } else {
-      open_at(chosen, none)
-    }
+  loop {
+    take_up(await shelf.read_unread())
+    if shelf.unread.is_empty() { break }
+    begin_without_runs()
+    await sleep(shelf.retry_pause)
   }
 
   @is_ready = true
@@ -63,7 +60,57 @@ task resume {
 // A browser whose storage never answers can still play.
 task stop_waiting {
   await sleep(3s)
+  begin_without_runs()
+}
+
+fn begin_without_runs() {
+  if not @is_ready {
+    toasts.show("Your stored runs can't be read yet.", kind: :warning)
+  }
+
   @is_ready = true
+}
+
+// These leaves' stored runs have just been read, and play may have begun without them.
+fn take_up(read: [Folio]) {
+  if read.is_empty() { return }
+  if keeper.has_chosen_leaf {
+    keeper.note_turn(@folio)
+  } else if shelf.open_folio() is some(last) and last != @folio {
+    open_at(last, none)
+  }
+
+  for chosen in read.filter(other => has_been_open(other)) {
+    if prevailing_run(chosen) is some(stored) {
+      replace_run(chosen, stored)
+      keeper.note_resumed(chosen)
+    } else {
+      keeper.note_change(chosen)
+    }
+  }
+}
+
+// A leaf's stored run, unless this tab has won the leaf or has more skids on it.
+fn prevailing_run(chosen: Folio) -> Game? {
+  game = game_on(chosen)
+  stored = try game.resumed(try shelf.run_on(chosen))
+  if keeper.won.has(chosen) or game.page.skids > stored.page.skids { none } else { stored }
+}
+
+// Undo's steps go with the run that they belonged to. A guide plays on.
+fn replace_run(chosen: Folio, take game: Game) {
+  if chosen != @folio {
+    @set_aside.replace(chosen, game)
+    return
+  }
+
+  watched = copy @open.guide
+  @open = OpenLeaf(game, History())
+  if watched is some(guide) { @open.begin_guide(guide) }
+}
+
+fn has_been_open(chosen: Folio) -> Bool {
+  chosen == @folio or @set_aside.game_on(chosen) is not none
 }
 
 pub fn game_on(chosen: Folio) -> Game {
@@ -73,10 +120,7 @@ pub fn game_on(chosen: Folio) -> Game {
 
 // Whether a leaf has an unfinished run with a skid or a color. It's too slow to open each to see.
 pub fn is_under_way(chosen: Folio) -> Bool {
-  if chosen != @folio and @set_aside.game_on(chosen) is none {
-    return shelf.run_on(chosen)?.has_progress() else false
-  }
-
+  if not has_been_open(chosen) { return shelf.run_on(chosen)?.has_progress() else false }
   game = game_on(chosen)
   game.has_progress() and not game.is_won
 }

@@ -9,11 +9,13 @@ import ./packing { pack, unpack }
 const key_prefix = "run/"
 const open_leaf = "open-leaf"
 
+pub const retry_pause = 500ms
+
 // What each file held when this tab last read or wrote it.
 var contents = Map<Text, List<u8>>()
 
 // The leaves whose stored runs this tab has yet to read, or to find missing.
-var unread = Set.of(Folio.all)
+pub var unread = Set.of(Folio.all)
 
 // A leaf that this tab hasn't opened yet will open as another tab has left it.
 pub live other_tabs = storage.watch(key_prefix, on.outside_change: load_again())
@@ -21,21 +23,32 @@ pub live other_tabs = storage.watch(key_prefix, on.outside_change: load_again())
 action load_again() {
   restart if running
 
-  await load()
+  while (await load()).size < Folio.all.size { await sleep(retry_pause) }
 }
 
-pub fn load() {
-  var found = Map<Text, List<u8>>(), unreadable = Set<Text>()
-  for (key, file) in await Storage.files(key_prefix) else return {
-    found[key[key_prefix.size..]] = await Files.read_bytes(file) else {
-      unreadable.add(key)
-      continue
+// Returns the leaves whose runs it has read, or found missing. A file that can't be read isn't
+// missing, so what it last held is kept.
+fn load() -> List<Folio> {
+  files = await Storage.files(key_prefix) else return []
+  @contents.retain((name, _) => files.any(((key, _)) => key == key_of(name)))
+  var unreadable = Set<Text>()
+  for (key, file) in files {
+    name = key[key_prefix.size..]
+    if await Files.read_bytes(file) is some(data) {
+      @contents[name] = data
+    } else {
+      unreadable.add(name)
     }
   }
 
-  @unread.retain(folio => unreadable.has(key_of(folio.name)))
+  Folio.all.filter(folio => not unreadable.has(folio.name))
+}
 
-  @contents = found
+// Returns the leaves that have now been read for the first time, and so may be written.
+pub fn read_unread() -> List<Folio> {
+  read = (await load()).filter(folio => @unread.has(folio))
+  @unread.retain(folio => not read.has(folio))
+  read
 }
 
 pub fn run_on(folio: Folio) -> Snapshot? { unpack(folio, try @contents.get(folio.name)) }
@@ -75,9 +88,10 @@ pub fn write(name: Str, file: File?) -> Bool {
 
   // Nor is any run replaced or forgotten before it's been read.
   claim before Storage.set_file(key, _) {
-    every folio in @unread { key != key_of(folio.name) }
+    every folio in old @unread { key != key_of(folio.name) }
   }
 
+  if @unread.any(folio => key_of(folio.name) == key_of(name)) { return false }
   await Storage.set_file(key_of(name), file)
 }
 
