@@ -3,6 +3,8 @@ import contextlib, functools, http.server, json, os, re, shutil, signal, subproc
 import threading, time
 
 KEYS = {"<": "ArrowLeft", ">": "ArrowRight", "^": "ArrowUp", "v": "ArrowDown"}
+EMULATED_GPU = ["--enable-gpu", "--use-angle=swiftshader", "--enable-unsafe-swiftshader",
+                "--ignore-gpu-blocklist", "--enable-gpu-rasterization"]
 
 
 class Quiet(http.server.SimpleHTTPRequestHandler):
@@ -37,11 +39,12 @@ class Browser:
 
     stubs, frames_a_second = "", 60
 
-    def __init__(self, site, before_page=""):
+    def __init__(self, site, before_page="", has_gpu=False):
         (self.address, profile), self.before_page = site, before_page
         program = shutil.which("chromium") or "google-chrome"
         flags = ["--no-sandbox"] if os.environ.get("STET_NO_BROWSER_SANDBOX") == "1" else []
-        flags += ["--headless", "--disable-gpu", "--disable-background-networking",
+        flags += EMULATED_GPU if has_gpu else ["--disable-gpu"]
+        flags += ["--headless", "--disable-background-networking",
                   "--window-size=480,640", "--remote-debugging-pipe", f"--user-data-dir={profile}"]
         self.process = subprocess.Popen(
             ["sh", "-c", 'exec "$@" 3<&0 4>&1 >/dev/null 2>&1', "sh", program, *flags],
@@ -122,6 +125,15 @@ class Browser:
         self.expect("#leaf-title", title)
         self.pass_frames(self.frames_a_second // 2)
 
+    def reset_graphics(self):
+        """Does what a driver's reset would, and waits until the browser has restored the canvas."""
+        self.evaluate("""void (window.restored = new Promise(resolve => document
+            .querySelector("#stage").addEventListener("contextrestored", () => resolve())))""")
+        tab, self.tab = self.tab, {}
+        self.call("Browser.crashGpuProcess")
+        self.tab = tab
+        self.evaluate("restored")
+
     def asks_before_leaving(self):
         return not self.evaluate("dispatchEvent(new Event('beforeunload', { cancelable: true }))")
 
@@ -129,7 +141,7 @@ class Browser:
         """The bytes of a canvas or a picture, shrunk to 270 by 180 pixels."""
         return self.evaluate(f"""(async () => {{
             const source = document.querySelector({json.dumps(selector)});
-            await source.decode?.();
+            while (source.naturalWidth === 0) await new Promise(setTimeout);
             const brush = new OffscreenCanvas(270, 180).getContext("2d", {{ willReadFrequently: true }});
             brush.imageSmoothingQuality = "high";
             brush.drawImage(source, 0, 0, 270, 180);

@@ -1,0 +1,52 @@
+#!/usr/bin/env -S python3 -B
+"""Resets the browser's graphics, which wipes every canvas. A page test can't."""
+from chromium import SteppedBrowser, route_of, served_site, unlike
+
+
+def look_after(game, key, code, frames=20):
+    game.press(key, code)
+    game.pass_frames(frames)
+    return game.look()
+
+
+def expect_alike(look, wanted, what):
+    """The colors glint, so two looks at the same page aren't quite the same."""
+    assert unlike(look, wanted) < 0.01, f"{unlike(look, wanted):.0%} of {what} has changed"
+
+
+def win(game):
+    game.play(route_of("bell_tower"))
+    game.expect(".framed p", lambda text: "The page is kept in your album." in text)
+    return game.look(".framed img")
+
+
+with served_site() as site, SteppedBrowser(site) as game:
+    game.turn_to("The Bell Tower")
+    fresh = look_after(game, "r", "KeyR")
+    blue = look_after(game, "3", "Digit3")
+    guided = look_after(game, "g", "KeyG")
+    game.press("Escape", "Escape")
+    for _ in range(2):
+        game.skid()
+        game.pass_frames(10)
+        worn = game.look()
+        assert unlike(worn, fresh) > 0.02
+        game.reset_graphics()
+        game.pass_frames(1)
+        expect_alike(game.look(), worn, "the worn page")
+        game.expect(".tally", "1 skid")
+        expect_alike(look_after(game, "z", "KeyZ"), fresh, "the unscraped page")
+        expect_alike(look_after(game, "3", "Digit3"), blue, "the blue layer")
+        expect_alike(look_after(game, "g", "KeyG"), guided, "the guide's page")
+        game.press("Escape", "Escape")
+
+    look_after(game, "r", "KeyR")
+    picture = win(game)
+    game.reopen()
+    game.reset_graphics()
+    assert win(game) == picture
+    game.reopen()
+    game.expect(".leaves button:last-child", "Album (2)")
+    game.evaluate("document.querySelector('.leaves button:last-child').click()")
+    game.expect(".gallery h2", "Your album")
+    assert game.look(".gallery img") == picture
