@@ -30,6 +30,9 @@ advice is then set smaller, so that nothing moves. The notes on a studied layer,
 speed and a bookmark without ink still take its place for a while. After a win, the advice is to
 look at the blue diagrams.
 
+If the browser's graphics are reset, the page is painted again at the next frame. A picture that the
+reset has spoiled is never kept. It's made again, for as long as that takes.
+
 It's written in Stet, whose pages are experimental. It has only been tried in Chromium.
 
     stet run --watch    # serves it at http://127.0.0.1:8080
@@ -140,6 +143,8 @@ the bugs that were found there.
   worn leaf, and while a layer is studied. The samples leave out skin that's beside ink or in the
   stained margin, and the torn edges of layers are only read on the first leaf. The paint and the
   solid spots come from the same pen strokes, but a hairline is solid for a whole spot's width.
+- That the page outlasts a reset of the browser's graphics is only tested, on The Bell Tower: by
+  real resets, and by wiping canvases at random. Each new picture is checked for holes as it's made.
 
 **A skid removes at most one layer from each spot it crosses, and the oldest never wears away.**
 - It's proved that no spot is ever more than one layer deeper than when the latest skid began, and

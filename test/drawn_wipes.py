@@ -34,6 +34,12 @@ SPOILERS = [
     }}""" for works in ["false", "++copies % 4 != 2"]),
 ]
 
+
+def close_dialog(game):
+    game.evaluate("document.querySelector('.framed footer :nth-child(2)').click()")
+    game.expect(".framed", "")
+
+
 rng = random.Random(0)
 with (served_site() as site, SteppedBrowser(site, WIPES) as wiped,
       served_site() as other_site, SteppedBrowser(other_site) as spared):
@@ -60,9 +66,8 @@ with (served_site() as site, SteppedBrowser(site, WIPES) as wiped,
 
     route = route_of("bell_tower")
     for spoiler in SPOILERS:
-        for game in [wiped, spared]:
-            game.reopen(game.before_page)
         press("r")
+        step("a rest", lambda game: game.pass_frames(5))
         wiped.evaluate(f"void ({spoiler})")
         for game in [wiped, spared]:
             game.play(route)
@@ -73,3 +78,4 @@ with (served_site() as site, SteppedBrowser(site, WIPES) as wiped,
         # The route is being traced, and then it's whole.
         for _ in range(3):
             step("a win", lambda game: game.pass_frames(7))
+        step("the dialog", close_dialog)

@@ -1,5 +1,9 @@
 #!/usr/bin/env -S python3 -B
-"""Resets the browser's graphics, which wipes every canvas. A page test can't."""
+"""Resets the browser's graphics, which wipes every canvas. A page test can't.
+
+With --gpu, the canvases are drawn by an emulated GPU, which takes far longer.
+"""
+import sys
 from chromium import SteppedBrowser, route_of, served_site, unlike
 
 
@@ -20,7 +24,22 @@ def win(game):
     return game.look(".framed img")
 
 
-with served_site() as site, SteppedBrowser(site) as game:
+has_gpu = "--gpu" in sys.argv
+with served_site() as site, SteppedBrowser(site, has_gpu=has_gpu) as game:
+    game.turn_to("The Bell Tower")
+    picture = win(game)
+    game.reopen()
+    game.reset_graphics()
+    assert win(game) == picture
+    game.reopen()
+    game.expect(".leaves button:last-child", "Album (2)")
+    game.evaluate("document.querySelector('.leaves button:last-child').click()")
+    game.expect(".gallery h2", "Your album")
+    assert game.look(".gallery img") == picture
+
+# This has a browser of its own, since after a third reset Chromium does without the GPU, and so
+# draws a little differently.
+with served_site() as site, SteppedBrowser(site, has_gpu=has_gpu) as game:
     game.turn_to("The Bell Tower")
     fresh = look_after(game, "r", "KeyR")
     blue = look_after(game, "3", "Digit3")
@@ -39,14 +58,3 @@ with served_site() as site, SteppedBrowser(site) as game:
         expect_alike(look_after(game, "3", "Digit3"), blue, "the blue layer")
         expect_alike(look_after(game, "g", "KeyG"), guided, "the guide's page")
         game.press("Escape", "Escape")
-
-    look_after(game, "r", "KeyR")
-    picture = win(game)
-    game.reopen()
-    game.reset_graphics()
-    assert win(game) == picture
-    game.reopen()
-    game.expect(".leaves button:last-child", "Album (2)")
-    game.evaluate("document.querySelector('.leaves button:last-child').click()")
-    game.expect(".gallery h2", "Your album")
-    assert game.look(".gallery img") == picture

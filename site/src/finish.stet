@@ -3,9 +3,12 @@
 import browser
 import widgets/toasts
 import ./album { Picture }
+import ./art/easel { Brush }
+import ./art/portrait { png_of }
 import ./book { Folio }
 import ./commands { focus_stage, turn_to }
 import ./frame { Frame }
+import ./game { Game }
 import ./keeper
 import ./label { Label }
 import ./session
@@ -15,11 +18,11 @@ const applause = 2500ms
 
 var shown: Picture? = none
 
-pub action celebrate(portrait: HTMLCanvasElement, folio: Folio, skids: Int) {
+pub action celebrate(portrait: Brush, folio: Folio, game: Game) {
   overlap if running
 
-  label = Label { made: Clock.now(), folio, skids }
-  blob = await portrait.blob("image/png") else {
+  label = Label { made: Clock.now(), folio, skids: game.page.skids }
+  blob = await png_of(portrait, folio, game) else {
     toasts.show("This browser couldn't make a picture of the page.", kind: :error)
     keeper.note_picture(folio)
     return

@@ -33,6 +33,7 @@ fn play(canvas: HTMLCanvasElement) {
     ms = min(now - last_frame, longest_frame_ms)
     last_frame = now
     if scene.folio != session.folio { scene = new_scene() }
+    scene.mend(session.leaf, session.open.shown())
     advance(edit scene, ms)
     camera = camera.toward(wanted_camera(canvas, scene), ease(0.0, 1.0, 9.0, ms / 1000.0))
     match_size_to_screen(canvas)
@@ -51,7 +52,7 @@ fn advance(edit scene: Scene, ms: F64) {
   }
 
   if happenings.has(:won) and not session.is_guided {
-    finish.celebrate(scene.portrait(session.open.game), session.folio, session.open.game.page.skids)
+    finish.celebrate(scene.portrait(session.open.game), session.folio, session.open.game)
   }
 }
 

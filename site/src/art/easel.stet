@@ -8,17 +8,23 @@ pub type Brush = CanvasRenderingContext2D
 
 pub const pixels_per_spot = 4
 
-// A brush for a new canvas, out of sight, that holds one whole page.
-pub fn new_page_brush(scale: Int = pixels_per_spot) -> Brush {
+// A brush for a new canvas, out of sight, that holds one whole page. A slow GPU takes seconds over
+// thousands of small marks, so a canvas that gets those is best painted without it.
+pub fn new_page_brush(scale: Int = pixels_per_spot, uses_gpu: Bool = true) -> Brush {
   canvas = document.create_element("canvas")
   canvas.width = width * scale
   canvas.height = height * scale
-  brush = canvas.get_context("2d") else panic("a new canvas has a 2D context")
+  brush = canvas.get_context("2d", will_read_frequently: not uses_gpu)
+    else panic("a new canvas has a 2D context")
   brush.scale(scale, scale)
   brush.line_cap = :round
   brush.line_join = :round
   brush
 }
+
+// A reset of the browser's graphics empties a canvas, and also sets its brush back to the defaults.
+// So whatever keeps a brush from new_page_brush has to ask this before each frame.
+pub fn is_wiped(brush: Brush) -> Bool { brush.line_cap != :round }
 
 pub fn trace_path(brush: Brush, points: [Point]) {
   brush.begin_path()

@@ -40,7 +40,12 @@ pub type Scene {
 }
 
 pub fn Scene.new(folio: Folio, leaf: Leaf, game: Game) -> Scene {
-  Scene { folio, sheet: Sheet(leaf, game.page.surface, Int(folio)), pose: Pose(game.hare) }
+  Scene { folio, sheet: Sheet(folio, leaf, game.page.surface), pose: Pose(game.hare) }
+}
+
+// Paints again whatever a reset of the browser's graphics has wiped.
+pub fn Scene.mend(edit self, leaf: Leaf, game: Game) {
+  if @sheet.is_wiped() { @sheet = Sheet(@folio, leaf, game.page.surface) }
 }
 
 // One hare doesn't glide into the other's place, or leave its dust on the other's page.
@@ -107,6 +112,4 @@ pub fn Scene.draw(self, brush: Brush, game: Game, studied: Layer?) {
   brush.global_alpha = 1
 }
 
-pub fn Scene.portrait(self, game: Game) -> HTMLCanvasElement {
-  paint_portrait(@sheet.worn(), @folio, game)
-}
+pub fn Scene.portrait(self, game: Game) -> Brush { paint_portrait(@sheet.worn(), @folio, game) }

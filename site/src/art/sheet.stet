@@ -1,16 +1,17 @@
 // The picture of the worn page. Each spot is copied from the painting of the one layer that it
 // shows, and only the spots that have changed are copied again.
 import browser
+import ../book { Folio }
 import ../grid { Area, Spot, height, whole_page, width }
 import ../leaf { Leaf }
 import ../parchment { Layer, Surface }
-import ./easel { Brush, new_page_brush }
+import ./easel { Brush, is_wiped, new_page_brush }
 import ./vellum { paint_layer }
 
-pub type Sheet { layers: List<HTMLCanvasElement>, brush: Brush, painted: Surface }
+pub type Sheet { layers: List<Brush>, brush: Brush, painted: Surface }
 
-pub fn Sheet.new(leaf: Leaf, surface: Surface, seed: Int) -> Sheet {
-  layers = Layer.all.map(layer => paint_layer(layer, leaf.strokes(layer), seed))
+pub fn Sheet.new(folio: Folio, leaf: Leaf, surface: Surface) -> Sheet {
+  layers = Layer.all.map(layer => paint_layer(layer, leaf.strokes(layer), Int(folio)))
   sheet = Sheet { layers, brush: new_page_brush(), painted: surface }
   sheet.repaint(whole_page)
   sheet
@@ -18,7 +19,9 @@ pub fn Sheet.new(leaf: Leaf, surface: Surface, seed: Int) -> Sheet {
 
 pub fn Sheet.worn(self) -> HTMLCanvasElement { @brush.canvas }
 
-pub fn Sheet.layer(self, layer: Layer) -> HTMLCanvasElement { @layers[layer.depth] }
+pub fn Sheet.layer(self, layer: Layer) -> HTMLCanvasElement { @layers[layer.depth].canvas }
+
+pub fn Sheet.is_wiped(self) -> Bool { is_wiped(@brush) or @layers.any(brush => is_wiped(brush)) }
 
 pub fn Sheet.show(edit self, surface: Surface) {
   changed = changed_area(@painted, surface) else return

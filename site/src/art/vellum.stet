@@ -32,8 +32,8 @@ pub table ink_color(layer: Layer) -> Color {
   :oldest => rgb(30.0, 66.0, 146.0)
 }
 
-pub fn paint_layer(layer: Layer, strokes: [Stroke], seed: Int) -> HTMLCanvasElement {
-  brush = new_page_brush()
+pub fn paint_layer(layer: Layer, strokes: [Stroke], seed: Int) -> Brush {
+  brush = new_page_brush(uses_gpu: false)
   var rng = random.stream(seed, layer.depth)
   brush.fill_style = skin_color(layer).css()
   brush.fill_rect(0, 0, width, height)
@@ -51,7 +51,7 @@ pub fn paint_layer(layer: Layer, strokes: [Stroke], seed: Int) -> HTMLCanvasElem
     brush.stroke()
   }
 
-  brush.canvas
+  brush
 }
 
 fn anywhere(edit rng: Rng) -> (F64, F64) { (rng.float() * F64(width), rng.float() * F64(height)) }
