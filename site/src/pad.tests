@@ -1,5 +1,7 @@
 import test_tabs { BrowserTab, css, open_blank_tab, wait }
-import ./play { shown_tally }
+import ./game { Snapshot }
+import ./packing { unpack }
+import ./play { shown_tally, skid }
 
 with test_tabs
 
@@ -49,4 +51,56 @@ test "a touch that's interrupted lets go" {
   expect tab.count(css(".rocker.second")) == 1
   tab.cancel_touch()
   expect tab.count(css(".rocker.second")) == 0
+}
+
+fn tap_with_other_finger(tab: BrowserTab, button: Str) {
+  tab.finger_down(button, 20.0, 15.0, finger: 2)
+  tab.finger_up(finger: 2)
+}
+
+fn stored_run(tab: BrowserTab) -> Snapshot {
+  wait(1s)
+  unpack(:wheel, tab.stored_file("run/wheel")?.body else []) else panic("the run is stored")
+}
+
+test "with → held, one tap lays the bookmark, another hops back, and the hare runs on" {
+  set_time_limit(120s)
+  tab = open_on_phone(390, 844)
+  tab.finger_down(steering, 130.0, 30.0)
+  wait(300ms)
+  tap_with_other_finger(tab, "Bookmark")
+  expect tab.is_enabled("Hop back")
+  wait(300ms)
+  tap_with_other_finger(tab, "Hop back")
+  wait(300ms)
+  tab.finger_up()
+
+  run = stored_run(tab)
+  ribbon = try run.bookmark
+  [hop] = run.hops.keys() else panic("it hopped once")
+  expect ribbon.x > run.trail[0].x and run.trail[hop - 1].x > ribbon.x + 20
+  expect run.trail[hop] == ribbon and run.place.x > ribbon.x + 20
+}
+
+test "one tap on Undo takes back one skid, whether or not a rocker is held" {
+  set_time_limit(120s)
+  tab = open_on_phone(390, 844)
+  skid(tab)
+  skid(tab)
+  if each(false, true) { tab.finger_down(steering, 130.0, 30.0) }
+  tap_with_other_finger(tab, "Undo")
+  wait(500ms)
+  expect shown_tally(tab) == "1 skid"
+}
+
+test "a finger that lands on Start afresh and scrolls the window changes nothing" {
+  set_time_limit(120s)
+  tab = open_on_phone(390, 844)
+  skid(tab)
+  top = tab.bounding_box(css("#stage")).y
+  tab.finger_down("Start afresh", 20.0, 15.0)
+  tab.finger_move("Start afresh", 20.0, -150.0)
+  tab.finger_up()
+  wait(500ms)
+  expect tab.bounding_box(css("#stage")).y < top and shown_tally(tab) == "1 skid"
 }
