@@ -8,8 +8,8 @@ with test_tabs
 const steering = css("#steering")
 const leaping = css("#leaping")
 
-fn open_on_phone(width: Int, height: Int) -> BrowserTab {
-  tab = open_blank_tab()
+fn open_on_phone(width: Int, height: Int, browser: Str = "tab") -> BrowserTab {
+  tab = open_blank_tab(browser: browser)
   tab.add_touch_screen()
   tab.resize(width, height)
   tab.set_frame_rate(10)
@@ -103,4 +103,107 @@ test "a finger that lands on Start afresh and scrolls the window changes nothing
   tab.finger_up()
   wait(500ms)
   expect tab.bounding_box(css("#stage")).y < top and shown_tally(tab) == "1 skid"
+}
+
+// What a thumb and a finger do, in order. The thumb is on a rocker, and the finger on a button.
+type Touch = thumb_down | thumb_up | finger_down | finger_up
+
+const orders: List<List<Touch>> = [
+  [:finger_down, :finger_up],
+  [:thumb_down, :finger_down, :finger_up, :thumb_up],
+  [:thumb_down, :finger_down, :thumb_up, :finger_up],
+  [:finger_down, :thumb_down, :finger_up, :thumb_up],
+  [:finger_down, :thumb_down, :thumb_up, :finger_up],
+]
+
+const button_count = 11
+
+fn nth_button(index: Int) -> Text {
+  match index {
+    1..=2 => css(".leaves button:nth-of-type({index})")
+    3..=5 => css(".layers button:nth-of-type({index - 2})")
+    else => css(".tools button:nth-of-type({index - 5})")
+  }
+}
+
+// No time passes after this, so the two tabs show just the same unless a press has made them
+// differ.
+fn open_twins() -> (BrowserTab, BrowserTab) {
+  tabs = ["touched", "clicked"].map(browser => open_on_phone(390, 1300, browser: browser))
+  for _ in 0..2 {
+    for key in ["up", "down"] {
+      for tab in tabs { tab.press(key) }
+      wait(100ms)
+    }
+
+    wait(2s)
+  }
+
+  expect tabs[0].count(css("button")) == button_count
+  (tabs[0], tabs[1])
+}
+
+test "however the fingers overlap, a tap on any button does just what one click would" {
+  set_time_limit(3m)
+  order = each(orders)
+  (touched, clicked) = open_twins()
+  for index in 1..=button_count {
+    button = nth_button(index)
+    for touch in order {
+      match touch {
+        :thumb_down => {
+          touched.finger_down(steering, 130.0, 30.0)
+          clicked.press("right")
+        }
+        :thumb_up => touched.finger_up()
+        :finger_down => touched.finger_down(button, 20.0, 12.0, finger: 2)
+        :finger_up => {
+          touched.finger_up(finger: 2)
+          clicked.click(button)
+        }
+      }
+    }
+
+    expect (index, touched.screen()) == (index, clicked.screen())
+    if clicked.count(css("dialog")) == 1 {
+      for tab in [touched, clicked] { tab.click("Close") }
+    }
+  }
+
+  expect shown_tally(touched) == "0 skids" and touched.attribute("Sound", "aria-pressed") == "false"
+}
+
+test "a finger that slides, is interrupted or is on a disabled button presses nothing" {
+  set_time_limit(120s)
+  tab = open_on_phone(390, 1300)
+  skid(tab)
+  is_held = each(false, true)
+  if is_held { tab.finger_down(steering, 130.0, 30.0) }
+  tab.press("2")
+  before = tab.screen()
+
+  // A step can't name a disabled button. A press of this one would end the look.
+  (tools, hop_back) = (tab.bounding_box(css(".tools")), tab.bounding_box("Hop back"))
+  tab.finger_down(css(".tools"), hop_back.x - tools.x + 20.0, 15.0, finger: 2)
+  tab.finger_up(finger: 2)
+  expect tab.is_disabled("Hop back") and tab.screen() == before
+
+  // It slides to the next button, along this one, and off and back.
+  slides: List<List<(F64, F64)>> = [[(-30.0, 15.0)], [(50.0, 15.0)], [(20.0, 80.0), (20.0, 15.0)]]
+  for slide in slides {
+    tab.finger_down("Start afresh", 20.0, 15.0, finger: 2)
+    for (x, y) in slide { tab.finger_move("Start afresh", x, y, finger: 2) }
+    tab.finger_up(finger: 2)
+    expect (slide, tab.screen()) == (slide, before)
+  }
+
+  // It only just slips over the edge.
+  tab.finger_down("Start afresh", 20.0, 3.0, finger: 2)
+  tab.finger_move("Start afresh", 20.0, -7.0, finger: 2)
+  tab.finger_up(finger: 2)
+  expect tab.screen() == before
+
+  tab.finger_down("Start afresh", 20.0, 15.0, finger: 2)
+  tab.cancel_touch()
+  expect tab.screen() == before
 }
