@@ -22,7 +22,8 @@ skids. A letter of another alphabet counts as the one in its place on a US keybo
 where the keys are, and so do the top row's 1, 2 and 3, with or without Shift.
 
 A touch screen gets a rocker for each thumb, and every button is whole in a window from 320 pixels
-wide.
+wide. A button acts once for each tap, whether or not a rocker is held. A finger that scrolls, slides
+off it or moves more than 15 pixels presses nothing.
 
 While an unwon run has 12 skids or more, the advice ends with "If there's no way up left, undo or
 start afresh." That goes only by the count. The game doesn't work out whether a way is left. The
@@ -281,7 +282,7 @@ other keyboards, or killing the browser.
 | The rules | parchment, body, hare, hidden_ink, swath, enclosure, mainland, refuge, game, history, open_leaf and closed_leaves |
 | The leaves | pen, script, diagram, figure, leaf and book, which has the first four. The rest are in leaves/ |
 | The guide | guide plays the keys in routes |
-| The state | session, keyboard, controls, commands and album |
+| The state | session, keyboard, controls, taps, commands and album |
 | Unfinished runs | packing has their bytes, shelf stores them, and keeper says when |
 | The views | app, stage, panel, pad, guide_bar, contents, finish, frame and gallery |
 | The drawing | art/ |

@@ -4,9 +4,10 @@ import icons { Icon }
 import ./controls { Control }
 import ./session
 import ./sound
+import ./taps { hear_taps }
 
 pub view Pad() {
-  <div class="pad" on.contextmenu.prevent={}>
+  <div class="pad" on.mount={hear_taps()} on.contextmenu.prevent={}>
     <Rocker id="steering" label="Run left or right" first={:left} second={:right}>
       <span><Icon name={icons.arrow_left}/></span>
       <span><Icon name={icons.arrow_right}/></span>

@@ -166,7 +166,8 @@ test "however the fingers overlap, a tap on any button does just what one click 
 
     expect (index, touched.screen()) == (index, clicked.screen())
     if clicked.count(css("dialog")) == 1 {
-      for tab in [touched, clicked] { tab.click("Close") }
+      touched.tap("Close")
+      clicked.click("Close")
     }
   }
 
