@@ -1,4 +1,5 @@
-import test_tabs { BrowserTab, becomes_true, css, role, wait }
+import test_tabs { BoundingBox, BrowserTab, becomes_true, css, role, wait }
+import ./book { Folio }
 import ./play { open_game, won_letters }
 
 with test_tabs
@@ -53,4 +54,62 @@ test "a picture closes when another tab throws it away" {
   expect tab.count(css(".framed")) == 1
   tab.store_file(newer, none)
   expect becomes_true(2s, () => tab.count(css(".framed")) == 0)
+}
+
+const blank_page: [u8] = embed "golden/blank.png"
+
+// Gives the album a picture of each of the first few leaves.
+fn fill_album(tab: BrowserTab, count: Int) {
+  for i in 0..count {
+    tab.store_file("picture/{i}/{Folio.all[i].name}/12", blank_page)
+  }
+
+  expect becomes_true(2s, () => tab.is_visible("Album ({count})"))
+}
+
+fn holds(outer: BoundingBox, inner: BoundingBox) -> Bool {
+  outer.x <= inner.x
+    and inner.x + inner.width <= outer.x + outer.width
+    and outer.y <= inner.y
+    and inner.y + inner.height <= outer.y + outer.height
+}
+
+// Whether it's whole, within the window and the dialog, and not under the dialog's foot.
+fn is_in_view(tab: BrowserTab, target: Str, height: Int) -> Bool {
+  (box, dialog) = (tab.bounding_box(target), tab.bounding_box(css(".gallery")))
+  is_covered = target != "Close" and box.overlaps(tab.bounding_box(css(".gallery footer")))
+  0.0 <= dialog.y
+    and dialog.y + dialog.height <= F64(height)
+    and holds(dialog, box)
+    and not is_covered
+}
+
+const newest = css(".gallery li:first-child button")
+const oldest = css(".gallery li:last-child button")
+
+fn expect_to_open_at_top(tab: BrowserTab, count: Int, width: Int, height: Int) {
+  tab.resize(width, height)
+  tab.click("Album ({count})")
+  wait(500ms)
+  hidden = [css(".gallery h2"), newest, "Close"].filter(it => not is_in_view(tab, it, height))
+  expect (count, width, height, hidden) == (count, width, height, [])
+}
+
+test "the album opens at its top, and keeps its place while a picture is looked at" {
+  set_time_limit(3m)
+  tab = open_game()
+  (width, height) = each((1280, 800), (390, 844), (320, 568))
+  for count in [3, 6, 16, 26] {
+    fill_album(tab, count)
+    expect_to_open_at_top(tab, count, width, height)
+    tab.scroll_by(newest, 0.0, 20_000.0)
+    place = tab.bounding_box(oldest)
+    tab.click(oldest)
+    tab.click("Back")
+    wait(500ms)
+    expect tab.bounding_box(oldest) == place and is_in_view(tab, oldest, height)
+    tab.click("Close")
+    expect_to_open_at_top(tab, count, width, height)
+    tab.click("Close")
+  }
 }
