@@ -113,3 +113,33 @@ test "the album opens at its top, and keeps its place while a picture is looked 
     tab.click("Close")
   }
 }
+
+test "in any window, a short or a long album opens with its title, newest picture and Close in view" {
+  set_time_limit(3m)
+  tab = open_game()
+  count = each(1, 26)
+  fill_album(tab, count)
+  for height in [320, 390, 568, 1000] {
+    for width in [320, 480, 560, 844, 1280] {
+      expect_to_open_at_top(tab, count, width, height)
+      tab.press("escape")
+    }
+  }
+}
+
+test "Tab brings each picture into view, and never leaves one under the album's foot" {
+  set_time_limit(120s)
+  tab = open_game()
+  fill_album(tab, 6)
+  expect_to_open_at_top(tab, 6, 390, 844)
+  for i in reverse 1..=6 {
+    tab.press("shift+tab")
+    picture = css(".gallery li:nth-child({i}) button")
+    expect tab.is_focused(picture) and is_in_view(tab, picture, 844)
+  }
+
+  for i in 2..=6 {
+    tab.press("tab")
+    expect is_in_view(tab, css(".gallery li:nth-child({i}) button"), 844)
+  }
+}
