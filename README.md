@@ -5,6 +5,7 @@ has been written three times. Each skid scrapes off a layer: under the black lin
 and under those are blue diagrams. Gather a color from each layer, and carry all three to the
 decorated initial. The worn page, with your route dotted across it, is then kept in an album in
 your browser. If the browser has no room, the album says so, and holds it until the tab closes.
+The album opens at its top, with the newest picture, and Close stays in view as it scrolls.
 There's a leaf for each letter, and a guide to every leaf.
 
 | Keys | |

@@ -208,7 +208,16 @@ dialog h2 { font-size: 1.5rem; font-weight: 400 }
 dialog p { color: var(--faded) }
 .framed img { display: block; width: 100%; aspect-ratio: 3 / 2 }
 
-dialog.gallery { width: min(100vw - 1.5rem, 56rem); max-width: none }
+dialog.gallery { width: min(100vw - 1.5rem, 56rem); max-width: none; padding-bottom: 0 }
+
+/* Close starts with the focus, so the album would scroll to it if it weren't always in view. */
+.gallery footer {
+  position: sticky;
+  bottom: 0;
+  margin-top: 0;
+  padding-block: 0.75rem 1rem;
+  background: inherit;
+}
 
 .gallery ul {
   display: grid;
@@ -219,8 +228,20 @@ dialog.gallery { width: min(100vw - 1.5rem, 56rem); max-width: none }
   outline: none;
 }
 
-.gallery li button { display: grid; gap: 0.4rem; width: 100%; text-align: start }
-.gallery img { width: 100%; aspect-ratio: 3 / 2; border-radius: 2px }
+.gallery li button {
+  display: grid;
+  gap: 0.4rem;
+  width: 100%;
+  scroll-margin-bottom: 5rem;
+  text-align: start;
+}
+
+/* Even in a short window, the newest picture fits between the title and Close. */
+.gallery img {
+  width: min(100%, (100dvh - 14.5rem) * 1.5);
+  aspect-ratio: 3 / 2;
+  border-radius: 2px;
+}
 
 dialog.contents { width: min(100vw - 1.5rem, 56rem); max-width: none }
 .contents ol { columns: 15rem; column-gap: 0.5rem; padding: 0; list-style: none }

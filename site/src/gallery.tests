@@ -143,3 +143,19 @@ test "Tab brings each picture into view, and never leaves one under the album's 
     expect is_in_view(tab, css(".gallery li:nth-child({i}) button"), 844)
   }
 }
+
+test "coming back from a picture that was half out of sight doesn't move the list" {
+  tab = open_game()
+  fill_album(tab, 16)
+  expect_to_open_at_top(tab, 16, 1280, 800)
+  tab.scroll_by(newest, 0.0, 160.0)
+  place = tab.bounding_box(newest)
+
+  // A step that named the picture would first scroll it into view.
+  tab.point_at(css(".gallery"), 80.0, 60.0)
+  tab.pointer_down()
+  tab.pointer_up()
+  tab.click("Back")
+  wait(500ms)
+  expect tab.bounding_box(newest) == place and not is_in_view(tab, newest, 800)
+}
