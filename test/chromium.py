@@ -125,6 +125,10 @@ class Browser:
         self.expect("#leaf-title", title)
         self.pass_frames(self.frames_a_second // 2)
 
+    def close_picture(self):
+        self.evaluate("document.querySelector('.framed footer :nth-child(2)').click()")
+        self.expect(".framed", "")
+
     def reset_graphics(self):
         """Does what a driver's reset would, and waits until the browser has restored the canvas."""
         self.evaluate("""void (window.restored = new Promise(resolve => document
@@ -165,11 +169,12 @@ class SteppedBrowser(Browser):
     frames_a_second = 10
     stubs = """
         let waiting = [], now = 0;
+        window.realFrame = requestAnimationFrame.bind(window);
         window.requestAnimationFrame = call => waiting.push(call);
-        window.frame = async () => {
+        window.frame = async (pause = () => new Promise(setTimeout)) => {
             now += 100;
             for (const call of waiting.splice(0)) call(now);
-            await new Promise(setTimeout);
+            await pause();
         };
     """
 

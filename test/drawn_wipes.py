@@ -34,12 +34,6 @@ SPOILERS = [
     }}""" for works in ["false", "++copies % 4 != 2"]),
 ]
 
-
-def close_dialog(game):
-    game.evaluate("document.querySelector('.framed footer :nth-child(2)').click()")
-    game.expect(".framed", "")
-
-
 rng = random.Random(0)
 with (served_site() as site, SteppedBrowser(site, WIPES) as wiped,
       served_site() as other_site, SteppedBrowser(other_site) as spared):
@@ -78,4 +72,4 @@ with (served_site() as site, SteppedBrowser(site, WIPES) as wiped,
         # The route is being traced, and then it's whole.
         for _ in range(3):
             step("a win", lambda game: game.pass_frames(7))
-        step("the dialog", close_dialog)
+        step("the dialog", SteppedBrowser.close_picture)
