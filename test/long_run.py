@@ -1,9 +1,10 @@
 #!/usr/bin/env -S python3 -B
-"""Times the won page after a long run, beside the same page after a short one.
+"""Times the won page after a long run, and counts what it draws, beside a short run's page.
 
-The run is ten minutes long, or as many as its argument says.
+The run is ten minutes long, or as many as its argument says. With --random after that, it leaps
+all over the page, and not to and fro.
 """
-import sys
+import random, sys
 from chromium import SteppedBrowser, route_of, served_site
 
 # `hurry` holds each of some keys for some tenths of a second, without painting anything.
@@ -22,6 +23,30 @@ HURRY = """
         for (const name of skipped) delete brush[name];
     };
 """
+
+
+# This counts every call that draws, on any canvas.
+COUNT = """
+    window.callsInFrame = async () => {
+        let calls = 0;
+        const methods = [CanvasRenderingContext2D, Path2D].flatMap(({ prototype }) => Object
+            .entries(Object.getOwnPropertyDescriptors(prototype))
+            .filter(([name, { value }]) => name != "constructor" && typeof value == "function")
+            .map(([name, { value }]) => [prototype, name, value]));
+        for (const [owner, name, real] of methods) {
+            owner[name] = function (...given) { calls++; return real.apply(this, given) };
+        }
+        await frame();
+        for (const [owner, name, real] of methods) owner[name] = real;
+        return calls;
+    };
+"""
+
+
+def at_random(minutes):
+    rng = random.Random(minutes)
+    keys = [["ArrowLeft"], ["ArrowRight"], ["ArrowLeft", "ArrowUp"], ["ArrowRight", "ArrowUp"]]
+    return [(rng.choice(keys), 10) for _ in range(60 * minutes)]
 
 
 def to_and_fro(minutes):
@@ -56,12 +81,33 @@ def expect_as_smooth(short, long, when):
     assert after_long >= after_short / 2
 
 
-minutes = int(sys.argv[1]) if sys.argv[1:] else 10
-with (served_site() as site, SteppedBrowser(site, HURRY) as long,
-      served_site() as other_site, SteppedBrowser(other_site, HURRY) as short):
-    win_after(short, [])
-    win_after(long, to_and_fro(minutes))
-    expect_as_smooth(short, long, "under the dialog")
+def expect_as_little_drawn(short, long):
+    """However the won page is come to, a frame of it draws no more for a longer route."""
+    ways = {
+        "as it is": lambda game: None,
+        "looking at a layer": lambda game: game.press("3", "Digit3"),
+        "after the guide": lambda game: (game.press("g", "KeyG"), game.play([".3", ">"])),
+        "after R and Z": lambda game: (game.press("r", "KeyR"), game.play([".3"]), game.press("z", "KeyZ")),
+        "turned back to": lambda game: (game.turn_to("The Labyrinth"), game.turn_to("The Castle")),
+        "after a reset": SteppedBrowser.reset_graphics,
+    }
     for game in [short, long]:
-        game.close_picture()
-    expect_as_smooth(short, long, "after it's closed")
+        game.call("Emulation.clearDeviceMetricsOverride")
+    for name, way in ways.items():
+        for game in [short, long]:
+            way(game)
+            game.pass_frames(20)
+        after_short, after_long = [game.evaluate("callsInFrame()") for game in [short, long]]
+        assert after_long <= after_short, f"{name}, a frame takes {after_long} calls, and not {after_short}"
+
+
+minutes = int(sys.argv[1]) if sys.argv[1:] else 10
+with served_site() as site, SteppedBrowser(site, HURRY + COUNT) as short:
+    win_after(short, [])
+    with served_site() as other_site, SteppedBrowser(other_site, HURRY + COUNT) as long:
+        win_after(long, at_random(minutes) if "--random" in sys.argv else to_and_fro(minutes))
+        expect_as_smooth(short, long, "under the dialog")
+        for game in [short, long]:
+            game.close_picture()
+        expect_as_smooth(short, long, "after it's closed")
+        expect_as_little_drawn(short, long)

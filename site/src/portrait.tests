@@ -7,6 +7,7 @@ import ./bookmark { silk }
 import ./game { Game }
 import ./grid { Area, Spot, whole_page }
 import ./guide_bar { has_dot }
+import ./packing { pack }
 import ./paint { all_spots, is_covered, painted_as, plain_spots, route_mask, state_of }
 import ./play { open_leaf, press_keys, reopen, shown_tally }
 import ./png { Pixels, read_png }
@@ -163,4 +164,38 @@ test "a picture has no ribbon, and no dots for a hop, with or without a reload" 
   tab.click("Close")
   enlarge(tab)
   expect has_dot(tab, game.trail[game.trail.size / 2]) and not has_dot(tab, halfway.shifted(-5, -5))
+}
+
+// Lays the bookmark on The Castle, and then runs left and right, with a hop after each minute.
+fn run_to_and_fro(minutes: Int) -> Game {
+  var game = play_steps(:castle, [], _ => {})
+  expect game.lay_bookmark()
+  for _ in 0..minutes {
+    game = play_on(game, steps_of("<30 >30 ".repeat(10)), _ => {})
+    expect game.hop_back()
+  }
+
+  game
+}
+
+test "after an hour's run, the picture and the page still have the whole route" with test_tabs {
+  set_time_limit(5m)
+  hour = run_to_and_fro(60)
+  game = play_on(hour, route(:castle), _ => {})
+  expect game.is_won and game.page.skids == 3 and game.trail.size > 50_000
+
+  tab = open_leaf(:castle)
+  tab.store_file("run/castle", pack(:castle, hour.snapshot()))
+  reopen(tab)
+  press_keys(tab, route(:castle))
+  wait(3s)
+  tab.click("Download")
+  picture = read_png(tab.downloads()[0].body)
+  expect_worn_page(picture, game)
+  expect_route(picture, game)
+
+  tab.click("Close")
+  enlarge(tab)
+  last_lap = game.trail[hour.trail.size - 200..game.trail.size - 20]
+  for i in 0..last_lap.size by 10 { expect has_dot(tab, last_lap[i]) }
 }
