@@ -233,7 +233,10 @@ beneath it all have ink, so that no skid can clear the spot.
 - The picture is only tested. On each leaf, the album's copy is decoded after a reload, and over
   100,000 of its spots are compared with the worn page. It has to be dotted all along the route and
   nowhere else, and show the hare and the initial's three colors. Its caption and the shape
-  of its letter aren't read. That a hop has no dots is only read on The Bell Tower.
+  of its letter aren't read. That a hop has no dots is only read on The Bell Tower and The Castle.
+- That the won page is as smooth after a long run as after a short one is only tested, on The
+  Castle, as is the picture of an hour's route. Where the hare has passed many times, the dots run
+  together.
 - It's proved that the album is only written by the code that keeps a picture and the code that
   throws one away, and that the second is only called after a yes. So storing or reading a run never
   removes or changes a picture. That's by Stet's experimental model of a page. That the picture

@@ -46,7 +46,7 @@ COUNT = """
 def at_random(minutes):
     rng = random.Random(minutes)
     keys = [["ArrowLeft"], ["ArrowRight"], ["ArrowLeft", "ArrowUp"], ["ArrowRight", "ArrowUp"]]
-    return [(rng.choice(keys), 10) for _ in range(60 * minutes)]
+    return [(rng.choice(keys), 10) if second % 60 else (["h"], 0) for second in range(60 * minutes)]
 
 
 def to_and_fro(minutes):

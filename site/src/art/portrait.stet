@@ -1,41 +1,22 @@
 // The picture of a finished run: the worn page, with the hare's route dotted across it.
 import browser
-import ../body
 import ../book { Folio }
 import ../game { Game }
-import ../grid { Spot, height, width }
+import ../grid { height, width }
 import ./creature { draw_hare }
 import ./easel { Brush, new_page_brush }
 import ./initial { draw_initial }
 import ./pose { Pose }
 import ./sheet { Sheet }
+import ./trail { dots_along, draw_dots }
 
 const pixels_per_spot = 3
-
-pub fn draw_trail(brush: Brush, trail: [Spot], hops: Set<Int>) {
-  middle = F64(body.size) / 2.0
-  brush.save()
-  brush.begin_path()
-  for i, place in trail {
-    (x, y) = (F64(place.x) + middle, F64(place.y) + middle)
-    if hops.has(i) { brush.move_to(x, y) } else { brush.line_to(x, y) }
-  }
-
-  brush.set_line_dash([0.01, 3.6])
-  for (color, line_width) in [("#fffaf0", 2.9), ("#14724a", 1.9)] {
-    brush.stroke_style = color
-    brush.line_width = line_width
-    brush.stroke()
-  }
-
-  brush.restore()
-}
 
 pub fn paint_portrait(worn: HTMLCanvasElement, folio: Folio, game: Game) -> Brush {
   brush = new_page_brush(scale: pixels_per_spot, uses_gpu: false)
   brush.draw_image(worn, 0, 0, width, height)
   draw_initial(brush, folio, game.course.initial, game.gathered)
-  draw_trail(brush, game.trail, game.hops)
+  draw_dots(brush, dots_along(game.trail, game.hops))
   draw_hare(brush, Pose(game.hare), :tawny)
 
   brush.fill_style = "#3a2412"

@@ -13,10 +13,11 @@ import ./dust { Dust, Spray }
 import ./easel { Brush }
 import ./initial { draw_initial }
 import ./pieces { draw_pieces }
-import ./portrait { draw_trail, paint_portrait }
+import ./portrait { paint_portrait }
 import ./pose { Pose }
 import ./ribbon { draw_ribbon }
 import ./sheet { Sheet }
+import ./trail { Tracing, dots_along, draw_dots }
 
 const shavings: List<Str> = ["#fffaf0", "#b8935a", "#fffaf0", "#3a2412"]
 const shavings_a_second = 240.0
@@ -37,6 +38,8 @@ pub type Scene {
   dust: Dust = Dust(),
   seconds: F64 = 0.0,
   seconds_since_win: F64 = 0.0,
+  // The player's route, while it's their won page that shows.
+  tracing: Tracing? = none,
 }
 
 pub fn Scene.new(folio: Folio, leaf: Leaf, game: Game) -> Scene {
@@ -46,6 +49,7 @@ pub fn Scene.new(folio: Folio, leaf: Leaf, game: Game) -> Scene {
 // Paints again whatever a reset of the browser's graphics has wiped.
 pub fn Scene.mend(edit self, leaf: Leaf, game: Game) {
   if @sheet.is_wiped() { @sheet = Sheet(@folio, leaf, game.page.surface) }
+  if @tracing?.is_wiped() == true { @tracing = none }
 }
 
 // One hare doesn't glide into the other's place, or leave its dust on the other's page.
@@ -62,6 +66,7 @@ pub fn Scene.follow(edit self, game: Game, seconds: F64) {
   @seconds += seconds
   @seconds_since_win = if game.is_won { @seconds_since_win + seconds } else { 0.0 }
   @sheet.show(game.page.surface)
+  @trace_route(game)
   @dust.settle(seconds)
   if @actor == :waiting_guide {
     @pose.hold(game.hare)
@@ -73,6 +78,18 @@ pub fn Scene.follow(edit self, game: Game, seconds: F64) {
     count = (shavings_a_second * seconds).ceil().to_int_clamped(0, 99)
     degrees = -90.0 + 35.0 * @pose.facing
     @dust.throw(@pose.feet, Spray { count, speed: 130.0, degrees, spread: 70.0 }, shavings)
+  }
+}
+
+fn Scene.trace_route(edit self, game: Game) {
+  if @actor != :player or not game.is_won {
+    @tracing = none
+    return
+  }
+
+  if @tracing is none { @tracing = Tracing(game.trail, game.hops) }
+  if edit @tracing is some(tracing) {
+    tracing.extend_to(@seconds_since_win / seconds_to_trace_route)
   }
 }
 
@@ -99,13 +116,8 @@ pub fn Scene.draw(self, brush: Brush, game: Game, studied: Layer?) {
   draw_initial(brush, @folio, game.course.initial, game.gathered)
   if game.bookmark is some(place) { draw_ribbon(brush, place) }
   draw_pieces(brush, game, @seconds)
-  if @actor != :player {
-    draw_trail(brush, game.trail, game.hops)
-  } else if game.is_won {
-    traced = F64(game.trail.size) * @seconds_since_win / seconds_to_trace_route
-    draw_trail(brush, game.trail[..traced.to_int_clamped(0, game.trail.size)], game.hops)
-  }
-
+  if @actor != :player { draw_dots(brush, dots_along(game.trail, game.hops)) }
+  if @tracing is some(tracing) { tracing.draw(brush) }
   if studied is none { @dust.draw(brush) }
   brush.global_alpha = if studied is none { 1.0 } else { 0.45 }
   draw_hare(brush, @pose, @actor.coat)
