@@ -40,6 +40,7 @@ It's written in Stet, whose pages are experimental. It has only been tried in Ch
     stet run --watch    # serves it at http://127.0.0.1:8080
     stet prove
     stet test --scripts # needs Node 22.15 or later, Chromium and Python 3
+    slow/at_length.sh   # an hour's run, an emulated GPU, and more faults of storage
     stet release        # writes the site to site/dist
 
 ## Questions for the owner
@@ -131,7 +132,7 @@ to a second. A hare that's put "at rest" has no speed, but it still falls if the
 
 The proofs are about the rules, and cover calls that return. That each key and button reaches its
 rule, and that the page shows and stores the answer, is only tested. [REVIEWS.md](REVIEWS.md) has
-the bugs that were found there.
+the bugs that were found there, which have all been mended.
 
 **Every spot shows exactly one layer, and only its visible ink is solid.**
 - The page's type holds one layer for each spot. It's proved that the hare fits in a place exactly
@@ -279,7 +280,7 @@ eye.
 ## The code
 
 It's all in site/src. The scripts in test/ do what a page test can't, such as pressing the keys of
-other keyboards, or killing the browser.
+other keyboards, killing the browser, breaking its storage or resetting its graphics.
 
 | | |
 |-|-|

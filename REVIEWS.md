@@ -1,5 +1,7 @@
 # Reviews
 
+Bugs 1 to 5 have since been mended. The questions for the owner are still open.
+
 ## 2027-01-09, at cbea3d3
 
 I tried the built site in headless Chromium, and no real phone or other browser:
