@@ -253,9 +253,10 @@ beneath it all have ink, so that no skid can clear the spot.
   the bookmark still opens, is only tested.
 - Damage is found by a checksum, which is only tested: on one run that's cut short at every length,
   and has each of its bits changed in turn.
-- It's proved that no run is written or removed while its leaf is listed as unread, again by the
-  experimental model of a page. That a leaf stays on that list until it's been read, and which run
-  it then keeps, is only tested: by drawn play while storage is busy, refused or unreadable.
+- Every write or removal of a run is checked against a list of the leaves that are still unread.
+  It's proved that none gets past that check, again by the experimental model of a page. That a leaf
+  stays on the list until it's been read, and which run it then keeps, is only tested: by drawn play
+  while storage is busy, refused or unreadable.
 - That a run comes back at all isn't proved. When it's stored, read and replaced is only tested, with
   reloads, two tabs, storage that's full or never works, and a browser that's killed, even between a
   win and its picture.
