@@ -43,13 +43,20 @@ It's written in Stet, whose pages are experimental. It has only been tried in Ch
     slow/at_length.sh   # an hour's run, an emulated GPU, and more faults of storage
     stet release        # writes the site to site/dist
 
-## Questions for the owner
+## Limits
 
-- Should a fresh start be undoable when the run has a bookmark, but no skid and no color? It isn't,
-  since a bookmark gives Undo no step. For the same reason, the browser doesn't ask before leaving
-  when only a bookmark couldn't be stored.
-- Should "Hop back" be disabled during the guide when there's no bookmark? It's enabled and ends the
-  guide, as Undo does when it has no step.
+- Start afresh doesn't ask first. Its Undo is gone after a reload, or after a look at four other
+  leaves, so one stray R can lose a run for good.
+- A run that has a bookmark, but no skid and no color, gives Undo no step when you start afresh.
+  Nor does the browser ask before leaving when only a bookmark couldn't be stored.
+- A skid from the bookmark can take its ground away. The ribbon then hangs in the air.
+- On Colemak the key in S's place starts afresh, and on a French keyboard the one in W's place
+  undoes a skid. Neither asks first, and an Undo can't be redone.
+- One key in an old tab can replace a newer run from another tab, with no warning.
+- A win erases the leaf's stored run, even if there's no room for its picture. That picture isn't
+  tried again once there's room.
+- A win's dialog waits while storage is busy.
+- A leaf whose stored run can never be read stores nothing until the site's data is cleared.
 
 ## The book
 
@@ -92,8 +99,8 @@ It's written in Stet, whose pages are experimental. It has only been tried in Ch
 - It stops at each color until Guide is pressed again, and at the initial, where a press ends it. A
   press while it's moving does nothing.
 - Escape, "Back to my run", Undo, Start afresh, Bookmark and "Hop back" each end it, and do nothing
-  else. Moving, looking at a layer or choosing a leaf ends it, and then acts as usual. The next
-  guide begins from the start.
+  else, so Undo and "Hop back" are enabled even with no step or bookmark. Moving, looking at a layer
+  or choosing a leaf ends it, and then acts as usual. The next guide begins from the start.
 - Watching it changes no run, Undo step, picture or won leaf. If you call it just after a win,
   you've moved on, so the picture goes to the album without its dialog.
 
@@ -131,8 +138,7 @@ The page is a grid of 540 by 360 spots, and the hare is a square of 11 by 11. Pl
 to a second. A hare that's put "at rest" has no speed, but it still falls if there's no ink under it.
 
 The proofs are about the rules, and cover calls that return. That each key and button reaches its
-rule, and that the page shows and stores the answer, is only tested. [REVIEWS.md](REVIEWS.md) has
-the bugs that were found there, which have all been mended.
+rule, and that the page shows and stores the answer, is only tested.
 
 **Every spot shows exactly one layer, and only its visible ink is solid.**
 - The page's type holds one layer for each spot. It's proved that the hare fits in a place exactly
