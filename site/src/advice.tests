@@ -2,13 +2,13 @@ import ./book { Folio }
 import ./game { Course, Snapshot }
 import ./grid { Spot }
 import ./hare { Input }
-import ./routes { play_steps, route }
+import ./routes { nearly_winning, play_steps, route, watch_steps }
 import ./samples { block, page_of }
 
 // Each different thing that's said along a leaf's winning route.
 fn advice_along(folio: Folio) -> List<Text> {
   var said = List<Text>()
-  _ = play_steps(folio, route(folio), game => {
+  _ = watch_steps(folio, route(folio), game => {
     if said.last() != advice(game) { said.push(advice(game)) }
   })
 
@@ -52,7 +52,7 @@ fn after_skids(game: Game, skids: Int) -> Game {
 test "from 12 skids on, whatever the advice is, it ends with a warning until the leaf is won" {
   home = Spot { x: 20, y: 349 }
   course = Course { home, initial: block(0, 300, 60, 360), pieces: [home; 3] }
-  nearly_won = play_steps(:wheel, route(:wheel)[..route(:wheel).size - 1], _ => {})
+  nearly_won = play_steps(:wheel, nearly_winning(:wheel))
   (game, said) = each(
     (Folio.wheel.leaf().new_game(), "The gold lies loose. Go and fetch it."),
     (Game(page_of(), course), "The initial still needs gold and vermilion and lapis."),

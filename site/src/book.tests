@@ -6,7 +6,7 @@ import ./mainland { Mainland }
 import ./parchment { Layer, Parchment, Writing }
 import ./pen { mask_of }
 import ./refuge { is_free, refuge }
-import ./routes { play_steps, route, steps_of }
+import ./routes { play_steps, route, shorter_route, steps_of, watch_steps }
 import ./samples { block, page_of }
 
 // This leaves two spots to spare, for a luckier jump than the test below tries.
@@ -92,7 +92,7 @@ fn layers_touching(page: Parchment, place: Spot) -> List<Layer> {
 test "each leaf can be won at par, on the ink of all three layers" {
   folio = each(Folio.all)
   var trodden = Set<Layer>()
-  game = play_steps(folio, route(folio), now => {
+  game = watch_steps(folio, route(folio), now => {
     if now.hare.stance is :standing | :climbing {
       for layer in layers_touching(now.page, now.hare.place) { trodden.add(layer) }
     }
@@ -158,24 +158,8 @@ test "no two leaves have the same start, or their colors and initial at the same
   expect Set.of(distances).size == 26
 }
 
-// The owner knows of these, and has kept the pars.
-pub fn shorter_route(folio: Folio) -> Str {
-  match folio {
-    :wheel => """
-      <^27 >2 >^8 <6 >2 <4 >^31 <3 <^10 >^15 <^3 >2 >^4 <42 <^5 . <4 <^2 < >^23 <7 >3 ^4 >2 >^3
-      >^v >27 <^2 <6 <^6 .4 <4 ^2 <v <14 <^18 >20 >^19 >7 <^7 < <^6 .3 <4 <^4 .2 < >^v >2 < <^ <20
-      """
-    :compasses => """
-      <2 >^11 >10 >^ >v >3 <^v <5 <^2 < <^2 <7 <^5 <v >14 >^2 >24 <^15 > >^5
-      """
-    else => """
-      <19 >^5 >4 <^5 <11 >^12 >8 >^26 <9 <v <^ <v >^14 <19 <^v <30 >^ >2 >^10 > >^9 > >^2
-      """
-  }
-}
-
 test "H, A and R can each be won in 3 skids, which is under their pars" {
   folio = each(Folio.all[..3].list())
-  game = play_steps(folio, steps_of(shorter_route(folio)), _ => {})
+  game = play_steps(folio, steps_of(shorter_route(folio)))
   expect game.is_won and game.page.skids == 3 and folio.par > 3
 }

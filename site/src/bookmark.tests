@@ -19,9 +19,7 @@ with test_tabs
 const needs_ink = "Stand on ink to lay the bookmark."
 pub const silk = TestColor { r: 164, g: 43, b: 181, a: 255 }
 
-fn played(folio: Folio, words: Str) -> Game {
-  play_steps(folio, steps_of(words), _ => {})
-}
+fn played(folio: Folio, words: Str) -> Game { play_steps(folio, steps_of(words)) }
 
 fn start_of(folio: Folio) -> Spot { played(folio, "").hare.place }
 
@@ -142,7 +140,7 @@ test "both only end the guide, whose page has no ribbon, but end a look at a lay
 
 test "after a win neither key changes anything, and no note hides the advice" {
   set_time_limit(3m)
-  won = play_steps(:bell_tower, route(:bell_tower), _ => {})
+  won = play_steps(:bell_tower, route(:bell_tower))
   tab = open_game()
   choose(tab, :bell_tower)
   wait(500ms)

@@ -24,7 +24,7 @@ test "a fifth leaf takes the first one's Undo away, but not its run" with test_t
   choose(tab, :wheel)
   expect shown_tally(tab) == "1 skid" and tab.is_disabled("Undo")
   enlarge(tab)
-  worn = play_steps(:wheel, steps_of("^ v .30"), _ => {})
+  worn = play_steps(:wheel, steps_of("^ v .30"))
   expect_changes_to(tab, worn, from: Folio.wheel.leaf().new_game())
 }
 

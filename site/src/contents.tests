@@ -2,7 +2,7 @@ import test_tabs { BrowserTab, becomes_true, css, open_blank_tab, role, wait }
 import ./open_leaf { is_guided, wait_for_stop }
 import ./packing { unpack }
 import ./play { choose, hold_key, open_small, press_keys, reopen, shown_advice, shown_tally, skid }
-import ./routes { play_steps, route, steps_of }
+import ./routes { nearly_winning, play_steps, route, steps_of }
 
 with test_tabs
 
@@ -55,7 +55,7 @@ test "a picture and a run that were stored before there were 26 leaves are still
   expect standing(tab, :orchard) == "Par 9 · won in 14 skids"
   expect standing(tab, :labyrinth) == "Par 4 · under way"
   expect unpack(:labyrinth, older_run)
-    == play_steps(:labyrinth, steps_of("<8 v .20 ^ v .30"), _ => {}).snapshot()
+    == play_steps(:labyrinth, steps_of("<8 v .20 ^ v .30")).snapshot()
 }
 
 test "a leaf shows its fewest skids and that it's under way, whichever leaf the game opens on" {
@@ -64,8 +64,7 @@ test "a leaf shows its fewest skids and that it's under way, whichever leaf the 
   choose(tab, :compasses)
 
   // The second win wastes a skid on its last run to the initial.
-  at_par = route(:compasses)
-  for steps in [at_par, at_par[..at_par.size - 1] + steps_of(">14 ^ v .10 >20")] {
+  for steps in [route(:compasses), nearly_winning(:compasses) + steps_of(">14 ^ v .10 >20")] {
     wait(500ms)
     press_keys(tab, steps)
     wait(3s)

@@ -1,10 +1,9 @@
 import test_tabs { BrowserTab, becomes_true, css, role, wait }
-import ./book { shorter_route }
 import ./contents { standing }
 import ./play {
   open_leaf, choose, hold_key, open_game, press_keys, shown_advice, shown_tally, won_letters,
 }
-import ./routes { Step, play_steps, route, steps_of }
+import ./routes { Step, nearly_winning, play_steps, route, shorter_route, steps_of }
 import ./stage { enlarge, expect_studied }
 
 test "winning shows the worn page, which can be downloaded, and leads to the next leaf"
@@ -32,10 +31,7 @@ test "winning shows the worn page, which can be downloaded, and leads to the nex
 }
 
 // It wastes a skid on its last run to the initial.
-fn wheel_in_seven() -> List<Step> {
-  at_par = route(:wheel)
-  at_par[..at_par.size - 1] + steps_of("<5 ^ v .10 <20")
-}
+fn wheel_in_seven() -> List<Step> { nearly_winning(:wheel) + steps_of("<5 ^ v .10 <20") }
 
 test "a win is judged against par, and then the blue figure can be seen whole" with test_tabs {
   set_time_limit(3m)
@@ -55,7 +51,7 @@ test "a win is judged against par, and then the blue figure can be seen whole" w
   expect standing(tab, :orchard).starts_with("Par 9")
   tab.press("3")
   enlarge(tab)
-  expect_studied(tab, play_steps(folio, steps, _ => {}), :oldest)
+  expect_studied(tab, play_steps(folio, steps), :oldest)
 }
 
 test "a picture that can't be kept is still offered, even to a player who has moved on"
@@ -93,13 +89,6 @@ test "a picture that can't be kept isn't lost by a jump, just as its dialog open
 // The routes of these two leaves end with a run to the left.
 const two_leaves = [Folio.wheel, Folio.labyrinth]
 
-// Leaves the hare half a second from the initial.
-fn nearly_win(tab: BrowserTab, folio: Folio) {
-  var steps = route(folio)
-  steps[steps.size - 1].tenths -= 5
-  press_keys(tab, steps + [Step { keys: [], tenths: 5 }])
-}
-
 fn caption_at_par(folio: Folio) -> Text { "{folio.title}, in {folio.par} skids" }
 
 test "every win can be downloaded from the album, whichever of them the browser had room for"
@@ -107,10 +96,10 @@ test "every win can be downloaded from the album, whichever of them the browser 
   set_time_limit(5m)
   tab = open_game()
   tab.resize(320, 320)
-  nearly_win(tab, :wheel)
+  press_keys(tab, nearly_winning(:wheel, tenths_short: 5) + steps_of(".5"))
   choose(tab, :labyrinth)
   wait(500ms)
-  nearly_win(tab, :labyrinth)
+  press_keys(tab, nearly_winning(:labyrinth, tenths_short: 5) + steps_of(".5"))
 
   // The second win comes before the first one's dialog, and no dialog is read.
   has_room = each([false, false], [false, true], [true, false])

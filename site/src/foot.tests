@@ -6,7 +6,7 @@ import ./book { Folio }
 import ./grid { Area, Spot, width }
 import ./parchment { Layer }
 import ./play { choose, color_of_spot, open_game, press_keys, shown_tally }
-import ./routes { Key, Step, play_steps, steps_of }
+import ./routes { Key, Step, play_steps, steps_of, watch_steps }
 
 const rule_top = 343
 
@@ -18,7 +18,7 @@ test "a wall that's uncovered on top of the hare leaves it above the rule" {
     each(two_skids, ">10 <14 v .10 >4 v .14", ">10 <30 v .10 >4 v .14", ">10 <20 v .10 <3 >5 v .14")
 
   var lowest = 0
-  game = play_steps(:labyrinth, steps_of(keys), now => {
+  game = watch_steps(:labyrinth, steps_of(keys), now => {
     lowest = max(lowest, body_at(now.hare.place).bottom)
   })
 
@@ -26,7 +26,7 @@ test "a wall that's uncovered on top of the hare leaves it above the rule" {
 }
 
 test "once the wall is uncovered, the hare can get back to where it began" {
-  game = play_steps(:labyrinth, steps_of("{two_skids} >20 <^2 <2 .5"), _ => {})
+  game = play_steps(:labyrinth, steps_of("{two_skids} >20 <^2 <2 .5"))
   expect game.hare.stance == :standing and game.page.skids == 2
   expect body_at(game.hare.place).overlaps(Area.around(body_at(game.course.home).center(), 0))
 }
@@ -48,7 +48,7 @@ test "no keys put the hare under the rule on any leaf, and nor does taking back 
     Step { keys: Key.all.filter(_ => rng.chance(0.4)), tenths: rng.between(1, 10) }
   })
 
-  _ = play_steps(folio, steps, now => {
+  _ = watch_steps(folio, steps, now => {
     expect body_at(now.hare.place).bottom <= rule_top
     if now.page.skids > skids {
       var undone = copy now

@@ -34,7 +34,7 @@ test "a player who holds the keys that the guide shows goes just where it went, 
     _ = guide.tick()
   }
 
-  played = play_steps(folio, shown, _ => {})
+  played = play_steps(folio, shown)
   expect played.is_won and played.page.skids == folio.par
   expect played.trail == guide.game.trail and played.page.surface == guide.game.page.surface
 }
@@ -42,7 +42,7 @@ test "a player who holds the keys that the guide shows goes just where it went, 
 // So it doesn't matter how long a player waits before the first key.
 test "each leaf's hare is at rest before its route begins" {
   set_time_limit(120s)
-  var game = play_steps(each(Folio.all), [], _ => {})
+  var game = play_steps(each(Folio.all), [])
   settled = copy game.hare
   game.tick(Input {})
   expect game.hare == settled and game.gathered.is_empty()

@@ -53,7 +53,7 @@ pub fn has_dot(tab: BrowserTab, place: Spot) -> Bool {
 
 test "the guide has its own page, coat and dots, and the player's page and hare come back" {
   set_time_limit(5m)
-  mine = play_steps(:wheel, steps_of("^ v .30 ^ v .30"), _ => {})
+  mine = play_steps(:wheel, steps_of("^ v .30 ^ v .30"))
   stops = stops_on(:wheel)
   guide = stops[0].game
   tab = open_with_two_skids()

@@ -4,7 +4,7 @@ import ./body { body_at }
 import ./game { Game }
 import ./play { choose, hold_key, open_small, press_keys, reopen, shown_tally, shows_color, skid }
 import ./portrait { fur }
-import ./routes { play_steps, route, steps_of }
+import ./routes { nearly_winning, play_steps, steps_of }
 import ./stage { enlarge, expect_changes_to, expect_shows }
 
 with test_tabs
@@ -30,8 +30,8 @@ fn expect_run(tab: BrowserTab, folio: Folio, game: Game) {
 test "a reload brings back the open leaf, and each leaf's wear, colors and hare" {
   set_time_limit(5m)
   (on_wheel, on_labyrinth) = (steps_of("<3 .2 >50 .5 <5 v .15 ^ v .30"), steps_of("<8 v .30"))
-  wheel = play_steps(:wheel, on_wheel, _ => {})
-  labyrinth = play_steps(:labyrinth, on_labyrinth, _ => {})
+  wheel = play_steps(:wheel, on_wheel)
+  labyrinth = play_steps(:labyrinth, on_labyrinth)
   expect (wheel.page.skids, labyrinth.page.skids) == (2, 1) and wheel.gathered == [:newest]
 
   tab = open_small()
@@ -83,9 +83,7 @@ test "a skid is stored within two seconds, though the player runs on or turns th
 test "however soon a win is followed by a reload, there's the picture or the run" {
   set_time_limit(5m)
   tab = open_small()
-  var steps = route(:wheel)
-  steps[steps.size - 1].tenths -= 5
-  press_keys(tab, steps)
+  press_keys(tab, nearly_winning(:wheel, tenths_short: 5))
   tab.key_down("left")
   expect becomes_true(2s, () => tab.is_disabled("Undo"))
   wait(each(0s, 500ms))

@@ -4,7 +4,7 @@ import ./game { Game, Snapshot }
 import ./open_leaf { wait_for_stop }
 import ./packing { pack, unpack }
 import ./play { press_keys, reopen, shown_advice, shown_tally }
-import ./routes { Step, play_steps, route, steps_of }
+import ./routes { Step, nearly_winning, play_steps, route, steps_of }
 
 with test_tabs
 
@@ -118,7 +118,7 @@ test "the twelfth skid adds a warning, which is whole on a narrow phone, and Und
   set_time_limit(120s)
   tab = open_window(has_touch: true)
   tab.resize(320, 568)
-  reopen_with(tab, play_steps(:wheel, [], _ => {}), 11)
+  reopen_with(tab, play_steps(:wheel, []), 11)
   before = page_and_rockers(tab)
   expect shown_advice(tab) == "The gold lies loose. Go and fetch it."
   press_keys(tab, steps_of("^ v .10"))
@@ -136,10 +136,10 @@ const windows = [320, 400, 520, 521, 800].flat_map(height => widths.map(width =>
 // The winning route has its shortest advice at the start, and its longest before the last step.
 test "in any window the warning is whole, and moves neither the page nor the rockers" {
   set_time_limit(5m)
-  (has_touch, played) = each((true, 0), (true, route(:wheel).size - 1), (false, 0))
+  (has_touch, is_nearly_won) = each((true, false), (true, true), (false, false))
   tab = open_window(has_touch)
-  steps = route(:wheel)[..played] + [Step { keys: [], tenths: 20 }]
-  game = play_steps(:wheel, steps, _ => {})
+  steps: List<Step> = if is_nearly_won { nearly_winning(:wheel) } else { [] }
+  game = play_steps(:wheel, steps + steps_of(".20"))
   reopen_with(tab, game, 11)
   before = windows.map(((width, height)) => {
     tab.resize(width, height)
@@ -160,7 +160,7 @@ test "in any window the guide's keys and advice are whole, and move nothing" {
   set_time_limit(5m)
   (has_touch, skids) = each((true, 1), (true, 100), (false, 1))
   tab = open_window(has_touch)
-  reopen_with(tab, play_steps(:wheel, [], _ => {}), skids)
+  reopen_with(tab, play_steps(:wheel, []), skids)
   before = windows.map(((width, height)) => {
     tab.resize(width, height)
     page_and_rockers(tab)

@@ -2,7 +2,7 @@ import ./routes { play_steps, steps_of }
 
 // One skid, a short route, a bookmark and a hop.
 fn small_run() -> Snapshot {
-  var game = play_steps(:wheel, steps_of(">5 v .15"), _ => {})
+  var game = play_steps(:wheel, steps_of(">5 v .15"))
   expect game.lay_bookmark() and game.hop_back()
   game.snapshot()
 }

@@ -163,7 +163,7 @@ test "a page that's partly worn by random skids has no pit" {
 test "nor has the page that a winning route leaves, or one that's worn right through" {
   set_time_limit(3m)
   folio = each(Folio.all)
-  won = play_steps(folio, route(folio), _ => {})
+  won = play_steps(folio, route(folio))
   page = if each(false, true) { worn_through(folio) } else { won.page }
   var rng = random.new(1)
   expect first_pit(endless_game(page, won.course.home), edit rng) == none

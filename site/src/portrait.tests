@@ -67,7 +67,7 @@ test "the kept picture has the worn page, the whole route, the painted initial a
     with test_tabs {
   set_time_limit(5m)
   folio = each(Folio.all)
-  game = play_steps(folio, route(folio), _ => {})
+  game = play_steps(folio, route(folio))
   tab = open_leaf(folio)
   press_keys(tab, route(folio))
   wait(3s)
@@ -104,8 +104,8 @@ test "a run that's reloaded halfway leaves a picture of both halves, and then a 
   folio = Folio.compasses
   (first, second) =
     (route(folio)[..27] + [Step { keys: [], tenths: 30 }], route(folio)[27..].list())
-  half = play_steps(folio, first, _ => {})
-  game = play_on(try folio.leaf().new_game().resumed(half.snapshot()), second, _ => {})
+  half = play_steps(folio, first)
+  game = play_on(try folio.leaf().new_game().resumed(half.snapshot()), second)
   expect half.page.skids == 2 and game.page.skids == 4 and game.is_won
   expect half.trail.size > 100 and game.trail[..half.trail.size] == half.trail
 
@@ -129,14 +129,14 @@ test "a picture has no ribbon, and no dots for a hop, with or without a reload" 
   set_time_limit(5m)
   folio = Folio.bell_tower
   (to_gold, to_higher_line) = (steps_of(">15"), route(folio)[..4].list())
-  var game = play_steps(folio, [], _ => {})
+  var game = play_steps(folio, [])
   expect game.lay_bookmark()
   tab = open_leaf(folio)
   tab.press("b")
   reloads = each(false, true)
   var left_from = game.hare.place
   for steps in [to_gold, to_higher_line] {
-    game = play_on(game, steps, _ => {})
+    game = play_on(game, steps)
     left_from = game.hare.place
     expect game.hop_back()
     press_keys(tab, steps)
@@ -147,7 +147,7 @@ test "a picture has no ribbon, and no dots for a hop, with or without a reload" 
 
   // The second hop's line would cross skin that the hare never did.
   start = game.hare.place
-  game = play_on(game, route(folio), _ => {})
+  game = play_on(game, route(folio))
   halfway =
     body_at(Spot { x: (start.x + left_from.x) / 2, y: (start.y + left_from.y) / 2 }).center()
   expect game.is_won and left_from.y < start.y - 50 and not route_mask(game)[halfway.index()]
@@ -168,10 +168,10 @@ test "a picture has no ribbon, and no dots for a hop, with or without a reload" 
 
 // Lays the bookmark on The Castle, and then runs left and right, with a hop after each minute.
 fn run_to_and_fro(minutes: Int) -> Game {
-  var game = play_steps(:castle, [], _ => {})
+  var game = play_steps(:castle, [])
   expect game.lay_bookmark()
   for _ in 0..minutes {
-    game = play_on(game, steps_of("<30 >30 ".repeat(10)), _ => {})
+    game = play_on(game, steps_of("<30 >30 ".repeat(10)))
     expect game.hop_back()
   }
 
@@ -181,7 +181,7 @@ fn run_to_and_fro(minutes: Int) -> Game {
 test "after an hour's run, the picture and the page still have the whole route" with test_tabs {
   set_time_limit(5m)
   hour = run_to_and_fro(60)
-  game = play_on(hour, route(:castle), _ => {})
+  game = play_on(hour, route(:castle))
   expect game.is_won and game.page.skids == 3 and game.trail.size > 50_000
 
   tab = open_leaf(:castle)

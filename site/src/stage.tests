@@ -7,7 +7,7 @@ import ./hare { Input }
 import ./paint { all_spots, is_covered, painted_as, plain_spots, route_mask, state_of }
 import ./parchment { Layer, Parchment }
 import ./play { choose, color_of_spot, open_game, open_leaf, pixels_per_spot, press_keys }
-import ./routes { Step, play_steps, route, steps_of }
+import ./routes { Step, nearly_winning, play_steps, route, steps_of, watch_steps }
 
 with test_tabs
 
@@ -63,15 +63,12 @@ fn settle(take game: Game) -> Game {
   game
 }
 
-// The winning route but for its last step, and then time for the dust to settle.
-fn nearly_winning(folio: Folio) -> List<Step> {
-  winning = route(folio)
-  winning[..winning.size - 1].list() + [Step { keys: [], tenths: 20 }]
-}
+// The dust has time to settle after these.
+fn wearing(folio: Folio) -> List<Step> { nearly_winning(folio) + steps_of(".20") }
 
 fn open_worn_leaf(folio: Folio) -> BrowserTab {
   tab = open_leaf(folio)
-  press_keys(tab, nearly_winning(folio))
+  press_keys(tab, wearing(folio))
   enlarge(tab)
   tab
 }
@@ -79,7 +76,7 @@ fn open_worn_leaf(folio: Folio) -> BrowserTab {
 test "on a worn leaf, each spot is painted as its layer, and is inked just where it's solid" {
   set_time_limit(5m)
   folio = each(Folio.all)
-  worn = play_steps(folio, nearly_winning(folio), _ => {})
+  worn = play_steps(folio, wearing(folio))
   expect worn.has_every_piece() and not worn.is_won
   tab = open_worn_leaf(folio)
   expect_shows(tab, worn)
@@ -98,7 +95,7 @@ test "the paint follows a fresh start, its Undo, and the Undo of each skid" {
   folio = each(Folio.all)
   fresh = folio.leaf().new_game()
   var before_skids = List<Game>(), latest = copy fresh
-  worn = play_steps(folio, nearly_winning(folio), now => {
+  worn = watch_steps(folio, wearing(folio), now => {
     if now.page.skids > latest.page.skids { before_skids.push(latest) }
     latest = now
   })
@@ -145,8 +142,8 @@ fn colors_of(tab: BrowserTab, spots: [Spot], down: F64 = 0.25) -> List<TestColor
 test "a page that's painted bit by bit is just the color of one that's painted all at once" {
   set_time_limit(5m)
   steps = steps_of(">12 v .20")
-  fresh = play_steps(:wheel, [], _ => {})
-  worn = play_steps(:wheel, steps, _ => {})
+  fresh = play_steps(:wheel, [])
+  worn = play_steps(:wheel, steps)
   edge = torn_edge(fresh, worn).filter(spot => not is_covered(worn, spot))
   expect edge.size > 300
 
@@ -175,7 +172,7 @@ test "a page that's painted bit by bit is just the color of one that's painted a
 test "at a torn edge, each spot is the very color that it has in its own layer" {
   set_time_limit(5m)
   steps = steps_of(">12 v .20")
-  worn = play_steps(:wheel, steps, _ => {})
+  worn = play_steps(:wheel, steps)
   edge = all_spots().filter(spot => {
     not is_covered(worn, spot) and spot.neighbors(1).any(side => {
       side.is_on_page() and worn.page.layer_at(side) != worn.page.layer_at(spot)
@@ -215,7 +212,7 @@ test "a layer that's studied is painted as it would be solid if it showed everyw
   set_time_limit(5m)
   folio = each(Folio.all)
   tab = open_leaf(folio)
-  game = play_steps(folio, [], _ => {})
+  game = play_steps(folio, [])
   enlarge(tab)
   for layer in Layer.all {
     tab.press("{layer.depth + 1}")
@@ -234,11 +231,9 @@ fn dots_near(tab: BrowserTab, y: Int) -> Int {
 test "the route is dotted where the hare ran, and only once the leaf is won" {
   set_time_limit(120s)
   tab = open_game()
-  winning = route(:wheel)
-
-  press_keys(tab, winning[..winning.size - 1])
+  press_keys(tab, nearly_winning(:wheel))
   expect dots_near(tab, 268) == 0
-  press_keys(tab, winning[winning.size - 1..])
+  press_keys(tab, [try route(:wheel).last()])
   wait(2s)
   expect dots_near(tab, 268) > 0 and dots_near(tab, 302) == 0
 }
