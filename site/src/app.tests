@@ -2,7 +2,8 @@ import random
 import test_tabs { BrowserTab, css, wait }
 import ./book { Folio }
 import ./play {
-  choose, color_of_spot, hold_key, open_game, press_keys, run_and_skid, shown_advice, shown_tally,
+  choose, color_of_spot, hold_key, open_game, open_small, press_keys, run_and_skid, shown_advice,
+  shown_tally, shown_title,
 }
 import ./routes { steps_of }
 
@@ -93,7 +94,7 @@ test "each leaf keeps its own run, and Undo doesn't cross between them" {
   run_and_skid(tab)
   choose(tab, :labyrinth)
   wait(100ms)
-  expect tab.texts(css("#leaf-title")) == ["The Labyrinth"]
+  expect shown_title(tab) == "The Labyrinth"
   expect shown_tally(tab) == "0 skids" and tab.is_disabled("Undo")
   choose(tab, :wheel)
   wait(100ms)
@@ -117,8 +118,7 @@ test "however the leaves are turned, each keeps its skids, and the latest four k
   set_time_limit(3m)
   var rng = random.new(each(0..3)), tallies = List.filled(Folio.all.size, Tally {}), open = 0
   var opened: List<Int> = [0]
-  tab = open_game()
-  tab.resize(320, 320)
+  tab = open_small()
   for _ in 0..30 {
     if rng.chance(0.5) {
       // With so few leaves, most are turned back to.

@@ -1,15 +1,12 @@
 // The bookmark as a player meets it. Its places come from games that are played by the rules alone.
-import test_tabs { BrowserTab, TestColor, css, wait }
+import test_tabs { BrowserTab, TestColor, wait }
 import ./body { body_at }
 import ./book { Folio }
-import ./contents { standing }
-import ./game { Game, Snapshot }
+import ./game { Game }
 import ./grid { Spot }
-import ./open_leaf { is_guided }
-import ./packing { unpack }
 import ./play {
-  choose, color_of_spot, open_game, open_small, press_keys, reopen, shown_advice, shown_tally,
-  shows_color, skid,
+  choose, color_of_spot, colors_gathered, is_guided, open_game, open_small, press_keys, reopen,
+  settle_on, shown_advice, shown_tally, shows_color, skid, standing, stored_run,
 }
 import ./portrait { fur }
 import ./routes { play_steps, route, steps_of }
@@ -36,13 +33,6 @@ fn has_ribbon(tab: BrowserTab, place: Spot) -> Bool {
 
 fn has_hare(tab: BrowserTab, place: Spot) -> Bool { shows_color(tab, body_at(place), fur) }
 
-fn stored_run(tab: BrowserTab, folio: Folio) -> Snapshot? {
-  wait(2s)
-  unpack(folio, (try tab.stored_file("run/{folio.name}")).body)
-}
-
-fn colors(tab: BrowserTab) -> Int { tab.count(css(".layer.gathered")) }
-
 test "the hare hops back to the ribbon with its gold, and both outlast a reload and a turn" {
   set_time_limit(3m)
   start = start_of(:bell_tower)
@@ -50,6 +40,7 @@ test "the hare hops back to the ribbon with its gold, and both outlast a reload 
   choose(tab, :bell_tower)
   press(tab, "h")
   expect tab.is_disabled("Hop back") and has_hare(tab, start) and not has_ribbon(tab, start)
+  wait(2s)
   expect stored_run(tab, :bell_tower) is none
   press(tab, "b")
   expect has_ribbon(tab, start) and not tab.is_disabled("Hop back")
@@ -57,18 +48,16 @@ test "the hare hops back to the ribbon with its gold, and both outlast a reload 
     press_keys(tab, steps_of(">15"))
     expect not has_hare(tab, start)
     press(tab, "h")
-    expect has_hare(tab, start) and has_ribbon(tab, start) and colors(tab) == 1
+    expect has_hare(tab, start) and has_ribbon(tab, start) and colors_gathered(tab) == 1
     expect shown_tally(tab) == "0 skids" and tab.is_disabled("Undo")
   }
 
   wait(3s)
   reopen(tab)
-  expect has_hare(tab, start) and has_ribbon(tab, start) and colors(tab) == 1
-  choose(tab, :castle)
-  wait(500ms)
+  expect has_hare(tab, start) and has_ribbon(tab, start) and colors_gathered(tab) == 1
+  settle_on(tab, :castle)
   expect tab.is_disabled("Hop back") and not has_ribbon(tab, start)
-  choose(tab, :bell_tower)
-  wait(500ms)
+  settle_on(tab, :bell_tower)
   expect has_ribbon(tab, start) and not tab.is_disabled("Hop back")
 }
 
@@ -90,6 +79,7 @@ test "the ribbon isn't moved in the air, and a hop in a skid scrapes no more" {
   press_keys(tab, steps_of(">20 v"))
   press(tab, "h")
   expect has_hare(tab, start) and shown_tally(tab) == "1 skid"
+  wait(2s)
   (sliding, run) = (played(:wheel, ">20 v"), try stored_run(tab, :wheel))
   expect sliding.hare.stance == :skidding
   expect run.surface == sliding.page.surface and run.place == start
@@ -141,9 +131,7 @@ test "both only end the guide, whose page has no ribbon, but end a look at a lay
 test "after a win neither key changes anything, and no note hides the advice" {
   set_time_limit(3m)
   won = play_steps(:bell_tower, route(:bell_tower))
-  tab = open_game()
-  choose(tab, :bell_tower)
-  wait(500ms)
+  tab = open_game(folio: :bell_tower)
   tab.press("b")
   press_keys(tab, steps_of(">10 <14 >21 >^29 > <^3 > >v >2 >^v <23 <^ >v"))
   tab.press("b")
@@ -178,6 +166,7 @@ test "a tab in which both keys have done nothing overwrites no other tab's run" 
   busy.press("b")
   skid(busy)
   for key in ["h", "g", "b", "g", "h"] { idle.press(key) }
+  wait(2s)
   run = try stored_run(idle, :wheel)
   expect run.skids == 1 and run.bookmark == start_of(:wheel)
 }

@@ -1,18 +1,12 @@
-import test_tabs { BrowserTab, becomes_true, css, open_blank_tab, role, wait }
-import ./open_leaf { is_guided, wait_for_stop }
+import test_tabs { becomes_true, css, role, wait }
 import ./packing { unpack }
-import ./play { choose, hold_key, open_small, press_keys, reopen, shown_advice, shown_tally, skid }
+import ./play {
+  choose, hold_key, is_guided, open_game, open_small, press_keys, reopen, settle_on, shown_advice,
+  shown_tally, shown_title, skid, standing, wait_for_stop,
+}
 import ./routes { nearly_winning, play_steps, route, steps_of }
 
 with test_tabs
-
-// What the contents say under a leaf's title.
-pub fn standing(tab: BrowserTab, folio: Folio) -> Text {
-  tab.click("Contents")
-  words = tab.texts(css("#leaf-{folio.name} small")).join("")
-  tab.press("escape")
-  words
-}
 
 test "in a new browser all 26 leaves are listed in order, and none is won or under way" {
   tab = open_small()
@@ -27,16 +21,12 @@ test "in a new browser all 26 leaves are listed in order, and none is won or und
 
 test "on a phone 320 pixels wide, Z can be reached and chosen, and nothing scrolls sideways" {
   set_time_limit(120s)
-  tab = open_blank_tab()
-  tab.add_touch_screen()
-  tab.resize(320, 568)
-  tab.set_frame_rate(10)
-  tab.visit("/")
+  tab = open_game(window: (320, 568), has_touch: true)
   tab.tap("Contents")
   wait(500ms)
   expect not tab.overflows_horizontally(css("html, dialog, dialog ol, button"))
   tab.tap(css("#leaf-ziggurat"))
-  expect tab.texts(css("#leaf-title")) == ["The Ziggurat"]
+  expect shown_title(tab) == "The Ziggurat"
   expect not tab.overflows_horizontally(css("html"))
 }
 
@@ -50,7 +40,7 @@ test "a picture and a run that were stored before there were 26 leaves are still
   tab.store_file("run/labyrinth", older_run)
   tab.store_file("run/open-leaf", "labyrinth".bytes)
   reopen(tab)
-  expect tab.texts(css("#leaf-title")) == ["The Labyrinth"] and shown_tally(tab) == "2 skids"
+  expect shown_title(tab) == "The Labyrinth" and shown_tally(tab) == "2 skids"
   expect tab.is_disabled("Hop back")
   expect standing(tab, :orchard) == "Par 9 · won in 14 skids"
   expect standing(tab, :labyrinth) == "Par 4 · under way"
@@ -79,7 +69,7 @@ test "a leaf shows its fewest skids and that it's under way, whichever leaf the 
     choose(tab, opening)
     expect standing(tab, :compasses) == "Par 4 · won in 4 skids · under way"
     reopen(tab)
-    expect tab.texts(css("#leaf-title")) == [opening.title]
+    expect shown_title(tab) == opening.title
     expect standing(tab, :compasses) == "Par 4 · won in 4 skids · under way"
   }
 
@@ -113,8 +103,7 @@ test "a leaf whose stored run is damaged isn't under way, and one that another t
   set_time_limit(120s)
   (tab, other) = (open_small(), open_small())
   tab.store_file("run/orchard", "damaged".bytes)
-  choose(other, :labyrinth)
-  wait(500ms)
+  settle_on(other, :labyrinth)
   skid(other)
   expect standing(tab, :orchard) == "Par 9" and standing(tab, :labyrinth) == "Par 4 · under way"
 }
@@ -161,7 +150,7 @@ test "the keyboard begins at the open leaf, and can choose any other" {
   ] {
     tab.press_in("Contents", "space")
     for key in keys { tab.press(key) }
-    expect tab.texts(css("#leaf-title")) == [chosen.title]
+    expect shown_title(tab) == chosen.title
     expect tab.count(role(:dialog)) == 0 and tab.is_focused(css("#stage"))
   }
 }

@@ -1,7 +1,7 @@
-import test_tabs { BrowserTab, becomes_true, css, role, wait }
-import ./contents { standing }
+import test_tabs { becomes_true, css, role, wait }
 import ./play {
-  open_leaf, choose, hold_key, open_game, press_keys, shown_advice, shown_tally, won_letters,
+  choose, fill_album, hold_key, open_game, open_small, press_keys, settle_on, shown_advice,
+  shown_tally, shown_title, standing, wait_for_album, won_letters,
 }
 import ./routes { Step, nearly_winning, play_steps, route, shorter_route, steps_of }
 import ./stage { enlarge, expect_studied }
@@ -23,10 +23,10 @@ test "winning shows the worn page, which can be downloaded, and leads to the nex
   tab.click("Turn the leaf")
   wait(100ms)
   expect tab.count(role(:dialog)) == 0 and shown_tally(tab) == "0 skids"
-  expect tab.texts(css("#leaf-title")) == ["The Geometer's Proof"] and tab.is_focused(css("#stage"))
+  expect shown_title(tab) == "The Geometer's Proof" and tab.is_focused(css("#stage"))
   tab.reload()
   expect tab.browser_messages().is_empty()
-  expect becomes_true(2s, () => tab.is_visible("Album (1)"))
+  wait_for_album(tab, 1)
   expect won_letters(tab) == ["H"]
 }
 
@@ -41,7 +41,7 @@ test "a win is judged against par, and then the blue figure can be seen whole" w
     (Folio.orchard, steps_of(shorter_route(:orchard)), "It took 3 skids, under par!"),
   )
 
-  tab = open_leaf(folio)
+  tab = open_small(folio: folio)
   press_keys(tab, steps)
   expect shown_advice(tab)
     == "The initial is painted. Look at the blue diagrams to see what lay beneath."
@@ -94,11 +94,9 @@ fn caption_at_par(folio: Folio) -> Text { "{folio.title}, in {folio.par} skids" 
 test "every win can be downloaded from the album, whichever of them the browser had room for"
     with test_tabs {
   set_time_limit(5m)
-  tab = open_game()
-  tab.resize(320, 320)
+  tab = open_small()
   press_keys(tab, nearly_winning(:wheel, tenths_short: 5) + steps_of(".5"))
-  choose(tab, :labyrinth)
-  wait(500ms)
+  settle_on(tab, :labyrinth)
   press_keys(tab, nearly_winning(:labyrinth, tenths_short: 5) + steps_of(".5"))
 
   // The second win comes before the first one's dialog, and no dialog is read.
@@ -131,12 +129,6 @@ test "every win can be downloaded from the album, whichever of them the browser 
   expect tab.has_text(css(".gallery li"), caption_at_par(:labyrinth))
 }
 
-fn store_pictures(tab: BrowserTab, folios: [Folio]) {
-  for folio in folios {
-    tab.store_file("picture/{Int(folio)}/{folio.name}/20", "picture".bytes)
-  }
-}
-
 test "the closing title comes with the win that completes all 26, on whichever leaf"
     with test_tabs {
   set_time_limit(120s)
@@ -147,9 +139,9 @@ test "the closing title comes with the win that completes all 26, on whichever l
     (others, "From A to Z, every initial is painted"),
   )
 
-  tab = open_leaf(:compasses)
+  tab = open_small(folio: :compasses)
   press_keys(tab, route(:compasses))
-  store_pictures(tab, won)
+  fill_album(tab, won)
   wait(3s)
   expect tab.texts(css(".framed h2")) == [title]
 }

@@ -5,7 +5,7 @@ import ./body { body_at }
 import ./book { Folio }
 import ./grid { Area, Spot, width }
 import ./parchment { Layer }
-import ./play { choose, color_of_spot, open_game, press_keys, shown_tally }
+import ./play { color_of_spot, open_game, press_keys, shown_tally }
 import ./routes { Key, Step, play_steps, steps_of, watch_steps }
 
 const rule_top = 343
@@ -74,9 +74,7 @@ fn shows_hare_on_rule(tab: BrowserTab) -> Bool {
 
 test "the page shows the wall with the hare on the rule, and Undo buries the wall" with test_tabs {
   set_time_limit(120s)
-  tab = open_game()
-  choose(tab, :labyrinth)
-  wait(500ms)
+  tab = open_game(folio: :labyrinth)
   expect not shows_hare_on_rule(tab)
   press_keys(tab, steps_of(two_skids))
   expect shown_tally(tab) == "2 skids" and has_blue(tab, 333, 325, 340)

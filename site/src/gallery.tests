@@ -1,6 +1,6 @@
 import test_tabs { BoundingBox, BrowserTab, becomes_true, css, role, wait }
 import ./book { Folio }
-import ./play { open_game, won_letters }
+import ./play { fill_album, open_game, wait_for_album, won_letters }
 
 with test_tabs
 
@@ -10,7 +10,7 @@ const newer = "picture/1000/orchard/1"
 fn open_album() -> BrowserTab {
   tab = open_game()
   for key in [older, newer, "picture/2000/moon/3"] { tab.store_file(key, key.bytes) }
-  expect becomes_true(2s, () => tab.is_visible("Album (2)"))
+  wait_for_album(tab, 2)
   tab.click("Album (2)")
   tab
 }
@@ -56,17 +56,6 @@ test "a picture closes when another tab throws it away" {
   expect becomes_true(2s, () => tab.count(css(".framed")) == 0)
 }
 
-const blank_page: [u8] = embed "golden/blank.png"
-
-// Gives the album a picture of each of the first few leaves.
-fn fill_album(tab: BrowserTab, count: Int) {
-  for i in 0..count {
-    tab.store_file("picture/{i}/{Folio.all[i].name}/12", blank_page)
-  }
-
-  expect becomes_true(2s, () => tab.is_visible("Album ({count})"))
-}
-
 fn holds(outer: BoundingBox, inner: BoundingBox) -> Bool {
   outer.x <= inner.x
     and inner.x + inner.width <= outer.x + outer.width
@@ -88,6 +77,7 @@ const newest = css(".gallery li:first-child button")
 const oldest = css(".gallery li:last-child button")
 
 fn expect_to_open_at_top(tab: BrowserTab, count: Int, width: Int, height: Int) {
+  wait_for_album(tab, count)
   tab.resize(width, height)
   tab.click("Album ({count})")
   wait(500ms)
@@ -100,7 +90,7 @@ test "the album opens at its top, and keeps its place while a picture is looked 
   tab = open_game()
   (width, height) = each((1280, 800), (390, 844), (320, 568))
   for count in [3, 6, 16, 26] {
-    fill_album(tab, count)
+    fill_album(tab, Folio.all[..count])
     expect_to_open_at_top(tab, count, width, height)
     tab.scroll_by(newest, 0.0, 20_000.0)
     place = tab.bounding_box(oldest)
@@ -118,7 +108,7 @@ test "in any window, a short or a long album opens with its title, newest pictur
   set_time_limit(3m)
   tab = open_game()
   count = each(1, 26)
-  fill_album(tab, count)
+  fill_album(tab, Folio.all[..count])
   for height in [320, 390, 568, 1000] {
     for width in [320, 480, 560, 844, 1280] {
       expect_to_open_at_top(tab, count, width, height)
@@ -130,7 +120,7 @@ test "in any window, a short or a long album opens with its title, newest pictur
 test "Tab brings each picture into view, and never leaves one under the album's foot" {
   set_time_limit(120s)
   tab = open_game()
-  fill_album(tab, 6)
+  fill_album(tab, Folio.all[..6])
   expect_to_open_at_top(tab, 6, 390, 844)
   for i in reverse 1..=6 {
     tab.press("shift+tab")
@@ -146,7 +136,7 @@ test "Tab brings each picture into view, and never leaves one under the album's 
 
 test "coming back from a picture that was half out of sight doesn't move the list" {
   tab = open_game()
-  fill_album(tab, 16)
+  fill_album(tab, Folio.all[..16])
   expect_to_open_at_top(tab, 16, 1280, 800)
   tab.scroll_by(newest, 0.0, 160.0)
   place = tab.bounding_box(newest)

@@ -3,10 +3,11 @@ import test_tabs { BrowserTab, TestColor, css, wait }
 import ./body { body_at }
 import ./grid { Spot }
 import ./guide { stops_on }
-import ./open_leaf { open_with_two_skids, wait_for_stop }
-import ./play { color_of_spot, open_small, shown_advice, shows_color }
+import ./play {
+  color_of_spot, open_small, open_with_two_skids, shown_advice, shows_color, wait_for_stop,
+}
 import ./portrait { fur }
-import ./routes { Step, play_steps, route, settling, steps_of }
+import ./routes { play_steps, route, settling, steps_of }
 import ./stage { enlarge, expect_changes_to }
 
 with test_tabs

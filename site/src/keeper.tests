@@ -1,27 +1,23 @@
 // Runs that outlast their tab.
-import test_tabs { BrowserTab, becomes_true, css, wait }
+import test_tabs { BrowserTab, becomes_true, wait }
 import ./body { body_at }
 import ./game { Game }
-import ./play { choose, hold_key, open_small, press_keys, reopen, shown_tally, shows_color, skid }
+import ./play {
+  choose, colors_gathered, hold_key, open_small, press_keys, reopen, settle_on, shown_tally,
+  shown_title, shows_color, skid,
+}
 import ./portrait { fur }
 import ./routes { nearly_winning, play_steps, steps_of }
 import ./stage { enlarge, expect_changes_to, expect_shows }
 
 with test_tabs
 
-fn turn(tab: BrowserTab, folio: Folio) {
-  choose(tab, folio)
-  wait(500ms)
-}
-
 // The leaf that's open, and its count of skids.
-fn shown(tab: BrowserTab) -> Text {
-  "{tab.texts(css("#leaf-title")).join("")}: {shown_tally(tab)}"
-}
+fn shown(tab: BrowserTab) -> Text { "{shown_title(tab)}: {shown_tally(tab)}" }
 
 fn expect_run(tab: BrowserTab, folio: Folio, game: Game) {
   expect shown(tab) == "{folio.title}: {game.page.skids.with_noun("skid", "skids")}"
-  expect tab.count(css(".layer.gathered")) == game.gathered.size
+  expect colors_gathered(tab) == game.gathered.size
   expect_shows(tab, game)
   expect_changes_to(tab, game, from: folio.leaf().new_game())
   expect shows_color(tab, body_at(game.hare.place), fur)
@@ -36,13 +32,13 @@ test "a reload brings back the open leaf, and each leaf's wear, colors and hare"
 
   tab = open_small()
   press_keys(tab, on_wheel)
-  turn(tab, :labyrinth)
+  settle_on(tab, :labyrinth)
   press_keys(tab, on_labyrinth)
   reopen(tab)
   expect tab.browser_messages().is_empty()
   enlarge(tab)
   expect_run(tab, :labyrinth, labyrinth)
-  turn(tab, :wheel)
+  settle_on(tab, :wheel)
   expect_run(tab, :wheel, wheel)
   expect tab.is_disabled("Undo")
 }
@@ -74,7 +70,7 @@ test "a skid is stored within two seconds, though the player runs on or turns th
   later = open_small()
   if turns {
     expect shown(later) == "The Two Trees: 0 skids"
-    turn(later, :wheel)
+    settle_on(later, :wheel)
   }
 
   expect shown(later) == "The Wheel of the Heavens: 1 skid"
@@ -95,9 +91,9 @@ test "a damaged run opens fresh, and the other runs and the album are as they we
   set_time_limit(120s)
   tab = open_small()
   tab.store_file("picture/900/wheel/14", "old picture".bytes)
-  turn(tab, :labyrinth)
+  settle_on(tab, :labyrinth)
   skid(tab)
-  turn(tab, :wheel)
+  settle_on(tab, :wheel)
   skid(tab)
   whole = (try tab.stored_file("run/wheel")).body
   other = (try tab.stored_file("run/labyrinth")).body
@@ -107,7 +103,7 @@ test "a damaged run opens fresh, and the other runs and the album are as they we
   skid(tab)
   reopen(tab)
   expect shown(tab) == "The Wheel of the Heavens: 1 skid"
-  turn(tab, :labyrinth)
+  settle_on(tab, :labyrinth)
   expect shown(tab) == "The Labyrinth: 1 skid" and tab.is_visible("Album (1)")
   expect tab.stored_file("picture/900/wheel/14")?.text() == "old picture"
 }
@@ -149,9 +145,9 @@ test "a fresh start is remembered even with the storage full" {
 // What a new tab finds on each leaf, and which it opens on.
 fn stored_tallies() -> (Text, List<Text>) {
   tab = open_small()
-  open = tab.texts(css("#leaf-title")).join("")
+  open = shown_title(tab)
   tallies = [Folio.wheel, Folio.labyrinth].map(folio => {
-    turn(tab, folio)
+    settle_on(tab, folio)
     shown_tally(tab)
   })
 
@@ -166,13 +162,13 @@ test "a tab that's merely open overwrites nothing, whatever is looked at in it" 
   choose(idle, :labyrinth)
   idle.hide()
   skid(busy)
-  turn(busy, :labyrinth)
+  settle_on(busy, :labyrinth)
   skid(busy)
   skid(busy)
   idle.show()
   wait(2s)
   for key in ["2", "z", "m"] { idle.press(key) }
-  turn(idle, :wheel)
+  settle_on(idle, :wheel)
   wait(2s)
   idle.hide()
   wait(1s)
@@ -183,7 +179,7 @@ test "a tab that's merely open overwrites nothing, whatever is looked at in it" 
 test "two tabs that play at once each keep their leaf, and a leaf opens as the other left it" {
   set_time_limit(3m)
   (first, second) = (open_small(), open_small())
-  turn(second, :labyrinth)
+  settle_on(second, :labyrinth)
   for key in ["up", "down"] {
     for tab in [first, second] { tab.press(key) }
     wait(100ms)
@@ -192,7 +188,7 @@ test "two tabs that play at once each keep their leaf, and a leaf opens as the o
   wait(2s)
   skid(first)
   expect stored_tallies() == (Folio.wheel.title, ["2 skids", "1 skid"])
-  turn(first, :labyrinth)
+  settle_on(first, :labyrinth)
   expect shown_tally(first) == "1 skid"
 }
 

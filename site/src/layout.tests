@@ -1,21 +1,15 @@
 // The page in windows of many sizes.
-import test_tabs { BoundingBox, BrowserTab, becomes_true, css, open_blank_tab, wait }
+import test_tabs { BoundingBox, BrowserTab, becomes_true, css, wait }
+import ./book { Folio }
 import ./game { Game, Snapshot }
-import ./open_leaf { wait_for_stop }
-import ./packing { pack, unpack }
-import ./play { press_keys, reopen, shown_advice, shown_tally }
+import ./packing { pack }
+import ./play {
+  fill_album, open_game, press_keys, reopen, shown_advice, shown_tally, stored_run, wait_for_album,
+  wait_for_stop,
+}
 import ./routes { Step, nearly_winning, play_steps, route, steps_of }
 
 with test_tabs
-
-fn open_window(has_touch: Bool) -> BrowserTab {
-  tab = open_blank_tab()
-  if has_touch { tab.add_touch_screen() }
-  tab.set_frame_rate(10)
-  tab.visit("/")
-  wait(500ms)
-  tab
-}
 
 fn expect_to_fit(tab: BrowserTab, width: Int, height: Int) {
   tab.resize(width, height)
@@ -30,19 +24,18 @@ fn expect_to_fit(tab: BrowserTab, width: Int, height: Int) {
 
 test "in a narrow window the page doesn't scroll sideways, and every button is whole" {
   has_touch = each(false, true)
-  tab = open_window(has_touch)
+  tab = open_game(has_touch: has_touch)
   expect_to_fit(tab, each(320, 390, 420), 800)
   expect tab.is_visible(css("#steering")) == has_touch
 }
 
 test "on a touch screen 320 pixels wide, a tap lays the bookmark and another hops back" {
-  tab = open_window(has_touch: true)
-  tab.resize(320, 568)
+  tab = open_game(window: (320, 568), has_touch: true)
   tab.tap("Bookmark")
   press_keys(tab, steps_of(">10"))
   tab.tap("Hop back")
   wait(2s)
-  run = try unpack(:wheel, (try tab.stored_file("run/wheel")).body)
+  run = try stored_run(tab, :wheel)
   expect run.bookmark == run.place and run.hops.size == 1 and run.trail.size > 20
   expect_to_fit(tab, 320, 568)
 }
@@ -58,15 +51,15 @@ fn expect_to_fit_every_window(tab: BrowserTab) {
 
 test "every button of the page, the contents and the album is whole at any width from 320 up" {
   set_time_limit(120s)
-  tab = open_window(has_touch: each(false, true))
-  for i in 1..=10 { tab.store_file("picture/{i}/wheel/{i}", "picture".bytes) }
-  expect becomes_true(2s, () => tab.is_visible("Album (10)"))
+  tab = open_game(has_touch: each(false, true))
+  fill_album(tab, Folio.all[..10])
+  wait_for_album(tab, 10)
   expect_to_fit_every_window(tab)
   tab.click("Contents")
   wait(500ms)
   expect_to_fit_every_window(tab)
   tab.click("Close")
-  for button in ["Album (10)", "The Wheel of the Heavens, in 10 skids", "Throw away"] {
+  for button in ["Album (10)", "The Inkwell and the Quill, in 12 skids", "Throw away"] {
     tab.click(button)
     wait(500ms)
     expect_to_fit_every_window(tab)
@@ -75,7 +68,7 @@ test "every button of the page, the contents and the album is whole at any width
 
 test "every button that's shown after a win is whole at any width from 320 up" {
   set_time_limit(120s)
-  tab = open_window(has_touch: each(false, true))
+  tab = open_game(has_touch: each(false, true))
   press_keys(tab, route(:wheel))
   expect becomes_true(5s, () => tab.is_visible("Turn the leaf"))
   expect_to_fit_every_window(tab)
@@ -83,7 +76,7 @@ test "every button that's shown after a win is whole at any width from 320 up" {
 
 test "on any touch screen there's room to see round the hare, and both rockers are in reach" {
   set_time_limit(120s)
-  tab = open_window(has_touch: true)
+  tab = open_game(has_touch: true)
   for height in [320, 400, 520, 521, 800] {
     for width in widths {
       tab.resize(width, height)
@@ -116,8 +109,7 @@ fn expect_whole_advice(tab: BrowserTab) {
 
 test "the twelfth skid adds a warning, which is whole on a narrow phone, and Undo takes it away" {
   set_time_limit(120s)
-  tab = open_window(has_touch: true)
-  tab.resize(320, 568)
+  tab = open_game(window: (320, 568), has_touch: true)
   reopen_with(tab, play_steps(:wheel, []), 11)
   before = page_and_rockers(tab)
   expect shown_advice(tab) == "The gold lies loose. Go and fetch it."
@@ -137,7 +129,7 @@ const windows = [320, 400, 520, 521, 800].flat_map(height => widths.map(width =>
 test "in any window the warning is whole, and moves neither the page nor the rockers" {
   set_time_limit(5m)
   (has_touch, is_nearly_won) = each((true, false), (true, true), (false, false))
-  tab = open_window(has_touch)
+  tab = open_game(has_touch: has_touch)
   steps: List<Step> = if is_nearly_won { nearly_winning(:wheel) } else { [] }
   game = play_steps(:wheel, steps + steps_of(".20"))
   reopen_with(tab, game, 11)
@@ -159,7 +151,7 @@ test "in any window the warning is whole, and moves neither the page nor the roc
 test "in any window the guide's keys and advice are whole, and move nothing" {
   set_time_limit(5m)
   (has_touch, skids) = each((true, 1), (true, 100), (false, 1))
-  tab = open_window(has_touch)
+  tab = open_game(has_touch: has_touch)
   reopen_with(tab, play_steps(:wheel, []), skids)
   before = windows.map(((width, height)) => {
     tab.resize(width, height)

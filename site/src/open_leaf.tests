@@ -1,39 +1,26 @@
 // The guide as a player meets it.
-import test_tabs { BrowserTab, becomes_true, css, role, wait }
+import test_tabs { css, role, wait }
 import ./book { Folio }
-import ./play { choose, open_small, press_keys, reopen, shown_advice, shown_tally, skid }
+import ./play {
+  choose, colors_gathered, is_guided, open_small, open_with_two_skids, press_keys, reopen,
+  shown_advice, shown_tally, shown_title, wait_for_stop,
+}
 import ./routes { route, steps_of }
 
 with test_tabs
-
-pub fn is_guided(tab: BrowserTab) -> Bool { tab.is_visible("Back to my run") }
-
-pub fn wait_for_stop(tab: BrowserTab) {
-  expect becomes_true(60s, () => shown_advice(tab).contains("Press Guide"))
-}
-
-pub fn open_with_two_skids() -> BrowserTab {
-  tab = open_small()
-  skid(tab)
-  skid(tab)
-  expect shown_tally(tab) == "2 skids"
-  tab
-}
-
-fn colors(tab: BrowserTab) -> Int { tab.count(css(".layer.gathered")) }
 
 test "the guide stops at each color and at the initial, and then gives the run back" {
   set_time_limit(3m)
   tab = open_with_two_skids()
   mine = (shown_advice(tab), tab.texts(css(".layer small")), tab.stored_file("run/wheel"))
   tab.press("g")
-  expect shown_tally(tab) == "0 skids" and colors(tab) == 0
+  expect shown_tally(tab) == "0 skids" and colors_gathered(tab) == 0
   for i, color in ["vermilion", "gold", "lapis"] {
     wait_for_stop(tab)
     expect shown_advice(tab)
       == "The guide has the {color}. Press Guide to go on, or “Back to my run” to leave."
     if i == 0 { wait(10s) }
-    expect colors(tab) == i + 1
+    expect colors_gathered(tab) == i + 1
     tab.click("Guide")
   }
 
@@ -94,7 +81,7 @@ test "moving, looking at a layer or turning to a leaf ends it, and then acts as 
     tab.press("g")
     choose(tab, folio)
     expect not is_guided(tab) and shown_tally(tab) == tally
-    expect tab.texts(css("#leaf-title")) == [folio.title]
+    expect shown_title(tab) == folio.title
   }
 }
 
@@ -107,7 +94,7 @@ test "a reload while the guide is stopped asks nothing, and opens the player's r
   wait(3s)
   reopen(tab)
   expect tab.browser_messages().is_empty() and not is_guided(tab)
-  expect shown_tally(tab) == "2 skids" and colors(tab) == 0
+  expect shown_tally(tab) == "2 skids" and colors_gathered(tab) == 0
 }
 
 test "a leap waits for the guide, and its skid is stored though the guide comes at once" {
@@ -121,7 +108,7 @@ test "a leap waits for the guide, and its skid is stored though the guide comes 
   tab.press("g")
   wait_for_stop(tab)
   reopen(tab)
-  expect shown_tally(tab) == "1 skid" and colors(tab) == 0
+  expect shown_tally(tab) == "1 skid" and colors_gathered(tab) == 0
 }
 
 test "a guide that's called just after a win isn't interrupted, and the picture is kept" {

@@ -1,26 +1,14 @@
-import test_tabs { BrowserTab, css, open_blank_tab, wait }
-import ./game { Snapshot }
-import ./packing { unpack }
-import ./play { shown_tally, skid }
+import test_tabs { BrowserTab, css, wait }
+import ./play { open_game, shown_tally, skid, stored_run }
 
 with test_tabs
 
 const steering = css("#steering")
 const leaping = css("#leaping")
 
-fn open_on_phone(width: Int, height: Int, browser: Str = "tab") -> BrowserTab {
-  tab = open_blank_tab(browser: browser)
-  tab.add_touch_screen()
-  tab.resize(width, height)
-  tab.set_frame_rate(10)
-  tab.visit("/")
-  wait(500ms)
-  tab
-}
-
 test "one thumb runs while the other skids, and the page and both rockers fit the screen" {
   (width, height) = each((360, 640), (844, 390), (320, 480))
-  tab = open_on_phone(width, height)
+  tab = open_game(window: (width, height), has_touch: true)
   expect not tab.overflows_horizontally(css("html"))
   stage = tab.bounding_box(css("#stage"))
   expect stage.width >= F64(width) / 2.0
@@ -36,7 +24,7 @@ test "one thumb runs while the other skids, and the page and both rockers fit th
 }
 
 test "a thumb can slide from Jump to Skid" {
-  tab = open_on_phone(390, 800)
+  tab = open_game(window: (390, 800), has_touch: true)
   tab.finger_down(leaping, 130.0, 30.0)
   wait(200ms)
   expect shown_tally(tab) == "0 skids"
@@ -46,7 +34,7 @@ test "a thumb can slide from Jump to Skid" {
 }
 
 test "a touch that's interrupted lets go" {
-  tab = open_on_phone(390, 800)
+  tab = open_game(window: (390, 800), has_touch: true)
   tab.finger_down(steering, 130.0, 30.0)
   expect tab.count(css(".rocker.second")) == 1
   tab.cancel_touch()
@@ -58,14 +46,9 @@ fn tap_with_other_finger(tab: BrowserTab, button: Str) {
   tab.finger_up(finger: 2)
 }
 
-fn stored_run(tab: BrowserTab) -> Snapshot {
-  wait(1s)
-  unpack(:wheel, tab.stored_file("run/wheel")?.body else []) else panic("the run is stored")
-}
-
 test "with → held, one tap lays the bookmark, another hops back, and the hare runs on" {
   set_time_limit(120s)
-  tab = open_on_phone(390, 844)
+  tab = open_game(window: (390, 844), has_touch: true)
   tab.finger_down(steering, 130.0, 30.0)
   wait(300ms)
   tap_with_other_finger(tab, "Bookmark")
@@ -74,8 +57,9 @@ test "with → held, one tap lays the bookmark, another hops back, and the hare 
   tap_with_other_finger(tab, "Hop back")
   wait(300ms)
   tab.finger_up()
+  wait(1s)
 
-  run = stored_run(tab)
+  run = try stored_run(tab, :wheel)
   ribbon = try run.bookmark
   [hop] = run.hops.keys() else panic("it hopped once")
   expect ribbon.x > run.trail[0].x and run.trail[hop - 1].x > ribbon.x + 20
@@ -84,7 +68,7 @@ test "with → held, one tap lays the bookmark, another hops back, and the hare 
 
 test "one tap on Undo takes back one skid, whether or not a rocker is held" {
   set_time_limit(120s)
-  tab = open_on_phone(390, 844)
+  tab = open_game(window: (390, 844), has_touch: true)
   skid(tab)
   skid(tab)
   if each(false, true) { tab.finger_down(steering, 130.0, 30.0) }
@@ -95,7 +79,7 @@ test "one tap on Undo takes back one skid, whether or not a rocker is held" {
 
 test "a finger that lands on Start afresh and scrolls the window changes nothing" {
   set_time_limit(120s)
-  tab = open_on_phone(390, 844)
+  tab = open_game(window: (390, 844), has_touch: true)
   skid(tab)
   top = tab.bounding_box(css("#stage")).y
   tab.finger_down("Start afresh", 20.0, 15.0)
@@ -129,7 +113,10 @@ fn nth_button(index: Int) -> Text {
 // No time passes after this, so the two tabs show just the same unless a press has made them
 // differ.
 fn open_twins() -> (BrowserTab, BrowserTab) {
-  tabs = ["touched", "clicked"].map(browser => open_on_phone(390, 1300, browser: browser))
+  tabs = ["touched", "clicked"].map(browser => {
+    open_game(window: (390, 1300), has_touch: true, browser: browser)
+  })
+
   for _ in 0..2 {
     for key in ["up", "down"] {
       for tab in tabs { tab.press(key) }
@@ -176,7 +163,7 @@ test "however the fingers overlap, a tap on any button does just what one click 
 
 test "a finger that slides, is interrupted or is on a disabled button presses nothing" {
   set_time_limit(120s)
-  tab = open_on_phone(390, 1300)
+  tab = open_game(window: (390, 1300), has_touch: true)
   skid(tab)
   is_held = each(false, true)
   if is_held { tab.finger_down(steering, 130.0, 30.0) }

@@ -1,6 +1,6 @@
 // These decode the picture that's kept in the album, and compare it with a game that's played by
 // the rules alone.
-import test_tabs { TestColor, becomes_true, css, wait }
+import test_tabs { TestColor, css, wait }
 import ./body { body_at }
 import ./book { Folio }
 import ./bookmark { silk }
@@ -9,7 +9,9 @@ import ./grid { Area, Spot, whole_page }
 import ./guide_bar { has_dot }
 import ./packing { pack }
 import ./paint { all_spots, is_covered, painted_as, plain_spots, route_mask, state_of }
-import ./play { open_leaf, press_keys, reopen, shown_tally }
+import ./play {
+  colors_gathered, open_small, press_keys, reopen, shown_tally, shown_title, wait_for_album,
+}
 import ./png { Pixels, read_png }
 import ./routes { Step, play_on, play_steps, route, steps_of }
 import ./stage { enlarge }
@@ -68,19 +70,19 @@ test "the kept picture has the worn page, the whole route, the painted initial a
   set_time_limit(5m)
   folio = each(Folio.all)
   game = play_steps(folio, route(folio))
-  tab = open_leaf(folio)
+  tab = open_small(folio: folio)
   press_keys(tab, route(folio))
   wait(3s)
   tab.click("Download")
   expect tab.is_visible("Turn the leaf") == (folio.letter != "Z")
   if folio.next() is some(next) {
     tab.click("Turn the leaf")
-    expect tab.texts(css("#leaf-title")) == [next.title]
+    expect shown_title(tab) == next.title
   }
 
   // What's looked at is the album's copy, which has to outlast a reload.
   tab.reload()
-  expect becomes_true(2s, () => tab.is_visible("Album (1)"))
+  wait_for_album(tab, 1)
   tab.click("Album (1)")
   tab.click(css(".gallery li button"))
   tab.click("Download")
@@ -109,14 +111,14 @@ test "a run that's reloaded halfway leaves a picture of both halves, and then a 
   expect half.page.skids == 2 and game.page.skids == 4 and game.is_won
   expect half.trail.size > 100 and game.trail[..half.trail.size] == half.trail
 
-  tab = open_leaf(folio)
+  tab = open_small(folio: folio)
   press_keys(tab, first)
   reopen(tab)
   press_keys(tab, second)
   wait(3s)
   reopen(tab)
-  expect tab.texts(css("#leaf-title")) == [folio.title] and shown_tally(tab) == "0 skids"
-  expect tab.count(css(".layer.gathered")) == 0
+  expect shown_title(tab) == folio.title and shown_tally(tab) == "0 skids"
+  expect colors_gathered(tab) == 0
   tab.click("Album (1)")
   tab.click("The Geometer's Proof, in 4 skids")
   tab.click("Download")
@@ -131,7 +133,7 @@ test "a picture has no ribbon, and no dots for a hop, with or without a reload" 
   (to_gold, to_higher_line) = (steps_of(">15"), route(folio)[..4].list())
   var game = play_steps(folio, [])
   expect game.lay_bookmark()
-  tab = open_leaf(folio)
+  tab = open_small(folio: folio)
   tab.press("b")
   reloads = each(false, true)
   var left_from = game.hare.place
@@ -184,7 +186,7 @@ test "after an hour's run, the picture and the page still have the whole route" 
   game = play_on(hour, route(:castle))
   expect game.is_won and game.page.skids == 3 and game.trail.size > 50_000
 
-  tab = open_leaf(:castle)
+  tab = open_small(folio: :castle)
   tab.store_file("run/castle", pack(:castle, hour.snapshot()))
   reopen(tab)
   press_keys(tab, route(:castle))

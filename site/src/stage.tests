@@ -6,7 +6,7 @@ import ./grid { Spot, spot_count }
 import ./hare { Input }
 import ./paint { all_spots, is_covered, painted_as, plain_spots, route_mask, state_of }
 import ./parchment { Layer, Parchment }
-import ./play { choose, color_of_spot, open_game, open_leaf, pixels_per_spot, press_keys }
+import ./play { choose, color_of_spot, open_game, open_small, pixels_per_spot, press_keys }
 import ./routes { Step, nearly_winning, play_steps, route, steps_of, watch_steps }
 
 with test_tabs
@@ -67,7 +67,7 @@ fn settle(take game: Game) -> Game {
 fn wearing(folio: Folio) -> List<Step> { nearly_winning(folio) + steps_of(".20") }
 
 fn open_worn_leaf(folio: Folio) -> BrowserTab {
-  tab = open_leaf(folio)
+  tab = open_small(folio: folio)
   press_keys(tab, wearing(folio))
   enlarge(tab)
   tab
@@ -211,7 +211,7 @@ pub fn expect_studied(tab: BrowserTab, game: Game, layer: Layer) {
 test "a layer that's studied is painted as it would be solid if it showed everywhere" {
   set_time_limit(5m)
   folio = each(Folio.all)
-  tab = open_leaf(folio)
+  tab = open_small(folio: folio)
   game = play_steps(folio, [])
   enlarge(tab)
   for layer in Layer.all {
