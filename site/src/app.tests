@@ -1,9 +1,10 @@
 import random
 import test_tabs { BrowserTab, css, wait }
 import ./book { Folio }
+import ./canvas { color_of_spot }
 import ./play {
-  choose, color_of_spot, hold_key, open_game, open_small, press_keys, run_and_skid, shown_advice,
-  shown_tally, shown_title,
+  choose, hold_key, open_game, open_small, press_keys, run_and_skid, shown_advice, shown_tally,
+  shown_title,
 }
 import ./routes { steps_of }
 

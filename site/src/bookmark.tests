@@ -1,20 +1,18 @@
 // The bookmark as a player meets it. Its places come from games that are played by the rules alone.
-import test_tabs { BrowserTab, TestColor, wait }
-import ./body { body_at }
+import test_tabs { BrowserTab, wait }
 import ./book { Folio }
+import ./canvas { has_hare, has_ribbon }
 import ./game { Game }
 import ./grid { Spot }
 import ./play {
-  choose, color_of_spot, colors_gathered, is_guided, open_game, open_small, press_keys, reopen,
-  settle_on, shown_advice, shown_tally, shows_color, skid, standing, stored_run,
+  choose, colors_gathered, is_guided, open_game, open_small, press_keys, reopen, settle_on,
+  shown_advice, shown_tally, skid, standing, stored_run,
 }
-import ./portrait { fur }
 import ./routes { play_steps, route, steps_of }
 
 with test_tabs
 
 const needs_ink = "Stand on ink to lay the bookmark."
-pub const silk = TestColor { r: 164, g: 43, b: 181, a: 255 }
 
 fn played(folio: Folio, words: Str) -> Game { play_steps(folio, steps_of(words)) }
 
@@ -25,13 +23,6 @@ fn press(tab: BrowserTab, key: Str) {
   tab.press(key)
   wait(500ms)
 }
-
-// This reads the ribbon's tail, which no hare hides.
-fn has_ribbon(tab: BrowserTab, place: Spot) -> Bool {
-  color_of_spot(tab, place.x + 6, place.y + 14) == silk
-}
-
-fn has_hare(tab: BrowserTab, place: Spot) -> Bool { shows_color(tab, body_at(place), fur) }
 
 test "the hare hops back to the ribbon with its gold, and both outlast a reload and a turn" {
   set_time_limit(3m)

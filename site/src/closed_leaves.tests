@@ -1,12 +1,12 @@
 import random
 import test_tabs { wait }
+import ./canvas { enlarge, expect_changes_to }
 import ./game { Course }
 import ./grid { Spot }
 import ./hare { Input }
 import ./play { choose, open_small, shown_tally, skid }
 import ./routes { play_steps, steps_of }
 import ./samples { block, page_of }
-import ./stage { enlarge, expect_changes_to }
 
 test "a fifth leaf takes the first one's Undo away, but not its run" with test_tabs {
   set_time_limit(3m)

@@ -1,10 +1,10 @@
 import test_tabs { becomes_true, css, role, wait }
+import ./canvas { enlarge, expect_studied }
 import ./play {
   choose, fill_album, hold_key, open_game, open_small, press_keys, settle_on, shown_advice,
   shown_tally, shown_title, standing, wait_for_album, won_letters,
 }
 import ./routes { Step, nearly_winning, play_steps, route, shorter_route, steps_of }
-import ./stage { enlarge, expect_studied }
 
 test "winning shows the worn page, which can be downloaded, and leads to the next leaf"
     with test_tabs {

@@ -3,9 +3,10 @@ import random
 import test_tabs { BrowserTab, wait }
 import ./body { body_at }
 import ./book { Folio }
+import ./canvas { color_of_spot }
 import ./grid { Area, Spot, width }
 import ./parchment { Layer }
-import ./play { color_of_spot, open_game, press_keys, shown_tally }
+import ./play { open_game, press_keys, shown_tally }
 import ./routes { Key, Step, play_steps, steps_of, watch_steps }
 
 const rule_top = 343

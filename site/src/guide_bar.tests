@@ -1,18 +1,12 @@
 // What's seen of the guide, compared with a guide that's played by the rules alone.
-import test_tabs { BrowserTab, TestColor, css, wait }
-import ./body { body_at }
-import ./grid { Spot }
+import test_tabs { BrowserTab, css, wait }
+import ./canvas { enlarge, expect_changes_to, has_dot, has_hare }
 import ./guide { stops_on }
-import ./play {
-  color_of_spot, open_small, open_with_two_skids, shown_advice, shows_color, wait_for_stop,
-}
-import ./portrait { fur }
+import ./paint { guide_fur }
+import ./play { open_small, open_with_two_skids, shown_advice, wait_for_stop }
 import ./routes { play_steps, route, settling, steps_of }
-import ./stage { enlarge, expect_changes_to }
 
 with test_tabs
-
-const guide_fur = TestColor { r: 53, g: 201, b: 176, a: 255 }
 
 fn shown_keys(tab: BrowserTab) -> List<Key> {
   caps = tab.texts(css(".guide-keys .held"))
@@ -42,16 +36,6 @@ test "the keys that show are the route's, at normal speed, however often Guide i
   expect shown_advice(tab).starts_with("The guide has the vermilion.")
 }
 
-pub fn has_dot(tab: BrowserTab, place: Spot) -> Bool {
-  middle = body_at(place).center()
-  any dy in -2..=2 {
-    any dx in -2..=2 {
-      color = color_of_spot(tab, middle.x + dx, middle.y + dy)
-      color.g > color.r + 30 and color.g > color.b + 20
-    }
-  }
-}
-
 test "the guide has its own page, coat and dots, and the player's page and hare come back" {
   set_time_limit(5m)
   mine = play_steps(:wheel, steps_of("^ v .30 ^ v .30"))
@@ -62,8 +46,8 @@ test "the guide has its own page, coat and dots, and the player's page and hare 
   wait_for_stop(tab)
   enlarge(tab)
   wait(2s)
-  expect shows_color(tab, body_at(guide.hare.place), guide_fur)
-  expect not shows_color(tab, body_at(mine.hare.place), fur)
+  expect has_hare(tab, guide.hare.place, coat: guide_fur)
+  expect not has_hare(tab, mine.hare.place)
   expect_changes_to(tab, guide, from: mine, is_dotted: true)
   behind = List.filled_by(6, i => guide.trail[15 * i])
   expect behind.all(place => has_dot(tab, place))
@@ -71,7 +55,7 @@ test "the guide has its own page, coat and dots, and the player's page and hare 
 
   tab.press("escape")
   wait(100ms)
-  expect shows_color(tab, body_at(mine.hare.place), fur)
+  expect has_hare(tab, mine.hare.place)
   expect_changes_to(tab, mine, from: guide)
   expect not behind.any(place => has_dot(tab, place))
 }

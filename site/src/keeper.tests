@@ -1,14 +1,12 @@
 // Runs that outlast their tab.
 import test_tabs { BrowserTab, becomes_true, wait }
-import ./body { body_at }
+import ./canvas { enlarge, expect_changes_to, expect_shows, has_hare }
 import ./game { Game }
 import ./play {
   choose, colors_gathered, hold_key, open_small, press_keys, reopen, settle_on, shown_tally,
-  shown_title, shows_color, skid,
+  shown_title, skid,
 }
-import ./portrait { fur }
 import ./routes { nearly_winning, play_steps, steps_of }
-import ./stage { enlarge, expect_changes_to, expect_shows }
 
 with test_tabs
 
@@ -20,7 +18,7 @@ fn expect_run(tab: BrowserTab, folio: Folio, game: Game) {
   expect colors_gathered(tab) == game.gathered.size
   expect_shows(tab, game)
   expect_changes_to(tab, game, from: folio.leaf().new_game())
-  expect shows_color(tab, body_at(game.hare.place), fur)
+  expect has_hare(tab, game.hare.place)
 }
 
 test "a reload brings back the open leaf, and each leaf's wear, colors and hare" {

@@ -6,6 +6,13 @@ import ./grid { Area, Spot, height, spot_count, width }
 import ./parchment { Layer, Parchment }
 import ./pen { Stroke, at, mask_of }
 
+pub const fur = TestColor { r: 201, g: 130, b: 63, a: 255 }
+pub const guide_fur = TestColor { r: 53, g: 201, b: 176, a: 255 }
+pub const silk = TestColor { r: 164, g: 43, b: 181, a: 255 }
+
+// A dot is greener than any ink or skin.
+pub fn is_dot(color: TestColor) -> Bool { color.g > color.r + 30 and color.g > color.b + 20 }
+
 // The layer that a spot is painted as, and whether that's its ink or its skin. A hairline is solid
 // a little beyond its paint, so this looks for ink all round the spot's middle.
 pub fn painted_as(spot: Spot, color_at: fn(F64, F64) -> TestColor) -> (Layer, Bool) {

@@ -1,9 +1,8 @@
 // Steps that the page tests share: opening the game, playing it, and reading what it says or
 // stores.
-import test_tabs { BrowserTab, TestColor, becomes_true, css, open_blank_tab, wait }
+import test_tabs { BrowserTab, becomes_true, css, open_blank_tab, wait }
 import ./book { Folio }
 import ./game { Snapshot }
-import ./grid { Area, width }
 import ./packing { unpack }
 import ./routes { Key, Step, steps_of }
 
@@ -128,20 +127,4 @@ pub fn fill_album(tab: BrowserTab, folios: [Folio]) {
 
 pub fn wait_for_album(tab: BrowserTab, pictures: Int) {
   expect becomes_true(2s, () => tab.is_visible("Album ({pictures})"))
-}
-
-// This and the next are for when the canvas shows the whole page.
-pub fn pixels_per_spot(tab: BrowserTab) -> F64 {
-  tab.bounding_box(css("#stage")).width / F64(width)
-}
-
-pub fn color_of_spot(tab: BrowserTab, x: Int, y: Int) -> TestColor {
-  scale = pixels_per_spot(tab)
-  tab.color_at(css("#stage"), (F64(x) + 0.5) * scale, (F64(y) + 0.5) * scale)
-}
-
-pub fn shows_color(tab: BrowserTab, area: Area, color: TestColor) -> Bool {
-  any y in area.top..area.bottom {
-    any x in area.left..area.right { color_of_spot(tab, x, y) == color }
-  }
 }

@@ -3,18 +3,18 @@
 import test_tabs { TestColor, css, wait }
 import ./body { body_at }
 import ./book { Folio }
-import ./bookmark { silk }
+import ./canvas { enlarge, has_dot }
 import ./game { Game }
 import ./grid { Area, Spot, whole_page }
-import ./guide_bar { has_dot }
 import ./packing { pack }
-import ./paint { all_spots, is_covered, painted_as, plain_spots, route_mask, state_of }
+import ./paint {
+  all_spots, fur, is_covered, is_dot, painted_as, plain_spots, route_mask, silk, state_of,
+}
 import ./play {
   colors_gathered, open_small, press_keys, reopen, shown_tally, shown_title, wait_for_album,
 }
 import ./png { Pixels, read_png }
 import ./routes { Step, play_on, play_steps, route, steps_of }
-import ./stage { enlarge }
 
 const scale = 3
 
@@ -32,8 +32,6 @@ fn has_color(picture: Pixels, area: Area, is_wanted: fn(TestColor) -> Bool) -> B
     any x in scale * inside.left..scale * inside.right { is_wanted(picture.color_at(x, y)) }
   }
 }
-
-fn is_green(color: TestColor) -> Bool { color.g > color.r + 30 and color.g > color.b + 20 }
 
 fn expect_worn_page(picture: Pixels, game: Game) {
   on_route = route_mask(game)
@@ -53,17 +51,16 @@ fn expect_route(picture: Pixels, game: Game) {
   resting = Area.around(body_at(game.hare.place).center(), 20)
   passed = game.trail.map(place => body_at(place).center()).filter(spot => not resting.has(spot))
   expect passed.size > 200
-  expect passed.first_where(spot => not has_color(picture, Area.around(spot, 2), is_green)) == none
+  expect passed.first_where(spot => not has_color(picture, Area.around(spot, 2), is_dot)) == none
 
   on_route = route_mask(game)
   elsewhere = all_spots().filter(spot => not on_route[spot.index()])
-  expect elsewhere.first_where(spot => has_color(picture, Area.around(spot, 0), is_green)) == none
+  expect elsewhere.first_where(spot => has_color(picture, Area.around(spot, 0), is_dot)) == none
 }
 
 const gold = TestColor { r: 224, g: 168, b: 31, a: 255 }
 const vermilion = TestColor { r: 208, g: 54, b: 31, a: 255 }
 const lapis = TestColor { r: 35, g: 71, b: 158, a: 255 }
-pub const fur = TestColor { r: 201, g: 130, b: 63, a: 255 }
 
 test "the kept picture has the worn page, the whole route, the painted initial and the hare"
     with test_tabs {

@@ -1,60 +1,18 @@
 // These read the canvas back, and compare it with a game that's played by the rules alone.
 import test_tabs { BrowserTab, TestColor, css, wait }
 import ./book { Folio }
+import ./canvas {
+  enlarge, expect_changes_to, expect_shows, expect_studied, has_dot_in, shown_scale,
+}
 import ./game { Game }
-import ./grid { Spot, spot_count }
+import ./grid { Area, Spot, spot_count }
 import ./hare { Input }
-import ./paint { all_spots, is_covered, painted_as, plain_spots, route_mask, state_of }
-import ./parchment { Layer, Parchment }
-import ./play { choose, color_of_spot, open_game, open_small, pixels_per_spot, press_keys }
+import ./paint { all_spots, is_covered }
+import ./parchment { Layer }
+import ./play { choose, open_game, open_small, press_keys }
 import ./routes { Step, nearly_winning, play_steps, route, steps_of, watch_steps }
 
 with test_tabs
-
-// Makes a spot three pixels wide, and gives the camera time to stop.
-pub fn enlarge(tab: BrowserTab) {
-  tab.resize(1924, 1300)
-  wait(3s)
-  expect pixels_per_spot(tab) == 3.0
-}
-
-// Reads up to `count` of these spots for each layer's ink and each layer's skin, and returns how
-// many of those six it found.
-fn expect_painted(tab: BrowserTab, page: Parchment, spots: [Spot], count: Int) -> Int {
-  scale = pixels_per_spot(tab)
-  var kinds = 0
-  for layer in Layer.all {
-    for is_solid in [false, true] {
-      alike = spots.filter(spot => state_of(page, spot) == (layer, is_solid))
-      if not alike.is_empty() { kinds += 1 }
-      for i in 0..alike.size by alike.size / count + 1 {
-        painted = painted_as(alike[i], (x, y) => tab.color_at(css("#stage"), x * scale, y * scale))
-        expect (alike[i], painted) == (alike[i], (layer, is_solid))
-      }
-    }
-  }
-
-  kinds
-}
-
-pub fn expect_shows(tab: BrowserTab, game: Game) {
-  spots = plain_spots(game.page).filter(spot => not is_covered(game, spot))
-  expect expect_painted(tab, game.page, spots, 25) == 6
-}
-
-// This looks only where the page that was shown before differs, so none of that can be left.
-pub fn expect_changes_to(tab: BrowserTab, game: Game, from: Game, is_dotted: Bool = false) {
-  var spots = plain_spots(game.page).filter(spot => {
-    game.page.layer_at(spot) != from.page.layer_at(spot) and not is_covered(game, spot)
-  })
-
-  if is_dotted {
-    on_route = route_mask(game)
-    spots.retain(spot => not on_route[spot.index()])
-  }
-
-  expect expect_painted(tab, game.page, spots, 10) > 0
-}
 
 // Lets a second pass, with no key down, in the tab and in the game that it's compared with.
 fn settle(take game: Game) -> Game {
@@ -132,7 +90,7 @@ fn torn_edge(fresh: Game, worn: Game) -> List<Spot> {
 
 // This reads the top of each spot unless it's told otherwise. A torn edge casts its shadow there.
 fn colors_of(tab: BrowserTab, spots: [Spot], down: F64 = 0.25) -> List<TestColor> {
-  scale = pixels_per_spot(tab)
+  scale = shown_scale(tab)
   spots.map(spot => {
     tab.color_at(css("#stage"), (F64(spot.x) + 0.5) * scale, (F64(spot.y) + down) * scale)
   })
@@ -183,7 +141,7 @@ test "at a torn edge, each spot is the very color that it has in its own layer" 
   press_keys(tab, steps)
   tab.resize(2464, 1600)
   wait(3s)
-  expect pixels_per_spot(tab) == 4.0
+  expect shown_scale(tab) == 4.0
   for layer in Layer.all {
     spots = edge.filter(spot => worn.page.layer_at(spot) == layer and (spot.x + spot.y) % 3 == 0)
     expect spots.size > 50
@@ -194,18 +152,6 @@ test "at a torn edge, each spot is the very color that it has in its own layer" 
     tab.press("escape")
     wait(100ms)
   }
-}
-
-// This leaves out the spots under the dotted route of a leaf that's won.
-pub fn expect_studied(tab: BrowserTab, game: Game, layer: Layer) {
-  page = Parchment(game.page.writing, List.filled(spot_count, layer))
-  var spots = plain_spots(page).filter(spot => not is_covered(game, spot))
-  if game.is_won {
-    on_route = route_mask(game)
-    spots.retain(spot => not on_route[spot.index()])
-  }
-
-  expect expect_painted(tab, page, spots, 25) == 2
 }
 
 test "a layer that's studied is painted as it would be solid if it showed everywhere" {
@@ -221,19 +167,15 @@ test "a layer that's studied is painted as it would be solid if it showed everyw
   }
 }
 
-// Counts the green spots in a small box round this height, on the right of the page.
-fn dots_near(tab: BrowserTab, y: Int) -> Int {
-  colors = List.filled_by(49, i => color_of_spot(tab, 380 + i % 7, y - 3 + i / 7))
-  colors.count(color => color.g > color.r + 30)
-}
-
 // The route fetches the gold along the last line but one, and never runs the last.
 test "the route is dotted where the hare ran, and only once the leaf is won" {
   set_time_limit(120s)
+  run_line = Area.around(Spot { x: 383, y: 268 }, 3)
+  last_line = Area.around(Spot { x: 383, y: 302 }, 3)
   tab = open_game()
   press_keys(tab, nearly_winning(:wheel))
-  expect dots_near(tab, 268) == 0
+  expect not has_dot_in(tab, run_line)
   press_keys(tab, [try route(:wheel).last()])
   wait(2s)
-  expect dots_near(tab, 268) > 0 and dots_near(tab, 302) == 0
+  expect has_dot_in(tab, run_line) and not has_dot_in(tab, last_line)
 }
