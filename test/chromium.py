@@ -1,10 +1,11 @@
 """Drives the built site in Chromium, for the scripts beside this file."""
-import contextlib, functools, http.server, json, os, re, shutil, signal, subprocess, tempfile
+import contextlib, functools, http.server, json, os, shutil, signal, subprocess, tempfile
 import threading, time
 
 KEYS = {"<": "ArrowLeft", ">": "ArrowRight", "^": "ArrowUp", "v": "ArrowDown"}
 EMULATED_GPU = ["--enable-gpu", "--use-angle=swiftshader", "--enable-unsafe-swiftshader",
                 "--ignore-gpu-blocklist", "--enable-gpu-rasterization"]
+ALBUM_BUTTON = ".leaves button:last-child"
 
 
 class Quiet(http.server.SimpleHTTPRequestHandler):
@@ -21,12 +22,6 @@ def served_site():
     with tempfile.TemporaryDirectory(ignore_cleanup_errors=True) as profile:
         yield f"http://127.0.0.1:{server.server_port}/", profile
     server.shutdown()
-
-
-def route_of(folio):
-    """The guide's keys for a leaf, as the words that routes.stet has."""
-    with open("site/src/routes.stet") as routes:
-        return re.search(f':{folio} => """(.*?)"""', routes.read(), re.S)[1].split()
 
 
 def unlike(look, other):
@@ -117,16 +112,25 @@ class Browser:
         self.press("ArrowDown", "ArrowDown")
         self.pass_frames(self.frames_a_second * 3 // 2)
 
-    def turn_to(self, title):
-        self.evaluate("document.querySelector('[aria-label=Contents]').click()")
+    def click(self, selector):
+        self.evaluate(f"document.querySelector({json.dumps(selector)}).click()")
+
+    def open_contents(self):
+        self.click("[aria-label=Contents]")
         self.expect(".contents h2", "Contents")
-        self.evaluate(f"""[...document.querySelectorAll('.contents b')]
-            .find(name => name.textContent == "{title}").click()""")
-        self.expect("#leaf-title", title)
+
+    def turn_to(self, leaf):
+        self.open_contents()
+        self.click(f"#leaf-{leaf.name}")
+        self.expect("#leaf-title", leaf.title)
         self.pass_frames(self.frames_a_second // 2)
 
+    def open_album(self):
+        self.click(ALBUM_BUTTON)
+        self.expect(".gallery h2", "Your album")
+
     def close_picture(self):
-        self.evaluate("document.querySelector('.framed footer :nth-child(2)').click()")
+        self.click(".framed footer :nth-child(2)")
         self.expect(".framed", "")
 
     def reset_graphics(self):
@@ -154,6 +158,9 @@ class Browser:
     def text(self, selector):
         return self.evaluate(f"document.querySelector({json.dumps(selector)})?.textContent ?? ''")
 
+    def is_enabled(self, button):
+        return bool(self.text(f"[aria-label='{button}']:enabled"))
+
     def expect(self, selector, wanted):
         """Waits for an element's text to be `wanted`, or to pass it if that's a function."""
         is_wanted = wanted if callable(wanted) else lambda text: text == wanted
@@ -161,6 +168,23 @@ class Browser:
         while not is_wanted(text := self.text(selector)):
             assert time.monotonic() < deadline, f"{selector} shows {text!r}, and not {wanted!r}"
             time.sleep(0.05)
+
+    def expect_shown(self, leaf, tally):
+        """This doesn't wait, so the run has to be there by now."""
+        shown = self.text("#leaf-title"), self.text(".tally")
+        assert shown == (leaf.title, tally), f"it shows {shown}, and not {leaf.title}, {tally}"
+
+    def expect_album(self, pictures):
+        self.expect(ALBUM_BUTTON, f"Album ({pictures})")
+
+    def expect_won(self):
+        self.expect(".advice", "The initial is painted. Look at the blue diagrams to see what lay beneath.")
+
+    def expect_picture(self, is_kept=True):
+        """Waits for a win's dialog."""
+        fate = ("The page is kept in your album." if is_kept
+                else "This browser couldn't keep the page, so download it now.")
+        self.expect(".framed p", lambda text: text.endswith(fate))
 
 
 class SteppedBrowser(Browser):
@@ -192,3 +216,8 @@ class SteppedBrowser(Browser):
                     self.key("keyDown", key, key)
             down = set(word)
             self.pass_frames(int(word.lstrip("<>^v.") or 1))
+
+    def win(self, leaf):
+        """Plays the open leaf by the guide's keys."""
+        self.play(leaf.route())
+        self.expect_won()

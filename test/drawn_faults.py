@@ -5,28 +5,32 @@ It plays five rounds, or as many as its argument says.
 """
 import random, sys, time
 from collections import namedtuple
-from chromium import SteppedBrowser, route_of, served_site
+from book import TOWER, WHEEL
+from chromium import SteppedBrowser, served_site
 from faults import BUSY, NOTICE, REFUSED, UNLISTED, WORKING, mend, notices, unreadable
 
-WHEEL, TOWER = LEAVES = ["The Wheel of the Heavens", "The Bell Tower"]
+LEAVES = [WHEEL, TOWER]
 FAULTS = [unreadable(), UNLISTED, BUSY, REFUSED]
 Run = namedtuple("Run", "skids has_bookmark can_undo")
 FRESH = Run(0, False, False)
 
 
-def open_run(game):
-    enabled = [bool(game.text(f"[aria-label='{name}']:enabled")) for name in ["Hop back", "Undo"]]
-    return Run(int(game.text(".tally").split()[0]), *enabled)
+def shown_run(game):
+    return Run(int(game.text(".tally").split()[0]), game.is_enabled("Hop back"), game.is_enabled("Undo"))
 
 
-def expect_runs(game, leaf, runs, pictures):
-    """The game is open on this leaf, and is left there."""
-    assert game.text("#leaf-title") == leaf, f"{leaf} isn't open"
-    game.expect(".leaves button:last-child", f"Album ({pictures})")
-    for title in sorted(LEAVES, key=lambda title: title == leaf):
-        game.turn_to(title)
-        wanted = runs.get(title, FRESH)
-        assert open_run(game) == wanted, f"{title} has {open_run(game)}, and not {wanted}"
+def shown_leaf(game):
+    return next(leaf for leaf in LEAVES if leaf.title == game.text("#leaf-title"))
+
+
+def expect_runs(game, last_open, runs, pictures):
+    """The game is on the leaf that was last open, and is left there."""
+    assert shown_leaf(game) == last_open, f"{last_open.title} isn't open"
+    game.expect_album(pictures)
+    for leaf in sorted(LEAVES, key=lambda leaf: leaf == last_open):
+        game.turn_to(leaf)
+        wanted = runs.get(leaf, FRESH)
+        assert shown_run(game) == wanted, f"{leaf.title} has {shown_run(game)}, and not {wanted}"
     time.sleep(0.5)
 
 
@@ -37,8 +41,7 @@ def play(game, action):
         game.play([">", ".10"])
     elif action == "win":
         play(game, "r")
-        game.play(route_of("bell_tower"))
-        game.expect(".advice", lambda text: text.startswith("The initial is painted"))
+        game.win(TOWER)
     else:
         game.press(action, f"Key{action.upper()}")
         game.pass_frames(5)
@@ -71,21 +74,21 @@ with served_site() as site, SteppedBrowser(site) as game:
                 game.turn_to(leaf)
             else:
                 play(game, action)
-                played[leaf] = open_run(game)
+                played[leaf] = shown_run(game)
                 is_finished = action == "win"
 
         # Only storage that refuses everything can't keep a picture.
         has_won = "win" in actions
         if has_won and fault == REFUSED:
-            game.expect(".framed p", lambda text: "couldn't keep" in text)
+            game.expect_picture(is_kept=False)
         time.sleep(1)
         if is_mended:
             mend(game)
             last_open = leaf if actions else last_open
             runs = dict(stored)
-            for title, run in played.items():
-                if title not in stored or run.skids > stored[title].skids or (has_won and title == TOWER):
-                    runs[title], stored[title] = run, run._replace(can_undo=False)
+            for leaf, run in played.items():
+                if leaf not in stored or run.skids > stored[leaf].skids or (has_won and leaf == TOWER):
+                    runs[leaf], stored[leaf] = run, run._replace(can_undo=False)
             if is_finished:
                 del stored[TOWER]
             expect_runs(game, last_open, runs, pictures + has_won)
@@ -94,5 +97,5 @@ with served_site() as site, SteppedBrowser(site) as game:
 
         # A tab that never read the runs has changed none, whichever leaf it may have turned to.
         game.reopen(WORKING)
-        last_open = last_open if is_mended else game.text("#leaf-title")
+        last_open = last_open if is_mended else shown_leaf(game)
         expect_runs(game, last_open, stored, pictures)

@@ -1,7 +1,8 @@
 #!/usr/bin/env -S python3 -B
 """Plays the same keys in two browsers, and wipes canvases at random in one. Both must look alike."""
 import random
-from chromium import SteppedBrowser, route_of, served_site, unlike
+from book import TOWER
+from chromium import SteppedBrowser, served_site, unlike
 
 # This finds every canvas that the page draws on, whatever it's for. Setting a canvas's width wipes
 # it and its brush, as a reset does.
@@ -53,20 +54,19 @@ with (served_site() as site, SteppedBrowser(site, WIPES) as wiped,
     def press(key):
         step(key, lambda game: (game.press(key, ""), game.pass_frames(3)))
 
-    step("a turn", lambda game: game.turn_to("The Bell Tower"))
+    step("a turn", lambda game: game.turn_to(TOWER))
     for key in "123gzrb" * 2:
         step("a skid", lambda game: game.play(["^", "v2"]))
         press(key)
 
-    route = route_of("bell_tower")
     for spoiler in SPOILERS:
         press("r")
         step("a rest", lambda game: game.pass_frames(5))
         wiped.evaluate(f"void ({spoiler})")
         for game in [wiped, spared]:
-            game.play(route)
+            game.win(TOWER)
         for game in [wiped, spared]:
-            game.expect(".framed p", lambda text: "The page is kept in your album." in text)
+            game.expect_picture()
         assert wiped.look(".framed img") == spared.look(".framed img"), f"the picture shows {spoiler}"
 
         # The route is being traced, and then it's whole.

@@ -59,8 +59,3 @@ def mend(game):
 
 def notices(game):
     return game.evaluate("notices")
-
-
-def expect_shown(game, wanted):
-    shown = f"{game.text('#leaf-title')}: {game.text('.tally')}"
-    assert shown == wanted, f"it shows {shown!r}, and not {wanted!r}"

@@ -4,7 +4,8 @@
 With --gpu, the canvases are drawn by an emulated GPU, which takes far longer.
 """
 import sys
-from chromium import SteppedBrowser, route_of, served_site, unlike
+from book import TOWER
+from chromium import SteppedBrowser, served_site, unlike
 
 
 def look_after(game, key, code, frames=20):
@@ -18,29 +19,28 @@ def expect_alike(look, wanted, what):
     assert unlike(look, wanted) < 0.01, f"{unlike(look, wanted):.0%} of {what} has changed"
 
 
-def win(game):
-    game.play(route_of("bell_tower"))
-    game.expect(".framed p", lambda text: "The page is kept in your album." in text)
+def picture_of_win(game):
+    game.win(TOWER)
+    game.expect_picture()
     return game.look(".framed img")
 
 
 has_gpu = "--gpu" in sys.argv
 with served_site() as site, SteppedBrowser(site, has_gpu=has_gpu) as game:
-    game.turn_to("The Bell Tower")
-    picture = win(game)
+    game.turn_to(TOWER)
+    picture = picture_of_win(game)
     game.reopen()
     game.reset_graphics()
-    assert win(game) == picture
+    assert picture_of_win(game) == picture
     game.reopen()
-    game.expect(".leaves button:last-child", "Album (2)")
-    game.evaluate("document.querySelector('.leaves button:last-child').click()")
-    game.expect(".gallery h2", "Your album")
+    game.expect_album(2)
+    game.open_album()
     assert game.look(".gallery img") == picture
 
 # This has a browser of its own, since after a third reset Chromium does without the GPU, and so
 # draws a little differently.
 with served_site() as site, SteppedBrowser(site, has_gpu=has_gpu) as game:
-    game.turn_to("The Bell Tower")
+    game.turn_to(TOWER)
     fresh = look_after(game, "r", "KeyR")
     blue = look_after(game, "3", "Digit3")
     guided = look_after(game, "g", "KeyG")

@@ -1,10 +1,9 @@
 #!/usr/bin/env -S python3 -B
 """Plays while the stored runs can't be read. A page test's storage always answers at once."""
 import time
+from book import LABYRINTH, WHEEL
 from chromium import SteppedBrowser, served_site, unlike
-from faults import BUSY, NOTICE, REFUSED, WORKING, expect_shown, mend, notices
-
-WHEEL, LABYRINTH = "The Wheel of the Heavens", "The Labyrinth"
+from faults import BUSY, NOTICE, REFUSED, WORKING, mend, notices
 
 
 def tap_right(game):
@@ -28,12 +27,12 @@ with served_site() as site, SteppedBrowser(site) as game:
     game.skid()
     game.skid()
     mend(game)
-    expect_shown(game, f"{WHEEL}: 2 skids")
-    assert game.text("[aria-label=Undo]:enabled") and not game.asks_before_leaving()
+    game.expect_shown(WHEEL, "2 skids")
+    assert game.is_enabled("Undo") and not game.asks_before_leaving()
     game.reopen(WORKING)
-    expect_shown(game, f"{WHEEL}: 2 skids")
+    game.expect_shown(WHEEL, "2 skids")
     game.turn_to(LABYRINTH)
-    expect_shown(game, f"{LABYRINTH}: 2 skids")
+    game.expect_shown(LABYRINTH, "2 skids")
     game.turn_to(WHEEL)
     game.skid()
     time.sleep(3)
@@ -46,15 +45,15 @@ with served_site() as site, SteppedBrowser(site) as game:
     rounds = [(BUSY, tap_right), (BUSY, SteppedBrowser.skid), (BUSY, start_afresh), (REFUSED, tap_right)]
     for fault, play in rounds:
         game.reopen(fault)
-        expect_shown(game, f"{WHEEL}: 0 skids")
+        game.expect_shown(WHEEL, "0 skids")
         assert unlike(game.look(), worn) > 0.02
         play(game)
         time.sleep(1)
         mend(game)
-        expect_shown(game, f"{WHEEL}: 3 skids")
+        game.expect_shown(WHEEL, "3 skids")
         assert notices(game) == [NOTICE] and not game.asks_before_leaving()
         game.pass_frames(20)
         assert unlike(game.look(), worn) < 0.005
 
     game.reopen(WORKING)
-    expect_shown(game, f"{WHEEL}: 3 skids")
+    game.expect_shown(WHEEL, "3 skids")

@@ -5,7 +5,8 @@ The run is ten minutes long, or as many as its argument says. With --random afte
 all over the page, and not to and fro.
 """
 import random, sys
-from chromium import SteppedBrowser, route_of, served_site
+from book import CASTLE, LABYRINTH
+from chromium import SteppedBrowser, served_site
 
 # `hurry` holds each of some keys for some tenths of a second, without painting anything.
 HURRY = """
@@ -54,13 +55,14 @@ def to_and_fro(minutes):
 
 
 def win_after(game, steps):
-    game.turn_to("The Castle")
+    game.turn_to(CASTLE)
     game.press("b", "KeyB")
     game.evaluate(f"hurry({[list(step) for step in steps]})")
     game.press("h", "KeyH")
     game.pass_frames(5)
-    game.play(route_of("castle"))
-    game.expect(".framed p", "It took 3 skids, which is par. The page is kept in your album.")
+    game.win(CASTLE)
+    game.expect_picture()
+    assert game.text(".framed p").startswith("It took 3 skids, which is par.")
     game.call("Emulation.setDeviceMetricsOverride", width=1280, height=800, deviceScaleFactor=1,
               mobile=False)
     game.pass_frames(20)
@@ -88,7 +90,7 @@ def expect_as_little_drawn(short, long):
         "looking at a layer": lambda game: game.press("3", "Digit3"),
         "after the guide": lambda game: (game.press("g", "KeyG"), game.play([".3", ">"])),
         "after R and Z": lambda game: (game.press("r", "KeyR"), game.play([".3"]), game.press("z", "KeyZ")),
-        "turned back to": lambda game: (game.turn_to("The Labyrinth"), game.turn_to("The Castle")),
+        "turned back to": lambda game: (game.turn_to(LABYRINTH), game.turn_to(CASTLE)),
         "after a reset": SteppedBrowser.reset_graphics,
     }
     for game in [short, long]:

@@ -1,18 +1,19 @@
 #!/usr/bin/env -S python3 -B
 """Kills the browser between a win and its picture. In a page test, a picture takes no time."""
 import time
-from chromium import Browser, SteppedBrowser, route_of, served_site
+from book import WHEEL
+from chromium import Browser, SteppedBrowser, served_site
 
 NO_PICTURE = "HTMLCanvasElement.prototype.toBlob = () => {};"
 
-route = route_of("wheel")
+route = WHEEL.route()
 with served_site() as site:
     with SteppedBrowser(site, before_page=NO_PICTURE) as game:
         game.play(route[:-1])
         tally = game.text(".tally")
         time.sleep(3)
         game.play(route[-1:])
-        game.expect(".advice", "The initial is painted. Look at the blue diagrams to see what lay beneath.")
+        game.expect_won()
         time.sleep(3)
 
     # The run is back, as it was before the last step.

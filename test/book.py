@@ -1,0 +1,16 @@
+"""The leaves that the scripts play on."""
+import re
+from collections import namedtuple
+
+
+class Leaf(namedtuple("Leaf", "name title")):
+    def route(self):
+        """The guide's keys, as the words that routes.stet has."""
+        with open("site/src/routes.stet") as source:
+            return re.search(f':{self.name} => """(.*?)"""', source.read(), re.S)[1].split()
+
+
+WHEEL = Leaf("wheel", "The Wheel of the Heavens")
+LABYRINTH = Leaf("labyrinth", "The Labyrinth")
+TOWER = Leaf("bell_tower", "The Bell Tower")
+CASTLE = Leaf("castle", "The Castle")
