@@ -1,6 +1,6 @@
 import crc
 import ./body { fits, size }
-import ./grid { Spot, height, spot_count, width }
+import ./grid { Area, Spot, height, spot_count, width }
 import ./hare { Hare, Input, Side }
 import ./mainland { Mainland }
 import ./parchment { Layer, Parchment, Writing }
@@ -115,17 +115,54 @@ test "no ink is hidden behind an initial" {
   expect not page.has_solid_in(leaf.course.initial)
 }
 
-fn fingerprint(leaf: Leaf) -> u32 {
+fn ink_checksum(leaf: Leaf) -> u32 {
   strokes = Layer.all.flat_map(layer => leaf.strokes(layer))
   inked = strokes.map(it => "{it.width} {it.flow} {it.points.map(p => "{p.x},{p.y}").join(" ")}")
   crc.crc32(crc.crc32(0, inked.join("|")), leaf.new_game().page.surface.map(it => u8(it.depth)))
 }
 
+fn course_checksum(course: Course) -> u32 {
+  spots = ([course.home] + course.pieces.list()).map(spot => "{spot.x},{spot.y}").join(" ")
+  Area { left, top, right, bottom } = course.initial
+  crc.crc32(0, "{spots} {left},{top},{right},{bottom}")
+}
+
+// These are of each leaf's ink and of its course.
+table checksums(folio: Folio) -> (u32, u32) {
+  :wheel      => (2193448048, 2471226438)
+  :compasses  => (1137231272, 2066801573)
+  :orchard    => (4035897907, 51971787)
+  :labyrinth  => (1137262140, 1255474918)
+  :bell_tower => (2522288717, 2683983884)
+  :castle     => (3438169828, 1496892376)
+  :dragon     => (2075619990, 3398312070)
+  :fish       => (3856515597, 3839722619)
+  :galleon    => (3799112331, 2610951969)
+  :inkwell    => (1233713960, 3989139213)
+  :jug        => (810476446, 1671332427)
+  :key        => (1482932792, 3582118027)
+  :lute       => (2646803810, 1301628116)
+  :mill       => (3486071276, 1391714113)
+  :anchor     => (1430125580, 2238699922)
+  :owl        => (2650819816, 4159702037)
+  :peacock    => (3045772778, 3129690304)
+  :crown      => (1070482156, 666763831)
+  :snail      => (3769783423, 1338997150)
+  :tent       => (3850058145, 2953341001)
+  :unicorn    => (226884230, 4115356847)
+  :viaduct    => (2431137257, 1794447779)
+  :well       => (192119896, 2356283496)
+  :swords     => (904808464, 239178530)
+  :bow        => (1423971461, 1864810456)
+  :ziggurat   => (1121744042, 1707106964)
+}
+
 // A stored run has only its wear, and is laid over the leaf's ink again.
-test "the first four leaves have every stroke and patch that they had before there were more" {
+test "each leaf has the strokes, patches, start, colors and initial that its stored runs had" {
   set_time_limit(120s)
-  expect Folio.all[..4].map(folio => fingerprint(folio.leaf()))
-    == [2193448048, 1137231272, 4035897907, 1137262140]
+  folio = each(Folio.all)
+  leaf = folio.leaf()
+  expect (ink_checksum(leaf), course_checksum(leaf.course)) == checksums(folio)
 }
 
 test "the leaves turn from H, A, R and E through the rest of the alphabet, and end at Z" {
@@ -138,7 +175,7 @@ test "the leaves turn from H, A, R and E through the rest of the alphabet, and e
   expect letters == "HAREBCDFGIJKLMNOPQSTUVWXYZ"
 }
 
-test "the new pars run from 3 to 10, and none is lower than those of the first few" {
+test "after H, A, R and E the pars run from 3 to 10, and the gentlest leaves come first" {
   pars = Folio.all[4..].map(folio => folio.par)
   expect pars.min() == 3 and pars.max() == 10
   expect pars[4..].all(par => pars[..4].all(early => early < par))

@@ -119,6 +119,32 @@ test "both only end the guide, whose page has no ribbon, but end a look at a lay
   expect has_ribbon(tab, far)
 }
 
+test "with no bookmark, H still ends the guide or a look at a layer" {
+  tab = open_small()
+  tab.press("g")
+  expect tab.is_enabled("Hop back")
+  tab.press("h")
+  expect not is_guided(tab) and tab.is_disabled("Hop back")
+  tab.press("3")
+  expect shown_advice(tab).starts_with("This is the oldest layer") and tab.is_disabled("Hop back")
+  tab.press("h")
+  expect shown_advice(tab) == "Run along the line, then press ↓ to skid and scrape it away."
+  expect tab.is_disabled("Hop back")
+}
+
+test "a fresh start that clears only a bookmark can't be undone, and is remembered" {
+  set_time_limit(120s)
+  tab = open_small()
+  tab.press("b")
+  expect tab.is_enabled("Hop back")
+  wait(each(0s, 2s))
+  tab.press("r")
+  expect tab.is_disabled("Hop back") and tab.is_disabled("Undo")
+  wait(2s)
+  reopen(tab)
+  expect tab.is_disabled("Hop back") and tab.is_disabled("Undo")
+}
+
 test "after a win neither key changes anything, and no note hides the advice" {
   set_time_limit(3m)
   won = play_steps(:bell_tower, route(:bell_tower))

@@ -30,10 +30,10 @@ test "on a phone 320 pixels wide, Z can be reached and chosen, and nothing scrol
   expect not tab.overflows_horizontally(css("html"))
 }
 
-// The game wrote this when it had four leaves.
+// An early version of the game wrote this, with no field for a bookmark or for hops.
 const older_run: [u8] = embed "golden/labyrinth.run"
 
-test "a picture and a run that were stored before there were 26 leaves are still there" {
+test "a picture and a run that an early version stored are still there" {
   set_time_limit(120s)
   tab = open_small()
   tab.store_file("picture/900/orchard/14", "old picture".bytes)

@@ -1,8 +1,8 @@
 import test_tabs { becomes_true, css, role, wait }
-import ./canvas { enlarge, expect_studied }
+import ./canvas { enlarge, expect_studied, has_dot }
 import ./play {
-  choose, fill_album, hold_key, open_game, open_small, press_keys, settle_on, shown_advice,
-  shown_tally, shown_title, standing, wait_for_album, won_letters,
+  choose, colors_gathered, fill_album, hold_key, open_game, open_small, press_keys, reopen,
+  settle_on, shown_advice, shown_tally, shown_title, standing, wait_for_album, won_letters,
 }
 import ./routes { Step, nearly_winning, play_steps, route, shorter_route, steps_of }
 
@@ -52,6 +52,30 @@ test "a win is judged against par, and then the blue figure can be seen whole" w
   tab.press("3")
   enlarge(tab)
   expect_studied(tab, play_steps(folio, steps), :oldest)
+}
+
+test "undoing a fresh start brings back the won page, and doesn't win it again" with test_tabs {
+  set_time_limit(5m)
+  won = play_steps(:bell_tower, route(:bell_tower))
+
+  // The hare is drawn over the last few dots.
+  dotted = List.filled_by(won.trail.size / 20, i => won.trail[20 * i])
+  tab = open_small(folio: :bell_tower)
+  press_keys(tab, route(:bell_tower))
+  wait(3s)
+  tab.click("Close")
+  tab.press("r")
+  enlarge(tab)
+  expect shown_tally(tab) == "0 skids" and not dotted.any(place => has_dot(tab, place))
+
+  tab.press("z")
+  wait(3s)
+  expect shown_tally(tab) == "3 skids" and dotted.all(place => has_dot(tab, place))
+  expect ["Bookmark", "Hop back", "Undo"].all(button => tab.is_disabled(button))
+  expect tab.count(role(:dialog)) == 0 and tab.is_visible("Album (1)")
+  reopen(tab)
+  expect shown_title(tab) == "The Bell Tower" and shown_tally(tab) == "0 skids"
+  expect colors_gathered(tab) == 0 and tab.is_visible("Album (1)")
 }
 
 test "a picture that can't be kept is still offered, even to a player who has moved on"
