@@ -292,7 +292,7 @@ other keyboards, killing the browser, breaking its storage or resetting its grap
 | | |
 |-|-|
 | The rules | parchment, body, hare, hidden_ink, swath, enclosure, mainland, refuge, game, history, open_leaf and closed_leaves |
-| The leaves | pen, script, diagram, figure, leaf and book, which has the first four. The rest are in leaves/ |
+| The leaves | book lists them, each has a file in leaves/, and pen, script, diagram, figure and leaf draw their ink |
 | The guide | guide plays the keys in routes |
 | The state | session, keyboard, controls, taps, commands and album |
 | Unfinished runs | packing has their bytes, shelf stores them, and keeper says when |

@@ -1,5 +1,6 @@
 import crc
 import ./body { fits, size }
+import ./game { Course }
 import ./grid { Area, Spot, height, spot_count, width }
 import ./hare { Hare, Input, Side }
 import ./mainland { Mainland }
