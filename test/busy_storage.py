@@ -3,7 +3,18 @@
 import time
 from book import LABYRINTH, TOWER, WHEEL
 from chromium import SteppedBrowser, served_site
-from faults import BUSY, NOTICE, WORKING, mend
+from faults import BUSY, NOTICE, WORKING, mend, notices
+
+# A notice soon goes, so the page itself measures it and the rockers, as soon as it has slid in.
+MEASURE = """
+    window.measured = new Promise(resolve => new MutationObserver(async () => {
+        const notice = document.querySelector("[data-kind]");
+        if (!notice) return;
+        await Promise.all(notice.getAnimations().map(slide => slide.finished));
+        const boxes = [notice, ...document.querySelectorAll(".rocker")];
+        resolve(boxes.map(box => box.getBoundingClientRect().toJSON()));
+    }).observe(document, { childList: true, subtree: true }));
+"""
 
 
 def store_skids(game, leaf, skids):
@@ -11,11 +22,6 @@ def store_skids(game, leaf, skids):
     for _ in range(skids):
         game.skid()
     time.sleep(2)
-
-
-def boxes(game, selector):
-    return game.evaluate(f"""[...document.querySelectorAll("{selector}")]
-        .map(element => element.getBoundingClientRect().toJSON())""")
 
 
 def overlap(box, other):
@@ -62,12 +68,9 @@ with served_site() as site, SteppedBrowser(site) as game:
     game.expect_album(1)
 
     # On a touch screen the notice is at the top, clear of the thumbs.
-    game.reopen(BUSY)
-    game.call("Emulation.setTouchEmulationEnabled", enabled=True)
-    game.expect("[data-kind]", lambda text: NOTICE in text)
     for width, height in [(390, 844), (320, 568), (844, 390)]:
-        game.call("Emulation.setDeviceMetricsOverride", width=width, height=height,
-                  deviceScaleFactor=1, mobile=True)
-        [notice], rockers = boxes(game, "[data-kind]"), boxes(game, ".rocker")
+        game.reopen(BUSY + MEASURE, touch_screen=(width, height))
+        notice, *rockers = game.evaluate("measured")
+        assert notices(game) == [NOTICE]
         assert 0 <= notice["top"] < 40 and 0 <= notice["left"] < notice["right"] <= width, notice
         assert [rocker["width"] > 0 and not overlap(notice, rocker) for rocker in rockers] == [True] * 2

@@ -53,21 +53,24 @@ class Browser:
             self.__exit__()
             raise
 
-    def open_game(self):
+    def open_game(self, touch_screen=None):
         self.target = self.call("Target.createTarget", url="about:blank")
         self.tab = self.call("Target.attachToTarget", **self.target, flatten=True)
         self.call("Page.enable")
+        if touch_screen:
+            self.call("Emulation.setTouchEmulationEnabled", enabled=True)
+            self.resize(*touch_screen)
         self.call("Page.addScriptToEvaluateOnNewDocument", source=self.stubs + self.before_page)
         self.call("Page.navigate", url=self.address)
         self.expect(".tally", lambda text: "skid" in text)
         self.pass_frames(self.frames_a_second // 2)
         return self
 
-    def reopen(self, before_page=""):
+    def reopen(self, before_page="", touch_screen=None):
         """Closes the tab without being asked anything, and opens the game in another."""
         self.tab, self.before_page = {}, before_page
         self.call("Target.closeTarget", **self.target)
-        self.open_game()
+        self.open_game(touch_screen)
 
     def __exit__(self, *_):
         os.killpg(self.process.pid, signal.SIGKILL)
@@ -98,6 +101,10 @@ class Browser:
         """A frame is at least a tick of the game, however busy the machine is."""
         self.evaluate(f"""(async () => {{
             for (let i = 0; i < {count}; i++) await new Promise(requestAnimationFrame) }})()""")
+
+    def resize(self, width, height):
+        self.call("Emulation.setDeviceMetricsOverride", width=width, height=height,
+                  deviceScaleFactor=1, mobile=False)
 
     def key(self, kind, key, code, shift=False):
         self.call("Input.dispatchKeyEvent", type=kind, key=key, code=code, modifiers=8 * shift)

@@ -63,8 +63,7 @@ def win_after(game, steps):
     game.win(CASTLE)
     game.expect_picture()
     assert game.text(".framed p").startswith("It took 3 skids, which is par.")
-    game.call("Emulation.setDeviceMetricsOverride", width=1280, height=800, deviceScaleFactor=1,
-              mobile=False)
+    game.resize(1280, 800)
     game.pass_frames(20)
 
 
