@@ -183,7 +183,7 @@ beneath it all have ink, so that no skid can clear the spot.
   now, or after one or two skids.
 - Those proofs ignore gravity. That there's no pit, from which the hare can't get to an end of the
   floor, is only tested. A way out is found from each resting place that isn't a trap, on four pages
-  of each leaf: two that are partly worn by random skids, the winning route's, and one that's worn
+  of each leaf: two that are partly worn by random skids, the solution's, and one that's worn
   right through. It's also only tested that the oldest ink shuts off no roomy space but the strip
   under the line at the foot.
 
@@ -293,15 +293,15 @@ other keyboards, killing the browser, breaking its storage or resetting its grap
 |-|-|
 | The rules | parchment, body, hare, hidden_ink, swath, enclosure, mainland, refuge, game, history, open_leaf and closed_leaves |
 | The leaves | book lists them, each has a file in leaves/, and pen, script, diagram, figure and leaf draw their ink |
-| The guide | guide plays the keys in routes |
+| The guide | guide plays the keys in solutions |
 | The state | session, keyboard, controls, taps, commands and album |
 | Unfinished runs | packing has their bytes, shelf stores them, and keeper says when |
 | The views | app, stage, panel, pad, guide_bar, contents, finish, frame and gallery |
 | The drawing | art/ |
 
-routes.stet has a winning route for each leaf. The guide plays them, and so do the tests of the
+solutions.stet has a solution for each leaf. The guide plays them, and so do the tests of the
 rules, the canvas and the picture. A change to the hare's movement or to a leaf's ink needs new
-routes, and a new par in book.stet. The search that found them isn't in this project. Such a change
+solutions, and a new par in book.stet. The search that found them isn't in this project. Such a change
 may need new keys in the tests of book, bookmark, contents, finish, foot and keeper too, and new
 halfway points in portrait.tests. A change to the colors of ink or skin may need new limits in
 paint.tests.

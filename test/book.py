@@ -4,9 +4,9 @@ from collections import namedtuple
 
 
 class Leaf(namedtuple("Leaf", "name title")):
-    def route(self):
-        """The guide's keys, as the words that routes.stet has."""
-        with open("site/src/routes.stet") as source:
+    def solution(self):
+        """The guide's keys, as the words that solutions.stet has."""
+        with open("site/src/solutions.stet") as source:
             return re.search(f':{self.name} => """(.*?)"""', source.read(), re.S)[1].split()
 
 

@@ -213,7 +213,7 @@ class SteppedBrowser(Browser):
         self.evaluate(f"(async () => {{ for (let i = 0; i < {count}; i++) await frame() }})()")
 
     def play(self, words):
-        """Presses the keys of a route, or of a part of one, and then lets them go."""
+        """Presses the keys that these words of a solution stand for, and then lets them go."""
         down = set()
         for word in words + [".0"]:
             for symbol, key in KEYS.items():
@@ -226,5 +226,5 @@ class SteppedBrowser(Browser):
 
     def win(self, leaf):
         """Plays the open leaf by the guide's keys."""
-        self.play(leaf.route())
+        self.play(leaf.solution())
         self.expect_won()

@@ -6,13 +6,13 @@ from chromium import Browser, SteppedBrowser, served_site
 
 NO_PICTURE = "HTMLCanvasElement.prototype.toBlob = () => {};"
 
-route = WHEEL.route()
+solution = WHEEL.solution()
 with served_site() as site:
     with SteppedBrowser(site, before_page=NO_PICTURE) as game:
-        game.play(route[:-1])
+        game.play(solution[:-1])
         tally = game.text(".tally")
         time.sleep(3)
-        game.play(route[-1:])
+        game.play(solution[-1:])
         game.expect_won()
         time.sleep(3)
 

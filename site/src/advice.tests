@@ -2,13 +2,13 @@ import ./book { Folio }
 import ./game { Course, Snapshot }
 import ./grid { Spot }
 import ./hare { Input }
-import ./routes { nearly_winning, play_steps, route, watch_steps }
 import ./samples { block, page_of }
+import ./solutions { nearly_winning, play_steps, solution, watch_steps }
 
-// Each different thing that's said along a leaf's winning route.
+// Each different thing that's said along a leaf's solution.
 fn advice_along(folio: Folio) -> List<Text> {
   var said = List<Text>()
-  _ = watch_steps(folio, route(folio), game => {
+  _ = watch_steps(folio, solution(folio), game => {
     if said.last() != advice(game) { said.push(advice(game)) }
   })
 

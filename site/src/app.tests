@@ -6,7 +6,7 @@ import ./play {
   choose, hold_key, open_game, open_small, press_keys, run_and_skid, shown_advice, shown_tally,
   shown_title,
 }
-import ./routes { steps_of }
+import ./solutions { steps_of }
 
 with test_tabs
 

@@ -7,8 +7,8 @@ import ./mainland { Mainland }
 import ./parchment { Layer, Parchment, Writing }
 import ./pen { mask_of }
 import ./refuge { is_free, refuge }
-import ./routes { play_steps, route, shorter_route, steps_of, watch_steps }
 import ./samples { block, page_of }
+import ./solutions { play_steps, shorter_solution, solution, steps_of, watch_steps }
 
 // This leaves two spots to spare, for a luckier jump than the test below tries.
 const beyond_a_jump = 53
@@ -93,7 +93,7 @@ fn layers_touching(page: Parchment, place: Spot) -> List<Layer> {
 test "each leaf can be won at par, on the ink of all three layers" {
   folio = each(Folio.all)
   var trodden = Set<Layer>()
-  game = watch_steps(folio, route(folio), now => {
+  game = watch_steps(folio, solution(folio), now => {
     if now.hare.stance is :standing | :climbing {
       for layer in layers_touching(now.page, now.hare.place) { trodden.add(layer) }
     }
@@ -198,6 +198,6 @@ test "no two leaves have the same start, or their colors and initial at the same
 
 test "H, A and R can each be won in 3 skids, which is under their pars" {
   folio = each(Folio.all[..3].list())
-  game = play_steps(folio, steps_of(shorter_route(folio)))
+  game = play_steps(folio, steps_of(shorter_solution(folio)))
   expect game.is_won and game.page.skids == 3 and folio.par > 3
 }

@@ -8,7 +8,7 @@ import ./play {
   choose, colors_gathered, is_guided, open_game, open_small, press_keys, reopen, settle_on,
   shown_advice, shown_tally, skid, standing, stored_run,
 }
-import ./routes { play_steps, route, steps_of }
+import ./solutions { play_steps, solution, steps_of }
 
 with test_tabs
 
@@ -147,7 +147,7 @@ test "a fresh start that clears only a bookmark can't be undone, and is remember
 
 test "after a win neither key changes anything, and no note hides the advice" {
   set_time_limit(3m)
-  won = play_steps(:bell_tower, route(:bell_tower))
+  won = play_steps(:bell_tower, solution(:bell_tower))
   tab = open_game(folio: :bell_tower)
   tab.press("b")
   press_keys(tab, steps_of(">10 <14 >21 >^29 > <^3 > >v >2 >^v <23 <^ >v"))

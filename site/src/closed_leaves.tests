@@ -5,8 +5,8 @@ import ./game { Course }
 import ./grid { Spot }
 import ./hare { Input }
 import ./play { choose, open_small, shown_tally, skid }
-import ./routes { play_steps, steps_of }
 import ./samples { block, page_of }
+import ./solutions { play_steps, steps_of }
 
 test "a fifth leaf takes the first one's Undo away, but not its run" with test_tabs {
   set_time_limit(3m)

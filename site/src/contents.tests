@@ -4,7 +4,7 @@ import ./play {
   choose, hold_key, is_guided, open_game, open_small, press_keys, reopen, settle_on, shown_advice,
   shown_tally, shown_title, skid, standing, wait_for_stop,
 }
-import ./routes { nearly_winning, play_steps, route, steps_of }
+import ./solutions { nearly_winning, play_steps, solution, steps_of }
 
 with test_tabs
 
@@ -54,7 +54,7 @@ test "a leaf shows its fewest skids and that it's under way, whichever leaf the 
   choose(tab, :compasses)
 
   // The second win wastes a skid on its last run to the initial.
-  for steps in [route(:compasses), nearly_winning(:compasses) + steps_of(">14 ^ v .10 >20")] {
+  for steps in [solution(:compasses), nearly_winning(:compasses) + steps_of(">14 ^ v .10 >20")] {
     wait(500ms)
     press_keys(tab, steps)
     wait(3s)

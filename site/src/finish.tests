@@ -4,13 +4,13 @@ import ./play {
   choose, colors_gathered, fill_album, hold_key, open_game, open_small, press_keys, reopen,
   settle_on, shown_advice, shown_tally, shown_title, standing, wait_for_album, won_letters,
 }
-import ./routes { Step, nearly_winning, play_steps, route, shorter_route, steps_of }
+import ./solutions { Step, nearly_winning, play_steps, solution, shorter_solution, steps_of }
 
 test "winning shows the worn page, which can be downloaded, and leads to the next leaf"
     with test_tabs {
   set_time_limit(120s)
   tab = open_game()
-  press_keys(tab, route(:wheel))
+  press_keys(tab, solution(:wheel))
   expect shown_advice(tab)
     == "The initial is painted. Look at the blue diagrams to see what lay beneath."
   expect tab.is_disabled("Undo")
@@ -36,9 +36,9 @@ fn wheel_in_seven() -> List<Step> { nearly_winning(:wheel) + steps_of("<5 ^ v .1
 test "a win is judged against par, and then the blue figure can be seen whole" with test_tabs {
   set_time_limit(3m)
   (folio, steps, verdict) = each(
-    (Folio.wheel, route(:wheel), "It took 6 skids, which is par."),
+    (Folio.wheel, solution(:wheel), "It took 6 skids, which is par."),
     (Folio.wheel, wheel_in_seven(), "It took 7 skids. It can be done in 6."),
-    (Folio.orchard, steps_of(shorter_route(:orchard)), "It took 3 skids, under par!"),
+    (Folio.orchard, steps_of(shorter_solution(:orchard)), "It took 3 skids, under par!"),
   )
 
   tab = open_small(folio: folio)
@@ -56,12 +56,12 @@ test "a win is judged against par, and then the blue figure can be seen whole" w
 
 test "undoing a fresh start brings back the won page, and doesn't win it again" with test_tabs {
   set_time_limit(5m)
-  won = play_steps(:bell_tower, route(:bell_tower))
+  won = play_steps(:bell_tower, solution(:bell_tower))
 
   // The hare is drawn over the last few dots.
   dotted = List.filled_by(won.trail.size / 20, i => won.trail[20 * i])
   tab = open_small(folio: :bell_tower)
-  press_keys(tab, route(:bell_tower))
+  press_keys(tab, solution(:bell_tower))
   wait(3s)
   tab.click("Close")
   tab.press("r")
@@ -83,7 +83,7 @@ test "a picture that can't be kept is still offered, even to a player who has mo
   set_time_limit(120s)
   tab = open_game()
   tab.set_storage_full(true)
-  press_keys(tab, route(:wheel))
+  press_keys(tab, solution(:wheel))
   tab.press("r")
   wait(3s)
   expect tab.has_text(role(:dialog), "This browser couldn't keep the page, so download it now.")
@@ -102,7 +102,7 @@ test "a picture that can't be kept isn't lost by a jump, just as its dialog open
   set_time_limit(120s)
   tab = open_game()
   tab.set_storage_full(true)
-  press_keys(tab, route(:wheel))
+  press_keys(tab, solution(:wheel))
   tab.press("r")
   expect becomes_true(3s, () => tab.count(role(:dialog)) == 1)
   tab.press("space")
@@ -110,7 +110,7 @@ test "a picture that can't be kept isn't lost by a jump, just as its dialog open
   expect tab.count(role(:dialog)) == 0 and tab.is_visible("Album (1)")
 }
 
-// The routes of these two leaves end with a run to the left.
+// The solutions of these two leaves end with a run to the left.
 const two_leaves = [Folio.wheel, Folio.labyrinth]
 
 fn caption_at_par(folio: Folio) -> Text { "{folio.title}, in {folio.par} skids" }
@@ -164,7 +164,7 @@ test "the closing title comes with the win that completes all 26, on whichever l
   )
 
   tab = open_small(folio: :compasses)
-  press_keys(tab, route(:compasses))
+  press_keys(tab, solution(:compasses))
   fill_album(tab, won)
   wait(3s)
   expect tab.texts(css(".framed h2")) == [title]

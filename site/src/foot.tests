@@ -7,7 +7,7 @@ import ./canvas { color_of_spot }
 import ./grid { Area, Spot, width }
 import ./parchment { Layer }
 import ./play { open_game, press_keys, shown_tally }
-import ./routes { Key, Step, play_steps, steps_of, watch_steps }
+import ./solutions { Key, Step, play_steps, steps_of, watch_steps }
 
 const rule_top = 343
 

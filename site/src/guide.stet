@@ -1,9 +1,9 @@
-// A hare that plays a route on its own copy of a leaf, and stops at each color on the way.
+// A hare that plays a leaf's solution on a page of its own, and stops at each color on the way.
 import ./game { Game }
 import ./happening { Happening, play_tick }
 import ./hare { Input, Side, ticks_a_second }
 import ./parchment { Layer }
-import ./routes { Key, Step, settling }
+import ./solutions { Key, Step, settling }
 
 const ticks_a_tenth = ticks_a_second / 10
 
@@ -16,10 +16,10 @@ pub type Guide {
 }
   claim @ticks >= 0
 
-pub fn Guide.new(take fresh: Game, route: [Step]) -> Guide {
+pub fn Guide.new(take fresh: Game, solution: [Step]) -> Guide {
   claim identical(result.game, old fresh) and result.ticks == 0 and result.found.is_empty()
 
-  steps = [settling] + route
+  steps = [settling] + solution
   Guide { game: fresh, keys_by_tenth: steps.flat_map(step => List.filled(step.tenths, step.keys)) }
 }
 

@@ -1,9 +1,9 @@
 import ./book { Folio }
-import ./routes { play_steps, route }
+import ./solutions { play_steps, solution }
 
 // The guide as it is at each of its stops.
 pub fn stops_on(folio: Folio) -> List<Guide> {
-  var guide = Guide(folio.leaf().new_game(), route(folio)), stops = List<Guide>()
+  var guide = Guide(folio.leaf().new_game(), solution(folio)), stops = List<Guide>()
   while not guide.game.is_won and guide.ticks < 60 * ticks_a_second {
     guide.go_on()
     _ = guide.tick()
@@ -25,7 +25,7 @@ test "each leaf's guide stops at one color after another, and wins at par within
 test "a player who holds the keys that the guide shows goes just where it went, and wins" {
   set_time_limit(120s)
   folio = each(Folio.all)
-  var guide = Guide(folio.leaf().new_game(), route(folio)), shown = List<Step>()
+  var guide = Guide(folio.leaf().new_game(), solution(folio)), shown = List<Step>()
   for tick in 0..60 * ticks_a_second {
     if guide.game.is_won { break }
     if tick % 6 == 0 { shown.push(Step { keys: guide.keys(), tenths: 1 }) }
@@ -40,7 +40,7 @@ test "a player who holds the keys that the guide shows goes just where it went, 
 }
 
 // So it doesn't matter how long a player waits before the first key.
-test "each leaf's hare is at rest before its route begins" {
+test "each leaf's hare is at rest before its solution begins" {
   set_time_limit(120s)
   var game = play_steps(each(Folio.all), [])
   settled = copy game.hare

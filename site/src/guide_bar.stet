@@ -1,8 +1,8 @@
 // What lies at the foot of the page while the guide plays: the keys that it holds, and the way
 // back.
 import ./commands { entry_for, run }
-import ./routes { Key }
 import ./session
+import ./solutions { Key }
 
 table cap_of(key: Key) -> Str {
   :left  => "←"

@@ -4,7 +4,7 @@ import ./canvas { enlarge, expect_changes_to, has_dot, has_hare }
 import ./guide { stops_on }
 import ./paint { guide_fur }
 import ./play { open_small, open_with_two_skids, shown_advice, wait_for_stop }
-import ./routes { play_steps, route, settling, steps_of }
+import ./solutions { play_steps, solution, settling, steps_of }
 
 with test_tabs
 
@@ -15,10 +15,10 @@ fn shown_keys(tab: BrowserTab) -> List<Key> {
     .map(((key, _)) => key)
 }
 
-test "the keys that show are the route's, at normal speed, however often Guide is pressed" {
+test "the keys that show are the solution's, at normal speed, however often Guide is pressed" {
   set_time_limit(120s)
   tab = open_small()
-  expected = ([settling] + route(:wheel)).flat_map(step => List.filled(step.tenths, step.keys))
+  expected = ([settling] + solution(:wheel)).flat_map(step => List.filled(step.tenths, step.keys))
 
   // This guide is left at its first color, and the next begins from the start.
   tab.press("g")

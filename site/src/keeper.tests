@@ -6,7 +6,7 @@ import ./play {
   choose, colors_gathered, hold_key, open_small, press_keys, reopen, settle_on, shown_tally,
   shown_title, skid,
 }
-import ./routes { nearly_winning, play_steps, steps_of }
+import ./solutions { nearly_winning, play_steps, steps_of }
 
 with test_tabs
 

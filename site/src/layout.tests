@@ -7,7 +7,7 @@ import ./play {
   fill_album, open_game, press_keys, reopen, shown_advice, shown_tally, stored_run, wait_for_album,
   wait_for_stop,
 }
-import ./routes { Step, nearly_winning, play_steps, route, steps_of }
+import ./solutions { Step, nearly_winning, play_steps, solution, steps_of }
 
 with test_tabs
 
@@ -69,7 +69,7 @@ test "every button of the page, the contents and the album is whole at any width
 test "every button that's shown after a win is whole at any width from 320 up" {
   set_time_limit(120s)
   tab = open_game(has_touch: each(false, true))
-  press_keys(tab, route(:wheel))
+  press_keys(tab, solution(:wheel))
   expect becomes_true(5s, () => tab.is_visible("Turn the leaf"))
   expect_to_fit_every_window(tab)
 }
@@ -125,7 +125,7 @@ test "the twelfth skid adds a warning, which is whole on a narrow phone, and Und
 
 const windows = [320, 400, 520, 521, 800].flat_map(height => widths.map(width => (width, height)))
 
-// The winning route has its shortest advice at the start, and its longest before the last step.
+// The solution has its shortest advice at the start, and its longest before the last step.
 test "in any window the warning is whole, and moves neither the page nor the rockers" {
   set_time_limit(5m)
   (has_touch, is_nearly_won) = each((true, false), (true, true), (false, false))

@@ -5,7 +5,7 @@ import ./play {
   choose, colors_gathered, is_guided, open_small, open_with_two_skids, press_keys, reopen,
   shown_advice, shown_tally, shown_title, wait_for_stop,
 }
-import ./routes { route, steps_of }
+import ./solutions { solution, steps_of }
 
 with test_tabs
 
@@ -114,7 +114,7 @@ test "a leap waits for the guide, and its skid is stored though the guide comes 
 test "a guide that's called just after a win isn't interrupted, and the picture is kept" {
   set_time_limit(120s)
   tab = open_small()
-  press_keys(tab, route(:wheel))
+  press_keys(tab, solution(:wheel))
   tab.press("g")
   wait(4s)
   expect tab.count(role(:dialog)) == 0 and tab.is_visible("Album (1)") and is_guided(tab)

@@ -1,4 +1,4 @@
-import ./routes { play_steps, steps_of }
+import ./solutions { play_steps, steps_of }
 
 // One skid, a short route, a bookmark and a hop.
 fn small_run() -> Snapshot {

@@ -8,8 +8,8 @@ import ./grid { Spot, height, spot_count, width }
 import ./hare { Hare, Input, Side }
 import ./parchment { Layer, Parchment }
 import ./refuge { is_free }
-import ./routes { play_steps, route }
 import ./samples { block, page_of }
+import ./solutions { play_steps, solution }
 
 // Under a gable, a hare that's steered either way climbs back to the top. So it may let go.
 fn draw_hop(hare: Hare, edit rng: Rng, skids: Bool = false) -> List<Input> {
@@ -160,10 +160,10 @@ test "a page that's partly worn by random skids has no pit" {
   expect first_pit(game, edit rng) == none
 }
 
-test "nor has the page that a winning route leaves, or one that's worn right through" {
+test "nor has the page that a leaf's solution leaves, or one that's worn right through" {
   set_time_limit(3m)
   folio = each(Folio.all)
-  won = play_steps(folio, route(folio))
+  won = play_steps(folio, solution(folio))
   page = if each(false, true) { worn_through(folio) } else { won.page }
   var rng = random.new(1)
   expect first_pit(endless_game(page, won.course.home), edit rng) == none

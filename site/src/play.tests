@@ -4,7 +4,7 @@ import test_tabs { BrowserTab, becomes_true, css, open_blank_tab, wait }
 import ./book { Folio }
 import ./game { Snapshot }
 import ./packing { unpack }
-import ./routes { Key, Step, steps_of }
+import ./solutions { Key, Step, steps_of }
 
 // Opens the page on a leaf, and lets the hare settle on its line.
 pub fn open_game(

@@ -14,7 +14,7 @@ import ./play {
   colors_gathered, open_small, press_keys, reopen, shown_tally, shown_title, wait_for_album,
 }
 import ./png { Pixels, read_png }
-import ./routes { Step, play_on, play_steps, route, steps_of }
+import ./solutions { Step, play_on, play_steps, solution, steps_of }
 
 const scale = 3
 
@@ -66,9 +66,9 @@ test "the kept picture has the worn page, the whole route, the painted initial a
     with test_tabs {
   set_time_limit(5m)
   folio = each(Folio.all)
-  game = play_steps(folio, route(folio))
+  game = play_steps(folio, solution(folio))
   tab = open_small(folio: folio)
-  press_keys(tab, route(folio))
+  press_keys(tab, solution(folio))
   wait(3s)
   tab.click("Download")
   expect tab.is_visible("Turn the leaf") == (folio.letter != "Z")
@@ -102,7 +102,7 @@ test "a run that's reloaded halfway leaves a picture of both halves, and then a 
   set_time_limit(5m)
   folio = Folio.compasses
   (first, second) =
-    (route(folio)[..27] + [Step { keys: [], tenths: 30 }], route(folio)[27..].list())
+    (solution(folio)[..27] + [Step { keys: [], tenths: 30 }], solution(folio)[27..].list())
   half = play_steps(folio, first)
   game = play_on(try folio.leaf().new_game().resumed(half.snapshot()), second)
   expect half.page.skids == 2 and game.page.skids == 4 and game.is_won
@@ -127,7 +127,7 @@ test "a run that's reloaded halfway leaves a picture of both halves, and then a 
 test "a picture has no ribbon, and no dots for a hop, with or without a reload" with test_tabs {
   set_time_limit(5m)
   folio = Folio.bell_tower
-  (to_gold, to_higher_line) = (steps_of(">15"), route(folio)[..4].list())
+  (to_gold, to_higher_line) = (steps_of(">15"), solution(folio)[..4].list())
   var game = play_steps(folio, [])
   expect game.lay_bookmark()
   tab = open_small(folio: folio)
@@ -146,12 +146,12 @@ test "a picture has no ribbon, and no dots for a hop, with or without a reload" 
 
   // The second hop's line would cross skin that the hare never did.
   start = game.hare.place
-  game = play_on(game, route(folio))
+  game = play_on(game, solution(folio))
   halfway =
     body_at(Spot { x: (start.x + left_from.x) / 2, y: (start.y + left_from.y) / 2 }).center()
   expect game.is_won and left_from.y < start.y - 50 and not route_mask(game)[halfway.index()]
 
-  press_keys(tab, route(folio))
+  press_keys(tab, solution(folio))
   wait(3s)
   tab.click("Download")
   picture = read_png(tab.downloads()[0].body)
@@ -180,13 +180,13 @@ fn run_to_and_fro(minutes: Int) -> Game {
 test "after an hour's run, the picture and the page still have the whole route" with test_tabs {
   set_time_limit(5m)
   hour = run_to_and_fro(60)
-  game = play_on(hour, route(:castle))
+  game = play_on(hour, solution(:castle))
   expect game.is_won and game.page.skids == 3 and game.trail.size > 50_000
 
   tab = open_small(folio: :castle)
   tab.store_file("run/castle", pack(:castle, hour.snapshot()))
   reopen(tab)
-  press_keys(tab, route(:castle))
+  press_keys(tab, solution(:castle))
   wait(3s)
   tab.click("Download")
   picture = read_png(tab.downloads()[0].body)

@@ -12,8 +12,8 @@ import ./history { History }
 import ./keeper
 import ./open_leaf { OpenLeaf }
 import ./parchment { Layer }
-import ./routes { route }
 import ./shelf
+import ./solutions { solution }
 
 const tick_ms = 1000.0 / F64(ticks_a_second)
 
@@ -246,7 +246,7 @@ pub fn press_guide() {
   if @is_guided {
     @open.urge_guide()
   } else {
-    @open.begin_guide(Guide(@leaf.new_game(), route(@folio)))
+    @open.begin_guide(Guide(@leaf.new_game(), solution(@folio)))
   }
 }
 

@@ -10,7 +10,7 @@ import ./hare { Input }
 import ./paint { all_spots, is_covered }
 import ./parchment { Layer }
 import ./play { choose, open_game, open_small, press_keys }
-import ./routes { Step, nearly_winning, play_steps, route, steps_of, watch_steps }
+import ./solutions { Step, nearly_winning, play_steps, solution, steps_of, watch_steps }
 
 with test_tabs
 
@@ -167,7 +167,7 @@ test "a layer that's studied is painted as it would be solid if it showed everyw
   }
 }
 
-// The route fetches the gold along the last line but one, and never runs the last.
+// The hare fetches the gold along the last line but one, and never runs the last.
 test "the route is dotted where the hare ran, and only once the leaf is won" {
   set_time_limit(120s)
   run_line = Area.around(Spot { x: 383, y: 268 }, 3)
@@ -175,7 +175,7 @@ test "the route is dotted where the hare ran, and only once the leaf is won" {
   tab = open_game()
   press_keys(tab, nearly_winning(:wheel))
   expect not has_dot_in(tab, run_line)
-  press_keys(tab, [try route(:wheel).last()])
+  press_keys(tab, [try solution(:wheel).last()])
   wait(2s)
   expect has_dot_in(tab, run_line) and not has_dot_in(tab, last_line)
 }

@@ -37,16 +37,16 @@ fn inputs_of(steps: [Step]) -> List<Input> {
   inputs
 }
 
-// The keys that win a leaf, without their last step, or without just so many tenths of it.
+// A leaf's solution without its last step, or without just so many tenths of it.
 pub fn nearly_winning(folio: Folio, tenths_short: Int? = none) -> List<Step> {
-  var steps = route(folio)
+  var steps = solution(folio)
   last = steps.pop() else panic("no leaf is won without a key")
   if tenths_short is some(tenths) { steps.push(Step { ..last, tenths: last.tenths - tenths }) }
   steps
 }
 
 // H, A and R can be won under par. The owner knows of these, and has kept the pars.
-pub fn shorter_route(folio: Folio) -> Str {
+pub fn shorter_solution(folio: Folio) -> Str {
   match folio {
     :wheel => """
       <^27 >2 >^8 <6 >2 <4 >^31 <3 <^10 >^15 <^3 >2 >^4 <42 <^5 . <4 <^2 < >^23 <7 >3 ^4 >2 >^3

@@ -1,10 +1,10 @@
-// A way to win each leaf at par, found by a search. Each word is the keys that are down: < and >
-// run, ^ jumps, v skids, and a dot is none. They're held for a tenth of a second, or as many as
-// follow.
+// Each leaf's solution: keys that win it at par, found by a search. Each word is the keys that are
+// down: < and > run, ^ jumps, v skids, and a dot is none. They're held for a tenth of a second, or
+// as many as follow.
 import ./book { Folio }
 import ./controls { Control }
 
-fn written_route(folio: Folio) -> Str {
+fn written_solution(folio: Folio) -> Str {
   match folio {
     :wheel => """
       ^ >7 < >5 <3 >4 <^v <5 >2 >v >3 >v >7 <10 >2 .2 >23 <25 >^ < >2 >^ > .2 < <^6 < <^v <6 >11
@@ -111,12 +111,12 @@ pub table Key | symbol: Str | control: Control {
   down        | "v"         | :skid
 }
 
-// Each route begins this long after its leaf opens, when the hare has come to rest on its line.
+// Each solution begins this long after its leaf opens, when the hare has come to rest on its line.
 pub const settling = Step { keys: [], tenths: 5 }
 
 pub data Step { keys: List<Key>, tenths: Int }
 
-pub fn route(folio: Folio) -> List<Step> { steps_of(written_route(folio)) }
+pub fn solution(folio: Folio) -> List<Step> { steps_of(written_solution(folio)) }
 
 pub fn steps_of(words: Str) -> List<Step> {
   words.words().list().map(word => {
