@@ -59,7 +59,7 @@ test "undoing a fresh start brings back the won page, and doesn't win it again" 
   won = play_steps(:bell_tower, solution(:bell_tower))
 
   // The hare is drawn over the last few dots.
-  dotted = List.filled_by(won.trail.size / 20, i => won.trail[20 * i])
+  dotted = List.filled_by(won.route.size / 20, i => won.route[20 * i])
   tab = open_small(folio: :bell_tower)
   press_keys(tab, solution(:bell_tower))
   wait(3s)

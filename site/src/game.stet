@@ -12,8 +12,8 @@ import ./swath
 // A piece is gathered when the hare comes within this many spots of it.
 const piece_reach = 6
 
-// The trail gets a point each time the hare has moved this many spots.
-const trail_spacing = 3
+// The route gets a point each time the hare has moved this many spots.
+const route_spacing = 3
 
 // Where a run starts and ends, and where each layer's piece lies, from the newest down.
 pub data Course { home: Spot, initial: Area, pieces: [Spot; 3] }
@@ -23,7 +23,7 @@ pub fn Course.piece(self, layer: Layer) -> Spot { @pieces[layer.depth] }
 // The latest moment at which the hare stood or skidded: where it was, and how much of the route and
 // of the colors it had by then. The page, the bookmark and the hops only change at such a moment,
 // so they're still as they were.
-pub data Footing { place: Spot, trail_size: Size, gathered_size: Size }
+pub data Footing { place: Spot, route_size: Size, gathered_size: Size }
 
 pub type Game {
   pub readonly course: Course,
@@ -31,8 +31,8 @@ pub type Game {
   pub readonly hare: Hare,
   pub readonly gathered: List<Layer> = [],
   pub readonly is_won: Bool = false,
-  pub readonly trail: List<Spot>,
-  // The positions in the trail at which a hop ended. No line leads up to those.
+  pub readonly route: List<Spot>,
+  // The positions in the route at which a hop ended. No line leads up to those.
   pub readonly hops: Set<Int> = Set(),
   pub readonly bookmark: Spot? = none,
   pub readonly last_footing: Footing,
@@ -50,16 +50,16 @@ pub type Game {
   }
   claim every layer in @gathered { is_uncovered(@page, @course, layer) }
   // The route runs from the hare's start to the hare.
-  claim @trail.first() == @course.home and ends_by(@trail, @hare.place)
-  claim every place in @trail { place.is_on_page() }
+  claim @route.first() == @course.home and ends_by(@route, @hare.place)
+  claim every place in @route { place.is_on_page() }
   claim @last_footing.place.is_on_page()
-  claim @last_footing.trail_size <= @trail.size and @last_footing.gathered_size <= @gathered.size
-  claim ends_by(@trail[..@last_footing.trail_size], @last_footing.place)
-  claim every hop in @hops { 0 < hop < @last_footing.trail_size }
+  claim @last_footing.route_size <= @route.size and @last_footing.gathered_size <= @gathered.size
+  claim ends_by(@route[..@last_footing.route_size], @last_footing.place)
+  claim every hop in @hops { 0 < hop < @last_footing.route_size }
   claim if @bookmark is some(place) { place.is_on_page() }
 
-spec fn ends_by(trail: [Spot], place: Spot) -> Bool {
-  trail.last() is some(last) and steps_apart(last, place) < 3
+spec fn ends_by(route: [Spot], place: Spot) -> Bool {
+  route.last() is some(last) and steps_apart(last, place) < 3
 }
 
 // The hare is never under a rule that every layer has right across the page, below its start.
@@ -78,7 +78,7 @@ pub fn Game.new(take page: Parchment, course: Course) -> Game {
   require is_bare(page.writing, course.home)
   claim identical(result.page, page) and result.course == course
   claim result.hare == Hare(course.home) and result.last_footing == result.footing()
-  claim result.trail == [course.home] and result.gathered.is_empty() and not result.is_won
+  claim result.route == [course.home] and result.gathered.is_empty() and not result.is_won
   claim result.bookmark is none and result.hops.is_empty()
 
   Game {
@@ -86,8 +86,8 @@ pub fn Game.new(take page: Parchment, course: Course) -> Game {
     course,
     page,
     hare: Hare(course.home),
-    trail: [course.home],
-    last_footing: Footing { place: course.home, trail_size: 1, gathered_size: 0 },
+    route: [course.home],
+    last_footing: Footing { place: course.home, route_size: 1, gathered_size: 0 },
   }
 }
 
@@ -178,7 +178,7 @@ pub fn Game.tick(edit self, input: Input) {
   // The route and the colors are only added to, and the route gains only places where the hare is.
   claim @gathered.size >= (old @gathered).size
   claim @gathered[..(old @gathered).size] == old @gathered
-  claim @trail == old @trail or @trail == old @trail + [@hare.place]
+  claim @route == old @route or @route == old @route + [@hare.place]
   claim identical(@course, old @course)
   claim @bookmark == old @bookmark and identical(@hops, old @hops)
   claim if not old @is_won { @is_won == (@has_every_piece() and @is_at_initial()) }
@@ -193,7 +193,7 @@ pub fn Game.tick(edit self, input: Input) {
   }
 
   if @hare.stance == :skidding { scrape_under(edit @hare, edit @page, @mainland) }
-  extend_trail(edit @trail, @hare.place)
+  extend_route(edit @route, @hare.place)
   @gather_pieces()
   if @hare.stance is :standing | :skidding { @last_footing = @footing() }
   @is_won = @has_every_piece() and @is_at_initial()
@@ -267,19 +267,19 @@ fn Game.can_gather(self, layer: Layer) -> Bool {
     and body_at(@hare.place).overlaps(Area.around(@course.piece(layer), piece_reach))
 }
 
-fn extend_trail(edit trail: List<Spot>, place: Spot) {
-  if not is_by_end(trail, place) { trail.push(place) }
+fn extend_route(edit route: List<Spot>, place: Spot) {
+  if not is_by_end(route, place) { route.push(place) }
 }
 
-fn is_by_end(trail: [Spot], place: Spot) -> Bool {
-  trail.last() is some(last) and (place.x - last.x).abs() + (place.y - last.y).abs() < trail_spacing
+fn is_by_end(route: [Spot], place: Spot) -> Bool {
+  route.last() is some(last) and (place.x - last.x).abs() + (place.y - last.y).abs() < route_spacing
 }
 
 fn Game.footing(self) -> Footing {
   claim result.place == @hare.place
-  claim result.trail_size == @trail.size and result.gathered_size == @gathered.size
+  claim result.route_size == @route.size and result.gathered_size == @gathered.size
 
-  Footing { place: @hare.place, trail_size: @trail.size, gathered_size: @gathered.size }
+  Footing { place: @hare.place, route_size: @route.size, gathered_size: @gathered.size }
 }
 
 // Returns whether it's laid, which takes a hare that stands or runs on ink.
@@ -320,8 +320,8 @@ pub fn Game.hop_back(edit self) -> Bool {
 
   // The route breaks off, and goes on from where the hare arrives.
   claim if result {
-    @trail == old @trail + [@hare.place] and every i: Int {
-      @hops.has(i) == ((old @hops).has(i) or i == (old @trail).size)
+    @route == old @route + [@hare.place] and every i: Int {
+      @hops.has(i) == ((old @hops).has(i) or i == (old @route).size)
     }
   }
 
@@ -329,9 +329,9 @@ pub fn Game.hop_back(edit self) -> Bool {
   mark = @bookmark else return false
   place = refuge(@page, mark, @mainland)
   @hare = Hare(place)
-  @trail.push(place)
+  @route.push(place)
   @last_footing = @footing()
-  @hops.add(@trail.size - 1)
+  @hops.add(@route.size - 1)
   true
 }
 
@@ -340,10 +340,10 @@ pub fn Game.return_to_footing(edit self) {
   require not @is_won
   claim is_at_footing(old self, self)
 
-  @trail.truncate(@last_footing.trail_size)
+  @route.truncate(@last_footing.route_size)
   @gathered.truncate(@last_footing.gathered_size)
   @hare = Hare(refuge(@page, @last_footing.place, @mainland))
-  extend_trail(edit @trail, @hare.place)
+  extend_route(edit @route, @hare.place)
 }
 
 // The page with its count of skids is the same, and so is the bookmark. The colors and the route
@@ -355,9 +355,9 @@ pub spec fn is_at_footing(before: Game, after: Game) -> Bool {
 
 spec fn rests_at_footing(before: Game, after: Game) -> Bool {
   (footing, place) = (before.last_footing, after.hare.place)
-  route = before.trail[..footing.trail_size]
+  kept = before.route[..footing.route_size]
   after.gathered == before.gathered[..footing.gathered_size]
-    and (after.trail == route or (place != footing.place and after.trail == route + [place]))
+    and (after.route == kept or (place != footing.place and after.route == kept + [place]))
     and after.hops == before.hops
     and after.bookmark == before.bookmark
     and after.course == before.course
@@ -372,7 +372,7 @@ pub data Snapshot {
   surface: Surface,
   skids: Int,
   gathered: List<Layer>,
-  trail: List<Spot>,
+  route: List<Spot>,
   hops: Set<Int>,
   bookmark: Spot?,
   place: Spot,
@@ -385,7 +385,7 @@ pub fn Game.snapshot(self) -> Snapshot {
     surface: @page.surface,
     skids: @page.skids,
     gathered: @gathered[..@last_footing.gathered_size],
-    trail: @trail[..@last_footing.trail_size],
+    route: @route[..@last_footing.route_size],
     hops: @hops,
     bookmark: @bookmark,
     place: @last_footing.place,
@@ -401,22 +401,22 @@ pub fn Game.resumed(self, snapshot: Snapshot) -> Game? {
 
   Snapshot { place, gathered, hops, bookmark, .. } = snapshot
   page = @page.worn_to(snapshot.surface, snapshot.skids)
-  var trail = copy snapshot.trail
-  if not place.is_on_page() or not trail.all(spot => spot.is_on_page()) { return none }
-  if trail.first() != @course.home or not is_by_end(trail, place) { return none }
+  var route = copy snapshot.route
+  if not place.is_on_page() or not route.all(spot => spot.is_on_page()) { return none }
+  if route.first() != @course.home or not is_by_end(route, place) { return none }
   if not gathered.all(layer => is_uncovered(page, @course, layer)) { return none }
-  if not hops.all(hop => 0 < hop < trail.size) { return none }
+  if not hops.all(hop => 0 < hop < route.size) { return none }
   if bookmark is some(mark) and not mark.is_on_page() { return none }
 
-  last_footing = Footing { place, trail_size: trail.size, gathered_size: gathered.size }
+  last_footing = Footing { place, route_size: route.size, gathered_size: gathered.size }
   hare = Hare(refuge(page, place, @mainland))
-  extend_trail(edit trail, hare.place)
+  extend_route(edit route, hare.place)
   Game {
     course: @course,
     page,
     hare,
     gathered,
-    trail,
+    route,
     hops,
     bookmark,
     last_footing,

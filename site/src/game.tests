@@ -103,7 +103,7 @@ test "a run is resumed from where the hare last stood, with the wear, colors and
   hold(edit game, Input { steer: :right, presses_jump: true, holds_jump: true }, 20)
   back = try on_floor().resumed(game.snapshot())
   expect back.page.surface == standing.page.surface and back.page.skids == 1
-  expect back.gathered == standing.gathered and back.trail == standing.trail
+  expect back.gathered == standing.gathered and back.route == standing.route
   expect back.hare == Hare(standing.hare.place)
 }
 
@@ -113,9 +113,9 @@ test "a snapshot that breaks a rule isn't resumed" {
   expect on_floor().resumed(good) is not none
   bad = each(
     Snapshot { ..good, gathered: [:oldest] },
-    Snapshot { ..good, trail: [] },
-    Snapshot { ..good, trail: [good.place.shifted(1, 0)] },
-    Snapshot { ..good, trail: [good.place, far, good.place] },
+    Snapshot { ..good, route: [] },
+    Snapshot { ..good, route: [good.place.shifted(1, 0)] },
+    Snapshot { ..good, route: [good.place, far, good.place] },
     Snapshot { ..good, place: good.place.shifted(3, 0) },
     Snapshot { ..good, place: far },
     Snapshot { ..good, bookmark: far },
@@ -129,7 +129,7 @@ test "a snapshot that breaks a rule isn't resumed" {
 test "a snapshot whose hare is in ink is resumed with the hare on top of it" {
   good = on_floor().snapshot()
   place = Spot { x: 60, y: 293 }
-  back = try on_floor().resumed(Snapshot { ..good, trail: good.trail + [place], place })
+  back = try on_floor().resumed(Snapshot { ..good, route: good.route + [place], place })
   expect back.hare == Hare(Spot { x: 60, y: 289 })
 }
 
@@ -164,9 +164,9 @@ test "no skid takes two layers from a spot" (blots: [Blot], inputs: [Input]) {
 
 // The same run, with the hare at rest as near to this place as an Undo would put it.
 pub fn dropped_at(game: Game, place: Spot) -> Game {
-  trail = game.trail + [place]
-  footing = Footing { place, trail_size: trail.size, gathered_size: game.gathered.size }
-  var dropped = Game { ..game, trail, last_footing: footing }
+  route = game.route + [place]
+  footing = Footing { place, route_size: route.size, gathered_size: game.gathered.size }
+  var dropped = Game { ..game, route, last_footing: footing }
   dropped.return_to_footing()
   dropped
 }
@@ -214,8 +214,8 @@ test "a hop ends a leap, a climb or a skid, and the hare stays at rest" {
   hold(edit game, Input {}, 60)
   expect game.hare.place == game.course.home and game.gathered == before.gathered
   expect game.page.surface == before.page.surface and game.page.skids == before.page.skids
-  expect game.trail == before.trail + [game.course.home]
-    and game.hops == Set.of([before.trail.size])
+  expect game.route == before.route + [game.course.home]
+    and game.hops == Set.of([before.route.size])
 }
 
 test "a hop lands on top of ink that a skid has uncovered at the bookmark" {
@@ -254,5 +254,5 @@ test "a run is resumed with its bookmark and its hops, and the hare where it hop
   expect game.hop_back()
   back = try on_floor().resumed(game.snapshot())
   expect back.bookmark == game.course.home and back.hare == Hare(game.course.home)
-  expect back.trail == game.trail and back.hops == game.hops and back.hops.size == 1
+  expect back.route == game.route and back.hops == game.hops and back.hops.size == 1
 }

@@ -36,7 +36,7 @@ test "a player who holds the keys that the guide shows goes just where it went, 
 
   played = play_steps(folio, shown)
   expect played.is_won and played.page.skids == folio.par
-  expect played.trail == guide.game.trail and played.page.surface == guide.game.page.surface
+  expect played.route == guide.game.route and played.page.surface == guide.game.page.surface
 }
 
 // So it doesn't matter how long a player waits before the first key.

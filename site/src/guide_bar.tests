@@ -49,7 +49,7 @@ test "the guide has its own page, coat and dots, and the player's page and hare 
   expect has_hare(tab, guide.hare.place, coat: guide_fur)
   expect not has_hare(tab, mine.hare.place)
   expect_changes_to(tab, guide, from: mine, is_dotted: true)
-  behind = List.filled_by(6, i => guide.trail[15 * i])
+  behind = List.filled_by(6, i => guide.route[15 * i])
   expect behind.all(place => has_dot(tab, place))
   expect not has_dot(tab, stops[1].game.hare.place)
 

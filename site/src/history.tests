@@ -29,7 +29,7 @@ fn is_same_run(a: Game, b: Game) -> Bool {
   a.page.surface == b.page.surface
     and a.page.skids == b.page.skids
     and a.gathered == b.gathered
-    and a.trail == b.trail
+    and a.route == b.route
     and a.hops == b.hops
     and a.bookmark == b.bookmark
 }
@@ -40,7 +40,7 @@ test "Undo buries a color that the skid uncovered, and keeps one that was gather
   before = copy game
   hold(edit history, edit game, Input { presses_skid: true }, 1)
   hold(edit history, edit game, Input {}, 60)
-  expect game.gathered == [:newest, :middle] and game.trail.size > before.trail.size
+  expect game.gathered == [:newest, :middle] and game.route.size > before.route.size
   history.take_back(edit game)
   expect is_same_run(game, before) and game.gathered == [:newest] and game.page.skids == 0
   expect game.hare == Hare(before.hare.place) and not history.can_undo()
@@ -55,7 +55,7 @@ test "undoing a skid at the top of a climb takes the climb off the route, and pu
   hold(edit history, edit game, Input { presses_skid: true }, 1)
   history.take_back(edit game)
   expect game.hare.place.y == course.home.y and game.page.skids == 0
-  expect game.trail.all(place => place.y == course.home.y)
+  expect game.route.all(place => place.y == course.home.y)
   expect game.gathered.is_empty()
 }
 
@@ -168,7 +168,7 @@ data Glimpse { place: Spot, route_size: Int, colors: List<Layer>, skids: Int }
 
 fn glimpse_of(game: Game) -> Glimpse {
   (place, skids) = (game.hare.place, game.page.skids)
-  Glimpse { place, route_size: game.trail.size, colors: game.gathered, skids }
+  Glimpse { place, route_size: game.route.size, colors: game.gathered, skids }
 }
 
 test "on any leaf, Undo goes back to a moment that the run really had" {
@@ -184,7 +184,7 @@ test "on any leaf, Undo goes back to a moment that the run really had" {
     }
 
     if not history.can_undo() or rng.chance(0.8) { continue }
-    route = copy game.trail
+    route = copy game.route
     history.take_back(edit game)
 
     // A hare that had stood in a cramped place is moved out of it, and its route may follow.
@@ -193,11 +193,11 @@ test "on any leaf, Undo goes back to a moment that the run really had" {
     expect is_moved != is_free(game.page, footing.place)
     var back = glimpse_of(game)
     if is_moved {
-      back = Glimpse { ..back, place: footing.place, route_size: footing.trail_size }
+      back = Glimpse { ..back, place: footing.place, route_size: footing.route_size }
     }
 
     while moments.last() is some(moment) and moment != back { _ = moments.pop() }
-    expect not moments.is_empty() and game.trail[..back.route_size] == route[..back.route_size]
+    expect not moments.is_empty() and game.route[..back.route_size] == route[..back.route_size]
     moments.push(glimpse_of(game))
     undone += 1
   }

@@ -36,7 +36,7 @@ test "on a touch screen 320 pixels wide, a tap lays the bookmark and another hop
   tab.tap("Hop back")
   wait(2s)
   run = try stored_run(tab, :wheel)
-  expect run.bookmark == run.place and run.hops.size == 1 and run.trail.size > 20
+  expect run.bookmark == run.place and run.hops.size == 1 and run.route.size > 20
   expect_to_fit(tab, 320, 568)
 }
 

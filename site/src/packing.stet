@@ -16,6 +16,7 @@ data StoredRun is Bytes {
   wear: List<Stretch>,
   skids: Int,
   gathered: List<Layer>,
+  // This is the route. The bytes name each field, so a new name would lose the stored runs.
   trail: List<Spot>,
   place: Spot,
   hops: Set<Int> = Set(),
@@ -27,7 +28,7 @@ data Checked is Bytes { checksum: u32, run: List<u8> }
 pub fn pack(folio: Folio, snapshot: Snapshot) -> List<u8> {
   claim unpack(folio, result) == snapshot
 
-  Snapshot { surface, skids, gathered, trail, hops, bookmark, place } = snapshot
+  Snapshot { surface, skids, gathered, route: trail, hops, bookmark, place } = snapshot
   wear = stretches_of(surface)
   run = bytes.encode(StoredRun { folio, wear, skids, gathered, trail, place, hops, bookmark })
   bytes.encode(Checked { checksum: crc.crc32(0, run), run })
@@ -40,7 +41,7 @@ pub fn unpack(folio: Folio, packed: [u8]) -> Snapshot? {
   run = try bytes.try_decode<StoredRun>(checked.run)
   if run.folio != folio { return none }
   StoredRun { wear, skids, gathered, trail, place, hops, bookmark, .. } = run
-  Snapshot { surface: try surface_of(wear), skids, gathered, trail, hops, bookmark, place }
+  Snapshot { surface: try surface_of(wear), skids, gathered, route: trail, hops, bookmark, place }
 }
 
 spec fn layers_of(stretches: [Stretch]) -> [Layer] {

@@ -62,8 +62,8 @@ test "with → held, one tap lays the bookmark, another hops back, and the hare 
   run = try stored_run(tab, :wheel)
   ribbon = try run.bookmark
   [hop] = run.hops.keys() else panic("it hopped once")
-  expect ribbon.x > run.trail[0].x and run.trail[hop - 1].x > ribbon.x + 20
-  expect run.trail[hop] == ribbon and run.place.x > ribbon.x + 20
+  expect ribbon.x > run.route[0].x and run.route[hop - 1].x > ribbon.x + 20
+  expect run.route[hop] == ribbon and run.place.x > ribbon.x + 20
 }
 
 test "one tap on Undo takes back one skid, whether or not a rocker is held" {

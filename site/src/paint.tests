@@ -51,7 +51,7 @@ pub fn is_covered(game: Game, spot: Spot) -> Bool {
 // Each spot that's within reach of a dot, on the lines that the middle of the hare followed between
 // its hops.
 pub fn route_mask(game: Game) -> List<Bool> {
-  points = game.trail.map(place => at(F64(place.x) + 5.5, F64(place.y) + 5.5))
+  points = game.route.map(place => at(F64(place.x) + 5.5, F64(place.y) + 5.5))
   ends = [0] + game.hops.keys().sorted() + [points.size]
   mask_of(List.filled_by(ends.size - 1, i => Stroke {
     points: points[ends[i]..ends[i + 1]],

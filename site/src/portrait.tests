@@ -49,7 +49,7 @@ fn expect_worn_page(picture: Pixels, game: Game) {
 // There's a dot by every point of the route that the hare isn't drawn over, and no dot off it.
 fn expect_route(picture: Pixels, game: Game) {
   resting = Area.around(body_at(game.hare.place).center(), 20)
-  passed = game.trail.map(place => body_at(place).center()).filter(spot => not resting.has(spot))
+  passed = game.route.map(place => body_at(place).center()).filter(spot => not resting.has(spot))
   expect passed.size > 200
   expect passed.first_where(spot => not has_color(picture, Area.around(spot, 2), is_dot)) == none
 
@@ -106,7 +106,7 @@ test "a run that's reloaded halfway leaves a picture of both halves, and then a 
   half = play_steps(folio, first)
   game = play_on(try folio.leaf().new_game().resumed(half.snapshot()), second)
   expect half.page.skids == 2 and game.page.skids == 4 and game.is_won
-  expect half.trail.size > 100 and game.trail[..half.trail.size] == half.trail
+  expect half.route.size > 100 and game.route[..half.route.size] == half.route
 
   tab = open_small(folio: folio)
   press_keys(tab, first)
@@ -162,7 +162,7 @@ test "a picture has no ribbon, and no dots for a hop, with or without a reload" 
   // The canvas traces the same route.
   tab.click("Close")
   enlarge(tab)
-  expect has_dot(tab, game.trail[game.trail.size / 2]) and not has_dot(tab, halfway.shifted(-5, -5))
+  expect has_dot(tab, game.route[game.route.size / 2]) and not has_dot(tab, halfway.shifted(-5, -5))
 }
 
 // Lays the bookmark on The Castle, and then runs left and right, with a hop after each minute.
@@ -181,7 +181,7 @@ test "after an hour's run, the picture and the page still have the whole route" 
   set_time_limit(5m)
   hour = run_to_and_fro(60)
   game = play_on(hour, solution(:castle))
-  expect game.is_won and game.page.skids == 3 and game.trail.size > 50_000
+  expect game.is_won and game.page.skids == 3 and game.route.size > 50_000
 
   tab = open_small(folio: :castle)
   tab.store_file("run/castle", pack(:castle, hour.snapshot()))
@@ -195,6 +195,6 @@ test "after an hour's run, the picture and the page still have the whole route" 
 
   tab.click("Close")
   enlarge(tab)
-  last_lap = game.trail[hour.trail.size - 200..game.trail.size - 20]
+  last_lap = game.route[hour.route.size - 200..game.route.size - 20]
   for i in 0..last_lap.size by 10 { expect has_dot(tab, last_lap[i]) }
 }

@@ -7,8 +7,8 @@ import ./creature { draw_hare }
 import ./easel { Brush, new_page_brush }
 import ./initial { draw_initial }
 import ./pose { Pose }
+import ./route { dots_along, draw_dots }
 import ./sheet { Sheet }
-import ./trail { dots_along, draw_dots }
 
 const pixels_per_spot = 3
 
@@ -16,7 +16,7 @@ pub fn paint_portrait(worn: HTMLCanvasElement, folio: Folio, game: Game) -> Brus
   brush = new_page_brush(scale: pixels_per_spot, uses_gpu: false)
   brush.draw_image(worn, 0, 0, width, height)
   draw_initial(brush, folio, game.course.initial, game.gathered)
-  draw_dots(brush, dots_along(game.trail, game.hops))
+  draw_dots(brush, dots_along(game.route, game.hops))
   draw_hare(brush, Pose(game.hare), :tawny)
 
   brush.fill_style = "#3a2412"

@@ -16,8 +16,8 @@ import ./pieces { draw_pieces }
 import ./portrait { paint_portrait }
 import ./pose { Pose }
 import ./ribbon { draw_ribbon }
+import ./route { Tracing, dots_along, draw_dots }
 import ./sheet { Sheet }
-import ./trail { Tracing, dots_along, draw_dots }
 
 const shavings: List<Str> = ["#fffaf0", "#b8935a", "#fffaf0", "#3a2412"]
 const shavings_a_second = 240.0
@@ -87,7 +87,7 @@ fn Scene.trace_route(edit self, game: Game) {
     return
   }
 
-  if @tracing is none { @tracing = Tracing(game.trail, game.hops) }
+  if @tracing is none { @tracing = Tracing(game.route, game.hops) }
   if edit @tracing is some(tracing) {
     tracing.extend_to(@seconds_since_win / seconds_to_trace_route)
   }
@@ -116,7 +116,7 @@ pub fn Scene.draw(self, brush: Brush, game: Game, studied: Layer?) {
   draw_initial(brush, @folio, game.course.initial, game.gathered)
   if game.bookmark is some(place) { draw_ribbon(brush, place) }
   draw_pieces(brush, game, @seconds)
-  if @actor != :player { draw_dots(brush, dots_along(game.trail, game.hops)) }
+  if @actor != :player { draw_dots(brush, dots_along(game.route, game.hops)) }
   if @tracing is some(tracing) { tracing.draw(brush) }
   if studied is none { @dust.draw(brush) }
   brush.global_alpha = if studied is none { 1.0 } else { 0.45 }

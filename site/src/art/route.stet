@@ -8,15 +8,15 @@ import ./easel { Brush, fill_disc, is_wiped, new_page_brush }
 const spacing = 3.6
 
 // The dots begin again after each hop. A spot gets only one, however often the hare has crossed it.
-pub fn dots_along(trail: [Spot], hops: Set<Int>) -> List<Point> {
+pub fn dots_along(route: [Spot], hops: Set<Int>) -> List<Point> {
   var dots = Map<Spot, Point>(), to_next_dot = 0.0
-  for i in 1..trail.size {
+  for i in 1..route.size {
     if hops.has(i) {
       to_next_dot = 0.0
       continue
     }
 
-    (from, to) = (middle_of(trail[i - 1]), middle_of(trail[i]))
+    (from, to) = (middle_of(route[i - 1]), middle_of(route[i]))
     length = from.distance_to(to)
     while to_next_dot < length {
       dot = from.toward(to, to_next_dot / length)
@@ -62,8 +62,8 @@ fn draw_centers(brush: Brush, dots: [Point]) {
 // a frame takes no longer for a long route.
 pub type Tracing { dots: List<Point>, brush: Brush, drawn: Int = 0 }
 
-pub fn Tracing.new(trail: [Spot], hops: Set<Int>) -> Tracing {
-  Tracing { dots: dots_along(trail, hops), brush: new_page_brush(scale: 3, uses_gpu: false) }
+pub fn Tracing.new(route: [Spot], hops: Set<Int>) -> Tracing {
+  Tracing { dots: dots_along(route, hops), brush: new_page_brush(scale: 3, uses_gpu: false) }
 }
 
 pub fn Tracing.is_wiped(self) -> Bool { is_wiped(@brush) }
