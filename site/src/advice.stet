@@ -1,8 +1,8 @@
 // The words under the page, which say what to try next.
+import ./color { color_of }
 import ./game { Game, is_uncovered }
 import ./guide { Guide }
 import ./parchment { Layer }
-import ./pigment { pigment_of }
 
 const warning = "If there's no way up left, undo or start afresh."
 
@@ -29,7 +29,7 @@ pub fn hint(game: Game) -> Text {
   }
 
   if game.is_at_initial() {
-    names = missing.map(layer => pigment_of(layer).name).join(" and ")
+    names = missing.map(layer => color_of(layer).name).join(" and ")
     return "The initial still needs {names}."
   }
 
@@ -51,16 +51,16 @@ pub fn guide_advice(guide: Guide) -> Text {
     return "The guide is showing the way. Watch the keys that it holds."
   }
 
-  names = guide.found.map(layer => pigment_of(layer).name).join(" and ")
+  names = guide.found.map(layer => color_of(layer).name).join(" and ")
   "The guide has the {names}. Press Guide to go on, or “Back to my run” to leave."
 }
 
 fn where_to_look(game: Game, layer: Layer) -> Text {
-  name = pigment_of(layer).name
+  name = color_of(layer).name
   if is_uncovered(game.page, game.course, layer) {
     return "The {name} lies loose. Go and fetch it."
   }
 
-  skids = layer.depth - game.page.layer_at(game.course.piece(layer)).depth
+  skids = layer.depth - game.page.layer_at(game.course.color_spot(layer)).depth
   "The {name} is {skids.with_noun("skid", "skids")} deep, under its glint."
 }

@@ -15,7 +15,7 @@ fn advice_along(folio: Folio) -> List<Text> {
   said
 }
 
-test "the advice teaches the moves, and then points to each piece in turn" {
+test "the advice teaches the moves, and then points to each color in turn" {
   expect advice_along(:wheel) == [
     "Run along the line, then press ↓ to skid and scrape it away.",
     "Push against a red column to climb it. Jump, then skid, to scrape what's above you.",
@@ -31,13 +31,13 @@ test "the advice teaches the moves, and then points to each piece in turn" {
 
 test "the initial says which colors it still needs" {
   home = Spot { x: 20, y: 349 }
-  course = Course { home, initial: block(0, 300, 60, 360), pieces: [home; 3] }
+  course = Course { home, initial: block(0, 300, 60, 360), color_spots: [home; 3] }
   var game = Game(page_of(), course)
   game.tick(Input {})
   expect advice(game) == "The initial still needs vermilion and lapis."
 }
 
-test "a piece that's in sight is pointed out" {
+test "a color that's in sight is pointed out" {
   game = Folio.wheel.leaf().new_game()
   expect where_to_look(game, :newest) == "The gold lies loose. Go and fetch it."
   expect where_to_look(game, :middle) == "The vermilion is 1 skid deep, under its glint."
@@ -51,7 +51,7 @@ fn after_skids(game: Game, skids: Int) -> Game {
 
 test "from 12 skids on, whatever the advice is, it ends with a warning until the leaf is won" {
   home = Spot { x: 20, y: 349 }
-  course = Course { home, initial: block(0, 300, 60, 360), pieces: [home; 3] }
+  course = Course { home, initial: block(0, 300, 60, 360), color_spots: [home; 3] }
   nearly_won = play_steps(:wheel, nearly_winning(:wheel))
   (game, said) = each(
     (Folio.wheel.leaf().new_game(), "The gold lies loose. Go and fetch it."),

@@ -123,7 +123,7 @@ fn ink_checksum(leaf: Leaf) -> u32 {
 }
 
 fn course_checksum(course: Course) -> u32 {
-  spots = ([course.home] + course.pieces.list()).map(spot => "{spot.x},{spot.y}").join(" ")
+  spots = ([course.home] + course.color_spots.list()).map(spot => "{spot.x},{spot.y}").join(" ")
   Area { left, top, right, bottom } = course.initial
   crc.crc32(0, "{spots} {left},{top},{right},{bottom}")
 }
@@ -188,7 +188,7 @@ test "no two leaves have the same start, or their colors and initial at the same
   courses = Folio.all.map(folio => folio.leaf().course)
   expect Set.of(courses.map(course => course.home)).size == 26
   distances = courses.map(course => {
-    (course.pieces.list() + [course.initial.center()]).map(spot => {
+    (course.color_spots.list() + [course.initial.center()]).map(spot => {
       ((spot.x - course.home.x).abs(), (spot.y - course.home.y).abs())
     })
   })

@@ -31,7 +31,7 @@ test "a fifth leaf takes the first one's Undo away, but not its run" with test_t
 // A run with a step to take back, which can be told from any other by where it starts.
 fn marked_run(mark: Int) -> Run {
   home = Spot { x: 20 + mark, y: 100 }
-  var game = Game(page_of(), Course { home, initial: block(0, 0, 9, 9), pieces: [home; 3] })
+  var game = Game(page_of(), Course { home, initial: block(0, 0, 9, 9), color_spots: [home; 3] })
   var history = History()
   _ = history.play(edit game, Input { presses_skid: true })
   Run { game, history }

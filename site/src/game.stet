@@ -1,4 +1,4 @@
-// One run across a page: the hare, the wear that it leaves, and the pieces that it gathers on the
+// One run across a page: the hare, the wear that it leaves, and the colors that it gathers on the
 // way to the initial.
 import ./body { body_at, fits, is_clear, is_near, size }
 import ./enclosure { has_room, is_refuge, is_safe, leads_to, rule_shuts_in, steps_apart, walks_to }
@@ -9,16 +9,16 @@ import ./parchment { Layer, Parchment, Surface }
 import ./refuge { is_bare, refuge }
 import ./swath
 
-// A piece is gathered when the hare comes within this many spots of it.
-const piece_reach = 6
+// A color is gathered when the hare comes within this many spots of it.
+const color_reach = 6
 
 // The route gets a point each time the hare has moved this many spots.
 const route_spacing = 3
 
-// Where a run starts and ends, and where each layer's piece lies, from the newest down.
-pub data Course { home: Spot, initial: Area, pieces: [Spot; 3] }
+// Where a run starts and ends, and where each layer's color lies, from the newest down.
+pub data Course { home: Spot, initial: Area, color_spots: [Spot; 3] }
 
-pub fn Course.piece(self, layer: Layer) -> Spot { @pieces[layer.depth] }
+pub fn Course.color_spot(self, layer: Layer) -> Spot { @color_spots[layer.depth] }
 
 // The latest moment at which the hare stood or skidded: where it was, and how much of the route and
 // of the colors it had by then. The page, the bookmark and the hops only change at such a moment,
@@ -44,7 +44,7 @@ pub type Game {
   claim leads_to(@page, @hare.place, @course.home)
   claim is_bare(@page.writing, @course.home)
   claim identical(@mainland.writing, @page.writing) and @mainland.home == @course.home
-  // The initial takes a piece of every layer, and no piece comes out of a layer that's buried.
+  // The initial takes a color of every layer, and no color comes out of a layer that's buried.
   claim if @is_won {
     every layer: Layer { @gathered.has(layer) }
   }
@@ -91,17 +91,17 @@ pub fn Game.new(take page: Parchment, course: Course) -> Game {
   }
 }
 
-// A piece lies loose once its layer has shown, so scraping too deep can't lose it.
+// A color lies loose once its layer has shown, so scraping too deep can't lose it.
 pub fn is_uncovered(page: Parchment, course: Course, layer: Layer) -> Bool {
   claim if result {
-    page.surface[course.piece(layer).index()].depth >= layer.depth
+    page.surface[course.color_spot(layer).index()].depth >= layer.depth
   }
 
-  spot = course.piece(layer)
+  spot = course.color_spot(layer)
   spot.is_on_page() and page.layer_at(spot).depth >= layer.depth
 }
 
-pub fn Game.has_every_piece(self) -> Bool {
+pub fn Game.has_every_color(self) -> Bool {
   claim result == (@gathered.has(:newest) and @gathered.has(:middle) and @gathered.has(:oldest))
 
   Layer.all.all(layer => @gathered.has(layer))
@@ -171,7 +171,7 @@ pub fn Game.tick(edit self, input: Input) {
   // A color is gathered just when the hare is within 6 spots of it, and its layer has shown there.
   claim if not old @is_won {
     every layer: Layer {
-      @gathered.has(layer) == ((old @gathered).has(layer) or touches_piece(self, layer))
+      @gathered.has(layer) == ((old @gathered).has(layer) or touches_color(self, layer))
     }
   }
 
@@ -181,7 +181,7 @@ pub fn Game.tick(edit self, input: Input) {
   claim @route == old @route or @route == old @route + [@hare.place]
   claim identical(@course, old @course)
   claim @bookmark == old @bookmark and identical(@hops, old @hops)
-  claim if not old @is_won { @is_won == (@has_every_piece() and @is_at_initial()) }
+  claim if not old @is_won { @is_won == (@has_every_color() and @is_at_initial()) }
   claim if old @is_won { identical(self, old self) }
 
   if @is_won { return }
@@ -194,9 +194,9 @@ pub fn Game.tick(edit self, input: Input) {
 
   if @hare.stance == :skidding { scrape_under(edit @hare, edit @page, @mainland) }
   extend_route(edit @route, @hare.place)
-  @gather_pieces()
+  @gather_colors()
   if @hare.stance is :standing | :skidding { @last_footing = @footing() }
-  @is_won = @has_every_piece() and @is_at_initial()
+  @is_won = @has_every_color() and @is_at_initial()
 }
 
 // The same tick, for claims to name.
@@ -236,8 +236,8 @@ spec fn is_scraped_round(before: Parchment, after: Parchment, place: Spot) -> Bo
   }
 }
 
-spec fn touches_piece(game: Game, layer: Layer) -> Bool {
-  spot = game.course.pieces[layer.depth]
+spec fn touches_color(game: Game, layer: Layer) -> Bool {
+  spot = game.course.color_spots[layer.depth]
   spot.is_on_page()
     and game.page.surface[spot.index()].depth >= layer.depth
     and is_near(game.hare.place, spot, 6)
@@ -250,7 +250,7 @@ fn scrape_under(edit hare: Hare, edit page: Parchment, mainland: Mainland) {
   hare.move_to(refuge(page, hare.place, mainland))
 }
 
-fn Game.gather_pieces(edit self) {
+fn Game.gather_colors(edit self) {
   claim every layer: Layer {
     @gathered.has(layer) == ((old @gathered).has(layer) or old @can_gather(layer))
   }
@@ -264,7 +264,7 @@ fn Game.gather_pieces(edit self) {
 
 fn Game.can_gather(self, layer: Layer) -> Bool {
   is_uncovered(@page, @course, layer)
-    and body_at(@hare.place).overlaps(Area.around(@course.piece(layer), piece_reach))
+    and body_at(@hare.place).overlaps(Area.around(@course.color_spot(layer), color_reach))
 }
 
 fn extend_route(edit route: List<Spot>, place: Spot) {

@@ -5,11 +5,11 @@ const line = block(0, 200, 540, 210)
 const floor = block(0, 300, 540, 310)
 const run_right = Input { steer: :right }
 
-// The pieces lie along the floor, and then comes the initial.
+// The colors lie along the floor, and then comes the initial.
 const course = Course {
   home: Spot { x: 20, y: 189 },
   initial: block(400, 270, 430, 300),
-  pieces: [Spot { x: 100, y: 295 }, Spot { x: 200, y: 295 }, Spot { x: 300, y: 295 }],
+  color_spots: [Spot { x: 100, y: 295 }, Spot { x: 200, y: 295 }, Spot { x: 300, y: 295 }],
 }
 
 fn hold(edit game: Game, input: Input, ticks: Int) {
@@ -73,7 +73,7 @@ test "ink that appears where the hare is lifts it on top" {
   expect game.hare.place == Spot { x: 141, y: 181 } and game.hare.stance == :standing
 }
 
-test "the initial stays shut until each layer has given its piece" {
+test "the initial stays shut until each layer has given its color" {
   var game = on_floor()
   hold(edit game, run_right, 200)
   expect game.is_at_initial() and game.gathered == [:newest] and not game.is_won

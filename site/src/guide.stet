@@ -63,10 +63,10 @@ pub fn Guide.tick(edit self) -> List<Happening> {
   claim @keys() == old @keys() or @ticks % 6 == 0
 
   if not @is_moving() { return [] }
-  colors = @game.gathered.size
+  colors_before = @game.gathered.size
   happenings = play_tick(edit @game, input_for(@keys(), @keys_at(@ticks - 1)))
   @ticks += 1
-  @found = @game.gathered[colors..]
+  @found = @game.gathered[colors_before..]
   happenings
 }
 

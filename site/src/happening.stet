@@ -11,10 +11,10 @@ const brisk = 200
 // Plays one tick.
 pub fn play_tick(edit game: Game, input: Input) -> List<Happening> {
   if game.is_won { return [] }
-  (hare, skids, pieces) = (copy game.hare, game.page.skids, game.gathered.size)
+  (hare, skids, colors_before) = (copy game.hare, game.page.skids, game.gathered.size)
   game.tick(input)
 
-  var happenings = game.gathered[pieces..].map(layer => Happening.gathered(layer))
+  var happenings = game.gathered[colors_before..].map(layer => Happening.gathered(layer))
   is_standing = game.hare.stance == :standing
   if game.hare.speed_y < min(hare.speed_y, -brisk) { happenings.push(:jumped) }
   if is_standing and hare.speed_y > brisk { happenings.push(:landed) }

@@ -10,11 +10,11 @@ fn play(edit game: Game, input: Input, ticks: Int) -> List<Happening> {
 
 test "each thing that the hare does is reported once" {
   floor = [block(0, 300, 540, 310)]
-  piece = Spot { x: 100, y: 295 }
+  spot = Spot { x: 100, y: 295 }
   course = Course {
     home: Spot { x: 20, y: 289 },
     initial: block(400, 270, 430, 300),
-    pieces: [piece; 3],
+    color_spots: [spot; 3],
   }
 
   var game = Game(page_of(newest: floor, middle: floor, oldest: floor), course)

@@ -9,11 +9,11 @@ import ./samples { block, page_of }
 
 const floor = [block(0, 300, 540, 310)]
 
-// The pieces lie along the floor, and the initial is out of reach.
+// The colors lie along the floor, and the initial is out of reach.
 const course = Course {
   home: Spot { x: 20, y: 289 },
   initial: block(400, 20, 430, 50),
-  pieces: [Spot { x: 50, y: 295 }, Spot { x: 90, y: 295 }, Spot { x: 130, y: 295 }],
+  color_spots: [Spot { x: 50, y: 295 }, Spot { x: 90, y: 295 }, Spot { x: 130, y: 295 }],
 }
 
 fn fresh_game() -> Game {
@@ -48,7 +48,7 @@ test "Undo buries a color that the skid uncovered, and keeps one that was gather
 
 test "undoing a skid at the top of a climb takes the climb off the route, and puts its gold back" {
   page = page_of(newest: floor + [block(60, 150, 70, 300)], middle: floor, oldest: floor)
-  up_the_wall = Course { ..course, pieces: [Spot { x: 54, y: 240 }; 3] }
+  up_the_wall = Course { ..course, color_spots: [Spot { x: 54, y: 240 }; 3] }
   var history = History(), game = Game(page, up_the_wall)
   hold(edit history, edit game, Input { steer: :right }, 110)
   expect game.hare.stance == :climbing and game.gathered == [:newest]
@@ -73,7 +73,7 @@ test "undoing the second of two skids in a row leaves the first one's route and 
 }
 
 test "undoing a skid after a hop goes back to the bookmark, with a color from the leap before it" {
-  up_high = Course { ..course, pieces: [Spot { x: 25, y: 262 }; 3] }
+  up_high = Course { ..course, color_spots: [Spot { x: 25, y: 262 }; 3] }
   var history = History(), game = Game(fresh_game().page, up_high)
   expect game.lay_bookmark() and game.gathered.is_empty()
   hold(edit history, edit game, Input {}, 1)

@@ -44,7 +44,7 @@ pub fn is_covered(game: Game, spot: Spot) -> Bool {
   near.overlaps(body_at(game.hare.place))
     or near.overlaps(game.course.initial)
     or Layer.all.any(layer => {
-      not game.gathered.has(layer) and Area.around(game.course.piece(layer), 18).has(spot)
+      not game.gathered.has(layer) and Area.around(game.course.color_spot(layer), 18).has(spot)
     })
 }
 

@@ -1,12 +1,12 @@
-// What stands beside the page: the layers and their pieces, the buttons and the keys.
+// What stands beside the page: the layers and their colors, the buttons and the keys.
 import widgets/shortcuts { KeyCaps }
 import ./album
+import ./color { color_of }
 import ./commands { Command, entry_for, focus_stage, run }
 import ./contents { Contents }
 import ./gallery { Gallery }
 import ./game { is_uncovered }
 import ./parchment { Layer }
-import ./pigment { pigment_of }
 import ./session
 import ./sound
 
@@ -67,10 +67,10 @@ view LayerButton(layer: Layer) {
     aria-pressed={session.studied == layer}
     on.click={run(:study(layer))}
   >
-    <span class="shard" style.color={pigment_of(layer).color}></span>
+    <span class="shard" style.color={color_of(layer).paint}></span>
     <span>
       <b>{entry_for(:study(layer)).label}</b>
-      <small>"{pigment_of(layer).title}: {@state}"</small>
+      <small>"{color_of(layer).title}: {@state}"</small>
     </span>
     <KeyCaps keys={entry_for(:study(layer)).keys}/>
   </button>

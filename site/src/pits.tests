@@ -134,7 +134,7 @@ fn first_pit(game: Game, edit rng: Rng) -> Spot? {
 
 // A win would stop the hare, so the initial is taken off the page.
 fn endless_game(page: Parchment, home: Spot) -> Game {
-  Game(page, Course { home, initial: block(-9, -9, -8, -8), pieces: [home; 3] })
+  Game(page, Course { home, initial: block(-9, -9, -8, -8), color_spots: [home; 3] })
 }
 
 // The hare is put down in so many places, and skids a few times at each.

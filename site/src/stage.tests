@@ -35,7 +35,7 @@ test "on a worn leaf, each spot is painted as its layer, and is inked just where
   set_time_limit(5m)
   folio = each(Folio.all)
   worn = play_steps(folio, wearing(folio))
-  expect worn.has_every_piece() and not worn.is_won
+  expect worn.has_every_color() and not worn.is_won
   tab = open_worn_leaf(folio)
   expect_shows(tab, worn)
 

@@ -67,21 +67,21 @@ fn along_ear(distance: F64, degrees: F64) -> Point {
 fn ear(degrees: F64) -> Part { :oval(along_ear(3.9, degrees), 4.1, 1.05, degrees) }
 
 // All the outlines go down first, so that the parts merge into one shape.
-fn draw_parts(brush: Brush, parts: [Part], color: Str) {
+fn draw_parts(brush: Brush, parts: [Part], paint: Str) {
   for part in parts { draw_part(brush, part, outline, swell: 0.6) }
-  for part in parts { draw_part(brush, part, color) }
+  for part in parts { draw_part(brush, part, paint) }
 }
 
-fn draw_part(brush: Brush, part: Part, color: Str, swell: F64 = 0.0) {
+fn draw_part(brush: Brush, part: Part, paint: Str, swell: F64 = 0.0) {
   match part {
     :oval(center, long, short, degrees) => {
-      brush.fill_style = color
+      brush.fill_style = paint
       brush.begin_path()
       brush.ellipse(center.x, center.y, long + swell, short + swell, degrees.to_radians(), 0, tau)
       brush.fill()
     }
     :limb(joints, width) => {
-      brush.stroke_style = color
+      brush.stroke_style = paint
       brush.line_width = width + 2.0 * swell
       trace_path(brush, joints)
       brush.stroke()

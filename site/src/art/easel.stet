@@ -1,4 +1,5 @@
 // What all the drawings share. They measure in spots, and the brush's transform makes those pixels.
+// A paint is a CSS color, since a color is what the hare gathers.
 import browser
 import math { tau }
 import ../grid { height, width }
@@ -31,14 +32,14 @@ pub fn trace_path(brush: Brush, points: [Point]) {
   for point in points { brush.line_to(point.x, point.y) }
 }
 
-pub fn fill_disc(brush: Brush, x: F64, y: F64, radius: F64, color: Str) {
-  brush.fill_style = color
+pub fn fill_disc(brush: Brush, x: F64, y: F64, radius: F64, paint: Str) {
+  brush.fill_style = paint
   brush.begin_path()
   brush.arc(x, y, radius, 0, tau)
   brush.fill()
 }
 
-// A disc of a color, given as "red green blue", that fades to nothing at its edge.
+// A disc of a paint, given as "red green blue", that fades to nothing at its edge.
 pub fn fill_glow(brush: Brush, x: F64, y: F64, radius: F64, rgb: Str, strength: F64) {
   glow = brush.create_radial_gradient(x, y, 0, x, y, radius)
   glow.add_color_stop(0, "rgb({rgb} / {strength})")

@@ -1,11 +1,11 @@
-// The decorated initial. It starts as a pen drawing with pale washes, and each piece that's
-// gathered paints in one of its colors.
+// The decorated initial. It starts as a pen drawing with pale washes, and each color that's
+// gathered is painted in.
 import browser
 import ../book { Folio }
+import ../color { Color, color_of }
 import ../grid { Area }
 import ../parchment { Layer }
 import ../pen { Point, at }
-import ../pigment { Pigment, pigment_of }
 import ./easel { Brush, fill_disc, trace_path }
 import ./letters { letter_parts }
 
@@ -14,7 +14,7 @@ const side = 64.0
 
 const outline = "#33200f"
 
-table wash(pigment: Pigment) -> Str {
+table wash(color: Color) -> Str {
   :gold      => "#e6d09a"
   :vermilion => "#e9b79a"
   :lapis     => "#c3c5bb"
@@ -22,7 +22,7 @@ table wash(pigment: Pigment) -> Str {
 
 pub fn draw_initial(brush: Brush, folio: Folio, area: Area, gathered: [Layer]) {
   paints = Layer.all.map(layer => {
-    Text(if gathered.has(layer) { pigment_of(layer).color } else { wash(pigment_of(layer)) })
+    Text(if gathered.has(layer) { color_of(layer).paint } else { wash(color_of(layer)) })
   })
 
   [gold, vermilion, lapis] = paints else panic("there are three layers")
@@ -36,8 +36,8 @@ pub fn draw_initial(brush: Brush, folio: Folio, area: Area, gathered: [Layer]) {
   brush.restore()
 }
 
-fn draw_panel(brush: Brush, x: F64, y: F64, size: F64, color: Str) {
-  brush.fill_style = color
+fn draw_panel(brush: Brush, x: F64, y: F64, size: F64, paint: Str) {
+  brush.fill_style = paint
   brush.line_width = 0.6
   brush.fill_rect(x, y, size, size)
   brush.stroke_rect(x, y, size, size)
@@ -66,8 +66,8 @@ fn draw_frame(brush: Brush, gold: Str, vermilion: Str, lapis: Str) {
 }
 
 // A scroll of vine in each of nine squares, with a berry at its heart.
-fn draw_vines(brush: Brush, berry: Str, color: Str) {
-  brush.stroke_style = color
+fn draw_vines(brush: Brush, berry: Str, paint: Str) {
+  brush.stroke_style = paint
   brush.line_width = 0.45
   for i in 0..9 {
     center = at(15.0 + 17.0 * F64(i % 3), 15.0 + 17.0 * F64(i / 3))
@@ -76,7 +76,7 @@ fn draw_vines(brush: Brush, berry: Str, color: Str) {
     fill_disc(brush, center.x, center.y, 1.5, berry)
     for leaf in 0..4 {
       tip = center.orbit(9.4, 45.0 + 90.0 * F64(leaf))
-      fill_disc(brush, tip.x, tip.y, 0.7, color)
+      fill_disc(brush, tip.x, tip.y, 0.7, paint)
     }
   }
 }
@@ -88,8 +88,8 @@ fn spiral(center: Point, clockwise: Bool = true) -> List<Point> {
 
 fn draw_letter(brush: Brush, folio: Folio, gold: Str, vermilion: Str) {
   parts = letter_parts(folio).map(part => Path2D(part))
-  for (color, width) in [(outline, 3.0), (gold, 2.0), (outline, 0.7)] {
-    brush.stroke_style = color
+  for (paint, width) in [(outline, 3.0), (gold, 2.0), (outline, 0.7)] {
+    brush.stroke_style = paint
     brush.line_width = width
     for part in parts { brush.stroke(part) }
   }

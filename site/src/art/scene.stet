@@ -1,18 +1,18 @@
 // All that's on the canvas for one leaf, with what it has to remember from frame to frame.
 import browser
 import ../book { Folio }
+import ../color { Color, color_of }
 import ../game { Game }
 import ../grid { height, width }
 import ../happening { Happening }
 import ../leaf { Leaf }
 import ../parchment { Layer }
 import ../pen { at }
-import ../pigment { Pigment, pigment_of }
+import ./colors { draw_colors }
 import ./creature { Coat, draw_hare }
 import ./dust { Dust, Spray }
 import ./easel { Brush }
 import ./initial { draw_initial }
-import ./pieces { draw_pieces }
 import ./portrait { paint_portrait }
 import ./pose { Pose }
 import ./ribbon { draw_ribbon }
@@ -99,12 +99,12 @@ pub fn Scene.show(edit self, happening: Happening, game: Game) {
       @dust.throw(@pose.feet, Spray { count: 6, speed: 45.0, spread: 85.0 }, shavings[..2])
     }
     :gathered(layer) => {
-      @dust.throw(@pose.feet, Spray { count: 60, speed: 130.0 }, [pigment_of(layer).color, "#fff"])
+      @dust.throw(@pose.feet, Spray { count: 60, speed: 130.0 }, [color_of(layer).paint, "#fff"])
     }
     :won => {
       center = game.course.initial.center()
-      colors = Pigment.all.map(pigment => Str(pigment.color))
-      @dust.throw(at(F64(center.x), F64(center.y)), Spray { count: 240, speed: 260.0 }, colors)
+      paints = Color.all.map(color => Str(color.paint))
+      @dust.throw(at(F64(center.x), F64(center.y)), Spray { count: 240, speed: 260.0 }, paints)
     }
     :jumped | :skidded => {}
   }
@@ -115,7 +115,7 @@ pub fn Scene.draw(self, brush: Brush, game: Game, studied: Layer?) {
   brush.draw_image(picture, 0, 0, width, height)
   draw_initial(brush, @folio, game.course.initial, game.gathered)
   if game.bookmark is some(place) { draw_ribbon(brush, place) }
-  draw_pieces(brush, game, @seconds)
+  draw_colors(brush, game, @seconds)
   if @actor != :player { draw_dots(brush, dots_along(game.route, game.hops)) }
   if @tracing is some(tracing) { tracing.draw(brush) }
   if studied is none { @dust.draw(brush) }

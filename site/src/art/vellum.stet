@@ -6,13 +6,13 @@ import ../parchment { Layer }
 import ../pen { Stroke }
 import ./easel { Brush, fill_disc, fill_glow, new_page_brush, trace_path }
 
-pub data Color { red: F64, green: F64, blue: F64 }
+pub data Rgb { red: F64, green: F64, blue: F64 }
 
-fn rgb(red: F64, green: F64, blue: F64) -> Color { Color { red, green, blue } }
+fn rgb(red: F64, green: F64, blue: F64) -> Rgb { Rgb { red, green, blue } }
 
-pub fn Color.css(self) -> Text { "rgb({@red} {@green} {@blue})" }
+pub fn Rgb.css(self) -> Text { "rgb({@red} {@green} {@blue})" }
 
-fn Color.toward(self, other: Color, share: F64) -> Color {
+fn Rgb.toward(self, other: Rgb, share: F64) -> Rgb {
   rgb(
     @red + (other.red - @red) * share,
     @green + (other.green - @green) * share,
@@ -20,13 +20,13 @@ fn Color.toward(self, other: Color, share: F64) -> Color {
   )
 }
 
-pub table skin_color(layer: Layer) -> Color {
+pub table skin_rgb(layer: Layer) -> Rgb {
   :newest => rgb(226.0, 202.0, 152.0)
   :middle => rgb(241.0, 223.0, 190.0)
   :oldest => rgb(241.0, 240.0, 230.0)
 }
 
-pub table ink_color(layer: Layer) -> Color {
+pub table ink_rgb(layer: Layer) -> Rgb {
   :newest => rgb(44.0, 28.0, 18.0)
   :middle => rgb(176.0, 42.0, 24.0)
   :oldest => rgb(30.0, 66.0, 146.0)
@@ -35,7 +35,7 @@ pub table ink_color(layer: Layer) -> Color {
 pub fn paint_layer(layer: Layer, strokes: [Stroke], seed: Int) -> Brush {
   brush = new_page_brush(uses_gpu: false)
   var rng = random.stream(seed, layer.depth)
-  brush.fill_style = skin_color(layer).css()
+  brush.fill_style = skin_rgb(layer).css()
   brush.fill_rect(0, 0, width, height)
   brush.global_alpha = if layer == :newest { 1.0 } else { 0.5 }
   paint_stains(brush, edit rng)
@@ -43,7 +43,7 @@ pub fn paint_layer(layer: Layer, strokes: [Stroke], seed: Int) -> Brush {
   paint_grain(brush, edit rng, is_scraped: layer != :newest)
   darken_edges(brush)
   for stroke in strokes {
-    brush.stroke_style = skin_color(layer).toward(ink_color(layer), 0.5 + stroke.flow / 2.0).css()
+    brush.stroke_style = skin_rgb(layer).toward(ink_rgb(layer), 0.5 + stroke.flow / 2.0).css()
     brush.line_width = stroke.width
 
     // A canvas leaves out a line of no length, so a dot needs a little.
@@ -59,8 +59,8 @@ fn anywhere(edit rng: Rng) -> (F64, F64) { (rng.float() * F64(width), rng.float(
 fn paint_stains(brush: Brush, edit rng: Rng) {
   for i in 0..90 {
     (x, y) = anywhere(edit rng)
-    color = if i % 2 == 0 { "150 104 44" } else { "255 248 224" }
-    fill_glow(brush, x, y, 8.0 + 70.0 * rng.float() * rng.float(), color, 0.05 + 0.1 * rng.float())
+    paint = if i % 2 == 0 { "150 104 44" } else { "255 248 224" }
+    fill_glow(brush, x, y, 8.0 + 70.0 * rng.float() * rng.float(), paint, 0.05 + 0.1 * rng.float())
   }
 }
 

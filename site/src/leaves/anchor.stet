@@ -33,7 +33,7 @@ pub fn leaf() -> Leaf {
     course: Course {
       home: spot(34, 304),
       initial: initial_at(272, top: 16),
-      pieces: [spot(500, 48), spot(492, 312), spot(210, 312)],
+      color_spots: [spot(500, 48), spot(492, 312), spot(210, 312)],
     },
     newest: lines([22.0, 56.0], 26.0, 262.0, edit rng)
       + lines([22.0, 56.0], 346.0, 514.0, edit rng)

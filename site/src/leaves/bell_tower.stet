@@ -44,7 +44,7 @@ pub fn leaf() -> Leaf {
     course: Course {
       home: spot(40, 274),
       initial: initial_at(24),
-      pieces: [spot(170, 282), spot(70, 113), spot(384, 130)],
+      color_spots: [spot(170, 282), spot(70, 113), spot(384, 130)],
     },
     newest: lines([22.0, 56.0], 98.0, 514.0, edit rng)
       + lines([89.0, 122.0], 26.0, 514.0, edit rng)

@@ -29,7 +29,7 @@ pub fn leaf() -> Leaf {
     course: Course {
       home: spot(264, 282),
       initial: initial_at(410, top: 14),
-      pieces: [spot(326, 26), spot(496, 314), spot(40, 47)],
+      color_spots: [spot(326, 26), spot(496, 314), spot(40, 47)],
     },
     newest: lines([22.0, 56.0], 26.0, 200.0, edit rng)
       + lines([22.0, 56.0], 482.0, 514.0, edit rng)

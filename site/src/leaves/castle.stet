@@ -45,7 +45,7 @@ pub fn leaf() -> Leaf {
     course: Course {
       home: spot(492, 306),
       initial: initial_at(420),
-      pieces: [spot(40, 232), spot(270, 240), spot(78, 60)],
+      color_spots: [spot(40, 232), spot(270, 240), spot(78, 60)],
     },
     newest: lines([22.0, 56.0], 26.0, 410.0, edit rng)
       + lines([140.0], 26.0, 514.0, edit rng)

@@ -30,7 +30,7 @@ pub fn leaf() -> Leaf {
     course: Course {
       home: spot(30, 292),
       initial: initial_at(452),
-      pieces: [spot(490, 160), spot(83, 104), spot(270, 230)],
+      color_spots: [spot(490, 160), spot(83, 104), spot(270, 230)],
     },
     newest,
     middle,

@@ -37,7 +37,7 @@ pub fn leaf() -> Leaf {
     course: Course {
       home: spot(290, 282),
       initial: initial_at(440),
-      pieces: [spot(34, 47), spot(486, 198), spot(110, 313)],
+      color_spots: [spot(34, 47), spot(486, 198), spot(110, 313)],
     },
     newest: lines([22.0, 56.0], 26.0, 430.0, edit rng)
       + lines([176.0], 26.0, 514.0, edit rng)

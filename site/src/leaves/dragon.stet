@@ -42,7 +42,7 @@ pub fn leaf() -> Leaf {
     course: Course {
       home: spot(496, 270),
       initial: initial_at(452),
-      pieces: [spot(36, 174), spot(140, 310), spot(54, 100)],
+      color_spots: [spot(36, 174), spot(140, 310), spot(54, 100)],
     },
     newest: lines([22.0, 56.0], 26.0, 442.0, edit rng)
       + lines([150.0, 182.0, 212.0], 26.0, 250.0, edit rng)

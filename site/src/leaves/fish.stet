@@ -33,7 +33,7 @@ pub fn leaf() -> Leaf {
     course: Course {
       home: spot(116, 302),
       initial: initial_at(20),
-      pieces: [spot(500, 140), spot(494, 310), spot(420, 46)],
+      color_spots: [spot(500, 140), spot(494, 310), spot(420, 46)],
     },
     newest: lines([22.0, 56.0], 94.0, 514.0, edit rng)
       + lines([148.0, 180.0], 26.0, 514.0, edit rng)

@@ -38,7 +38,7 @@ pub fn leaf() -> Leaf {
     course: Course {
       home: spot(30, 278),
       initial: initial_at(450, top: 20),
-      pieces: [spot(250, 313), spot(44, 30), spot(500, 304)],
+      color_spots: [spot(250, 313), spot(44, 30), spot(500, 304)],
     },
     newest: lines([22.0, 56.0], 26.0, 440.0, edit rng)
       + lines([160.0, 190.0, 220.0], 26.0, 514.0, edit rng)

@@ -38,7 +38,7 @@ pub fn leaf() -> Leaf {
     course: Course {
       home: spot(262, 278),
       initial: initial_at(452),
-      pieces: [spot(40, 314), spot(486, 208), spot(60, 36)],
+      color_spots: [spot(40, 314), spot(486, 208), spot(60, 36)],
     },
     newest: lines([22.0, 56.0], 26.0, 442.0, edit rng)
       + lines([148.0, 180.0, 212.0], 26.0, 250.0, edit rng)

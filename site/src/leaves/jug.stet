@@ -40,7 +40,7 @@ pub fn leaf() -> Leaf {
     course: Course {
       home: spot(488, 304),
       initial: initial_at(232),
-      pieces: [spot(36, 46), spot(60, 312), spot(440, 312)],
+      color_spots: [spot(36, 46), spot(60, 312), spot(440, 312)],
     },
     newest: lines([22.0, 56.0], 26.0, 222.0, edit rng)
       + lines([22.0, 56.0], 306.0, 514.0, edit rng)

@@ -38,7 +38,7 @@ pub fn leaf() -> Leaf {
     course: Course {
       home: spot(30, 280),
       initial: initial_at(96, top: 24),
-      pieces: [spot(500, 313), spot(300, 36), spot(200, 312)],
+      color_spots: [spot(500, 313), spot(300, 36), spot(200, 312)],
     },
     newest: lines([22.0, 56.0], 172.0, 514.0, edit rng)
       + lines([89.0], 172.0, 514.0, edit rng)

@@ -23,7 +23,7 @@ pub fn leaf() -> Leaf {
     course: Course {
       home: spot(490, 292),
       initial: initial_at(24),
-      pieces: [spot(496, 14), spot(58, 252), spot(270, 232)],
+      color_spots: [spot(496, 14), spot(58, 252), spot(270, 232)],
     },
     newest,
     middle,

@@ -33,7 +33,7 @@ pub fn leaf() -> Leaf {
     course: Course {
       home: spot(300, 306),
       initial: initial_at(440, top: 18),
-      pieces: [spot(34, 44), spot(504, 312), spot(36, 312)],
+      color_spots: [spot(34, 44), spot(504, 312), spot(36, 312)],
     },
     newest: lines([22.0, 56.0], 26.0, 430.0, edit rng)
       + lines([150.0], 26.0, 514.0, edit rng)

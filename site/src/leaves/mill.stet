@@ -37,7 +37,7 @@ pub fn leaf() -> Leaf {
     course: Course {
       home: spot(490, 278),
       initial: initial_at(396),
-      pieces: [spot(36, 196), spot(500, 47), spot(60, 34)],
+      color_spots: [spot(36, 196), spot(500, 47), spot(60, 34)],
     },
     newest: lines([22.0, 56.0], 26.0, 386.0, edit rng)
       + lines([22.0, 56.0], 470.0, 514.0, edit rng)

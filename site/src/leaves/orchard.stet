@@ -38,7 +38,7 @@ pub fn leaf() -> Leaf {
     course: Course {
       home: spot(264, 197),
       initial: initial_at(238),
-      pieces: [spot(44, 48), spot(318, 296), spot(452, 82)],
+      color_spots: [spot(44, 48), spot(318, 296), spot(452, 82)],
     },
     newest,
     middle,

@@ -37,7 +37,7 @@ pub fn leaf() -> Leaf {
     course: Course {
       home: spot(36, 284),
       initial: initial_at(30, top: 16),
-      pieces: [spot(490, 47), spot(250, 47), spot(350, 318)],
+      color_spots: [spot(490, 47), spot(250, 47), spot(350, 318)],
     },
     newest: lines([22.0, 56.0], 104.0, 514.0, edit rng)
       + lines([182.0], 26.0, 300.0, edit rng)

@@ -30,7 +30,7 @@ pub fn leaf() -> Leaf {
     course: Course {
       home: spot(494, 304),
       initial: initial_at(196),
-      pieces: [spot(34, 46), spot(476, 47), spot(36, 312)],
+      color_spots: [spot(34, 46), spot(476, 47), spot(36, 312)],
     },
     newest: lines([22.0, 56.0], 26.0, 186.0, edit rng)
       + lines([22.0, 56.0], 270.0, 514.0, edit rng)

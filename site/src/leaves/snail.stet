@@ -25,7 +25,7 @@ pub fn leaf() -> Leaf {
     course: Course {
       home: spot(36, 304),
       initial: initial_at(28),
-      pieces: [spot(494, 47), spot(496, 312), spot(196, 47)],
+      color_spots: [spot(494, 47), spot(496, 312), spot(196, 47)],
     },
     newest: lines([22.0, 56.0], 102.0, 290.0, edit rng)
       + lines([22.0, 56.0], 420.0, 514.0, edit rng)

@@ -30,7 +30,7 @@ pub fn leaf() -> Leaf {
     course: Course {
       home: spot(494, 305),
       initial: initial_at(24),
-      pieces: [spot(500, 47), spot(40, 313), spot(270, 333)],
+      color_spots: [spot(500, 47), spot(40, 313), spot(270, 333)],
     },
     newest: lines([22.0, 56.0], 98.0, 170.0, edit rng)
       + lines([22.0, 56.0], 380.0, 514.0, edit rng)

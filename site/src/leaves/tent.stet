@@ -36,7 +36,7 @@ pub fn leaf() -> Leaf {
     course: Course {
       home: spot(496, 274),
       initial: initial_at(100, top: 14),
-      pieces: [spot(500, 47), spot(212, 311), spot(44, 46)],
+      color_spots: [spot(500, 47), spot(212, 311), spot(44, 46)],
     },
     newest: lines([22.0, 56.0], 26.0, 90.0, edit rng)
       + lines([22.0, 56.0], 174.0, 250.0, edit rng)

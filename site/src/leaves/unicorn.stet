@@ -32,7 +32,7 @@ pub fn leaf() -> Leaf {
     course: Course {
       home: spot(200, 280),
       initial: initial_at(448, top: 20),
-      pieces: [spot(40, 47), spot(492, 313), spot(40, 313)],
+      color_spots: [spot(40, 47), spot(492, 313), spot(40, 313)],
     },
     newest: lines([22.0, 56.0], 26.0, 150.0, edit rng)
       + lines([22.0, 56.0], 330.0, 438.0, edit rng)

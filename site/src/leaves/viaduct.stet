@@ -29,7 +29,7 @@ pub fn leaf() -> Leaf {
     course: Course {
       home: spot(264, 304),
       initial: initial_at(450),
-      pieces: [spot(502, 312), spot(230, 47), spot(36, 313)],
+      color_spots: [spot(502, 312), spot(230, 47), spot(36, 313)],
     },
     newest: lines([22.0, 56.0], 26.0, 440.0, edit rng)
       + lines([140.0, 166.0], 26.0, 514.0, edit rng)

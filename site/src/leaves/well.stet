@@ -36,7 +36,7 @@ pub fn leaf() -> Leaf {
     course: Course {
       home: spot(36, 282),
       initial: initial_at(452),
-      pieces: [spot(36, 47), spot(492, 314), spot(250, 314)],
+      color_spots: [spot(36, 47), spot(492, 314), spot(250, 314)],
     },
     newest: lines([22.0, 56.0], 26.0, 170.0, edit rng)
       + lines([22.0, 56.0], 370.0, 444.0, edit rng)

@@ -29,7 +29,7 @@ pub fn leaf() -> Leaf {
     course: Course {
       home: spot(36, 224),
       initial: initial_at(24),
-      pieces: [spot(480, 266), spot(260, 208), spot(330, 96)],
+      color_spots: [spot(480, 266), spot(260, 208), spot(330, 96)],
     },
     newest,
     middle,

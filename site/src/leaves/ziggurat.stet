@@ -36,7 +36,7 @@ pub fn leaf() -> Leaf {
     course: Course {
       home: spot(432, 283),
       initial: initial_at(452),
-      pieces: [spot(270, 26), spot(150, 334), spot(36, 47)],
+      color_spots: [spot(270, 26), spot(150, 334), spot(36, 47)],
     },
     newest: lines([22.0, 56.0], 26.0, 150.0, edit rng)
       + lines([22.0, 56.0], 390.0, 444.0, edit rng)
