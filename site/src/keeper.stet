@@ -57,7 +57,7 @@ pub action note_turn(folio: Folio) {
   overlap if running
 
   @has_turned = true
-  await shelf.store_open_folio(folio, Clock.now())
+  await shelf.store_last_open(folio, Clock.now())
 }
 
 action store_changes() {
@@ -95,7 +95,7 @@ fn store(folio: Folio) {
   }
 
   // Another tab may have turned to some other leaf since this one did.
-  if folio == session.folio { await shelf.store_open_folio(folio, at) }
+  if folio == session.folio { await shelf.store_last_open(folio, at) }
 }
 
 // Storage may never answer, which is as bad as a refusal.

@@ -12,7 +12,7 @@ import ./samples { block, page_of }
 import ./solutions { play_steps, solution }
 
 // Under a gable, a hare that's steered either way climbs back to the top. So it may let go.
-fn draw_hop(hare: Hare, edit rng: Rng, skids: Bool = false) -> List<Input> {
+fn random_move(hare: Hare, edit rng: Rng, skids: Bool = false) -> List<Input> {
   if hare.stance == :climbing and not skids and rng.chance(0.25) {
     return List.filled(40, Input {})
   }
@@ -28,25 +28,25 @@ fn draw_hop(hare: Hare, edit rng: Rng, skids: Bool = false) -> List<Input> {
   })
 }
 
-fn hop(edit hare: Hare, page: Parchment, edit rng: Rng) {
-  for input in draw_hop(hare, edit rng) { hare.advance(page, input) }
+fn make_move(edit hare: Hare, page: Parchment, edit rng: Rng) {
+  for input in random_move(hare, edit rng) { hare.advance(page, input) }
 }
 
 fn worn_through(folio: Folio) -> Parchment {
   Parchment(folio.leaf().writing(), List.filled(spot_count, Layer.oldest))
 }
 
-test "a hare that hops about at random gets out of every diagram, down to the floor" {
+test "a hare that wanders at random gets out of every diagram, down to the floor" {
   set_time_limit(120s)
   page = worn_through(each(Folio.all))
   var rng = random.new(1)
   for y in 0..330 by 15 {
     for x in 0..530 by 15 {
       if not is_free(page, Spot { x, y }) { continue }
-      var hare = Hare(Spot { x, y }), hops = 0
-      while hare.place.y < 330 and hops < 2000 {
-        hop(edit hare, page, edit rng)
-        hops += 1
+      var hare = Hare(Spot { x, y }), moves = 0
+      while hare.place.y < 330 and moves < 2000 {
+        make_move(edit hare, page, edit rng)
+        moves += 1
       }
 
       expect hare.place.y >= 330
@@ -55,16 +55,16 @@ test "a hare that hops about at random gets out of every diagram, down to the fl
 }
 
 // A stretch of the floor can lie inside a diagram, but its ends don't.
-test "a hare that hops about at random gets from anywhere on the floor to one of its ends" {
+test "a hare that wanders at random gets from anywhere on the floor to one of its ends" {
   set_time_limit(120s)
   page = worn_through(each(Folio.all))
   var rng = random.new(1)
   for x in 0..530 by 5 {
     if not is_free(page, Spot { x, y: 332 }) { continue }
-    var hare = Hare(Spot { x, y: 332 }), hops = 0
-    while 40 < hare.place.x < 490 and hops < 2000 {
-      hop(edit hare, page, edit rng)
-      hops += 1
+    var hare = Hare(Spot { x, y: 332 }), moves = 0
+    while 40 < hare.place.x < 490 and moves < 2000 {
+      make_move(edit hare, page, edit rng)
+      moves += 1
     }
 
     expect not (40 < hare.place.x < 490)
@@ -86,12 +86,12 @@ fn resting_places(page: Parchment) -> List<Spot> {
   places
 }
 
-// Hops without a skid, until the hare is out or stands where one has already got out from. If it
+// Wanders without a skid, until the hare is out or stands where one has already got out from. If it
 // gets there, it has got out from all the places where it stood on the way.
-fn hops_out(page: Parchment, start: Spot, edit escaped: Set<Spot>, edit rng: Rng) -> Bool {
+fn wanders_out(page: Parchment, start: Spot, edit escaped: Set<Spot>, edit rng: Rng) -> Bool {
   var hare = Hare(start), stood = List<Spot>()
   for _ in 0..60 {
-    for input in draw_hop(hare, edit rng) {
+    for input in random_move(hare, edit rng) {
       if is_out(hare) or (hare.stance == :standing and escaped.has(hare.place)) {
         escaped.extend(stood)
         return true
@@ -108,7 +108,7 @@ fn hops_out(page: Parchment, start: Spot, edit escaped: Set<Spot>, edit rng: Rng
 // A skid changes the page, so after one, no other hare's way out can be relied on.
 fn skids_out(take game: Game, edit rng: Rng) -> Bool {
   for _ in 0..3000 {
-    for input in draw_hop(game.hare, edit rng, skids: rng.chance(0.1)) {
+    for input in random_move(game.hare, edit rng, skids: rng.chance(0.1)) {
       if is_out(game.hare) { return true }
       game.tick(input)
     }
@@ -122,7 +122,7 @@ fn first_pit(game: Game, edit rng: Rng) -> Spot? {
   var escaped = Set<Spot>()
   for place in resting_places(game.page) {
     if escaped.has(place) or not is_free(game.page, place) { continue }
-    if hops_out(game.page, place, edit escaped, edit rng) { continue }
+    if wanders_out(game.page, place, edit escaped, edit rng) { continue }
     dropped = dropped_at(game, place)
     if dropped.hare.place != place { continue }
     if not skids_out(dropped, edit rng) { return place }
@@ -144,7 +144,7 @@ fn worn_by_play(folio: Folio, visits: Int, edit rng: Rng) -> Game {
   for _ in 0..visits {
     game = dropped_at(game, Spot { x: rng.below(width), y: rng.below(height) })
     for _ in 0..4 {
-      for input in draw_hop(game.hare, edit rng, skids: true) { game.tick(input) }
+      for input in random_move(game.hare, edit rng, skids: true) { game.tick(input) }
     }
   }
 

@@ -36,8 +36,11 @@ pub live is_guided = @open.guide is not none
 // Undo ends the guide, even with no step to take back.
 pub live can_undo = @open.history.can_undo() or @is_guided
 
-// So do the bookmark's buttons, which otherwise do nothing once the leaf is won.
-pub live can_bookmark = not @open.game.is_won or @is_guided
+// On the player's won page the bookmark's keys do nothing at all, not even end a look at a layer.
+live shows_own_win = @open.game.is_won and not @is_guided
+
+// The bookmark's buttons end the guide too.
+pub live can_bookmark = not @shows_own_win
 pub live can_hop_back = @open.game.can_hop_back() or @is_guided
 
 // Why a press has just done nothing, which the caption explains for a while.
@@ -76,7 +79,7 @@ fn take_up(read: [Folio]) {
   if read.is_empty() { return }
   if keeper.has_chosen_leaf {
     keeper.note_turn(@folio)
-  } else if shelf.open_folio() is some(last) and last != @folio {
+  } else if shelf.last_open() is some(last) and last != @folio {
     open_at(last, none)
   }
 
@@ -194,7 +197,7 @@ pub fn start_afresh() {
 }
 
 pub fn lay_bookmark() {
-  if not @can_bookmark { return }
+  if @shows_own_win { return }
   @studied = none
   was_guided = @is_guided
   if @open.lay_bookmark() {
@@ -205,8 +208,9 @@ pub fn lay_bookmark() {
   }
 }
 
+// With no bookmark its button is disabled, but H still ends a look at a layer.
 pub fn hop_back() {
-  if not @can_bookmark { return }
+  if @shows_own_win { return }
   @studied = none
   if @open.hop_back() { keeper.note_command(@folio) }
 }

@@ -7,7 +7,9 @@ import ./label
 import ./packing { pack, unpack }
 
 const key_prefix = "run/"
-const open_leaf = "open-leaf"
+
+// This file names the leaf that was last open. Each of the others is named for its leaf.
+const last_open_file = "open-leaf"
 
 pub const retry_pause = 500ms
 
@@ -53,7 +55,9 @@ pub fn read_unread() -> List<Folio> {
 
 pub fn run_on(folio: Folio) -> Snapshot? { unpack(folio, try @contents.get(folio.name)) }
 
-pub fn open_folio() -> Folio? { Folio.from_name(try (try @contents.get(open_leaf)).utf8()) }
+pub fn last_open() -> Folio? {
+  Folio.from_name(try (try @contents.get(last_open_file)).utf8())
+}
 
 // Returns false if leaving now would lose something. A leaf that's won has no run to come back to.
 pub fn store_run(folio: Folio, game: Game, played_at: Moment) -> Bool {
@@ -65,7 +69,7 @@ pub fn store_run(folio: Folio, game: Game, played_at: Moment) -> Bool {
   not is_worth_keeping and (await write(folio.name, none) or not @contents.has(folio.name))
 }
 
-pub fn store_open_folio(folio: Folio, at: Moment) { _ = await store(open_leaf, folio.name, at) }
+pub fn store_last_open(folio: Folio, at: Moment) { _ = await store(last_open_file, folio.name, at) }
 
 // A tab may get to this late, as when it was hidden in the middle of a leap. So each file is named
 // for the moment that the player changed it, and a later change stays. If that moment is still to
