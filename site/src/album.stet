@@ -3,7 +3,7 @@ import storage
 import widgets/toasts
 import ./book { Folio }
 import ./label { Label, key_prefix }
-import ./shelf { retry_pause }
+import ./retry { keep_trying }
 
 pub data Picture { label: Label, file: File }
 
@@ -31,14 +31,11 @@ task load_at_start { load() }
 action load() {
   restart if running
 
-  loop {
-    if await Storage.files(key_prefix) is some(files) {
-      @stored = files.filter_map(((key, file)) => Picture { label: try Label.from_key(key), file })
-      return
-    }
-
-    await sleep(retry_pause)
-  }
+  await keep_trying(() => {
+    files = await Storage.files(key_prefix) else return false
+    @stored = files.filter_map(((key, file)) => Picture { label: try Label.from_key(key), file })
+    true
+  })
 }
 
 pub fn keep(picture: Picture) {

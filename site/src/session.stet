@@ -12,6 +12,7 @@ import ./history { History }
 import ./keeper
 import ./open_leaf { OpenLeaf }
 import ./parchment { Layer }
+import ./retry { keep_trying }
 import ./shelf
 import ./solutions { solution }
 
@@ -46,32 +47,30 @@ pub live can_hop_back = @open.game.can_hop_back() or @is_guided
 // Why a press has just done nothing, which the caption explains for a while.
 pub var refusal: Refusal? = none
 
-// The page waits for the stored runs, so that no key is pressed on the wrong one.
-pub var is_ready = false
+// The page waits for the stored runs, so that no key is pressed on the wrong one. It stops waiting
+// once it has tried to read them, or after three seconds, so some may be unread even then.
+pub var has_begun = false
 
-task resume {
-  loop {
+task read_stored_runs {
+  await keep_trying(() => {
     take_up(await shelf.read_unread())
-    if shelf.unread.is_empty() { break }
-    begin_without_runs()
-    await sleep(shelf.retry_pause)
-  }
-
-  @is_ready = true
+    begin()
+    shelf.unread.is_empty()
+  })
 }
 
 // A browser whose storage never answers can still play.
 task stop_waiting {
   await sleep(3s)
-  begin_without_runs()
+  begin()
 }
 
-fn begin_without_runs() {
-  if not @is_ready {
+fn begin() {
+  if not @has_begun and not shelf.unread.is_empty() {
     toasts.show("Your stored runs can't be read yet.", kind: :warning)
   }
 
-  @is_ready = true
+  @has_begun = true
 }
 
 // These leaves' stored runs have just been read, and play may have begun without them.

@@ -5,13 +5,12 @@ import ./book { Folio }
 import ./game { Game, Snapshot }
 import ./label
 import ./packing { pack, unpack }
+import ./retry { keep_trying }
 
 const key_prefix = "run/"
 
 // This file names the leaf that was last open. Each of the others is named for its leaf.
 const last_open_file = "open-leaf"
-
-pub const retry_pause = 500ms
 
 // What each file held when this tab last read or wrote it.
 var contents = Map<Text, List<u8>>()
@@ -25,7 +24,7 @@ pub live other_tabs = storage.watch(key_prefix, on.outside_change: load_again())
 action load_again() {
   restart if running
 
-  while (await load()).size < Folio.all.size { await sleep(retry_pause) }
+  await keep_trying(() => (await load()).size == Folio.all.size)
 }
 
 // Returns the leaves whose runs it has read, or found missing. A file that can't be read isn't
