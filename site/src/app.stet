@@ -13,6 +13,7 @@ import ./keeper
 import ./keyboard { intent_of }
 import ./pad { Pad }
 import ./panel { Panel }
+import ./runs
 import ./session
 import ./shelf
 import ./sound
@@ -26,27 +27,23 @@ claim never uses Storage.set_file except [album.keep, album.discard, shelf.write
 
 var listener = shortcuts.Listener()
 
-live caption = if session.open.guide is some(guide) {
+live caption = if runs.open.guide is some(guide) {
   guide_advice(guide)
 } else if session.studied is some(layer) {
   "This is the {layer.name} layer by itself. Move to go back to the hare."
 } else if session.refusal is some(refusal) {
   refusal.advice
 } else {
-  advice(session.open.game)
+  advice(runs.open.game)
 }
 
-live has_warning = needs_warning(session.open.game) and @caption == advice(session.open.game)
+live has_warning = needs_warning(runs.open.game) and @caption == advice(runs.open.game)
 
 // Advice with a warning is fitted into the room that its hint would take alone. The guide's advice
 // and its count are fitted into the room of the player's own.
-live room_for: Text? = if @has_warning or session.is_guided {
-  hint(session.open.game)
-} else {
-  none
-}
+live room_for: Text? = if @has_warning or runs.is_guided { hint(runs.open.game) } else { none }
 
-live room_for_tally: Text? = if session.is_guided { tally(session.open.game) } else { none }
+live room_for_tally: Text? = if runs.is_guided { tally(runs.open.game) } else { none }
 
 fn tally(game: Game) -> Text { game.page.skids.with_noun("skid", "skids") }
 
@@ -82,11 +79,11 @@ view Page() {
     </header>
     <div class="lectern">
       <Stage/>
-      if session.is_guided { <div class="page-foot"><GuideBar/></div> }
+      if runs.is_guided { <div class="page-foot"><GuideBar/></div> }
       <div class="caption">
         <p class="advice" role="status" data-room-for={@room_for}><span>{@caption}</span></p>
         <p class="tally" data-room-for={@room_for_tally}>
-          <span>{tally(session.open.shown())}</span>
+          <span>{tally(runs.open.shown())}</span>
         </p>
       </div>
       <Pad/>

@@ -4,6 +4,7 @@ import widgets/list_keys
 import ./album
 import ./book { Folio }
 import ./commands { focus_stage, turn_to }
+import ./runs
 import ./session
 
 action close(chosen: Folio? = none) {
@@ -26,14 +27,14 @@ pub view Contents() {
 
 view Entry(folio: Folio) {
   live fewest = album.fewest_skids(folio)
-  live is_under_way = session.is_under_way(folio)
+  live is_under_way = runs.is_under_way(folio)
 
   <button
     id="leaf-{folio.name}"
     class="plain"
     class.won={@fewest is not none}
-    aria-current={folio == session.folio}
-    autofocus={folio == session.folio}
+    aria-current={folio == runs.folio}
+    autofocus={folio == runs.folio}
     on.click={close(chosen: folio)}
     on.keydown={move_focus(folio, event)}
   >

@@ -11,7 +11,7 @@ import ./frame { Frame }
 import ./game { Game }
 import ./keeper
 import ./label { Label }
-import ./session
+import ./runs
 
 // This is long enough to watch the route being traced, and to let go of the keys.
 const applause = 2500ms
@@ -34,7 +34,7 @@ pub action celebrate(portrait: Brush, folio: Folio, game: Game) {
   await sleep(applause)
 
   // A player who has moved on isn't interrupted, unless the picture won't outlast the tab.
-  has_moved_on = session.folio != folio or not session.open.game.is_won or session.is_guided
+  has_moved_on = runs.folio != folio or not runs.open.game.is_won or runs.is_guided
   if not has_moved_on or not album.is_stored(label) { @shown = picture }
 }
 

@@ -1,7 +1,7 @@
 // What lies at the foot of the page while the guide plays: the keys that it holds, and the way
 // back.
 import ./commands { entry_for, run }
-import ./session
+import ./runs
 import ./solutions { Key }
 
 table cap_of(key: Key) -> Str {
@@ -12,7 +12,7 @@ table cap_of(key: Key) -> Str {
 }
 
 pub view GuideBar() {
-  live held: List<Key> = session.open.guide?.keys() else []
+  live held: List<Key> = runs.open.guide?.keys() else []
   live names = if @held.is_empty() { "no key" } else { @held.map(key => key.name).join(" and ") }
 
   // Here Space presses the button, and doesn't make the hare jump.

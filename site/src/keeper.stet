@@ -1,6 +1,6 @@
 // Decides when a run is stored: soon after it changes, and only on a leaf that's been played here.
 import ./book { Folio }
-import ./session
+import ./runs
 import ./shelf
 
 // Up to two seconds may be lost, and a slow disk needs some of those.
@@ -74,7 +74,7 @@ action store_changes() {
 fn store(folio: Folio) {
   // This run may yet give way to the stored one. If it doesn't, it's noted as a change again.
   if shelf.unread.has(folio) {
-    if session.game_on(folio).has_progress() {
+    if runs.game_on(folio).has_progress() {
       @unstored.add(folio)
     } else {
       @unstored.swap_remove(folio)
@@ -85,7 +85,7 @@ fn store(folio: Folio) {
 
   at = @played_at[folio]
   give_up_waiting(folio)
-  is_stored = await shelf.store_run(folio, session.game_on(folio), at)
+  is_stored = await shelf.store_run(folio, runs.game_on(folio), at)
   give_up_waiting.stop()
   if is_stored {
     @unstored.swap_remove(folio)
@@ -95,7 +95,7 @@ fn store(folio: Folio) {
   }
 
   // Another tab may have turned to some other leaf since this one did.
-  if folio == session.folio { await shelf.store_last_open(folio, at) }
+  if folio == runs.folio { await shelf.store_last_open(folio, at) }
 }
 
 // Storage may never answer, which is as bad as a refusal.

@@ -7,6 +7,7 @@ import ./contents { Contents }
 import ./gallery { Gallery }
 import ./game { is_uncovered }
 import ./parchment { Layer }
+import ./runs
 import ./session
 import ./sound
 
@@ -44,10 +45,10 @@ pub view Panel() {
 
 view Leaves(on.open_album) {
   <section aria-labelledby="leaf-title">
-    <h2 id="leaf-title">{session.folio.title}</h2>
+    <h2 id="leaf-title">{runs.folio.title}</h2>
     <div class="leaves">
       <button aria-label="Contents" on.click={session.show_contents()}>
-        <span class="letter" class.won={album.has_won(session.folio)}>{session.folio.letter}</span>
+        <span class="letter" class.won={album.has_won(runs.folio)}>{runs.folio.letter}</span>
         "Contents"
       </button>
       <button on.click={on.open_album()}>"Album ({album.pictures.size})"</button>
@@ -56,8 +57,8 @@ view Leaves(on.open_album) {
 }
 
 view LayerButton(layer: Layer) {
-  live is_gathered = session.open.shown().gathered.has(layer)
-  live is_loose = is_uncovered(session.open.shown().page, session.leaf.course, layer)
+  live is_gathered = runs.open.shown().gathered.has(layer)
+  live is_loose = is_uncovered(runs.open.shown().page, runs.leaf.course, layer)
   live state = if @is_gathered { "gathered" } else if @is_loose { "in sight" } else { "buried" }
 
   <button

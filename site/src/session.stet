@@ -1,48 +1,36 @@
-// The leaf that's open, and the run that's under way on it.
+// Play on the open leaf: the keys that are held, the clock, and what each command does.
 import widgets/toasts
 import ./advice { Refusal }
 import ./book { Folio }
-import ./closed_leaves { ClosedLeaves, Run }
 import ./controls { Control, Controls }
 import ./game { Game }
-import ./guide { Guide }
 import ./happening { Happening }
 import ./hare { Input, ticks_a_second }
-import ./history { History }
 import ./keeper
-import ./open_leaf { OpenLeaf }
 import ./parchment { Layer }
 import ./retry { keep_trying }
+import ./runs
 import ./shelf
-import ./solutions { solution }
 
 const tick_ms = 1000.0 / F64(ticks_a_second)
-
-pub var folio = Folio.wheel
-pub var leaf = Folio.wheel.leaf()
-pub var open = OpenLeaf(@leaf.new_game(), History())
 
 // While the player studies one layer by itself, or reads the contents, the run waits.
 pub var studied: Layer? = none
 pub var shows_contents = false
 pub live is_paused = @studied is not none or @shows_contents
 
-// The runs on the other leaves, so that turning to one and back doesn't lose them.
-var set_aside = ClosedLeaves()
 var controls = Controls()
 var unspent_ms = 0.0
 
-pub live is_guided = @open.guide is not none
-
 // Undo ends the guide, even with no step to take back.
-pub live can_undo = @open.history.can_undo() or @is_guided
+pub live can_undo = runs.open.history.can_undo() or runs.is_guided
 
 // On the player's won page the bookmark's keys do nothing at all, not even end a look at a layer.
-live shows_own_win = @open.game.is_won and not @is_guided
+live shows_own_win = runs.open.game.is_won and not runs.is_guided
 
 // The bookmark's buttons end the guide too.
 pub live can_bookmark = not @shows_own_win
-pub live can_hop_back = @open.game.can_hop_back() or @is_guided
+pub live can_hop_back = runs.open.game.can_hop_back() or runs.is_guided
 
 // Why a press has just done nothing, which the caption explains for a while.
 pub var refusal: Refusal? = none
@@ -77,14 +65,14 @@ fn begin() {
 fn take_up(read: [Folio]) {
   if read.is_empty() { return }
   if keeper.has_chosen_leaf {
-    keeper.note_turn(@folio)
-  } else if shelf.last_open() is some(last) and last != @folio {
-    open_at(last, none)
+    keeper.note_turn(runs.folio)
+  } else if shelf.last_open() is some(last) and last != runs.folio {
+    runs.open_instead(last)
   }
 
-  for chosen in read.filter(other => has_been_open(other)) {
+  for chosen in read.filter(other => runs.has_been_open(other)) {
     if prevailing_run(chosen) is some(stored) {
-      replace_run(chosen, stored)
+      runs.replace_run(chosen, stored)
       keeper.note_resumed(chosen)
     } else {
       keeper.note_change(chosen)
@@ -94,37 +82,9 @@ fn take_up(read: [Folio]) {
 
 // A leaf's stored run, unless this tab has won the leaf or has more skids on it.
 fn prevailing_run(chosen: Folio) -> Game? {
-  game = game_on(chosen)
+  game = runs.game_on(chosen)
   stored = try game.resumed(try shelf.run_on(chosen))
   if keeper.won.has(chosen) or game.page.skids > stored.page.skids { none } else { stored }
-}
-
-// Undo's steps go with the run that they belonged to. A guide plays on.
-fn replace_run(chosen: Folio, take game: Game) {
-  if chosen != @folio {
-    @set_aside.replace(chosen, game)
-    return
-  }
-
-  watched = copy @open.guide
-  @open = OpenLeaf(game, History())
-  if watched is some(guide) { @open.begin_guide(guide) }
-}
-
-fn has_been_open(chosen: Folio) -> Bool {
-  chosen == @folio or @set_aside.game_on(chosen) is not none
-}
-
-pub fn game_on(chosen: Folio) -> Game {
-  if chosen == @folio { return @open.game }
-  @set_aside.game_on(chosen) else panic("the leaf has been open")
-}
-
-// Whether a leaf has an unfinished run with a skid or a color. It's too slow to open each to see.
-pub fn is_under_way(chosen: Folio) -> Bool {
-  if not has_been_open(chosen) { return shelf.run_on(chosen)?.has_progress() else false }
-  game = game_on(chosen)
-  game.has_progress() and not game.is_won
 }
 
 pub fn press(holder: Str, control: Control) {
@@ -160,14 +120,14 @@ pub fn pass_time(ms: F64) -> List<Happening> {
 }
 
 fn tick() -> List<Happening> {
-  if @is_guided { return @open.tick(Input {}) }
-  (input, footing) = (@controls.next_input(), copy @open.game.last_footing)
-  happenings = @open.tick(input)
-  if happenings.has(:won) { keeper.note_win(@folio) }
-  if not @open.game.is_won {
-    if input != Input {} { keeper.note_play(@folio) }
-    if @open.game.last_footing != footing or @open.game.hare.stance == :skidding {
-      keeper.note_change(@folio)
+  if runs.is_guided { return runs.tick(Input {}) }
+  (input, footing) = (@controls.next_input(), copy runs.open.game.last_footing)
+  happenings = runs.tick(input)
+  if happenings.has(:won) { keeper.note_win(runs.folio) }
+  if not runs.open.game.is_won {
+    if input != Input {} { keeper.note_play(runs.folio) }
+    if runs.open.game.last_footing != footing or runs.open.game.hare.stance == :skidding {
+      keeper.note_change(runs.folio)
     }
   }
 
@@ -187,20 +147,20 @@ action explain(refusal: Refusal) {
 
 pub fn take_back() {
   @studied = none
-  if @open.take_back() { keeper.note_command(@folio) }
+  if runs.take_back() { keeper.note_command(runs.folio) }
 }
 
 pub fn start_afresh() {
   @studied = none
-  if @open.start_afresh(@leaf.new_game()) { keeper.note_command(@folio) }
+  if runs.start_afresh() { keeper.note_command(runs.folio) }
 }
 
 pub fn lay_bookmark() {
   if @shows_own_win { return }
   @studied = none
-  was_guided = @is_guided
-  if @open.lay_bookmark() {
-    keeper.note_command(@folio)
+  was_guided = runs.is_guided
+  if runs.lay_bookmark() {
+    keeper.note_command(runs.folio)
     if @refusal == :needs_ink { @refusal = none }
   } else if not was_guided {
     explain(:needs_ink)
@@ -211,32 +171,18 @@ pub fn lay_bookmark() {
 pub fn hop_back() {
   if @shows_own_win { return }
   @studied = none
-  if @open.hop_back() { keeper.note_command(@folio) }
+  if runs.hop_back() { keeper.note_command(runs.folio) }
 }
 
 pub fn turn_to(chosen: Folio) {
   return_to_hare()
-  if chosen == @folio { return }
-  closing = Run { game: @open.game, history: @open.history }
-  open_at(chosen, @set_aside.turn(@folio, closing, chosen))
+  if chosen == runs.folio { return }
+  runs.turn_to(chosen)
   keeper.note_turn(chosen)
 }
 
-fn open_at(chosen: Folio, take kept: Run?) {
-  @folio = chosen
-  @leaf = chosen.leaf()
-  run = kept else Run { game: stored_or(@leaf.new_game()), history: History() }
-  @open = OpenLeaf(take run.game, take run.history)
-}
-
-// A leaf opens fresh if it has no stored run, or one that's damaged.
-fn stored_or(fresh: Game) -> Game {
-  snapshot = shelf.run_on(@folio) else return fresh
-  fresh.resumed(snapshot) else fresh
-}
-
 pub fn toggle_study(layer: Layer) {
-  _ = @open.end_guide()
+  runs.end_guide()
   @studied = if @studied == layer { none } else { layer }
 }
 
@@ -246,14 +192,10 @@ pub fn hide_contents() { @shows_contents = false }
 
 pub fn press_guide() {
   @studied = none
-  if @is_guided {
-    @open.urge_guide()
-  } else {
-    @open.begin_guide(Guide(@leaf.new_game(), solution(@folio)))
-  }
+  if runs.is_guided { runs.urge_guide() } else { runs.begin_guide() }
 }
 
 pub fn return_to_hare() {
   @studied = none
-  _ = @open.end_guide()
+  runs.end_guide()
 }

@@ -5,6 +5,7 @@ import ./art/pose { ease }
 import ./art/scene { Actor, Scene }
 import ./camera { Camera }
 import ./finish
+import ./runs
 import ./session
 import ./sound
 
@@ -21,7 +22,7 @@ pub view Stage() {
   ></canvas>
 }
 
-fn new_scene() -> Scene { Scene(session.folio, session.leaf, session.open.game) }
+fn new_scene() -> Scene { Scene(runs.folio, runs.leaf, runs.open.game) }
 
 fn play(canvas: HTMLCanvasElement) {
   brush = canvas.get_context("2d") else return
@@ -32,38 +33,38 @@ fn play(canvas: HTMLCanvasElement) {
     now = await Window.next_frame()
     ms = min(now - last_frame, longest_frame_ms)
     last_frame = now
-    if scene.folio != session.folio { scene = new_scene() }
-    scene.mend(session.leaf, session.open.shown())
+    if scene.folio != runs.folio { scene = new_scene() }
+    scene.mend(runs.leaf, runs.open.shown())
     advance(edit scene, ms)
     camera = camera.toward(wanted_camera(canvas, scene), ease(0.0, 1.0, 9.0, ms / 1000.0))
     match_size_to_screen(canvas)
     aim(brush, camera)
-    scene.draw(brush, session.open.shown(), session.studied)
+    scene.draw(brush, runs.open.shown(), session.studied)
   }
 }
 
 fn advance(edit scene: Scene, ms: F64) {
   happenings = session.pass_time(ms)
-  scene.cast(actor(), session.open.shown())
-  scene.follow(session.open.shown(), if session.is_paused { 0.0 } else { ms / 1000.0 })
+  scene.cast(actor(), runs.open.shown())
+  scene.follow(runs.open.shown(), if session.is_paused { 0.0 } else { ms / 1000.0 })
   for happening in happenings {
-    scene.show(happening, session.open.shown())
+    scene.show(happening, runs.open.shown())
     sound.play(happening)
   }
 
-  if happenings.has(:won) and not session.is_guided {
-    finish.celebrate(scene.portrait(session.open.game), session.folio, session.open.game)
+  if happenings.has(:won) and not runs.is_guided {
+    finish.celebrate(scene.portrait(runs.open.game), runs.folio, runs.open.game)
   }
 }
 
 fn actor() -> Actor {
-  guide = session.open.guide else return :player
+  guide = runs.open.guide else return :player
   if guide.found.is_empty() { :guide } else { :waiting_guide }
 }
 
 fn wanted_camera(canvas: HTMLCanvasElement, scene: Scene) -> Camera {
   (across, down) = (F64(canvas.client_width), F64(canvas.client_height))
-  if session.studied is not none or session.open.shown().is_won {
+  if session.studied is not none or runs.open.shown().is_won {
     return Camera.whole_page(across, down)
   }
 
