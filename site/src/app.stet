@@ -70,7 +70,7 @@ fn hear_key(event: KeyEvent) {
 }
 
 view Page() {
-  if not session.has_begun { return }
+  if not keeper.has_begun { return }
 
   <main class="desk dark" on.keydown={hear_key(event)} on.keyup={session.release(event.code)}>
     <header class="title">

@@ -1,5 +1,9 @@
-// Decides when a run is stored: soon after it changes, and only on a leaf that's been played here.
+// The story of a stored run. It's read as the page opens, or as soon after that as storage allows.
+// It's stored again soon after each change, but only on a leaf that's been played here.
+import widgets/toasts
 import ./book { Folio }
+import ./prevailing { prevailing_run }
+import ./retry { keep_trying }
 import ./runs
 import ./shelf
 
@@ -19,12 +23,57 @@ var unstored = Set<Folio>()
 var awaiting_picture = Set<Folio>()
 
 // The leaves that have been won in this tab, even if they've been started afresh since.
-pub var won = Set<Folio>()
+var won = Set<Folio>()
 
 var has_turned = false
 
-pub live has_chosen_leaf = @has_turned or not @played_at.is_empty()
 pub live has_unstored = not @unstored.is_empty()
+
+// The page waits for the stored runs, so that no key is pressed on the wrong one. It stops waiting
+// once it has tried to read them, or after three seconds, so some may be unread even then.
+pub var has_begun = false
+
+task read_stored_runs {
+  await keep_trying(() => {
+    take_up(await shelf.read_unread())
+    begin()
+    shelf.unread.is_empty()
+  })
+}
+
+// A browser whose storage never answers can still play.
+task stop_waiting {
+  await sleep(3s)
+  begin()
+}
+
+fn begin() {
+  if not @has_begun and not shelf.unread.is_empty() {
+    toasts.show("Your stored runs can't be read yet.", kind: :warning)
+  }
+
+  @has_begun = true
+}
+
+// These leaves' stored runs have just been read, and play may have begun without them.
+fn take_up(read: [Folio]) {
+  if read.is_empty() { return }
+  if @has_turned or not @played_at.is_empty() {
+    note_turn(runs.folio)
+  } else if shelf.last_open() is some(last) and last != runs.folio {
+    runs.open_instead(last)
+  }
+
+  for folio in read.filter(other => runs.has_been_open(other)) {
+    match prevailing_run(runs.game_on(folio), @won.has(folio), shelf.run_on(folio)) {
+      :played => note_change(folio)
+      :stored(game) => {
+        runs.replace_run(folio, game)
+        @unstored.swap_remove(folio)
+      }
+    }
+  }
+}
 
 pub fn note_play(folio: Folio) { @played_at[folio] = Clock.now() }
 
@@ -39,9 +88,6 @@ pub fn note_command(folio: Folio) {
   note_play(folio)
   note_change(folio)
 }
-
-// A leaf's stored run has taken the place of what was played there.
-pub fn note_resumed(folio: Folio) { @unstored.swap_remove(folio) }
 
 pub fn note_win(folio: Folio) {
   @won.add(folio)

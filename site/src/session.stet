@@ -1,16 +1,12 @@
 // Play on the open leaf: the keys that are held, the clock, and what each command does.
-import widgets/toasts
 import ./advice { Refusal }
 import ./book { Folio }
 import ./controls { Control, Controls }
-import ./game { Game }
 import ./happening { Happening }
 import ./hare { Input, ticks_a_second }
 import ./keeper
 import ./parchment { Layer }
-import ./retry { keep_trying }
 import ./runs
-import ./shelf
 
 const tick_ms = 1000.0 / F64(ticks_a_second)
 
@@ -34,58 +30,6 @@ pub live can_hop_back = runs.open.game.can_hop_back() or runs.is_guided
 
 // Why a press has just done nothing, which the caption explains for a while.
 pub var refusal: Refusal? = none
-
-// The page waits for the stored runs, so that no key is pressed on the wrong one. It stops waiting
-// once it has tried to read them, or after three seconds, so some may be unread even then.
-pub var has_begun = false
-
-task read_stored_runs {
-  await keep_trying(() => {
-    take_up(await shelf.read_unread())
-    begin()
-    shelf.unread.is_empty()
-  })
-}
-
-// A browser whose storage never answers can still play.
-task stop_waiting {
-  await sleep(3s)
-  begin()
-}
-
-fn begin() {
-  if not @has_begun and not shelf.unread.is_empty() {
-    toasts.show("Your stored runs can't be read yet.", kind: :warning)
-  }
-
-  @has_begun = true
-}
-
-// These leaves' stored runs have just been read, and play may have begun without them.
-fn take_up(read: [Folio]) {
-  if read.is_empty() { return }
-  if keeper.has_chosen_leaf {
-    keeper.note_turn(runs.folio)
-  } else if shelf.last_open() is some(last) and last != runs.folio {
-    runs.open_instead(last)
-  }
-
-  for chosen in read.filter(other => runs.has_been_open(other)) {
-    if prevailing_run(chosen) is some(stored) {
-      runs.replace_run(chosen, stored)
-      keeper.note_resumed(chosen)
-    } else {
-      keeper.note_change(chosen)
-    }
-  }
-}
-
-// A leaf's stored run, unless this tab has won the leaf or has more skids on it.
-fn prevailing_run(chosen: Folio) -> Game? {
-  game = runs.game_on(chosen)
-  stored = try game.resumed(try shelf.run_on(chosen))
-  if keeper.won.has(chosen) or game.page.skids > stored.page.skids { none } else { stored }
-}
 
 pub fn press(holder: Str, control: Control) {
   return_to_hare()
