@@ -1,7 +1,10 @@
-// The story of a stored run. It's read as the page opens, or as soon after that as storage allows.
-// It's stored again soon after each change, but only on a leaf that's been played here.
+// When the stored runs are read and written. They're read as the page opens, or as soon after that
+// as storage allows. A run is stored soon after each change, but only on a leaf that's played here.
 import widgets/toasts
 import ./book { Folio }
+import ./game { Footing }
+import ./happening { Happening }
+import ./hare { Input }
 import ./prevailing { prevailing_run }
 import ./retry { keep_trying }
 import ./runs
@@ -10,27 +13,28 @@ import ./shelf
 // Up to two seconds may be lost, and a slow disk needs some of those.
 const pause = 500ms
 
-// When the player last did anything on each leaf. A hare that drops to its line as a leaf opens
-// doesn't count.
-var played_at = Map<Folio, Moment>()
-var changed = Set<Folio>()
+// Whether a leaf has been won in this tab, even if it's been started afresh since.
+type Win = not_yet | awaiting_picture | pictured
 
-// The browser had no room for these leaves' runs, or won't keep files at all. They're tried again.
-var unstored = Set<Folio>()
+data Record {
+  // When the player last did anything there. A hare that drops to its line as a leaf opens doesn't
+  // count.
+  played_at: Moment? = none,
+  win: Win = :not_yet,
+  // Leaving now would lose something, since the run couldn't be stored.
+  is_unstored: Bool = false,
+}
 
-// A leaf that's won keeps its stored run until the album has its picture, so a crash can't take
-// both.
-var awaiting_picture = Set<Folio>()
-
-// The leaves that have been won in this tab, even if they've been started afresh since.
-var won = Set<Folio>()
-
+var records = Map.of(Folio.all, folio => (folio, Record {}))
 var has_turned = false
 
-pub live has_unstored = not @unstored.is_empty()
+// The leaves whose runs are to be stored next.
+var changed = Set<Folio>()
+
+pub live has_unstored = @records.any((_, record) => record.is_unstored)
 
 // The page waits for the stored runs, so that no key is pressed on the wrong one. It stops waiting
-// once it has tried to read them, or after three seconds, so some may be unread even then.
+// after its first try, or after three seconds, so some may be unread even when play has begun.
 pub var has_begun = false
 
 task read_stored_runs {
@@ -58,44 +62,51 @@ fn begin() {
 // These leaves' stored runs have just been read, and play may have begun without them.
 fn take_up(read: [Folio]) {
   if read.is_empty() { return }
-  if @has_turned or not @played_at.is_empty() {
+  if has_chosen_leaf() {
     note_turn(runs.folio)
   } else if shelf.last_open() is some(last) and last != runs.folio {
     runs.open_instead(last)
   }
 
-  for folio in read.filter(other => runs.has_been_open(other)) {
-    match prevailing_run(runs.game_on(folio), @won.has(folio), shelf.run_on(folio)) {
-      :played => note_change(folio)
-      :stored(game) => {
-        runs.replace_run(folio, game)
-        @unstored.swap_remove(folio)
-      }
+  for folio in read {
+    if runs.has_been_open(folio) { keep_prevailing_run(folio) }
+  }
+}
+
+fn has_chosen_leaf() -> Bool {
+  @has_turned or @records.any((_, record) => record.played_at is not none)
+}
+
+fn keep_prevailing_run(folio: Folio) {
+  was_won = @records[folio].win != :not_yet
+  match prevailing_run(runs.game_on(folio), was_won, shelf.run_on(folio)) {
+    :played => store_soon(folio)
+    :stored(game) => {
+      runs.replace_run(folio, game)
+      @records[folio].is_unstored = false
     }
   }
 }
 
-pub fn note_play(folio: Folio) { @played_at[folio] = Clock.now() }
-
-pub fn note_change(folio: Folio) {
-  if not @played_at.has(folio) { return }
-  @changed.add(folio)
-  store_changes()
+// The player's hare has had a tick. Only its footing is stored, so a leap changes nothing.
+pub fn note_tick(input: Input, footing_before: Footing, happenings: [Happening]) {
+  if happenings.has(:won) { @records[runs.folio].win = :awaiting_picture }
+  if runs.open.game.is_won { return }
+  if input != Input {} { @records[runs.folio].played_at = Clock.now() }
+  if runs.open.game.last_footing != footing_before or runs.open.game.hare.stance == :skidding {
+    store_soon(runs.folio)
+  }
 }
 
 // The player has changed the run by some other way than a tick.
 pub fn note_command(folio: Folio) {
-  note_play(folio)
-  note_change(folio)
+  @records[folio].played_at = Clock.now()
+  store_soon(folio)
 }
 
-pub fn note_win(folio: Folio) {
-  @won.add(folio)
-  @awaiting_picture.add(folio)
-}
-
+// A win's picture has been given to the album, or couldn't be made.
 pub fn note_picture(folio: Folio) {
-  @awaiting_picture.swap_remove(folio)
+  @records[folio].win = :pictured
   note_command(folio)
 }
 
@@ -106,39 +117,40 @@ pub action note_turn(folio: Folio) {
   await shelf.store_last_open(folio, Clock.now())
 }
 
+fn store_soon(folio: Folio) {
+  if @records[folio].played_at is none { return }
+  @changed.add(folio)
+  store_changes()
+}
+
+// A run that's held back here is queued again by note_picture or keep_prevailing_run.
 action store_changes() {
   skip if running
 
   while not @changed.is_empty() {
     await sleep(pause)
     for folio in replace(edit @changed, Set()) {
-      if not @awaiting_picture.has(folio) { await store(folio) }
+      // The stored run stays until the album has a win's picture, so that a crash can't take both.
+      if @records[folio].win == :awaiting_picture { continue }
+
+      // It also stays until it's been read, since it may prevail.
+      if shelf.unread.has(folio) {
+        @records[folio].is_unstored = runs.game_on(folio).has_progress()
+      } else {
+        await store(folio)
+      }
     }
   }
 }
 
+// If the browser has no room, or won't keep files at all, the run is tried again.
 fn store(folio: Folio) {
-  // This run may yet give way to the stored one. If it doesn't, it's noted as a change again.
-  if shelf.unread.has(folio) {
-    if runs.game_on(folio).has_progress() {
-      @unstored.add(folio)
-    } else {
-      @unstored.swap_remove(folio)
-    }
-
-    return
-  }
-
-  at = @played_at[folio]
+  at = @records[folio].played_at else panic("only a leaf that's been played is stored")
   give_up_waiting(folio)
   is_stored = await shelf.store_run(folio, runs.game_on(folio), at)
   give_up_waiting.stop()
-  if is_stored {
-    @unstored.swap_remove(folio)
-  } else {
-    @unstored.add(folio)
-    @changed.add(folio)
-  }
+  @records[folio].is_unstored = not is_stored
+  if not is_stored { @changed.add(folio) }
 
   // Another tab may have turned to some other leaf since this one did.
   if folio == runs.folio { await shelf.store_last_open(folio, at) }
@@ -149,5 +161,5 @@ action give_up_waiting(folio: Folio) {
   restart if running
 
   await sleep(2s)
-  @unstored.add(folio)
+  @records[folio].is_unstored = true
 }

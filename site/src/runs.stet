@@ -39,8 +39,7 @@ pub fn turn_to(chosen: Folio) {
   open_at(chosen, @closed.turn(@folio, closing, chosen))
 }
 
-// Opens another leaf in place of one that hasn't been played, which is as if it had never been
-// open.
+// The open leaf mustn't have been played, since it's then as if it had never been open.
 pub fn open_instead(chosen: Folio) { open_at(chosen, none) }
 
 fn open_at(chosen: Folio, take kept: Run?) {

@@ -67,14 +67,7 @@ fn tick() -> List<Happening> {
   if runs.is_guided { return runs.tick(Input {}) }
   (input, footing) = (@controls.next_input(), copy runs.open.game.last_footing)
   happenings = runs.tick(input)
-  if happenings.has(:won) { keeper.note_win(runs.folio) }
-  if not runs.open.game.is_won {
-    if input != Input {} { keeper.note_play(runs.folio) }
-    if runs.open.game.last_footing != footing or runs.open.game.hare.stance == :skidding {
-      keeper.note_change(runs.folio)
-    }
-  }
-
+  keeper.note_tick(input, footing, happenings)
   if happenings.has(:too_slow_to_skid) { explain(:needs_run_up) }
   if happenings.has(:skidded) and @refusal == :needs_run_up { @refusal = none }
   if happenings.has(:won) { @refusal = none }
