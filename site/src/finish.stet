@@ -3,8 +3,8 @@
 import browser
 import widgets/toasts
 import ./album { Picture }
-import ./art/easel { Brush }
 import ./art/portrait { png_of }
+import ./art/sheet { Sheet }
 import ./book { Folio }
 import ./commands { focus_stage, turn_to }
 import ./frame { Frame }
@@ -18,11 +18,12 @@ const applause = 2500ms
 
 var shown: Picture? = none
 
-pub action celebrate(portrait: Brush, folio: Folio, game: Game) {
+pub action celebrate(sheet: Sheet, game: Game) {
   overlap if running
 
+  folio = sheet.folio
   label = Label { made: Clock.now(), folio, skids: game.page.skids }
-  blob = await png_of(portrait, folio, game) else {
+  blob = await png_of(sheet, game) else {
     toasts.show("This browser couldn't make a picture of the page.", kind: :error)
     keeper.note_picture(folio)
     return

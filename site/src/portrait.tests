@@ -14,7 +14,7 @@ import ./play {
   colors_gathered, open_small, press_keys, reopen, shown_tally, shown_title, wait_for_album,
 }
 import ./png { Pixels, read_png }
-import ./solutions { Step, play_on, play_steps, solution, steps_of }
+import ./solutions { Step, nearly_winning, play_on, play_steps, solution, steps_of }
 
 const scale = 3
 
@@ -95,6 +95,25 @@ test "the kept picture has the worn page, the whole route, the painted initial a
   }
 
   expect has_color(picture, body_at(game.hare.place), color => color == fur)
+}
+
+test "the picture is of the won page, though the player starts afresh before the next frame"
+    with test_tabs {
+  set_time_limit(3m)
+  tab = open_small(folio: :bell_tower)
+  press_keys(tab, nearly_winning(:bell_tower))
+  for key in ["left", "up"] { tab.key_down(key) }
+  while tab.is_enabled("Undo") { wait(50ms) }
+  tab.press("r")
+  for key in ["left", "up"] { tab.key_up(key) }
+  wait_for_album(tab, 1)
+  tab.click("Album (1)")
+  tab.click("The Bell Tower, in 3 skids")
+  tab.click("Download")
+  expect_worn_page(
+    read_png(tab.downloads()[0].body),
+    play_steps(:bell_tower, solution(:bell_tower)),
+  )
 }
 
 test "a run that's reloaded halfway leaves a picture of both halves, and then a fresh leaf"

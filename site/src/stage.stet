@@ -33,8 +33,8 @@ fn play(canvas: HTMLCanvasElement) {
     now = await Window.next_frame()
     ms = min(now - last_frame, longest_frame_ms)
     last_frame = now
-    if scene.folio != runs.folio { scene = new_scene() }
-    scene.mend(runs.leaf, runs.open.shown())
+    if scene.sheet.folio != runs.folio { scene = new_scene() }
+    scene.mend(runs.leaf)
     advance(edit scene, ms)
     camera = camera.toward(wanted_camera(canvas, scene), ease(0.0, 1.0, 9.0, ms / 1000.0))
     match_size_to_screen(canvas)
@@ -52,9 +52,7 @@ fn advance(edit scene: Scene, ms: F64) {
     sound.play(happening)
   }
 
-  if happenings.has(:won) and not runs.is_guided {
-    finish.celebrate(scene.portrait(runs.open.game), runs.folio, runs.open.game)
-  }
+  if happenings.has(:won) and not runs.is_guided { finish.celebrate(scene.sheet, runs.open.game) }
 }
 
 fn actor() -> Actor {

@@ -7,15 +7,23 @@ import ../pen { Point }
 
 pub type Brush = CanvasRenderingContext2D
 
-pub const pixels_per_spot = 4
+// The canvases that are out of sight, each of which holds one whole page.
+// - The layers and the worn page are the finest, since a wide window shows them enlarged. The
+//   picture that's kept is 1620 by 1080, and the route's dots need no more on the stage than there.
+// - A slow GPU takes seconds over thousands of small marks, so only the worn page is left to it.
+pub table Canvas | pixels_per_spot: Int | uses_gpu: Bool {
+  layer          | 4                    | false
+  worn_page      | 4                    | true
+  portrait       | 3                    | false
+  tracing        | 3                    | false
+}
 
-// A brush for a new canvas, out of sight, that holds one whole page. A slow GPU takes seconds over
-// thousands of small marks, so a canvas that gets those is best painted without it.
-pub fn new_page_brush(scale: Int = pixels_per_spot, uses_gpu: Bool = true) -> Brush {
+pub fn new_page_brush(kind: Canvas) -> Brush {
+  scale = kind.pixels_per_spot
   canvas = document.create_element("canvas")
   canvas.width = width * scale
   canvas.height = height * scale
-  brush = canvas.get_context("2d", will_read_frequently: not uses_gpu)
+  brush = canvas.get_context("2d", will_read_frequently: not kind.uses_gpu)
     else panic("a new canvas has a 2D context")
   brush.scale(scale, scale)
   brush.line_cap = :round

@@ -1,6 +1,7 @@
 // The hare's route, as a line of dots.
 import browser
 import ../body
+import ../game { Game }
 import ../grid { Spot, height, width }
 import ../pen { Point, at }
 import ./easel { Brush, fill_disc, is_wiped, new_page_brush }
@@ -8,7 +9,7 @@ import ./easel { Brush, fill_disc, is_wiped, new_page_brush }
 const spacing = 3.6
 
 // The dots begin again after each hop. A spot gets only one, however often the hare has crossed it.
-pub fn dots_along(route: [Spot], hops: Set<Int>) -> List<Point> {
+fn dots_along(route: [Spot], hops: Set<Int>) -> List<Point> {
   var dots = Map<Spot, Point>(), to_next_dot = 0.0
   for i in 1..route.size {
     if hops.has(i) {
@@ -45,7 +46,8 @@ fn middle_of(place: Spot) -> Point {
   at(F64(place.x) + F64(body.size) / 2.0, F64(place.y) + F64(body.size) / 2.0)
 }
 
-pub fn draw_dots(brush: Brush, dots: [Point]) {
+pub fn draw_route(brush: Brush, game: Game) {
+  dots = dots_along(game.route, game.hops)
   draw_rims(brush, dots)
   draw_centers(brush, dots)
 }
@@ -62,8 +64,8 @@ fn draw_centers(brush: Brush, dots: [Point]) {
 // a frame takes no longer for a long route.
 pub type Tracing { dots: List<Point>, brush: Brush, drawn: Int = 0 }
 
-pub fn Tracing.new(route: [Spot], hops: Set<Int>) -> Tracing {
-  Tracing { dots: dots_along(route, hops), brush: new_page_brush(scale: 3, uses_gpu: false) }
+pub fn Tracing.new(game: Game) -> Tracing {
+  Tracing { dots: dots_along(game.route, game.hops), brush: new_page_brush(:tracing) }
 }
 
 pub fn Tracing.is_wiped(self) -> Bool { is_wiped(@brush) }

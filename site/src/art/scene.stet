@@ -13,10 +13,9 @@ import ./creature { Coat, draw_hare }
 import ./dust { Dust, Spray }
 import ./easel { Brush }
 import ./initial { draw_initial }
-import ./portrait { paint_portrait }
 import ./pose { Pose }
 import ./ribbon { draw_ribbon }
-import ./route { Tracing, dots_along, draw_dots }
+import ./route { Tracing, draw_route }
 import ./sheet { Sheet }
 
 const shavings: List<Str> = ["#fffaf0", "#b8935a", "#fffaf0", "#3a2412"]
@@ -31,8 +30,7 @@ pub table Actor | coat: Coat {
 }
 
 pub type Scene {
-  pub readonly folio: Folio,
-  sheet: Sheet,
+  pub readonly sheet: Sheet,
   pub readonly pose: Pose,
   actor: Actor = :player,
   dust: Dust = Dust(),
@@ -43,12 +41,12 @@ pub type Scene {
 }
 
 pub fn Scene.new(folio: Folio, leaf: Leaf, game: Game) -> Scene {
-  Scene { folio, sheet: Sheet(folio, leaf, game.page.surface), pose: Pose(game.hare) }
+  Scene { sheet: Sheet(folio, leaf, game.page.surface), pose: Pose(game.hare) }
 }
 
 // Paints again whatever a reset of the browser's graphics has wiped.
-pub fn Scene.mend(edit self, leaf: Leaf, game: Game) {
-  if @sheet.is_wiped() { @sheet = Sheet(@folio, leaf, game.page.surface) }
+pub fn Scene.mend(edit self, leaf: Leaf) {
+  if @sheet.is_wiped() { @sheet.renew(leaf) }
   if @tracing?.is_wiped() == true { @tracing = none }
 }
 
@@ -87,7 +85,7 @@ fn Scene.trace_route(edit self, game: Game) {
     return
   }
 
-  if @tracing is none { @tracing = Tracing(game.route, game.hops) }
+  if @tracing is none { @tracing = Tracing(game) }
   if edit @tracing is some(tracing) {
     tracing.extend_to(@seconds_since_win / seconds_to_trace_route)
   }
@@ -113,15 +111,22 @@ pub fn Scene.show(edit self, happening: Happening, game: Game) {
 pub fn Scene.draw(self, brush: Brush, game: Game, studied: Layer?) {
   picture = if studied is some(layer) { @sheet.layer(layer) } else { @sheet.worn() }
   brush.draw_image(picture, 0, 0, width, height)
-  draw_initial(brush, @folio, game.course.initial, game.gathered)
+  draw_initial(brush, @sheet.folio, game.course.initial, game.gathered)
   if game.bookmark is some(place) { draw_ribbon(brush, place) }
   draw_colors(brush, game, @seconds)
-  if @actor != :player { draw_dots(brush, dots_along(game.route, game.hops)) }
-  if @tracing is some(tracing) { tracing.draw(brush) }
+  @draw_dots(brush, game)
   if studied is none { @dust.draw(brush) }
   brush.global_alpha = if studied is none { 1.0 } else { 0.45 }
   draw_hare(brush, @pose, @actor.coat)
   brush.global_alpha = 1
 }
 
-pub fn Scene.portrait(self, game: Game) -> Brush { paint_portrait(@sheet.worn(), @folio, game) }
+// The guide's route grows as it goes, but only for a minute, so each frame can draw it whole. The
+// player's may be hours long, but shows only once it's finished, so its dots are kept in a tracing.
+fn Scene.draw_dots(self, brush: Brush, game: Game) {
+  if @actor != :player {
+    draw_route(brush, game)
+  } else if @tracing is some(tracing) {
+    tracing.draw(brush)
+  }
+}

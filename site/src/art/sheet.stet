@@ -8,14 +8,17 @@ import ../parchment { Layer, Surface }
 import ./easel { Brush, is_wiped, new_page_brush }
 import ./vellum { paint_layer }
 
-pub type Sheet { layers: List<Brush>, brush: Brush, painted: Surface }
+pub type Sheet { pub readonly folio: Folio, layers: List<Brush>, brush: Brush, painted: Surface }
 
-pub fn Sheet.new(folio: Folio, leaf: Leaf, surface: Surface) -> Sheet {
+pub fn Sheet.new(folio: Folio, leaf: Leaf, take surface: Surface) -> Sheet {
   layers = Layer.all.map(layer => paint_layer(layer, leaf.strokes(layer), Int(folio)))
-  sheet = Sheet { layers, brush: new_page_brush(), painted: surface }
+  sheet = Sheet { folio, layers, brush: new_page_brush(:worn_page), painted: surface }
   sheet.repaint(whole_page)
   sheet
 }
+
+// Paints the same page on new canvases, for when a reset of the browser's graphics has spoiled it.
+pub fn Sheet.renew(edit self, leaf: Leaf) { self = Sheet(@folio, leaf, @painted) }
 
 pub fn Sheet.worn(self) -> HTMLCanvasElement { @brush.canvas }
 

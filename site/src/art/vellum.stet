@@ -33,7 +33,7 @@ pub table ink_rgb(layer: Layer) -> Rgb {
 }
 
 pub fn paint_layer(layer: Layer, strokes: [Stroke], seed: Int) -> Brush {
-  brush = new_page_brush(uses_gpu: false)
+  brush = new_page_brush(:layer)
   var rng = random.stream(seed, layer.depth)
   brush.fill_style = skin_rgb(layer).css()
   brush.fill_rect(0, 0, width, height)
