@@ -27,17 +27,19 @@ claim never uses Storage.set_file except [album.keep, album.discard, shelf.write
 
 var listener = shortcuts.Listener()
 
-live caption = if runs.open.guide is some(guide) {
+// What the caption says in place of the advice, if anything.
+live note: Text? = if runs.open.guide is some(guide) {
   guide_advice(guide)
 } else if session.studied is some(layer) {
   "This is the {layer.name} layer by itself. Move to go back to the hare."
 } else if session.refusal is some(refusal) {
   refusal.advice
 } else {
-  advice(runs.open.game)
+  none
 }
 
-live has_warning = needs_warning(runs.open.game) and @caption == advice(runs.open.game)
+live caption = @note else advice(runs.open.game)
+live has_warning = @note is none and needs_warning(runs.open.game)
 
 // Advice with a warning is fitted into the room that its hint would take alone. The guide's advice
 // and its count are fitted into the room of the player's own.

@@ -51,8 +51,13 @@ pub fn run(command: Command) {
   focus_stage()
 }
 
-pub fn turn_to(folio: Folio) {
-  session.turn_to(folio)
+// This follows the closing of a dialog, which stays open until the next draw. Until then nothing
+// behind it can take the focus, and as it goes, the browser puts the focus back where it was.
+pub action leave_dialog(turning_to: Folio? = none) {
+  skip if running
+
+  await next_draw()
+  if turning_to is some(folio) { session.turn_to(folio) }
   focus_stage()
 }
 

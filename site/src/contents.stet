@@ -3,16 +3,13 @@ import widgets/dialog
 import widgets/list_keys
 import ./album
 import ./book { Folio }
-import ./commands { focus_stage, turn_to }
+import ./commands
 import ./runs
 import ./session
 
-action close(chosen: Folio? = none) {
-  skip if running
-
+fn close(chosen: Folio? = none) {
   session.hide_contents()
-  await next_draw()
-  if chosen is some(folio) { turn_to(folio) } else { focus_stage() }
+  commands.leave_dialog(turning_to: chosen)
 }
 
 pub view Contents() {

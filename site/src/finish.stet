@@ -6,7 +6,7 @@ import ./album { Picture }
 import ./art/portrait { png_of }
 import ./art/sheet { Sheet }
 import ./book { Folio }
-import ./commands { focus_stage, turn_to }
+import ./commands
 import ./frame { Frame }
 import ./game { Game }
 import ./keeper
@@ -39,12 +39,9 @@ pub action celebrate(sheet: Sheet, game: Game) {
   if not has_moved_on or not album.is_stored(label) { @shown = picture }
 }
 
-action close(next: Folio? = none) {
-  skip if running
-
+fn close(next: Folio? = none) {
   @shown = none
-  await next_draw()
-  if next is some(folio) { turn_to(folio) } else { focus_stage() }
+  commands.leave_dialog(turning_to: next)
 }
 
 pub view FinishDialog() {

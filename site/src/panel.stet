@@ -2,7 +2,7 @@
 import widgets/shortcuts { KeyCaps }
 import ./album
 import ./color { color_of }
-import ./commands { Command, entry_for, focus_stage, run }
+import ./commands { Command, entry_for, run }
 import ./contents { Contents }
 import ./gallery { Gallery }
 import ./game { is_uncovered }
@@ -14,12 +14,9 @@ import ./sound
 pub view Panel() {
   var shows_album = false
 
-  action close_album() {
-    skip if running
-
+  fn close_album() {
     @shows_album = false
-    await next_draw()
-    focus_stage()
+    commands.leave_dialog()
   }
 
   // Here Space presses the button that has the focus, and doesn't make the hare jump.
