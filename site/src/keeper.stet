@@ -17,15 +17,16 @@ const pause = 500ms
 type Win = not_yet | awaiting_picture | pictured
 
 data Record {
-  // When the player last did anything there. A hare that drops to its line as a leaf opens doesn't
-  // count.
-  played_at: Moment? = none,
   win: Win = :not_yet,
   // Leaving now would lose something, since the run couldn't be stored.
   is_unstored: Bool = false,
 }
 
 var records = Map.of(Folio.all, folio => (folio, Record {}))
+
+// When the player last did anything on each leaf. A hare that drops to its line as a leaf opens
+// doesn't count. This changes in most ticks, so it would slow play if it were in the records.
+var played_at = Map<Folio, Moment>()
 var has_turned = false
 
 // The leaves whose runs are to be stored next.
@@ -62,7 +63,8 @@ fn begin() {
 // These leaves' stored runs have just been read, and play may have begun without them.
 fn take_up(read: [Folio]) {
   if read.is_empty() { return }
-  if has_chosen_leaf() {
+  has_chosen_leaf = @has_turned or not @played_at.is_empty()
+  if has_chosen_leaf {
     note_turn(runs.folio)
   } else if shelf.last_open() is some(last) and last != runs.folio {
     runs.open_instead(last)
@@ -71,10 +73,6 @@ fn take_up(read: [Folio]) {
   for folio in read {
     if runs.has_been_open(folio) { keep_prevailing_run(folio) }
   }
-}
-
-fn has_chosen_leaf() -> Bool {
-  @has_turned or @records.any((_, record) => record.played_at is not none)
 }
 
 fn keep_prevailing_run(folio: Folio) {
@@ -92,7 +90,7 @@ fn keep_prevailing_run(folio: Folio) {
 pub fn note_tick(input: Input, footing_before: Footing, happenings: [Happening]) {
   if happenings.has(:won) { @records[runs.folio].win = :awaiting_picture }
   if runs.open.game.is_won { return }
-  if input != Input {} { @records[runs.folio].played_at = Clock.now() }
+  if input != Input {} { @played_at[runs.folio] = Clock.now() }
   if runs.open.game.last_footing != footing_before or runs.open.game.hare.stance == :skidding {
     store_soon(runs.folio)
   }
@@ -100,7 +98,7 @@ pub fn note_tick(input: Input, footing_before: Footing, happenings: [Happening])
 
 // The player has changed the run by some other way than a tick.
 pub fn note_command(folio: Folio) {
-  @records[folio].played_at = Clock.now()
+  @played_at[folio] = Clock.now()
   store_soon(folio)
 }
 
@@ -118,7 +116,7 @@ pub action note_turn(folio: Folio) {
 }
 
 fn store_soon(folio: Folio) {
-  if @records[folio].played_at is none { return }
+  if not @played_at.has(folio) { return }
   @changed.add(folio)
   store_changes()
 }
@@ -145,7 +143,7 @@ action store_changes() {
 
 // If the browser has no room, or won't keep files at all, the run is tried again.
 fn store(folio: Folio) {
-  at = @records[folio].played_at else panic("only a leaf that's been played is stored")
+  at = @played_at[folio]
   give_up_waiting(folio)
   is_stored = await shelf.store_run(folio, runs.game_on(folio), at)
   give_up_waiting.stop()
